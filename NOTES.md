@@ -1,0 +1,14 @@
+# Notes
+
+## Open questions about the spec
+- **May a bound be an expression?** The spec doesn't say. It may, since `(row * width + column) // width` is only `row` if `column` is known to be below `width`.
+- **May a known divisor be an expression?** No, it's a positive number. For a size that's a multiple of an unknown tile, declare the number of tiles and multiply.
+- **What about an index whose range may be empty,** such as one below a size that may be 0? It's accepted, and an assignment that leaves it no value isn't an allowed one.
+
+## Rules that must always hold
+1. A simplified expression gives the same integer as the one I wrote, for every allowed assignment, including negative ones, however large the numbers get.
+2. When a comparison says always or never, no allowed assignment says otherwise.
+3. No allowed assignment takes an expression outside the bounds that I was given.
+4. A division whose divisor might be zero is refused.
+5. Splitting an index into row and column and joining it again gives back the index.
+6. The code that I generate from an expression computes that expression.
