@@ -1,4 +1,135 @@
 // Integer expressions over bounded unknowns, with floor division and remainders that simplify using
 // known ranges and divisibility.
+//
+// All arithmetic is exact, so nothing overflows, however large a product gets.
 
 pub module
+
+import big
+import ./core/atom { Atom }
+import ./core/evaluation
+import ./core/floors
+import ./core/number { Number }
+import ./core/poly { Poly }
+import ./core/range { Range }
+
+// An integer expression, which is already simplified. It never changes, and is cheap to copy.
+// `==` says whether two were simplified to the same form.
+pub type Expr { poly: Poly }
+
+pub Expr is Equal
+
+// An assignment of numbers to the unknowns' names.
+pub type Values = Map<Text, Int>
+
+pub type Positive = Int where it >= 1
+
+// Why `evaluate` refused an assignment: `:missing(name)` or `:not_allowed(name)`.
+pub type BadValue = evaluation.BadValue
+
+// No number fits the declaration of this unknown.
+pub data EmptyRange { name: Text }
+
+pub EmptyRange is Shown {
+  fn text(self) -> Text { "no number fits the declaration of {@name}" }
+}
+
+// Whether every unknown that the expression depends on has a value that fits its declaration.
+pub spec fn Expr.allows(self, values: Values) -> Bool { @poly.allows(values) }
+
+// The expression's value.
+pub spec fn Expr.at(self, values: Values) -> Int { @poly.at(values) }
+
+// Whether the expression allows these values, and is `n` for them.
+pub spec fn Expr.gives(self, values: Values, n: Int) -> Bool {
+  @allows(values) and @at(values) == n
+}
+
+pub fn constant(n: Int) -> Expr {
+  claim every values: Values { result.gives(values, n) }
+
+  Expr { poly: Poly.of_int(n) }
+}
+
+// Declares an unknown from `low` to `high`, including both.
+pub fn unknown(name: Str, low: Int, high: Int, multiple_of: Positive = 1) -> Expr fails EmptyRange {
+  claim if succeeds {
+    every values: Values {
+      result.allows(values)
+        == (values.get(name) is some(n) and low <= n <= high and n.floor_mod(multiple_of) == 0)
+    }
+  }
+
+  claim if succeeds {
+    every values: Values {
+      if result.allows(values) { result.at(values) == values.get(name) }
+    }
+  }
+
+  step = Number.small(multiple_of)
+  first = Number.small(low).neg().floor_div(step).neg()
+  last = Number.small(high).floor_div(step)
+  if last.is_below(first) { fail EmptyRange { name } }
+  steps = Atom.declare(name, multiple_of, Range { low: first, high: last })
+  prove every values: Values {
+    steps.allows(values)
+      == (values.get(name) is some(n) and low <= n <= high and n.floor_mod(multiple_of) == 0)
+  } by {
+    floors.ends_in_steps(low, high, multiple_of, values.get(name) else 0)
+    unfold steps.allows(values)
+  }
+
+  Expr { poly: Poly.of_atom(steps).mul(:constant(step)) }
+}
+
+pub fn Expr.add(self, other: Expr) -> Expr {
+  claim every values: Values {
+    if @allows(values) and other.allows(values) {
+      result.gives(values, @at(values) + other.at(values))
+    }
+  }
+
+  Expr { poly: @poly.add(other.poly) }
+}
+
+pub fn Expr.sub(self, other: Expr) -> Expr {
+  claim every values: Values {
+    if @allows(values) and other.allows(values) {
+      result.gives(values, @at(values) - other.at(values))
+    }
+  }
+
+  @add(other.neg())
+}
+
+pub fn Expr.mul(self, other: Expr) -> Expr {
+  claim every values: Values {
+    if @allows(values) and other.allows(values) {
+      result.gives(values, @at(values) * other.at(values))
+    }
+  }
+
+  Expr { poly: @poly.mul(other.poly) }
+}
+
+pub fn Expr.neg(self) -> Expr {
+  claim every values: Values {
+    if @allows(values) { result.gives(values, -@at(values)) }
+  }
+
+  Expr { poly: @poly.neg() }
+}
+
+// These are short for the same calls with `constant(n)`.
+pub fn Expr.add_int(self, n: Int) -> Expr { @add(constant(n)) }
+pub fn Expr.sub_int(self, n: Int) -> Expr { @sub(constant(n)) }
+pub fn Expr.mul_int(self, n: Int) -> Expr { @mul(constant(n)) }
+
+// Returns the expression's value. It needs a value for each unknown that's left in the expression,
+// and for those in their bounds, and fails if one doesn't fit its declaration.
+pub fn Expr.evaluate(self, values: Values) -> big.Integer fails BadValue {
+  claim succeeds == @allows(values)
+  claim if succeeds { result.value() == @at(values) }
+
+  evaluation.evaluate(@poly, values).to_big()
+}

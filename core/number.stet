@@ -1,6 +1,7 @@
 // Whole numbers of any size. The product of two sizes' bounds often outgrows an Int, but most
 // numbers are tiny, so those are kept out of the heap.
 import big
+import fnv
 
 // A number is large only if it doesn't fit in an Int, so `==` compares values.
 pub type Number = small(Int) | large(Frozen<big.Integer>)
@@ -118,4 +119,11 @@ pub fn Number.max(self, other: Number) -> Number {
   claim result.exact() == max(@exact(), other.exact())
 
   if @is_below(other) { other } else { self }
+}
+
+pub fn Number.fingerprint(self) -> u64 {
+  match self {
+    :small(n) => u64.wrap(n)
+    :large(n) => fnv.hash_64(n.signed_bytes())
+  }
 }

@@ -1,0 +1,26 @@
+// Lemmas about floor division.
+
+pub proof fn splits(a: Int, b: Int) {
+  require b != 0
+  claim a == b * a.floor_div(b) + a.floor_mod(b)
+  claim 0 <= a.floor_mod(b) < b or b < a.floor_mod(b) <= 0
+}
+
+// Counting in steps loses nothing, if the low end is rounded up and the high end is rounded down.
+pub proof fn ends_in_steps(low: Int, high: Int, step: Int, n: Int) {
+  require step > 0
+  claim if n.floor_mod(step) == 0 {
+    n == step * n.floor_div(step)
+      and (low <= n) == (-(-low).floor_div(step) <= n.floor_div(step))
+      and (n <= high) == (n.floor_div(step) <= high.floor_div(step))
+  }
+
+  splits(n, step)
+  at_most_quotient(n.floor_div(step), high, step)
+  at_most_quotient(-n.floor_div(step), -low, step)
+}
+
+pub proof fn at_most_quotient(k: Int, a: Int, b: Int) {
+  require b > 0
+  claim (k <= a.floor_div(b)) == (b * k <= a)
+}
