@@ -9,8 +9,10 @@ import big
 import ./core/atom { Atom }
 import ./core/evaluation
 import ./core/floors
+import ./core/interval { interval }
 import ./core/number { Number }
 import ./core/poly { Poly }
+import ./core/prover
 import ./core/range { Range }
 
 // An integer expression, which is already simplified. It never changes, and is cheap to copy.
@@ -26,6 +28,14 @@ pub type Positive = Int where it >= 1
 
 // Why `evaluate` refused an assignment: `:missing(name)` or `:not_allowed(name)`.
 pub type BadValue = evaluation.BadValue
+
+// The ends of an expression's range. Both are included.
+pub data Bounds { low: big.Integer, high: big.Integer }
+
+pub type Relation = less | at_most | equal | not_equal | at_least | greater
+
+// `:unknown` means that neither of the others was proved.
+pub type Answer = always | never | unknown
 
 // No number fits the declaration of this unknown.
 pub data EmptyRange { name: Text }
@@ -43,6 +53,17 @@ pub spec fn Expr.at(self, values: Values) -> Int { @poly.at(values) }
 // Whether the expression allows these values, and is `n` for them.
 pub spec fn Expr.gives(self, values: Values, n: Int) -> Bool {
   @allows(values) and @at(values) == n
+}
+
+pub spec fn Relation.holds(self, a: Int, b: Int) -> Bool {
+  match self {
+    :less => a < b
+    :at_most => a <= b
+    :equal => a == b
+    :not_equal => a != b
+    :at_least => a >= b
+    :greater => a > b
+  }
 }
 
 pub fn constant(n: Int) -> Expr {
@@ -124,6 +145,60 @@ pub fn Expr.neg(self) -> Expr {
 pub fn Expr.add_int(self, n: Int) -> Expr { @add(constant(n)) }
 pub fn Expr.sub_int(self, n: Int) -> Expr { @sub(constant(n)) }
 pub fn Expr.mul_int(self, n: Int) -> Expr { @mul(constant(n)) }
+
+// Returns bounds that hold for every allowed assignment. They may be wider than the true ones.
+pub fn Expr.bounds(self) -> Bounds {
+  claim every values: Values {
+    if @allows(values) { result.low.value() <= @at(values) <= result.high.value() }
+  }
+
+  range = interval(@poly)
+  Bounds { low: range.low.to_big(), high: range.high.to_big() }
+}
+
+// Says whether a relation holds for all allowed assignments or for none, as in
+// `index.compare(:less, size) == :always`.
+pub fn Expr.compare(self, relation: Relation, other: Expr) -> Answer {
+  claim every values: Values {
+    if @allows(values) and other.allows(values) {
+      match result {
+        :always => relation.holds(@at(values), other.at(values))
+        :never => not relation.holds(@at(values), other.at(values))
+        :unknown => true
+      }
+    }
+  }
+
+  difference = @sub(other).poly
+  if is_proved(difference, relation) { return :always }
+  if is_proved(difference, opposite(relation)) { :never } else { :unknown }
+}
+
+fn is_proved(difference: Poly, relation: Relation) -> Bool {
+  claim if result {
+    every values: Values {
+      if difference.allows(values) { relation.holds(difference.at(values), 0) }
+    }
+  }
+
+  match relation {
+    :less => prover.is_positive(difference.neg())
+    :at_most => prover.is_nonnegative(difference.neg())
+    :equal => prover.is_zero(difference)
+    :not_equal => prover.is_nonzero(difference)
+    :at_least => prover.is_nonnegative(difference)
+    :greater => prover.is_positive(difference)
+  }
+}
+
+table opposite(relation: Relation) -> Relation {
+  :less      => :at_least
+  :at_most   => :greater
+  :equal     => :not_equal
+  :not_equal => :equal
+  :at_least  => :less
+  :greater   => :at_most
+}
 
 // Returns the expression's value. It needs a value for each unknown that's left in the expression,
 // and for those in their bounds, and fails if one doesn't fit its declaration.

@@ -58,3 +58,10 @@ pub fn mix(parts: [u64]) -> u64 {
   for part in parts { hash = splitmix.mix(hash +% splitmix.mix(part)) }
   hash
 }
+
+pub proof fn Atom.is_in_range(self, values: Values) {
+  claim if @allows(values) { @summary().range.has(@at(values)) }
+
+  unfold @allows(values)
+  unfold @at(values)
+}

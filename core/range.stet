@@ -1,6 +1,50 @@
-import ./number { Number }
+// Interval arithmetic. It's quick, and is exact as long as no unknown appears twice.
+import ./number { Number, one, zero }
 
 // The numbers from `low` to `high`, including both.
 pub data Range { low: Number, high: Number }
 
 pub spec fn Range.has(self, n: Int) -> Bool { @low.exact() <= n <= @high.exact() }
+
+pub fn Range.only(n: Number) -> Range { Range { low: n, high: n } }
+
+pub fn Range.add(self, other: Range) -> Range {
+  Range { low: @low.add(other.low), high: @high.add(other.high) }
+}
+
+pub fn Range.mul(self, other: Range) -> Range {
+  claim result.low.exact() == least_corner(self, other)
+  claim result.high.exact() == greatest_corner(self, other)
+
+  (a, b) = (@low.mul(other.low), @low.mul(other.high))
+  (c, d) = (@high.mul(other.low), @high.mul(other.high))
+  Range { low: a.min(b).min(c.min(d)), high: a.max(b).max(c.max(d)) }
+}
+
+pub spec fn least_corner(x: Range, y: Range) -> Int {
+  min(
+    min(x.low.exact() * y.low.exact(), x.low.exact() * y.high.exact()),
+    min(x.high.exact() * y.low.exact(), x.high.exact() * y.high.exact()),
+  )
+}
+
+pub spec fn greatest_corner(x: Range, y: Range) -> Int {
+  max(
+    max(x.low.exact() * y.low.exact(), x.low.exact() * y.high.exact()),
+    max(x.high.exact() * y.low.exact(), x.high.exact() * y.high.exact()),
+  )
+}
+
+pub proof fn product_is_between_corners(x: Range, y: Range, a: Int, b: Int) {
+  claim if x.has(a) and y.has(b) { least_corner(x, y) <= a * b <= greatest_corner(x, y) }
+
+  product_is_between_ends(x.low.exact(), a, x.high.exact(), b)
+  product_is_between_ends(y.low.exact(), b, y.high.exact(), x.low.exact())
+  product_is_between_ends(y.low.exact(), b, y.high.exact(), x.high.exact())
+}
+
+proof fn product_is_between_ends(low: Int, n: Int, high: Int, factor: Int) {
+  claim if low <= n <= high {
+    min(low * factor, high * factor) <= n * factor <= max(low * factor, high * factor)
+  }
+}

@@ -1,0 +1,34 @@
+import symsize { Answer, Relation, constant, unknown }
+import ./helpers { bounds_of }
+
+test "bounds follow signs, and a known divisor narrows them" {
+  (a, b) = (unknown("a", -3, 5), unknown("b", -7, 2))
+  expect bounds_of(a.mul(b)) == "-35 to 21"
+  expect bounds_of(a.sub(b).add_int(1)) == "-4 to 13"
+  expect bounds_of(unknown("n", -10, 10, multiple_of: 4)) == "-8 to 8"
+}
+
+test "bounds are exact beyond 64 bits" {
+  n = unknown("n", 1, 1 << 62)
+  expect bounds_of(n.mul(n).mul(n))
+    == "1 to 98079714615416886934934209737619787751599303819750539264"
+}
+
+test "each relation is answered at and around the ends of a range" {
+  n = unknown("n", 0, 9)
+  (limit, answers) = each(
+    (-1, "never never never always always always"),
+    (0, "never unknown unknown unknown always unknown"),
+    (5, "unknown unknown unknown unknown unknown unknown"),
+    (9, "unknown always unknown unknown unknown never"),
+    (10, "always always never always never never"),
+  )
+
+  expect Relation.all.map(relation => "{n.compare(relation, constant(limit))}").join(" ") == answers
+}
+
+test "an expression equals itself" {
+  n = unknown("n", 0, 9)
+  expect n.compare(:equal, n) == Answer.always
+  expect n.compare(:less, n) == Answer.never
+}
