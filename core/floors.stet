@@ -24,3 +24,9 @@ pub proof fn at_most_quotient(k: Int, a: Int, b: Int) {
   require b > 0
   claim (k <= a.floor_div(b)) == (b * k <= a)
 }
+
+pub proof fn sign_of_progression(stride: Int, steps: Int, offset: Int) {
+  require 0 <= offset < stride
+  claim (stride * steps + offset >= 0) == (steps >= 0)
+  claim if offset > 0 { stride * steps + offset != 0 }
+}

@@ -1,7 +1,9 @@
 // Proves facts about a polynomial for every allowed assignment. False means "not proved".
 import ./atom { Values }
 import ./interval { interval }
+import ./floors
 import ./poly { Poly }
+import ./terms
 
 pub fn is_nonnegative(goal: Poly) -> Bool {
   claim if result {
@@ -38,6 +40,17 @@ pub fn is_nonzero(goal: Poly) -> Bool {
     every values: Values {
       if goal.allows(values) { goal.at(values) != 0 }
     }
+  }
+
+  // However an odd number's unknowns vary, it steps over 0.
+  if terms.progression(goal) is some(found) and found.offset.sign() > 0 {
+    prove every values: Values {
+      if goal.allows(values) { goal.at(values) != 0 }
+    } by {
+      floors.sign_of_progression(found.stride.exact(), found.steps.at(values), found.offset.exact())
+    }
+
+    return true
   }
 
   is_positive(goal) or is_positive(goal.neg())

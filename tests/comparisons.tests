@@ -32,3 +32,9 @@ test "an expression equals itself" {
   expect n.compare(:equal, n) == Answer.always
   expect n.compare(:less, n) == Answer.never
 }
+
+test "a multiple of 8 never equals a number that's 4 past one" {
+  (a, b) = (unknown("a", -99, 99, multiple_of: 8), unknown("b", -99, 99, multiple_of: 16))
+  expect a.compare(:equal, b.add_int(4)) == Answer.never
+  expect a.compare(:equal, b.add_int(8)) == Answer.unknown
+}

@@ -1,0 +1,131 @@
+// Ways to pick a polynomial apart. Callers treat the answers as guesses, and work out by exact
+// arithmetic what's left over. So all that's claimed of most is that they bring in no new unknown.
+import ./atom { Atom, Values }
+import ./number { Number }
+import ./poly { Poly, nested, zero }
+
+// Long division takes about a round for each degree. If it's cut short, more is left over.
+const max_division_rounds = 64
+
+// Whether `part` allows every assignment that `whole` does.
+pub spec fn is_made_from(part: Poly, whole: Poly) -> Bool {
+  every values: Values {
+    if whole.allows(values) { part.allows(values) }
+  }
+}
+
+pub fn constant_term(poly: Poly) -> Number {
+  match poly {
+    :constant(n) => n
+    :nested(nest) => constant_term(nest.plus)
+  }
+}
+
+// The greatest common divisor of the coefficients.
+pub fn content(poly: Poly) -> Number {
+  match poly {
+    :constant(n) => n.abs()
+    :nested(nest) => content(nest.times).gcd(content(nest.plus))
+  }
+}
+
+// The terms that have this atom, each divided by it.
+pub fn cofactor(poly: Poly, atom: Atom) -> Poly {
+  claim is_made_from(result, poly)
+
+  :nested(nest) = poly else return zero
+  if atom.outranks(nest.atom) { return zero }
+  if nest.atom == atom { return nest.times }
+  nested(nest.atom, cofactor(nest.times, atom), cofactor(nest.plus, atom))
+}
+
+// A quotient and what's left over.
+pub data Split { quotient: Poly, rest: Poly }
+
+// Long division, which takes out as many whole multiples of the divisor as it can. Coefficients
+// are rounded toward 0, so that no term changes its sign.
+pub fn long_division(dividend: Poly, divisor: Poly) -> Split {
+  claim every values: Values {
+    if dividend.allows(values) and divisor.allows(values) {
+      result.quotient.allows(values)
+        and result.rest.gives(
+          values,
+          dividend.at(values) - divisor.at(values) * result.quotient.at(values),
+        )
+    }
+  }
+
+  var quotient = zero, rest = dividend
+  for _ in 0..max_division_rounds {
+    invariant every values: Values {
+      if dividend.allows(values) and divisor.allows(values) {
+        quotient.allows(values)
+          and rest.gives(values, dividend.at(values) - divisor.at(values) * quotient.at(values))
+      }
+    }
+
+    part = over_leading_term(rest, divisor)
+    if part == zero { break }
+    quotient = quotient.add(part)
+    rest = rest.sub(divisor.mul(part))
+  }
+
+  Split { quotient, rest }
+}
+
+// The quotient, if long division leaves nothing over.
+pub fn exact_quotient(dividend: Poly, divisor: Poly) -> Poly? {
+  claim if result is some(quotient) {
+    every values: Values {
+      if dividend.allows(values) and divisor.allows(values) {
+        quotient.allows(values) and dividend.at(values) == divisor.at(values) * quotient.at(values)
+      }
+    }
+  }
+
+  split = long_division(dividend, divisor)
+  if split.rest == zero { split.quotient } else { none }
+}
+
+fn over_leading_term(poly: Poly, divisor: Poly) -> Poly {
+  claim is_made_from(result, poly)
+
+  match divisor {
+    :constant(n) => if n.sign() == 0 { zero } else { over_number(poly, n) }
+    :nested(nest) => over_leading_term(cofactor(poly, nest.atom), nest.times)
+  }
+}
+
+fn over_number(poly: Poly, divisor: Number) -> Poly {
+  claim is_made_from(result, poly)
+
+  match poly {
+    :constant(n) => :constant(n.truncated_div(divisor))
+    :nested(nest) =>
+      nested(nest.atom, over_number(nest.times, divisor), over_number(nest.plus, divisor))
+  }
+}
+
+// Stands for `stride * steps + offset`.
+pub data Progression { stride: Number, steps: Poly, offset: Number }
+
+// Finds the largest stride that a polynomial's values keep to, as in 8 * (x + 2*y - 1) + 5 for
+// 8*x + 16*y - 3. Returns none if that's 1, or if the polynomial is a constant.
+pub fn progression(poly: Poly) -> Progression? {
+  claim if result is some(found) {
+    0 <= found.offset.exact() < found.stride.exact() and every values: Values {
+      if poly.allows(values) {
+        found.steps.allows(values)
+          and poly.at(values)
+            == found.stride.exact() * found.steps.at(values) + found.offset.exact()
+      }
+    }
+  }
+
+  constant = constant_term(poly)
+  stride = content(poly.sub(:constant(constant)))
+  if stride.is_below(:small(2)) { return none }
+  offset = constant.floor_mod(stride)
+  steps = try exact_quotient(poly.sub(:constant(offset)), :constant(stride))
+  Progression { stride, steps, offset }
+}
