@@ -6,12 +6,11 @@
 pub module
 
 import big
-import ./core/atom { Atom }
+import ./core/atom { Atom, Declaration }
 import ./core/evaluation
 import ./core/floors
 import ./core/interval { interval }
-import ./core/number { Number }
-import ./core/poly { Poly }
+import ./core/poly { Poly, nested, zero }
 import ./core/prover
 import ./core/range { Range }
 
@@ -55,6 +54,11 @@ pub spec fn Expr.gives(self, values: Values, n: Int) -> Bool {
   @allows(values) and @at(values) == n
 }
 
+// Whether the expression allows these values just if `fits`, and then has that name's value.
+pub spec fn Expr.stands_for(self, name: Str, fits: Bool, values: Values) -> Bool {
+  @allows(values) == fits and if fits { values.get(name) == @at(values) }
+}
+
 pub spec fn Relation.holds(self, a: Int, b: Int) -> Bool {
   match self {
     :less => a < b
@@ -74,33 +78,45 @@ pub fn constant(n: Int) -> Expr {
 
 // Declares an unknown from `low` to `high`, including both.
 pub fn unknown(name: Str, low: Int, high: Int, multiple_of: Positive = 1) -> Expr fails EmptyRange {
-  claim if succeeds {
-    every values: Values {
-      result.allows(values)
-        == (values.get(name) is some(n) and low <= n <= high and n.floor_mod(multiple_of) == 0)
+  claim every values: Values {
+    fits = values.get(name) is some(n) and low <= n <= high and n.floor_mod(multiple_of) == 0
+    if succeeds { result.stands_for(name, fits, values) } else { not fits }
+  }
+
+  unknown_between(name, constant(low), constant(high), multiple_of)
+}
+
+// Declares an unknown that's at least 0 and is below `size`.
+pub fn index(name: Str, size: Expr, multiple_of: Positive = 1) -> Expr fails EmptyRange {
+  claim every values: Values {
+    fits =
+      values.get(name) is some(n) and 0 <= n < size.at(values) and n.floor_mod(multiple_of) == 0
+    if size.allows(values) {
+      if succeeds { result.stands_for(name, fits, values) } else { not fits }
     }
   }
 
-  claim if succeeds {
-    every values: Values {
-      if result.allows(values) { result.at(values) == values.get(name) }
-    }
+  unknown_between(name, constant(0), size.sub_int(1), multiple_of)
+}
+
+// Declares an unknown whose bounds are expressions. Both are included. An assignment that leaves it
+// no value isn't an allowed one, and the call fails if that's found to be true of them all.
+pub fn unknown_between(name: Str, low: Expr, high: Expr, multiple_of: Positive = 1) -> Expr
+    fails EmptyRange {
+  claim every values: Values {
+    fits = values.get(name) is some(n)
+      and low.allows(values)
+      and high.allows(values)
+      and low.at(values) <= n <= high.at(values)
+      and n.floor_mod(multiple_of) == 0
+    if succeeds { result.stands_for(name, fits, values) } else { not fits }
   }
 
-  step = Number.small(multiple_of)
-  first = Number.small(low).neg().floor_div(step).neg()
-  last = Number.small(high).floor_div(step)
-  if last.is_below(first) { fail EmptyRange { name } }
-  steps = Atom.declare(name, multiple_of, Range { low: first, high: last })
-  prove every values: Values {
-    steps.allows(values)
-      == (values.get(name) is some(n) and low <= n <= high and n.floor_mod(multiple_of) == 0)
-  } by {
-    floors.ends_in_steps(low, high, multiple_of, values.get(name) else 0)
-    unfold steps.allows(values)
-  }
-
-  Expr { poly: Poly.of_atom(steps).mul(:constant(step)) }
+  if prover.is_positive(low.poly.sub(high.poly)) { fail EmptyRange { name } }
+  declared = Declaration { name, step: multiple_of, low: low.poly, high: high.poly }
+  steps = Atom.declare(declared, interval(low.poly).low, interval(high.poly).high)
+    else fail EmptyRange { name }
+  Expr { poly: nested(steps, Poly.of_int(multiple_of), zero) }
 }
 
 pub fn Expr.add(self, other: Expr) -> Expr {

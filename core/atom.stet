@@ -1,6 +1,9 @@
 // The parts of an expression that algebra can't take apart.
 import fnv
 import splitmix
+import ./floors
+import ./number { Number }
+import ./poly { Poly }
 import ./range { Range }
 
 // An assignment of numbers to the unknowns' names.
@@ -11,34 +14,86 @@ pub type Step = Int where it >= 1
 pub type Atom = unknown(Frozen<Unknown>)
 
 // What's worked out once about an atom. The fingerprint is a hash, and comes first so that `==`
-// tells different atoms apart at once.
-pub data Summary { fingerprint: u64, range: Range }
+// tells different atoms apart at once. An atom is deeper than those that it's defined by.
+pub data Summary { fingerprint: u64, depth: Int, range: Range }
+
+// An unknown is from `low` to `high`, including both, and is a multiple of `step`.
+pub data Declaration { name: Text, step: Step, low: Poly, high: Poly }
 
 // Stands for an unknown divided by its step, which is its known divisor. So a multiple of 8 is 8
 // times an atom, and the rest of the package sees that divisor as an ordinary coefficient.
-pub type Unknown { pub readonly summary: Summary, pub readonly name: Text, pub readonly step: Step }
+pub type Unknown { pub readonly summary: Summary, pub readonly declared: Declaration }
+  claim every values: Values {
+    if @declared.allows(values) { @summary.range.has(@declared.steps_at(values)) }
+  }
+
+pub spec fn Declaration.allows(self, values: Values) -> Bool {
+  values.get(@name) is some(n)
+    and @low.allows(values)
+    and @high.allows(values)
+    and @low.at(values) <= n <= @high.at(values)
+    and n.floor_mod(@step) == 0
+}
+
+pub spec fn Declaration.steps_at(self, values: Values) -> Int {
+  (values.get(@name) else 0).floor_div(@step)
+}
 
 pub spec fn Atom.allows(self, values: Values) -> Bool {
   opaque
   match self {
-    :unknown(unknown) => values.get(unknown.name) is some(n)
-      and n.floor_mod(unknown.step) == 0
-      and unknown.summary.range.has(n.floor_div(unknown.step))
+    :unknown(unknown) => unknown.declared.allows(values)
   }
 }
 
 pub spec fn Atom.at(self, values: Values) -> Int {
   opaque
   match self {
-    :unknown(unknown) => (values.get(unknown.name) else 0).floor_div(unknown.step)
+    :unknown(unknown) => unknown.declared.steps_at(values)
   }
 }
 
-// The range is counted in steps.
-pub fn Atom.declare(name: Str, step: Step, range: Range) -> Atom {
-  fingerprint =
-    mix([fnv.hash_64(name), u64(step), range.low.fingerprint(), range.high.fingerprint()])
-  :unknown(Frozen.of(Unknown { summary: Summary { fingerprint, range }, name, step }))
+// `least` and `most` are numbers that the declared bounds stay between. Returns none if no multiple
+// of the step lies between those.
+pub fn Atom.declare(declared: Declaration, least: Number, most: Number) -> Atom? {
+  proved require every values: Values {
+    if declared.allows(values) {
+      least.exact() <= declared.low.at(values) and declared.high.at(values) <= most.exact()
+    }
+  }
+
+  claim every values: Values {
+    match result {
+      some(atom) => atom.allows(values) == declared.allows(values)
+        and (if atom.allows(values) {
+          values.get(declared.name) == declared.step * atom.at(values)
+        })
+      none => not declared.allows(values)
+    }
+  }
+
+  Declaration { name, step, low, high } = declared
+  range = Range {
+    low: least.neg().floor_div(:small(step)).neg(),
+    high: most.floor_div(:small(step)),
+  }
+
+  prove every values: Values {
+    if declared.allows(values) {
+      range.has(declared.steps_at(values)) and values.get(name) == step * declared.steps_at(values)
+    }
+  } by {
+    floors.ends_in_steps(least.exact(), most.exact(), step, values.get(name) else 0)
+  }
+
+  if range.high.is_below(range.low) { return none }
+  summary = Summary {
+    fingerprint: mix([fnv.hash_64(name), u64(step), fingerprint_of(low), fingerprint_of(high)]),
+    depth: 1 + max(depth_of(low), depth_of(high)),
+    range,
+  }
+
+  :unknown(Frozen.of(Unknown { summary, declared }))
 }
 
 pub fn Atom.summary(self) -> read Summary {
@@ -50,10 +105,24 @@ pub fn Atom.summary(self) -> read Summary {
 // The order of the atoms in a polynomial. If two fingerprints collide, less may cancel, but every
 // answer is still right.
 pub fn Atom.outranks(self, other: Atom) -> Bool {
-  @summary().fingerprint > other.summary().fingerprint
+  a = @summary()
+  b = other.summary()
+  (a.depth, a.fingerprint) > (b.depth, b.fingerprint)
 }
 
-pub fn mix(parts: [u64]) -> u64 {
+fn depth_of(poly: Poly) -> Int {
+  if poly is :nested(nest) { nest.atom.summary().depth } else { 0 }
+}
+
+fn fingerprint_of(poly: Poly) -> u64 {
+  match poly {
+    :constant(n) => n.fingerprint()
+    :nested(nest) =>
+      mix([nest.atom.summary().fingerprint, fingerprint_of(nest.times), fingerprint_of(nest.plus)])
+  }
+}
+
+fn mix(parts: [u64]) -> u64 {
   var hash = splitmix.increment
   for part in parts { hash = splitmix.mix(hash +% splitmix.mix(part)) }
   hash

@@ -1,5 +1,5 @@
 // Works out an expression's value, once its unknowns have theirs.
-import ./atom { Atom, Values }
+import ./atom { Atom, Declaration, Values }
 import ./number { Number }
 import ./poly { Poly }
 
@@ -34,16 +34,12 @@ fn evaluate_atom(atom: Atom, values: Values) -> Number fails BadValue {
 
   match atom {
     :unknown(unknown) => {
-      value = values.get(unknown.name) else fail :missing(unknown.name)
-      steps = Number.small(value.floor_div(unknown.step))
-      range = unknown.summary.range
-      if value.floor_mod(unknown.step) != 0
-          or steps.is_below(range.low)
-          or range.high.is_below(steps) {
-        fail :not_allowed(unknown.name)
-      }
-
-      steps
+      Declaration { name, step, low, high } = unknown.declared
+      value = values.get(name) else fail :missing(name)
+      is_inside = not Number.small(value).is_below(evaluate(low, values))
+        and not evaluate(high, values).is_below(:small(value))
+      if not is_inside or value.floor_mod(step) != 0 { fail :not_allowed(name) }
+      :small(value.floor_div(step))
     }
   }
 }

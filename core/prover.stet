@@ -1,18 +1,92 @@
 // Proves facts about a polynomial for every allowed assignment. False means "not proved".
-import ./atom { Values }
-import ./interval { interval }
+//
+// To show that `atom * times + plus` isn't negative, it puts the atom at whichever of its limits
+// makes the whole least, and goes on with what's left. A limit may be another expression, so
+// `size - index - 1` becomes 0 once the index is at its highest.
+import ./atom { Atom, Values }
 import ./floors
-import ./poly { Poly }
+import ./interval { interval }
+import ./limits { Limit, Side, limits, tightened }
+import ./poly { Poly, one }
 import ./terms
 
+// The search may branch at every atom, so it gives up after this many steps, plus a few for each
+// atom in the goal.
+const base_effort = 200
+const effort_per_atom = 4
+
+pub spec fn is_never_negative(poly: Poly) -> Bool {
+  every values: Values {
+    if poly.allows(values) { poly.at(values) >= 0 }
+  }
+}
+
 pub fn is_nonnegative(goal: Poly) -> Bool {
+  claim if result { is_never_negative(goal) }
+
+  var effort = base_effort + effort_per_atom * terms.size(goal)
+  search(goal, edit effort)
+}
+
+// allow(may-not-terminate): each call that recurses first spends some of the effort.
+fn search(goal: Poly, edit effort: Int) -> Bool {
+  claim if result { is_never_negative(goal) }
+
+  range = interval(goal)
+  if range.low.sign() >= 0 { return true }
+  if range.high.sign() < 0 or effort <= 0 { return false }
+  effort -= 1
+  tight = tightened(goal)
+  :nested(nest) = tight else return false
+  (rising, falling) = (nest.times, nest.times.neg())
+  if search(rising, edit effort) {
+    return holds_at_a_limit(tight, nest.atom, :lower, rising, edit effort)
+  }
+
+  if search(falling, edit effort) {
+    return holds_at_a_limit(tight, nest.atom, :upper, falling, edit effort)
+  }
+
+  // The slope could have either sign, so the goal has to hold at both ends.
+  holds_at_a_limit(tight, nest.atom, :lower, rising, edit effort)
+    and holds_at_a_limit(tight, nest.atom, :upper, falling, edit effort)
+}
+
+// `slope` is how fast the goal grows as the atom moves away from that side.
+fn holds_at_a_limit(goal: Poly, atom: Atom, side: Side, slope: Poly, edit effort: Int) -> Bool {
   claim if result {
     every values: Values {
-      if goal.allows(values) { goal.at(values) >= 0 }
+      if goal.allows(values)
+          and atom.allows(values)
+          and slope.allows(values)
+          and slope.at(values) >= 0 {
+        goal.at(values) >= 0
+      }
     }
   }
 
-  interval(goal).low.sign() >= 0
+  for limit in limits(atom, side) {
+    if search(at_limit(goal, slope, limit), edit effort) { return true }
+  }
+
+  false
+}
+
+// Removes an atom from the goal, and returns a goal that implies it.
+fn at_limit(goal: Poly, slope: Poly, limit: Limit) -> Poly {
+  claim every values: Values {
+    if goal.allows(values) and slope.allows(values) and limit.holds(values) {
+      result.allows(values)
+        and if slope.at(values) >= 0 and result.at(values) >= 0 { goal.at(values) >= 0 }
+    }
+  }
+
+  if terms.exact_quotient(slope, limit.scale) is some(times) {
+    return goal.sub(times.mul(limit.slack))
+  }
+
+  // The goal is a whole number, so it's enough that `scale * goal` is above `-scale`.
+  limit.scale.mul(goal.add(one)).sub(slope.mul(limit.slack)).add_int(-1)
 }
 
 pub fn is_positive(goal: Poly) -> Bool {

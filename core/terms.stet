@@ -14,6 +14,11 @@ pub spec fn is_made_from(part: Poly, whole: Poly) -> Bool {
   }
 }
 
+// How many times atoms appear in the polynomial, not counting those inside other atoms.
+pub fn size(poly: Poly) -> Int {
+  if poly is :nested(nest) { 1 + size(nest.times) + size(nest.plus) } else { 0 }
+}
+
 pub fn constant_term(poly: Poly) -> Number {
   match poly {
     :constant(n) => n

@@ -1,7 +1,8 @@
-import ./range { Range }
+import ./atom { Declaration }
 
 fn letter(name: Str) -> Poly {
-  Poly.of_atom(Atom.declare(name, 1, Range { low: :small(0), high: :small(9) }))
+  declared = Declaration { name, step: 1, low: zero, high: Poly.of_int(9) }
+  Poly.of_atom(Atom.declare(declared, :small(0), :small(9)) else panic("0 to 9 isn't empty"))
 }
 
 fn line(x: Int, y: Int, constant: Int) -> Poly {

@@ -1,4 +1,4 @@
-import symsize { BadValue, EmptyRange, constant, unknown }
+import symsize { BadValue, EmptyRange, constant, index, unknown, unknown_between }
 
 test "sums and products that are equal by algebra have one form" {
   (a, b) = (unknown("a", -9, 9), unknown("b", 0, 99))
@@ -29,4 +29,13 @@ test "only values that fit the declaration are evaluated" {
 test "a declaration that no number fits is refused" {
   expect unknown("n", 1, 0) fails EmptyRange { name: "n" }
   expect unknown("n", 1, 7, multiple_of: 8) fails EmptyRange { name: "n" }
+}
+
+test "bounds that always cross are refused, and ones that only may are accepted" {
+  n = unknown("n", 0, 9)
+  expect unknown_between("i", n.add_int(1), n) fails EmptyRange { name: "i" }
+  i = index("i", n)
+  expect i.evaluate(Map.of_pairs([("n", 3), ("i", 2)])).to_int() == 2
+  expect i.evaluate(Map.of_pairs([("n", 0), ("i", 0)])) fails BadValue.not_allowed("i")
+  expect i.evaluate(Map.of_pairs([("i", 2)])) fails BadValue.missing("n")
 }

@@ -1,4 +1,4 @@
-import symsize { Answer, Relation, constant, unknown }
+import symsize { Answer, Relation, constant, index, unknown, unknown_between }
 import ./helpers { bounds_of }
 
 test "bounds follow signs, and a known divisor narrows them" {
@@ -37,4 +37,34 @@ test "a multiple of 8 never equals a number that's 4 past one" {
   (a, b) = (unknown("a", -99, 99, multiple_of: 8), unknown("b", -99, 99, multiple_of: 16))
   expect a.compare(:equal, b.add_int(4)) == Answer.never
   expect a.compare(:equal, b.add_int(8)) == Answer.unknown
+}
+
+test "an offset into a padded image is proved to be inside it" {
+  height = unknown("height", 1, 4096).add_int(2)
+  width = unknown("width", 1, 4096).add_int(2)
+  offset = index("row", height).mul(width).add(index("column", width))
+  expect offset.compare(:less, height.mul(width)) == Answer.always
+  expect offset.add_int(1).compare(:less, height.mul(width)) == Answer.unknown
+  expect offset.compare(:less, constant(0)) == Answer.never
+}
+
+test "a product is proved positive even when its terms aren't" {
+  area = unknown("h", 3, 999).sub_int(2).mul(unknown("w", 3, 999).sub_int(2))
+  expect area.compare(:greater, constant(0)) == Answer.always
+  expect area.compare(:greater, constant(1)) == Answer.unknown
+}
+
+test "a vector's last lane is inside a size that's a multiple of its width" {
+  n = unknown("n", 0, 4096, multiple_of: 8)
+  start = index("start", n, multiple_of: 4)
+  expect start.add_int(3).compare(:less, n) == Answer.always
+  expect start.add_int(4).compare(:less, n) == Answer.unknown
+}
+
+test "bounds chain through other unknowns" {
+  n = unknown("n", -50, 50)
+  i = unknown_between("i", n.neg(), n)
+  j = unknown_between("j", i.add_int(1), n)
+  expect j.compare(:greater, n.neg()) == Answer.always
+  expect i.compare(:at_least, j) == Answer.never
 }
