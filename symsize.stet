@@ -9,7 +9,7 @@ import big
 import ./core/atom { Atom, Declaration }
 import ./core/evaluation
 import ./core/floors
-import ./core/interval { interval }
+import ./core/bounds { bounds }
 import ./core/poly { Poly, nested, zero }
 import ./core/prover
 import ./core/range { Range }
@@ -114,7 +114,7 @@ pub fn unknown_between(name: Str, low: Expr, high: Expr, multiple_of: Positive =
 
   if prover.is_positive(low.poly.sub(high.poly)) { fail EmptyRange { name } }
   declared = Declaration { name, step: multiple_of, low: low.poly, high: high.poly }
-  steps = Atom.declare(declared, interval(low.poly).low, interval(high.poly).high)
+  steps = Atom.declare(declared, bounds(low.poly).low, bounds(high.poly).high)
     else fail EmptyRange { name }
   Expr { poly: nested(steps, Poly.of_int(multiple_of), zero) }
 }
@@ -168,7 +168,7 @@ pub fn Expr.bounds(self) -> Bounds {
     if @allows(values) { result.low.value() <= @at(values) <= result.high.value() }
   }
 
-  range = interval(@poly)
+  range = bounds(@poly)
   Bounds { low: range.low.to_big(), high: range.high.to_big() }
 }
 

@@ -5,6 +5,7 @@ import ./floors
 import ./number { Number }
 import ./poly { Poly }
 import ./range { Range }
+import ./samples { Samples }
 
 // An assignment of numbers to the unknowns' names.
 pub type Values = Map<Text, Int>
@@ -15,7 +16,7 @@ pub type Atom = unknown(Frozen<Unknown>)
 
 // What's worked out once about an atom. The fingerprint is a hash, and comes first so that `==`
 // tells different atoms apart at once. An atom is deeper than those that it's defined by.
-pub data Summary { fingerprint: u64, depth: Int, range: Range }
+pub data Summary { fingerprint: u64, depth: Int, range: Range, samples: Samples }
 
 // An unknown is from `low` to `high`, including both, and is a multiple of `step`.
 pub data Declaration { name: Text, step: Step, low: Poly, high: Poly }
@@ -73,10 +74,7 @@ pub fn Atom.declare(declared: Declaration, least: Number, most: Number) -> Atom?
   }
 
   Declaration { name, step, low, high } = declared
-  range = Range {
-    low: least.neg().floor_div(:small(step)).neg(),
-    high: most.floor_div(:small(step)),
-  }
+  range = Range { low: least.ceil_div(:small(step)), high: most.floor_div(:small(step)) }
 
   prove every values: Values {
     if declared.allows(values) {
@@ -87,10 +85,12 @@ pub fn Atom.declare(declared: Declaration, least: Number, most: Number) -> Atom?
   }
 
   if range.high.is_below(range.low) { return none }
+  fingerprint = mix([fnv.hash_64(name), u64(step), fingerprint_of(low), fingerprint_of(high)])
   summary = Summary {
-    fingerprint: mix([fnv.hash_64(name), u64(step), fingerprint_of(low), fingerprint_of(high)]),
+    fingerprint,
     depth: 1 + max(depth_of(low), depth_of(high)),
     range,
+    samples: samples.choose(low, high, :small(step), fingerprint),
   }
 
   :unknown(Frozen.of(Unknown { summary, declared }))

@@ -85,6 +85,13 @@ pub fn Number.floor_mod(self, divisor: Number) -> Number {
   @sub(divisor.mul(@floor_div(divisor)))
 }
 
+// Divides, and rounds toward positive infinity.
+pub fn Number.ceil_div(self, divisor: Number) -> Number {
+  claim divisor.exact() != 0 and result.exact() == -(-@exact()).floor_div(divisor.exact())
+
+  @neg().floor_div(divisor).neg()
+}
+
 // Divides, and rounds toward 0.
 pub fn Number.truncated_div(self, divisor: Number) -> Number {
   @abs().floor_div(divisor.abs()).mul(:small(@sign() * divisor.sign()))

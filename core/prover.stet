@@ -8,6 +8,7 @@ import ./floors
 import ./interval { interval }
 import ./limits { Limit, Side, limits, tightened }
 import ./poly { Poly, one }
+import ./samples { sampled_range }
 import ./terms
 
 // The search may branch at every atom, so it gives up after this many steps, plus a few for each
@@ -35,6 +36,7 @@ fn search(goal: Poly, edit effort: Int) -> Bool {
   range = interval(goal)
   if range.low.sign() >= 0 { return true }
   if range.high.sign() < 0 or effort <= 0 { return false }
+  if sampled_range(goal) is some(seen) and seen.low.sign() < 0 { return false }
   effort -= 1
   tight = tightened(goal)
   :nested(nest) = tight else return false

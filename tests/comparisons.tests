@@ -68,3 +68,10 @@ test "bounds chain through other unknowns" {
   expect j.compare(:greater, n.neg()) == Answer.always
   expect i.compare(:at_least, j) == Answer.never
 }
+
+test "bounds take account of how the unknowns are related" {
+  n = unknown("n", 1, 1000)
+  expect bounds_of(n.sub(index("i", n))) == "1 to 1000"
+  expect bounds_of(n.sub_int(2).mul(unknown("m", 3, 12).sub_int(2))) == "-10 to 9980"
+  expect bounds_of(unknown_between("j", n, n.add_int(7)).sub(n)) == "0 to 7"
+}
