@@ -7,6 +7,7 @@ pub module
 
 import big
 import ./core/atom { Atom, Declaration }
+import ./core/division
 import ./core/evaluation
 import ./core/floors
 import ./core/bounds { bounds }
@@ -41,6 +42,13 @@ pub data EmptyRange { name: Text }
 
 pub EmptyRange is Shown {
   fn text(self) -> Text { "no number fits the declaration of {@name}" }
+}
+
+// A division was refused, since its divisor wasn't proved to be nonzero.
+pub data MightBeZero { divisor: Expr }
+
+pub MightBeZero is Shown {
+  fn text(self) -> Text { "the divisor might be zero" }
 }
 
 // Whether every unknown that the expression depends on has a value that fits its declaration.
@@ -157,10 +165,36 @@ pub fn Expr.neg(self) -> Expr {
   Expr { poly: @poly.neg() }
 }
 
+// Divides, and rounds toward negative infinity, as Python's `//` does.
+pub fn Expr.floor_div(self, divisor: Expr) -> Expr fails MightBeZero {
+  claim every values: Values {
+    if succeeds and @allows(values) and divisor.allows(values) {
+      divisor.at(values) != 0 and result.gives(values, @at(values).floor_div(divisor.at(values)))
+    }
+  }
+
+  parts = division.divide(@poly, divisor.poly) else fail MightBeZero { divisor }
+  Expr { poly: parts.quotient }
+}
+
+// The remainder of `floor_div`, which is 0 or has the divisor's sign, as with Python's `%`.
+pub fn Expr.floor_mod(self, divisor: Expr) -> Expr fails MightBeZero {
+  claim every values: Values {
+    if succeeds and @allows(values) and divisor.allows(values) {
+      divisor.at(values) != 0 and result.gives(values, @at(values).floor_mod(divisor.at(values)))
+    }
+  }
+
+  parts = division.divide(@poly, divisor.poly) else fail MightBeZero { divisor }
+  Expr { poly: parts.remainder }
+}
+
 // These are short for the same calls with `constant(n)`.
 pub fn Expr.add_int(self, n: Int) -> Expr { @add(constant(n)) }
 pub fn Expr.sub_int(self, n: Int) -> Expr { @sub(constant(n)) }
 pub fn Expr.mul_int(self, n: Int) -> Expr { @mul(constant(n)) }
+pub fn Expr.floor_div_int(self, n: Int) -> Expr fails MightBeZero { @floor_div(constant(n)) }
+pub fn Expr.floor_mod_int(self, n: Int) -> Expr fails MightBeZero { @floor_mod(constant(n)) }
 
 // Returns bounds that hold for every allowed assignment. They may be wider than the true ones.
 pub fn Expr.bounds(self) -> Bounds {

@@ -2,17 +2,18 @@
 import fnv
 import splitmix
 import ./floors
+import ./interval { is_within }
 import ./number { Number }
 import ./poly { Poly }
 import ./range { Range }
-import ./samples { Samples }
+import ./samples { Samples, samples_of }
 
 // An assignment of numbers to the unknowns' names.
 pub type Values = Map<Text, Int>
 
 pub type Step = Int where it >= 1
 
-pub type Atom = unknown(Frozen<Unknown>)
+pub type Atom = unknown(Frozen<Unknown>) | quotient(Frozen<Division>) | remainder(Frozen<Division>)
 
 // What's worked out once about an atom. The fingerprint is a hash, and comes first so that `==`
 // tells different atoms apart at once. An atom is deeper than those that it's defined by.
@@ -26,6 +27,23 @@ pub data Declaration { name: Text, step: Step, low: Poly, high: Poly }
 pub type Unknown { pub readonly summary: Summary, pub readonly declared: Declaration }
   claim every values: Values {
     if @declared.allows(values) { @summary.range.has(@declared.steps_at(values)) }
+  }
+
+// A division that couldn't be simplified. Its quotient and its remainder are each an atom.
+pub type Division {
+  pub readonly quotient: Summary,
+  pub readonly remainder: Summary,
+  pub readonly dividend: Poly,
+  pub readonly divisor: Poly,
+  pub readonly has_positive_divisor: Bool,
+}
+  claim every values: Values {
+    if @dividend.allows(values) and @divisor.allows(values) {
+      (a, b) = (@dividend.at(values), @divisor.at(values))
+      (if @has_positive_divisor { b > 0 } else { b != 0 })
+        and @quotient.range.has(a.floor_div(b))
+        and @remainder.range.has(a.floor_mod(b))
+    }
   }
 
 pub spec fn Declaration.allows(self, values: Values) -> Bool {
@@ -44,6 +62,8 @@ pub spec fn Atom.allows(self, values: Values) -> Bool {
   opaque
   match self {
     :unknown(unknown) => unknown.declared.allows(values)
+    :quotient(division) | :remainder(division) =>
+      division.dividend.allows(values) and division.divisor.allows(values)
   }
 }
 
@@ -51,6 +71,10 @@ pub spec fn Atom.at(self, values: Values) -> Int {
   opaque
   match self {
     :unknown(unknown) => unknown.declared.steps_at(values)
+    :quotient(division) =>
+      floors.quotient(division.dividend.at(values), division.divisor.at(values))
+    :remainder(division) =>
+      floors.remainder(division.dividend.at(values), division.divisor.at(values))
   }
 }
 
@@ -96,9 +120,53 @@ pub fn Atom.declare(declared: Declaration, least: Number, most: Number) -> Atom?
   :unknown(Frozen.of(Unknown { summary, declared }))
 }
 
+pub fn Division.new(dividend: Poly, divisor: Poly, dividends: Range, divisors: Range) -> Division {
+  proved require is_within(dividend, dividends) and is_within(divisor, divisors)
+  proved require every values: Values {
+    if divisor.allows(values) { divisor.at(values) != 0 }
+  }
+
+  claim result.dividend == dividend and result.divisor == divisor
+
+  (quotients, remainders) = (dividends.floor_div(divisors), dividends.floor_mod(divisors))
+  prove every values: Values {
+    if dividend.allows(values) and divisor.allows(values) {
+      (a, b) = (dividend.at(values), divisor.at(values))
+      dividends.has(a)
+        and divisors.has(b)
+        and quotients.has(a.floor_div(b))
+        and remainders.has(a.floor_mod(b))
+    }
+  } by {
+    range.division_is_in_range(dividends, divisors, dividend.at(values), divisor.at(values))
+  }
+
+  fingerprint = mix([fingerprint_of(dividend), fingerprint_of(divisor)])
+  depth = 1 + max(depth_of(dividend), depth_of(divisor))
+  (tops, bottoms) = (samples_of(dividend), samples_of(divisor))
+  quotient = Summary {
+    fingerprint,
+    depth,
+    range: quotients,
+    samples: samples.combine(tops, bottoms, (a, b) => a.floor_div(b)),
+  }
+
+  // The remainder is deeper, since the prover may rewrite it in terms of the quotient.
+  remainder = Summary {
+    fingerprint: mix([fingerprint]),
+    depth: depth + 1,
+    range: remainders,
+    samples: samples.combine(tops, bottoms, (a, b) => a.floor_mod(b)),
+  }
+
+  Division { quotient, remainder, dividend, divisor, has_positive_divisor: divisors.is_positive() }
+}
+
 pub fn Atom.summary(self) -> read Summary {
   match self {
     :unknown(unknown) => unknown.summary
+    :quotient(division) => division.quotient
+    :remainder(division) => division.remainder
   }
 }
 
@@ -133,4 +201,19 @@ pub proof fn Atom.is_in_range(self, values: Values) {
 
   unfold @allows(values)
   unfold @at(values)
+}
+
+// What a division's two atoms stand for.
+pub proof fn explain_division(division: Frozen<Division>, values: Values) {
+  spec is_allowed = division.dividend.allows(values) and division.divisor.allows(values)
+  spec (quotient, remainder) = (Atom.quotient(division), Atom.remainder(division))
+  spec (a, b) = (division.dividend.at(values), division.divisor.at(values))
+
+  claim quotient.allows(values) == is_allowed and remainder.allows(values) == is_allowed
+  claim if is_allowed {
+    b != 0 and quotient.at(values) == a.floor_div(b) and remainder.at(values) == a.floor_mod(b)
+  }
+
+  claim if is_allowed { a == b * quotient.at(values) + remainder.at(values) }
+  claim if is_allowed and division.has_positive_divisor { 0 <= remainder.at(values) < b }
 }

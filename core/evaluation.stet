@@ -41,5 +41,9 @@ fn evaluate_atom(atom: Atom, values: Values) -> Number fails BadValue {
       if not is_inside or value.floor_mod(step) != 0 { fail :not_allowed(name) }
       :small(value.floor_div(step))
     }
+    :quotient(division) =>
+      evaluate(division.dividend, values).floor_div(evaluate(division.divisor, values))
+    :remainder(division) =>
+      evaluate(division.dividend, values).floor_mod(evaluate(division.divisor, values))
   }
 }

@@ -1,5 +1,14 @@
 // Lemmas about floor division.
 
+// These have a value for every divisor, though no allowed assignment divides by 0.
+pub spec fn quotient(a: Int, b: Int) -> Int {
+  if b == 0 { 0 } else { a.floor_div(b) }
+}
+
+pub spec fn remainder(a: Int, b: Int) -> Int {
+  if b == 0 { 0 } else { a.floor_mod(b) }
+}
+
 pub proof fn splits(a: Int, b: Int) {
   require b != 0
   claim a == b * a.floor_div(b) + a.floor_mod(b)
@@ -29,4 +38,27 @@ pub proof fn sign_of_progression(stride: Int, steps: Int, offset: Int) {
   require 0 <= offset < stride
   claim (stride * steps + offset >= 0) == (steps >= 0)
   claim if offset > 0 { stride * steps + offset != 0 }
+}
+
+pub proof fn both_negated(a: Int, b: Int) {
+  claim if b != 0 {
+    (-a).floor_div(-b) == a.floor_div(b) and (-a).floor_mod(-b) == -a.floor_mod(b)
+  }
+}
+
+// A quotient grows with its dividend, and moves toward 0 as its divisor grows.
+pub proof fn quotients_are_ordered(a: Int, b: Int, c: Int, d: Int) {
+  claim if a <= c and b > 0 and d > 0 and (if a >= 0 { b >= d } else { b <= d }) {
+    a.floor_div(b) <= c.floor_div(d)
+  }
+
+  claim if a <= c and b > 0 and d > 0 and (if c >= 0 { b >= d } else { b <= d }) {
+    a.floor_div(b) <= c.floor_div(d)
+  }
+}
+
+pub proof fn parts_are_small(a: Int, b: Int) {
+  require b != 0
+  claim a.floor_div(b).abs() <= a.abs()
+  claim if a >= 0 and b > 0 { a.floor_mod(b) <= a }
 }

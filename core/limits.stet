@@ -1,5 +1,5 @@
 // The inequalities that an atom is known to satisfy, which are all that the prover knows of it.
-import ./atom { Atom, Values }
+import ./atom { Atom, Division, Unknown, Values, explain_division }
 import ./floors
 import ./number
 import ./poly { Poly, one }
@@ -26,13 +26,27 @@ pub fn limits(atom: Atom, side: Side) -> List<Limit> {
     }
   }
 
-  var found = List<Limit>()
+  numeric = numeric_limit(atom, side)
   match atom {
-    :unknown(unknown) => if declared_limit(unknown, side) is some(limit) { found.push(limit) }
+    :unknown(unknown) => if declared_limit(unknown, side) is some(limit) {
+      [limit, numeric]
+    } else {
+      [numeric]
+    }
+    :quotient(division) if division.has_positive_divisor => [
+      quotient_limit(division, side),
+      numeric,
+    ]
+    :quotient(_) => [numeric]
+    :remainder(division) => {
+      identity = remainder_identity(division, side)
+      if side is :upper and division.has_positive_divisor and division.divisor is :nested(_) {
+        [below_divisor(division), numeric, identity]
+      } else {
+        [numeric, identity]
+      }
+    }
   }
-
-  found.push(numeric_limit(atom, side))
-  found
 }
 
 fn numeric_limit(atom: Atom, side: Side) -> Limit {
@@ -48,7 +62,7 @@ fn numeric_limit(atom: Atom, side: Side) -> Limit {
 }
 
 // Returns none for a bound that's a number, since the atom's range says as much.
-fn declared_limit(unknown: Frozen<atom.Unknown>, side: Side) -> Limit? {
+fn declared_limit(unknown: Frozen<Unknown>, side: Side) -> Limit? {
   claim if result is some(limit) {
     every values: Values {
       if Atom.unknown(unknown).allows(values) { limit.holds(values) }
@@ -71,6 +85,57 @@ fn declared_limit(unknown: Frozen<atom.Unknown>, side: Side) -> Limit? {
   tight = tightened(loose)
   scale = terms.content(terms.cofactor(tight, :unknown(unknown))).max(number.one)
   Limit { scale: :constant(scale), slack: tight }
+}
+
+// Says that `dividend - divisor * quotient` is from 0 to `divisor - 1`.
+fn quotient_limit(division: Frozen<Division>, side: Side) -> Limit {
+  claim every values: Values {
+    if division.has_positive_divisor and Atom.quotient(division).allows(values) {
+      result.holds(values)
+    }
+  } by {
+    explain_division(division, values)
+  }
+
+  left = left_over(division)
+  slack = if side is :lower { division.divisor.add_int(-1).sub(left) } else { left }
+  Limit { scale: division.divisor, slack }
+}
+
+fn below_divisor(division: Frozen<Division>) -> Limit {
+  claim every values: Values {
+    if division.has_positive_divisor and Atom.remainder(division).allows(values) {
+      result.holds(values)
+    }
+  } by {
+    explain_division(division, values)
+  }
+
+  remainder = Poly.of_atom(:remainder(division))
+  Limit { scale: one, slack: slack(remainder, :upper, division.divisor.add_int(-1)) }
+}
+
+// A remainder equals what its quotient leaves over, which limits it on both sides.
+fn remainder_identity(division: Frozen<Division>, side: Side) -> Limit {
+  claim every values: Values {
+    if Atom.remainder(division).allows(values) { result.holds(values) }
+  } by {
+    explain_division(division, values)
+  }
+
+  Limit { scale: one, slack: slack(Poly.of_atom(:remainder(division)), side, left_over(division)) }
+}
+
+fn left_over(division: Frozen<Division>) -> Poly {
+  claim every values: Values {
+    if Atom.quotient(division).allows(values) {
+      result.gives(values, Atom.remainder(division).at(values))
+    }
+  } by {
+    explain_division(division, values)
+  }
+
+  division.dividend.sub(division.divisor.mul(Poly.of_atom(:quotient(division))))
 }
 
 fn slack(value: Poly, side: Side, bound: Poly) -> Poly {

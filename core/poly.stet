@@ -33,6 +33,12 @@ pub spec fn Poly.gives(self, values: Values, n: Int) -> Bool {
   @allows(values) and @at(values) == n
 }
 
+pub spec fn Poly.is_always_positive(self) -> Bool {
+  every values: Values {
+    if @allows(values) { @at(values) > 0 }
+  }
+}
+
 pub fn Poly.of_int(n: Int) -> Poly {
   claim every values: Values { result.gives(values, n) }
 

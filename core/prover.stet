@@ -92,11 +92,7 @@ fn at_limit(goal: Poly, slope: Poly, limit: Limit) -> Poly {
 }
 
 pub fn is_positive(goal: Poly) -> Bool {
-  claim if result {
-    every values: Values {
-      if goal.allows(values) { goal.at(values) > 0 }
-    }
-  }
+  claim if result { goal.is_always_positive() }
 
   is_nonnegative(goal.add_int(-1))
 }

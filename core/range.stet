@@ -1,4 +1,5 @@
 // Interval arithmetic. It's quick, and is exact as long as no unknown appears twice.
+import ./floors
 import ./number { Number, one, zero }
 
 // The numbers from `low` to `high`, including both.
@@ -19,6 +20,42 @@ pub fn Range.mul(self, other: Range) -> Range {
   (a, b) = (@low.mul(other.low), @low.mul(other.high))
   (c, d) = (@high.mul(other.low), @high.mul(other.high))
   Range { low: a.min(b).min(c.min(d)), high: a.max(b).max(c.max(d)) }
+}
+
+pub fn Range.is_positive(self) -> Bool { @low.sign() > 0 and @high.sign() > 0 }
+
+// The range of the quotients, for any divisor but 0.
+pub fn Range.floor_div(self, divisors: Range) -> Range {
+  if not divisors.is_positive() {
+    most = @low.abs().max(@high.abs())
+    return Range { low: most.neg(), high: most }
+  }
+
+  Range {
+    low: @low.floor_div(if @low.sign() >= 0 { divisors.high } else { divisors.low }),
+    high: @high.floor_div(if @high.sign() >= 0 { divisors.low } else { divisors.high }),
+  }
+}
+
+// The range of the remainders, for any divisor but 0.
+pub fn Range.floor_mod(self, divisors: Range) -> Range {
+  (low, high) = (divisors.low.add(one).min(zero), divisors.high.sub(one).max(zero))
+  Range { low, high: if @low.sign() >= 0 { high.min(@high) } else { high } }
+}
+
+pub proof fn division_is_in_range(x: Range, y: Range, a: Int, b: Int) {
+  claim if x.has(a) and y.has(b) and b != 0 { x.floor_div(y).has(a.floor_div(b)) }
+  claim if x.has(a) and y.has(b) and b != 0 { x.floor_mod(y).has(a.floor_mod(b)) }
+
+  if b != 0 {
+    floors.parts_are_small(a, b)
+    floors.splits(a, b)
+  }
+
+  floors.quotients_are_ordered(x.low.exact(), y.high.exact(), a, b)
+  floors.quotients_are_ordered(x.low.exact(), y.low.exact(), a, b)
+  floors.quotients_are_ordered(a, b, x.high.exact(), y.low.exact())
+  floors.quotients_are_ordered(a, b, x.high.exact(), y.high.exact())
 }
 
 pub spec fn least_corner(x: Range, y: Range) -> Int {

@@ -1,0 +1,44 @@
+import symsize { Answer, MightBeZero, constant, index, unknown }
+import ./helpers { bounds_of }
+
+test "a divisor that might be zero is refused" {
+  (x, n) = (unknown("x", 1, 99), unknown("n", 0, 9))
+  divisor =
+    each(constant(0), n, n.neg(), n.sub_int(4), x.sub(n), x.floor_mod_int(3), x.floor_div_int(2))
+  expect x.floor_div(divisor) fails MightBeZero { .. }
+  expect x.floor_mod(divisor) fails MightBeZero { .. }
+  expect constant(0).floor_div(divisor) fails MightBeZero { .. }
+  expect divisor.floor_div(divisor) fails MightBeZero { .. }
+}
+
+test "a divisor that's never zero is accepted, whatever its sign" {
+  (x, n) = (unknown("x", -99, 99), unknown("n", 0, 9))
+  divisor =
+    each(constant(-3), n.add_int(1), n.sub_int(10), n.sub(index("i", n)), x.mul_int(2).add_int(1))
+  expect x.floor_div(divisor) succeeds
+  expect x.floor_mod(divisor) succeeds
+}
+
+test "quotients round down, and remainders have the divisor's sign" {
+  x = unknown("x", -7, 7)
+  expect bounds_of(x.floor_div_int(2)) == "-4 to 3"
+  expect bounds_of(x.floor_mod_int(3)) == "0 to 2"
+  expect bounds_of(x.floor_mod_int(-3)) == "-2 to 0"
+}
+
+test "the row and the column of an index are proved to be inside the image" {
+  (height, width) = (unknown("height", 1, 500), unknown("width", 1, 4096))
+  i = index("i", height.mul(width))
+  expect i.floor_div(width).compare(:less, height) == Answer.always
+  expect i.floor_mod(width).compare(:less, width) == Answer.always
+  expect i.floor_mod(width).compare(:at_most, i) == Answer.always
+  expect bounds_of(i.floor_div(width)) == "0 to 499"
+}
+
+test "enough tiles cover a size, and the last one starts inside it" {
+  (n, tile) = (unknown("n", 1, 1 << 40), unknown("tile", 1, 1024))
+  tiles = n.add(tile).sub_int(1).floor_div(tile)
+  expect tiles.mul(tile).compare(:at_least, n) == Answer.always
+  expect index("t", tiles).mul(tile).compare(:less, n) == Answer.always
+  expect tiles.mul(tile).compare(:equal, n) == Answer.unknown
+}
