@@ -9,9 +9,11 @@ import big
 import ./core/atom { Atom, Declaration }
 import ./core/division
 import ./core/evaluation
+import ./core/outline { outline }
 import ./core/floors
 import ./core/bounds { bounds }
 import ./core/poly { Poly, nested, zero }
+import ./core/printing
 import ./core/prover
 import ./core/range { Range }
 
@@ -20,6 +22,11 @@ import ./core/range { Range }
 pub type Expr { poly: Poly }
 
 pub Expr is Equal
+
+// An expression prints in Python's notation, as in `4*(i // width) + j % 4`.
+pub Expr is Shown {
+  fn text(self) -> Text { printing.text(@poly) }
+}
 
 // An assignment of numbers to the unknowns' names.
 pub type Values = Map<Text, Int>
@@ -37,6 +44,12 @@ pub type Relation = less | at_most | equal | not_equal | at_least | greater
 // `:unknown` means that neither of the others was proved.
 pub type Answer = always | never | unknown
 
+// `:add`, `:sub`, `:mul`, `:floor_div` or `:floor_mod`.
+pub type Operator = outline.Operator
+
+// An expression's last operation. The operands are expressions, so each has its own bounds.
+pub type Node = constant(big.Integer) | unknown(Text) | neg(Expr) | binary(Operator, Expr, Expr)
+
 // No number fits the declaration of this unknown.
 pub data EmptyRange { name: Text }
 
@@ -48,7 +61,7 @@ pub EmptyRange is Shown {
 pub data MightBeZero { divisor: Expr }
 
 pub MightBeZero is Shown {
-  fn text(self) -> Text { "the divisor might be zero" }
+  fn text(self) -> Text { "the divisor {@divisor} might be zero" }
 }
 
 // Whether every unknown that the expression depends on has a value that fits its declaration.
@@ -65,6 +78,18 @@ pub spec fn Expr.gives(self, values: Values, n: Int) -> Bool {
 // Whether the expression allows these values just if `fits`, and then has that name's value.
 pub spec fn Expr.stands_for(self, name: Str, fits: Bool, values: Values) -> Bool {
   @allows(values) == fits and if fits { values.get(name) == @at(values) }
+}
+
+// Whether the operation gives `n`, from operands that allow these values.
+pub spec fn Node.gives(self, values: Values, n: Int) -> Bool {
+  match self {
+    :constant(number) => number.value() == n
+    :unknown(name) => values.get(name) == n
+    :neg(operand) => operand.gives(values, -n)
+    :binary(operator, left, right) => left.allows(values)
+      and right.allows(values)
+      and operator.gives(left.at(values), right.at(values), n)
+  }
 }
 
 pub spec fn Relation.holds(self, a: Int, b: Int) -> Bool {
@@ -248,6 +273,20 @@ table opposite(relation: Relation) -> Relation {
   :not_equal => :equal
   :at_least  => :less
   :greater   => :at_most
+}
+
+// Takes the expression apart, for a code generator to walk. Its text is written from these nodes.
+pub fn Expr.node(self) -> Node {
+  claim every values: Values {
+    if @allows(values) { result.gives(values, @at(values)) }
+  }
+
+  match outline(@poly) {
+    :constant(n) => :constant(n.to_big())
+    :unknown(name) => :unknown(name)
+    :neg(operand) => :neg(Expr { poly: operand })
+    :binary(operator, left, right) => :binary(operator, Expr { poly: left }, Expr { poly: right })
+  }
 }
 
 // Returns the expression's value. It needs a value for each unknown that's left in the expression,

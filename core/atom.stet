@@ -217,3 +217,13 @@ pub proof fn explain_division(division: Frozen<Division>, values: Values) {
   claim if is_allowed { a == b * quotient.at(values) + remainder.at(values) }
   claim if is_allowed and division.has_positive_divisor { 0 <= remainder.at(values) < b }
 }
+
+// What an unknown's atom stands for.
+pub proof fn explain_unknown(unknown: Frozen<Unknown>, values: Values) {
+  spec steps = Atom.unknown(unknown)
+
+  claim steps.allows(values) == unknown.declared.allows(values)
+  claim if steps.allows(values) {
+    values.get(unknown.declared.name) == unknown.declared.step * steps.at(values)
+  }
+}

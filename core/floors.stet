@@ -15,6 +15,13 @@ pub proof fn splits(a: Int, b: Int) {
   claim 0 <= a.floor_mod(b) < b or b < a.floor_mod(b) <= 0
 }
 
+// There's only one way to split a number into a multiple of the divisor and a remainder.
+pub proof fn is_unique(a: Int, b: Int, quotient: Int, remainder: Int) {
+  claim if a == b * quotient + remainder and (0 <= remainder < b or b < remainder <= 0) {
+    a.floor_div(b) == quotient and a.floor_mod(b) == remainder
+  }
+}
+
 // Counting in steps loses nothing, if the low end is rounded up and the high end is rounded down.
 pub proof fn ends_in_steps(low: Int, high: Int, step: Int, n: Int) {
   require step > 0

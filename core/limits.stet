@@ -77,9 +77,7 @@ fn declared_limit(unknown: Frozen<Unknown>, side: Side) -> Limit? {
   prove every values: Values {
     if Atom.unknown(unknown).allows(values) { loose.allows(values) and loose.at(values) >= 0 }
   } by {
-    unfold Atom.unknown(unknown).allows(values)
-    unfold Atom.unknown(unknown).at(values)
-    floors.splits(values.get(declared.name) else 0, declared.step)
+    atom.explain_unknown(unknown, values)
   }
 
   tight = tightened(loose)

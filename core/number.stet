@@ -31,6 +31,14 @@ pub fn Number.to_big(self) -> big.Integer {
   }
 }
 
+// For sorting, where it doesn't matter that all large numbers tie.
+pub fn Number.sort_key(self) -> i128 {
+  match self {
+    :small(n) => n
+    :large(_) => i128(@sign()) << 64
+  }
+}
+
 pub fn Number.add(self, other: Number) -> Number {
   claim result.exact() == @exact() + other.exact()
 

@@ -14,6 +14,13 @@ pub spec fn is_made_from(part: Poly, whole: Poly) -> Bool {
   }
 }
 
+// Whether the atom allows every assignment that the polynomial does.
+pub spec fn is_in(atom: Atom, poly: Poly) -> Bool {
+  every values: Values {
+    if poly.allows(values) { atom.allows(values) }
+  }
+}
+
 // How many times atoms appear in the polynomial, not counting those inside other atoms.
 pub fn size(poly: Poly) -> Int {
   if poly is :nested(nest) { 1 + size(nest.times) + size(nest.plus) } else { 0 }
@@ -24,6 +31,50 @@ pub fn constant_term(poly: Poly) -> Number {
     :constant(n) => n
     :nested(nest) => constant_term(nest.plus)
   }
+}
+
+// The coefficient of the term that has the highest atoms.
+pub fn leading_coefficient(poly: Poly) -> Number {
+  match poly {
+    :constant(n) => n
+    :nested(nest) => leading_coefficient(nest.times)
+  }
+}
+
+// The polynomial's terms, each of which is a number times some atoms.
+pub fn terms(poly: Poly) -> List<Poly> {
+  claim every term in result { is_made_from(term, poly) }
+
+  match poly {
+    :constant(_) => if poly == zero { [] } else { [poly] }
+    :nested(nest) => {
+      var found = terms(nest.plus)
+      for term in terms(nest.times) {
+        invariant every each in found { is_made_from(each, poly) }
+
+        found.push(nested(nest.atom, term, zero))
+      }
+
+      found
+    }
+  }
+}
+
+// Each of the polynomial's atoms once, from the highest down, without those inside other atoms.
+pub fn atoms(poly: Poly) -> List<Atom> {
+  claim every atom in result { is_in(atom, poly) }
+
+  var found = all_atoms(poly)
+  found.sort_with((a, b) => a.outranks(b))
+  found.dedup()
+  found
+}
+
+fn all_atoms(poly: Poly) -> List<Atom> {
+  claim every atom in result { is_in(atom, poly) }
+
+  :nested(nest) = poly else return []
+  all_atoms(nest.plus) + all_atoms(nest.times) + [nest.atom]
 }
 
 // The greatest common divisor of the coefficients.

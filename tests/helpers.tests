@@ -1,6 +1,28 @@
-import symsize { Expr }
+import symsize { Expr, index, unknown }
+import ./formulas { build, parse }
 
-pub fn bounds_of(expr: Expr) -> Text {
-  bounds = expr.bounds()
+// Builds an expression from its text, over the unknowns that most tests share.
+pub fn expr(text: Str) -> Expr {
+  (d, h, w) = (unknown("d", 1, 64), unknown("h", 1, 1000), unknown("w", 1, 1000))
+  unknowns = Map<Text, Expr>.of_pairs([
+    ("x", unknown("x", -1000, 1000)),
+    ("y", unknown("y", -1000, 1000)),
+    ("n", unknown("n", 0, 4096, multiple_of: 8)),
+    ("lane", unknown("lane", 0, 3)),
+    ("row", index("row", h)),
+    ("col", index("col", w)),
+    ("i", index("i", h.mul(w))),
+    ("d", d),
+    ("h", h),
+    ("w", w),
+  ])
+
+  build(parse(text), unknowns)
+}
+
+pub fn simplified(text: Str) -> Text { "{expr(text)}" }
+
+pub fn bounds_of(value: Expr) -> Text {
+  bounds = value.bounds()
   "{bounds.low} to {bounds.high}"
 }

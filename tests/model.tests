@@ -1,106 +1,8 @@
 // Compares the package with plain arithmetic, on random formulas and on every allowed assignment of
 // a few small unknowns.
 import random
-import symsize { Expr, MightBeZero, Relation, Values, constant, index, unknown }
-
-pub type Operator = add | sub | mul | floor_div | floor_mod
-pub type Formula = number(Int) | name(Text) | apply(Operator, Formula, Formula)
-
-pub fn declare_unknowns() -> Map<Text, Expr> {
-  w = unknown("w", 1, 3)
-  Map.of_pairs([
-    ("x", unknown("x", -5, 6)),
-    ("n", unknown("n", -5, 9, multiple_of: 4)),
-    ("m", unknown("m", -2, -1)),
-    ("c", index("c", w)),
-    ("w", w),
-  ])
-}
-
-pub fn all_assignments() -> List<Values> {
-  var all = List<Values>()
-  for x in -5..=6 {
-    for n in [-4, 0, 4, 8] {
-      for m in [-2, -1] {
-        for (c, w) in [(0, 1), (0, 2), (1, 2), (0, 3), (1, 3), (2, 3)] {
-          all.push(Map.of_pairs([("x", x), ("n", n), ("m", m), ("c", c), ("w", w)]))
-        }
-      }
-    }
-  }
-
-  all
-}
-
-pub fn random_formula(edit rng: random.Rng, depth: Int) -> Formula {
-  if depth == 0 or rng.below(8) == 0 {
-    return if rng.below(4) == 0 {
-      :number(rng.below(17) - 8)
-    } else {
-      :name(pick(edit rng, "x x n m c w"))
-    }
-  }
-
-  operator = Operator.all[rng.below(5)]
-  left = random_formula(edit rng, depth - 1)
-
-  // Most formulas might be zero, so most divisors are chosen from those that can't be.
-  is_scaling = operator is :mul | :floor_div | :floor_mod and rng.below(4) > 0
-  :apply(
-    operator,
-    left,
-    if is_scaling { random_scale(edit rng) } else { random_formula(edit rng, depth - 1) },
-  )
-}
-
-pub fn random_scale(edit rng: random.Rng) -> Formula {
-  match rng.below(8) {
-    0 => :apply(:mul, :name("w"), :number(2 + rng.below(3)))
-    1 => :apply(:add, :name("w"), :number(1))
-    2 | 3 => :name(pick(edit rng, "w w w m"))
-    else => :number([2, 2, 3, 4, 4, 6, 8, 12, -2, -4][rng.below(10)])
-  }
-}
-
-fn pick(edit rng: random.Rng, names: Str) -> Text {
-  words = names.words().list()
-  words[rng.below(words.size)]
-}
-
-// Returns none if the formula divides by 0.
-pub fn plain_value(formula: Formula, values: Values) -> Int? {
-  match formula {
-    :number(n) => n
-    :name(name) => values[name]
-    :apply(operator, left, right) => {
-      (a, b) = (try plain_value(left, values), try plain_value(right, values))
-      match operator {
-        :add => a + b
-        :sub => a - b
-        :mul => a * b
-        :floor_div => if b == 0 { none } else { a.floor_div(b) }
-        :floor_mod => if b == 0 { none } else { a.floor_mod(b) }
-      }
-    }
-  }
-}
-
-pub fn build(formula: Formula, unknowns: Map<Text, Expr>) -> Expr fails MightBeZero {
-  match formula {
-    :number(n) => constant(n)
-    :name(name) => unknowns[name]
-    :apply(operator, left, right) => {
-      (a, b) = (build(left, unknowns), build(right, unknowns))
-      match operator {
-        :add => a.add(b)
-        :sub => a.sub(b)
-        :mul => a.mul(b)
-        :floor_div => a.floor_div(b)
-        :floor_mod => a.floor_mod(b)
-      }
-    }
-  }
-}
+import symsize { Relation }
+import ./formulas { all_assignments, build, declare_unknowns, parse, plain_value, random_formula }
 
 fn plain_answer(relation: Relation, a: Int, b: Int) -> Bool {
   match relation {
@@ -136,4 +38,18 @@ test "values, bounds and comparisons agree with plain arithmetic" {
   }
 
   expect accepted > 500
+}
+
+test "an expression's text, read as Python would, computes the expression" {
+  set_time_limit(120s)
+  (unknowns, assignments) = (declare_unknowns(), all_assignments())
+  var rng = random.new(2)
+  for _ in 0..1000 {
+    formula = random_formula(edit rng, 4)
+    expr = build(formula, unknowns) catch _ { continue }
+    printed = parse("{expr}")
+    for values in assignments {
+      expect plain_value(printed, values) == plain_value(formula, values)
+    }
+  }
 }

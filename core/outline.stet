@@ -1,0 +1,151 @@
+// Turns a polynomial back into the operations that a person would write, one at a time.
+import ./atom { Atom, Unknown, Values, explain_division }
+import ./floors
+import ./number { Number }
+import ./poly { Poly, one }
+import ./terms
+
+pub type Operator = add | sub | mul | floor_div | floor_mod
+
+// Whether `a` and `b` give `n` by this operation, without dividing by 0.
+pub spec fn Operator.gives(self, a: Int, b: Int, n: Int) -> Bool {
+  match self {
+    :add => n == a + b
+    :sub => n == a - b
+    :mul => n == a * b
+    :floor_div => b != 0 and n == a.floor_div(b)
+    :floor_mod => b != 0 and n == a.floor_mod(b)
+  }
+}
+
+// A polynomial's last operation.
+pub type Outline = constant(Number) | unknown(Text) | neg(Poly) | binary(Operator, Poly, Poly)
+
+pub spec fn Outline.gives(self, values: Values, n: Int) -> Bool {
+  match self {
+    :constant(number) => number.exact() == n
+    :unknown(name) => values.get(name) == n
+    :neg(operand) => operand.gives(values, -n)
+    :binary(operator, left, right) => left.allows(values)
+      and right.allows(values)
+      and operator.gives(left.at(values), right.at(values), n)
+  }
+}
+
+pub spec fn Outline.computes(self, poly: Poly) -> Bool {
+  every values: Values {
+    if poly.allows(values) { @gives(values, poly.at(values)) }
+  }
+}
+
+pub fn outline(poly: Poly) -> Outline {
+  claim result.computes(poly)
+
+  if poly is :constant(n) { return :constant(n) }
+  parts = terms.terms(poly)
+  if parts.size == 1 { outline_product(poly) } else { outline_sum(poly, last_term(parts)) }
+}
+
+fn outline_sum(poly: Poly, last: Poly) -> Outline {
+  claim if terms.is_made_from(last, poly) { result.computes(poly) }
+
+  rest = poly.sub(last)
+  if is_negative(last) { :binary(:sub, rest, last.neg()) } else { :binary(:add, rest, last) }
+}
+
+// Terms go from the largest stride to the smallest, as in `4*row + column - 1`. A sum doesn't start
+// with a minus sign if it has a positive term, so it's `7 - i`.
+fn last_term(parts: [Poly]) -> Poly {
+  claim parts.has(result)
+
+  has_positive_start = parts.any(part => part is :nested(_) and not is_negative(part))
+  last = parts.max_by(
+    part => (
+      has_positive_start and part is :constant(_),
+      is_negative(part),
+      part is :constant(_),
+      -terms.size(part),
+      -terms.leading_coefficient(part).abs().sort_key(),
+      first_name(part),
+    )
+  )
+
+  last else panic("a polynomial that isn't constant has terms")
+}
+
+fn is_negative(poly: Poly) -> Bool { terms.leading_coefficient(poly).sign() < 0 }
+
+// A name from inside the polynomial, to sort by.
+fn first_name(poly: Poly) -> Text {
+  if poly is :nested(nest) { name_in(nest.atom) } else { "" }
+}
+
+fn name_in(atom: Atom) -> Text {
+  match atom {
+    :unknown(unknown) => unknown.declared.name
+    :quotient(division) | :remainder(division) => first_name(division.dividend)
+  }
+}
+
+// The coefficient goes first, and then the atoms from the deepest down, as in `4*row*width`.
+fn outline_product(term: Poly) -> Outline {
+  claim result.computes(term)
+
+  atoms = terms.atoms(term)
+  atom = atoms.max_by(each => (-each.summary().depth, name_in(each)))
+    else panic("the term isn't constant")
+
+  // An unknown's atom is counted in steps, so it takes its step back from the coefficient.
+  step = if atom is :unknown(unknown) { Number.small(unknown.declared.step) } else { number.one }
+  scale = terms.leading_coefficient(term).gcd(step)
+  last = Poly.of_atom(atom).mul(:constant(scale))
+  rest = terms.exact_quotient(term, last) else panic("a term is a multiple of its factors")
+  if rest == one { return outline_atom(atom, scale) }
+  if rest == Poly.of_int(-1) { :neg(last) } else { :binary(:mul, rest, last) }
+}
+
+// The outline of `scale * atom`, where the scale divides the atom's step.
+fn outline_atom(atom: Atom, scale: Number) -> Outline {
+  claim every values: Values {
+    if atom.allows(values) { result.gives(values, scale.exact() * atom.at(values)) }
+  } by {
+    if atom is :quotient(division) | :remainder(division) { explain_division(division, values) }
+  }
+
+  match atom {
+    :unknown(unknown) => outline_unknown(unknown, scale)
+    :quotient(division) if scale == number.one =>
+      :binary(:floor_div, division.dividend, division.divisor)
+    :remainder(division) if scale == number.one =>
+      :binary(:floor_mod, division.dividend, division.divisor)
+    else => panic("only an unknown has a step")
+  }
+}
+
+fn outline_unknown(unknown: Frozen<Unknown>, scale: Number) -> Outline {
+  claim every values: Values {
+    if Atom.unknown(unknown).allows(values) {
+      result.gives(values, scale.exact() * Atom.unknown(unknown).at(values))
+    }
+  } by {
+    atom.explain_unknown(unknown, values)
+  }
+
+  step = Number.small(unknown.declared.step)
+  if scale == step { return :unknown(unknown.declared.name) }
+  divisor = step.floor_div(scale)
+  if divisor.mul(scale) != step { panic("the scale divides the step") }
+  spec steps = Atom.unknown(unknown)
+  prove every values: Values {
+    (steps.at(values) * step.exact()).floor_div(divisor.exact()) == scale.exact() * steps.at(values)
+  } by {
+    floors.is_unique(
+      steps.at(values) * step.exact(),
+      divisor.exact(),
+      scale.exact() * steps.at(values),
+      0,
+    )
+  }
+
+  :binary(:floor_div, Poly.of_atom(:unknown(unknown)).mul(:constant(step)), :constant(divisor))
+}

@@ -1,0 +1,38 @@
+// Writes an expression in Python's notation, where `//` and `%` round as they do here.
+import ./outline { Operator, outline }
+import ./poly { Poly }
+
+// How tightly some text holds together. An operand that's too loose gets parentheses.
+type Binding = sum | division | product | sign | word
+
+// Divisions get more parentheses than Python needs, since few readers know how `-a // b*c` groups.
+table notation(operator: Operator) -> (Str, Binding, Binding, Binding) {
+  // The symbol, the result's binding, and the least that the left and the right operands need.
+  :add       => (" + ", :sum, :sum, :division)
+  :sub       => (" - ", :sum, :sum, :division)
+  :mul       => ("*", :product, :product, :product)
+  :floor_div => (" // ", :division, :word, :word)
+  :floor_mod => (" % ", :division, :word, :word)
+}
+
+pub fn text(poly: Poly) -> Text { operand(poly, :sum) }
+
+// allow(may-not-terminate): an outline's operands are simpler than the polynomial that it's of.
+fn operand(poly: Poly, needed: Binding) -> Text {
+  (written, binding): (Text, Binding) = match outline(poly) {
+    :constant(n) => ("{n.to_big()}", if n.sign() < 0 { :sign } else { :word })
+    :unknown(name) => (if is_word(name) { name } else { "({name})" }, :word)
+    :neg(inner) => ("-{operand(inner, :word)}", :sign)
+    :binary(operator, left, right) => {
+      (symbol, whole, on_left, on_right) = notation(operator)
+      ("{operand(left, on_left)}{symbol}{operand(right, on_right)}", whole)
+    }
+  }
+
+  if Int(binding) < Int(needed) { "({written})" } else { written }
+}
+
+// A name may be a piece of the caller's code. One like `block.x` or `shape[0]` can stand as it is.
+fn is_word(name: Str) -> Bool {
+  name.bytes.all(byte => byte.is_letter() or byte.is_digit() or byte >= 0x80 or "_.[]".has(byte))
+}

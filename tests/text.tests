@@ -1,0 +1,35 @@
+import symsize { MightBeZero, Node, unknown }
+import ./helpers { expr, simplified }
+
+test "terms go from the largest stride to the smallest" {
+  expect simplified("-1 + lane + x*4") == "4*x + lane - 1"
+  expect simplified("col + w*row") == "row*w + col"
+  expect simplified("-y + x") == "x - y"
+  expect simplified("-x + 7") == "7 - x"
+  expect simplified("-x - 7") == "-x - 7"
+  expect simplified("x*y*-3") == "-3*x*y"
+}
+
+test "a known divisor doesn't show" {
+  expect simplified("n") == "n"
+  expect simplified("n*n*3") == "3*n*n"
+}
+
+test "a division is set apart from the products around it" {
+  expect simplified("x // w * 3") == "3*(x // w)"
+  expect simplified("-(x % 3)") == "-(x % 3)"
+  expect simplified("(x + y) // (h*w)") == "(x + y) // (h*w)"
+}
+
+test "a name that isn't one word gets parentheses" {
+  expect "{unknown("end - start", 0, 9).mul(unknown("shape[0]", 0, 9))}" == "(end - start)*shape[0]"
+}
+
+test "a node has the operands as expressions" {
+  expect expr("row*w + col").node() == Node.binary(:add, expr("row*w"), expr("col"))
+  expect expr("n").node() == Node.unknown("n")
+}
+
+test "a refusal names the divisor" {
+  expect "{MightBeZero { divisor: expr("w - 1") }}" == "the divisor w - 1 might be zero"
+}
