@@ -69,3 +69,15 @@ pub proof fn parts_are_small(a: Int, b: Int) {
   claim a.floor_div(b).abs() <= a.abs()
   claim if a >= 0 and b > 0 { a.floor_mod(b) <= a }
 }
+
+pub proof fn multiple_comes_out(a: Int, b: Int, times: Int) {
+  claim if b != 0 {
+    (a + b * times).floor_div(b) == times + a.floor_div(b)
+      and (a + b * times).floor_mod(b) == a.floor_mod(b)
+  }
+
+  if b != 0 {
+    splits(a, b)
+    is_unique(a + b * times, b, times + a.floor_div(b), a.floor_mod(b))
+  }
+}

@@ -98,27 +98,23 @@ pub fn cofactor(poly: Poly, atom: Atom) -> Poly {
 // A quotient and what's left over.
 pub data Split { quotient: Poly, rest: Poly }
 
+pub spec fn Split.splits(self, dividend: Poly, divisor: Poly) -> Bool {
+  every values: Values {
+    if dividend.allows(values) and divisor.allows(values) {
+      @quotient.allows(values)
+        and @rest.gives(values, dividend.at(values) - divisor.at(values) * @quotient.at(values))
+    }
+  }
+}
+
 // Long division, which takes out as many whole multiples of the divisor as it can. Coefficients
 // are rounded toward 0, so that no term changes its sign.
 pub fn long_division(dividend: Poly, divisor: Poly) -> Split {
-  claim every values: Values {
-    if dividend.allows(values) and divisor.allows(values) {
-      result.quotient.allows(values)
-        and result.rest.gives(
-          values,
-          dividend.at(values) - divisor.at(values) * result.quotient.at(values),
-        )
-    }
-  }
+  claim result.splits(dividend, divisor)
 
   var quotient = zero, rest = dividend
   for _ in 0..max_division_rounds {
-    invariant every values: Values {
-      if dividend.allows(values) and divisor.allows(values) {
-        quotient.allows(values)
-          and rest.gives(values, dividend.at(values) - divisor.at(values) * quotient.at(values))
-      }
-    }
+    invariant Split { quotient, rest }.splits(dividend, divisor)
 
     part = over_leading_term(rest, divisor)
     if part == zero { break }

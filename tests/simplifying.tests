@@ -1,0 +1,50 @@
+import ./helpers { expr, simplified }
+
+test "numbers are divided as Python divides them" {
+  expect simplified("-7 // 2") == "-4"
+  expect simplified("-7 % 2") == "1"
+  expect simplified("7 // -2") == "-4"
+  expect simplified("7 % -2") == "-1"
+}
+
+test "a dividend's range can settle the quotient" {
+  expect simplified("lane // 4") == "0"
+  expect simplified("lane % 4") == "lane"
+  expect simplified("(lane - 4) // 4") == "-1"
+  expect simplified("(lane - 4) % 4") == "lane"
+  expect simplified("(w - 1 - col) // w") == "0"
+  expect simplified("x % 8 // 8") == "0"
+  expect simplified("i // w % h") == "i // w"
+}
+
+test "a range that's one too wide settles nothing" {
+  expect simplified("lane % 3") == "lane % 3"
+  expect simplified("(col + 1) % w") == "(col + 1) % w"
+  expect simplified("x % 2000") == "x % 2000"
+}
+
+test "multiples of the divisor come out" {
+  expect simplified("(4*x + y) // 4") == "x + y // 4"
+  expect simplified("(9*x + 8*y + 17) % 8") == "(x + 1) % 8"
+  expect simplified("x*w // w") == "x"
+  expect simplified("y*(2*x + 1) // (2*x + 1)") == "y"
+}
+
+test "a known divisor divides exactly" {
+  expect simplified("n % 4") == "0"
+  expect simplified("n // 8 * 8") == "n"
+  expect simplified("n // 4") == "n // 4"
+  expect simplified("(n + 7) // 8") == "n // 8"
+}
+
+test "a joined index splits into its row and its column" {
+  expect simplified("(row*w + col) // w") == "row"
+  expect simplified("(row*w + col) % w") == "col"
+  expect simplified("(x*(w + 2) + col + 1) // (w + 2)") == "x"
+  expect simplified("(x*w + w - 1 - col) % w") == "w - col - 1"
+}
+
+test "both ways to round up have one form" {
+  expect expr("(x - 1) // 4 + 1") == expr("(x + 3) // 4")
+  expect expr("(x - 1) // w + 1") == expr("(x + w - 1) // w")
+}
