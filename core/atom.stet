@@ -178,7 +178,7 @@ pub fn Atom.outranks(self, other: Atom) -> Bool {
   (a.depth, a.fingerprint) > (b.depth, b.fingerprint)
 }
 
-fn depth_of(poly: Poly) -> Int {
+pub fn depth_of(poly: Poly) -> Int {
   if poly is :nested(nest) { nest.atom.summary().depth } else { 0 }
 }
 

@@ -3,12 +3,15 @@
 import ./atom { Atom, Division, Values }
 import ./bounds { bounds }
 import ./floors
-import ./number
+import ./number { Number }
 import ./poly { Poly, zero }
 import ./prover
 import ./range { Range }
 import ./samples { samples_of }
 import ./terms { Split }
+
+// Some rules hand on a smaller division. One that's this many rules deep is left as it is.
+const max_rule_depth = 32
 
 pub data Parts { quotient: Poly, remainder: Poly }
 
@@ -24,13 +27,14 @@ pub spec fn Parts.divides(self, a: Poly, b: Poly) -> Bool {
 }
 
 // Returns none unless the divisor is proved never to be 0.
-pub fn divide(a: Poly, b: Poly) -> Parts? {
+// allow(may-not-terminate): a rule adds 1 to the depth, and none is tried at `max_rule_depth`.
+pub fn divide(a: Poly, b: Poly, depth: Int = 0) -> Parts? {
   claim if result is some(parts) { parts.divides(a, b) }
 
-  if prover.is_positive(b) { return divide_by_positive(a, b) }
+  if prover.is_positive(b) { return divide_by_positive(a, b, depth) }
   (minus_a, minus_b) = (a.neg(), b.neg())
   if prover.is_positive(minus_b) {
-    parts = divide_by_positive(minus_a, minus_b)
+    parts = divide_by_positive(minus_a, minus_b, depth)
     negated = Parts { quotient: parts.quotient, remainder: parts.remainder.neg() }
     prove every values: Values {
       if a.allows(values) and b.allows(values) { negated.gives(values, a.at(values), b.at(values)) }
@@ -52,19 +56,25 @@ pub fn divide(a: Poly, b: Poly) -> Parts? {
   put_back(split, new_atoms(Division.new(split.rest, b, bounds(split.rest), bounds(b))))
 }
 
-fn divide_by_positive(a: Poly, b: Poly) -> Parts {
+fn divide_by_positive(a: Poly, b: Poly, depth: Int) -> Parts {
   proved require b.is_always_positive()
   claim result.divides(a, b)
 
   if by_range(a, b) is some(parts) { return parts }
   split = take_out_multiples(a, b)
-  put_back(split, by_range(split.rest, b) else divide_rest(split.rest, b))
+  put_back(split, by_range(split.rest, b) else divide_rest(split.rest, b, depth))
 }
 
 // Divides what's left once the divisor's multiples are out.
-fn divide_rest(a: Poly, b: Poly) -> Parts {
+fn divide_rest(a: Poly, b: Poly, depth: Int) -> Parts {
   proved require b.is_always_positive()
   claim result.divides(a, b)
+
+  if depth < max_rule_depth {
+    for factor in likely_factors(a, b) {
+      if by_common_factor(a, b, factor, depth) is some(parts) { return parts }
+    }
+  }
 
   range = bounds(b)
   positive = Range { ..range, low: range.low.max(number.one) }
@@ -117,6 +127,80 @@ fn put_back(split: Split, of_rest: Parts) -> Parts {
   }
 
   Parts { quotient: split.quotient.add(of_rest.quotient), remainder: of_rest.remainder }
+}
+
+// Cancels a factor of the divisor that the dividend has too, apart from terms that add up to less
+// than it. `(4*x + lane) // 8` is `x // 2`, and the remainder is `4*(x % 2) + lane`.
+fn by_common_factor(a: Poly, b: Poly, factor: Poly, depth: Int) -> Parts? {
+  proved require b.is_always_positive()
+  proved require every values: Values {
+    if a.allows(values) and b.allows(values) { factor.allows(values) }
+  }
+
+  claim if result is some(parts) { parts.divides(a, b) }
+
+  smaller = try terms.exact_quotient(b, factor)
+  if not prover.is_positive(factor) { return none }
+  split = take_out_multiples(a, factor)
+  first = put_back(split, try by_range(split.rest, factor))
+  prove first.divides(a, factor)
+  second = try divide(first.quotient, smaller, depth + 1)
+  parts = Parts {
+    quotient: second.quotient,
+    remainder: factor.mul(second.remainder).add(first.remainder),
+  }
+
+  prove every values: Values {
+    if a.allows(values) and b.allows(values) { parts.gives(values, a.at(values), b.at(values)) }
+  } by {
+    floors.in_two_stages(a.at(values), factor.at(values), smaller.at(values))
+  }
+
+  parts
+}
+
+// The strides of a dividend's atoms, and a divisor's own atoms and shared numbers, largest first.
+fn likely_factors(a: Poly, b: Poly) -> List<Poly> {
+  claim every factor in result {
+    terms.is_made_from(factor, a) or terms.is_made_from(factor, b)
+  }
+
+  var factors = List<Poly>()
+  if b is :nested(_) {
+    for atom in terms.atoms(a) {
+      invariant every factor in factors { terms.is_made_from(factor, a) }
+
+      stride = terms.primitive(terms.cofactor(a, atom))
+      if stride is :nested(_) and stride != b { factors.push_unique(stride) }
+    }
+  }
+
+  for atom in terms.atoms(b) {
+    invariant every factor in factors {
+      terms.is_made_from(factor, a) or terms.is_made_from(factor, b)
+    }
+
+    if Poly.of_atom(atom) != b { factors.push_unique(Poly.of_atom(atom)) }
+  }
+
+  factors + shared_numbers(a, b).map(n => Poly.constant(n))
+}
+
+// The numbers above 1 that divide the divisor and one term of the dividend, or its largest terms.
+fn shared_numbers(a: Poly, b: Poly) -> List<Number> {
+  var sizes = terms.terms(a).filter(term => term is :nested(_)).map(terms.content)
+  sizes.sort_with((x, y) => y.is_below(x))
+  whole = terms.content(b)
+  var shared = List<Number>(), running = whole
+  for size in sizes {
+    running = running.gcd(size)
+    shared.push_unique(whole.gcd(size))
+    shared.push_unique(running)
+  }
+
+  shared.retain(n => n != number.one and b != :constant(n))
+  shared.sort_with((x, y) => y.is_below(x))
+  shared
 }
 
 fn new_atoms(take division: Division) -> Parts {

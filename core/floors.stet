@@ -81,3 +81,26 @@ pub proof fn multiple_comes_out(a: Int, b: Int, times: Int) {
     is_unique(a + b * times, b, times + a.floor_div(b), a.floor_mod(b))
   }
 }
+
+// Dividing by a product is the same as dividing by each factor in turn.
+pub proof fn in_two_stages(a: Int, first: Int, second: Int) {
+  claim if first > 0 and first * second > 0 {
+    second > 0
+      and a.floor_div(first * second) == a.floor_div(first).floor_div(second)
+      and a.floor_mod(first * second)
+        == first * a.floor_div(first).floor_mod(second) + a.floor_mod(first)
+  }
+
+  if first > 0 and first * second > 0 {
+    quotient = a.floor_div(first)
+    splits(a, first)
+    splits(quotient, second)
+    mul_monotonic(quotient.floor_mod(second), second - 1, first)
+    is_unique(
+      a,
+      first * second,
+      quotient.floor_div(second),
+      first * quotient.floor_mod(second) + a.floor_mod(first),
+    )
+  }
+}

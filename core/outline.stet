@@ -67,6 +67,7 @@ fn last_term(parts: [Poly]) -> Poly {
       -terms.size(part),
       -terms.leading_coefficient(part).abs().sort_key(),
       first_name(part),
+      atom.depth_of(part),
     )
   )
 

@@ -85,6 +85,14 @@ pub fn content(poly: Poly) -> Number {
   }
 }
 
+// The polynomial without its coefficients' common divisor, and with a positive leading one.
+pub fn primitive(poly: Poly) -> Poly {
+  claim is_made_from(result, poly)
+
+  if poly == zero { return zero }
+  over_number(poly, content(poly).mul(:small(leading_coefficient(poly).sign())))
+}
+
 // The terms that have this atom, each divided by it.
 pub fn cofactor(poly: Poly, atom: Atom) -> Poly {
   claim is_made_from(result, poly)

@@ -48,3 +48,18 @@ test "both ways to round up have one form" {
   expect expr("(x - 1) // 4 + 1") == expr("(x + 3) // 4")
   expect expr("(x - 1) // w + 1") == expr("(x + w - 1) // w")
 }
+
+test "a common factor cancels, along with terms that stay below it" {
+  expect simplified("6*x // 4") == "x + x // 2"
+  expect simplified("(4*x + lane) // 8") == "x // 2"
+  expect simplified("(4*x + lane) % 8") == "4*(x % 2) + lane"
+  expect simplified("(6*x + 4*y + lane % 2) // 12") == "(3*x + 2*y) // 6"
+  expect simplified("(x*w + col) // (h*w)") == "x // h"
+  expect simplified("(x*(w + 2) + col) // (h*(w + 2))") == "x // h"
+  expect simplified("x*h*d // (h*w)") == "(d*x) // w"
+}
+
+test "a factor doesn't cancel if the other terms can reach it" {
+  expect simplified("(4*x + y) // 8") == "(4*x + y) // 8"
+  expect simplified("(x*w + col + 1) // (h*w)") == "(w*x + col + 1) // (h*w)"
+}
