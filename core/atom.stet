@@ -7,6 +7,7 @@ import ./number { Number }
 import ./poly { Poly }
 import ./range { Range }
 import ./samples { Samples, samples_of }
+import ./weight { weight }
 
 // An assignment of numbers to the unknowns' names.
 pub type Values = Map<Text, Int>
@@ -36,6 +37,7 @@ pub type Division {
   pub readonly dividend: Poly,
   pub readonly divisor: Poly,
   pub readonly has_positive_divisor: Bool,
+  pub readonly weight: Number,
 }
   claim every values: Values {
     if @dividend.allows(values) and @divisor.allows(values) {
@@ -159,7 +161,14 @@ pub fn Division.new(dividend: Poly, divisor: Poly, dividends: Range, divisors: R
     samples: samples.combine(tops, bottoms, (a, b) => a.floor_mod(b)),
   }
 
-  Division { quotient, remainder, dividend, divisor, has_positive_divisor: divisors.is_positive() }
+  Division {
+    quotient,
+    remainder,
+    dividend,
+    divisor,
+    has_positive_divisor: divisors.is_positive(),
+    weight: weight(dividend).add(weight(divisor)),
+  }
 }
 
 pub fn Atom.summary(self) -> read Summary {

@@ -1,14 +1,15 @@
 // Floor division and remainders. Each rule gives both, so the two always fit together, and only
 // what no rule can simplify becomes a new atom.
-import ./atom { Atom, Division, Values }
+import ./atom { Atom, Division, Values, explain_division }
 import ./bounds { bounds }
 import ./floors
 import ./number { Number }
-import ./poly { Poly, zero }
+import ./poly { Poly, one, zero }
 import ./prover
 import ./range { Range }
 import ./samples { samples_of }
 import ./terms { Split }
+import ./weight { weight }
 
 // Some rules hand on a smaller division. One that's this many rules deep is left as it is.
 const max_rule_depth = 32
@@ -53,7 +54,7 @@ pub fn divide(a: Poly, b: Poly, depth: Int = 0) -> Parts? {
     return put_back(split, Parts { quotient: zero, remainder: zero })
   }
 
-  put_back(split, new_atoms(Division.new(split.rest, b, bounds(split.rest), bounds(b))))
+  put_back(split, atoms_of(Frozen.of(Division.new(split.rest, b, bounds(split.rest), bounds(b)))))
 }
 
 fn divide_by_positive(a: Poly, b: Poly, depth: Int) -> Parts {
@@ -78,7 +79,7 @@ fn divide_rest(a: Poly, b: Poly, depth: Int) -> Parts {
 
   range = bounds(b)
   positive = Range { ..range, low: range.low.max(number.one) }
-  new_atoms(Division.new(a, b, bounds(a), positive))
+  parts_of(Frozen.of(Division.new(a, b, bounds(a), positive)), depth)
 }
 
 // If a dividend stays between two neighboring multiples of the divisor, the quotient is a number.
@@ -203,10 +204,153 @@ fn shared_numbers(a: Poly, b: Poly) -> List<Number> {
   shared
 }
 
-fn new_atoms(take division: Division) -> Parts {
-  claim result.divides(old division.dividend, old division.divisor)
+// A division's parts are its two atoms, unless one merges with a division inside the dividend.
+pub fn parts_of(division: Frozen<Division>, depth: Int = 0) -> Parts {
+  claim result.divides(division.dividend, division.divisor)
 
-  atoms_of(Frozen.of(division))
+  atoms = atoms_of(division)
+  if depth >= max_rule_depth or not division.has_positive_divisor { return atoms }
+  (a, b) = (division.dividend, division.divisor)
+  Parts {
+    quotient: merged_quotient(a, b, depth) else digit(a, b, depth) else atoms.quotient,
+    remainder: merged_remainder(a, b, depth) else atoms.remainder,
+  }
+}
+
+spec fn is_quotient(quotient: Poly, a: Poly, b: Poly) -> Bool {
+  every values: Values {
+    if a.allows(values) and b.allows(values) and b.at(values) > 0 {
+      quotient.gives(values, a.at(values).floor_div(b.at(values)))
+    }
+  }
+}
+
+// `(x // 4 + y) // 2` is `(x + 4*y) // 8`.
+fn merged_quotient(a: Poly, b: Poly, depth: Int) -> Poly? {
+  claim if result is some(quotient) { is_quotient(quotient, a, b) }
+
+  atom = try terms.atoms(a).first_where(
+    each => each is :quotient(inner)
+      and inner.has_positive_divisor
+      and terms.cofactor(a, each) == one
+  )
+
+  :quotient(inner) = atom else never
+  others = a.sub(Poly.of_atom(atom))
+  dividend = inner.dividend.add(inner.divisor.mul(others))
+  merged = try divide(dividend, inner.divisor.mul(b), depth + 1)
+  prove every values: Values {
+    if a.allows(values) and b.allows(values) and b.at(values) > 0 {
+      merged.quotient.gives(values, a.at(values).floor_div(b.at(values)))
+    }
+  } by {
+    explain_division(inner, values)
+    floors.multiple_comes_out(
+      inner.dividend.at(values),
+      inner.divisor.at(values),
+      others.at(values),
+    )
+    floors.in_two_stages(dividend.at(values), inner.divisor.at(values), b.at(values))
+  }
+
+  merged.quotient
+}
+
+// `(x % 8) // 4` is `(x // 4) % 2`, so that a digit has one form however it was reached.
+fn digit(a: Poly, b: Poly, depth: Int) -> Poly? {
+  claim if result is some(quotient) { is_quotient(quotient, a, b) }
+
+  :nested(nest) = a else return none
+  :remainder(inner) = nest.atom else return none
+  if nest.times != one or nest.plus != zero or not inner.has_positive_divisor { return none }
+  base = try terms.exact_quotient(inner.divisor, b)
+  upper = try divide(inner.dividend, b, depth + 1)
+  parts = try divide(upper.quotient, base, depth + 1)
+  prove every values: Values {
+    if a.allows(values) and b.allows(values) and b.at(values) > 0 {
+      parts.remainder.gives(values, a.at(values).floor_div(b.at(values)))
+    }
+  } by {
+    explain_division(inner, values)
+    floors.digit_either_way(inner.dividend.at(values), b.at(values), base.at(values))
+  }
+
+  parts.remainder
+}
+
+// `(x % 8 + y) % 4` is `(x + y) % 4`.
+fn merged_remainder(a: Poly, b: Poly, depth: Int) -> Poly? {
+  claim if result is some(remainder) {
+    every values: Values {
+      if a.allows(values) and b.allows(values) {
+        remainder.gives(values, floors.remainder(a.at(values), b.at(values)))
+      }
+    }
+  }
+
+  var unwrapped = a
+  for atom in terms.atoms(a) {
+    invariant is_congruent(unwrapped, a, b)
+
+    if atom is :remainder(inner) and unwrap(unwrapped, inner, b) is some(next) { unwrapped = next }
+  }
+
+  if unwrapped == a { return none }
+  (try divide(unwrapped, b, depth + 1)).remainder
+}
+
+spec fn is_congruent(new: Poly, a: Poly, b: Poly) -> Bool {
+  every values: Values {
+    if a.allows(values) and b.allows(values) {
+      new.allows(values)
+        and floors.remainder(new.at(values), b.at(values))
+          == floors.remainder(a.at(values), b.at(values))
+    }
+  }
+}
+
+// Puts a remainder's dividend in its place, if that only changes `a` by a multiple of `b`.
+fn unwrap(a: Poly, inner: Frozen<Division>, b: Poly) -> Poly? {
+  claim if result is some(new) {
+    every values: Values {
+      if a.allows(values) and b.allows(values) and Atom.remainder(inner).allows(values) {
+        new.allows(values)
+          and floors.remainder(new.at(values), b.at(values))
+            == floors.remainder(a.at(values), b.at(values))
+      }
+    }
+  }
+
+  times = terms.cofactor(a, :remainder(inner))
+  multiple = try terms.exact_quotient(times.mul(inner.divisor), b)
+  new = a.add(times.mul(inner.dividend.sub(Poly.of_atom(:remainder(inner)))))
+
+  // Multiplying out a product of sums would make more of a mess than the remainder does.
+  if not weight(new).is_below(weight(a)) { return none }
+  prove every values: Values {
+    if a.allows(values) and b.allows(values) and Atom.remainder(inner).allows(values) {
+      new.gives(
+        values,
+        a.at(values) + b.at(values) * (multiple.at(values) * Atom.quotient(inner).at(values)),
+      )
+    }
+  } by {
+    explain_division(inner, values)
+  }
+
+  prove every values: Values {
+    if a.allows(values) and b.allows(values) and Atom.remainder(inner).allows(values) {
+      floors.remainder(new.at(values), b.at(values)) == floors.remainder(a.at(values), b.at(values))
+    }
+  } by {
+    floors.multiple_comes_out(
+      a.at(values),
+      b.at(values),
+      multiple.at(values) * Atom.quotient(inner).at(values),
+    )
+  }
+
+  new
 }
 
 fn atoms_of(division: Frozen<Division>) -> Parts {
@@ -215,7 +359,7 @@ fn atoms_of(division: Frozen<Division>) -> Parts {
       result.gives(values, division.dividend.at(values), division.divisor.at(values))
     }
   } by {
-    atom.explain_division(division, values)
+    explain_division(division, values)
   }
 
   Parts {

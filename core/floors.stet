@@ -104,3 +104,19 @@ pub proof fn in_two_stages(a: Int, first: Int, second: Int) {
     )
   }
 }
+
+pub proof fn digit_either_way(a: Int, place: Int, base: Int) {
+  claim if place > 0 and place * base > 0 {
+    base > 0 and a.floor_mod(place * base).floor_div(place) == a.floor_div(place).floor_mod(base)
+  }
+
+  if place > 0 and place * base > 0 {
+    in_two_stages(a, place, base)
+    is_unique(
+      a.floor_mod(place * base),
+      place,
+      a.floor_div(place).floor_mod(base),
+      a.floor_mod(place),
+    )
+  }
+}

@@ -63,3 +63,23 @@ test "a factor doesn't cancel if the other terms can reach it" {
   expect simplified("(4*x + y) // 8") == "(4*x + y) // 8"
   expect simplified("(x*w + col + 1) // (h*w)") == "(w*x + col + 1) // (h*w)"
 }
+
+test "a quotient of a quotient is one division" {
+  expect simplified("x // 4 // 2") == "x // 8"
+  expect simplified("(x // 4 + y) // 2") == "(4*y + x) // 8"
+  expect simplified("x // w // h") == "x // (h*w)"
+  expect simplified("i // w // h") == "0"
+}
+
+test "a remainder inside a remainder goes if the outer divisor divides the inner one" {
+  expect simplified("x % 8 % 4") == "x % 4"
+  expect simplified("(x % 8 + y % 12) % 4") == "(x + y) % 4"
+  expect simplified("(x % w) * (y % w) % w") == "(x*y) % w"
+  expect simplified("x % (h*w) % w") == "x % w"
+  expect simplified("x % 6 % 4") == "(x % 6) % 4"
+}
+
+test "a digit has one form, whichever end is cut off first" {
+  expect simplified("x % 32 // 4") == "(x // 4) % 8"
+  expect expr("x % (h*w) // w") == expr("x // w % h")
+}
