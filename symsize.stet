@@ -9,6 +9,7 @@ import big
 import ./core/atom { Atom, Declaration }
 import ./core/division
 import ./core/evaluation
+import ./core/joining { rejoin }
 import ./core/outline { outline }
 import ./core/floors
 import ./core/bounds { bounds }
@@ -159,7 +160,7 @@ pub fn Expr.add(self, other: Expr) -> Expr {
     }
   }
 
-  Expr { poly: @poly.add(other.poly) }
+  Expr { poly: rejoin(@poly.add(other.poly)) }
 }
 
 pub fn Expr.sub(self, other: Expr) -> Expr {
@@ -179,7 +180,7 @@ pub fn Expr.mul(self, other: Expr) -> Expr {
     }
   }
 
-  Expr { poly: @poly.mul(other.poly) }
+  Expr { poly: rejoin(@poly.mul(other.poly)) }
 }
 
 pub fn Expr.neg(self) -> Expr {
@@ -199,7 +200,7 @@ pub fn Expr.floor_div(self, divisor: Expr) -> Expr fails MightBeZero {
   }
 
   parts = division.divide(@poly, divisor.poly) else fail MightBeZero { divisor }
-  Expr { poly: parts.quotient }
+  Expr { poly: rejoin(parts.quotient) }
 }
 
 // The remainder of `floor_div`, which is 0 or has the divisor's sign, as with Python's `%`.
@@ -211,7 +212,7 @@ pub fn Expr.floor_mod(self, divisor: Expr) -> Expr fails MightBeZero {
   }
 
   parts = division.divide(@poly, divisor.poly) else fail MightBeZero { divisor }
-  Expr { poly: parts.remainder }
+  Expr { poly: rejoin(parts.remainder) }
 }
 
 // These are short for the same calls with `constant(n)`.

@@ -120,3 +120,13 @@ pub proof fn digit_either_way(a: Int, place: Int, base: Int) {
     )
   }
 }
+
+pub proof fn two_digits(upper: Int, low: Int, place: Int, base: Int) {
+  claim if 0 <= low < place and base > 0 {
+    place * base > 0
+      and (place * upper + low).floor_mod(place * base) == place * upper.floor_mod(base) + low
+  }
+
+  is_unique(place * upper + low, place, upper, low)
+  in_two_stages(place * upper + low, place, base)
+}
