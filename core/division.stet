@@ -107,10 +107,12 @@ fn take_out_multiples(a: Poly, b: Poly) -> Split {
   claim result.splits(a, b)
 
   split = terms.long_division(a, b)
-  :constant(size) = b else return split
-  if size.sign() <= 0 or terms.constant_term(split.rest).sign() >= 0 { return split }
+  if terms.leading_coefficient(b).sign() <= 0 or terms.coefficient_like(split.rest, b).sign() >= 0 {
+    return split
+  }
 
-  // With its constant term from 0 up, `(x - 1) // 4 + 1` has the same form as `(x + 3) // 4`.
+  // The term that's like the divisor is kept from 0 up, so that `(x - 1) // 4 + 1` has the same
+  // form as `(x + 3) // 4`.
   Split { quotient: split.quotient.add_int(-1), rest: split.rest.add(b) }
 }
 
@@ -192,7 +194,7 @@ fn shared_numbers(a: Poly, b: Poly) -> List<Number> {
   var sizes = terms.terms(a).filter(term => term is :nested(_)).map(terms.content)
   sizes.sort_with((x, y) => y.is_below(x))
   whole = terms.content(b)
-  var shared = List<Number>(), running = whole
+  var shared: List<Number> = [whole], running = whole
   for size in sizes {
     running = running.gcd(size)
     shared.push_unique(whole.gcd(size))
@@ -211,10 +213,14 @@ pub fn parts_of(division: Frozen<Division>, depth: Int = 0) -> Parts {
   atoms = atoms_of(division)
   if depth >= max_rule_depth or not division.has_positive_divisor { return atoms }
   (a, b) = (division.dividend, division.divisor)
-  Parts {
-    quotient: merged_quotient(a, b, depth) else digit(a, b, depth) else atoms.quotient,
-    remainder: merged_remainder(a, b, depth) else atoms.remainder,
+
+  // One part is always left as its atom, or else joining couldn't tell that the two belong
+  // together.
+  if merged_remainder(a, b, depth) is some(remainder) {
+    return Parts { quotient: digit(a, b, depth) else atoms.quotient, remainder }
   }
+
+  Parts { ..atoms, quotient: merged_quotient(a, b, depth) else atoms.quotient }
 }
 
 spec fn is_quotient(quotient: Poly, a: Poly, b: Poly) -> Bool {

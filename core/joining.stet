@@ -73,6 +73,18 @@ fn lighter(sum: Poly) -> Poly? {
     }
   }
 
+  for upper in quotients {
+    for lower in quotients {
+      if split_again(sum, lower, upper) is some(new) { return new }
+    }
+  }
+
+  for whole in remainders {
+    for upper in remainders {
+      if drop_digit(sum, whole, upper) is some(new) { return new }
+    }
+  }
+
   none
 }
 
@@ -176,4 +188,50 @@ fn join_digits(sum: Poly, low: Use, high: Use) -> Poly? {
   }
 
   trade(sum, low.times, from, to)
+}
+
+// `a // b - c*(a // (b*c))` is `(a // b) % c`.
+fn split_again(sum: Poly, lower: Use, upper: Use) -> Poly? {
+  claim if lower.is_in(sum) and upper.is_in(sum) and result is some(new) { is_same(new, sum) }
+
+  if not have_opposite_signs(lower, upper) { return none }
+  base = try terms.exact_quotient(upper.division.divisor, lower.division.divisor)
+  times = try terms.exact_quotient(upper.times.neg(), base)
+  whole = (try divide(upper.division.dividend, lower.division.divisor)).quotient
+  keep_remainder(sum, times, whole, base)
+}
+
+// `a % (b*c) - b*((a // b) % c)` is `a % b`.
+fn drop_digit(sum: Poly, whole: Use, upper: Use) -> Poly? {
+  claim if whole.is_in(sum) and upper.is_in(sum) and result is some(new) { is_same(new, sum) }
+
+  if not have_opposite_signs(whole, upper) { return none }
+  place = try terms.exact_quotient(whole.division.divisor, upper.division.divisor)
+  times = try terms.exact_quotient(upper.times.neg(), place)
+  both = Poly.of_atom(:remainder(whole.division))
+  prove every values: Values {
+    if whole.is_in(sum) and sum.allows(values) { both.allows(values) }
+  } by {
+    explain_division(whole.division, values)
+  }
+
+  keep_remainder(sum, times, both, place)
+}
+
+fn have_opposite_signs(a: Use, b: Use) -> Bool {
+  terms.leading_coefficient(a.times).sign() != terms.leading_coefficient(b.times).sign()
+}
+
+// Trades `a - b*(a // b)` for `a % b`.
+fn keep_remainder(sum: Poly, times: Poly, a: Poly, b: Poly) -> Poly? {
+  claim if result is some(new) {
+    every values: Values {
+      if sum.allows(values) and times.allows(values) and a.allows(values) and b.allows(values) {
+        new.gives(values, sum.at(values))
+      }
+    }
+  }
+
+  parts = try divide(a, b)
+  trade(sum, times, a.sub(b.mul(parts.quotient)), parts.remainder)
 }

@@ -41,6 +41,14 @@ pub fn leading_coefficient(poly: Poly) -> Number {
   }
 }
 
+// The coefficient of the term that has the same atoms as the leading term of `pattern`.
+pub fn coefficient_like(poly: Poly, pattern: Poly) -> Number {
+  match pattern {
+    :constant(_) => constant_term(poly)
+    :nested(nest) => coefficient_like(cofactor(poly, nest.atom), nest.times)
+  }
+}
+
 // The polynomial's terms, each of which is a number times some atoms.
 pub fn terms(poly: Poly) -> List<Poly> {
   claim every term in result { is_made_from(term, poly) }

@@ -26,3 +26,15 @@ pub fn bounds_of(value: Expr) -> Text {
   bounds = value.bounds()
   "{bounds.low} to {bounds.high}"
 }
+
+// The names that random formulas use, with ranges too wide to settle many divisions.
+pub fn wide_unknowns() -> Map<Text, Expr> {
+  w = unknown("w", 1, 300)
+  Map.of_pairs([
+    ("x", unknown("x", -500, 600)),
+    ("n", unknown("n", 0, 900, multiple_of: 4)),
+    ("m", unknown("m", -20, -1)),
+    ("c", index("c", w)),
+    ("w", w),
+  ])
+}

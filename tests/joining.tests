@@ -1,4 +1,6 @@
-import ./helpers { simplified }
+import random
+import ./formulas { build, declare_unknowns, random_formula, random_scale }
+import ./helpers { expr, simplified, wide_unknowns }
 
 test "a row and a column join to give back the index" {
   expect simplified("i // w * w + i % w") == "i"
@@ -20,6 +22,23 @@ test "three digits join in any order" {
   expect simplified("{top} + {low} + {middle}") == "x"
 }
 
+test "three digits of a shifted index join" {
+  i = "(x - w)"
+  expect expr("{i} % w + {i} // w % 4 * w + {i} // (4*w) * 4 * w") == expr(i)
+}
+
+test "any expression is given back when it's split and joined" {
+  set_time_limit(120s)
+  unknowns = each(declare_unknowns(), wide_unknowns())
+  var rng = random.new(3)
+  for round in 0..4000 {
+    whole = build(random_formula(edit rng, 1 + round % 4), unknowns) catch _ { continue }
+    width = build(random_scale(edit rng), unknowns)
+    (row, column) = (whole.floor_div(width), whole.floor_mod(width))
+    expect (width, row.mul(width).add(column)) == (width, whole)
+  }
+}
+
 test "neighboring digits join without the rest" {
   expect simplified("x // w % h * w + x % w") == "x % (h*w)"
   expect simplified("x // 8 % 2 * 2 + x // 4 % 2") == "(x // 4) % 4"
@@ -28,6 +47,8 @@ test "neighboring digits join without the rest" {
 test "taking one part from the whole leaves the other" {
   expect simplified("x - x // w * w") == "x % w"
   expect simplified("x - x % 8") == "8*(x // 8)"
+  expect simplified("x // w - x // w // h * h") == "(x // w) % h"
+  expect simplified("x % 32 - x % 32 // 4 * 4") == "x % 4"
 }
 
 test "parts of different divisions stay apart" {
