@@ -1,11 +1,11 @@
 // Puts the parts of a division back together when they meet in a sum, as in `w*(i // w) + i % w`.
 //
-// Each rule trades part of the sum for something equal, and the trade is kept if the sum gets
-// lighter. So a rule may guess freely where it applies.
+// Each rule offers something that's always 0, such as `i - w*(i // w) - i % w`, and the offer that
+// makes the sum lightest is added to it. So a rule may guess freely where it applies.
 import ./atom { Atom, Division, Values, explain_division }
 import ./division { divide, parts_of }
 import ./floors
-import ./poly { Poly, zero }
+import ./poly { Poly, one, zero }
 import ./terms
 import ./weight { weight }
 
@@ -16,25 +16,12 @@ pub spec fn is_same(new: Poly, poly: Poly) -> Bool {
   }
 }
 
-// A division whose quotient or remainder is in a sum, with what multiplies it there.
-data Use { division: Frozen<Division>, times: Poly }
-
-spec fn Use.is_in(self, sum: Poly) -> Bool {
-  every values: Values {
-    if sum.allows(values) {
-      @division.dividend.allows(values)
-        and @division.divisor.allows(values)
-        and @times.allows(values)
-    }
-  }
-}
-
 // allow(may-not-terminate): it only recurses on the dividend of one of the polynomial's atoms.
 pub fn rejoin(poly: Poly) -> Poly {
   claim is_same(result, poly)
 
   var best = poly
-  while lighter(best) is some(next) {
+  while Sum.of(best).lightened() is some(next) {
     invariant is_same(best, poly)
 
     best = next
@@ -43,126 +30,199 @@ pub fn rejoin(poly: Poly) -> Poly {
   best
 }
 
-fn lighter(sum: Poly) -> Poly? {
-  claim if result is some(new) { is_same(new, sum) }
+// A division whose quotient or remainder is in a sum, with what multiplies it there.
+data Use { division: Frozen<Division>, times: Poly }
 
-  var quotients = List<Use>(), remainders = List<Use>()
-  for atom in terms.atoms(sum) {
-    invariant every use in quotients { use.is_in(sum) }
-    invariant every use in remainders { use.is_in(sum) }
-
-    match atom {
-      :unknown(_) => {}
-      :quotient(division) => quotients.push(use_of(sum, atom, division))
-      :remainder(division) => remainders.push(use_of(sum, atom, division))
-    }
-  }
-
-  for remainder in remainders {
-    if without_remainder(sum, remainder) is some(new) { return new }
-  }
-
-  for quotient in quotients {
-    if without_quotient(sum, quotient) is some(new) { return new }
-  }
-
-  for low in remainders {
-    wanted = low.times.mul(low.division.divisor)
-    for high in remainders {
-      if high.times == wanted and join_digits(sum, low, high) is some(new) { return new }
-    }
-  }
-
-  for upper in quotients {
-    for lower in quotients {
-      if split_again(sum, lower, upper) is some(new) { return new }
-    }
-  }
-
-  for whole in remainders {
-    for upper in remainders {
-      if drop_digit(sum, whole, upper) is some(new) { return new }
-    }
-  }
-
-  none
+spec fn Use.allows(self, values: Values) -> Bool {
+  @division.dividend.allows(values) and @division.divisor.allows(values) and @times.allows(values)
 }
 
-fn use_of(sum: Poly, atom: Atom, division: Frozen<Division>) -> Use {
-  claim if terms.is_in(atom, sum)
-      and (atom == :quotient(division) or atom == :remainder(division)) {
-    result.is_in(sum)
-  } by {
+spec fn Use.is_in(self, poly: Poly) -> Bool {
+  every values: Values {
+    if poly.allows(values) { @allows(values) }
+  }
+}
+
+type Sum { poly: Poly, quotients: List<Use>, remainders: List<Use> }
+  claim every use in @quotients { use.is_in(@poly) }
+  claim every use in @remainders { use.is_in(@poly) }
+
+spec fn Sum.accepts(self, offers: [Poly]) -> Bool {
+  every offer in offers {
+    every values: Values {
+      if @poly.allows(values) { offer.gives(values, 0) }
+    }
+  }
+}
+
+fn Sum.of(poly: Poly) -> Sum {
+  claim result.poly == poly
+
+  var quotients = List<Use>(), remainders = List<Use>()
+  for atom in terms.atoms(poly) {
+    invariant every use in quotients { use.is_in(poly) }
+    invariant every use in remainders { use.is_in(poly) }
+
+    :quotient(division) | :remainder(division) = atom else continue
+    use = Use { division, times: terms.cofactor(poly, atom) }
     prove every values: Values {
-      if atom.allows(values) {
-        division.dividend.allows(values) and division.divisor.allows(values)
-      }
+      if poly.allows(values) { use.allows(values) }
     } by {
       explain_division(division, values)
     }
+
+    if atom is :quotient(_) { quotients.push(use) } else { remainders.push(use) }
   }
 
-  Use { division, times: terms.cofactor(sum, atom) }
+  Sum { poly, quotients, remainders }
 }
 
-// Puts `times * to` in place of `times * from`, if that makes the sum lighter.
-fn trade(sum: Poly, times: Poly, from: Poly, to: Poly) -> Poly? {
-  claim if result is some(new) {
-    every values: Values {
-      if sum.allows(values)
-          and times.allows(values)
-          and from.allows(values)
-          and to.gives(values, from.at(values)) {
-        new.gives(values, sum.at(values))
-      }
+// Takes the best offer, or returns none if none makes the sum lighter.
+fn Sum.lightened(self) -> Poly? {
+  claim if result is some(new) { is_same(new, @poly) }
+
+  offers = @quotient_offers() + @remainder_offers() + @digit_offers()
+  if offers.is_empty() { return none }
+  var best: Poly? = none, least = weight(@poly)
+  for offer in offers {
+    invariant if best is some(new) { is_same(new, @poly) }
+
+    new = @poly.add(offer)
+    new_weight = weight(new)
+    if new_weight.is_below(least) { (best, least) = (new, new_weight) }
+  }
+
+  best
+}
+
+fn Sum.quotient_offers(self) -> List<Poly> {
+  claim @accepts(result)
+
+  var offers = List<Poly>()
+  for upper in @quotients {
+    invariant @accepts(offers)
+
+    if without_quotient(upper) is some(offer) { offers.push(offer) }
+    for lower in @quotients {
+      invariant @accepts(offers)
+
+      if split_again(lower, upper) is some(offer) { offers.push(offer) }
     }
   }
 
-  new = sum.add(times.mul(to.sub(from)))
-  if weight(new).is_below(weight(sum)) { new } else { none }
+  offers
 }
 
-// `a % b` is `a - b*(a // b)`.
-fn without_remainder(sum: Poly, remainder: Use) -> Poly? {
-  claim if remainder.is_in(sum) and result is some(new) { is_same(new, sum) }
+// Offers to rewrite each remainder, and each two whose quotients might then cancel, as they do in
+// `x % 32 - 4*((x // 4) % 8)`.
+fn Sum.remainder_offers(self) -> List<Poly> {
+  claim @accepts(result)
 
-  Use { division, times } = remainder
-  from = Poly.of_atom(:remainder(division))
-  to = division.dividend.sub(division.divisor.mul(parts_of(division).quotient))
-  prove every values: Values {
-    if remainder.is_in(sum) and sum.allows(values) {
-      from.allows(values) and to.gives(values, from.at(values))
+  var offers = List<Poly>(), singles = List<Poly>(), leaders = List<Atom?>()
+  for use in @remainders {
+    invariant @accepts(offers) and @accepts(singles) and leaders.size == singles.size
+
+    (offer, quotient) = without_remainder(use)
+    leader: Atom? = if quotient is :nested(nest) { nest.atom } else { none }
+    for at, earlier in singles {
+      invariant @accepts(offers)
+
+      if leaders[at] == leader { offers.push(offer.add(earlier)) }
     }
+
+    singles.push(offer)
+    leaders.push(leader)
+  }
+
+  singles + offers
+}
+
+fn Sum.digit_offers(self) -> List<Poly> {
+  claim @accepts(result)
+
+  var offers = List<Poly>()
+  for low in @remainders {
+    invariant @accepts(offers)
+
+    wanted = low.times.mul(low.division.divisor)
+    for high in @remainders {
+      invariant @accepts(offers)
+
+      if high.times == wanted and join_digits(low, high) is some(offer) { offers.push(offer) }
+    }
+  }
+
+  offers
+}
+
+// The offer to put `times * to` in place of `times * from`.
+fn trade(times: Poly, from: Poly, to: Poly) -> Poly {
+  claim every values: Values {
+    if times.allows(values) and from.allows(values) and to.gives(values, from.at(values)) {
+      result.gives(values, 0)
+    }
+  }
+
+  times.mul(to.sub(from))
+}
+
+// `a % b` is `a - b*(a // b)`. Returns that offer, and the quotient that it brings in.
+fn without_remainder(use: Use) -> (Poly, Poly) {
+  claim every values: Values {
+    if use.allows(values) { result.0.gives(values, 0) }
   } by {
-    explain_division(division, values)
+    explain_division(use.division, values)
   }
 
-  trade(sum, times, from, to)
+  Use { division, times } = use
+  quotient = parts_of(division).quotient
+  to = division.dividend.sub(division.divisor.mul(quotient))
+  (trade(times, Poly.of_atom(:remainder(division)), to), quotient)
 }
 
 // `b*(a // b)` is `a - a % b`.
-fn without_quotient(sum: Poly, quotient: Use) -> Poly? {
-  claim if quotient.is_in(sum) and result is some(new) { is_same(new, sum) }
-
-  division = quotient.division
-  times = terms.long_division(quotient.times, division.divisor).quotient
-  if times == zero { return none }
-  from = division.divisor.mul(Poly.of_atom(:quotient(division)))
-  to = division.dividend.sub(parts_of(division).remainder)
-  prove every values: Values {
-    if quotient.is_in(sum) and sum.allows(values) {
-      from.allows(values) and to.gives(values, from.at(values))
-    }
+fn without_quotient(use: Use) -> Poly? {
+  claim every values: Values {
+    if use.allows(values) and result is some(offer) { offer.gives(values, 0) }
   } by {
-    explain_division(division, values)
+    explain_division(use.division, values)
   }
 
-  trade(sum, times, from, to)
+  division = use.division
+  times = terms.long_division(use.times, division.divisor).quotient
+  if times == zero { return none }
+  from = division.divisor.mul(Poly.of_atom(:quotient(division)))
+  trade(times, from, division.dividend.sub(parts_of(division).remainder))
+}
+
+// `a // b - c*(a // (b*c))` is `(a // b) % c`.
+fn split_again(lower: Use, upper: Use) -> Poly? {
+  claim every values: Values {
+    if lower.allows(values) and upper.allows(values) and result is some(offer) {
+      offer.gives(values, 0)
+    }
+  }
+
+  if terms.leading_coefficient(lower.times).sign()
+      == terms.leading_coefficient(upper.times).sign() {
+    return none
+  }
+
+  base = try terms.exact_quotient(upper.division.divisor, lower.division.divisor)
+  if base == one { return none }
+  times = try terms.exact_quotient(upper.times.neg(), base)
+  whole = (try divide(upper.division.dividend, lower.division.divisor)).quotient
+  parts = try divide(whole, base)
+  trade(times, whole.sub(base.mul(parts.quotient)), parts.remainder)
 }
 
 // `b*((a // b) % c) + a % b` is `a % (b*c)`.
-fn join_digits(sum: Poly, low: Use, high: Use) -> Poly? {
-  claim if low.is_in(sum) and high.is_in(sum) and result is some(new) { is_same(new, sum) }
+fn join_digits(low: Use, high: Use) -> Poly? {
+  claim every values: Values {
+    if low.allows(values) and high.allows(values) and result is some(offer) {
+      offer.gives(values, 0)
+    }
+  }
 
   if not low.division.has_positive_divisor or not high.division.has_positive_divisor { return none }
   (place, base) = (low.division.divisor, high.division.divisor)
@@ -173,7 +233,7 @@ fn join_digits(sum: Poly, low: Use, high: Use) -> Poly? {
   from = place.mul(Poly.of_atom(:remainder(high.division))).add(low_digit)
   to = (try divide(whole, place.mul(base))).remainder
   prove every values: Values {
-    if low.is_in(sum) and high.is_in(sum) and sum.allows(values) {
+    if low.allows(values) and high.allows(values) {
       from.allows(values) and to.gives(values, from.at(values))
     }
   } by {
@@ -187,51 +247,5 @@ fn join_digits(sum: Poly, low: Use, high: Use) -> Poly? {
     )
   }
 
-  trade(sum, low.times, from, to)
-}
-
-// `a // b - c*(a // (b*c))` is `(a // b) % c`.
-fn split_again(sum: Poly, lower: Use, upper: Use) -> Poly? {
-  claim if lower.is_in(sum) and upper.is_in(sum) and result is some(new) { is_same(new, sum) }
-
-  if not have_opposite_signs(lower, upper) { return none }
-  base = try terms.exact_quotient(upper.division.divisor, lower.division.divisor)
-  times = try terms.exact_quotient(upper.times.neg(), base)
-  whole = (try divide(upper.division.dividend, lower.division.divisor)).quotient
-  keep_remainder(sum, times, whole, base)
-}
-
-// `a % (b*c) - b*((a // b) % c)` is `a % b`.
-fn drop_digit(sum: Poly, whole: Use, upper: Use) -> Poly? {
-  claim if whole.is_in(sum) and upper.is_in(sum) and result is some(new) { is_same(new, sum) }
-
-  if not have_opposite_signs(whole, upper) { return none }
-  place = try terms.exact_quotient(whole.division.divisor, upper.division.divisor)
-  times = try terms.exact_quotient(upper.times.neg(), place)
-  both = Poly.of_atom(:remainder(whole.division))
-  prove every values: Values {
-    if whole.is_in(sum) and sum.allows(values) { both.allows(values) }
-  } by {
-    explain_division(whole.division, values)
-  }
-
-  keep_remainder(sum, times, both, place)
-}
-
-fn have_opposite_signs(a: Use, b: Use) -> Bool {
-  terms.leading_coefficient(a.times).sign() != terms.leading_coefficient(b.times).sign()
-}
-
-// Trades `a - b*(a // b)` for `a % b`.
-fn keep_remainder(sum: Poly, times: Poly, a: Poly, b: Poly) -> Poly? {
-  claim if result is some(new) {
-    every values: Values {
-      if sum.allows(values) and times.allows(values) and a.allows(values) and b.allows(values) {
-        new.gives(values, sum.at(values))
-      }
-    }
-  }
-
-  parts = try divide(a, b)
-  trade(sum, times, a.sub(b.mul(parts.quotient)), parts.remainder)
+  trade(low.times, from, to)
 }

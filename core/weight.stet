@@ -2,9 +2,14 @@
 import ./number { Number, one, zero }
 import ./poly { Poly }
 
-// Counts 2 for each name or number that it takes to write the terms out, and 1 more for each term,
-// so that `8*(x // 8)` is lighter than `x - x % 8`. An atom that's shared counts each time that
-// it's used, so a weight can outgrow an Int.
+// A term weighs a little, so that `8*(x // 8)` is lighter than `x - x % 8`. A remainder weighs less
+// still, and only settles ties, so that equal sums tend to end up in one form.
+const word_weight: Number = :small(8)
+const term_weight: Number = :small(4)
+const remainder_weight: Number = :small(1)
+
+// Counts the names and numbers that it takes to write the terms out. An atom that's shared counts
+// each time that it's used, so a weight can outgrow an Int.
 pub fn weight(poly: Poly) -> Number { weight_after(poly, zero, one) }
 
 // `atoms` is the weight of the atoms that multiply the polynomial, and `steps` is the product of
@@ -14,16 +19,17 @@ fn weight_after(poly: Poly, atoms: Number, steps: Number) -> Number {
     :constant(n) if n == zero => zero
 
     // A coefficient isn't written if it's just what the atoms need to be whole unknowns.
-    :constant(n) => atoms.add(:small(if atoms != zero and n.abs() == steps { 1 } else { 3 }))
+    :constant(n) if atoms != zero and n.abs() == steps => atoms.add(term_weight)
+    :constant(_) => atoms.add(term_weight).add(word_weight)
     :nested(nest) => {
-      times = match nest.atom {
-        :unknown(unknown) =>
-          weight_after(nest.times, atoms.add(:small(2)), steps.mul(:small(unknown.declared.step)))
-        :quotient(division) | :remainder(division) =>
-          weight_after(nest.times, atoms.add(division.weight), steps)
+      (own, step) = match nest.atom {
+        :unknown(unknown) => (word_weight, Number.small(unknown.declared.step))
+        :quotient(division) => (division.weight, one)
+        :remainder(division) => (division.weight.add(remainder_weight), one)
       }
 
-      times.add(weight_after(nest.plus, atoms, steps))
+      weight_after(nest.times, atoms.add(own), steps.mul(step))
+        .add(weight_after(nest.plus, atoms, steps))
     }
   }
 }

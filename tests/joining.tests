@@ -39,6 +39,15 @@ test "any expression is given back when it's split and joined" {
   }
 }
 
+test "an index that has two forms of one length is given back in its own" {
+  (i, width) = each(
+    ("(x // (4*w) * w - 4*w*x - x // 2 * 4 * w)", "-2"),
+    ("(2*n*w + 12*n + w // 4 * 12 + 12*x - w*x - 7*w)", "3"),
+  )
+
+  expect expr("{i} // {width} * {width} + {i} % {width}") == expr(i)
+}
+
 test "neighboring digits join without the rest" {
   expect simplified("x // w % h * w + x % w") == "x % (h*w)"
   expect simplified("x // 8 % 2 * 2 + x // 4 % 2") == "(x // 4) % 4"
