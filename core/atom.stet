@@ -179,8 +179,13 @@ pub fn Atom.summary(self) -> read Summary {
   }
 }
 
-// The order of the atoms in a polynomial. If two fingerprints collide, less may cancel, but every
-// answer is still right.
+// What the atom has to be multiplied by to be a whole unknown. It's 1 for other atoms.
+pub fn Atom.step(self) -> Step {
+  if self is :unknown(unknown) { unknown.declared.step } else { 1 }
+}
+
+// The order of the atoms in a polynomial. If two fingerprints collide, less may cancel, but no
+// answer is wrong.
 pub fn Atom.outranks(self, other: Atom) -> Bool {
   a = @summary()
   b = other.summary()

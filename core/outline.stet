@@ -1,9 +1,11 @@
 // Turns a polynomial back into the operations that a person would write, one at a time.
-import ./atom { Atom, Unknown, Values, explain_division }
+import ./atom { Atom, Unknown, Values, depth_of, explain_division }
+import ./factoring { Grouping, groupings }
 import ./floors
 import ./number { Number }
-import ./poly { Poly, one }
+import ./poly { Poly, one, zero }
 import ./terms
+import ./weight { weight }
 
 pub type Operator = add | sub | mul | floor_div | floor_mod
 
@@ -43,7 +45,66 @@ pub fn outline(poly: Poly) -> Outline {
 
   if poly is :constant(n) { return :constant(n) }
   parts = terms.terms(poly)
-  if parts.size == 1 { outline_product(poly) } else { outline_sum(poly, last_term(parts)) }
+  if parts.size == 1 { return outline_product(poly) }
+  if best_grouping(poly) is some(grouping) { return outline_grouping(poly, grouping) }
+  outline_sum(poly, last_term(parts))
+}
+
+// The lightest way to take out a factor, if any makes the polynomial shorter. One that leaves
+// nothing over comes first.
+fn best_grouping(poly: Poly) -> Grouping? {
+  claim if result is some(grouping) { grouping.is_of(poly) }
+
+  whole = weight(poly)
+  shorter = groupings(poly).filter(grouping => grouping.weight().is_below(whole))
+  exact = shorter.filter(grouping => grouping.rest == zero)
+  if not exact.is_empty() { return lightest(exact) }
+
+  // Both operands have to be simpler than the whole, or taking them apart might never end.
+  lightest(shorter.filter(grouping => {
+    product = grouping.times.mul(grouping.factor)
+    weight(product).is_below(whole) or (weight(product) == whole and is_product(product))
+  }))
+}
+
+// Of two that weigh the same, the one that keeps the factors in order is better.
+fn lightest(choices: [Grouping]) -> Grouping? {
+  claim if result is some(grouping) { choices.has(grouping) }
+
+  try choices.max_by(grouping => (-grouping.weight().sort_key(), last_place(grouping)))
+}
+
+fn last_place(grouping: Grouping) -> (Bool, Int, Text) {
+  (a, b) = (place_in_product(grouping.times), place_in_product(grouping.factor))
+  if a < b { b } else { a }
+}
+
+fn is_product(poly: Poly) -> Bool {
+  groupings(poly)
+    .any(grouping => grouping.rest == zero and grouping.weight().is_below(weight(poly)))
+}
+
+fn outline_grouping(poly: Poly, grouping: Grouping) -> Outline {
+  claim if grouping.is_of(poly) { result.computes(poly) }
+
+  Grouping { times, factor, rest } = grouping
+  if rest == zero {
+    if is_negative(times) { return :neg(poly.neg()) }
+    return if place_in_product(factor) < place_in_product(times) {
+      :binary(:mul, factor, times)
+    } else {
+      :binary(:mul, times, factor)
+    }
+  }
+
+  if is_negative(times) and not is_negative(rest) { return :binary(:sub, rest, rest.sub(poly)) }
+  product = poly.sub(rest)
+  if is_negative(rest) { :binary(:sub, product, rest.neg()) } else { :binary(:add, product, rest) }
+}
+
+// A number goes first, and then the deepest factor, as in `4*row*width`.
+fn place_in_product(poly: Poly) -> (Bool, Int, Text) {
+  (poly is :nested(_), -depth_of(poly), first_name(poly))
 }
 
 fn outline_sum(poly: Poly, last: Poly) -> Outline {
@@ -67,38 +128,45 @@ fn last_term(parts: [Poly]) -> Poly {
       -terms.size(part),
       -terms.leading_coefficient(part).abs().sort_key(),
       first_name(part),
-      atom.depth_of(part),
+      depth_of(part),
     )
   )
 
   last else panic("a polynomial that isn't constant has terms")
 }
 
-fn is_negative(poly: Poly) -> Bool { terms.leading_coefficient(poly).sign() < 0 }
+// Whether every term has a minus sign.
+fn is_negative(poly: Poly) -> Bool {
+  terms.terms(poly).all(term => terms.leading_coefficient(term).sign() < 0)
+}
 
 // A name from inside the polynomial, to sort by.
 fn first_name(poly: Poly) -> Text {
-  if poly is :nested(nest) { name_in(nest.atom) } else { "" }
+  atoms = terms.atoms(poly)
+  depth = depth_of(poly)
+  atoms.filter(atom => atom.summary().depth == depth).map(name_in).min() else ""
 }
 
 fn name_in(atom: Atom) -> Text {
   match atom {
     :unknown(unknown) => unknown.declared.name
-    :quotient(division) | :remainder(division) => first_name(division.dividend)
+    :quotient(division) | :remainder(division) => if division.dividend is :nested(nest) {
+      name_in(nest.atom)
+    } else {
+      ""
+    }
   }
 }
 
-// The coefficient goes first, and then the atoms from the deepest down, as in `4*row*width`.
 fn outline_product(term: Poly) -> Outline {
   claim result.computes(term)
 
   atoms = terms.atoms(term)
-  atom = atoms.max_by(each => (-each.summary().depth, name_in(each)))
-    else panic("the term isn't constant")
+  atom =
+    atoms.max_by(each => place_in_product(Poly.of_atom(each))) else panic("the term isn't constant")
 
   // An unknown's atom is counted in steps, so it takes its step back from the coefficient.
-  step = if atom is :unknown(unknown) { Number.small(unknown.declared.step) } else { number.one }
-  scale = terms.leading_coefficient(term).gcd(step)
+  scale = terms.leading_coefficient(term).gcd(:small(atom.step()))
   last = Poly.of_atom(atom).mul(:constant(scale))
   rest = terms.exact_quotient(term, last) else panic("a term is a multiple of its factors")
   if rest == one { return outline_atom(atom, scale) }

@@ -3,12 +3,12 @@ import ./outline { Operator, outline }
 import ./poly { Poly }
 
 // How tightly some text holds together. An operand that's too loose gets parentheses.
-type Binding = sum | division | product | sign | word
+type Binding = sum | division | product | word
 
 // Divisions get more parentheses than Python needs, since few readers know how `-a // b*c` groups.
 table notation(operator: Operator) -> (Str, Binding, Binding, Binding) {
   // The symbol, the result's binding, and the least that the left and the right operands need.
-  :add       => (" + ", :sum, :sum, :division)
+  :add       => (" + ", :sum, :sum, :sum)
   :sub       => (" - ", :sum, :sum, :division)
   :mul       => ("*", :product, :product, :product)
   :floor_div => (" // ", :division, :word, :word)
@@ -20,9 +20,9 @@ pub fn text(poly: Poly) -> Text { operand(poly, :sum) }
 // allow(may-not-terminate): an outline's operands are simpler than the polynomial that it's of.
 fn operand(poly: Poly, needed: Binding) -> Text {
   (written, binding): (Text, Binding) = match outline(poly) {
-    :constant(n) => ("{n.to_big()}", if n.sign() < 0 { :sign } else { :word })
+    :constant(n) => ("{n.to_big()}", if n.sign() < 0 { :product } else { :word })
     :unknown(name) => (if is_word(name) { name } else { "({name})" }, :word)
-    :neg(inner) => ("-{operand(inner, :word)}", :sign)
+    :neg(inner) => ("-{operand(inner, :product)}", :product)
     :binary(operator, left, right) => {
       (symbol, whole, on_left, on_right) = notation(operator)
       ("{operand(left, on_left)}{symbol}{operand(right, on_right)}", whole)

@@ -22,14 +22,14 @@ fn weight_after(poly: Poly, atoms: Number, steps: Number) -> Number {
     :constant(n) if atoms != zero and n.abs() == steps => atoms.add(term_weight)
     :constant(_) => atoms.add(term_weight).add(word_weight)
     :nested(nest) => {
-      (own, step) = match nest.atom {
-        :unknown(unknown) => (word_weight, Number.small(unknown.declared.step))
-        :quotient(division) => (division.weight, one)
-        :remainder(division) => (division.weight.add(remainder_weight), one)
+      own = match nest.atom {
+        :unknown(_) => word_weight
+        :quotient(division) => division.weight
+        :remainder(division) => division.weight.add(remainder_weight)
       }
 
-      weight_after(nest.times, atoms.add(own), steps.mul(step))
-        .add(weight_after(nest.plus, atoms, steps))
+      times = weight_after(nest.times, atoms.add(own), steps.mul(:small(nest.atom.step())))
+      times.add(weight_after(nest.plus, atoms, steps))
     }
   }
 }

@@ -33,3 +33,19 @@ test "a node has the operands as expressions" {
 test "a refusal names the divisor" {
   expect "{MightBeZero { divisor: expr("w - 1") }}" == "the divisor w - 1 might be zero"
 }
+
+test "a product of sums isn't printed multiplied out" {
+  text = each(
+    "(d + 1)*(h + 2)*(w + 2)",
+    "(h - 2)*(w - 2) - 1",
+    "(h + 2)*(w + 2) + 1",
+    "(h*x + row)*w + col",
+    "row*(w + 2) + col",
+    "lane - w*(x + y)",
+    "-w*(x + y)",
+    "4*(x + y)",
+    "n*(x + y)",
+  )
+
+  expect simplified(text) == text
+}

@@ -1,0 +1,64 @@
+// Finds factors that some of a polynomial's terms share, to undo multiplying out.
+import ./atom { Values }
+import ./number { Number }
+import ./poly { Poly, zero }
+import ./terms { is_made_from }
+import ./weight { weight }
+
+// Stands for `times * factor + rest`.
+pub data Grouping { times: Poly, factor: Poly, rest: Poly }
+
+pub spec fn Grouping.is_of(self, poly: Poly) -> Bool {
+  every values: Values {
+    if poly.allows(values) {
+      @times.allows(values)
+        and @factor.allows(values)
+        and @rest.gives(values, poly.at(values) - @factor.at(values) * @times.at(values))
+    }
+  }
+}
+
+pub fn Grouping.weight(self) -> Number { weight(@times).add(weight(@factor)).add(weight(@rest)) }
+
+// Some ways to take a factor out of the polynomial, or out of part of it.
+pub fn groupings(poly: Poly) -> List<Grouping> {
+  claim every grouping in result { grouping.is_of(poly) }
+
+  var found = List<Grouping>()
+  for factor in likely_factors(poly) {
+    invariant every grouping in found { grouping.is_of(poly) }
+
+    split = terms.long_division(poly, factor)
+    if split.quotient is :nested(_) {
+      found.push(Grouping { times: split.quotient, factor, rest: split.rest })
+    }
+  }
+
+  found
+}
+
+// The coefficients' common divisor, and each atom that's in a product, and what multiplies it. In
+// `h*w + 2*h + 2*w + 4`, `h` is multiplied by `w + 2`.
+fn likely_factors(poly: Poly) -> List<Poly> {
+  claim every factor in result { is_made_from(factor, poly) }
+
+  var factors = List<Poly>()
+  content = terms.content(poly)
+  if number.one.is_below(content) { factors.push(:constant(content)) }
+  for term in terms.terms(poly) {
+    invariant every factor in factors { is_made_from(factor, poly) }
+
+    if terms.size(term) < 2 { continue }
+    for atom in terms.atoms(term) {
+      invariant every factor in factors { is_made_from(factor, poly) }
+
+      whole = Poly.of_atom(atom).mul(Poly.of_int(atom.step()))
+      if factors.has(whole) { continue }
+      factors.push(whole)
+      stride = terms.primitive(terms.cofactor(poly, atom))
+      if terms.terms(stride).size > 1 { factors.push_unique(stride) }
+    }
+  }
+
+  factors
+}
