@@ -44,7 +44,10 @@ fn likely_factors(poly: Poly) -> List<Poly> {
 
   var factors = List<Poly>()
   content = terms.content(poly)
-  if number.one.is_below(content) { factors.push(:constant(content)) }
+
+  // A step is part of a coefficient, and taking it out would turn `n` into `8*(n // 8)`.
+  has_steps = terms.atoms(poly).any(atom => atom.step() > 1)
+  if number.one.is_below(content) and not has_steps { factors.push(:constant(content)) }
   for term in terms.terms(poly) {
     invariant every factor in factors { is_made_from(factor, poly) }
 

@@ -130,3 +130,16 @@ pub proof fn two_digits(upper: Int, low: Int, place: Int, base: Int) {
   is_unique(place * upper + low, place, upper, low)
   in_two_stages(place * upper + low, place, base)
 }
+
+pub proof fn both_scaled(a: Int, b: Int, scale: Int) {
+  claim if b != 0 and scale > 0 {
+    b * scale != 0
+      and (a * scale).floor_div(b * scale) == a.floor_div(b)
+      and (a * scale).floor_mod(b * scale) == scale * a.floor_mod(b)
+  }
+
+  if b != 0 {
+    splits(a, b)
+    is_unique(a * scale, b * scale, a.floor_div(b), scale * a.floor_mod(b))
+  }
+}

@@ -4,6 +4,7 @@ import ./factoring { Grouping, groupings }
 import ./floors
 import ./number { Number }
 import ./poly { Poly, one, zero }
+import ./restoring { Operands }
 import ./terms
 import ./weight { weight }
 
@@ -46,7 +47,18 @@ pub fn outline(poly: Poly) -> Outline {
   if poly is :constant(n) { return :constant(n) }
   parts = terms.terms(poly)
   if parts.size == 1 { return outline_product(poly) }
-  if best_grouping(poly) is some(grouping) { return outline_grouping(poly, grouping) }
+  for atom in terms.atoms(poly) {
+    if atom is :quotient(division)
+        and restoring.absorb(poly, division) is some((grouping, operands)) {
+      return if grouping.factor == poly {
+        outline_quotient(operands)
+      } else {
+        outline_grouping(poly, grouping)
+      }
+    }
+  }
+
+  if best_grouping(poly) is some(grouping) { return outline_grouping(poly, unsigned(grouping)) }
   outline_sum(poly, last_term(parts))
 }
 
@@ -74,6 +86,17 @@ fn lightest(choices: [Grouping]) -> Grouping? {
   try choices.max_by(grouping => (-grouping.weight().sort_key(), last_place(grouping)))
 }
 
+// Turns `-w*(x - y)` into `w*(y - x)`.
+fn unsigned(grouping: Grouping) -> Grouping {
+  claim every poly: Poly {
+    if grouping.is_of(poly) { result.is_of(poly) }
+  }
+
+  Grouping { times, factor, rest } = grouping
+  if not is_negative(times) or not terms.terms(factor).any(is_negative) { return grouping }
+  Grouping { times: times.neg(), factor: factor.neg(), rest }
+}
+
 fn last_place(grouping: Grouping) -> (Bool, Int, Text) {
   (a, b) = (place_in_product(grouping.times), place_in_product(grouping.factor))
   if a < b { b } else { a }
@@ -89,17 +112,16 @@ fn outline_grouping(poly: Poly, grouping: Grouping) -> Outline {
 
   Grouping { times, factor, rest } = grouping
   if rest == zero {
-    if is_negative(times) { return :neg(poly.neg()) }
-    return if place_in_product(factor) < place_in_product(times) {
-      :binary(:mul, factor, times)
-    } else {
-      :binary(:mul, times, factor)
-    }
+    return if is_negative(times) { :neg(poly.neg()) } else { ordered_product(times, factor) }
   }
 
   if is_negative(times) and not is_negative(rest) { return :binary(:sub, rest, rest.sub(poly)) }
   product = poly.sub(rest)
   if is_negative(rest) { :binary(:sub, product, rest.neg()) } else { :binary(:add, product, rest) }
+}
+
+fn ordered_product(a: Poly, b: Poly) -> Outline {
+  if place_in_product(b) < place_in_product(a) { :binary(:mul, b, a) } else { :binary(:mul, a, b) }
 }
 
 // A number goes first, and then the deepest factor, as in `4*row*width`.
@@ -165,30 +187,42 @@ fn outline_product(term: Poly) -> Outline {
   atom =
     atoms.max_by(each => place_in_product(Poly.of_atom(each))) else panic("the term isn't constant")
 
-  // An unknown's atom is counted in steps, so it takes its step back from the coefficient.
-  scale = terms.leading_coefficient(term).gcd(:small(atom.step()))
+  (scale, alone) = outline_atom(atom, terms.leading_coefficient(term))
   last = Poly.of_atom(atom).mul(:constant(scale))
   rest = terms.exact_quotient(term, last) else panic("a term is a multiple of its factors")
-  if rest == one { return outline_atom(atom, scale) }
+  if rest == one { return alone }
   if rest == Poly.of_int(-1) { :neg(last) } else { :binary(:mul, rest, last) }
 }
 
-// The outline of `scale * atom`, where the scale divides the atom's step.
-fn outline_atom(atom: Atom, scale: Number) -> Outline {
+// An atom may read better with part of its coefficient, as an unknown that's counted in steps does.
+// Returns that part, and the outline of the two together.
+fn outline_atom(atom: Atom, coefficient: Number) -> (Number, Outline) {
   claim every values: Values {
-    if atom.allows(values) { result.gives(values, scale.exact() * atom.at(values)) }
+    if atom.allows(values) { result.1.gives(values, result.0.exact() * atom.at(values)) }
   } by {
     if atom is :quotient(division) | :remainder(division) { explain_division(division, values) }
   }
 
   match atom {
-    :unknown(unknown) => outline_unknown(unknown, scale)
-    :quotient(division) if scale == number.one =>
-      :binary(:floor_div, division.dividend, division.divisor)
-    :remainder(division) if scale == number.one =>
-      :binary(:floor_mod, division.dividend, division.divisor)
-    else => panic("only an unknown has a step")
+    :unknown(unknown) => {
+      scale = coefficient.gcd(:small(atom.step()))
+      (scale, outline_unknown(unknown, scale))
+    }
+    :quotient(division) => (
+      number.one,
+      outline_quotient(Operands { dividend: division.dividend, divisor: division.divisor }),
+    )
+    :remainder(division) => {
+      plain = Operands { dividend: division.dividend, divisor: division.divisor }
+      (scale, shortest) = restoring.shortest_remainder(plain, coefficient)
+      (scale, :binary(:floor_mod, shortest.dividend, shortest.divisor))
+    }
   }
+}
+
+fn outline_quotient(plain: Operands) -> Outline {
+  shortest = restoring.shortest_quotient(plain)
+  :binary(:floor_div, shortest.dividend, shortest.divisor)
 }
 
 fn outline_unknown(unknown: Frozen<Unknown>, scale: Number) -> Outline {

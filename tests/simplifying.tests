@@ -50,7 +50,7 @@ test "both ways to round up have one form" {
 }
 
 test "a common factor cancels, along with terms that stay below it" {
-  expect simplified("6*x // 4") == "x + x // 2"
+  expect simplified("6*x // 4") == "(3*x) // 2"
   expect simplified("(4*x + lane) // 8") == "x // 2"
   expect simplified("(4*x + lane) % 8") == "4*(x % 2) + lane"
   expect simplified("(6*x + 4*y + lane % 2) // 12") == "(3*x + 2*y) // 6"

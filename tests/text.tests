@@ -43,9 +43,38 @@ test "a product of sums isn't printed multiplied out" {
     "row*(w + 2) + col",
     "lane - w*(x + y)",
     "-w*(x + y)",
+    "w*(x - y)",
+    "w*(y - x)",
     "4*(x + y)",
     "n*(x + y)",
   )
 
+  expect simplified(text) == text
+}
+
+test "a division that was already short is printed as it was written" {
+  text = each(
+    "(x - 1) // 4",
+    "(5*x) // 4",
+    "3*((x - 1) // 4) + y",
+    "lane - (x + 5) // 2",
+    "x // 4 + 1",
+    "-((x - 1) // 4)",
+  )
+  expect simplified(text) == text
+}
+
+test "a known divisor doesn't show inside a division" {
+  text = each(
+    "n // 3",
+    "n // 6",
+    "n // 16",
+    "(n*x) // 16",
+    "n % 3",
+    "n % 6",
+    "n % 12",
+    "n % (8*w)",
+    "(n % 16)*x",
+  )
   expect simplified(text) == text
 }

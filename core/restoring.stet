@@ -1,0 +1,150 @@
+// Simplifying takes multiples out of a dividend and cancels factors, which lets more cancel later
+// but can read badly. This puts them back for printing, where that's shorter.
+import ./atom { Atom, Division, Values, explain_division }
+import ./factoring { Grouping }
+import ./floors
+import ./number { Number }
+import ./poly { Poly, zero }
+import ./terms
+import ./weight { weight }
+
+pub data Operands { dividend: Poly, divisor: Poly }
+
+fn Operands.weight(self) -> Number { weight(@dividend).add(weight(@divisor)) }
+
+pub spec fn Operands.allows(self, values: Values) -> Bool {
+  @dividend.allows(values) and @divisor.allows(values) and @divisor.at(values) != 0
+}
+
+pub spec fn Operands.has_quotient(self, values: Values, n: Int) -> Bool {
+  @allows(values) and @dividend.at(values).floor_div(@divisor.at(values)) == n
+}
+
+pub spec fn Operands.has_remainder(self, values: Values, n: Int) -> Bool {
+  @allows(values) and @dividend.at(values).floor_mod(@divisor.at(values)) == n
+}
+
+// Groups a quotient with the terms that are shorter inside its dividend, as the 1 is in
+// `(x + 3) // 4 - 1`. Returns that grouping, and the one division that its factor equals.
+pub fn absorb(poly: Poly, division: Frozen<Division>) -> (Grouping, Operands)? {
+  claim if terms.is_in(:quotient(division), poly) and result is some((grouping, operands)) {
+    grouping.is_of(poly) and every values: Values {
+      if poly.allows(values) { operands.has_quotient(values, grouping.factor.at(values)) }
+    }
+  }
+
+  (a, b) = (division.dividend, division.divisor)
+  quotient = Poly.of_atom(:quotient(division))
+  times = terms.cofactor(poly, :quotient(division))
+  var absorbed = zero
+  for term in terms.terms(terms.long_division(poly, times).quotient) {
+    invariant terms.is_made_from(absorbed, poly)
+
+    is_shorter = weight(a.add(b.mul(term))).is_below(weight(a).add(weight(term)))
+    if is_shorter and weight(poly.sub(times.mul(term))).is_below(weight(poly)) {
+      absorbed = absorbed.add(term)
+    }
+  }
+
+  if absorbed == zero { return none }
+  factor = quotient.add(absorbed)
+  rest = poly.sub(times.mul(factor))
+  operands = Operands { dividend: a.add(b.mul(absorbed)), divisor: b }
+
+  // Each piece has to be simpler than what it's part of, or taking them apart might never end.
+  if not operands.weight().is_below(weight(factor)) { return none }
+  if rest != zero and not weight(times.mul(factor)).is_below(weight(poly)) { return none }
+  prove every values: Values {
+    if poly.allows(values) and Atom.quotient(division).allows(values) {
+      operands.has_quotient(values, factor.at(values))
+    }
+  } by {
+    explain_division(division, values)
+    floors.multiple_comes_out(a.at(values), b.at(values), absorbed.at(values))
+  }
+
+  (Grouping { times, factor, rest }, operands)
+}
+
+// If `n` is a multiple of 8, this turns `(n // 8) // 2` into `n // 16`.
+pub fn shortest_quotient(plain: Operands) -> Operands {
+  claim every values: Values {
+    if plain.allows(values) {
+      result.has_quotient(values, plain.dividend.at(values).floor_div(plain.divisor.at(values)))
+    }
+  }
+
+  for atom in terms.atoms(plain.dividend) {
+    step = Number.small(atom.step())
+    scale = step.floor_div(step.gcd(terms.content(terms.cofactor(plain.dividend, atom))))
+    if not number.one.is_below(scale) { continue }
+    scaled = plain.scaled(scale)
+    if scaled.weight().is_below(plain.weight()) { return scaled }
+  }
+
+  plain
+}
+
+// If `n` is a multiple of 8, this turns `2*((n // 8) % 3)` into `n % 6`. Returns how much of the
+// coefficient it took, and the operands whose remainder is that many times the plain one.
+pub fn shortest_remainder(plain: Operands, coefficient: Number) -> (Number, Operands) {
+  claim every values: Values {
+    if plain.allows(values) {
+      result.1.has_remainder(
+        values,
+        result.0.exact() * plain.dividend.at(values).floor_mod(plain.divisor.at(values)),
+      )
+    }
+  }
+
+  for atom in terms.atoms(plain.dividend) {
+    scale = coefficient.gcd(:small(atom.step()))
+    if atom.step() == 1 or scale.sign() <= 0 { continue }
+    scaled = plain.scaled(scale)
+    best = with_whole_unknown(scaled, atom) else scaled
+    is_coefficient_gone = scale == coefficient.abs() and scale != number.one
+    if best.weight().is_below(plain.weight())
+        or (is_coefficient_gone and best.weight() == plain.weight()) {
+      return (scale, best)
+    }
+  }
+
+  (number.one, plain)
+}
+
+// Adds the multiple of the divisor that makes the atom's term a whole unknown, if there is one.
+fn with_whole_unknown(plain: Operands, atom: Atom) -> Operands? {
+  claim every values: Values {
+    if plain.allows(values) and atom.allows(values) and result is some(whole) {
+      whole.has_remainder(values, plain.dividend.at(values).floor_mod(plain.divisor.at(values)))
+    }
+  }
+
+  Operands { dividend, divisor } = plain
+  missing = Poly.of_int(atom.step()).sub(terms.cofactor(dividend, atom))
+  times = (try terms.exact_quotient(missing, divisor)).mul(Poly.of_atom(atom))
+  whole = Operands { dividend: dividend.add(divisor.mul(times)), divisor }
+  prove every values: Values {
+    if plain.allows(values) and atom.allows(values) {
+      whole.has_remainder(values, dividend.at(values).floor_mod(divisor.at(values)))
+    }
+  } by {
+    floors.multiple_comes_out(dividend.at(values), divisor.at(values), times.at(values))
+  }
+
+  whole
+}
+
+fn Operands.scaled(self, scale: Number) -> Operands {
+  claim every values: Values {
+    if @allows(values) and scale.exact() > 0 {
+      (a, b) = (@dividend.at(values), @divisor.at(values))
+      result.has_quotient(values, a.floor_div(b))
+        and result.has_remainder(values, scale.exact() * a.floor_mod(b))
+    }
+  } by {
+    floors.both_scaled(@dividend.at(values), @divisor.at(values), scale.exact())
+  }
+
+  Operands { dividend: @dividend.mul(:constant(scale)), divisor: @divisor.mul(:constant(scale)) }
+}
