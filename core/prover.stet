@@ -4,10 +4,11 @@
 // makes the whole least, and goes on with what's left. A limit may be another expression, so
 // `size - index - 1` becomes 0 once the index is at its highest.
 import ./atom { Atom, Values }
+import ./factoring { groupings }
 import ./floors
 import ./interval { interval }
 import ./limits { Limit, Side, limits, tightened }
-import ./poly { Poly, one }
+import ./poly { Poly, one, zero }
 import ./samples { sampled_range }
 import ./terms
 
@@ -107,6 +108,7 @@ pub fn is_zero(goal: Poly) -> Bool {
   is_nonnegative(goal) and is_nonnegative(goal.neg())
 }
 
+// allow(may-not-terminate): it only recurses on factors, which have a lower degree.
 pub fn is_nonzero(goal: Poly) -> Bool {
   claim if result {
     every values: Values {
@@ -125,5 +127,10 @@ pub fn is_nonzero(goal: Poly) -> Bool {
     return true
   }
 
-  is_positive(goal) or is_positive(goal.neg())
+  if is_positive(goal) or is_positive(goal.neg()) { return true }
+
+  // A product is only 0 if one of its factors is.
+  product = groupings(goal).first_where(each => each.rest == zero and each.factor is :nested(_))
+    else return false
+  is_nonzero(product.factor) and is_nonzero(product.times)
 }

@@ -1,5 +1,5 @@
 import symsize { Answer, MightBeZero, constant, index, unknown }
-import ./helpers { bounds_of }
+import ./helpers { bounds_of, expr }
 
 test "a divisor that might be zero is refused" {
   (x, n) = (unknown("x", 1, 99), unknown("n", 0, 9))
@@ -41,4 +41,9 @@ test "enough tiles cover a size, and the last one starts inside it" {
   expect tiles.mul(tile).compare(:at_least, n) == Answer.always
   expect index("t", tiles).mul(tile).compare(:less, n) == Answer.always
   expect tiles.mul(tile).compare(:equal, n) == Answer.unknown
+}
+
+test "a square plus 1, or a product of factors that are never zero, is accepted" {
+  expect expr(each("y // (x*x + 1)", "y % (w*(2*x + 1))")) succeeds
+  expect expr(each("y // (x*x)", "y // (x*y + 1)", "y % (lane*(2*x + 1))")) fails MightBeZero { .. }
 }
