@@ -15,35 +15,76 @@ pub BadValue is Shown {
   }
 }
 
+// The atoms that have been worked out, by fingerprint. A division's two parts share its dividend,
+// so without this each level of nesting could double the work.
+type Known = Map<u64, (Atom, Number)>
+
+spec fn is_right(known: Known, values: Values) -> Bool {
+  every _, entry in known {
+    entry.0.allows(values) and entry.0.at(values) == entry.1.exact()
+  }
+}
+
 pub fn evaluate(poly: Poly, values: Values) -> Number fails BadValue {
   claim succeeds == poly.allows(values)
   claim if succeeds { result.exact() == poly.at(values) }
 
+  var known: Known = Map()
+  evaluate_poly(poly, values, edit known)
+}
+
+fn evaluate_poly(poly: Poly, values: Values, edit known: Known) -> Number fails BadValue {
+  proved require is_right(known, values)
+  claim succeeds == poly.allows(values)
+  claim if succeeds {
+    result.exact() == poly.at(values) and is_right(known, values)
+  }
+
   match poly {
     :constant(n) => n
     :nested(nest) => {
-      product = evaluate_atom(nest.atom, values).mul(evaluate(nest.times, values))
-      product.add(evaluate(nest.plus, values))
+      atom = look_up(nest.atom, values, edit known)
+      times = evaluate_poly(nest.times, values, edit known)
+      atom.mul(times).add(evaluate_poly(nest.plus, values, edit known))
     }
   }
 }
 
-fn evaluate_atom(atom: Atom, values: Values) -> Number fails BadValue {
+fn look_up(atom: Atom, values: Values, edit known: Known) -> Number fails BadValue {
+  proved require is_right(known, values)
   claim succeeds == atom.allows(values)
-  claim if succeeds { result.exact() == atom.at(values) }
+  claim if succeeds {
+    result.exact() == atom.at(values) and is_right(known, values)
+  }
+
+  key = atom.summary().fingerprint
+  if known.get(key) is some((same, value)) and same == atom { return value }
+  value = evaluate_atom(atom, values, edit known)
+  known[key] = (atom, value)
+  value
+}
+
+fn evaluate_atom(atom: Atom, values: Values, edit known: Known) -> Number fails BadValue {
+  proved require is_right(known, values)
+  claim succeeds == atom.allows(values)
+  claim if succeeds {
+    result.exact() == atom.at(values) and is_right(known, values)
+  }
 
   match atom {
     :unknown(unknown) => {
       Declaration { name, step, low, high } = unknown.declared
       value = values.get(name) else fail :missing(name)
-      is_inside = not Number.small(value).is_below(evaluate(low, values))
-        and not evaluate(high, values).is_below(:small(value))
-      if not is_inside or value.floor_mod(step) != 0 { fail :not_allowed(name) }
+      least = evaluate_poly(low, values, edit known)
+      most = evaluate_poly(high, values, edit known)
+      is_outside = Number.small(value).is_below(least) or most.is_below(:small(value))
+      if is_outside or value.floor_mod(step) != 0 { fail :not_allowed(name) }
       :small(value.floor_div(step))
     }
-    :quotient(division) =>
-      evaluate(division.dividend, values).floor_div(evaluate(division.divisor, values))
-    :remainder(division) =>
-      evaluate(division.dividend, values).floor_mod(evaluate(division.divisor, values))
+    :quotient(division) | :remainder(division) => {
+      a = evaluate_poly(division.dividend, values, edit known)
+      b = evaluate_poly(division.divisor, values, edit known)
+      if atom is :quotient(_) { a.floor_div(b) } else { a.floor_mod(b) }
+    }
   }
 }

@@ -1,0 +1,99 @@
+// Times the package on everyday work, and on expressions that are far wider or deeper than that.
+// Each job checks its own answer.
+import symsize { Expr, constant, index, unknown }
+
+fn main() {
+  timed("10,000 splits and joins", () => split_and_join(10_000))
+  timed("a padded array of rank 8, flattened and taken apart", () => padded_array(8))
+  timed("a sum of 1,000 indexes", () => long_sum(1000))
+  timed("a sum of 200 remainders", () => many_remainders(200))
+  timed("1,000 nested remainders", () => nested_remainders(1000))
+  timed("40 transposes in a row", () => transposes(40))
+  timed("20 transposes, built twice and compared", () => transposed(20) == transposed(20))
+}
+
+fn timed<E>(name: Str, job: fn() -> Bool fails E) fails E {
+  start = Clock.monotonic()
+  if not job() { panic("a wrong answer for {name}") }
+  Console.print("{name}: {(Clock.monotonic() - start).ms()} ms")
+}
+
+fn split_and_join(count: Int) -> Bool {
+  (height, width) = (unknown("height", 1, 4096), unknown("width", 1, 4096))
+  i = index("i", height.mul(width))
+  for _ in 0..count {
+    if i.floor_div(width).mul(width).add(i.floor_mod(width)) != i { return false }
+  }
+
+  true
+}
+
+fn padded_array(rank: Int) -> Bool {
+  var axes = List<(Expr, Expr)>(), offset = constant(0), total = constant(1)
+  for axis in 0..rank {
+    size = unknown("n{axis}", 1, 1 << 20).add_int(2)
+    at = index("i{axis}", size)
+    axes.push((at, size))
+    offset = offset.mul(size).add(at)
+    total = total.mul(size)
+  }
+
+  if offset.compare(:less, total) != :always or "{offset}".size > 20 * rank { return false }
+  for (at, size) in reverse axes {
+    if offset.floor_mod(size) != at { return false }
+    offset = offset.floor_div(size)
+  }
+
+  offset == constant(0)
+}
+
+fn long_sum(count: Int) -> Bool {
+  n = unknown("n", 1, 100)
+  var sum = constant(0)
+  for k in 0..count { sum = sum.add(index("i{k}", n)) }
+  sum.floor_div(n.mul_int(count)) == constant(0) and "{sum}".count("+") == count - 1
+}
+
+fn many_remainders(count: Int) -> Bool {
+  x = unknown("x", 0, 1 << 40)
+  var sum = constant(0)
+  for k in 0..count { sum = sum.add(x.floor_mod_int(k + 2)) }
+  "{sum}".count("%") == count and sum.bounds().low.is_zero()
+}
+
+fn nested_remainders(depth: Int) -> Bool {
+  var state = unknown("seed", 0, 1 << 30), plain = 7
+  for k in 0..depth {
+    state = state.mul_int(1103).add_int(k).floor_mod_int(65_521 + k)
+    plain = (plain * 1103 + k) % (65_521 + k)
+  }
+
+  state.evaluate(Map.of_pairs([("seed", 7)])).to_int() == plain and "{state}".count("%") == depth
+}
+
+const cells = 7 * 11 * 13
+
+fn width_at(turn: Int) -> Int { [7, 11, 13][turn % 3] }
+
+// Each transpose uses its input twice, so the written length doubles each time.
+fn transposed(count: Int) -> Expr {
+  var at = index("i", constant(cells))
+  for turn in 0..count {
+    width = width_at(turn)
+    at = at.floor_mod_int(width).mul_int(cells / width).add(at.floor_div_int(width))
+  }
+
+  at
+}
+
+fn transposes(count: Int) -> Bool {
+  var plain = 5
+  for turn in 0..count {
+    width = width_at(turn)
+    plain = plain % width * (cells / width) + plain / width
+  }
+
+  at = transposed(count)
+  at.compare(:less, constant(cells)) == :always
+    and at.evaluate(Map.of_pairs([("i", 5)])).to_int() == plain
+}
