@@ -10,7 +10,7 @@ import ./interval { interval }
 import ./limits { Limit, Side, limits, tightened }
 import ./poly { Poly, one, zero }
 import ./samples { sampled_range }
-import ./terms
+import ./terms { Split }
 
 // The search may branch at every atom, so it gives up after this many steps, plus a few for each
 // atom in the goal.
@@ -68,11 +68,32 @@ fn holds_at_a_limit(goal: Poly, atom: Atom, side: Side, slope: Poly, edit effort
     }
   }
 
+  if atom is :quotient(_) and slope != one and holds_in_strides(goal, slope, edit effort) {
+    return true
+  }
+
   for limit in limits(atom, side) {
     if search(at_limit(goal, slope, limit), edit effort) { return true }
   }
 
   false
+}
+
+// A quotient's limits have a little slack, which a stride would multiply. So to show that
+// `(i // 8)*w + column < h*w`, this shows that `i // 8 < h` and that `column < w`.
+fn holds_in_strides(goal: Poly, stride: Poly, edit effort: Int) -> Bool {
+  claim if result {
+    every values: Values {
+      if goal.allows(values) and stride.allows(values) and stride.at(values) >= 0 {
+        goal.at(values) >= 0
+      }
+    }
+  }
+
+  Split { quotient, rest } = terms.long_division(goal, stride)
+  if quotient == zero or quotient == goal { return false }
+  if search(rest, edit effort) { return search(quotient, edit effort) }
+  search(rest.add(stride), edit effort) and search(quotient.add_int(-1), edit effort)
 }
 
 // Removes an atom from the goal, and returns a goal that implies it.

@@ -1,4 +1,4 @@
-import symsize { Answer, MightBeZero, constant, index, unknown }
+import symsize { Answer, Expr, MightBeZero, constant, index, unknown }
 import ./helpers { bounds_of, expr }
 
 test "a divisor that might be zero is refused" {
@@ -46,4 +46,34 @@ test "enough tiles cover a size, and the last one starts inside it" {
 test "a square plus 1, or a product of factors that are never zero, is accepted" {
   expect expr(each("y // (x*x + 1)", "y % (w*(2*x + 1))")) succeeds
   expect expr(each("y // (x*x)", "y // (x*y + 1)", "y % (lane*(2*x + 1))")) fails MightBeZero { .. }
+}
+
+test "a quotient that's used as a row stays inside, whatever the stride" {
+  (height, width) = (unknown("height", 1, 500), unknown("width", 1, 4096))
+  row = index("i", height.mul_int(8)).floor_div_int(8)
+  stride = each(width, width.add_int(2), constant(4))
+  offset = row.mul(stride).add(index("column", stride))
+  expect offset.compare(:less, height.mul(stride)) == Answer.always
+  expect offset.add_int(1).compare(:less, height.mul(stride)) == Answer.unknown
+}
+
+test "an index stays inside an array whose axes are put in any order" {
+  pad = each(0, 2)
+  (d, h, w) = (expr("d + {pad}"), expr("h + {pad}"), expr("w + {pad}"))
+  total = d.mul(h).mul(w)
+  i = index("i", total)
+  var axes: List<(Expr, Expr)> = [
+    (i.floor_div(h.mul(w)), d),
+    (i.floor_div(w).floor_mod(h), h),
+    (i.floor_mod(w), w),
+  ]
+
+  var offset = constant(0)
+  for left in reverse 1..=3 {
+    (at, size) = axes.remove(each(0..left))
+    offset = offset.mul(size).add(at)
+  }
+
+  expect offset.compare(:at_least, constant(0)) == Answer.always
+  expect offset.compare(:less, total) == Answer.always
 }
