@@ -1,7 +1,8 @@
 // Compares the package with plain arithmetic, on random formulas and on every allowed assignment of
 // a few small unknowns.
+import big
 import random
-import symsize { Relation }
+import symsize { Expr, Relation, Values, constant, index, unknown, unknown_between }
 import ./formulas { all_assignments, build, declare_unknowns, parse, plain_value, random_formula }
 
 fn plain_answer(relation: Relation, a: Int, b: Int) -> Bool {
@@ -52,4 +53,57 @@ test "an expression's text, read as Python would, computes the expression" {
       expect plain_value(printed, values) == plain_value(formula, values)
     }
   }
+}
+
+test "unknowns whose bounds and divisors depend on each other agree with plain arithmetic" {
+  set_time_limit(120s)
+  w = unknown("w", 1, 7, multiple_of: 2)
+  n = unknown_between("n", w.neg(), w.mul(w), multiple_of: 3)
+  unknowns = Map<Text, Expr>.of_pairs([
+    ("x", unknown_between("x", n.floor_div(w), n.add_int(1))),
+    ("m", unknown_between("m", w.neg(), constant(-1))),
+    ("c", index("c", w, multiple_of: 2)),
+    ("n", n),
+    ("w", w),
+  ])
+
+  var rng = random.new(4)
+  for _ in 0..3000 {
+    formula = random_formula(edit rng, 3)
+    expr = build(formula, unknowns) catch _ { continue }
+    (printed, bounds) = (parse("{expr}"), expr.bounds())
+    for _ in 0..30 {
+      values = dependent_assignment(edit rng) else continue
+      value = plain_value(formula, values) else panic("{formula} divides by 0")
+      expect expr.evaluate(values).to_int() == value and plain_value(printed, values) == value
+      expect (bounds.low.to_int() else never) <= value <= (bounds.high.to_int() else never)
+    }
+  }
+}
+
+fn dependent_assignment(edit rng: random.Rng) -> Values? {
+  w = 2 + 2 * rng.below(3)
+  n = rng.below(w * w + w + 1) - w
+  x = rng.below(44) - 6
+  if n % 3 != 0 or x < n.floor_div(w) or x > n + 1 { return none }
+  Map.of_pairs([
+    ("w", w),
+    ("n", n),
+    ("x", x),
+    ("m", -1 - rng.below(w)),
+    ("c", 2 * rng.below(w / 2)),
+  ])
+}
+
+test "numbers of any size divide exactly" (value: Int, scale: Int, shift: Int, a: Int, b: Int) {
+  if a == 0 or b == 0 { return }
+  x = unknown("x", Int.min_value(), Int.max_value())
+  dividend = x.mul(x).mul_int(scale).add(x).add_int(shift)
+  divisor = constant(a).mul_int(b)
+  exact = big.Integer.from_int(value).pow(2).mul_int(scale).add_int(value).add_int(shift)
+  plain = exact.div_rem_floor(big.Integer.from_int(a).mul_int(b)) else never
+  values: Values = Map.of_pairs([("x", value)])
+  expect dividend.floor_div(divisor).evaluate(values) == plain.quotient
+  expect dividend.floor_mod(divisor).evaluate(values) == plain.remainder
+  expect not "{dividend.floor_div(divisor)}".is_empty()
 }
