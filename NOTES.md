@@ -12,3 +12,10 @@
 4. A division whose divisor might be zero is refused.
 5. Splitting an index into row and column and joining it again gives back the index.
 6. The code that I generate from an expression computes that expression.
+
+## Other rules
+- An unknown is given its value by name. Declaring one twice in the same way gives the same unknown. Two different declarations of one name don't cancel each other, and its value has to fit both.
+- `evaluate` needs values for the unknowns that are left in the expression, and for those in their bounds. It ignores other names, so it doesn't check an unknown that has cancelled.
+- A division is refused even if it would cancel, as in `0 // n` or `n // n` where `n` may be 0.
+- A divisor is judged on its own unknowns. That an index below `n` exists doesn't make `n` nonzero, so declare such a size from 1.
+- A name is printed as it's given. It gets parentheses unless it has only letters, digits, `_`, `.` and square brackets.

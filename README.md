@@ -1,3 +1,72 @@
 # symsize
 
-Integer expressions over bounded unknowns, with floor division and remainders that simplify using known ranges and divisibility.
+Integer expressions over bounded unknowns, for code generators and array libraries whose sizes aren't known until later. Sums, products, floor divisions and remainders simplify as you build them, using the unknowns' ranges and known divisors.
+
+Add the package with `stet add PATH/TO/symsize local/symsize`, and then:
+
+```stet
+import local/symsize { index, unknown }
+
+fn main() {
+  height = unknown("height", 1, 4096)
+  width = unknown("width", 8, 4096, multiple_of: 8)
+  i = index("i", height.mul(width))
+
+  (row, column) = (i.floor_div(width), i.floor_mod(width))
+  Console.print("{row.mul(width).add(column)}")         // i
+  Console.print("{column.floor_mod_int(4)}")            // i % 4
+  Console.print("{row.compare(:less, height)}")         // always
+  Console.print("{column.compare(:less, height)}")      // unknown
+  Console.print("{row.bounds().high}")                  // 4095
+
+  _ = i.floor_div(row) catch e {
+    Console.print("{e}")                                // the divisor i // width might be zero
+    return
+  }
+}
+```
+
+demo/main.stet is a small code generator that writes C, and leaves out the bounds checks that can't fail.
+
+## Calls
+
+| Call | What it does |
+|-|-|
+| `constant(n)` | A number. |
+| `unknown(name, low, high)` | An unknown between two numbers, including both. |
+| `unknown_between(name, low, high)` | The same, between two expressions. |
+| `index(name, size)` | An unknown that's at least 0 and is below an expression. |
+| `add`, `sub`, `mul`, `neg` | Exact arithmetic, which never overflows. |
+| `floor_div`, `floor_mod` | Division that rounds down, as Python's `//` and `%` do. They fail with `MightBeZero` unless the divisor is proved never to be 0. |
+| `add_int`, `sub_int`, `mul_int`, `floor_div_int`, `floor_mod_int` | The same, with an Int on the right. |
+| `a.compare(relation, b)` | `:always`, `:never` or `:unknown`, for `:less`, `:at_most`, `:equal`, `:not_equal`, `:at_least` or `:greater`. |
+| `bounds()` | The `low` and the `high` end, as `big.Integer`s. |
+| `evaluate(values)` | The value, given a Map from names to Ints. It fails if a value is missing or doesn't fit its declaration. |
+| `"{expr}"` | Compact text, in Python's notation. |
+| `node()` | The last operation and its operands, for writing code in another notation. |
+
+Each of the three declarations takes a known divisor as `multiple_of:`, and fails with `EmptyRange` if it finds that no number fits. An assignment is *allowed* if every unknown's value fits its declaration.
+
+## What to expect
+- **C's `/` and `%` round toward 0.** Use them only where `compare` says that neither operand is negative, as the demo does. Simplifying can regroup an expression, so if your target's integers can overflow, check each node's `bounds()` too.
+- **Some true things aren't found.** Each search for a proof gives up after about 200 steps. Then a comparison says `:unknown`, a bound is wider than it could be, or a safe division is refused.
+- **Equal expressions don't always have one form.** `==` compares forms, and `compare(:equal, …)` looks further.
+- **Products of sums are kept multiplied out,** and are factored again for printing. So a product of k different sums takes about 2^k terms.
+- **Printing takes as long as the text is,** which doubles with each split and transpose in a chain. So does comparing two copies of such a chain that were built separately. Building, bounding and evaluating one stay quick.
+
+Splitting and joining an index with a symbolic width takes about 7 µs. test/scale.stet times that, and some much larger expressions.
+
+## What's proved
+These hold for every allowed assignment, including negative ones, and for every call that returns.
+- Each operation's result has the value that plain arithmetic gives. So a whole formula keeps its value, however it's simplified (proved.stet).
+- A division that's accepted never has a divisor of 0.
+- When a comparison says `:always` or `:never`, that's true.
+- An expression stays within its `bounds()`.
+- A declaration allows just the values that it describes, and is only refused if there are none.
+- `evaluate` returns the expression's value, and fails only if an unknown that it depends on has no allowed value.
+- A `node()` computes the expression that it came from.
+
+## What's only tested
+- That the package is any good at simplifying: that a joined index comes back as the index itself, that text is compact, that bounds are tight, that true comparisons are found and that safe divisions are accepted. In trials on random expressions, about 1 in 10,000 came back from a split and a join in another form, with the same value.
+- That the text computes the expression. The tests read it back with Python's precedence.
+- That calls end, and don't panic. Taking a product apart for printing checks its own steps on every call, and would panic if one were wrong.

@@ -1,0 +1,18 @@
+import system { FakeLog, FakeStdout }
+
+test "only the read that can leave the image gets a bounds check" {
+  var stdout = FakeStdout.new()
+  code = with Console = edit stdout, Log = FakeLog.new() { main() }
+  expect code == 0
+  expect stdout.out.utf8_lossy().trim() == """
+    // 4*thread + lane is from 0 to 16777215
+    same = image[((4 * thread) + lane)];
+    // (4*(thread % (width // 4)) + lane)*height + thread // (width // 4) is from 0 to 16777215
+    transposed = image[((((4 * (thread % (width / 4))) + lane) * height) + (thread / (width / 4)))];
+    // width + 4*thread + lane is from 8 to 16781311
+    below = inside(((width + (4 * thread)) + lane)) ? image[((width + (4 * thread)) + lane)] : 0;
+    // (thread // (width // 4))*width + (4*thread + lane - 1) % width is from 0 to 16781303
+    to_the_left = image[(((thread / (width / 4)) * width) + floor_mod((((4 * thread) + lane) - 1), width))];
+    // refused: the divisor thread // (width // 4) might be zero
+    """
+}
