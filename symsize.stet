@@ -216,11 +216,45 @@ pub fn Expr.floor_mod(self, divisor: Expr) -> Expr fails MightBeZero {
 }
 
 // These are short for the same calls with `constant(n)`.
-pub fn Expr.add_int(self, n: Int) -> Expr { @add(constant(n)) }
-pub fn Expr.sub_int(self, n: Int) -> Expr { @sub(constant(n)) }
-pub fn Expr.mul_int(self, n: Int) -> Expr { @mul(constant(n)) }
-pub fn Expr.floor_div_int(self, n: Int) -> Expr fails MightBeZero { @floor_div(constant(n)) }
-pub fn Expr.floor_mod_int(self, n: Int) -> Expr fails MightBeZero { @floor_mod(constant(n)) }
+pub fn Expr.add_int(self, n: Int) -> Expr {
+  claim every values: Values {
+    if @allows(values) { result.gives(values, @at(values) + n) }
+  }
+
+  @add(constant(n))
+}
+
+pub fn Expr.sub_int(self, n: Int) -> Expr {
+  claim every values: Values {
+    if @allows(values) { result.gives(values, @at(values) - n) }
+  }
+
+  @sub(constant(n))
+}
+
+pub fn Expr.mul_int(self, n: Int) -> Expr {
+  claim every values: Values {
+    if @allows(values) { result.gives(values, @at(values) * n) }
+  }
+
+  @mul(constant(n))
+}
+
+pub fn Expr.floor_div_int(self, n: Int) -> Expr fails MightBeZero {
+  claim every values: Values {
+    if succeeds and @allows(values) { n != 0 and result.gives(values, @at(values).floor_div(n)) }
+  }
+
+  @floor_div(constant(n))
+}
+
+pub fn Expr.floor_mod_int(self, n: Int) -> Expr fails MightBeZero {
+  claim every values: Values {
+    if succeeds and @allows(values) { n != 0 and result.gives(values, @at(values).floor_mod(n)) }
+  }
+
+  @floor_mod(constant(n))
+}
 
 // Returns bounds that hold for every allowed assignment. They may be wider than the true ones.
 pub fn Expr.bounds(self) -> Bounds {
