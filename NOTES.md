@@ -4,6 +4,7 @@
 - **May a bound be an expression?** The spec doesn't say. It may, since `(row * width + column) // width` is only `row` if `column` is known to be below `width`.
 - **May a known divisor be an expression?** No, it's a positive number. For a size that's a multiple of an unknown tile, declare the number of tiles and multiply.
 - **What about an index whose range may be empty,** such as one below a size that may be 0? It's accepted, and an assignment that leaves it no value isn't an allowed one.
+- **Does "gives back the index" mean the very same form?** It always has the same value, and nearly always the same form. An index that's itself a tangle of divisions, such as `(2*x + (2*x) // 3) % 8`, can come back in another one.
 
 ## Rules that must always hold
 1. A simplified expression gives the same integer as the one I wrote, for every allowed assignment, including negative ones, however large the numbers get.

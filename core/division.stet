@@ -315,7 +315,7 @@ spec fn is_congruent(new: Poly, a: Poly, b: Poly) -> Bool {
   }
 }
 
-// Puts a remainder's dividend in its place, if that only changes `a` by a multiple of `b`.
+// Puts a remainder's dividend in its place, as many times as only changes `a` by a multiple of `b`.
 fn unwrap(a: Poly, inner: Frozen<Division>, b: Poly) -> Poly? {
   claim if result is some(new) {
     every values: Values {
@@ -327,12 +327,14 @@ fn unwrap(a: Poly, inner: Frozen<Division>, b: Poly) -> Poly? {
     }
   }
 
-  times = terms.cofactor(a, :remainder(inner))
-  multiple = try terms.exact_quotient(times.mul(inner.divisor), b)
+  uses = terms.cofactor(a, :remainder(inner))
+  multiple = terms.long_division(uses.mul(inner.divisor), b).quotient
+  if multiple == zero { return none }
+  times = try terms.exact_quotient(multiple.mul(b), inner.divisor)
   new = a.add(times.mul(inner.dividend.sub(Poly.of_atom(:remainder(inner)))))
 
   // Multiplying out a product of sums would make more of a mess than the remainder does.
-  if not weight(new).is_below(weight(a)) { return none }
+  if weight(a).is_below(weight(new)) { return none }
   prove every values: Values {
     if a.allows(values) and b.allows(values) and Atom.remainder(inner).allows(values) {
       new.gives(

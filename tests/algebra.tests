@@ -39,3 +39,11 @@ test "bounds that always cross are refused, and ones that only may are accepted"
   expect i.evaluate(Map.of_pairs([("n", 0), ("i", 0)])) fails BadValue.not_allowed("i")
   expect i.evaluate(Map.of_pairs([("i", 2)])) fails BadValue.missing("n")
 }
+
+test "one name is one unknown only if it's declared in the same way" {
+  n = unknown("n", 0, 9)
+  expect n.sub(unknown("n", 0, 9)) == constant(0)
+  both = n.add(unknown("n", 5, 20))
+  expect both.evaluate(Map.of_pairs([("n", 7)])).to_int() == 14
+  expect both.evaluate(Map.of_pairs([("n", each(4, 10))])) fails BadValue.not_allowed("n")
+}

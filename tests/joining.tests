@@ -43,9 +43,15 @@ test "an index that has two forms of one length is given back in its own" {
   (i, width) = each(
     ("(x // (4*w) * w - 4*w*x - x // 2 * 4 * w)", "-2"),
     ("(2*n*w + 12*n + w // 4 * 12 + 12*x - w*x - 7*w)", "3"),
+    ("((8*x + x % w * 8) % (3*w))", "3"),
   )
 
   expect expr("{i} // {width} * {width} + {i} % {width}") == expr(i)
+}
+
+test "an index that comes back in another form is still found to be equal" {
+  i = "((2*x + 2*x // 3) % 8)"
+  expect expr("{i} // 4 * 4 + {i} % 4").compare(:equal, expr(i)) == :always
 }
 
 test "neighboring digits join without the rest" {
