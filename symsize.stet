@@ -7,12 +7,12 @@ pub module
 
 import big
 import ./core/atom { Atom, Declaration }
+import ./core/bounds { bounds }
 import ./core/division
 import ./core/evaluation
+import ./core/floors
 import ./core/joining { rejoin }
 import ./core/outline { outline }
-import ./core/floors
-import ./core/bounds { bounds }
 import ./core/poly { Poly, nested, zero }
 import ./core/printing
 import ./core/prover

@@ -212,9 +212,6 @@ fn mix(parts: [u64]) -> u64 {
 
 pub proof fn Atom.is_in_range(self, values: Values) {
   claim if @allows(values) { @summary().range.has(@at(values)) }
-
-  unfold @allows(values)
-  unfold @at(values)
 }
 
 // What a division's two atoms stand for.

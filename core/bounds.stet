@@ -38,6 +38,8 @@ fn lowest(poly: Poly, known: Number, hoped: Number) -> Number {
 
   var proved = known.add(one), unproved = hoped
   while proved.add(one).is_below(unproved) {
+    // The prover may miss true bounds, so this may not find the best. But it only keeps proved
+    // ones.
     invariant is_never_below(poly, proved)
     decreases unproved.exact() - proved.exact()
 

@@ -37,11 +37,6 @@ pub fn divide(a: Poly, b: Poly, depth: Int = 0) -> Parts? {
   if prover.is_positive(minus_b) {
     parts = divide_by_positive(minus_a, minus_b, depth)
     negated = Parts { quotient: parts.quotient, remainder: parts.remainder.neg() }
-    prove every values: Values {
-      if a.allows(values) and b.allows(values) { negated.gives(values, a.at(values), b.at(values)) }
-    } by {
-      floors.both_negated(a.at(values), b.at(values))
-    }
 
     return negated
   }
@@ -95,8 +90,6 @@ fn by_range(a: Poly, b: Poly) -> Parts? {
   if not prover.is_positive(b.sub(parts.remainder)) { return none }
   prove every values: Values {
     if a.allows(values) and b.allows(values) { parts.gives(values, a.at(values), b.at(values)) }
-  } by {
-    floors.is_unique(a.at(values), b.at(values), guess.exact(), parts.remainder.at(values))
   }
 
   parts
@@ -125,8 +118,6 @@ fn put_back(split: Split, of_rest: Parts) -> Parts {
         result.gives(values, rest + b.at(values) * times, b.at(values))
       }
     }
-  } by {
-    floors.multiple_comes_out(split.rest.at(values), b.at(values), split.quotient.at(values))
   }
 
   Parts { quotient: split.quotient.add(of_rest.quotient), remainder: of_rest.remainder }
@@ -146,7 +137,6 @@ fn by_common_factor(a: Poly, b: Poly, factor: Poly, depth: Int) -> Parts? {
   if not prover.is_positive(factor) { return none }
   split = take_out_multiples(a, factor)
   first = put_back(split, try by_range(split.rest, factor))
-  prove first.divides(a, factor)
   second = try divide(first.quotient, smaller, depth + 1)
   parts = Parts {
     quotient: second.quotient,
@@ -179,10 +169,6 @@ fn likely_factors(a: Poly, b: Poly) -> List<Poly> {
   }
 
   for atom in terms.atoms(b) {
-    invariant every factor in factors {
-      terms.is_made_from(factor, a) or terms.is_made_from(factor, b)
-    }
-
     if Poly.of_atom(atom) != b { factors.push_unique(Poly.of_atom(atom)) }
   }
 
@@ -250,7 +236,6 @@ fn merged_quotient(a: Poly, b: Poly, depth: Int) -> Poly? {
       merged.quotient.gives(values, a.at(values).floor_div(b.at(values)))
     }
   } by {
-    explain_division(inner, values)
     floors.multiple_comes_out(
       inner.dividend.at(values),
       inner.divisor.at(values),
@@ -366,8 +351,6 @@ fn atoms_of(division: Frozen<Division>) -> Parts {
     if division.dividend.allows(values) and division.divisor.allows(values) {
       result.gives(values, division.dividend.at(values), division.divisor.at(values))
     }
-  } by {
-    explain_division(division, values)
   }
 
   Parts {

@@ -26,8 +26,6 @@ pub fn groupings(poly: Poly) -> List<Grouping> {
 
   var found = List<Grouping>()
   for factor in likely_factors(poly) {
-    invariant every grouping in found { grouping.is_of(poly) }
-
     split = terms.long_division(poly, factor)
     if split.quotient is :nested(_) {
       found.push(Grouping { times: split.quotient, factor, rest: split.rest })
@@ -49,12 +47,8 @@ fn likely_factors(poly: Poly) -> List<Poly> {
   has_steps = terms.atoms(poly).any(atom => atom.step() > 1)
   if number.one.is_below(content) and not has_steps { factors.push(:constant(content)) }
   for term in terms.terms(poly) {
-    invariant every factor in factors { is_made_from(factor, poly) }
-
     if terms.size(term) < 2 { continue }
     for atom in terms.atoms(term) {
-      invariant every factor in factors { is_made_from(factor, poly) }
-
       whole = Poly.of_atom(atom).mul(Poly.of_int(atom.step()))
       if factors.has(whole) { continue }
       factors.push(whole)

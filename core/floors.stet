@@ -30,27 +30,6 @@ pub proof fn ends_in_steps(low: Int, high: Int, step: Int, n: Int) {
       and (low <= n) == (-(-low).floor_div(step) <= n.floor_div(step))
       and (n <= high) == (n.floor_div(step) <= high.floor_div(step))
   }
-
-  splits(n, step)
-  at_most_quotient(n.floor_div(step), high, step)
-  at_most_quotient(-n.floor_div(step), -low, step)
-}
-
-pub proof fn at_most_quotient(k: Int, a: Int, b: Int) {
-  require b > 0
-  claim (k <= a.floor_div(b)) == (b * k <= a)
-}
-
-pub proof fn sign_of_progression(stride: Int, steps: Int, offset: Int) {
-  require 0 <= offset < stride
-  claim (stride * steps + offset >= 0) == (steps >= 0)
-  claim if offset > 0 { stride * steps + offset != 0 }
-}
-
-pub proof fn both_negated(a: Int, b: Int) {
-  claim if b != 0 {
-    (-a).floor_div(-b) == a.floor_div(b) and (-a).floor_mod(-b) == -a.floor_mod(b)
-  }
 }
 
 // A quotient grows with its dividend, and moves toward 0 as its divisor grows.
@@ -75,11 +54,6 @@ pub proof fn multiple_comes_out(a: Int, b: Int, times: Int) {
     (a + b * times).floor_div(b) == times + a.floor_div(b)
       and (a + b * times).floor_mod(b) == a.floor_mod(b)
   }
-
-  if b != 0 {
-    splits(a, b)
-    is_unique(a + b * times, b, times + a.floor_div(b), a.floor_mod(b))
-  }
 }
 
 // Dividing by a product is the same as dividing by each factor in turn.
@@ -93,9 +67,6 @@ pub proof fn in_two_stages(a: Int, first: Int, second: Int) {
 
   if first > 0 and first * second > 0 {
     quotient = a.floor_div(first)
-    splits(a, first)
-    splits(quotient, second)
-    mul_monotonic(quotient.floor_mod(second), second - 1, first)
     is_unique(
       a,
       first * second,
@@ -110,15 +81,7 @@ pub proof fn digit_either_way(a: Int, place: Int, base: Int) {
     base > 0 and a.floor_mod(place * base).floor_div(place) == a.floor_div(place).floor_mod(base)
   }
 
-  if place > 0 and place * base > 0 {
-    in_two_stages(a, place, base)
-    is_unique(
-      a.floor_mod(place * base),
-      place,
-      a.floor_div(place).floor_mod(base),
-      a.floor_mod(place),
-    )
-  }
+  if place > 0 and place * base > 0 { in_two_stages(a, place, base) }
 }
 
 pub proof fn two_digits(upper: Int, low: Int, place: Int, base: Int) {
@@ -126,9 +89,6 @@ pub proof fn two_digits(upper: Int, low: Int, place: Int, base: Int) {
     place * base > 0
       and (place * upper + low).floor_mod(place * base) == place * upper.floor_mod(base) + low
   }
-
-  is_unique(place * upper + low, place, upper, low)
-  in_two_stages(place * upper + low, place, base)
 }
 
 pub proof fn both_scaled(a: Int, b: Int, scale: Int) {

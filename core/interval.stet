@@ -37,7 +37,6 @@ fn product_interval(atom: Atom, times: Poly) -> Range {
         product.has(atom.at(values) * times.at(values))
       }
     } by {
-      atom.is_in_range(values)
       product_is_between_corners(range, range, atom.at(values), atom.at(values))
       product_is_between_corners(
         squares,
@@ -57,7 +56,6 @@ fn product_interval(atom: Atom, times: Poly) -> Range {
       product.has(atom.at(values) * times.at(values))
     }
   } by {
-    atom.is_in_range(values)
     product_is_between_corners(range, rest, atom.at(values), times.at(values))
   }
 

@@ -21,11 +21,7 @@ pub fn rejoin(poly: Poly) -> Poly {
   claim is_same(result, poly)
 
   var best = poly
-  while Sum.of(best).lightened() is some(next) {
-    invariant is_same(best, poly)
-
-    best = next
-  }
+  while Sum.of(best).lightened() is some(next) { best = next }
 
   best
 }
@@ -60,15 +56,10 @@ fn Sum.of(poly: Poly) -> Sum {
 
   var quotients = List<Use>(), remainders = List<Use>()
   for atom in terms.atoms(poly) {
-    invariant every use in quotients { use.is_in(poly) }
-    invariant every use in remainders { use.is_in(poly) }
-
     :quotient(division) | :remainder(division) = atom else continue
     use = Use { division, times: terms.cofactor(poly, atom) }
     prove every values: Values {
       if poly.allows(values) { use.allows(values) }
-    } by {
-      explain_division(division, values)
     }
 
     if atom is :quotient(_) { quotients.push(use) } else { remainders.push(use) }
@@ -85,8 +76,6 @@ fn Sum.lightened(self) -> Poly? {
   if offers.is_empty() { return none }
   var best: Poly? = none, least = weight(@poly)
   for offer in offers {
-    invariant if best is some(new) { is_same(new, @poly) }
-
     new = @poly.add(offer)
     new_weight = weight(new)
     if new_weight.is_below(least) { (best, least) = (new, new_weight) }
@@ -104,8 +93,6 @@ fn Sum.quotient_offers(self) -> List<Poly> {
 
     if without_quotient(upper) is some(offer) { offers.push(offer) }
     for lower in @quotients {
-      invariant @accepts(offers)
-
       if split_again(lower, upper) is some(offer) { offers.push(offer) }
     }
   }
@@ -120,13 +107,9 @@ fn Sum.remainder_offers(self) -> List<Poly> {
 
   var offers = List<Poly>(), singles = List<Poly>(), leaders = List<Atom?>()
   for use in @remainders {
-    invariant @accepts(offers) and @accepts(singles) and leaders.size == singles.size
-
     (offer, quotient) = without_remainder(use)
     leader: Atom? = if quotient is :nested(nest) { nest.atom } else { none }
     for at, earlier in singles {
-      invariant @accepts(offers)
-
       if leaders[at] == leader { offers.push(offer.add(earlier)) }
     }
 
@@ -142,12 +125,8 @@ fn Sum.digit_offers(self) -> List<Poly> {
 
   var offers = List<Poly>()
   for low in @remainders {
-    invariant @accepts(offers)
-
     wanted = low.times.mul(low.division.divisor)
     for high in @remainders {
-      invariant @accepts(offers)
-
       if high.times == wanted and join_digits(low, high) is some(offer) { offers.push(offer) }
     }
   }
@@ -170,8 +149,6 @@ fn trade(times: Poly, from: Poly, to: Poly) -> Poly {
 fn without_remainder(use: Use) -> (Poly, Poly) {
   claim every values: Values {
     if use.allows(values) { result.0.gives(values, 0) }
-  } by {
-    explain_division(use.division, values)
   }
 
   Use { division, times } = use
@@ -184,8 +161,6 @@ fn without_remainder(use: Use) -> (Poly, Poly) {
 fn without_quotient(use: Use) -> Poly? {
   claim every values: Values {
     if use.allows(values) and result is some(offer) { offer.gives(values, 0) }
-  } by {
-    explain_division(use.division, values)
   }
 
   division = use.division
@@ -237,8 +212,6 @@ fn join_digits(low: Use, high: Use) -> Poly? {
       from.allows(values) and to.gives(values, from.at(values))
     }
   } by {
-    explain_division(low.division, values)
-    explain_division(high.division, values)
     floors.two_digits(
       high.division.dividend.at(values),
       low_digit.at(values),

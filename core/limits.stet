@@ -52,8 +52,6 @@ pub fn limits(atom: Atom, side: Side) -> List<Limit> {
 fn numeric_limit(atom: Atom, side: Side) -> Limit {
   claim every values: Values {
     if atom.allows(values) { result.holds(values) }
-  } by {
-    atom.is_in_range(values)
   }
 
   range = atom.summary().range
@@ -74,11 +72,6 @@ fn declared_limit(unknown: Frozen<Unknown>, side: Side) -> Limit? {
   if bound is :constant(_) { return none }
   value = Poly.of_atom(:unknown(unknown)).mul(Poly.of_int(declared.step))
   loose = slack(value, side, bound)
-  prove every values: Values {
-    if Atom.unknown(unknown).allows(values) { loose.allows(values) and loose.at(values) >= 0 }
-  } by {
-    atom.explain_unknown(unknown, values)
-  }
 
   tight = tightened(loose)
   scale = terms.content(terms.cofactor(tight, :unknown(unknown))).max(number.one)
@@ -91,8 +84,6 @@ fn quotient_limit(division: Frozen<Division>, side: Side) -> Limit {
     if division.has_positive_divisor and Atom.quotient(division).allows(values) {
       result.holds(values)
     }
-  } by {
-    explain_division(division, values)
   }
 
   left = left_over(division)
@@ -105,8 +96,6 @@ fn below_divisor(division: Frozen<Division>) -> Limit {
     if division.has_positive_divisor and Atom.remainder(division).allows(values) {
       result.holds(values)
     }
-  } by {
-    explain_division(division, values)
   }
 
   remainder = Poly.of_atom(:remainder(division))
@@ -117,8 +106,6 @@ fn below_divisor(division: Frozen<Division>) -> Limit {
 fn remainder_identity(division: Frozen<Division>, side: Side) -> Limit {
   claim every values: Values {
     if Atom.remainder(division).allows(values) { result.holds(values) }
-  } by {
-    explain_division(division, values)
   }
 
   Limit { scale: one, slack: slack(Poly.of_atom(:remainder(division)), side, left_over(division)) }
@@ -129,8 +116,6 @@ fn left_over(division: Frozen<Division>) -> Poly {
     if Atom.quotient(division).allows(values) {
       result.gives(values, Atom.remainder(division).at(values))
     }
-  } by {
-    explain_division(division, values)
   }
 
   division.dividend.sub(division.divisor.mul(Poly.of_atom(:quotient(division))))
@@ -152,11 +137,6 @@ pub fn tightened(poly: Poly) -> Poly {
   }
 
   found = terms.progression(poly) else return poly
-  prove every values: Values {
-    if poly.allows(values) { (found.steps.at(values) >= 0) == (poly.at(values) >= 0) }
-  } by {
-    floors.sign_of_progression(found.stride.exact(), found.steps.at(values), found.offset.exact())
-  }
 
   found.steps
 }

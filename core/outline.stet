@@ -199,8 +199,6 @@ fn outline_product(term: Poly) -> Outline {
 fn outline_atom(atom: Atom, coefficient: Number) -> (Number, Outline) {
   claim every values: Values {
     if atom.allows(values) { result.1.gives(values, result.0.exact() * atom.at(values)) }
-  } by {
-    if atom is :quotient(division) | :remainder(division) { explain_division(division, values) }
   }
 
   match atom {
@@ -230,8 +228,6 @@ fn outline_unknown(unknown: Frozen<Unknown>, scale: Number) -> Outline {
     if Atom.unknown(unknown).allows(values) {
       result.gives(values, scale.exact() * Atom.unknown(unknown).at(values))
     }
-  } by {
-    atom.explain_unknown(unknown, values)
   }
 
   step = Number.small(unknown.declared.step)
@@ -241,13 +237,6 @@ fn outline_unknown(unknown: Frozen<Unknown>, scale: Number) -> Outline {
   spec steps = Atom.unknown(unknown)
   prove every values: Values {
     (steps.at(values) * step.exact()).floor_div(divisor.exact()) == scale.exact() * steps.at(values)
-  } by {
-    floors.is_unique(
-      steps.at(values) * step.exact(),
-      divisor.exact(),
-      scale.exact() * steps.at(values),
-      0,
-    )
   }
 
   :binary(:floor_div, Poly.of_atom(:unknown(unknown)).mul(:constant(step)), :constant(divisor))

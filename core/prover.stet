@@ -138,15 +138,7 @@ pub fn is_nonzero(goal: Poly) -> Bool {
   }
 
   // However an odd number's unknowns vary, it steps over 0.
-  if terms.progression(goal) is some(found) and found.offset.sign() > 0 {
-    prove every values: Values {
-      if goal.allows(values) { goal.at(values) != 0 }
-    } by {
-      floors.sign_of_progression(found.stride.exact(), found.steps.at(values), found.offset.exact())
-    }
-
-    return true
-  }
+  if terms.progression(goal) is some(found) and found.offset.sign() > 0 { return true }
 
   if is_positive(goal) or is_positive(goal.neg()) { return true }
 

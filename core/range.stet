@@ -47,10 +47,7 @@ pub proof fn division_is_in_range(x: Range, y: Range, a: Int, b: Int) {
   claim if x.has(a) and y.has(b) and b != 0 { x.floor_div(y).has(a.floor_div(b)) }
   claim if x.has(a) and y.has(b) and b != 0 { x.floor_mod(y).has(a.floor_mod(b)) }
 
-  if b != 0 {
-    floors.parts_are_small(a, b)
-    floors.splits(a, b)
-  }
+  if b != 0 { floors.parts_are_small(a, b) }
 
   floors.quotients_are_ordered(x.low.exact(), y.high.exact(), a, b)
   floors.quotients_are_ordered(x.low.exact(), y.low.exact(), a, b)
@@ -74,14 +71,4 @@ pub spec fn greatest_corner(x: Range, y: Range) -> Int {
 
 pub proof fn product_is_between_corners(x: Range, y: Range, a: Int, b: Int) {
   claim if x.has(a) and y.has(b) { least_corner(x, y) <= a * b <= greatest_corner(x, y) }
-
-  product_is_between_ends(x.low.exact(), a, x.high.exact(), b)
-  product_is_between_ends(y.low.exact(), b, y.high.exact(), x.low.exact())
-  product_is_between_ends(y.low.exact(), b, y.high.exact(), x.high.exact())
-}
-
-proof fn product_is_between_ends(low: Int, n: Int, high: Int, factor: Int) {
-  claim if low <= n <= high {
-    min(low * factor, high * factor) <= n * factor <= max(low * factor, high * factor)
-  }
 }

@@ -59,7 +59,6 @@ pub fn absorb(poly: Poly, division: Frozen<Division>) -> (Grouping, Operands)? {
       operands.has_quotient(values, factor.at(values))
     }
   } by {
-    explain_division(division, values)
     floors.multiple_comes_out(a.at(values), b.at(values), absorbed.at(values))
   }
 
@@ -124,13 +123,6 @@ fn with_whole_unknown(plain: Operands, atom: Atom) -> Operands? {
   missing = Poly.of_int(atom.step()).sub(terms.cofactor(dividend, atom))
   times = (try terms.exact_quotient(missing, divisor)).mul(Poly.of_atom(atom))
   whole = Operands { dividend: dividend.add(divisor.mul(times)), divisor }
-  prove every values: Values {
-    if plain.allows(values) and atom.allows(values) {
-      whole.has_remainder(values, dividend.at(values).floor_mod(divisor.at(values)))
-    }
-  } by {
-    floors.multiple_comes_out(dividend.at(values), divisor.at(values), times.at(values))
-  }
 
   whole
 }

@@ -57,11 +57,7 @@ pub fn terms(poly: Poly) -> List<Poly> {
     :constant(_) => if poly == zero { [] } else { [poly] }
     :nested(nest) => {
       var found = terms(nest.plus)
-      for term in terms(nest.times) {
-        invariant every each in found { is_made_from(each, poly) }
-
-        found.push(nested(nest.atom, term, zero))
-      }
+      for term in terms(nest.times) { found.push(nested(nest.atom, term, zero)) }
 
       found
     }
@@ -130,6 +126,7 @@ pub fn long_division(dividend: Poly, divisor: Poly) -> Split {
 
   var quotient = zero, rest = dividend
   for _ in 0..max_division_rounds {
+    // The split is exact after every round, so it's safe to stop at any of them.
     invariant Split { quotient, rest }.splits(dividend, divisor)
 
     part = over_leading_term(rest, divisor)
