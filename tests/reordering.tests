@@ -1,0 +1,78 @@
+// Splits a flat index into its axes, puts them in another order, and joins them.
+import symsize { Answer, Expr, constant, index, unknown }
+import ./arrays { join, product, reordered, split, steps_of }
+import ./helpers { bounds_of }
+
+fn numbers(sizes: [Int]) -> List<Expr> { sizes.map(size => constant(size)) }
+
+// The offset of `at` once two of the shape's axes have changed places, and the new shape.
+fn swapped(at: Expr, shape: [Expr], a: Int, b: Int) -> (Expr, List<Expr>) {
+  var order = List.filled_by(shape.size, axis => axis)
+  order.swap(a, b)
+  new_shape = reordered(shape, order)
+  (join(reordered(split(at, shape), order), new_shape), new_shape)
+}
+
+fn value_at(offset: Expr, i: Int) -> Int? { offset.evaluate(Map.of_pairs([("i", i)])).to_int() }
+
+test "a transposed index splits into the row and the column that went in" {
+  i = index("i", constant(12))
+  j = i.floor_mod_int(4).mul_int(3).add(i.floor_div_int(4))
+  expect "{j.floor_div_int(3)}" == "i % 4"
+  expect "{j.floor_mod_int(3)}" == "i // 4"
+  expect j.floor_mod_int(3).mul_int(4).add(j.floor_div_int(3)) == i
+}
+
+test "an image's first two axes are swapped, and swapped back" {
+  shape = numbers([1080, 1920, 3])
+  i = index("i", product(shape))
+  (j, new_shape) = swapped(i, shape, 0, 1)
+  expect value_at(j, 5765) == 3245
+  expect bounds_of(j) == "0 to 6220799"
+  expect join(split(j, new_shape), new_shape) == j
+  expect swapped(j, new_shape, 0, 1).0 == i
+}
+
+test "the middle two of four axes are swapped, and swapped back" {
+  shape = numbers([8, 2048, 32, 128])
+  i = index("i", product(shape))
+  (j, new_shape) = swapped(i, shape, 1, 2)
+  expect value_at(j, 128) == 262_144 and value_at(j, 4096) == 128
+  expect bounds_of(j) == "0 to 67108863"
+  expect swapped(j, new_shape, 1, 2).0 == i
+}
+
+test "axes of unknown sizes are swapped, and swapped back" {
+  (b, h, w) = (unknown("B", 1, 128), unknown("H", 1, 128), unknown("W", 1, 128))
+  i = index("i", product([b, h, w]))
+  (j, new_shape) = swapped(i, [b, h, w], 1, 2)
+  expect "{j.floor_mod(h)}" == "(i // W) % H"
+  expect swapped(j, new_shape, 1, 2).0 == i
+}
+
+test "numeric axes are swapped behind unknown ones, and swapped back" {
+  (b, h) = (unknown("B", 1, 128), unknown("H", 1, 128))
+  shape = [b, h, constant(12), constant(64)]
+  i = index("i", product(shape))
+  (j, new_shape) = swapped(i, shape, 2, 3)
+  expect j.compare(:at_least, constant(0)) == Answer.always
+  expect j.compare(:less, b.mul(h).mul_int(768)) == Answer.always
+  expect swapped(j, new_shape, 2, 3).0 == i
+}
+
+test "no step of a large transpose outgrows the matrix" {
+  shape = numbers([4096, 4096])
+  (j, _) = swapped(index("i", product(shape)), shape, 0, 1)
+  for step in steps_of(j) {
+    bounds = step.bounds()
+    expect bounds.low.to_int() is some(low) and low >= 0
+    expect bounds.high.to_int() is some(high) and high <= 16_777_216
+  }
+}
+
+test "an index that doesn't fit the shape isn't taken to" {
+  i = index("i", constant(13))
+  j = i.floor_mod_int(4).mul_int(3).add(i.floor_div_int(4))
+  expect value_at(j.floor_div_int(3), 12) == 1 and value_at(j.floor_mod_int(3), 12) == 0
+  expect j.floor_div_int(3).compare(:equal, i.floor_mod_int(4)) == Answer.unknown
+}
