@@ -9,21 +9,29 @@ pub fn product(sizes: [Expr]) -> Expr {
 
 pub fn reordered<T: Copy>(axes: [T], order: [Int]) -> List<T> { order.map(axis => axes[axis]) }
 
-// By repeated remainder and division, from the last axis.
-pub fn split(at: Expr, shape: [Expr]) -> List<Expr> {
+// Either an axis at a time, by repeated division or multiplying, or by each axis's stride.
+pub type Way = repeated | strided
+
+pub fn split(at: Expr, shape: [Expr], way: Way = :repeated) -> List<Expr> {
   var parts = List<Expr>(), rest = at
-  for size in reverse shape {
+  for axis, size in reverse shape {
+    if way is :strided { rest = at.floor_div(product(shape[axis + 1..])) }
     parts.push(rest.floor_mod(size))
-    rest = rest.floor_div(size)
+    if way is :repeated { rest = rest.floor_div(size) }
   }
 
   parts.reversed()
 }
 
-// By repeated multiplying and adding.
-pub fn join(parts: [Expr], shape: [Expr]) -> Expr {
+pub fn join(parts: [Expr], shape: [Expr], way: Way = :repeated) -> Expr {
   var offset = constant(0)
-  for axis, part in parts { offset = offset.mul(shape[axis]).add(part) }
+  for axis, part in parts {
+    offset = match way {
+      :repeated => offset.mul(shape[axis]).add(part)
+      :strided => offset.add(part.mul(product(shape[axis + 1..])))
+    }
+  }
+
   offset
 }
 

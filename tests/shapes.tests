@@ -1,0 +1,65 @@
+// What has to hold of any reordering of any shape, however it's split and joined.
+import random
+import symsize { Expr, constant, index, unknown, unknown_between }
+import ./arrays { Way, join, product, reordered, split, steps_of }
+
+// What's wrong with the offset of `i` once the shape's axes are in this order, if anything.
+fn fault_of(i: Expr, shape: [Expr], order: [Int], splitting: Way, joining: Way) -> Text? {
+  (size, new_shape) = (product(shape), reordered(shape, order))
+  parts = reordered(split(i, shape, splitting), order)
+  j = join(parts, new_shape, joining)
+  undoing = List.filled_by(order.size, axis => order.find(axis) else never)
+  for way in Way.all {
+    again = split(j, new_shape, way)
+    if again != parts { return "{j} splits into {again}, and not {parts}" }
+    if join(parts, new_shape, way) != j { return "{j} has another form when it's joined {way}" }
+    back = join(reordered(parts, undoing), shape, way)
+    if back != i { return "{i} comes back as {back}" }
+  }
+
+  if j.compare(:less, size) != :always { return "{j} isn't known to be inside" }
+  if size.node() is :constant(_) and j.bounds() != i.bounds() { return "{j} has other bounds" }
+  for step in steps_of(j) {
+    if step.compare(:at_least, constant(0)) != :always { return "{step} may be negative" }
+    if step.compare(:at_most, size) != :always { return "{step} may be above the size" }
+  }
+
+  none
+}
+
+fn check_random_order(edit rng: random.Rng, i: Expr, shape: [Expr]) {
+  var order = List.filled_by(shape.size, axis => axis)
+  rng.shuffle(edit order)
+  (splitting, joining) = (Way.all[rng.below(2)], Way.all[rng.below(2)])
+  if fault_of(i, shape, order, splitting, joining) is some(fault) {
+    panic("{shape} in the order {order}, split {splitting} and joined {joining}: {fault}")
+  }
+}
+
+fn numeric_sizes() -> List<Expr> {
+  [2, 2, 3, 3, 4, 5, 6, 8, 12, 64, 1080, 4096].map(size => constant(size))
+}
+
+fn unknown_sizes() -> List<Expr> {
+  h = unknown("H", 1, 128)
+  [
+    h,
+    unknown("W", 1, 128),
+    unknown("N", 1, 1 << 40),
+    unknown("pair", 1, 2),
+    unknown("C", 3, 5),
+    unknown("D", 8, 4096, multiple_of: 8),
+    unknown_between("K", constant(1), h),
+  ]
+}
+
+test "any order of any shape keeps its axes, and stays inside the array" {
+  set_time_limit(120s)
+  sizes = each(numeric_sizes(), unknown_sizes(), numeric_sizes() + unknown_sizes())
+  var rng = random.new(5)
+  for round in 0..600 {
+    // A size may be drawn twice, as a square's is.
+    shape = List.filled_by(1 + round % 6, _ => sizes[rng.below(sizes.size)])
+    check_random_order(edit rng, index("i", product(shape)), shape)
+  }
+}
