@@ -1,10 +1,7 @@
 # Notes
 
 ## Open questions about the spec
-- **May a bound be an expression?** The spec doesn't say. It may, since `(row * width + column) // width` is only `row` if `column` is known to be below `width`.
-- **May a known divisor be an expression?** No, it's a positive number. For a size that's a multiple of an unknown tile, declare the number of tiles and multiply.
-- **What about an index whose range may be empty,** such as one below a size that may be 0? It's accepted, and an assignment that leaves it no value isn't an allowed one.
-- **Does "gives back the index" mean the very same form?** It always has the same value, and nearly always the same form. An index that's itself a tangle of divisions, such as `(2*x + (2*x) // 3) % 8`, can come back in another one.
+None.
 
 ## Rules that must always hold
 1. A simplified expression gives the same integer as the one I wrote, for every allowed assignment, including negative ones, however large the numbers get.
@@ -13,8 +10,14 @@
 4. A division whose divisor might be zero is refused.
 5. Splitting an index into row and column and joining it again gives back the index.
 6. The code that I generate from an expression computes that expression.
+7. Reordering an array's axes and undoing it gives me back the index that I began with.
+8. The offset of a reordered array is known to be inside it, and computing it needs no number larger than the array's size.
+
+In rules 5 and 7, "gives back" means the same form for a declared unknown and for the offset of a reordered array. For other tangles of divisions, it means the same value.
 
 ## Other rules
+- A bound may be an expression. A known divisor is a positive number, so for a size that's a multiple of an unknown tile, declare the number of tiles and multiply.
+- An index whose range may be empty, such as one below a size that may be 0, is accepted. An assignment that leaves it no value isn't an allowed one.
 - An unknown is given its value by name. Declaring one twice in the same way gives the same unknown. Two different declarations of one name don't cancel each other, and its value has to fit both.
 - `evaluate` needs values for the unknowns that are left in the expression, and for those in their bounds. It ignores other names, so it doesn't check an unknown that has cancelled.
 - A division is refused even if it would cancel, as in `0 // n` or `n // n` where `n` may be 0.

@@ -171,6 +171,11 @@ pub fn Division.new(dividend: Poly, divisor: Poly, dividends: Range, divisors: R
   }
 }
 
+// Whether nothing in it is ever negative, as when an index is split into its axes.
+pub fn Division.is_of_index(self) -> Bool {
+  @has_positive_divisor and @quotient.range.low.sign() >= 0
+}
+
 pub fn Atom.summary(self) -> read Summary {
   match self {
     :unknown(unknown) => unknown.summary

@@ -163,8 +163,11 @@ fn likely_factors(a: Poly, b: Poly) -> List<Poly> {
     for atom in terms.atoms(a) {
       invariant every factor in factors { terms.is_made_from(factor, a) }
 
-      stride = terms.primitive(terms.cofactor(a, atom))
-      if stride is :nested(_) and stride != b { factors.push_unique(stride) }
+      // The axes below a stride such as `4*h` may only fit under the whole of it.
+      stride = terms.cofactor(a, atom)
+      for factor in [stride, terms.primitive(stride)] {
+        if factor is :nested(_) and factor != b { factors.push_unique(factor) }
+      }
     }
   }
 

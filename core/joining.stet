@@ -1,7 +1,8 @@
 // Puts the parts of a division back together when they meet in a sum, as in `w*(i // w) + i % w`.
 //
 // Each rule offers something that's always 0, such as `i - w*(i // w) - i % w`, and the offer that
-// makes the sum lightest is added to it. So a rule may guess freely where it applies.
+// makes the sum lightest is added to it. So a rule may guess freely where it applies, and no value
+// changes. But an index's axes have to stay apart in any order but their own: see `may_trade`.
 import ./atom { Atom, Division, Values, explain_division }
 import ./division { divide, parts_of }
 import ./floors
@@ -91,7 +92,7 @@ fn Sum.quotient_offers(self) -> List<Poly> {
   for upper in @quotients {
     invariant @accepts(offers)
 
-    if without_quotient(upper) is some(offer) { offers.push(offer) }
+    if @without_quotient(upper) is some(offer) { offers.push(offer) }
     for lower in @quotients {
       if split_again(lower, upper) is some(offer) { offers.push(offer) }
     }
@@ -105,19 +106,22 @@ fn Sum.quotient_offers(self) -> List<Poly> {
 fn Sum.remainder_offers(self) -> List<Poly> {
   claim @accepts(result)
 
-  var offers = List<Poly>(), singles = List<Poly>(), leaders = List<Atom?>()
+  var singles = List<Poly>(), pairs = List<Poly>(), seen = List<Poly>(), leaders = List<Atom?>()
   for use in @remainders {
     (offer, quotient) = without_remainder(use)
     leader: Atom? = if quotient is :nested(nest) { nest.atom } else { none }
-    for at, earlier in singles {
-      if leaders[at] == leader { offers.push(offer.add(earlier)) }
+    for at, earlier in seen {
+      if leaders[at] == leader { pairs.push(offer.add(earlier)) }
     }
 
-    singles.push(offer)
+    seen.push(offer)
     leaders.push(leader)
+    if @may_trade(use.division, use.times, use.division.divisor.mul(quotient)) {
+      singles.push(offer)
+    }
   }
 
-  singles + offers
+  singles + pairs
 }
 
 fn Sum.digit_offers(self) -> List<Poly> {
@@ -132,6 +136,21 @@ fn Sum.digit_offers(self) -> List<Poly> {
   }
 
   offers
+}
+
+// Whether to trade one part of a division for its dividend and its other part. An index's axis is
+// only traded if one of those would cancel. `3*(i % 4) + i // 4` is lighter as `3*i - 11*(i // 4)`,
+// but that can't be split into its axes again, and its terms outgrow the array.
+fn Sum.may_trade(self, division: Division, times: Poly, other_part: Poly) -> Bool {
+  not division.is_of_index()
+    or @has(times.mul(other_part))
+    or @has(times.mul(division.dividend).neg())
+}
+
+// Whether the piece's highest atom is multiplied by just as much in the sum. A number always is.
+fn Sum.has(self, piece: Poly) -> Bool {
+  :nested(nest) = piece else return true
+  terms.cofactor(@poly, nest.atom) == nest.times
 }
 
 // The offer to put `times * to` in place of `times * from`.
@@ -158,7 +177,7 @@ fn without_remainder(use: Use) -> (Poly, Poly) {
 }
 
 // `b*(a // b)` is `a - a % b`.
-fn without_quotient(use: Use) -> Poly? {
+fn Sum.without_quotient(self, use: Use) -> Poly? {
   claim every values: Values {
     if use.allows(values) and result is some(offer) { offer.gives(values, 0) }
   }
@@ -167,7 +186,9 @@ fn without_quotient(use: Use) -> Poly? {
   times = terms.long_division(use.times, division.divisor).quotient
   if times == zero { return none }
   from = division.divisor.mul(Poly.of_atom(:quotient(division)))
-  trade(times, from, division.dividend.sub(parts_of(division).remainder))
+  remainder = parts_of(division).remainder
+  if not @may_trade(division, times, remainder) { return none }
+  trade(times, from, division.dividend.sub(remainder))
 }
 
 // `a // b - c*(a // (b*c))` is `(a // b) % c`.

@@ -43,6 +43,8 @@ fn search(goal: Poly, edit effort: Int) -> Bool {
   :nested(nest) = tight else return false
   (rising, falling) = (nest.times, nest.times.neg())
   if search(rising, edit effort) {
+    // At the atom's limit, a product would only be its other factor, to prove all over again.
+    if nest.plus == zero and nest.atom.summary().range.low.sign() >= 0 { return true }
     return holds_at_a_limit(tight, nest.atom, :lower, rising, edit effort)
   }
 

@@ -31,9 +31,8 @@ fn check_random_order(edit rng: random.Rng, i: Expr, shape: [Expr]) {
   var order = List.filled_by(shape.size, axis => axis)
   rng.shuffle(edit order)
   (splitting, joining) = (Way.all[rng.below(2)], Way.all[rng.below(2)])
-  if fault_of(i, shape, order, splitting, joining) is some(fault) {
-    panic("{shape} in the order {order}, split {splitting} and joined {joining}: {fault}")
-  }
+  fault = fault_of(i, shape, order, splitting, joining)
+  expect fault.map(what => "{shape} in the order {order}, {splitting}, {joining}: {what}") == none
 }
 
 fn numeric_sizes() -> List<Expr> {
