@@ -76,3 +76,18 @@ test "an index that doesn't fit the shape isn't taken to" {
   expect value_at(j.floor_div_int(3), 12) == 1 and value_at(j.floor_mod_int(3), 12) == 0
   expect j.floor_div_int(3).compare(:equal, i.floor_mod_int(4)) == Answer.unknown
 }
+
+test "an offset comes back from a split that cuts across its axes" {
+  shape = numbers([2, 3, 4])
+  (j, _) = swapped(index("i", product(shape)), shape, 1, 2)
+  expect "{j.floor_div_int(9).mul_int(9).add(j.floor_mod_int(9))}" == "{j}"
+}
+
+test "no step outgrows a matrix that's transposed, reshaped and transposed again" {
+  shape = numbers([4096, 4095])
+  (j, _) = swapped(index("i", product(shape)), shape, 0, 1)
+  (k, _) = swapped(j, shape, 0, 1)
+  for step in steps_of(k) {
+    expect step.bounds().high.to_int() is some(high) and high <= 4096 * 4095
+  }
+}
