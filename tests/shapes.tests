@@ -27,9 +27,24 @@ fn fault_of(i: Expr, shape: [Expr], order: [Int], splitting: Way, joining: Way) 
   none
 }
 
-fn check_random_order(edit rng: random.Rng, i: Expr, shape: [Expr]) {
-  var order = List.filled_by(shape.size, axis => axis)
+fn random_order(edit rng: random.Rng, rank: Int) -> List<Int> {
+  var order = List.filled_by(rank, axis => axis)
   rng.shuffle(edit order)
+  order
+}
+
+// A size may be drawn twice, as a square's is.
+fn random_shape(edit rng: random.Rng, sizes: [Expr], rank: Int) -> List<Expr> {
+  List.filled_by(rank, _ => sizes[rng.below(sizes.size)])
+}
+
+fn random_offset(edit rng: random.Rng, shape: [Expr]) -> Expr {
+  order = random_order(edit rng, shape.size)
+  join(reordered(split(index("i", product(shape)), shape), order), reordered(shape, order))
+}
+
+fn check_random_order(edit rng: random.Rng, i: Expr, shape: [Expr]) {
+  order = random_order(edit rng, shape.size)
   (splitting, joining) = (Way.all[rng.below(2)], Way.all[rng.below(2)])
   fault = fault_of(i, shape, order, splitting, joining)
   expect fault.map(what => "{shape} in the order {order}, {splitting}, {joining}: {what}") == none
@@ -57,8 +72,29 @@ test "any order of any shape keeps its axes, and stays inside the array" {
   sizes = each(numeric_sizes(), unknown_sizes(), numeric_sizes() + unknown_sizes())
   var rng = random.new(5)
   for round in 0..600 {
-    // A size may be drawn twice, as a square's is.
-    shape = List.filled_by(1 + round % 6, _ => sizes[rng.below(sizes.size)])
+    shape = random_shape(edit rng, sizes, 1 + round % 6)
     check_random_order(edit rng, index("i", product(shape)), shape)
+  }
+}
+
+test "an offset is as good as a declared index, for any other shape of its size" {
+  set_time_limit(120s)
+  sizes = each(numeric_sizes(), unknown_sizes(), numeric_sizes() + unknown_sizes())
+  var rng = random.new(6)
+  for round in 0..150 {
+    shape = random_shape(edit rng, sizes, 2 + round % 3)
+    j = random_offset(edit rng, shape)
+    check_random_order(edit rng, j, reordered(shape, random_order(edit rng, shape.size)))
+  }
+}
+
+test "an offset is given back when it's split by any width and joined" {
+  set_time_limit(120s)
+  sizes = each(numeric_sizes(), unknown_sizes(), numeric_sizes() + unknown_sizes())
+  var rng = random.new(7)
+  for round in 0..500 {
+    j = random_offset(edit rng, random_shape(edit rng, sizes, 2 + round % 3))
+    width = product(random_shape(edit rng, sizes + [constant(7), constant(9)], 1 + round % 2))
+    expect "{j.floor_div(width).mul(width).add(j.floor_mod(width))}" == "{j}"
   }
 }
