@@ -1,6 +1,7 @@
 // Floor division and remainders. Each rule gives both, so the two always fit together, and only
 // what no rule can simplify becomes a new atom.
 import ./atom { Atom, Division, Values, explain_division }
+import ./axes { cuts_across }
 import ./bounds { bounds }
 import ./floors
 import ./number { Number }
@@ -57,6 +58,7 @@ fn divide_by_positive(a: Poly, b: Poly, depth: Int) -> Parts {
   claim result.divides(a, b)
 
   if by_range(a, b) is some(parts) { return parts }
+  if cuts_across(b, a) { return divide_rest(a, b, depth) }
   split = take_out_multiples(a, b)
   put_back(split, by_range(split.rest, b) else divide_rest(split.rest, b, depth))
 }
@@ -135,8 +137,15 @@ fn by_common_factor(a: Poly, b: Poly, factor: Poly, depth: Int) -> Parts? {
 
   smaller = try terms.exact_quotient(b, factor)
   if not prover.is_positive(factor) { return none }
-  split = take_out_multiples(a, factor)
-  first = put_back(split, try by_range(split.rest, factor))
+  first = if cuts_across(b, a) {
+    // A factor that lines up with the offset's axes leaves a smaller offset to cut across.
+    if cuts_across(factor, a) { return none }
+    try divide(a, factor, depth + 1)
+  } else {
+    split = take_out_multiples(a, factor)
+    put_back(split, try by_range(split.rest, factor))
+  }
+
   second = try divide(first.quotient, smaller, depth + 1)
   parts = Parts {
     quotient: second.quotient,
@@ -202,6 +211,7 @@ pub fn parts_of(division: Frozen<Division>, depth: Int = 0) -> Parts {
   atoms = atoms_of(division)
   if depth >= max_rule_depth or not division.has_positive_divisor { return atoms }
   (a, b) = (division.dividend, division.divisor)
+  if cuts_across(b, a) { return atoms }
 
   // One part is always left as its atom, or else joining couldn't tell that the two belong
   // together.

@@ -40,6 +40,11 @@ spec fn Use.is_in(self, poly: Poly) -> Bool {
   }
 }
 
+// Two uses can only cancel if their signs differ.
+fn Use.has_sign_of(self, other: Use) -> Bool {
+  terms.leading_coefficient(@times).sign() == terms.leading_coefficient(other.times).sign()
+}
+
 type Sum { poly: Poly, quotients: List<Use>, remainders: List<Use> }
   claim every use in @quotients { use.is_in(@poly) }
   claim every use in @remainders { use.is_in(@poly) }
@@ -111,7 +116,10 @@ fn Sum.remainder_offers(self) -> List<Poly> {
     (offer, quotient) = without_remainder(use)
     leader: Atom? = if quotient is :nested(nest) { nest.atom } else { none }
     for at, earlier in seen {
-      if leaders[at] == leader { pairs.push(offer.add(earlier)) }
+      if leaders[at] != leader { continue }
+      if not use.division.is_of_index() or not use.has_sign_of(@remainders[at]) {
+        pairs.push(offer.add(earlier))
+      }
     }
 
     seen.push(offer)
@@ -147,10 +155,13 @@ fn Sum.may_trade(self, division: Division, times: Poly, other_part: Poly) -> Boo
     or @has(times.mul(division.dividend).neg())
 }
 
-// Whether the piece's highest atom is multiplied by just as much in the sum. A number always is.
+// Whether the piece's highest atom, and each of its divisions, is multiplied by just as much in the
+// sum. So an offset isn't mistaken for one of its axes.
 fn Sum.has(self, piece: Poly) -> Bool {
   :nested(nest) = piece else return true
-  terms.cofactor(@poly, nest.atom) == nest.times
+  terms.atoms(piece)
+    .filter(atom => atom == nest.atom or atom is not :unknown(_))
+    .all(atom => terms.cofactor(@poly, atom) == terms.cofactor(piece, atom))
 }
 
 // The offer to put `times * to` in place of `times * from`.
@@ -199,11 +210,7 @@ fn split_again(lower: Use, upper: Use) -> Poly? {
     }
   }
 
-  if terms.leading_coefficient(lower.times).sign()
-      == terms.leading_coefficient(upper.times).sign() {
-    return none
-  }
-
+  if lower.has_sign_of(upper) { return none }
   base = try terms.exact_quotient(upper.division.divisor, lower.division.divisor)
   if base == one { return none }
   times = try terms.exact_quotient(upper.times.neg(), base)

@@ -1,6 +1,7 @@
 // Simplifying takes multiples out of a dividend and cancels factors, which lets more cancel later
 // but can read badly. This puts them back for printing, where that's shorter.
 import ./atom { Atom, Division, Values, explain_division }
+import ./axes { cuts_across }
 import ./factoring { Grouping }
 import ./floors
 import ./number { Number }
@@ -34,6 +35,7 @@ pub fn absorb(poly: Poly, division: Frozen<Division>) -> (Grouping, Operands)? {
   }
 
   (a, b) = (division.dividend, division.divisor)
+  if cuts_across(b, a) { return none }
   quotient = Poly.of_atom(:quotient(division))
   times = terms.cofactor(poly, :quotient(division))
   var absorbed = zero
@@ -120,6 +122,7 @@ fn with_whole_unknown(plain: Operands, atom: Atom) -> Operands? {
   }
 
   Operands { dividend, divisor } = plain
+  if cuts_across(divisor, dividend) { return none }
   missing = Poly.of_int(atom.step()).sub(terms.cofactor(dividend, atom))
   times = (try terms.exact_quotient(missing, divisor)).mul(Poly.of_atom(atom))
   whole = Operands { dividend: dividend.add(divisor.mul(times)), divisor }

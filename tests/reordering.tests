@@ -91,3 +91,10 @@ test "no step outgrows a matrix that's transposed, reshaped and transposed again
     expect step.bounds().high.to_int() is some(high) and high <= 4096 * 4095
   }
 }
+
+test "an offset that's cut across is printed whole, even if a size has a known divisor" {
+  (h, d) = (unknown("H", 1, 128), unknown("D", 8, 4096, multiple_of: 8))
+  shape = [d.mul_int(2), h, unknown("W", 1, 128)]
+  (j, _) = swapped(index("i", product(shape)), shape, 0, 1)
+  expect "{j.floor_mod_int(2)}" == "({j}) % 2"
+}
