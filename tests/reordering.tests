@@ -98,3 +98,16 @@ test "an offset that's cut across is printed whole, even if a size has a known d
   (j, _) = swapped(index("i", product(shape)), shape, 0, 1)
   expect "{j.floor_mod_int(2)}" == "({j}) % 2"
 }
+
+test "an axis whose size can only be 1 is split out again" {
+  shape = [constant(3), unknown("one", 1, 1)]
+  i = index("i", product(shape))
+  (j, new_shape) = swapped(i, shape, 0, 1)
+  expect "{split(j, new_shape)}" == "{split(i, shape).reversed()}"
+}
+
+test "the index of an array with one cell comes back" {
+  shape = numbers([1, 1])
+  i = index("i", product(shape))
+  expect "{join(split(i, shape, :strided), shape)}" == "i"
+}
