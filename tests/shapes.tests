@@ -118,3 +118,21 @@ test "an offset is given back when it's split by any width and joined" {
     expect "{j.floor_div(width).mul(width).add(j.floor_mod(width))}" == "{j}"
   }
 }
+
+test "axes that have only one place are kept too" {
+  set_time_limit(120s)
+  sizes = [
+    constant(1),
+    unknown("one", 1, 1),
+    unknown("single", 1, 1),
+    constant(3),
+    unknown("four", 4, 4),
+    unknown("H", 1, 128),
+  ]
+
+  var rng = random.new(8)
+  for round in 0..1000 {
+    shape = random_shape(edit rng, sizes, 1 + round % 5)
+    check_random_order(edit rng, index("i", product(shape)), shape)
+  }
+}
