@@ -7,6 +7,7 @@ pub module
 
 import big
 import ./core/atom { Atom, Declaration }
+import ./core/axes { is_sole_index }
 import ./core/bounds { bounds }
 import ./core/division
 import ./core/evaluation
@@ -160,6 +161,7 @@ pub fn Expr.add(self, other: Expr) -> Expr {
     }
   }
 
+  if is_sole_index(@poly) and other == self { return self }
   Expr { poly: rejoin(@poly.add(other.poly)) }
 }
 

@@ -1,5 +1,5 @@
-// Recognizes the offset of a reordered array. That only decides which rules are tried, so nothing
-// is claimed of it.
+// Recognizes the indexes and offsets of arrays, which have to keep their forms.
+import ./atom { Values, explain_unknown }
 import ./poly { Poly, one, zero }
 import ./terms
 
@@ -29,3 +29,15 @@ fn strides_of(poly: Poly) -> List<Poly>? {
 }
 
 fn is_multiple(a: Poly, b: Poly) -> Bool { terms.exact_quotient(a, b) is not none }
+
+// Whether it's an index below the number 1. Its array's axes are all split alike, so it can only be
+// given back if each of them is the index itself, and so is their sum.
+pub fn is_sole_index(poly: Poly) -> Bool {
+  claim every values: Values {
+    if result and poly.allows(values) { poly.at(values) == 0 }
+  }
+
+  :nested(nest) = poly else return false
+  :unknown(unknown) = nest.atom else return false
+  unknown.declared.low == zero and unknown.declared.high == zero and poly == Poly.of_atom(nest.atom)
+}

@@ -1,7 +1,7 @@
 // Floor division and remainders. Each rule gives both, so the two always fit together, and only
 // what no rule can simplify becomes a new atom.
 import ./atom { Atom, Division, Values, explain_division }
-import ./axes { cuts_across }
+import ./axes { cuts_across, is_sole_index }
 import ./bounds { bounds }
 import ./floors
 import ./number { Number }
@@ -57,10 +57,13 @@ fn divide_by_positive(a: Poly, b: Poly, depth: Int) -> Parts {
   proved require b.is_always_positive()
   claim result.divides(a, b)
 
-  if by_range(a, b) is some(parts) { return parts }
-  if cuts_across(b, a) { return divide_rest(a, b, depth) }
+  if b == one and is_sole_index(a) { return Parts { quotient: a, remainder: a } }
+  if cuts_across(b, a) { return by_range(a, b) else divide_rest(a, b, depth) }
+
+  // The multiples come out first, or an axis that's always 0 would be left in the remainder.
   split = take_out_multiples(a, b)
-  put_back(split, by_range(split.rest, b) else divide_rest(split.rest, b, depth))
+  if by_range(split.rest, b) is some(parts) { return put_back(split, parts) }
+  by_range(a, b) else put_back(split, divide_rest(split.rest, b, depth))
 }
 
 // Divides what's left once the divisor's multiples are out.

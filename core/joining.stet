@@ -228,6 +228,9 @@ fn join_digits(low: Use, high: Use) -> Poly? {
   }
 
   if not low.division.has_positive_divisor or not high.division.has_positive_divisor { return none }
+
+  // A high digit that's always 0 couldn't be split off again.
+  if high.division.remainder.range.high.sign() == 0 { return none }
   (place, base) = (low.division.divisor, high.division.divisor)
   low_digit = Poly.of_atom(:remainder(low.division))
   apart = place.mul(high.division.dividend).add(low_digit)
