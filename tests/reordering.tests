@@ -1,6 +1,6 @@
 // Splits a flat index into its axes, puts them in another order, and joins them.
 import symsize { Answer, Expr, constant, index, unknown }
-import ./arrays { join, product, reordered, split, steps_of }
+import ./arrays { Way, join, product, reordered, split, steps_of }
 import ./helpers { bounds_of }
 
 fn numbers(sizes: [Int]) -> List<Expr> { sizes.map(size => constant(size)) }
@@ -110,4 +110,20 @@ test "the index of an array with one cell comes back" {
   shape = numbers([1, 1])
   i = index("i", product(shape))
   expect "{join(split(i, shape, :strided), shape)}" == "i"
+}
+
+test "an index with a known divisor comes back" {
+  shape = numbers([2, 2, 3])
+  i = index("i", product(shape), multiple_of: 4)
+  j = join(reordered(split(i, shape, :strided), [1, 0, 2]), shape, :strided)
+  way = each(Way.all)
+  expect "{join(reordered(split(j, shape, way), [1, 0, 2]), shape, way)}" == "i"
+}
+
+test "no step outgrows the array when an index with a known divisor is transposed" {
+  shape = numbers([2, 6])
+  (j, _) = swapped(index("i", product(shape), multiple_of: 4), shape, 0, 1)
+  for step in steps_of(j) {
+    expect step.bounds().high.to_int() is some(high) and high <= 12
+  }
 }
