@@ -10,22 +10,25 @@ fn fault_of(i: Expr, shape: [Expr], order: [Int], splitting: Way, joining: Way) 
   j = join(parts, new_shape, joining)
   undoing = List.filled_by(order.size, axis => order.find(axis) else never)
 
-  // Where a shape cuts across an offset's axes, its parts are tangles that only keep their values.
-  is_declared = i.node() is :unknown(_)
+  // A shape may cut across an offset's axes, or an index's known divisor. The parts are then
+  // tangles that only keep their values.
+  plain = index("i", size)
+  is_plain = i == plain
   for way in Way.all {
     again = split(j, new_shape, way)
-    if is_declared and again != parts { return "{j} splits into {again}, and not {parts}" }
-    if is_declared and join(again, new_shape, way) != j { return "{j} is joined in another form" }
+    if is_plain and again != parts { return "{j} splits into {again}, and not {parts}" }
+    if is_plain and join(again, new_shape, way) != j { return "{j} is joined in another form" }
     back = join(reordered(again, undoing), shape, way)
     if back != i { return "{i} comes back as {back}" }
   }
 
   if j.compare(:less, size) != :always { return "{j} isn't known to be inside" }
-  if size.node() is :constant(_) and j.bounds() != i.bounds() { return "{j} has other bounds" }
+  fills_array = size.node() is :constant(_) and i.bounds() == plain.bounds()
+  if fills_array and j.bounds() != i.bounds() { return "{j} has other bounds" }
   for step in steps_of(j) {
     if step.compare(:at_least, constant(0)) != :always { return "{step} may be negative" }
     if step.compare(:at_most, size) == :always { continue }
-    if is_declared or is_seen_above(step, size) { return "{step} may be above the size" }
+    if is_plain or is_seen_above(step, size) { return "{step} may be above the size" }
   }
 
   none
@@ -40,7 +43,8 @@ fn is_seen_above(step: Expr, size: Expr) -> Bool {
     cells = size.evaluate(values).to_int() else never
     for part in 0..=32 {
       values["i"] = (cells - 1) * part / 32
-      if (step.evaluate(values).to_int() else never) > cells { return true }
+      value = step.evaluate(values) catch :not_allowed("i") { continue }
+      if (value.to_int() else never) > cells { return true }
     }
   }
 
@@ -134,5 +138,16 @@ test "axes that have only one place are kept too" {
   for round in 0..1000 {
     shape = random_shape(edit rng, sizes, 1 + round % 5)
     check_random_order(edit rng, index("i", product(shape)), shape)
+  }
+}
+
+test "an index with a known divisor is given back too" {
+  set_time_limit(120s)
+  sizes = each(numeric_sizes(), numeric_sizes() + unknown_sizes())
+  var rng = random.new(9)
+  for round in 0..400 {
+    shape = random_shape(edit rng, sizes, 2 + round % 3)
+    i = index("i", product(shape), multiple_of: [2, 3, 4, 8][rng.below(4)])
+    check_random_order(edit rng, i, shape)
   }
 }
