@@ -7,7 +7,7 @@ pub module
 
 import big
 import ./core/atom { Atom, Declaration }
-import ./core/axes { is_sole_index }
+import ./core/axes
 import ./core/bounds { bounds }
 import ./core/division
 import ./core/evaluation
@@ -161,7 +161,8 @@ pub fn Expr.add(self, other: Expr) -> Expr {
     }
   }
 
-  if is_sole_index(@poly) and other == self { return self }
+  if axes.absorbs(@poly, other.poly) { return self }
+  if axes.absorbs(other.poly, @poly) { return other }
   Expr { poly: rejoin(@poly.add(other.poly)) }
 }
 

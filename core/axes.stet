@@ -1,15 +1,33 @@
 // Recognizes the indexes and offsets of arrays, which have to keep their forms.
-import ./atom { Values, explain_unknown }
+import ./atom { Declaration, Values }
+import ./number
 import ./poly { Poly, one, zero }
-import ./terms
+import ./range { Range }
+import ./terms { is_multiple }
 
 // Whether `a` is an offset, and its rows of this width would cut across its axes, as rows of 2 do
-// in `3*(i % 4) + i // 4`. Such an offset is divided whole, like a declared index. Any rule that
-// took it apart would mix up its axes, and bring in numbers larger than the array.
+// in `3*(i % 4) + i // 4`. Such an offset is divided whole, like a plain index. Any rule that took
+// it apart would mix up its axes, and bring in numbers larger than the array.
 pub fn cuts_across(width: Poly, a: Poly) -> Bool {
+  if step_of(a, width) is some(step) { return not lines_up(step, width) }
   strides = strides_of(a) else return false
-  strides.has(one)
-    and strides.any(stride => not is_multiple(stride, width) and not is_multiple(width, stride))
+  strides.has(one) and not strides.all(stride => lines_up(stride, width))
+}
+
+fn lines_up(stride: Poly, width: Poly) -> Bool {
+  is_multiple(stride, width) or is_multiple(width, stride)
+}
+
+// An index with a known divisor is an offset too, with that as its stride. Returns the stride of
+// such an index, or of an exact quotient of one, if its array can have rows of this width.
+fn step_of(poly: Poly, width: Poly) -> Poly? {
+  :nested(nest) = poly else return none
+  :unknown(unknown) = nest.atom else return none
+  Declaration { step, low, high, .. } = unknown.declared
+  if step == 1 or low != zero or nest.plus != zero { return none }
+  scale = try terms.exact_quotient(Poly.of_int(step), nest.times)
+  if is_negated(scale) { return none }
+  if is_multiple(high.add(one), width.mul(scale)) { nest.times } else { none }
 }
 
 // What each axis is multiplied by, or none if the polynomial isn't a sum of indexes' axes.
@@ -17,10 +35,7 @@ fn strides_of(poly: Poly) -> List<Poly>? {
   var strides = List<Poly>(), rest = poly
   while rest is :nested(nest) {
     :quotient(division) | :remainder(division) = nest.atom else return none
-    if not division.is_of_index() or terms.leading_coefficient(nest.times).sign() < 0 {
-      return none
-    }
-
+    if not division.is_of_index() or is_negated(nest.times) { return none }
     strides.push(nest.times)
     rest = nest.plus
   }
@@ -28,16 +43,27 @@ fn strides_of(poly: Poly) -> List<Poly>? {
   if rest == zero { strides } else { none }
 }
 
-fn is_multiple(a: Poly, b: Poly) -> Bool { terms.exact_quotient(a, b) is not none }
-
-// Whether it's an index below the number 1. Its array's axes are all split alike, so it can only be
-// given back if each of them is the index itself, and so is their sum.
-pub fn is_sole_index(poly: Poly) -> Bool {
+// The size of the array, if the polynomial is an index that can only be 0. Nothing tells its axes
+// apart, so it's only given back if each of them is the index itself, and so is their sum.
+pub fn sole_index_size(poly: Poly) -> Poly? {
   claim every values: Values {
-    if result and poly.allows(values) { poly.at(values) == 0 }
+    if result is not none and poly.allows(values) { poly.at(values) == 0 }
   }
 
-  :nested(nest) = poly else return false
-  :unknown(unknown) = nest.atom else return false
-  unknown.declared.low == zero and unknown.declared.high == zero and poly == Poly.of_atom(nest.atom)
+  :nested(nest) = poly else return none
+  :unknown(unknown) = nest.atom else return none
+  if unknown.summary.range != Range.only(number.zero) { return none }
+  if nest.plus != zero or nest.times != Poly.of_int(unknown.declared.step) { return none }
+  unknown.declared.high.add(one)
 }
+
+// Whether `index` can only be 0, and `other` is a multiple of it that wouldn't cancel it.
+pub fn absorbs(index: Poly, other: Poly) -> Bool {
+  claim every values: Values {
+    if result and index.allows(values) and other.allows(values) { other.at(values) == 0 }
+  }
+
+  sole_index_size(index) is not none and is_multiple(other, index) and not is_negated(other)
+}
+
+fn is_negated(poly: Poly) -> Bool { terms.leading_coefficient(poly).sign() < 0 }

@@ -1,7 +1,7 @@
 // Floor division and remainders. Each rule gives both, so the two always fit together, and only
 // what no rule can simplify becomes a new atom.
 import ./atom { Atom, Division, Values, explain_division }
-import ./axes { cuts_across, is_sole_index }
+import ./axes { cuts_across, sole_index_size }
 import ./bounds { bounds }
 import ./floors
 import ./number { Number }
@@ -57,7 +57,10 @@ fn divide_by_positive(a: Poly, b: Poly, depth: Int) -> Parts {
   proved require b.is_always_positive()
   claim result.divides(a, b)
 
-  if b == one and is_sole_index(a) { return Parts { quotient: a, remainder: a } }
+  if sole_index_size(a) is some(size) and terms.is_multiple(size, b) {
+    return Parts { quotient: a, remainder: a }
+  }
+
   if cuts_across(b, a) { return by_range(a, b) else divide_rest(a, b, depth) }
 
   // The multiples come out first, or an axis that's always 0 would be left in the remainder.

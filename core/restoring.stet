@@ -67,6 +67,12 @@ pub fn absorb(poly: Poly, division: Frozen<Division>) -> (Grouping, Operands)? {
   (Grouping { times, factor, rest }, operands)
 }
 
+// The least number that the dividend has to be multiplied by for the atom to be a whole unknown.
+fn missing_step(dividend: Poly, atom: Atom) -> Number {
+  step = Number.small(atom.step())
+  step.floor_div(step.gcd(terms.content(terms.cofactor(dividend, atom))))
+}
+
 // If `n` is a multiple of 8, this turns `(n // 8) // 2` into `n // 16`.
 pub fn shortest_quotient(plain: Operands) -> Operands {
   claim every values: Values {
@@ -76,8 +82,7 @@ pub fn shortest_quotient(plain: Operands) -> Operands {
   }
 
   for atom in terms.atoms(plain.dividend) {
-    step = Number.small(atom.step())
-    scale = step.floor_div(step.gcd(terms.content(terms.cofactor(plain.dividend, atom))))
+    scale = missing_step(plain.dividend, atom)
     if not number.one.is_below(scale) { continue }
     scaled = plain.scaled(scale)
     if scaled.weight().is_below(plain.weight()) { return scaled }
@@ -99,7 +104,7 @@ pub fn shortest_remainder(plain: Operands, coefficient: Number) -> (Number, Oper
   }
 
   for atom in terms.atoms(plain.dividend) {
-    scale = coefficient.gcd(:small(atom.step()))
+    scale = coefficient.gcd(missing_step(plain.dividend, atom))
     if atom.step() == 1 or scale.sign() <= 0 { continue }
     scaled = plain.scaled(scale)
     best = with_whole_unknown(scaled, atom) else scaled

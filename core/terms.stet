@@ -152,6 +152,8 @@ pub fn exact_quotient(dividend: Poly, divisor: Poly) -> Poly? {
   if split.rest == zero { split.quotient } else { none }
 }
 
+pub fn is_multiple(a: Poly, b: Poly) -> Bool { exact_quotient(a, b) is not none }
+
 fn over_leading_term(poly: Poly, divisor: Poly) -> Poly {
   claim is_made_from(result, poly)
 

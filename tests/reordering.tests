@@ -110,6 +110,7 @@ test "the index of an array with one cell comes back" {
   shape = numbers([1, 1])
   i = index("i", product(shape))
   expect "{join(split(i, shape, :strided), shape)}" == "i"
+  expect i.sub(i) == constant(0) and i.floor_div_int(4) == constant(0)
 }
 
 test "an index with a known divisor comes back" {
