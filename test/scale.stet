@@ -8,6 +8,7 @@ fn main() {
   timed("a sum of 1,000 indexes", () => long_sum(1000))
   timed("a sum of 200 remainders", () => many_remainders(200))
   timed("1,000 nested remainders", () => nested_remainders(1000))
+  timed("24 axes, reversed twice", () => reversed_twice(24))
   timed("40 transposes in a row", () => transposes(40))
   timed("20 transposes, built twice and compared", () => transposed(20) == transposed(20))
 }
@@ -47,6 +48,29 @@ fn padded_array(rank: Int) -> Bool {
   offset == constant(0)
 }
 
+// Every other size is unknown.
+fn reversed_twice(rank: Int) -> Bool {
+  var shape = List<Expr>(), total = constant(1)
+  for axis in 0..rank {
+    shape.push(if axis % 2 == 0 { unknown("n{axis}", 1, 1 << 20) } else { constant(axis + 1) })
+    total = total.mul(shape[axis])
+  }
+
+  i = index("i", total)
+  offset = with_axes_reversed(i, shape)
+  offset.compare(:less, total) == :always and with_axes_reversed(offset, shape.reversed()) == i
+}
+
+fn with_axes_reversed(at: Expr, shape: [Expr]) -> Expr {
+  var rest = at, offset = constant(0)
+  for size in reverse shape {
+    offset = offset.mul(size).add(rest.floor_mod(size))
+    rest = rest.floor_div(size)
+  }
+
+  offset
+}
+
 fn long_sum(count: Int) -> Bool {
   n = unknown("n", 1, 100)
   var sum = constant(0)
@@ -71,16 +95,15 @@ fn nested_remainders(depth: Int) -> Bool {
   state.evaluate(Map.of_pairs([("seed", 7)])).to_int() == plain and "{state}".count("%") == depth
 }
 
-const cells = 7 * 11 * 13
-
-fn width_at(turn: Int) -> Int { [7, 11, 13][turn % 3] }
+// Each transpose cuts across the axes of the one before, so none of them cancel.
+const row_size = 7
+const cells = row_size * 143
 
 // Each transpose uses its input twice, so the written length doubles each time.
 fn transposed(count: Int) -> Expr {
   var at = index("i", constant(cells))
-  for turn in 0..count {
-    width = width_at(turn)
-    at = at.floor_mod_int(width).mul_int(cells / width).add(at.floor_div_int(width))
+  for _ in 0..count {
+    at = at.floor_mod_int(row_size).mul_int(cells / row_size).add(at.floor_div_int(row_size))
   }
 
   at
@@ -88,9 +111,8 @@ fn transposed(count: Int) -> Expr {
 
 fn transposes(count: Int) -> Bool {
   var plain = 5
-  for turn in 0..count {
-    width = width_at(turn)
-    plain = plain % width * (cells / width) + plain / width
+  for _ in 0..count {
+    plain = plain % row_size * (cells / row_size) + plain / row_size
   }
 
   at = transposed(count)
