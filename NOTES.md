@@ -1,7 +1,7 @@
 # Notes
 
 ## Open questions about the spec
-None.
+- **Do rules 7 and 8 cover an index that isn't declared from 0, or that has a known divisor?** They're taken to be about an index that starts at 0. One from 3 to 5 has `i - 3` as its remainder by 3, so its offset can work out `3*i`. One with a known divisor keeps both rules, except that it rarely comes back in another form, as a multiple of 4 can in the shape W × 2 × 2 × 2 × 3.
 
 ## Rules that must always hold
 1. A simplified expression gives the same integer as the one I wrote, for every allowed assignment, including negative ones, however large the numbers get.
@@ -23,3 +23,5 @@ In rules 5 and 7, "gives back" means the same form for a declared unknown and fo
 - A division is refused even if it would cancel, as in `0 // n` or `n // n` where `n` may be 0.
 - A divisor is judged on its own unknowns. That an index below `n` exists doesn't make `n` nonzero, so declare such a size from 1.
 - A name is printed as it's given. It gets parentheses unless it has only letters, digits, `_`, `.` and square brackets.
+- An offset is divided whole if the divisor doesn't line up with its axes, so multiples don't come out of it: `(3*(i % 4) + i // 4) // 2` stays as it is. The same goes for an index with a known divisor, when it's divided by a factor of its size.
+- An index that can only be 0 is its own quotient and remainder by any factor of its size, and adding a multiple of it leaves it as it is. That's how it's given back.

@@ -47,12 +47,21 @@ demo/main.stet is a small code generator that writes C, and leaves out the bound
 
 Each of the three declarations takes a known divisor as `multiple_of:`, and fails with `EmptyRange` if it finds that no number fits. An assignment is *allowed* if every unknown's value fits its declaration.
 
+## Reordering an array's axes
+Take a shape of any number of axes, whose sizes are positive numbers or unknowns that are at least 1, and an `index` below their product. Split it, by repeated remainder and division or as `index // stride % size`. Put the axes in any order and join them, by repeated multiplying and adding or as a sum of each part times its stride. That offset keeps its axes, as in `3*(i % 4) + i // 4`:
+- Splitting it by the new shape gives the parts that went in. Joining those gives the offset, and joining them in the first order gives the index. All of these come back in the same form.
+- `compare` says that it's always at least 0 and below the array's size. With numeric sizes, its bounds are the index's.
+- No step of its text or of its nodes is below 0 or above the array's size.
+
+You can use such an offset as the index of another shape of the same size, or start from an index that has a known divisor. It's still given back, and no step leaves the array. But where the shape doesn't line up with its axes or its divisor, the parts are tangles of divisions, for which the next section gives the limit.
+
 ## What to expect
+- **An index is given back in the same form if it's a declared unknown, or the offset of a reordered array.** Any other tangle of divisions, such as `(2*x + (2*x) // 3) % 8`, comes back with the same value, but perhaps in another form.
 - **C's `/` and `%` round toward 0.** Use them only where `compare` says that neither operand is negative, as the demo does. Simplifying can regroup an expression, so if your target's integers can overflow, check each node's `bounds()` too.
 - **Some true things aren't found.** Each search for a proof gives up after about 200 steps. Then a comparison says `:unknown`, a bound is wider than it could be, or a safe division is refused.
 - **Equal expressions don't always have one form.** `==` compares forms, and `compare(:equal, …)` looks further.
 - **Products of sums are kept multiplied out,** and are factored again for printing. So a product of k different sums takes about 2^k terms.
-- **Printing takes as long as the text is,** which doubles with each split and transpose in a chain. So does comparing two copies of such a chain that were built separately. Building, bounding and evaluating one stay quick.
+- **Printing takes as long as the text is,** which doubles with each transpose in a chain that cuts across the axes of the one before. So does comparing two copies of such a chain that were built separately. Building, bounding and evaluating one stay quick.
 
 Splitting and joining an index with a symbolic width takes about 7 µs. test/scale.stet times that, and some much larger expressions.
 
@@ -68,5 +77,6 @@ These hold for every allowed assignment, including negative ones, and for every 
 
 ## What's only tested
 - That the package is any good at simplifying: that a joined index comes back as the index itself, that text is compact, that bounds are tight, that true comparisons are found and that safe divisions are accepted. In trials on random expressions, about 1 in 10,000 came back from a split and a join in another form, with the same value.
+- All that's said above about reordering axes, apart from the values. The tests draw shapes of up to 6 axes. In trials, about 1 in 5,000 indexes with a known divisor came back from a reordering in another form, and no plain index did.
 - That the text computes the expression. The tests read it back with Python's precedence.
 - That calls end, and don't panic. Taking a product apart for printing checks its own steps on every call, and would panic if one were wrong.
