@@ -113,9 +113,14 @@ fn Sum.remainder_offers(self) -> List<Poly> {
 
   var singles = List<Poly>(), pairs = List<Poly>(), seen = List<Poly>(), leaders = List<Atom?>()
   for use in @remainders {
+    // These are spelled out because the prover takes a long search to find them.
+    invariant @accepts(singles) and @accepts(pairs) and @accepts(seen)
+
     (offer, quotient) = without_remainder(use)
     leader: Atom? = if quotient is :nested(nest) { nest.atom } else { none }
     for at, earlier in seen {
+      invariant @accepts(pairs)
+
       if leaders[at] != leader { continue }
       if not use.division.is_of_index() or not use.has_sign_of(@remainders[at]) {
         pairs.push(offer.add(earlier))
