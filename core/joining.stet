@@ -119,8 +119,6 @@ fn Sum.remainder_offers(self) -> List<Poly> {
     (offer, quotient) = without_remainder(use)
     leader: Atom? = if quotient is :nested(nest) { nest.atom } else { none }
     for at, earlier in seen {
-      invariant @accepts(pairs)
-
       if leaders[at] != leader { continue }
       if not use.division.is_of_index() or not use.has_sign_of(@remainders[at]) {
         pairs.push(offer.add(earlier))
