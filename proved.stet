@@ -1,16 +1,19 @@
 // The package's promise from end to end, for formulas of any size. This file is only here for its
-// proof, and the package's users can't import known.
+// proof, and the package's users can't import it.
 import ./symsize { EmptyRange, Expr, MightBeZero, Operator, Positive, Values }
 
 // An expression as its author wrote it, before any simplifying.
 pub type Formula =
   | number(Int)
   | unknown(Declaration)
-  | index(Text, Formula)
+  | index(Index)
+  | between(Between)
   | neg(Formula)
   | apply(Operator, Formula, Formula)
 
 pub data Declaration { name: Text, low: Int, high: Int, multiple_of: Positive }
+pub data Index { name: Text, size: Formula, multiple_of: Positive }
+pub data Between { name: Text, low: Formula, high: Formula, multiple_of: Positive }
 
 // Whatever is accepted never divides by 0, not even in a part that cancels, and its simplified form
 // has the value that plain arithmetic gives.
@@ -21,10 +24,21 @@ pub fn simplify(formula: Formula) -> Expr fails EmptyRange | MightBeZero {
     }
   }
 
+  // A declaration is only refused if no assignment fits the formula.
+  claim if fails EmptyRange { .. } {
+    every values: Values { not is_allowed(formula, values) }
+  }
+
   match formula {
     :number(n) => symsize.constant(n)
     :unknown(known) => symsize.unknown(known.name, known.low, known.high, known.multiple_of)
-    :index(name, size) => symsize.index(name, simplify(size))
+    :index(at) => symsize.index(at.name, simplify(at.size), at.multiple_of)
+    :between(known) => symsize.unknown_between(
+      known.name,
+      simplify(known.low),
+      simplify(known.high),
+      known.multiple_of,
+    )
     :neg(operand) => simplify(operand).neg()
     :apply(:add, left, right) => simplify(left).add(simplify(right))
     :apply(:sub, left, right) => simplify(left).sub(simplify(right))
@@ -40,9 +54,15 @@ spec fn is_allowed(formula: Formula, values: Values) -> Bool {
     :unknown(known) => values.get(known.name) is some(n)
       and known.low <= n <= known.high
       and n.floor_mod(known.multiple_of) == 0
-    :index(name, size) => is_allowed(size, values)
-      and values.get(name) is some(n)
-      and 0 <= n < plain_value(size, values)
+    :index(at) => is_allowed(at.size, values)
+      and values.get(at.name) is some(n)
+      and 0 <= n < plain_value(at.size, values)
+      and n.floor_mod(at.multiple_of) == 0
+    :between(known) => is_allowed(known.low, values)
+      and is_allowed(known.high, values)
+      and values.get(known.name) is some(n)
+      and plain_value(known.low, values) <= n <= plain_value(known.high, values)
+      and n.floor_mod(known.multiple_of) == 0
     :neg(operand) => is_allowed(operand, values)
     :apply(_, left, right) => is_allowed(left, values) and is_allowed(right, values)
   }
@@ -51,7 +71,9 @@ spec fn is_allowed(formula: Formula, values: Values) -> Bool {
 spec fn divides_by_zero(formula: Formula, values: Values) -> Bool {
   match formula {
     :number(_) | :unknown(_) => false
-    :index(_, inner) | :neg(inner) => divides_by_zero(inner, values)
+    :index(at) => divides_by_zero(at.size, values)
+    :between(known) => divides_by_zero(known.low, values) or divides_by_zero(known.high, values)
+    :neg(operand) => divides_by_zero(operand, values)
     :apply(operator, left, right) => divides_by_zero(left, values)
       or divides_by_zero(right, values)
       or (operator is :floor_div | :floor_mod and plain_value(right, values) == 0)
@@ -61,7 +83,9 @@ spec fn divides_by_zero(formula: Formula, values: Values) -> Bool {
 spec fn plain_value(formula: Formula, values: Values) -> Int {
   match formula {
     :number(n) => n
-    :unknown(Declaration { name, .. }) | :index(name, _) => values.get(name) else 0
+    :unknown(Declaration { name, .. })
+      | :index(Index { name, .. })
+      | :between(Between { name, .. }) => values.get(name) else 0
     :neg(operand) => -plain_value(operand, values)
     :apply(operator, left, right) => {
       (a, b) = (plain_value(left, values), plain_value(right, values))
