@@ -1,7 +1,7 @@
 // Formulas over a few small unknowns, and plain arithmetic on them that uses none of the package.
 import random
 import scan
-import symsize { Expr, MightBeZero, Values, constant, index, unknown }
+import symsize { Expr, MightBeZero, Relation, Values, constant, index, unknown }
 
 pub type Operator = add | sub | mul | floor_div | floor_mod
 pub type Formula = number(Int) | name(Text) | apply(Operator, Formula, Formula)
@@ -18,10 +18,15 @@ pub fn declare_unknowns() -> Map<Text, Expr> {
 }
 
 pub fn all_assignments() -> List<Values> {
+  assignments_of(List.filled_by(12, at => at - 5), [-4, 0, 4, 8], [-2, -1])
+}
+
+// Every combination of these values, with each `c` below each `w` up to 3.
+pub fn assignments_of(xs: [Int], ns: [Int], ms: [Int]) -> List<Values> {
   var all = List<Values>()
-  for x in -5..=6 {
-    for n in [-4, 0, 4, 8] {
-      for m in [-2, -1] {
+  for x in xs {
+    for n in ns {
+      for m in ms {
         for (c, w) in [(0, 1), (0, 2), (1, 2), (0, 3), (1, 3), (2, 3)] {
           all.push(Map.of_pairs([("x", x), ("n", n), ("m", m), ("c", c), ("w", w)]))
         }
@@ -82,6 +87,17 @@ pub fn plain_value(formula: Formula, values: Values) -> Int? {
         :floor_mod => if b == 0 { none } else { a.floor_mod(b) }
       }
     }
+  }
+}
+
+pub fn plain_answer(relation: Relation, a: Int, b: Int) -> Bool {
+  match relation {
+    :less => a < b
+    :at_most => a <= b
+    :equal => a == b
+    :not_equal => a != b
+    :at_least => a >= b
+    :greater => a > b
   }
 }
 

@@ -5,17 +5,6 @@ import random
 import symsize { Expr, Relation, Values, constant, index, unknown, unknown_between }
 import ./formulas { all_assignments, build, declare_unknowns, parse, plain_value, random_formula }
 
-fn plain_answer(relation: Relation, a: Int, b: Int) -> Bool {
-  match relation {
-    :less => a < b
-    :at_most => a <= b
-    :equal => a == b
-    :not_equal => a != b
-    :at_least => a >= b
-    :greater => a > b
-  }
-}
-
 test "values, bounds and comparisons agree with plain arithmetic" {
   set_time_limit(120s)
   (unknowns, assignments) = (declare_unknowns(), all_assignments())
@@ -33,7 +22,7 @@ test "values, bounds and comparisons agree with plain arithmetic" {
       expect a.evaluate(values).to_int() == x
       expect low <= x <= high
       for (relation, answer) in answers {
-        expect answer != if plain_answer(relation, x, y) { :never } else { :always }
+        expect answer != if formulas.plain_answer(relation, x, y) { :never } else { :always }
       }
     }
   }
