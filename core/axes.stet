@@ -1,7 +1,7 @@
 // Recognizes the indexes and offsets of arrays, which have to keep their forms.
 import ./atom { Declaration, Values }
 import ./number
-import ./poly { Poly, one, zero }
+import ./poly { Poly, nested, one, zero }
 import ./range { Range }
 import ./terms { is_multiple }
 
@@ -12,6 +12,22 @@ pub fn cuts_across(width: Poly, a: Poly) -> Bool {
   if step_of(a, width) is some(step) { return not lines_up(step, width) }
   strides = strides_of(a) else return false
   strides.has(one) and not strides.all(stride => lines_up(stride, width))
+}
+
+// The polynomial without whatever has been added to its axes, such as the `2*k + 2` in
+// `3*(i % 4) + i // 4 + 2*k + 2`. An unknown is only an axis if its known divisor is uneven in rows
+// of this width.
+pub fn axes_in(poly: Poly, width: Poly) -> Poly {
+  claim terms.is_made_from(result, poly)
+
+  :nested(nest) = poly else return zero
+  below = axes_in(nest.plus, width)
+  is_axis = match nest.atom {
+    :unknown(_) => nest.atom.step() > 1 and not is_multiple(nest.times, width)
+    :quotient(division) | :remainder(division) => division.is_of_index()
+  }
+
+  if is_axis { nested(nest.atom, nest.times, below) } else { below }
 }
 
 fn lines_up(stride: Poly, width: Poly) -> Bool {

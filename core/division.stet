@@ -1,7 +1,7 @@
 // Floor division and remainders. Each rule gives both, so the two always fit together, and only
 // what no rule can simplify becomes a new atom.
 import ./atom { Atom, Division, Values, explain_division }
-import ./axes { cuts_across, sole_index_size }
+import ./axes { axes_in, cuts_across, sole_index_size }
 import ./bounds { bounds }
 import ./floors
 import ./number { Number }
@@ -61,7 +61,11 @@ fn divide_by_positive(a: Poly, b: Poly, depth: Int) -> Parts {
     return Parts { quotient: a, remainder: a }
   }
 
-  if cuts_across(b, a) { return by_range(a, b) else divide_rest(a, b, depth) }
+  offset = axes_in(a, b)
+  if cuts_across(b, offset) and terms.exact_quotient(a.sub(offset), b) is some(quotient) {
+    whole = by_range(offset, b) else divide_rest(offset, b, depth)
+    return put_back(Split { quotient, rest: offset }, whole)
+  }
 
   // The multiples come out first, or an axis that's always 0 would be left in the remainder.
   split = take_out_multiples(a, b)
@@ -115,6 +119,27 @@ fn take_out_multiples(a: Poly, b: Poly) -> Split {
   // The term that's like the divisor is kept from 0 up, so that `(x - 1) // 4 + 1` has the same
   // form as `(x + 3) // 4`.
   Split { quotient: split.quotient.add_int(-1), rest: split.rest.add(b) }
+}
+
+// Divides an offset that was left whole as any other dividend would be, with its multiples out.
+// Returns those multiples, and the parts of what's left.
+pub fn reduced(division: Division) -> (Poly, Parts)? {
+  claim if result is some((multiples, of_rest)) {
+    every values: Values {
+      if division.dividend.allows(values) and division.divisor.allows(values) {
+        (a, b) = (division.dividend.at(values), division.divisor.at(values))
+        multiples.allows(values)
+          and of_rest.quotient.gives(values, a.floor_div(b) - multiples.at(values))
+          and of_rest.remainder.gives(values, a.floor_mod(b))
+      }
+    }
+  }
+
+  (a, b) = (division.dividend, division.divisor)
+  if not cuts_across(b, a) { return none }
+  split = take_out_multiples(a, b)
+  if split.quotient == zero { return none }
+  (split.quotient, try divide(split.rest, b))
 }
 
 // Turns the parts of what was left over into those of the whole dividend.

@@ -4,7 +4,7 @@
 // makes the sum lightest is added to it. So a rule may guess freely where it applies, and no value
 // changes. But an index's axes have to stay apart in any order but their own: see `may_trade`.
 import ./atom { Atom, Division, Values, explain_division }
-import ./division { divide, parts_of }
+import ./division { divide, parts_of, reduced }
 import ./floors
 import ./poly { Poly, one, zero }
 import ./terms
@@ -78,7 +78,13 @@ fn Sum.of(poly: Poly) -> Sum {
 fn Sum.lightened(self) -> Poly? {
   claim if result is some(new) { is_same(new, @poly) }
 
-  offers = @quotient_offers() + @remainder_offers() + @digit_offers()
+  @with_best_of(@quotient_offers() + @remainder_offers() + @digit_offers())
+    else @with_best_of(@reducing_offers())
+}
+
+fn Sum.with_best_of(self, offers: [Poly]) -> Poly? {
+  claim if @accepts(offers) and result is some(new) { is_same(new, @poly) }
+
   if offers.is_empty() { return none }
   var best: Poly? = none, least = weight(@poly)
   for offer in offers {
@@ -147,6 +153,32 @@ fn Sum.digit_offers(self) -> List<Poly> {
   }
 
   offers
+}
+
+// An offset that's divided whole has other atoms than a dividend that differs from it by a multiple
+// of the divisor. Offers to give them the same ones, but only if those then cancel.
+fn Sum.reducing_offers(self) -> List<Poly> {
+  claim @accepts(result)
+
+  uses = @quotients + @remainders
+  if uses.all(use => use.has_sign_of(uses[0])) { return [] }
+  var offer = zero, brought_in = List<Poly>()
+  for use in @quotients {
+    (multiples, of_rest) = reduced(use.division) else continue
+    to = multiples.add(of_rest.quotient)
+    offer = offer.add(trade(use.times, Poly.of_atom(:quotient(use.division)), to))
+    brought_in.push(of_rest.quotient)
+  }
+
+  for use in @remainders {
+    (_, of_rest) = reduced(use.division) else continue
+    offer = offer.add(trade(use.times, Poly.of_atom(:remainder(use.division)), of_rest.remainder))
+    brought_in.push(of_rest.remainder)
+  }
+
+  new = @poly.add(offer)
+  is_left = brought_in.any(part => part is :nested(nest) and terms.cofactor(new, nest.atom) != zero)
+  if offer == zero or is_left { [] } else { [offer] }
 }
 
 // Whether to trade one part of a division for its dividend and its other part. An index's axis is

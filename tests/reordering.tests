@@ -128,3 +128,21 @@ test "no step outgrows the array when an index with a known divisor is transpose
     expect step.bounds().high.to_int() is some(high) and high <= 12
   }
 }
+
+test "multiples of a width come out from beside an offset that it cuts across" {
+  (i, k) = (index("i", constant(12)), unknown("k", -9, 9))
+  j = each(swapped(i, numbers([3, 4]), 0, 1).0, index("n", constant(30), multiple_of: 3))
+  times = each(constant(1), constant(-5), k, k.floor_div_int(3))
+  more = j.add(times.mul_int(2))
+  expect more.floor_div_int(2).sub(j.floor_div_int(2)) == times
+  expect more.floor_mod_int(2) == j.floor_mod_int(2)
+}
+
+test "an offset's parts still cancel after multiples of its own axes are added" {
+  i = index("i", constant(12))
+  (j, _) = swapped(i, numbers([3, 4]), 0, 1)
+  times = each(j, i, i.floor_mod_int(4), i.floor_div_int(4), i.floor_div_int(5))
+  more = j.add(times.mul_int(2))
+  expect more.floor_div_int(2).compare(:equal, j.floor_div_int(2).add(times)) == Answer.always
+  expect more.floor_mod_int(2).compare(:equal, j.floor_mod_int(2)) == Answer.always
+}
