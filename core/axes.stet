@@ -30,7 +30,7 @@ pub fn axes_in(poly: Poly, width: Poly) -> Poly {
   if is_axis { nested(nest.atom, nest.times, below) } else { below }
 }
 
-fn lines_up(stride: Poly, width: Poly) -> Bool {
+pub fn lines_up(stride: Poly, width: Poly) -> Bool {
   is_multiple(stride, width) or is_multiple(width, stride)
 }
 

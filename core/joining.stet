@@ -4,6 +4,7 @@
 // makes the sum lightest is added to it. So a rule may guess freely where it applies, and no value
 // changes. But an index's axes have to stay apart in any order but their own: see `may_trade`.
 import ./atom { Atom, Division, Values, explain_division }
+import ./axes
 import ./division { divide, parts_of, reduced }
 import ./floors
 import ./poly { Poly, one, zero }
@@ -133,9 +134,7 @@ fn Sum.remainder_offers(self) -> List<Poly> {
 
     seen.push(offer)
     leaders.push(leader)
-    if @may_trade(use.division, use.times, use.division.divisor.mul(quotient)) {
-      singles.push(offer)
-    }
+    if @may_trade(use, use.times, use.division.divisor.mul(quotient)) { singles.push(offer) }
   }
 
   singles + pairs
@@ -184,10 +183,19 @@ fn Sum.reducing_offers(self) -> List<Poly> {
 // Whether to trade one part of a division for its dividend and its other part. An index's axis is
 // only traded if one of those would cancel. `3*(i % 4) + i // 4` is lighter as `3*i - 11*(i // 4)`,
 // but that can't be split into its axes again, and its terms outgrow the array.
-fn Sum.may_trade(self, division: Division, times: Poly, other_part: Poly) -> Bool {
-  not division.is_of_index()
+fn Sum.may_trade(self, use: Use, times: Poly, other_part: Poly) -> Bool {
+  dividend = use.division.dividend
+  not use.division.is_of_index()
     or @has(times.mul(other_part))
-    or @has(times.mul(division.dividend).neg())
+    or @has(times.mul(dividend).neg())
+    or @rules_out_axes(use, other_part)
+}
+
+// An offset's strides are multiples of each other, so `4*(i // 2) + 3*(i % 2)` has no axes to keep.
+fn Sum.rules_out_axes(self, use: Use, other_part: Poly) -> Bool {
+  :nested(nest) = other_part else return false
+  stride = terms.cofactor(@poly, nest.atom)
+  stride is :constant(_) and use.times is :constant(_) and not axes.lines_up(stride, use.times)
 }
 
 // Whether the piece's highest atom, and each of its divisions, is multiplied by just as much in the
@@ -233,7 +241,7 @@ fn Sum.without_quotient(self, use: Use) -> Poly? {
   if times == zero { return none }
   from = division.divisor.mul(Poly.of_atom(:quotient(division)))
   remainder = parts_of(division).remainder
-  if not @may_trade(division, times, remainder) { return none }
+  if not @may_trade(use, times, remainder) { return none }
   trade(times, from, division.dividend.sub(remainder))
 }
 
@@ -266,6 +274,9 @@ fn join_digits(low: Use, high: Use) -> Poly? {
 
   // A high digit that's always 0 couldn't be split off again.
   if high.division.remainder.range.high.sign() == 0 { return none }
+
+  // A digit isn't part of the digits above it. It would only join them by chance, in a tangle.
+  if terms.cofactor(high.division.dividend, :remainder(low.division)) != zero { return none }
   (place, base) = (low.division.divisor, high.division.divisor)
   low_digit = Poly.of_atom(:remainder(low.division))
   apart = place.mul(high.division.dividend).add(low_digit)

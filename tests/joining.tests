@@ -70,3 +70,12 @@ test "parts of different divisions stay apart" {
   expect simplified("x // 4 * 4 + y % 4") == "4*(x // 4) + y % 4"
   expect simplified("x // 4 * 4 + x % 3") == "4*(x // 4) + x % 3"
 }
+
+test "parts whose strides can't be an array's join as any others do" {
+  (whole, width) = each(("(2*i + i % 2)", 4), ("(8*i + i % 2)", 16), ("(12*i + i % 2)", 8))
+  expect expr("{whole} // {width} * {width} + {whole} % {width}") == expr(whole)
+}
+
+test "rows that are given a wider pitch keep their axes" {
+  expect simplified("i // 8 * 16 + i % 8") == "16*(i // 8) + i % 8"
+}

@@ -146,3 +146,14 @@ test "an offset's parts still cancel after multiples of its own axes are added" 
   expect more.floor_div_int(2).compare(:equal, j.floor_div_int(2).add(times)) == Answer.always
   expect more.floor_mod_int(2).compare(:equal, j.floor_mod_int(2)) == Answer.always
 }
+
+test "an offset's own axis isn't joined to the offset as a digit" {
+  shape = numbers([3, 4096, 12, 5])
+  j = join(
+    reordered(split(index("i", product(shape)), shape), [1, 3, 0, 2]),
+    numbers([4096, 5, 3, 12]),
+  )
+
+  (axis, digit) = (j.floor_div_int(180), j.floor_mod_int(5))
+  expect digit.mul_int(4096).add(axis).floor_div_int(4096) == digit
+}

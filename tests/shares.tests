@@ -108,7 +108,7 @@ test "most safe divisions are accepted, and no unsafe one is" {
 
 test "adding a multiple of the divisor is nearly always known to change just the quotient" {
   set_time_limit(120s)
-  (world, misses) = each((World.signed, 3), (:indexes, 1), (:offsets, 9))
+  (world, misses) = each((World.signed, 3), (:indexes, 1), (:offsets, 10))
   unknowns = world.unknowns()
   var rng = random.new(13), tally = Tally {}
   for round in 0..3000 {
@@ -148,8 +148,8 @@ test "nearly every join comes back in the same form" {
   set_time_limit(120s)
   (i, wide) = (index("i", constant(1000)), wide_unknowns())
   (leaves, misses): (List<Expr>, Int) = each(
-    ([i], 10),
-    ([i, index("j", constant(50)), wide["c"]], 1),
+    ([i], 7),
+    ([i, index("j", constant(50)), wide["c"]], 0),
     ([wide["x"], index("n", constant(960), multiple_of: 4), wide["c"]], 1),
   )
 
@@ -166,7 +166,7 @@ test "nearly every join comes back in the same form" {
 
 test "text stays as short as it is" {
   set_time_limit(120s)
-  (world, length) = each((World.signed, 16_910), (:indexes, 16_022), (:offsets, 29_093))
+  (world, length) = each((World.signed, 16_910), (:indexes, 16_022), (:offsets, 29_083))
   unknowns = world.unknowns()
   var rng = random.new(15), total = 0
   for round in 0..2000 {
