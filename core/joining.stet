@@ -106,7 +106,7 @@ fn Sum.quotient_offers(self) -> List<Poly> {
 
     if @without_quotient(upper) is some(offer) { offers.push(offer) }
     for lower in @quotients {
-      if split_again(lower, upper) is some(offer) { offers.push(offer) }
+      if @split_again(lower, upper) is some(offer) { offers.push(offer) }
     }
   }
 
@@ -198,13 +198,17 @@ fn Sum.rules_out_axes(self, use: Use, other_part: Poly) -> Bool {
   stride is :constant(_) and use.times is :constant(_) and not axes.lines_up(stride, use.times)
 }
 
-// Whether the piece's highest atom, and each of its divisions, is multiplied by just as much in the
-// sum. So an offset isn't mistaken for one of its axes.
+// Whether the piece's highest atom, and each of its axes, is multiplied by just as much in the sum.
+// So an offset isn't mistaken for one of its axes. A division in a stride isn't an axis.
 fn Sum.has(self, piece: Poly) -> Bool {
-  :nested(nest) = piece else return true
-  terms.atoms(piece)
-    .filter(atom => atom == nest.atom or atom is not :unknown(_))
-    .all(atom => terms.cofactor(@poly, atom) == terms.cofactor(piece, atom))
+  var rest = piece
+  while rest is :nested(nest) {
+    is_compared = rest == piece or nest.atom is not :unknown(_)
+    if is_compared and terms.cofactor(@poly, nest.atom) != nest.times { return false }
+    rest = nest.plus
+  }
+
+  true
 }
 
 // The offer to put `times * to` in place of `times * from`.
@@ -246,7 +250,7 @@ fn Sum.without_quotient(self, use: Use) -> Poly? {
 }
 
 // `a // b - c*(a // (b*c))` is `(a // b) % c`.
-fn split_again(lower: Use, upper: Use) -> Poly? {
+fn Sum.split_again(self, lower: Use, upper: Use) -> Poly? {
   claim every values: Values {
     if lower.allows(values) and upper.allows(values) and result is some(offer) {
       offer.gives(values, 0)
@@ -258,6 +262,9 @@ fn split_again(lower: Use, upper: Use) -> Poly? {
   if base == one { return none }
   times = try terms.exact_quotient(upper.times.neg(), base)
   whole = (try divide(upper.division.dividend, lower.division.divisor)).quotient
+
+  // The lower quotient may only share its divisor by chance, as a count of tiles does.
+  if upper.division.is_of_index() and not @has(times.mul(whole)) { return none }
   parts = try divide(whole, base)
   trade(times, whole.sub(base.mul(parts.quotient)), parts.remainder)
 }

@@ -9,18 +9,45 @@ pub fn product(sizes: [Expr]) -> Expr {
 
 pub fn reordered<T: Copy>(axes: [T], order: [Int]) -> List<T> { order.map(axis => axes[axis]) }
 
-// Either an axis at a time, by repeated division or multiplying, or by each axis's stride.
+// An array is split from its last axis or from its first, and what's left each time is found as a
+// remainder or by subtracting. Or each axis is worked out alone, by its stride.
+pub type Splitting = repeated | repeated_subtracting | from_first | from_first_subtracting | strided
+
+// An array is joined an axis at a time, or as a sum of each part times its stride.
 pub type Way = repeated | strided
 
-pub fn split(at: Expr, shape: [Expr], way: Way = :repeated) -> List<Expr> {
+pub fn split(at: Expr, shape: [Expr], way: Splitting = :repeated) -> List<Expr> {
+  match way {
+    :repeated | :repeated_subtracting => split_from_last(at, shape, way is :repeated_subtracting)
+    :from_first | :from_first_subtracting => split_from_first(at, shape, way is not :from_first)
+    :strided => List.filled_by(
+      shape.size,
+      axis => at.floor_div(product(shape[axis + 1..])).floor_mod(shape[axis]),
+    )
+  }
+}
+
+fn split_from_last(at: Expr, shape: [Expr], subtracts: Bool) -> List<Expr> {
   var parts = List<Expr>(), rest = at
-  for axis, size in reverse shape {
-    if way is :strided { rest = at.floor_div(product(shape[axis + 1..])) }
-    parts.push(rest.floor_mod(size))
-    if way is :repeated { rest = rest.floor_div(size) }
+  for size in reverse shape {
+    quotient = rest.floor_div(size)
+    parts.push(if subtracts { rest.sub(quotient.mul(size)) } else { rest.floor_mod(size) })
+    rest = quotient
   }
 
   parts.reversed()
+}
+
+fn split_from_first(at: Expr, shape: [Expr], subtracts: Bool) -> List<Expr> {
+  var parts = List<Expr>(), rest = at
+  for axis in 0..shape.size {
+    stride = product(shape[axis + 1..])
+    quotient = rest.floor_div(stride)
+    parts.push(quotient)
+    rest = if subtracts { rest.sub(quotient.mul(stride)) } else { rest.floor_mod(stride) }
+  }
+
+  parts
 }
 
 pub fn join(parts: [Expr], shape: [Expr], way: Way = :repeated) -> Expr {

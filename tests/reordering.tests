@@ -1,6 +1,6 @@
 // Splits a flat index into its axes, puts them in another order, and joins them.
 import symsize { Answer, Expr, constant, index, unknown }
-import ./arrays { Way, join, product, reordered, split, steps_of }
+import ./arrays { Splitting, Way, join, product, reordered, split, steps_of }
 import ./helpers { bounds_of }
 
 fn numbers(sizes: [Int]) -> List<Expr> { sizes.map(size => constant(size)) }
@@ -117,8 +117,8 @@ test "an index with a known divisor comes back" {
   shape = numbers([2, 2, 3])
   i = index("i", product(shape), multiple_of: 4)
   j = join(reordered(split(i, shape, :strided), [1, 0, 2]), shape, :strided)
-  way = each(Way.all)
-  expect "{join(reordered(split(j, shape, way), [1, 0, 2]), shape, way)}" == "i"
+  (splitting, way) = (each(Splitting.repeated, :strided), each(Way.all))
+  expect "{join(reordered(split(j, shape, splitting), [1, 0, 2]), shape, way)}" == "i"
 }
 
 test "no step outgrows the array when an index with a known divisor is transposed" {
@@ -156,4 +156,25 @@ test "an offset's own axis isn't joined to the offset as a digit" {
 
   (axis, digit) = (j.floor_div_int(180), j.floor_mod_int(5))
   expect digit.mul_int(4096).add(axis).floor_div_int(4096) == digit
+}
+
+fn tiles(name: Str) -> Expr { unknown(name, 1, 128).add_int(7).floor_div_int(8) }
+
+test "the offset of a tiled image is known to be inside it" {
+  shape = [tiles("H"), constant(8), tiles("W"), constant(8)]
+  i = index("i", product(shape))
+  (splitting, way) = (each(Splitting.all), each(Way.all))
+  order = [0, 1, 3, 2]
+  j = join(reordered(split(i, shape, splitting), order), reordered(shape, order), way)
+  expect j.compare(:less, product(shape)) == Answer.always
+  expect j.compare(:at_least, constant(0)) == Answer.always
+}
+
+test "an index of tiles that's split by subtracting comes back" {
+  shape = [unknown("B", 1, 128), tiles("H"), tiles("W"), constant(64)]
+  (i, new_shape) = (index("i", product(shape)), reordered(shape, [0, 2, 3, 1]))
+  way = each(Way.all)
+  j = join(reordered(split(i, shape, :from_first_subtracting), [0, 2, 3, 1]), new_shape, way)
+  parts = split(j, new_shape, :from_first_subtracting)
+  expect "{join(reordered(parts, [0, 3, 1, 2]), shape, way)}" == "i"
 }

@@ -1,10 +1,20 @@
 // What has to hold of any reordering of any shape, however it's split and joined.
 import random
 import symsize { Expr, constant, index, unknown, unknown_between }
-import ./arrays { Way, join, product, reordered, split, steps_of }
+import ./arrays { Splitting, Way, join, product, reordered, split, steps_of }
 
-// What's wrong with the offset of `i` once the shape's axes are in this order, if anything.
-fn fault_of(i: Expr, shape: [Expr], order: [Int], splitting: Way, joining: Way) -> Text? {
+const by_remainders: List<Splitting> = [:repeated, :strided]
+
+// What's wrong with the offset of `i` once the shape's axes are in this order, if anything. It's
+// split again in each of the `ways`.
+fn fault_of(
+  i: Expr,
+  shape: [Expr],
+  order: [Int],
+  splitting: Splitting,
+  joining: Way,
+  ways: [Splitting],
+) -> Text? {
   (size, new_shape) = (product(shape), reordered(shape, order))
   parts = reordered(split(i, shape, splitting), order)
   j = join(parts, new_shape, joining)
@@ -14,8 +24,8 @@ fn fault_of(i: Expr, shape: [Expr], order: [Int], splitting: Way, joining: Way) 
   // tangles that only keep their values.
   plain = index("i", size)
   is_plain = i == plain
-  for way in Way.all {
-    again = split(j, new_shape, way)
+  for at, splitting_again in ways {
+    (again, way) = (split(j, new_shape, splitting_again), Way.all[at % 2])
     if is_plain and again != parts { return "{j} splits into {again}, and not {parts}" }
     if is_plain and join(again, new_shape, way) != j { return "{j} is joined in another form" }
     back = join(reordered(again, undoing), shape, way)
@@ -26,6 +36,8 @@ fn fault_of(i: Expr, shape: [Expr], order: [Int], splitting: Way, joining: Way) 
   fills_array = size.node() is :constant(_) and i.bounds() == plain.bounds()
   if fills_array and j.bounds() != i.bounds() { return "{j} has other bounds" }
   for step in steps_of(j) {
+    // A size that's an expression has steps of its own, such as `H + 7`, whatever its array does.
+    if shape.any(axis => axis.node() is :binary(..)) and not uses_index(step) { continue }
     if step.compare(:at_least, constant(0)) != :always { return "{step} may be negative" }
     if step.compare(:at_most, size) == :always { continue }
     if is_plain or is_seen_above(step, size) { return "{step} may be above the size" }
@@ -33,6 +45,8 @@ fn fault_of(i: Expr, shape: [Expr], order: [Int], splitting: Way, joining: Way) 
 
   none
 }
+
+fn uses_index(expr: Expr) -> Bool { steps_of(expr).any(step => step.node() is :unknown("i")) }
 
 // Tries indexes from all over the array, with the least sizes and with some larger ones.
 fn is_seen_above(step: Expr, size: Expr) -> Bool {
@@ -67,10 +81,15 @@ fn random_offset(edit rng: random.Rng, shape: [Expr]) -> Expr {
   join(reordered(split(index("i", product(shape)), shape), order), reordered(shape, order))
 }
 
-fn check_random_order(edit rng: random.Rng, i: Expr, shape: [Expr]) {
+fn check_random_order(
+  edit rng: random.Rng,
+  i: Expr,
+  shape: [Expr],
+  ways: [Splitting] = Splitting.all,
+) {
   order = random_order(edit rng, shape.size)
-  (splitting, joining) = (Way.all[rng.below(2)], Way.all[rng.below(2)])
-  fault = fault_of(i, shape, order, splitting, joining)
+  (splitting, joining) = (ways[rng.below(ways.size)], Way.all[rng.below(2)])
+  fault = fault_of(i, shape, order, splitting, joining, ways)
   expect fault.map(what => "{shape} in the order {order}, {splitting}, {joining}: {what}") == none
 }
 
@@ -91,6 +110,34 @@ fn unknown_sizes() -> List<Expr> {
   ]
 }
 
+// Counts of tiles, and other sizes that are products or quotients.
+fn tiled_sizes() -> List<Expr> {
+  (h, w, tile) = (unknown("H", 1, 128), unknown("W", 1, 128), unknown("T", 1, 32))
+  [
+    h.add_int(7).floor_div_int(8),
+    w.add_int(7).floor_div_int(8),
+    w.add(tile).sub_int(1).floor_div(tile),
+    unknown("D", 8, 4096, multiple_of: 8).floor_div_int(4),
+    h.mul(w),
+    h.mul_int(2),
+    tile,
+    unknown("B", 1, 128),
+    constant(3),
+    constant(8),
+    constant(64),
+  ]
+}
+
+test "sizes that are expressions are kept as any others are" {
+  set_time_limit(120s)
+  sizes = tiled_sizes()
+  var rng = random.new(10)
+  for round in 0..400 {
+    shape = random_shape(edit rng, sizes, 2 + round % 4)
+    check_random_order(edit rng, index("i", product(shape)), shape)
+  }
+}
+
 test "any order of any shape keeps its axes, and stays inside the array" {
   set_time_limit(120s)
   sizes = each(numeric_sizes(), unknown_sizes(), numeric_sizes() + unknown_sizes())
@@ -108,7 +155,12 @@ test "an offset is given back when it's reordered as any other shape of its size
   for round in 0..150 {
     shape = random_shape(edit rng, sizes, 2 + round % 3)
     j = random_offset(edit rng, shape)
-    check_random_order(edit rng, j, reordered(shape, random_order(edit rng, shape.size)))
+    check_random_order(
+      edit rng,
+      j,
+      reordered(shape, random_order(edit rng, shape.size)),
+      by_remainders,
+    )
   }
 }
 
@@ -137,7 +189,7 @@ test "axes that have only one place are kept too" {
   var rng = random.new(8)
   for round in 0..1000 {
     shape = random_shape(edit rng, sizes, 1 + round % 5)
-    check_random_order(edit rng, index("i", product(shape)), shape)
+    check_random_order(edit rng, index("i", product(shape)), shape, by_remainders)
   }
 }
 
@@ -148,6 +200,6 @@ test "an index with a known divisor is given back too" {
   for round in 0..400 {
     shape = random_shape(edit rng, sizes, 2 + round % 3)
     i = index("i", product(shape), multiple_of: [2, 3, 4, 8][rng.below(4)])
-    check_random_order(edit rng, i, shape)
+    check_random_order(edit rng, i, shape, by_remainders)
   }
 }
