@@ -8,7 +8,7 @@ import ./factoring { groupings }
 import ./floors
 import ./interval { interval }
 import ./limits { Limit, Side, limits, tightened }
-import ./poly { Poly, one, zero }
+import ./poly { Nest, Poly, one, zero }
 import ./samples { sampled_range }
 import ./terms { Split }
 
@@ -41,6 +41,7 @@ fn search(goal: Poly, edit effort: Int) -> Bool {
   effort -= 1
   tight = tightened(goal)
   :nested(nest) = tight else return false
+  if is_curved(nest) and holds_along_curve(tight, nest.atom, edit effort) { return true }
   (rising, falling) = (nest.times, nest.times.neg())
   if search(rising, edit effort) {
     // At the atom's limit, a product would only be its other factor, to prove all over again.
@@ -55,6 +56,29 @@ fn search(goal: Poly, edit effort: Int) -> Bool {
   // The slope could have either sign, so the goal has to hold at both ends.
   holds_at_a_limit(tight, nest.atom, :lower, rising, edit effort)
     and holds_at_a_limit(tight, nest.atom, :upper, falling, edit effort)
+}
+
+// Whether the goal has a higher power of its first atom.
+fn is_curved(goal: Nest) -> Bool { goal.times is :nested(inner) and inner.atom == goal.atom }
+
+// What multiplies a power's atom isn't its slope: `n*(n - 4) + 3` rises from `n = 3` on, though
+// `n - 4` doesn't start out positive. So this measures from a limit, as in `(n - 3)*(n - 1)`.
+fn holds_along_curve(goal: Poly, atom: Atom, edit effort: Int) -> Bool {
+  claim if result {
+    every values: Values {
+      if goal.allows(values) and atom.allows(values) { goal.at(values) >= 0 }
+    }
+  }
+
+  for side in Side.all {
+    for limit in limits(atom, side) {
+      Split { quotient, rest } = terms.long_division(goal, limit.slack)
+      if quotient == zero or quotient == goal { continue }
+      if search(rest, edit effort) and search(quotient, edit effort) { return true }
+    }
+  }
+
+  false
 }
 
 // `slope` is how fast the goal grows as the atom moves away from that side.

@@ -1,4 +1,4 @@
-import symsize { Answer, Expr, MightBeZero, constant, index, unknown }
+import symsize { Answer, Expr, MightBeZero, constant, index, unknown, unknown_between }
 import ./helpers { bounds_of, expr }
 
 test "a divisor that might be zero is refused" {
@@ -76,4 +76,13 @@ test "an index stays inside an array whose axes are put in any order" {
 
   expect offset.compare(:at_least, constant(0)) == Answer.always
   expect offset.compare(:less, total) == Answer.always
+}
+
+test "the square of a size that's a difference is accepted" {
+  (h, n) = (unknown("h", 1, 128), unknown("n", 3, 999))
+  side = each(n.sub_int(2), h.sub(unknown_between("k", constant(1), h)).add_int(1))
+  area = side.mul(side)
+  expect index("i", area).floor_div(area) == constant(0)
+  expect area.compare(:at_least, side) == Answer.always
+  expect constant(1).floor_div(area.sub_int(1)) fails MightBeZero { .. }
 }

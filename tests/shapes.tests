@@ -128,9 +128,23 @@ fn tiled_sizes() -> List<Expr> {
   ]
 }
 
+// Sizes that have been padded or cropped.
+fn padded_sizes() -> List<Expr> {
+  (h, w) = (unknown("H", 1, 128), unknown("W", 1, 128))
+  [
+    h.add_int(2),
+    w.add_int(2),
+    w.mul_int(2).add_int(1),
+    unknown("L", 3, 999).sub_int(2),
+    unknown("B", 1, 128),
+    constant(3),
+    constant(64),
+  ]
+}
+
 test "sizes that are expressions are kept as any others are" {
   set_time_limit(120s)
-  sizes = tiled_sizes()
+  sizes = each(tiled_sizes(), padded_sizes())
   var rng = random.new(10)
   for round in 0..400 {
     shape = random_shape(edit rng, sizes, 2 + round % 4)

@@ -55,7 +55,7 @@ fn has_bounds(expr: Expr?, low: Int?, high: Int?) -> Bool {
 test "most bounds are tight" {
   set_time_limit(120s)
   (world, tries, misses) =
-    each((World.signed, 1703, 154), (:indexes, 1707, 142), (:offsets, 1707, 142))
+    each((World.signed, 1703, 124), (:indexes, 1707, 118), (:offsets, 1707, 117))
   (unknowns, assignments) = (world.unknowns(), world.assignments())
   var rng = random.new(10), tally = Tally {}
   for round in 0..2000 {
@@ -70,7 +70,7 @@ test "most bounds are tight" {
 test "most true comparisons are found" {
   set_time_limit(120s)
   (world, tries, misses) =
-    each((World.signed, 3456, 308), (:indexes, 4330, 260), (:offsets, 4330, 260))
+    each((World.signed, 3456, 290), (:indexes, 4330, 244), (:offsets, 4330, 244))
   (unknowns, assignments) = (world.unknowns(), world.assignments())
   var rng = random.new(11), tally = Tally {}
   for round in 0..2000 {
@@ -166,7 +166,7 @@ test "nearly every join comes back in the same form" {
 
 test "text stays as short as it is" {
   set_time_limit(120s)
-  (world, length) = each((World.signed, 16_910), (:indexes, 16_022), (:offsets, 29_083))
+  (world, length) = each((World.signed, 16_910), (:indexes, 16_016), (:offsets, 29_077))
   unknowns = world.unknowns()
   var rng = random.new(15), total = 0
   for round in 0..2000 {
