@@ -82,4 +82,4 @@ pub fn absorbs(index: Poly, other: Poly) -> Bool {
   sole_index_size(index) is not none and is_multiple(other, index) and not is_negated(other)
 }
 
-fn is_negated(poly: Poly) -> Bool { terms.leading_coefficient(poly).sign() < 0 }
+fn is_negated(poly: Poly) -> Bool { terms.likely_sign(poly) < 0 }

@@ -43,7 +43,7 @@ spec fn Use.is_in(self, poly: Poly) -> Bool {
 
 // Two uses can only cancel if their signs differ.
 fn Use.has_sign_of(self, other: Use) -> Bool {
-  terms.leading_coefficient(@times).sign() == terms.leading_coefficient(other.times).sign()
+  terms.likely_sign(@times) == terms.likely_sign(other.times)
 }
 
 type Sum { poly: Poly, quotients: List<Use>, remainders: List<Use> }

@@ -3,6 +3,7 @@
 import ./atom { Atom, Values }
 import ./number { Number }
 import ./poly { Poly, nested, zero }
+import ./samples { sampled_range }
 
 // Long division takes about a round for each degree. If it's cut short, more is left over.
 const max_division_rounds = 64
@@ -39,6 +40,17 @@ pub fn leading_coefficient(poly: Poly) -> Number {
     :constant(n) => n
     :nested(nest) => leading_coefficient(nest.times)
   }
+}
+
+// The sign that the polynomial seems to have. If its samples disagree, its leading term decides.
+// That term alone would make `height - kernel + 1` negative.
+pub fn likely_sign(poly: Poly) -> Int {
+  if poly is :nested(_) and sampled_range(poly) is some(seen) {
+    (low, high) = (seen.low.sign(), seen.high.sign())
+    if low + high != 0 { return (low + high).sign() }
+  }
+
+  leading_coefficient(poly).sign()
 }
 
 // The coefficient of the term that has the same atoms as the leading term of `pattern`.
@@ -89,12 +101,12 @@ pub fn content(poly: Poly) -> Number {
   }
 }
 
-// The polynomial without its coefficients' common divisor, and with a positive leading one.
+// The polynomial without its coefficients' common divisor, and made positive if it can be.
 pub fn primitive(poly: Poly) -> Poly {
   claim is_made_from(result, poly)
 
   if poly == zero { return zero }
-  over_number(poly, content(poly).mul(:small(leading_coefficient(poly).sign())))
+  over_number(poly, content(poly).mul(:small(likely_sign(poly))))
 }
 
 // The terms that have this atom, each divided by it.

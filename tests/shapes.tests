@@ -40,7 +40,12 @@ fn fault_of(
     if shape.any(axis => axis.node() is :binary(..)) and not uses_index(step) { continue }
     if step.compare(:at_least, constant(0)) != :always { return "{step} may be negative" }
     if step.compare(:at_most, size) == :always { continue }
-    if is_plain or is_seen_above(step, size) { return "{step} may be above the size" }
+
+    // A product of several tangled sizes may be too much for `compare`, so then values are tried.
+    has_tangles = shape.count(axis => tangled_sizes().has(axis) and axis.node() is :binary(..)) > 1
+    if (is_plain and not has_tangles) or is_seen_above(step, size) {
+      return "{step} may be above the size"
+    }
   }
 
   none
@@ -50,8 +55,12 @@ fn uses_index(expr: Expr) -> Bool { steps_of(expr).any(step => step.node() is :u
 
 // Tries indexes from all over the array, with the least sizes and with some larger ones.
 fn is_seen_above(step: Expr, size: Expr) -> Bool {
-  names = ["H", "W", "N", "pair", "C", "D", "K"]
-  for sizes in [[1, 1, 1, 1, 3, 8, 1], [5, 7, 11, 2, 4, 16, 3]] {
+  names = ["H", "W", "N", "pair", "C", "D", "K", "B", "L", "T"]
+  for sizes in [
+    [1, 1, 1, 1, 3, 8, 1, 1, 3, 1],
+    [5, 7, 11, 2, 4, 16, 3, 2, 9, 3],
+    [128, 8, 1, 1, 3, 8, 127, 1, 5, 32],
+  ] {
     var values = Map<Text, Int>()
     for at, name in names { values[name] = sizes[at] }
     cells = size.evaluate(values).to_int() else never
@@ -142,9 +151,25 @@ fn padded_sizes() -> List<Expr> {
   ]
 }
 
+// The sizes of convolutions' outputs, and other sums of unknowns and divisions.
+fn tangled_sizes() -> List<Expr> {
+  (h, w) = (unknown("H", 1, 128), unknown("W", 1, 128))
+  [
+    h.sub(unknown_between("K", constant(1), h)).add_int(1),
+    unknown("L", 3, 999).sub_int(3).floor_div_int(2).add_int(1),
+    w.floor_div_int(2).add_int(1),
+    w.floor_mod_int(8).add_int(1),
+    h.add_int(7).floor_div_int(8).mul_int(8),
+    h.add(w),
+    unknown("B", 1, 128),
+    constant(3),
+    constant(8),
+  ]
+}
+
 test "sizes that are expressions are kept as any others are" {
   set_time_limit(120s)
-  sizes = each(tiled_sizes(), padded_sizes())
+  sizes = each(tiled_sizes(), padded_sizes(), tangled_sizes())
   var rng = random.new(10)
   for round in 0..400 {
     shape = random_shape(edit rng, sizes, 2 + round % 4)

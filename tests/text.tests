@@ -1,4 +1,4 @@
-import symsize { MightBeZero, Node, unknown }
+import symsize { MightBeZero, Node, constant, index, unknown, unknown_between }
 import ./helpers { expr, simplified }
 
 test "terms go from the largest stride to the smallest" {
@@ -77,4 +77,11 @@ test "a known divisor doesn't show inside a division" {
     "(n % 16)*x",
   )
   expect simplified(text) == text
+}
+
+test "a factor that's positive is printed that way round" {
+  h = unknown("h", 1, 128)
+  side = h.sub(unknown_between("k", constant(1), h)).add_int(1)
+  offset = index("row", side).mul(side).add(index("column", side))
+  expect "{offset}" == "row*(h - k + 1) + column"
 }
