@@ -12,7 +12,7 @@ import ./core/bounds { bounds }
 import ./core/division
 import ./core/evaluation
 import ./core/floors
-import ./core/joining { rejoin }
+import ./core/joining { left_over, rejoin }
 import ./core/outline { outline }
 import ./core/poly { Poly, nested, zero }
 import ./core/printing
@@ -173,6 +173,7 @@ pub fn Expr.sub(self, other: Expr) -> Expr {
     }
   }
 
+  if left_over(@poly, other.poly) is some(poly) { return Expr { poly } }
   @add(other.neg())
 }
 
@@ -282,7 +283,7 @@ pub fn Expr.compare(self, relation: Relation, other: Expr) -> Answer {
     }
   }
 
-  difference = @sub(other).poly
+  difference = @add(other.neg()).poly
   if is_proved(difference, relation) { return :always }
   if is_proved(difference, opposite(relation)) { :never } else { :unknown }
 }

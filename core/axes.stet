@@ -48,6 +48,10 @@ fn step_of(poly: Poly, width: Poly) -> Poly? {
 
 // What each axis is multiplied by, or none if the polynomial isn't a sum of indexes' axes.
 fn strides_of(poly: Poly) -> List<Poly>? {
+  claim if result is some(strides) {
+    every stride in strides { terms.is_made_from(stride, poly) }
+  }
+
   var strides = List<Poly>(), rest = poly
   while rest is :nested(nest) {
     :quotient(division) | :remainder(division) = nest.atom else return none
@@ -57,6 +61,14 @@ fn strides_of(poly: Poly) -> List<Poly>? {
   }
 
   if rest == zero { strides } else { none }
+}
+
+// The stride that divides all the others, if the polynomial is a sum of indexes' axes.
+pub fn least_stride(poly: Poly) -> Poly? {
+  claim if result is some(stride) { terms.is_made_from(stride, poly) }
+
+  strides = try strides_of(poly)
+  strides.first_where(stride => strides.all(other => is_multiple(other, stride)))
 }
 
 // The size of the array, if the polynomial is an index that can only be 0. Nothing tells its axes
@@ -79,7 +91,7 @@ pub fn absorbs(index: Poly, other: Poly) -> Bool {
     if result and index.allows(values) and other.allows(values) { other.at(values) == 0 }
   }
 
-  sole_index_size(index) is not none and is_multiple(other, index) and not is_negated(other)
+  sole_index_size(index) is not none and is_multiple(other, index) and other != index.neg()
 }
 
 fn is_negated(poly: Poly) -> Bool { terms.likely_sign(poly) < 0 }

@@ -28,6 +28,23 @@ pub fn rejoin(poly: Poly) -> Poly {
   best
 }
 
+// `a - b*(a // b)` is `a % b`. An offer only sees that if the quotient is still an atom of `a`,
+// which it isn't once `a` is an offset. So this divides `a` again, by the least stride of what's
+// taken.
+pub fn left_over(a: Poly, taken: Poly) -> Poly? {
+  claim if result is some(rest) {
+    every values: Values {
+      if a.allows(values) and taken.allows(values) {
+        rest.gives(values, a.at(values) - taken.at(values))
+      }
+    }
+  }
+
+  width = try axes.least_stride(taken)
+  parts = try divide(a, width)
+  if rejoin(parts.quotient).mul(width) == taken { rejoin(parts.remainder) } else { none }
+}
+
 // A division whose quotient or remainder is in a sum, with what multiplies it there.
 data Use { division: Frozen<Division>, times: Poly }
 
@@ -193,6 +210,8 @@ fn Sum.may_trade(self, use: Use, times: Poly, other_part: Poly) -> Bool {
 
 // An offset's strides are multiples of each other, so `4*(i // 2) + 3*(i % 2)` has no axes to keep.
 fn Sum.rules_out_axes(self, use: Use, other_part: Poly) -> Bool {
+  // Two axes of an index with a known divisor can be the same, and then their strides add up.
+  if use.division.dividend is :nested(index) and index.atom.step() > 1 { return false }
   :nested(nest) = other_part else return false
   stride = terms.cofactor(@poly, nest.atom)
   stride is :constant(_) and use.times is :constant(_) and not axes.lines_up(stride, use.times)

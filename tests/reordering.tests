@@ -117,7 +117,7 @@ test "an index with a known divisor comes back" {
   shape = numbers([2, 2, 3])
   i = index("i", product(shape), multiple_of: 4)
   j = join(reordered(split(i, shape, :strided), [1, 0, 2]), shape, :strided)
-  (splitting, way) = (each(Splitting.repeated, :strided), each(Way.all))
+  (splitting, way) = (each(Splitting.all), each(Way.all))
   expect "{join(reordered(split(j, shape, splitting), [1, 0, 2]), shape, way)}" == "i"
 }
 
@@ -177,4 +177,26 @@ test "an index of tiles that's split by subtracting comes back" {
   j = join(reordered(split(i, shape, :from_first_subtracting), [0, 2, 3, 1]), new_shape, way)
   parts = split(j, new_shape, :from_first_subtracting)
   expect "{join(reordered(parts, [0, 3, 1, 2]), shape, way)}" == "i"
+}
+
+test "subtracting an offset's quotient leaves its remainder" {
+  shape = numbers([8, 6])
+  (j, _) = swapped(index("i", product(shape)), shape, 0, 1)
+  width = each(2..=12)
+  expect j.sub(j.floor_div_int(width).mul_int(width)) == j.floor_mod_int(width)
+}
+
+test "an index that can only be 0 comes back from subtracting, unless it's taken from itself" {
+  (shape, cell) = (numbers([2, 2]), numbers([1, 1]))
+  (i, only) = (index("i", product(shape), multiple_of: 4), index("i", product(cell)))
+  expect join(split(i, shape, :from_first_subtracting), shape) == i
+  expect join(split(only, cell, :from_first_subtracting), cell) == only
+  expect join(split(only, cell, :repeated_subtracting), cell) == constant(0)
+}
+
+test "no step is negative when two axes of an index with a known divisor are the same" {
+  shape = numbers([6, 3, 2])
+  parts = split(index("i", product(shape), multiple_of: 3), shape, :from_first)
+  j = join(reordered(parts, [2, 0, 1]), numbers([2, 6, 3]), :strided)
+  expect "{j}" == "19*(i % 2) + 3*(i // 6)"
 }

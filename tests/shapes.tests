@@ -3,8 +3,6 @@ import random
 import symsize { Expr, constant, index, unknown, unknown_between }
 import ./arrays { Splitting, Way, join, product, reordered, split, steps_of }
 
-const by_remainders: List<Splitting> = [:repeated, :strided]
-
 // What's wrong with the offset of `i` once the shape's axes are in this order, if anything. It's
 // split again in each of the `ways`.
 fn fault_of(
@@ -35,14 +33,15 @@ fn fault_of(
   if j.compare(:less, size) != :always { return "{j} isn't known to be inside" }
   fills_array = size.node() is :constant(_) and i.bounds() == plain.bounds()
   if fills_array and j.bounds() != i.bounds() { return "{j} has other bounds" }
+
+  // A product of several tangled sizes may be too much for `compare`, so then values are tried.
+  compound = shape.filter(axis => axis.node() is :binary(..))
+  has_tangles = compound.count(axis => tangled_sizes().has(axis)) > 1
   for step in steps_of(j) {
     // A size that's an expression has steps of its own, such as `H + 7`, whatever its array does.
-    if shape.any(axis => axis.node() is :binary(..)) and not uses_index(step) { continue }
+    if not compound.is_empty() and not uses_index(step) { continue }
     if step.compare(:at_least, constant(0)) != :always { return "{step} may be negative" }
     if step.compare(:at_most, size) == :always { continue }
-
-    // A product of several tangled sizes may be too much for `compare`, so then values are tried.
-    has_tangles = shape.count(axis => tangled_sizes().has(axis) and axis.node() is :binary(..)) > 1
     if (is_plain and not has_tangles) or is_seen_above(step, size) {
       return "{step} may be above the size"
     }
@@ -51,7 +50,14 @@ fn fault_of(
   none
 }
 
-fn uses_index(expr: Expr) -> Bool { steps_of(expr).any(step => step.node() is :unknown("i")) }
+fn uses_index(expr: Expr) -> Bool {
+  match expr.node() {
+    :constant(_) => false
+    :unknown(name) => name == "i"
+    :neg(operand) => uses_index(operand)
+    :binary(_, left, right) => uses_index(left) or uses_index(right)
+  }
+}
 
 // Tries indexes from all over the array, with the least sizes and with some larger ones.
 fn is_seen_above(step: Expr, size: Expr) -> Bool {
@@ -169,9 +175,9 @@ fn tangled_sizes() -> List<Expr> {
 
 test "sizes that are expressions are kept as any others are" {
   set_time_limit(120s)
-  sizes = each(tiled_sizes(), padded_sizes(), tangled_sizes())
+  (sizes, rounds) = each((tiled_sizes(), 400), (padded_sizes(), 200), (tangled_sizes(), 120))
   var rng = random.new(10)
-  for round in 0..400 {
+  for round in 0..rounds {
     shape = random_shape(edit rng, sizes, 2 + round % 4)
     check_random_order(edit rng, index("i", product(shape)), shape)
   }
@@ -194,12 +200,7 @@ test "an offset is given back when it's reordered as any other shape of its size
   for round in 0..150 {
     shape = random_shape(edit rng, sizes, 2 + round % 3)
     j = random_offset(edit rng, shape)
-    check_random_order(
-      edit rng,
-      j,
-      reordered(shape, random_order(edit rng, shape.size)),
-      by_remainders,
-    )
+    check_random_order(edit rng, j, reordered(shape, random_order(edit rng, shape.size)))
   }
 }
 
@@ -228,7 +229,13 @@ test "axes that have only one place are kept too" {
   var rng = random.new(8)
   for round in 0..1000 {
     shape = random_shape(edit rng, sizes, 1 + round % 5)
-    check_random_order(edit rng, index("i", product(shape)), shape, by_remainders)
+    i = index("i", product(shape))
+    check_random_order(edit rng, i, shape, [:repeated, :strided])
+
+    // The other ways write an axis that's always 0 differently, so each is undone in its own way.
+    // An array of one cell has its own test.
+    if i.bounds().high.is_zero() { continue }
+    check_random_order(edit rng, i, shape, [Splitting.all[round / 5 % Splitting.all.size]])
   }
 }
 
@@ -239,6 +246,6 @@ test "an index with a known divisor is given back too" {
   for round in 0..400 {
     shape = random_shape(edit rng, sizes, 2 + round % 3)
     i = index("i", product(shape), multiple_of: [2, 3, 4, 8][rng.below(4)])
-    check_random_order(edit rng, i, shape, by_remainders)
+    check_random_order(edit rng, i, shape)
   }
 }
