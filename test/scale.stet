@@ -10,6 +10,8 @@ fn main() {
   timed("1,000 nested remainders", () => nested_remainders(1000))
   timed("24 axes, reversed twice", () => reversed_twice(24))
   timed("40 transposes in a row", () => transposes(40))
+  timed("40 transposes by subtracting", () => transposes_by_subtracting(40))
+  timed("40 transposes, with a multiple added and divided", () => multiple_cancels(40))
   timed("20 transposes, built twice and compared", () => transposed(20) == transposed(20))
 }
 
@@ -118,4 +120,21 @@ fn transposes(count: Int) -> Bool {
   at = transposed(count)
   at.compare(:less, constant(cells)) == :always
     and at.evaluate(Map.of_pairs([("i", 5)])).to_int() == plain
+}
+
+fn transposes_by_subtracting(count: Int) -> Bool {
+  var at = index("i", constant(cells))
+  for _ in 0..count {
+    row = at.floor_div_int(row_size)
+    at = at.sub(row.mul_int(row_size)).mul_int(cells / row_size).add(row)
+  }
+
+  values = Map<Text, Int>.of_pairs([("i", 5)])
+  at.evaluate(values) == transposed(count).evaluate(values)
+}
+
+fn multiple_cancels(count: Int) -> Bool {
+  at = transposed(count)
+  at.add_int(2).floor_div_int(2).sub(at.floor_div_int(2)) == constant(1)
+    and at.floor_div_int(2).compare(:less, at.floor_div_int(3)) != :always
 }
