@@ -39,6 +39,7 @@ pub type Division {
   pub readonly has_positive_divisor: Bool,
   pub readonly weight: Number,
 }
+  claim @weight.exact() >= 0
   claim every values: Values {
     if @dividend.allows(values) and @divisor.allows(values) {
       (a, b) = (@dividend.at(values), @divisor.at(values))

@@ -15,6 +15,11 @@ import ./weight { weight }
 // Some rules hand on a smaller division. One that's this many rules deep is left as it is.
 const max_rule_depth = 32
 
+type Depth = Int where 0 <= it <= max_rule_depth
+
+// A depth at which rules are still tried.
+type RuleDepth = Int where 0 <= it < max_rule_depth
+
 pub data Parts { quotient: Poly, remainder: Poly }
 
 pub spec fn Parts.gives(self, values: Values, a: Int, b: Int) -> Bool {
@@ -29,8 +34,9 @@ pub spec fn Parts.divides(self, a: Poly, b: Poly) -> Bool {
 }
 
 // Returns none unless the divisor is proved never to be 0.
-// allow(may-not-terminate): a rule adds 1 to the depth, and none is tried at `max_rule_depth`.
-pub fn divide(a: Poly, b: Poly, depth: Int = 0) -> Parts? {
+// allow(deep-input): no rule is tried at `max_rule_depth`.
+pub fn divide(a: Poly, b: Poly, depth: Depth = 0) -> Parts? {
+  decreases (max_rule_depth - depth, 4)
   claim if result is some(parts) { parts.divides(a, b) }
 
   if prover.is_positive(b) { return divide_by_positive(a, b, depth) }
@@ -53,7 +59,8 @@ pub fn divide(a: Poly, b: Poly, depth: Int = 0) -> Parts? {
   put_back(split, atoms_of(Frozen.of(Division.new(split.rest, b, bounds(split.rest), bounds(b)))))
 }
 
-fn divide_by_positive(a: Poly, b: Poly, depth: Int) -> Parts {
+fn divide_by_positive(a: Poly, b: Poly, depth: Depth) -> Parts {
+  decreases (max_rule_depth - depth, 3)
   proved require b.is_always_positive()
   claim result.divides(a, b)
 
@@ -74,7 +81,8 @@ fn divide_by_positive(a: Poly, b: Poly, depth: Int) -> Parts {
 }
 
 // Divides what's left once the divisor's multiples are out.
-fn divide_rest(a: Poly, b: Poly, depth: Int) -> Parts {
+fn divide_rest(a: Poly, b: Poly, depth: Depth) -> Parts {
+  decreases (max_rule_depth - depth, 2)
   proved require b.is_always_positive()
   claim result.divides(a, b)
 
@@ -158,7 +166,8 @@ fn put_back(split: Split, of_rest: Parts) -> Parts {
 
 // Cancels a factor of the divisor that the dividend has too, apart from terms that add up to less
 // than it. `(4*x + lane) // 8` is `x // 2`, and the remainder is `4*(x % 2) + lane`.
-fn by_common_factor(a: Poly, b: Poly, factor: Poly, depth: Int) -> Parts? {
+fn by_common_factor(a: Poly, b: Poly, factor: Poly, depth: RuleDepth) -> Parts? {
+  decreases (max_rule_depth - depth, 0)
   proved require b.is_always_positive()
   proved require every values: Values {
     if a.allows(values) and b.allows(values) { factor.allows(values) }
@@ -236,7 +245,8 @@ fn shared_numbers(a: Poly, b: Poly) -> List<Number> {
 }
 
 // A division's parts are its two atoms, unless one merges with a division inside the dividend.
-pub fn parts_of(division: Frozen<Division>, depth: Int = 0) -> Parts {
+pub fn parts_of(division: Frozen<Division>, depth: Depth = 0) -> Parts {
+  decreases (max_rule_depth - depth, 1)
   claim result.divides(division.dividend, division.divisor)
 
   atoms = atoms_of(division)
@@ -262,7 +272,8 @@ spec fn is_quotient(quotient: Poly, a: Poly, b: Poly) -> Bool {
 }
 
 // `(x // 4 + y) // 2` is `(x + 4*y) // 8`.
-fn merged_quotient(a: Poly, b: Poly, depth: Int) -> Poly? {
+fn merged_quotient(a: Poly, b: Poly, depth: RuleDepth) -> Poly? {
+  decreases (max_rule_depth - depth, 0)
   claim if result is some(quotient) { is_quotient(quotient, a, b) }
 
   atom = try terms.atoms(a).first_where(
@@ -292,7 +303,8 @@ fn merged_quotient(a: Poly, b: Poly, depth: Int) -> Poly? {
 }
 
 // `(x % 8) // 4` is `(x // 4) % 2`, so that a digit has one form however it was reached.
-fn digit(a: Poly, b: Poly, depth: Int) -> Poly? {
+fn digit(a: Poly, b: Poly, depth: RuleDepth) -> Poly? {
+  decreases (max_rule_depth - depth, 0)
   claim if result is some(quotient) { is_quotient(quotient, a, b) }
 
   :nested(nest) = a else return none
@@ -314,7 +326,8 @@ fn digit(a: Poly, b: Poly, depth: Int) -> Poly? {
 }
 
 // `(x % 8 + y) % 4` is `(x + y) % 4`.
-fn merged_remainder(a: Poly, b: Poly, depth: Int) -> Poly? {
+fn merged_remainder(a: Poly, b: Poly, depth: RuleDepth) -> Poly? {
+  decreases (max_rule_depth - depth, 0)
   claim if result is some(remainder) {
     every values: Values {
       if a.allows(values) and b.allows(values) {

@@ -9,7 +9,10 @@ import ./division { divide, parts_of, reduced }
 import ./floors
 import ./poly { Poly, one, zero }
 import ./terms
-import ./weight { weight }
+import ./weight { exact_weight, weight }
+
+// Joining two digits starts by joining what's inside them. Digits this far inside are left apart.
+const max_digit_depth = 32
 
 // Whether `new` can stand in for `poly`.
 pub spec fn is_same(new: Poly, poly: Poly) -> Bool {
@@ -18,12 +21,17 @@ pub spec fn is_same(new: Poly, poly: Poly) -> Bool {
   }
 }
 
-// allow(may-not-terminate): it only recurses on the dividend of one of the polynomial's atoms.
-pub fn rejoin(poly: Poly) -> Poly {
+// allow(deep-input): it only recurses `levels` deep.
+pub fn rejoin(poly: Poly, levels: Size = max_digit_depth) -> Poly {
+  decreases (levels, 3)
   claim is_same(result, poly)
 
   var best = poly
-  while Sum.of(best).lightened() is some(next) { best = next }
+  while Sum.of(best).lightened(levels) is some(next) {
+    decreases exact_weight(best)
+
+    best = next
+  }
 
   best
 }
@@ -93,19 +101,25 @@ fn Sum.of(poly: Poly) -> Sum {
 }
 
 // Takes the best offer, or returns none if none makes the sum lighter.
-fn Sum.lightened(self) -> Poly? {
+fn Sum.lightened(self, levels: Size) -> Poly? {
+  decreases (levels, 2)
+  claim if result is some(new) { exact_weight(new) < exact_weight(@poly) }
   claim if result is some(new) { is_same(new, @poly) }
 
-  @with_best_of(@quotient_offers() + @remainder_offers() + @digit_offers())
+  @with_best_of(@quotient_offers() + @remainder_offers() + @digit_offers(levels))
     else @with_best_of(@reducing_offers())
 }
 
 fn Sum.with_best_of(self, offers: [Poly]) -> Poly? {
+  claim if result is some(new) { exact_weight(new) < exact_weight(@poly) }
   claim if @accepts(offers) and result is some(new) { is_same(new, @poly) }
 
   if offers.is_empty() { return none }
   var best: Poly? = none, least = weight(@poly)
   for offer in offers {
+    invariant least.exact() <= exact_weight(@poly)
+    invariant if best is some(found) { exact_weight(found) < exact_weight(@poly) }
+
     new = @poly.add(offer)
     new_weight = weight(new)
     if new_weight.is_below(least) { (best, least) = (new, new_weight) }
@@ -157,14 +171,18 @@ fn Sum.remainder_offers(self) -> List<Poly> {
   singles + pairs
 }
 
-fn Sum.digit_offers(self) -> List<Poly> {
+fn Sum.digit_offers(self, levels: Size) -> List<Poly> {
+  decreases (levels, 1)
   claim @accepts(result)
 
+  if levels == 0 { return [] }
   var offers = List<Poly>()
   for low in @remainders {
     wanted = low.times.mul(low.division.divisor)
     for high in @remainders {
-      if high.times == wanted and join_digits(low, high) is some(offer) { offers.push(offer) }
+      if high.times == wanted and join_digits(low, high, levels - 1) is some(offer) {
+        offers.push(offer)
+      }
     }
   }
 
@@ -289,7 +307,8 @@ fn Sum.split_again(self, lower: Use, upper: Use) -> Poly? {
 }
 
 // `b*((a // b) % c) + a % b` is `a % (b*c)`.
-fn join_digits(low: Use, high: Use) -> Poly? {
+fn join_digits(low: Use, high: Use, levels: Size) -> Poly? {
+  decreases (levels, 4)
   claim every values: Values {
     if low.allows(values) and high.allows(values) and result is some(offer) {
       offer.gives(values, 0)
@@ -306,7 +325,7 @@ fn join_digits(low: Use, high: Use) -> Poly? {
   (place, base) = (low.division.divisor, high.division.divisor)
   low_digit = Poly.of_atom(:remainder(low.division))
   apart = place.mul(high.division.dividend).add(low_digit)
-  whole = rejoin(apart)
+  whole = rejoin(apart, levels)
   if whole == apart { return none }
   from = place.mul(Poly.of_atom(:remainder(high.division))).add(low_digit)
   to = (try divide(whole, place.mul(base))).remainder

@@ -118,6 +118,13 @@ pub fn Number.is_below(self, other: Number) -> Bool {
   @to_big().compare(other.to_big()) < 0
 }
 
+// This is `==`, for a proof that needs to know that it compares values.
+pub fn Number.equals(self, other: Number) -> Bool {
+  claim result == (@exact() == other.exact())
+
+  not @is_below(other) and not other.is_below(self)
+}
+
 pub fn Number.sign(self) -> Int {
   claim result == @exact().sign()
 

@@ -30,8 +30,10 @@ pub fn is_nonnegative(goal: Poly) -> Bool {
   search(goal, edit effort)
 }
 
-// allow(may-not-terminate): each call that recurses first spends some of the effort.
+// allow(deep-input): each call that recurses first spends some of the effort.
 fn search(goal: Poly, edit effort: Int) -> Bool {
+  decreases (max(effort, 0), 0)
+  claim effort <= old effort
   claim if result { is_never_negative(goal) }
 
   range = interval(goal)
@@ -64,6 +66,8 @@ fn is_curved(goal: Nest) -> Bool { goal.times is :nested(inner) and inner.atom =
 // What multiplies a power's atom isn't its slope: `n*(n - 4) + 3` rises from `n = 3` on, though
 // `n - 4` doesn't start out positive. So this measures from a limit, as in `(n - 3)*(n - 1)`.
 fn holds_along_curve(goal: Poly, atom: Atom, edit effort: Int) -> Bool {
+  decreases (max(effort, 0), 1)
+  claim effort <= old effort
   claim if result {
     every values: Values {
       if goal.allows(values) and atom.allows(values) { goal.at(values) >= 0 }
@@ -83,6 +87,8 @@ fn holds_along_curve(goal: Poly, atom: Atom, edit effort: Int) -> Bool {
 
 // `slope` is how fast the goal grows as the atom moves away from that side.
 fn holds_at_a_limit(goal: Poly, atom: Atom, side: Side, slope: Poly, edit effort: Int) -> Bool {
+  decreases (max(effort, 0), 2)
+  claim effort <= old effort
   claim if result {
     every values: Values {
       if goal.allows(values)
@@ -108,6 +114,8 @@ fn holds_at_a_limit(goal: Poly, atom: Atom, side: Side, slope: Poly, edit effort
 // A quotient's limits have a little slack, which a stride would multiply. So to show that
 // `(i // 8)*w + column < h*w`, this shows that `i // 8 < h` and that `column < w`.
 fn holds_in_strides(goal: Poly, stride: Poly, edit effort: Int) -> Bool {
+  decreases (max(effort, 0), 1)
+  claim effort <= old effort
   claim if result {
     every values: Values {
       if goal.allows(values) and stride.allows(values) and stride.at(values) >= 0 {
@@ -155,13 +163,23 @@ pub fn is_zero(goal: Poly) -> Bool {
   is_nonnegative(goal) and is_nonnegative(goal.neg())
 }
 
-// allow(may-not-terminate): it only recurses on factors, which have a lower degree.
-pub fn is_nonzero(goal: Poly) -> Bool {
-  claim if result {
-    every values: Values {
-      if goal.allows(values) { goal.at(values) != 0 }
-    }
+spec fn is_never_zero(poly: Poly) -> Bool {
+  every values: Values {
+    if poly.allows(values) { poly.at(values) != 0 }
   }
+}
+
+pub fn is_nonzero(goal: Poly) -> Bool {
+  claim if result { is_never_zero(goal) }
+
+  has_nonzero_factors(goal, terms.size(goal))
+}
+
+// The goal can't have more factors than it has atoms, so `most_factors` never cuts this short.
+// allow(deep-input): it only recurses on factors, which have a lower degree.
+fn has_nonzero_factors(goal: Poly, most_factors: Int) -> Bool {
+  decreases most_factors
+  claim if result { is_never_zero(goal) }
 
   // However an odd number's unknowns vary, it steps over 0.
   if terms.progression(goal) is some(found) and found.offset.sign() > 0 { return true }
@@ -169,7 +187,9 @@ pub fn is_nonzero(goal: Poly) -> Bool {
   if is_positive(goal) or is_positive(goal.neg()) { return true }
 
   // A product is only 0 if one of its factors is.
+  if most_factors < 2 { return false }
   product = groupings(goal).first_where(each => each.rest == zero and each.factor is :nested(_))
     else return false
-  is_nonzero(product.factor) and is_nonzero(product.times)
+  has_nonzero_factors(product.factor, most_factors - 1)
+    and has_nonzero_factors(product.times, most_factors - 1)
 }
