@@ -5,6 +5,8 @@
 
 pub module
 
+must terminate
+
 import big
 import ./core/atom { Atom, Declaration }
 import ./core/axes
@@ -18,6 +20,7 @@ import ./core/poly { Poly, nested, zero }
 import ./core/printing
 import ./core/prover
 import ./core/range { Range }
+import ./core/syntax { Syntax }
 
 // An integer expression, which is already simplified. It never changes, and is cheap to copy.
 // `==` says whether two were simplified to the same form.
@@ -27,7 +30,7 @@ pub Expr is Equal
 
 // An expression prints in Python's notation, as in `4*(i // width) + j % 4`.
 pub Expr is Shown {
-  fn text(self) -> Text { printing.text(@poly) }
+  fn text(self) -> Text { printing.written(Syntax.of(@poly)) }
 }
 
 // An assignment of numbers to the unknowns' names.

@@ -1,6 +1,6 @@
 // Writes an expression in Python's notation, where `//` and `%` round as they do here.
-import ./outline { Operator, outline }
-import ./poly { Poly }
+import ./outline { Operator }
+import ./syntax { Syntax }
 
 // How tightly some text holds together. An operand that's too loose gets parentheses.
 type Binding = sum | division | product | word
@@ -15,11 +15,10 @@ table notation(operator: Operator) -> (Str, Binding, Binding, Binding) {
   :floor_mod => (" % ", :division, :word, :word)
 }
 
-pub fn text(poly: Poly) -> Text { operand(poly, :sum) }
+pub fn written(tree: Syntax) -> Text { operand(tree, :sum) }
 
-// allow(may-not-terminate): an outline's operands are simpler than the polynomial that it's of.
-fn operand(poly: Poly, needed: Binding) -> Text {
-  (written, binding): (Text, Binding) = match outline(poly) {
+fn operand(tree: Syntax, needed: Binding) -> Text {
+  (text, binding): (Text, Binding) = match tree {
     :constant(n) => ("{n.to_big()}", if n.sign() < 0 { :product } else { :word })
     :unknown(name) => (if is_word(name) { name } else { "({name})" }, :word)
     :neg(inner) => ("-{operand(inner, :product)}", :product)
@@ -29,7 +28,7 @@ fn operand(poly: Poly, needed: Binding) -> Text {
     }
   }
 
-  if Int(binding) < Int(needed) { "({written})" } else { written }
+  if Int(binding) < Int(needed) { "({text})" } else { text }
 }
 
 // A name may be a piece of the caller's code. One like `block.x` or `shape[0]` can stand as it is.
