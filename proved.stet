@@ -1,5 +1,7 @@
 // The package's promise from end to end, for formulas of any size. This file is only here for its
 // proof, and the package's users can't import it.
+import ./core/python
+import ./core/reading_back { has_plain_names }
 import ./symsize { EmptyRange, Expr, MightBeZero, Operator, Positive, Values }
 
 // An expression as its author wrote it, before any simplifying.
@@ -46,6 +48,17 @@ pub fn simplify(formula: Formula) -> Expr fails EmptyRange | MightBeZero {
     :apply(:floor_div, left, right) => simplify(left).floor_div(simplify(right))
     :apply(:floor_mod, left, right) => simplify(left).floor_mod(simplify(right))
   }
+}
+
+// And its text, as Python reads it, has that value too.
+pub fn print(formula: Formula) -> Text fails EmptyRange | MightBeZero {
+  claim every values: Values {
+    if succeeds and is_allowed(formula, values) and has_plain_names(values) {
+      python.value_of(result, values) == plain_value(formula, values)
+    }
+  }
+
+  "{simplify(formula)}"
 }
 
 spec fn is_allowed(formula: Formula, values: Values) -> Bool {

@@ -19,7 +19,9 @@ import ./core/outline { outline }
 import ./core/poly { Poly, nested, zero }
 import ./core/printing
 import ./core/prover
+import ./core/python
 import ./core/range { Range }
+import ./core/reading_back { has_plain_names, reads_back }
 import ./core/syntax { Syntax }
 
 // An integer expression, which is already simplified. It never changes, and is cheap to copy.
@@ -30,7 +32,24 @@ pub Expr is Equal
 
 // An expression prints in Python's notation, as in `4*(i // width) + j % 4`.
 pub Expr is Shown {
-  fn text(self) -> Text { printing.written(Syntax.of(@poly)) }
+  fn text(self) -> Text {
+    claim every values: Values {
+      if @allows(values) and has_plain_names(values) {
+        python.value_of(result, values) == @at(values)
+      }
+    }
+
+    tree = Syntax.of(@poly)
+    prove every values: Values {
+      if @allows(values) and has_plain_names(values) {
+        python.value_of(printing.spelled(tree, :sum), values) == @at(values)
+      }
+    } by {
+      reads_back(tree, values)
+    }
+
+    printing.written(tree)
+  }
 }
 
 // An assignment of numbers to the unknowns' names.

@@ -3,10 +3,10 @@ import ./outline { Operator }
 import ./syntax { Syntax }
 
 // How tightly some text holds together. An operand that's too loose gets parentheses.
-type Binding = sum | division | product | word
+pub type Binding = sum | division | product | word
 
 // Divisions get more parentheses than Python needs, since few readers know how `-a // b*c` groups.
-table notation(operator: Operator) -> (Str, Binding, Binding, Binding) {
+pub table notation(operator: Operator) -> (Str, Binding, Binding, Binding) {
   // The symbol, the result's binding, and the least that the left and the right operands need.
   :add       => (" + ", :sum, :sum, :sum)
   :sub       => (" - ", :sum, :sum, :division)
@@ -15,20 +15,47 @@ table notation(operator: Operator) -> (Str, Binding, Binding, Binding) {
   :floor_mod => (" % ", :division, :word, :word)
 }
 
-pub fn written(tree: Syntax) -> Text { operand(tree, :sum) }
+pub fn binding_of(tree: Syntax) -> Binding {
+  match tree {
+    :constant(n) => if n.sign() < 0 { :product } else { :word }
+    :unknown(_) => :word
+    :neg(_) => :product
+    :binary(operator, _, _) => notation(operator).1
+  }
+}
 
-fn operand(tree: Syntax, needed: Binding) -> Text {
-  (text, binding): (Text, Binding) = match tree {
-    :constant(n) => ("{n.to_big()}", if n.sign() < 0 { :product } else { :word })
-    :unknown(name) => (if is_word(name) { name } else { "({name})" }, :word)
-    :neg(inner) => ("-{operand(inner, :product)}", :product)
+// Writes the tree as an operand that has to hold together at least this tightly.
+pub fn written(tree: Syntax, needed: Binding = :sum) -> Text {
+  claim result == spelled(tree, needed)
+
+  text: Text = match tree {
+    :constant(n) => n.to_big().decimal()
+    :unknown(name) => if is_word(name) { name } else { "({name})" }
+    :neg(inner) => "-{written(inner, :product)}"
     :binary(operator, left, right) => {
-      (symbol, whole, on_left, on_right) = notation(operator)
-      ("{operand(left, on_left)}{symbol}{operand(right, on_right)}", whole)
+      (symbol, _, on_left, on_right) = notation(operator)
+      "{written(left, on_left)}{symbol}{written(right, on_right)}"
     }
   }
 
-  if Int(binding) < Int(needed) { "({text})" } else { text }
+  if Int(binding_of(tree)) < Int(needed) { "({text})" } else { text }
+}
+
+// The bytes that `written` gives, for reading_back.stet to reason about.
+pub spec fn spelled(tree: Syntax, needed: Binding) -> [u8] {
+  if Int(binding_of(tree)) < Int(needed) { ['('] + bare(tree) + [')'] } else { bare(tree) }
+}
+
+pub spec fn bare(tree: Syntax) -> [u8] {
+  match tree {
+    :constant(n) => signed_decimal(n.exact())
+    :unknown(name) => if is_word(name) { name.bytes } else { ['('] + name.bytes + [')'] }
+    :neg(inner) => ['-'] + spelled(inner, :product)
+    :binary(operator, left, right) => {
+      (symbol, _, on_left, on_right) = notation(operator)
+      spelled(left, on_left) + symbol.bytes + spelled(right, on_right)
+    }
+  }
 }
 
 // A name may be a piece of the caller's code. One like `block.x` or `shape[0]` can stand as it is.
