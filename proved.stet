@@ -1,8 +1,9 @@
 // The package's promise from end to end, for formulas of any size. This file is only here for its
 // proof, and the package's users can't import it.
+import ./core/counts
 import ./core/python
 import ./core/reading_back { has_plain_names }
-import ./symsize { EmptyRange, Expr, MightBeZero, Operator, Positive, Values }
+import ./symsize { EmptyRange, Expr, MightBeZero, Operator, Positive, Relation, Values }
 
 // An expression as its author wrote it, before any simplifying.
 pub type Formula =
@@ -60,6 +61,46 @@ pub fn print(formula: Formula) -> Text fails EmptyRange | MightBeZero {
 
   "{simplify(formula)}"
 }
+
+// No call panics, whatever it's given, unless it runs out of stack or of room. That covers the
+// libraries that the package calls, which the `must` lines in symsize.stet don't. A call that can
+// fail has its own case, so that it hides no other.
+pub fn make_call(call: Call, a: Expr, b: Expr, known: Declaration, values: Values) {
+  claim never panics except ["deep recursion", "deep values", counts.out_of_room]
+  claim terminates
+
+  Declaration { name, low, high, multiple_of } = known
+  match call {
+    :declare => _ = (symsize.constant(low), symsize.unknown(name, low, high, multiple_of))
+    :index => _ = symsize.index(name, a, multiple_of)
+    :between => _ = symsize.unknown_between(name, a, b, multiple_of)
+    :combine => _ = (a.add(b), a.sub(b), a.mul(b), a.neg(), a == b)
+    :combine_int => _ = (a.add_int(low), a.sub_int(low), a.mul_int(low))
+    :floor_div => _ = a.floor_div(b)
+    :floor_mod => _ = a.floor_mod(b)
+    :floor_div_int => _ = a.floor_div_int(low)
+    :floor_mod_int => _ = a.floor_mod_int(low)
+    :compare(relation) => _ = a.compare(relation, b)
+    :inspect => _ = (a.bounds(), a.node())
+    :evaluate => _ = a.evaluate(values)
+    :print => _ = ("{a}", "{MightBeZero { divisor: a }}", "{EmptyRange { name }}")
+  }
+}
+
+pub type Call =
+  | declare
+  | index
+  | between
+  | combine
+  | combine_int
+  | floor_div
+  | floor_mod
+  | floor_div_int
+  | floor_mod_int
+  | compare(Relation)
+  | inspect
+  | evaluate
+  | print
 
 spec fn is_allowed(formula: Formula, values: Values) -> Bool {
   match formula {

@@ -1,6 +1,7 @@
 // The parts of an expression that algebra can't take apart.
 import fnv
 import splitmix
+import ./counts { one_more_than }
 import ./floors
 import ./interval { is_within }
 import ./number { Number }
@@ -18,7 +19,7 @@ pub type Atom = unknown(Frozen<Unknown>) | quotient(Frozen<Division>) | remainde
 
 // What's worked out once about an atom. The fingerprint is a hash, and comes first so that `==`
 // tells different atoms apart at once. An atom is deeper than those that it's defined by.
-pub data Summary { fingerprint: u64, depth: Int, range: Range, samples: Samples }
+pub data Summary { fingerprint: u64, depth: Size, range: Range, samples: Samples }
 
 // An unknown is from `low` to `high`, including both, and is a multiple of `step`.
 pub data Declaration { name: Text, step: Step, low: Poly, high: Poly }
@@ -115,9 +116,9 @@ pub fn Atom.declare(declared: Declaration, least: Number, most: Number) -> Atom?
   fingerprint = mix([fnv.hash_64(name), u64(step), fingerprint_of(low), fingerprint_of(high)])
   summary = Summary {
     fingerprint,
-    depth: 1 + max(depth_of(low), depth_of(high)),
+    depth: one_more_than(max(depth_of(low), depth_of(high))),
     range,
-    samples: samples.choose(low, high, :small(step), fingerprint),
+    samples: samples.choose(low, high, step, fingerprint),
   }
 
   :unknown(Frozen.of(Unknown { summary, declared }))
@@ -145,21 +146,21 @@ pub fn Division.new(dividend: Poly, divisor: Poly, dividends: Range, divisors: R
   }
 
   fingerprint = mix([fingerprint_of(dividend), fingerprint_of(divisor)])
-  depth = 1 + max(depth_of(dividend), depth_of(divisor))
+  depth = one_more_than(max(depth_of(dividend), depth_of(divisor)))
   (tops, bottoms) = (samples_of(dividend), samples_of(divisor))
   quotient = Summary {
     fingerprint,
     depth,
     range: quotients,
-    samples: samples.combine(tops, bottoms, (a, b) => a.floor_div(b)),
+    samples: samples.quotients(tops, bottoms),
   }
 
   // The remainder is deeper, since the prover may rewrite it in terms of the quotient.
   remainder = Summary {
     fingerprint: mix([fingerprint]),
-    depth: depth + 1,
+    depth: one_more_than(depth),
     range: remainders,
-    samples: samples.combine(tops, bottoms, (a, b) => a.floor_mod(b)),
+    samples: samples.remainders(tops, bottoms),
   }
 
   Division {
@@ -198,7 +199,7 @@ pub fn Atom.outranks(self, other: Atom) -> Bool {
   (a.depth, a.fingerprint) > (b.depth, b.fingerprint)
 }
 
-pub fn depth_of(poly: Poly) -> Int {
+pub fn depth_of(poly: Poly) -> Size {
   if poly is :nested(nest) { nest.atom.summary().depth } else { 0 }
 }
 

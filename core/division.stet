@@ -101,7 +101,7 @@ fn divide_rest(a: Poly, b: Poly, depth: Depth) -> Parts {
 fn by_range(a: Poly, b: Poly) -> Parts? {
   claim if result is some(parts) { parts.divides(a, b) }
 
-  seen = samples.combine(samples_of(a), samples_of(b), (top, bottom) => top.floor_div(bottom))
+  seen = samples.quotients(samples_of(a), samples_of(b))
   guesses = seen.filter_map(quotient => quotient)
   guess = guesses.first() else number.zero
   if guesses.any(other => other != guess) { return none }

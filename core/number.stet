@@ -33,6 +33,8 @@ pub fn Number.to_big(self) -> big.Integer {
 
 // For sorting, where it doesn't matter that all large numbers tie.
 pub fn Number.sort_key(self) -> i128 {
+  claim -(1 << 64) <= result <= 1 << 64
+
   match self {
     :small(n) => n
     :large(_) => i128(@sign()) << 64
@@ -79,29 +81,34 @@ pub fn Number.abs(self) -> Number {
 
 // Divides, and rounds toward negative infinity.
 pub fn Number.floor_div(self, divisor: Number) -> Number {
-  claim divisor.exact() != 0 and result.exact() == @exact().floor_div(divisor.exact())
+  proved require divisor.exact() != 0
+  claim result.exact() == @exact().floor_div(divisor.exact())
 
   if self is :small(a) and divisor is :small(b) and b > 0 { return :small(a.floor_div(b)) }
-  division = @to_big().div_rem_floor(divisor.to_big()) else panic("callers rule out a zero divisor")
+  division = @to_big().div_rem_floor(divisor.to_big()) else never
   Number.from_big(division.quotient)
 }
 
 // The remainder of `floor_div`, which is 0 or has the divisor's sign.
 pub fn Number.floor_mod(self, divisor: Number) -> Number {
-  claim divisor.exact() != 0 and result.exact() == @exact().floor_mod(divisor.exact())
+  proved require divisor.exact() != 0
+  claim result.exact() == @exact().floor_mod(divisor.exact())
 
   @sub(divisor.mul(@floor_div(divisor)))
 }
 
 // Divides, and rounds toward positive infinity.
 pub fn Number.ceil_div(self, divisor: Number) -> Number {
-  claim divisor.exact() != 0 and result.exact() == -(-@exact()).floor_div(divisor.exact())
+  proved require divisor.exact() != 0
+  claim result.exact() == -(-@exact()).floor_div(divisor.exact())
 
   @neg().floor_div(divisor).neg()
 }
 
 // Divides, and rounds toward 0.
 pub fn Number.truncated_div(self, divisor: Number) -> Number {
+  proved require divisor.exact() != 0
+
   @abs().floor_div(divisor.abs()).mul(:small(@sign() * divisor.sign()))
 }
 
@@ -109,6 +116,15 @@ pub fn Number.truncated_div(self, divisor: Number) -> Number {
 pub fn Number.gcd(self, other: Number) -> Number {
   if @abs() is :small(a) and other.abs() is :small(b) { return :small(a.gcd(b)) }
   Number.from_big(@to_big().magnitude.gcd(other.to_big().magnitude).to_integer())
+}
+
+// The same, with a positive Int. It's worked out in Ints, where it's proved.
+pub fn Number.factor_shared_with(self, n: Int) -> Int {
+  proved require n > 0
+  claim result > 0 and n.floor_mod(result) == 0 and @exact().floor_mod(result) == 0
+
+  rest = @floor_mod(:small(n)).to_big().to_int() else never
+  n.gcd(rest)
 }
 
 pub fn Number.is_below(self, other: Number) -> Bool {

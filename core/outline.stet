@@ -139,6 +139,7 @@ fn outline_sum(poly: Poly, last: Poly) -> Outline {
 // Terms go from the largest stride to the smallest, as in `4*row + column - 1`. A sum doesn't start
 // with a minus sign if it has a positive term, so it's `7 - i`.
 fn last_term(parts: [Poly]) -> Poly {
+  proved require not parts.is_empty()
   claim parts.has(result)
 
   has_positive_start = parts.any(part => part is :nested(_) and not is_negative(part))
@@ -154,7 +155,7 @@ fn last_term(parts: [Poly]) -> Poly {
     )
   )
 
-  last else panic("a polynomial that isn't constant has terms")
+  last else never
 }
 
 // Whether every term has a minus sign.
@@ -181,15 +182,15 @@ fn name_in(atom: Atom) -> Text {
 }
 
 fn outline_product(term: Poly) -> Outline {
+  proved require term is :nested(_) and terms.is_term(term)
   claim result.computes(term)
 
   atoms = terms.atoms(term)
-  atom =
-    atoms.max_by(each => place_in_product(Poly.of_atom(each))) else panic("the term isn't constant")
+  atom = atoms.max_by(each => place_in_product(Poly.of_atom(each))) else never
 
   (scale, alone) = outline_atom(atom, terms.leading_coefficient(term))
   last = Poly.of_atom(atom).mul(:constant(scale))
-  rest = terms.exact_quotient(term, last) else panic("a term is a multiple of its factors")
+  rest = terms.term_over(term, scale, atom)
   if rest == one { return alone }
   if rest == Poly.of_int(-1) { :neg(last) } else { :binary(:mul, rest, last) }
 }
@@ -197,14 +198,15 @@ fn outline_product(term: Poly) -> Outline {
 // An atom may read better with part of its coefficient, as an unknown that's counted in steps does.
 // Returns that part, and the outline of the two together.
 fn outline_atom(atom: Atom, coefficient: Number) -> (Number, Outline) {
+  claim result.0.exact() > 0 and coefficient.exact().floor_mod(result.0.exact()) == 0
   claim every values: Values {
     if atom.allows(values) { result.1.gives(values, result.0.exact() * atom.at(values)) }
   }
 
   match atom {
     :unknown(unknown) => {
-      scale = coefficient.gcd(:small(atom.step()))
-      (scale, outline_unknown(unknown, scale))
+      scale = coefficient.factor_shared_with(atom.step())
+      (:small(scale), outline_unknown(unknown, scale))
     }
     :quotient(division) => (
       number.one,
@@ -223,21 +225,21 @@ fn outline_quotient(plain: Operands) -> Outline {
   :binary(:floor_div, shortest.dividend, shortest.divisor)
 }
 
-fn outline_unknown(unknown: Frozen<Unknown>, scale: Number) -> Outline {
+fn outline_unknown(unknown: Frozen<Unknown>, scale: Int) -> Outline {
+  proved require scale > 0 and unknown.declared.step.floor_mod(scale) == 0
   claim every values: Values {
     if Atom.unknown(unknown).allows(values) {
-      result.gives(values, scale.exact() * Atom.unknown(unknown).at(values))
+      result.gives(values, scale * Atom.unknown(unknown).at(values))
     }
   }
 
-  step = Number.small(unknown.declared.step)
+  step = unknown.declared.step
   if scale == step { return :unknown(unknown.declared.name) }
-  divisor = step.floor_div(scale)
-  if divisor.mul(scale) != step { panic("the scale divides the step") }
+  divisor = step / scale
   spec steps = Atom.unknown(unknown)
   prove every values: Values {
-    (steps.at(values) * step.exact()).floor_div(divisor.exact()) == scale.exact() * steps.at(values)
+    (steps.at(values) * step).floor_div(divisor) == scale * steps.at(values)
   }
 
-  :binary(:floor_div, Poly.of_atom(:unknown(unknown)).mul(:constant(step)), :constant(divisor))
+  :binary(:floor_div, Poly.of_atom(:unknown(unknown)).mul(Poly.of_int(step)), Poly.of_int(divisor))
 }

@@ -1,5 +1,5 @@
 // Polynomials over atoms, in a normal form, so that sums and products which are equal by algebra
-// alone are `==`. No proof relies on that form. It only decides how much cancels.
+// alone are `==`. No proof relies on the atoms' order. It only decides how much cancels.
 import ./atom { Atom, Values }
 import ./number { Number }
 
@@ -7,7 +7,8 @@ pub type Poly = constant(Number) | nested(Frozen<Nest>)
 
 // Stands for `atom * times + plus`, as in Horner's rule. `times` isn't 0, and has no atom that
 // outranks `atom`. Every atom in `plus` ranks below it.
-pub data Nest { atom: Atom, times: Poly, plus: Poly }
+pub type Nest { pub readonly atom: Atom, pub readonly times: Poly, pub readonly plus: Poly }
+  claim @times != zero
 
 pub const zero: Poly = :constant(:small(0))
 pub const one: Poly = :constant(:small(1))

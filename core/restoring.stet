@@ -68,9 +68,11 @@ pub fn absorb(poly: Poly, division: Frozen<Division>) -> (Grouping, Operands)? {
 }
 
 // The least number that the dividend has to be multiplied by for the atom to be a whole unknown.
-fn missing_step(dividend: Poly, atom: Atom) -> Number {
-  step = Number.small(atom.step())
-  step.floor_div(step.gcd(terms.content(terms.cofactor(dividend, atom))))
+fn missing_step(dividend: Poly, atom: Atom) -> Int {
+  claim result > 0
+
+  step = atom.step()
+  step / terms.content(terms.cofactor(dividend, atom)).factor_shared_with(step)
 }
 
 // If `n` is a multiple of 8, this turns `(n // 8) // 2` into `n // 16`.
@@ -83,8 +85,8 @@ pub fn shortest_quotient(plain: Operands) -> Operands {
 
   for atom in terms.atoms(plain.dividend) {
     scale = missing_step(plain.dividend, atom)
-    if not number.one.is_below(scale) { continue }
-    scaled = plain.scaled(scale)
+    if scale == 1 { continue }
+    scaled = plain.scaled(:small(scale))
     if scaled.weight().is_below(plain.weight()) { return scaled }
   }
 
@@ -94,6 +96,7 @@ pub fn shortest_quotient(plain: Operands) -> Operands {
 // If `n` is a multiple of 8, this turns `2*((n // 8) % 3)` into `n % 6`. Returns how much of the
 // coefficient it took, and the operands whose remainder is that many times the plain one.
 pub fn shortest_remainder(plain: Operands, coefficient: Number) -> (Number, Operands) {
+  claim result.0.exact() > 0 and coefficient.exact().floor_mod(result.0.exact()) == 0
   claim every values: Values {
     if plain.allows(values) {
       result.1.has_remainder(
@@ -104,8 +107,8 @@ pub fn shortest_remainder(plain: Operands, coefficient: Number) -> (Number, Oper
   }
 
   for atom in terms.atoms(plain.dividend) {
-    scale = coefficient.gcd(missing_step(plain.dividend, atom))
-    if atom.step() == 1 or scale.sign() <= 0 { continue }
+    if atom.step() == 1 { continue }
+    scale = Number.small(coefficient.factor_shared_with(missing_step(plain.dividend, atom)))
     scaled = plain.scaled(scale)
     best = with_whole_unknown(scaled, atom) else scaled
     is_coefficient_gone = scale == coefficient.abs() and scale != number.one

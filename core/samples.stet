@@ -2,6 +2,7 @@
 // them isn't worth trying to prove, and most false goals are caught that way. Samples only ever
 // save work or suggest a guess, so nothing is claimed of them.
 import splitmix
+import ./atom { Step }
 import ./number { Number, one }
 import ./poly { Poly }
 import ./range { Range }
@@ -19,7 +20,16 @@ pub fn samples_of(poly: Poly) -> Samples {
   }
 }
 
-pub fn combine(left: Samples, right: Samples, join: fn(Number, Number) -> Number?) -> Samples {
+// No allowed assignment divides by 0, but samples aren't proved to be allowed ones.
+pub fn quotients(tops: Samples, bottoms: Samples) -> Samples {
+  combine(tops, bottoms, (a, b) => if b.sign() == 0 { none } else { a.floor_div(b) })
+}
+
+pub fn remainders(tops: Samples, bottoms: Samples) -> Samples {
+  combine(tops, bottoms, (a, b) => if b.sign() == 0 { none } else { a.floor_mod(b) })
+}
+
+fn combine(left: Samples, right: Samples, join: fn(Number, Number) -> Number?) -> Samples {
   var joined: Samples = [none; 6]
   for at in 0..joined.size {
     if left[at] is some(a) and right[at] is some(b) { joined[at] = join(a, b) }
@@ -42,12 +52,12 @@ pub fn sampled_range(poly: Poly) -> Range? {
 
 // Chooses an unknown's samples, counted in steps. The first has every unknown at its lowest, and
 // the second at its highest. The next two mix the ends, and the rest are in between.
-pub fn choose(low: Poly, high: Poly, step: Number, seed: u64) -> Samples {
+pub fn choose(low: Poly, high: Poly, step: Step, seed: u64) -> Samples {
   (lows, highs) = (samples_of(low), samples_of(high))
   var chosen: Samples = [none; 6], state = seed
   for at in 0..chosen.size {
-    first = (lows[at] else continue).ceil_div(step)
-    last = (highs[at] else continue).floor_div(step)
+    first = (lows[at] else continue).ceil_div(:small(step))
+    last = (highs[at] else continue).floor_div(:small(step))
     if last.is_below(first) { continue }
     random = Int(splitmix.next(edit state) >> 1)
     chosen[at] = match at {

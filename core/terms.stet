@@ -1,6 +1,7 @@
 // Ways to pick a polynomial apart. Callers treat the answers as guesses, and work out by exact
 // arithmetic what's left over. So all that's claimed of most is that they bring in no new unknown.
 import ./atom { Atom, Values }
+import ./counts { one_more_than }
 import ./number { Number }
 import ./poly { Poly, nested, zero }
 import ./samples { sampled_range }
@@ -23,8 +24,25 @@ pub spec fn is_in(atom: Atom, poly: Poly) -> Bool {
 }
 
 // How many times atoms appear in the polynomial, not counting those inside other atoms.
-pub fn size(poly: Poly) -> Int {
-  if poly is :nested(nest) { 1 + size(nest.times) + size(nest.plus) } else { 0 }
+pub fn size(poly: Poly) -> Size {
+  if poly is :nested(nest) { one_more_than(size(nest.times) + size(nest.plus)) } else { 0 }
+}
+
+// Whether the polynomial is a number times some atoms.
+pub spec fn is_term(poly: Poly) -> Bool {
+  if poly is :nested(nest) { nest.plus == zero and is_term(nest.times) } else { true }
+}
+
+pub spec fn has_atom(poly: Poly, atom: Atom) -> Bool {
+  poly is :nested(nest)
+    and (nest.atom == atom or has_atom(nest.times, atom) or has_atom(nest.plus, atom))
+}
+
+pub spec fn exact_coefficient(poly: Poly) -> Int {
+  match poly {
+    :constant(n) => n.exact()
+    :nested(nest) => exact_coefficient(nest.times)
+  }
 }
 
 pub fn constant_term(poly: Poly) -> Number {
@@ -36,6 +54,8 @@ pub fn constant_term(poly: Poly) -> Number {
 
 // The coefficient of the term that has the highest atoms.
 pub fn leading_coefficient(poly: Poly) -> Number {
+  claim result.exact() == exact_coefficient(poly)
+
   match poly {
     :constant(n) => n
     :nested(nest) => leading_coefficient(nest.times)
@@ -64,6 +84,8 @@ pub fn coefficient_like(poly: Poly, pattern: Poly) -> Number {
 // The polynomial's terms, each of which is a number times some atoms.
 pub fn terms(poly: Poly) -> List<Poly> {
   claim every term in result { is_made_from(term, poly) }
+  claim result.is_empty() == (poly == zero)
+  claim if result.size == 1 { is_term(poly) }
 
   match poly {
     :constant(_) => if poly == zero { [] } else { [poly] }
@@ -78,7 +100,8 @@ pub fn terms(poly: Poly) -> List<Poly> {
 
 // Each of the polynomial's atoms once, from the highest down, without those inside other atoms.
 pub fn atoms(poly: Poly) -> List<Atom> {
-  claim every atom in result { is_in(atom, poly) }
+  claim every atom in result { is_in(atom, poly) and has_atom(poly, atom) }
+  claim result.is_empty() == (poly is :constant(_))
 
   var found = all_atoms(poly)
   found.sort_with((a, b) => a.outranks(b))
@@ -87,7 +110,8 @@ pub fn atoms(poly: Poly) -> List<Atom> {
 }
 
 fn all_atoms(poly: Poly) -> List<Atom> {
-  claim every atom in result { is_in(atom, poly) }
+  claim every atom in result { is_in(atom, poly) and has_atom(poly, atom) }
+  claim result.is_empty() == (poly is :constant(_))
 
   :nested(nest) = poly else return []
   all_atoms(nest.plus) + all_atoms(nest.times) + [nest.atom]
@@ -105,8 +129,8 @@ pub fn content(poly: Poly) -> Number {
 pub fn primitive(poly: Poly) -> Poly {
   claim is_made_from(result, poly)
 
-  if poly == zero { return zero }
-  over_number(poly, content(poly).mul(:small(likely_sign(poly))))
+  scale = content(poly).mul(:small(likely_sign(poly)))
+  if scale.sign() == 0 { zero } else { over_number(poly, scale) }
 }
 
 // The terms that have this atom, each divided by it.
@@ -117,6 +141,24 @@ pub fn cofactor(poly: Poly, atom: Atom) -> Poly {
   if atom.outranks(nest.atom) { return zero }
   if nest.atom == atom { return nest.times }
   nested(nest.atom, cofactor(nest.times, atom), cofactor(nest.plus, atom))
+}
+
+// Divides a term by a factor of its coefficient, and by one of its atoms if that's given.
+pub fn term_over(term: Poly, scale: Number, atom: Atom?) -> Poly {
+  proved require is_term(term) and (atom is not some(wanted) or has_atom(term, wanted))
+  proved require scale.exact() > 0 and exact_coefficient(term).floor_mod(scale.exact()) == 0
+  claim every values: Values {
+    factor = if atom is some(wanted) { wanted.at(values) } else { 1 }
+    if term.allows(values) {
+      result.allows(values) and term.at(values) == result.at(values) * scale.exact() * factor
+    }
+  }
+
+  match term {
+    :constant(n) => :constant(n.floor_div(scale))
+    :nested(nest) if atom == nest.atom => term_over(nest.times, scale, none)
+    :nested(nest) => nested(nest.atom, term_over(nest.times, scale, atom), zero)
+  }
 }
 
 // A quotient and what's left over.
@@ -176,6 +218,7 @@ fn over_leading_term(poly: Poly, divisor: Poly) -> Poly {
 }
 
 fn over_number(poly: Poly, divisor: Number) -> Poly {
+  proved require divisor.exact() != 0
   claim is_made_from(result, poly)
 
   match poly {
