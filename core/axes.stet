@@ -22,12 +22,12 @@ pub fn axes_in(poly: Poly, width: Poly) -> Poly {
 
   :nested(nest) = poly else return zero
   below = axes_in(nest.plus, width)
-  is_axis = match nest.atom {
+  is_kept = match nest.atom {
     :unknown(_) => nest.atom.step() > 1 and not is_multiple(nest.times, width)
     :quotient(division) | :remainder(division) => division.is_of_index()
   }
 
-  if is_axis { nested(nest.atom, nest.times, below) } else { below }
+  if is_kept { nested(nest.atom, nest.times, below) } else { below }
 }
 
 pub fn lines_up(stride: Poly, width: Poly) -> Bool {
@@ -62,6 +62,9 @@ fn strides_of(poly: Poly) -> List<Poly>? {
 
   if rest == zero { strides } else { none }
 }
+
+// Whether the term is an index's axis times its stride.
+pub fn is_axis(term: Poly) -> Bool { term is :nested(_) and strides_of(term) is not none }
 
 // The stride that divides all the others, if the polynomial is a sum of indexes' axes.
 pub fn least_stride(poly: Poly) -> Poly? {

@@ -230,9 +230,10 @@ fn Sum.may_trade(self, use: Use, times: Poly, other_part: Poly) -> Bool {
 fn Sum.rules_out_axes(self, use: Use, other_part: Poly) -> Bool {
   // Two axes of an index with a known divisor can be the same, and then their strides add up.
   if use.division.dividend is :nested(index) and index.atom.step() > 1 { return false }
+  if use.times == one or use.times is :nested(_) { return false }
   :nested(nest) = other_part else return false
   stride = terms.cofactor(@poly, nest.atom)
-  stride is :constant(_) and use.times is :constant(_) and not axes.lines_up(stride, use.times)
+  stride is :constant(_) and not axes.lines_up(stride, use.times)
 }
 
 // Whether the piece's highest atom, and each of its axes, is multiplied by just as much in the sum.

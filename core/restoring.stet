@@ -42,6 +42,8 @@ pub fn absorb(poly: Poly, division: Frozen<Division>) -> (Grouping, Operands)? {
   for term in terms.terms(terms.long_division(poly, times).quotient) {
     invariant terms.is_made_from(absorbed, poly)
 
+    // Another axis would be multiplied by the divisor in there, and could outgrow its array.
+    if division.is_of_index() and axes.is_axis(term) { continue }
     is_shorter = weight(a.add(b.mul(term))).is_below(weight(a).add(weight(term)))
     if is_shorter and weight(poly.sub(times.mul(term))).is_below(weight(poly)) {
       absorbed = absorbed.add(term)

@@ -200,3 +200,15 @@ test "no step is negative when two axes of an index with a known divisor are the
   j = join(reordered(parts, [2, 0, 1]), numbers([2, 6, 3]), :strided)
   expect "{j}" == "19*(i % 2) + 3*(i // 6)"
 }
+
+test "an axis isn't written inside another's division, where it would outgrow the array" {
+  (h, quarter) = (unknown("H", 1, 128), unknown("D", 8, 4096, multiple_of: 8).floor_div_int(4))
+  shape = [h.mul_int(2), quarter, quarter, constant(8)]
+  j = join(
+    reordered(split(index("i", product(shape)), shape), [3, 0, 1, 2]),
+    reordered(shape, [3, 0, 1, 2]),
+  )
+  for step in steps_of(j) {
+    expect (step, step.compare(:at_most, product(shape))) == (step, Answer.always)
+  }
+}
