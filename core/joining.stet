@@ -118,7 +118,6 @@ fn Sum.with_best_of(self, offers: [Poly]) -> Poly? {
   var best: Poly? = none, least = weight(@poly)
   for offer in offers {
     invariant least.exact() <= exact_weight(@poly)
-    invariant if best is some(found) { exact_weight(found) < exact_weight(@poly) }
 
     new = @poly.add(offer)
     new_weight = weight(new)

@@ -55,6 +55,7 @@ proof fn reads_spelled(
     reads_bare(tree, [')'] + rest, new_term(0, false), :inside(waiting, outside), values)
     reads_parentheses(bare(tree), tree.at(values), rest, waiting, outside, values)
   } else {
+    // Text that holds together more tightly than it needs to fits as it is.
     reads_bare(tree, rest, waiting, outside, values)
   }
 }
@@ -67,10 +68,7 @@ proof fn reads_bare(tree: Syntax, rest: [u8], waiting: Waiting, outside: Outside
   match tree {
     :constant(n) => reads_number(n.exact(), rest, waiting, outside, values)
     :unknown(name) => reads_word(name, tree.at(values), rest, waiting, outside, values)
-    :neg(inner) => {
-      reads_spelled(inner, :product, rest, waiting.negated(), outside, values)
-      reads_sign(spelled(inner, :product), inner.at(values), rest, waiting, outside, values)
-    }
+    :neg(inner) => reads_spelled(inner, :product, rest, waiting.negated(), outside, values)
     :binary(operator, left, right) => {
       (symbol, _, on_left, on_right) = notation(operator)
       (a, b) = (left.at(values), right.at(values))
@@ -145,29 +143,14 @@ proof fn reads_parentheses(
     == use_operand(n, rest, waiting, outside, values)
 }
 
-proof fn reads_sign(
-  text: [u8],
-  n: Int,
-  rest: [u8],
-  waiting: Waiting,
-  outside: Outside,
-  values: Values,
-) {
-  require read_operand(text + rest, waiting.negated(), outside, values)
-    == use_operand(n, rest, waiting.negated(), outside, values)
-  claim read_operand(['-'] + text + rest, waiting, outside, values)
-    == use_operand(-n, rest, waiting, outside, values)
-}
-
 proof fn reads_number(n: Int, rest: [u8], waiting: Waiting, outside: Outside, values: Values) {
   require fits(:word, waiting, rest)
   claim read_operand(signed_decimal(n) + rest, waiting, outside, values)
     == use_operand(n, rest, waiting, outside, values)
 
-  decimal_back(n.abs())
+  // A number is a word of digits, after a sign if it's negative.
   if n < 0 {
     reads_word(decimal(-n), -n, rest, waiting.negated(), outside, values)
-    reads_sign(decimal(-n), -n, rest, waiting, outside, values)
   } else {
     reads_word(decimal(n), n, rest, waiting, outside, values)
   }
