@@ -2,6 +2,10 @@
 
 ## Open questions about the spec
 - **Do rules 7 and 8 cover an index that isn't declared from 0, or that has a known divisor?** They're taken to be about an index that starts at 0. One from 3 to 5 has `i - 3` as its remainder by 3, so its offset can work out `3*i`. One with a known divisor keeps both rules, except that it rarely comes back in another form, as a multiple of 4 can in the shape W × 2 × 2 × 2 × 3.
+- **Do rules 7 and 8 have to hold for these shapes too?** They're known not to. The value is right in each.
+  - An array of one cell, split as `i - (i // 1)*1`, comes back as `0`. That's `i - i`, so it can't be the index as well.
+  - A shape that has the same unknown twice, declared from 1 to 1, can come back in another form when it's split from its first axis, as H × one × 3 × one does.
+  - A shape that has the same sum of a quotient twice, such as `(W - 1) // T + 1`, can have a step below 0, or fail to give back an offset that's used as its index. In trials that was 1 shape in 24,000 for the first, and 1 offset in 900 for the second.
 
 ## Rules that must always hold
 1. A simplified expression gives the same integer as the one I wrote, for every allowed assignment, including negative ones, however large the numbers get.
@@ -23,5 +27,5 @@ In rules 5 and 7, "gives back" means the same form for a declared unknown and fo
 - A division is refused even if it would cancel, as in `0 // n` or `n // n` where `n` may be 0.
 - A divisor is judged on its own unknowns. That an index below `n` exists doesn't make `n` nonzero, so declare such a size from 1.
 - A name is printed as it's given. It gets parentheses unless it has only letters, digits, `_`, `.` and square brackets.
-- An offset is divided whole if the divisor doesn't line up with its axes, so multiples don't come out of it: `(3*(i % 4) + i // 4) // 2` stays as it is. The same goes for an index with a known divisor, when it's divided by a factor of its size.
-- An index that can only be 0 is its own quotient and remainder by any factor of its size, and adding a multiple of it leaves it as it is. That's how it's given back.
+- An offset is divided whole if the divisor doesn't line up with its axes, so multiples don't come out of its axes: `(3*(i % 4) + i // 4) // 2` stays as it is. Multiples that are added beside them do come out. The same goes for an index with a known divisor, when it's divided by a factor of its size.
+- An index that can only be 0 is its own quotient and remainder by any factor of its size, and adding a multiple of it leaves it as it is, unless that cancels it. That's how it's given back.

@@ -48,16 +48,17 @@ demo/main.stet is a small code generator that writes C, and leaves out the bound
 Each of the three declarations takes a known divisor as `multiple_of:`, and fails with `EmptyRange` if it finds that no number fits. An assignment is *allowed* if every unknown's value fits its declaration.
 
 ## Reordering an array's axes
-Take a shape of any number of axes, whose sizes are positive numbers or unknowns that are at least 1, and an `index` below their product. Split it, by repeated remainder and division or as `index // stride % size`. Put the axes in any order and join them, by repeated multiplying and adding or as a sum of each part times its stride. That offset keeps its axes, as in `3*(i % 4) + i // 4`:
+Take a shape of any number of axes, whose sizes are numbers, unknowns or expressions such as `(H + 7) // 8`, each at least 1, and an `index` below their product. Split it from its first axis or from its last, by remainders or by subtracting `quotient*stride` with `sub`, or as `index // stride % size`. Put the axes in any order and join them, by repeated multiplying and adding or as a sum of each part times its stride. That offset keeps its axes, as in `3*(i % 4) + i // 4`:
 - Splitting it by the new shape gives the parts that went in. Joining those gives the offset, and joining them in the first order gives the index. All of these come back in the same form.
 - `compare` says that it's always at least 0 and below the array's size. With numeric sizes, its bounds are the index's.
-- No step of its text or of its nodes is below 0 or above the array's size.
+- No step of its text or of its nodes that uses the index is below 0 or above the array's size. A size's own steps, such as `H + 7`, can be.
 
-You can use such an offset as the index of another shape of the same size, or start from an index that has a known divisor. It's still given back, and no step leaves the array. But where the shape doesn't line up with its axes or its divisor, the parts are tangles of divisions, for which the next section gives the limit.
+You can use such an offset as the index of another shape of the same size, or start from an index that has a known divisor. It's still given back, and no step leaves the array. But where the shape doesn't line up with its axes or its divisor, the parts are tangles of divisions, for which the next section gives the limit. NOTES.md lists the rare shapes that are known to break these promises.
 
 ## What to expect
 - **An index is given back in the same form if it's a declared unknown, or the offset of a reordered array.** Any other tangle of divisions, such as `(2*x + (2*x) // 3) % 8`, comes back with the same value, but perhaps in another form.
 - **C's `/` and `%` round toward 0.** Use them only where `compare` says that neither operand is negative, as the demo does. Simplifying can regroup an expression, so if your target's integers can overflow, check each node's `bounds()` too.
+- **An expression has to fit on the stack.** Calls recurse once for each term of a sum and each level of nesting. The tests go to 1,000 of each.
 - **Some true things aren't found.** Each search for a proof gives up after about 200 steps. Then a comparison says `:unknown`, a bound is wider than it could be, or a safe division is refused.
 - **Equal expressions don't always have one form.** `==` compares forms, and `compare(:equal, …)` looks further.
 - **Products of sums are kept multiplied out,** and are factored again for printing. So a product of k different sums takes about 2^k terms.
@@ -66,17 +67,32 @@ You can use such an offset as the index of another shape of the same size, or st
 Splitting and joining an index with a symbolic width takes about 7 µs. test/scale.stet times that, and some much larger expressions.
 
 ## What's proved
-These hold for every allowed assignment, including negative ones, and for every call that returns.
-- Each operation's result has the value that plain arithmetic gives. So a whole formula keeps its value, however it's simplified (proved.stet).
+These hold for every allowed assignment, including negative ones.
+- Each operation's result has the value that plain arithmetic gives. So a whole formula keeps its value, however it's simplified and however its unknowns are declared (proved.stet).
 - A division that's accepted never has a divisor of 0.
 - When a comparison says `:always` or `:never`, that's true.
 - An expression stays within its `bounds()`.
 - A declaration allows just the values that it describes, and is only refused if there are none.
 - `evaluate` returns the expression's value, and fails only if an unknown that it depends on has no allowed value.
 - A `node()` computes the expression that it came from.
+- An expression's text computes it, with numbers of any size, if the names are single words that don't start with a digit. A word may have letters, digits, `_`, `.` and square brackets, and is taken to stand for one number. The proof reads the text by Python's rules as core/python.stet states them.
+- Every call ends. Nothing is proved about how soon.
+- No call panics, unless it runs out of stack or memory, or an expression has more than 2^56 parts.
+
+`stet add` counts panics, guards and loops without running the prover, so it still lists some. The last two lines above cover them.
 
 ## What's only tested
-- That the package is any good at simplifying: that a joined index comes back as the index itself, that text is compact, that bounds are tight, that true comparisons are found and that safe divisions are accepted. In trials on random expressions, about 1 in 10,000 came back from a split and a join in another form, with the same value.
-- All that's said above about reordering axes, apart from the values. The tests draw shapes of up to 6 axes. In trials, about 1 in 5,000 indexes with a known divisor came back from a reordering in another form, and no plain index did.
-- That the text computes the expression. The tests read it back with Python's precedence.
-- That calls end, and don't panic. Taking a product apart for printing checks its own steps on every call, and would panic if one were wrong.
+- That the package is any good at simplifying. A package that refused every division and always said `:unknown` would keep the claims above. tests/shares.tests draws fixed formulas, and fails if the package does worse on them than this:
+
+  | Of the drawn formulas | Share |
+  |-|-|
+  | Bounds that are tight | 93% |
+  | True comparisons that are found | 94% |
+  | Safe divisions that are accepted | 93% |
+  | Added multiples of a divisor that are known to change just the quotient | all but 14 in 16,000 |
+  | Splits and joins that come back in the same form | all but 8 in 60,000 |
+
+  Seven of those 8 are among the 20,000 sums whose parts all come from one index. The same file holds the length of the text.
+- That a joined index comes back as the index itself, and all that's said above about reordering axes, apart from the values. The tests draw shapes of up to 6 axes, or up to 5 if the sizes are expressions. Where `compare` can't place a step of a tangle below the array's size, they try values.
+- That the text computes the expression if a name is a piece of code, such as `end - start`, and that core/python.stet has Python's rules right. test/read_by_python.py has the real Python read the text of over 3,000 formulas.
+- That a walk down an expression's nodes ends. Each call of `node()` does, but its operands aren't proved to be simpler. Printing doesn't rely on that.
