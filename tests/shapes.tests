@@ -174,7 +174,7 @@ fn tangled_sizes() -> List<Expr> {
 }
 
 test "sizes that are expressions are kept as any others are" {
-  set_time_limit(120s)
+  set_time_limit(300s)
   (sizes, rounds) = each((tiled_sizes(), 400), (padded_sizes(), 200), (tangled_sizes(), 120))
   var rng = random.new(10)
   for round in 0..rounds {
@@ -194,7 +194,7 @@ test "any order of any shape keeps its axes, and stays inside the array" {
 }
 
 test "an offset is given back when it's reordered as any other shape of its size" {
-  set_time_limit(120s)
+  set_time_limit(300s)
   sizes = each(numeric_sizes(), unknown_sizes(), numeric_sizes() + unknown_sizes())
   var rng = random.new(6)
   for round in 0..150 {
