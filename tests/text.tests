@@ -85,3 +85,12 @@ test "a factor that's positive is printed that way round" {
   offset = index("row", side).mul(side).add(index("column", side))
   expect "{offset}" == "row*(h - k + 1) + column"
 }
+
+test "a size that grows by half again and again is printed as it was written" {
+  expect simplified("x*3//2*3//2*3//2") == "(3*((3*((3*x) // 2)) // 2)) // 2"
+}
+
+test "offsets that are aligned in turn are printed as they were written" {
+  text = "5*((8*((3*((d + 2) // 3) + h + 7) // 8) + w + 4) // 5)"
+  expect simplified(text) == text
+}
