@@ -1,3 +1,4 @@
+import random
 import symsize { MightBeZero, Node, constant, index, unknown, unknown_between }
 import ./helpers { expr, simplified }
 
@@ -93,4 +94,32 @@ test "a size that grows by half again and again is printed as it was written" {
 test "offsets that are aligned in turn are printed as they were written" {
   text = "5*((8*((3*((d + 2) // 3) + h + 7) // 8) + w + 4) // 5)"
   expect simplified(text) == text
+}
+
+test "what a chain of operations uses once is written once" {
+  set_time_limit(120s)
+  start = unknown("start", 0, 1 << 40).floor_mod(unknown("m", 1, 1 << 30))
+  scales = [2, 3, 4, 5, 8, 12, -3].map(n => constant(n)) + [expr("w"), expr("d")]
+  var rng = random.new(16), kept = 0
+  for _ in 0..500 {
+    var chain = start
+    for step in 0..8 {
+      added = if rng.below(2) == 0 {
+        constant(rng.below(19) - 9)
+      } else {
+        unknown("a{step}", 0, 99)
+      }
+
+      chain = chain.mul(scales[rng.below(scales.size)]).add(added)
+      divisor = scales[rng.below(scales.size)]
+      chain = if rng.below(4) > 0 { chain.floor_div(divisor) } else { chain.floor_mod(divisor) }
+    }
+
+    text = "{chain}"
+    expect (text, text.count("start") <= 1) == (text, true)
+    kept += text.count("start")
+  }
+
+  // A small remainder may be divided down to nothing, but most chains do depend on their start.
+  expect kept > 250
 }
