@@ -77,7 +77,9 @@ fn divide_by_positive(a: Poly, b: Poly, depth: Depth) -> Parts {
   // The multiples come out first, or an axis that's always 0 would be left in the remainder.
   split = take_out_multiples(a, b)
   if by_range(split.rest, b) is some(parts) { return put_back(split, parts) }
-  by_range(a, b) else put_back(split, divide_rest(split.rest, b, depth))
+  if by_range(a, b) is some(parts) { return parts }
+  once = without_copies(split, a, b)
+  put_back(once, divide_rest(once.rest, b, depth))
 }
 
 // Divides what's left once the divisor's multiples are out.
@@ -126,7 +128,25 @@ fn take_out_multiples(a: Poly, b: Poly) -> Split {
   Split { quotient: split.quotient.add_int(-1), rest: split.rest.add(b) }
 }
 
-// Divides an offset that was left whole as any other dividend would be, with its multiples out.
+// Leaves a division's multiples in the dividend unless they all come out. `(3*q) // 2` would have
+// `q` twice as `q + q // 2`, so a chain of such steps would double in length each time.
+fn without_copies(split: Split, a: Poly, b: Poly) -> Split {
+  proved require split.splits(a, b)
+  claim result.splits(a, b)
+
+  staying = terms.atoms(split.rest)
+    .filter(atom => atom is not :unknown(_) and terms.cofactor(b, atom) == zero)
+  var copies = zero
+  for term in terms.terms(split.quotient) {
+    invariant terms.is_made_from(copies, split.quotient)
+
+    if terms.atoms(term).any(atom => staying.has(atom)) { copies = copies.add(term) }
+  }
+
+  Split { quotient: split.quotient.sub(copies), rest: split.rest.add(b.mul(copies)) }
+}
+
+// Takes out the multiples that were left in a dividend, because it's an offset or they'd be copies.
 // Returns those multiples, and the parts of what's left.
 pub fn reduced(division: Division) -> (Poly, Parts)? {
   claim if result is some((multiples, of_rest)) {
@@ -141,7 +161,6 @@ pub fn reduced(division: Division) -> (Poly, Parts)? {
   }
 
   (a, b) = (division.dividend, division.divisor)
-  if not cuts_across(b, a) { return none }
   split = take_out_multiples(a, b)
   if split.quotient == zero { return none }
   (split.quotient, try divide(split.rest, b))
@@ -322,7 +341,7 @@ fn digit(a: Poly, b: Poly, depth: RuleDepth) -> Poly? {
   parts.remainder
 }
 
-// `(x % 8 + y) % 4` is `(x + y) % 4`.
+// `(x % 8 + y) % 4` is `(x + y) % 4`, and `(5*(x // 3)) % 4` is `(x // 3) % 4`.
 fn merged_remainder(a: Poly, b: Poly, depth: RuleDepth) -> Poly? {
   decreases (max_rule_depth - depth, 0)
   claim if result is some(remainder) {
@@ -333,7 +352,17 @@ fn merged_remainder(a: Poly, b: Poly, depth: RuleDepth) -> Poly? {
     }
   }
 
-  var unwrapped = a
+  split = take_out_multiples(a, b)
+  prove every values: Values {
+    if a.allows(values) and b.allows(values) {
+      floors.remainder(split.rest.at(values), b.at(values))
+        == floors.remainder(a.at(values), b.at(values))
+    }
+  } by {
+    floors.multiple_comes_out(split.rest.at(values), b.at(values), split.quotient.at(values))
+  }
+
+  var unwrapped = split.rest
   for atom in terms.atoms(a) {
     invariant is_congruent(unwrapped, a, b)
 

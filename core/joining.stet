@@ -188,8 +188,8 @@ fn Sum.digit_offers(self, levels: Size) -> List<Poly> {
   offers
 }
 
-// An offset that's divided whole has other atoms than a dividend that differs from it by a multiple
-// of the divisor. Offers to give them the same ones, but only if those then cancel.
+// A dividend that keeps some multiples of its divisor has other atoms than one without them. Offers
+// to give them the same ones, but only if those then cancel.
 fn Sum.reducing_offers(self) -> List<Poly> {
   claim @accepts(result)
 

@@ -70,7 +70,7 @@ test "most bounds are tight" {
 test "most true comparisons are found" {
   set_time_limit(120s)
   (world, tries, misses) =
-    each((World.signed, 3456, 290), (:indexes, 4330, 244), (:offsets, 4330, 244))
+    each((World.signed, 3456, 290), (:indexes, 4330, 244), (:offsets, 4330, 246))
   (unknowns, assignments) = (world.unknowns(), world.assignments())
   var rng = random.new(11), tally = Tally {}
   for round in 0..2000 {
@@ -148,7 +148,7 @@ test "nearly every join comes back in the same form" {
   set_time_limit(120s)
   (i, wide) = (index("i", constant(1000)), wide_unknowns())
   (leaves, misses): (List<Expr>, Int) = each(
-    ([i], 7),
+    ([i], 5),
     ([i, index("j", constant(50)), wide["c"]], 0),
     ([wide["x"], index("n", constant(960), multiple_of: 4), wide["c"]], 1),
   )
@@ -166,7 +166,7 @@ test "nearly every join comes back in the same form" {
 
 test "text stays as short as it is" {
   set_time_limit(120s)
-  (world, length) = each((World.signed, 16_912), (:indexes, 16_016), (:offsets, 29_113))
+  (world, length) = each((World.signed, 16_912), (:indexes, 16_016), (:offsets, 29_073))
   unknowns = world.unknowns()
   var rng = random.new(15), total = 0
   for round in 0..2000 {

@@ -83,3 +83,10 @@ test "a digit has one form, whichever end is cut off first" {
   expect simplified("x % 32 // 4") == "(x // 4) % 8"
   expect expr("x % (h*w) // w") == expr("x // w % h")
 }
+
+test "a division stays in a dividend unless all of it comes out, but its multiples still cancel" {
+  expect simplified("(8*(x // 3) + y) // 4") == "2*(x // 3) + y // 4"
+  expect simplified("(5*(x // 3) + y) // 4") == "(5*(x // 3) + y) // 4"
+  expect simplified("(5*(x // 3) + y) % 4") == "(x // 3 + y) % 4"
+  expect simplified("(7*(x // 5) + y) // 4 - (3*(x // 5) + y) // 4") == "x // 5"
+}
