@@ -35,7 +35,7 @@ fn fault_of(
   if fills_array and j.bounds() != i.bounds() { return "{j} has other bounds" }
 
   // A product of several tangled sizes may be too much for `compare`, so then values are tried.
-  compound = shape.filter(axis => axis.node() is :binary(..))
+  compound = shape.filter(axis => axis.node() is :binary(..) | :neg(_))
   has_tangles = compound.count(axis => tangled_sizes().has(axis)) > 1
   for step in steps_of(j) {
     // A size that's an expression has steps of its own, such as `H + 7`, whatever its array does.
@@ -171,6 +171,31 @@ fn tangled_sizes() -> List<Expr> {
     constant(3),
     constant(8),
   ]
+}
+
+// Sizes that are positive, but are worked out from numbers that aren't.
+fn negated_sizes() -> List<Expr> {
+  (h, w, tile) = (unknown("H", 1, 128), unknown("W", 1, 128), unknown("T", 1, 32))
+  [
+    h.neg().floor_div_int(8).neg(),
+    w.neg().floor_div(tile).neg(),
+    w.floor_div_int(-2).neg(),
+    h.add(h.neg().floor_mod_int(8)),
+    constant(1).sub(constant(3).sub(unknown("L", 3, 999)).floor_div_int(2)),
+    constant(129).sub(h),
+    tile,
+    unknown("B", 1, 128),
+    constant(3),
+  ]
+}
+
+test "a size is kept however it's rounded" {
+  set_time_limit(120s)
+  var rng = random.new(11)
+  for round in 0..150 {
+    shape = random_shape(edit rng, negated_sizes(), 2 + round % 3)
+    check_random_order(edit rng, index("i", product(shape)), shape)
+  }
 }
 
 test "sizes that are expressions are kept as any others are" {
