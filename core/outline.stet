@@ -5,6 +5,7 @@ import ./floors
 import ./number { Number }
 import ./poly { Poly, one, zero }
 import ./restoring { Operands }
+import ./samples { sampled_range }
 import ./terms
 import ./weight { weight }
 
@@ -111,13 +112,42 @@ fn outline_grouping(poly: Poly, grouping: Grouping) -> Outline {
   claim if grouping.is_of(poly) { result.computes(poly) }
 
   Grouping { times, factor, rest } = grouping
+  product = poly.sub(rest)
+  has_minus = is_negative(times) and not (times is :nested(_) and hides_its_sign(product))
   if rest == zero {
-    return if is_negative(times) { :neg(poly.neg()) } else { ordered_product(times, factor) }
+    if has_minus { return :neg(poly.neg()) }
+    (a, b) = positive_factors(times, factor)
+    return ordered_product(a, b)
   }
 
-  if is_negative(times) and not is_negative(rest) { return :binary(:sub, rest, rest.sub(poly)) }
-  product = poly.sub(rest)
+  if has_minus and not is_negative(rest) { return :binary(:sub, rest, product.neg()) }
   if is_negative(rest) { :binary(:sub, product, rest.neg()) } else { :binary(:add, product, rest) }
+}
+
+// Whether it's never negative, though it has a quotient that's never positive. A size that's
+// rounded up as `-(-h // 8)` has one, and the minus sign has to stay with it. Otherwise an offset
+// would be written `column - row*((-h) // 8)`, with a step below 0.
+fn hides_its_sign(poly: Poly) -> Bool {
+  terms.atoms(poly).any(atom => atom is :quotient(_) and atom.summary().range.high.sign() <= 0)
+    and seems_never_negative(poly)
+}
+
+fn seems_never_negative(poly: Poly) -> Bool {
+  sampled_range(poly) is some(seen) and seen.low.sign() >= 0
+}
+
+// Negates both factors of such a product, if they're the negative ones.
+fn positive_factors(a: Poly, b: Poly) -> (Poly, Poly) {
+  claim every values: Values {
+    if a.allows(values) and b.allows(values) {
+      result.0.allows(values)
+        and result.1.allows(values)
+        and result.0.at(values) * result.1.at(values) == a.at(values) * b.at(values)
+    }
+  }
+
+  are_negative = [a, b].all(factor => factor is :nested(_) and seems_never_negative(factor.neg()))
+  if are_negative and hides_its_sign(a.mul(b)) { (a.neg(), b.neg()) } else { (a, b) }
 }
 
 fn ordered_product(a: Poly, b: Poly) -> Outline {
@@ -158,9 +188,12 @@ fn last_term(parts: [Poly]) -> Poly {
   last else never
 }
 
-// Whether every term has a minus sign.
+// Whether every term has a minus sign, which doesn't belong to one of its factors.
 fn is_negative(poly: Poly) -> Bool {
-  terms.terms(poly).all(term => terms.leading_coefficient(term).sign() < 0)
+  terms.terms(poly).all(term => {
+    has_factors = terms.size(term) > 1
+    terms.leading_coefficient(term).sign() < 0 and not (has_factors and hides_its_sign(term))
+  })
 }
 
 // A name from inside the polynomial, to sort by.
@@ -192,7 +225,9 @@ fn outline_product(term: Poly) -> Outline {
   last = Poly.of_atom(atom).mul(:constant(scale))
   rest = terms.term_over(term, scale, atom)
   if rest == one { return alone }
-  if rest == Poly.of_int(-1) { :neg(last) } else { :binary(:mul, rest, last) }
+  if rest == Poly.of_int(-1) { return :neg(last) }
+  (a, b) = positive_factors(rest, last)
+  :binary(:mul, a, b)
 }
 
 // An atom may read better with part of its coefficient, as an unknown that's counted in steps does.

@@ -36,7 +36,7 @@ fn fault_of(
 
   // A product of several tangled sizes may be too much for `compare`, so then values are tried.
   compound = shape.filter(axis => axis.node() is :binary(..) | :neg(_))
-  has_tangles = compound.count(axis => tangled_sizes().has(axis)) > 1
+  has_tangles = compound.count(axis => (tangled_sizes() + negated_sizes()).has(axis)) > 1
   for step in steps_of(j) {
     // A size that's an expression has steps of its own, such as `H + 7`, whatever its array does.
     if not compound.is_empty() and not uses_index(step) { continue }

@@ -123,3 +123,8 @@ test "what a chain of operations uses once is written once" {
   // A small remainder may be divided down to nothing, but most chains do depend on their start.
   expect kept > 250
 }
+
+test "a size that's rounded up by negating twice keeps its minus sign" {
+  expect simplified("col + lane * -(-h // 8)") == "-((-h) // 8)*lane + col"
+  expect simplified("col - lane * (x // 8)") == "col - (x // 8)*lane"
+}
