@@ -220,3 +220,10 @@ test "no step of the index is negative when a count of tiles is rounded up by ne
     expect (step, step.compare(:at_least, constant(0))) == (step, Answer.always)
   }
 }
+
+test "an index that's joined from loops is split by subtracting as it is by remainders" {
+  loops = numbers([6, 32, 16])
+  flat = join(List.filled_by(3, axis => index("i{axis}", loops[axis])), loops)
+  shape = numbers([32, 16, 6])
+  expect "{split(flat, shape, :repeated_subtracting)}" == "{split(flat, shape)}"
+}
