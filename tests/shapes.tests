@@ -1,6 +1,6 @@
 // What has to hold of any reordering of any shape, however it's split and joined.
 import random
-import symsize { Expr, constant, index, unknown, unknown_between }
+import symsize { Answer, Expr, constant, index, unknown, unknown_between }
 import ./arrays { Splitting, Way, join, product, reordered, split, steps_of }
 
 // What's wrong with the offset of `i` once the shape's axes are in this order, if anything. It's
@@ -272,5 +272,31 @@ test "an index with a known divisor is given back too" {
     shape = random_shape(edit rng, sizes, 2 + round % 3)
     i = index("i", product(shape), multiple_of: [2, 3, 4, 8][rng.below(4)])
     check_random_order(edit rng, i, shape)
+  }
+}
+
+test "an index that's joined from loops has the same axes by subtracting, and stays inside" {
+  set_time_limit(120s)
+  sizes = each(numeric_sizes(), numeric_sizes() + unknown_sizes())
+  var rng = random.new(12)
+  for round in 0..400 {
+    loops = random_shape(edit rng, sizes, 2 + round % 3)
+    i = join(List.filled_by(loops.size, axis => index("i{axis}", loops[axis])), loops)
+    shape = reordered(loops, random_order(edit rng, loops.size))
+    (subtracting, plain): (Splitting, Splitting) = if round % 2 == 0 {
+      (:repeated_subtracting, :repeated)
+    } else {
+      (:from_first_subtracting, :from_first)
+    }
+
+    parts = split(i, shape, subtracting)
+    expect "{parts}" == "{split(i, shape, plain)}"
+
+    order = random_order(edit rng, shape.size)
+    j = join(reordered(parts, order), reordered(shape, order))
+    expect ("{j}", j.compare(:less, product(shape))) == ("{j}", Answer.always)
+    for step in steps_of(j) {
+      expect ("{step}", step.compare(:at_least, constant(0))) == ("{step}", Answer.always)
+    }
   }
 }
