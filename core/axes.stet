@@ -66,12 +66,17 @@ fn strides_of(poly: Poly) -> List<Poly>? {
 // Whether the term is an index's axis times its stride.
 pub fn is_axis(term: Poly) -> Bool { term is :nested(_) and strides_of(term) is not none }
 
-// The stride that divides all the others, if the polynomial is a sum of indexes' axes.
+// The stride of one of the polynomial's divisions, if the whole polynomial is a multiple of it.
 pub fn least_stride(poly: Poly) -> Poly? {
   claim if result is some(stride) { terms.is_made_from(stride, poly) }
 
-  strides = try strides_of(poly)
-  strides.first_where(stride => strides.all(other => is_multiple(other, stride)))
+  for atom in terms.atoms(poly) {
+    if atom is :unknown(_) { continue }
+    stride = terms.cofactor(poly, atom)
+    if is_multiple(poly, stride) { return stride }
+  }
+
+  none
 }
 
 // The size of the array, if the polynomial is an index that can only be 0. Nothing tells its axes

@@ -37,8 +37,8 @@ pub fn rejoin(poly: Poly, levels: Size = max_digit_depth) -> Poly {
 }
 
 // `a - b*(a // b)` is `a % b`. An offer only sees that if the quotient is still an atom of `a`,
-// which it isn't once `a` is an offset. So this divides `a` again, by the least stride of what's
-// taken.
+// which it isn't once `a` is an offset or a quotient. So this divides `a` again, by the least
+// stride of what's taken.
 pub fn left_over(a: Poly, taken: Poly) -> Poly? {
   claim if result is some(rest) {
     every values: Values {
