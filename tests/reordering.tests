@@ -227,3 +227,12 @@ test "an index that's joined from loops is split by subtracting as it is by rema
   shape = numbers([32, 16, 6])
   expect "{split(flat, shape, :repeated_subtracting)}" == "{split(flat, shape)}"
 }
+
+test "no step of the index is negative in a batch of cubes whose side is a convolution's output" {
+  side = unknown("L", 3, 999).sub_int(3).floor_div_int(2).add_int(1)
+  shape = [unknown("B", 1, 128), side, side, side]
+  (j, _) = swapped(index("i", product(shape)), shape, 1, 3)
+  for step in steps_of(j).filter(step => "{step}".contains("i")) {
+    expect ("{step}", step.compare(:at_least, constant(0))) == ("{step}", Answer.always)
+  }
+}

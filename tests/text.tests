@@ -128,3 +128,8 @@ test "a size that's rounded up by negating twice keeps its minus sign" {
   expect simplified("col + lane * -(-h // 8)") == "-((-h) // 8)*lane + col"
   expect simplified("col - lane * (x // 8)") == "col - (x // 8)*lane"
 }
+
+test "a power of a sum is printed in its factors" {
+  text = each("(w - 2)*(w - 2)", "(h - w + 1)*(h - w + 1)*(h - w + 1)")
+  expect simplified(text) == text
+}
