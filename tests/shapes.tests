@@ -198,6 +198,20 @@ test "a size is kept however it's rounded" {
   }
 }
 
+test "a size that's a sum is kept when it's on several axes" {
+  set_time_limit(120s)
+  var rng = random.new(13)
+  for side in tangled_sizes() + padded_sizes() {
+    if side.node() is not :binary(..) { continue }
+    expect "{side.mul(side).mul(side)}".size <= 3 * "({side})*".size
+    shape = [unknown("B", 1, 128), side, side, side]
+    for order in [[0, 3, 2, 1], random_order(edit rng, 4), random_order(edit rng, 4)] {
+      i = index("i", product(shape))
+      expect fault_of(i, shape, order, :repeated, :repeated, [:strided]) == none
+    }
+  }
+}
+
 test "sizes that are expressions are kept as any others are" {
   set_time_limit(300s)
   (sizes, rounds) = each((tiled_sizes(), 400), (padded_sizes(), 200), (tangled_sizes(), 120))
