@@ -1,5 +1,5 @@
 // Finds factors that some of a polynomial's terms share, to undo multiplying out.
-import ./atom { Values }
+import ./atom { Atom, Values }
 import ./number { Number }
 import ./poly { Poly, zero }
 import ./terms { is_made_from }
@@ -54,8 +54,30 @@ fn likely_factors(poly: Poly) -> List<Poly> {
       factors.push(whole)
       stride = terms.primitive(terms.cofactor(poly, atom))
       if terms.terms(stride).size > 1 { factors.push_unique(stride) }
+      if base_of_power(poly, atom) is some(base) { factors.push_unique(base) }
     }
   }
 
   factors
+}
+
+// The sum whose power would have the atom's two highest terms, as `x - 2` has in `x*x - 4*x + 4`.
+fn base_of_power(poly: Poly, atom: Atom) -> Poly? {
+  claim if terms.is_in(atom, poly) and result is some(base) { is_made_from(base, poly) }
+
+  // The nth power of `x + c`, divided by `x` all but once, is `x + n*c`.
+  var linear = poly, power = 1
+  for count in 1..terms.size(poly) {
+    invariant is_made_from(linear, poly)
+
+    lower = terms.cofactor(linear, atom)
+    if terms.cofactor(lower, atom) == zero { break }
+    (linear, power) = (lower, count + 1)
+  }
+
+  if power == 1 { return none }
+  scale = terms.cofactor(linear, atom)
+  scaled = linear.add(scale.mul(Poly.of_atom(atom)).mul(Poly.of_int(power - 1)))
+  base = terms.primitive(terms.long_division(scaled, terms.primitive(scale)).quotient)
+  if terms.terms(base).size > 1 { base } else { none }
 }

@@ -38,6 +38,9 @@ pub fn absorb(poly: Poly, division: Frozen<Division>) -> (Grouping, Operands)? {
   if cuts_across(b, a) { return none }
   quotient = Poly.of_atom(:quotient(division))
   times = terms.cofactor(poly, :quotient(division))
+
+  // In a power such as `(q - 1)*(q - 1)`, the terms beside the quotient don't belong to one factor.
+  if terms.cofactor(times, :quotient(division)) != zero { return none }
   var absorbed = zero
   for term in terms.terms(terms.long_division(poly, times).quotient) {
     invariant terms.is_made_from(absorbed, poly)

@@ -130,6 +130,6 @@ test "a size that's rounded up by negating twice keeps its minus sign" {
 }
 
 test "a power of a sum is printed in its factors" {
-  text = each("(w - 2)*(w - 2)", "(h - w + 1)*(h - w + 1)*(h - w + 1)")
+  text = each("(w - 2)*(w - 2)", "(h + w - 1)*(h + w - 1)*(h + w - 1)")
   expect simplified(text) == text
 }
