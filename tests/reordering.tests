@@ -236,3 +236,24 @@ test "no step of the index is negative in a batch of cubes whose side is a convo
     expect ("{step}", step.compare(:at_least, constant(0))) == ("{step}", Answer.always)
   }
 }
+
+test "six reshapes of an array of unknown size are built in seconds" {
+  set_time_limit(60s)
+  (b, h, w) = (unknown("B", 1, 1 << 20), unknown("H", 1, 1 << 20), unknown("W", 1, 1 << 20))
+  (two, three, four, eight) = (constant(2), constant(3), constant(4), constant(8))
+  steps: List<(List<Expr>, List<Int>)> = [
+    ([two, h.mul_int(12), b, w], [1, 0, 3, 2]),
+    ([product([b, h, w]), two, four, three], [2, 1, 3, 0]),
+    ([eight, h, b, w.mul(three)], [3, 1, 2, 0]),
+    ([four, product([b, h, w]), three, two], [2, 3, 0, 1]),
+    ([eight, three, b.mul(h), w], [1, 2, 3, 0]),
+    ([b.mul(w), h.mul(four), three, two], [0, 3, 2, 1]),
+  ]
+
+  var at = index("i", product(steps[0].0))
+  for (shape, order) in steps {
+    at = join(reordered(split(at, shape, :repeated_subtracting), order), reordered(shape, order))
+  }
+
+  expect at.compare(:at_least, constant(0)) == Answer.always
+}
