@@ -314,3 +314,22 @@ test "an index that's joined from loops has the same axes by subtracting, and st
     }
   }
 }
+
+// The larger the sizes, the longer a search for the best bounds of each tangle would take.
+test "any short chain of reshapes is built in seconds, however large the sizes can be" {
+  set_time_limit(60s)
+  var factors =
+    ["B", "H", "W"].map(name => unknown(name, 1, 1 << 60)) + [2, 3, 4].map(n => constant(n))
+  var rng = random.new(14)
+  for _ in 0..6 {
+    var at = index("i", product(factors))
+    for _ in 0..4 {
+      rng.shuffle(edit factors)
+      shape = [product(factors[..2]), factors[2], product(factors[3..5]), factors[5]]
+      order = random_order(edit rng, shape.size)
+      at = join(reordered(split(at, shape), order), reordered(shape, order))
+    }
+
+    expect at.bounds().low.is_zero()
+  }
+}
