@@ -1,7 +1,7 @@
 // The tightest bounds that the prover can confirm.
 import ./atom { Values }
 import ./interval { interval, is_within }
-import ./number { Number, one }
+import ./number { Number, one, zero }
 import ./poly { Poly }
 import ./prover
 import ./range { Range }
@@ -16,6 +16,32 @@ pub fn bounds(poly: Poly) -> Range {
     low: lowest(poly, outer.low, inner.low),
     high: lowest(poly.neg(), outer.high.neg(), inner.high.neg()).neg(),
   }
+}
+
+// Bounds that take only a few searches. `bounds` may take one for each bit of the range, which is
+// too many for every division that's tried while an expression is built.
+pub fn quick_bounds(poly: Poly) -> Range {
+  claim is_within(poly, result)
+
+  outer = interval(poly)
+  inner = sampled_range(poly) else return outer
+  Range {
+    low: quick_lowest(poly, outer.low, inner.low),
+    high: quick_lowest(poly.neg(), outer.high.neg(), inner.high.neg()).neg(),
+  }
+}
+
+// Tries just `hoped`, and then 0, which tells an index from other dividends.
+fn quick_lowest(poly: Poly, known: Number, hoped: Number) -> Number {
+  claim every values: Values {
+    if poly.allows(values) and poly.at(values) >= known.exact() {
+      poly.at(values) >= result.exact()
+    }
+  }
+
+  if not known.is_below(hoped) { return known }
+  if is_at_least(poly, hoped) { return hoped }
+  if known.sign() < 0 and hoped.sign() > 0 and is_at_least(poly, zero) { zero } else { known }
 }
 
 spec fn is_never_below(poly: Poly, n: Number) -> Bool {

@@ -2,7 +2,7 @@
 // what no rule can simplify becomes a new atom.
 import ./atom { Atom, Division, Values, explain_division }
 import ./axes { axes_in, cuts_across, sole_index_size }
-import ./bounds { bounds }
+import ./bounds { bounds, quick_bounds }
 import ./floors
 import ./number { Number }
 import ./poly { Poly, one, zero }
@@ -56,7 +56,10 @@ pub fn divide(a: Poly, b: Poly, depth: Depth = 0) -> Parts? {
     return put_back(split, Parts { quotient: zero, remainder: zero })
   }
 
-  put_back(split, atoms_of(Frozen.of(Division.new(split.rest, b, bounds(split.rest), bounds(b)))))
+  put_back(
+    split,
+    atoms_of(Frozen.of(Division.new(split.rest, b, quick_bounds(split.rest), bounds(b)))),
+  )
 }
 
 fn divide_by_positive(a: Poly, b: Poly, depth: Depth) -> Parts {
@@ -96,7 +99,7 @@ fn divide_rest(a: Poly, b: Poly, depth: Depth) -> Parts {
 
   range = bounds(b)
   positive = Range { ..range, low: range.low.max(number.one) }
-  parts_of(Frozen.of(Division.new(a, b, bounds(a), positive)), depth)
+  parts_of(Frozen.of(Division.new(a, b, quick_bounds(a), positive)), depth)
 }
 
 // If a dividend stays between two neighboring multiples of the divisor, the quotient is a number.
