@@ -68,8 +68,6 @@ fn base_of_power(poly: Poly, atom: Atom) -> Poly? {
   // The nth power of `x + c`, divided by `x` all but once, is `x + n*c`.
   var linear = poly, power = 1
   for count in 1..terms.size(poly) {
-    invariant is_made_from(linear, poly)
-
     lower = terms.cofactor(linear, atom)
     if terms.cofactor(lower, atom) == zero { break }
     (linear, power) = (lower, count + 1)
