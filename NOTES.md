@@ -5,7 +5,9 @@
 - **Do rules 7 and 8 have to hold for these shapes too?** They're known not to. The value is right in each.
   - An array of one cell, split as `i - (i // 1)*1`, comes back as `0`. That's `i - i`, so it can't be the index as well.
   - A shape that has the same unknown twice, declared from 1 to 1, can come back in another form when it's split from its first axis, as H × one × 3 × one does.
-  - A shape that has the same sum of a quotient twice, such as `(W - 1) // T + 1`, can have a step below 0, or fail to give back an offset that's used as its index. In trials that was 1 shape in 24,000 for the first, and 1 offset in 900 for the second.
+  - A shape that has the same sum of a quotient twice, such as `(W - 1) // T + 1`, can fail to give back an offset that's used as its index, or its own offset once that's split again. In trials of such shapes that was 1 in 1,100 for the first, and 1 in 4,000 for the second.
+- **Does rule 7 cover an index that's joined from loops, such as `256*block + thread`?** It's taken not to. When one is reordered as another shape and put back, about 1 in 2,000 comes back in another form.
+- **Should rows that are given a padded pitch keep their axes?** They don't, unless the pitch is a multiple of the width. `(i // 32)*33 + i % 32` becomes `(33*i) // 32`, whose product is about 32 times the array's size, and its remainder by 33 is only found equal to `i % 32` by `compare`.
 
 ## Rules that must always hold
 1. A simplified expression gives the same integer as the one I wrote, for every allowed assignment, including negative ones, however large the numbers get.
@@ -28,4 +30,5 @@ In rules 5 and 7, "gives back" means the same form for a declared unknown and fo
 - A divisor is judged on its own unknowns. That an index below `n` exists doesn't make `n` nonzero, so declare such a size from 1.
 - A name is printed as it's given. It gets parentheses unless it has only letters, digits, `_`, `.` and square brackets.
 - An offset is divided whole if the divisor doesn't line up with its axes, so multiples don't come out of its axes: `(3*(i % 4) + i // 4) // 2` stays as it is. Multiples that are added beside them do come out. The same goes for an index with a known divisor, when it's divided by a factor of its size.
+- A division inside a dividend only comes out if all of it does, so that it isn't written twice: `(5*(x // 3) + y) // 4` stays as it is.
 - An index that can only be 0 is its own quotient and remainder by any factor of its size, and adding a multiple of it leaves it as it is, unless that cancels it. That's how it's given back.

@@ -45,24 +45,25 @@ demo/main.stet is a small code generator that writes C, and leaves out the bound
 | `"{expr}"` | Compact text, in Python's notation. |
 | `node()` | The last operation and its operands, for writing code in another notation. |
 
-Each of the three declarations takes a known divisor as `multiple_of:`, and fails with `EmptyRange` if it finds that no number fits. An assignment is *allowed* if every unknown's value fits its declaration.
+Each of the three declarations takes a known divisor as `multiple_of:`, and fails with `EmptyRange` if it finds that no number fits. An assignment gives each unknown an Int, and is *allowed* if every unknown's value fits its declaration.
 
 ## Reordering an array's axes
-Take a shape of any number of axes, whose sizes are numbers, unknowns or expressions such as `(H + 7) // 8`, each at least 1, and an `index` below their product. Split it from its first axis or from its last, by remainders or by subtracting `quotient*stride` with `sub`, or as `index // stride % size`. Put the axes in any order and join them, by repeated multiplying and adding or as a sum of each part times its stride. That offset keeps its axes, as in `3*(i % 4) + i // 4`:
+Take a shape of any number of axes, whose sizes are numbers, unknowns or expressions such as `(H + 7) // 8` or `-(-H // 8)`, each at least 1, and an `index` below their product. Split it from its first axis or from its last, by remainders or by subtracting `quotient*stride` with `sub`, or as `index // stride % size`. Put the axes in any order and join them, by repeated multiplying and adding or as a sum of each part times its stride. That offset keeps its axes, as in `3*(i % 4) + i // 4`:
 - Splitting it by the new shape gives the parts that went in. Joining those gives the offset, and joining them in the first order gives the index. All of these come back in the same form.
 - `compare` says that it's always at least 0 and below the array's size. With numeric sizes, its bounds are the index's.
-- No step of its text or of its nodes that uses the index is below 0 or above the array's size. A size's own steps, such as `H + 7`, can be.
+- No step of its text or of its nodes that uses the index is below 0 or above the array's size. A size's own steps, such as `H + 7` or `-H`, can be.
 
 You can use such an offset as the index of another shape of the same size, or start from an index that has a known divisor. It's still given back, and no step leaves the array. But where the shape doesn't line up with its axes or its divisor, the parts are tangles of divisions, for which the next section gives the limit. NOTES.md lists the rare shapes that are known to break these promises.
 
 ## What to expect
 - **An index is given back in the same form if it's a declared unknown, or the offset of a reordered array.** Any other tangle of divisions, such as `(2*x + (2*x) // 3) % 8`, comes back with the same value, but perhaps in another form.
 - **C's `/` and `%` round toward 0.** Use them only where `compare` says that neither operand is negative, as the demo does. Simplifying can regroup an expression, so if your target's integers can overflow, check each node's `bounds()` too.
-- **An expression has to fit on the stack.** Calls recurse once for each term of a sum and each level of nesting. The tests go to 1,000 of each.
+- **An expression has to fit on the stack.** Calls recurse once for each term of a sum and each level of nesting. The tests go to 1,000 of each. Python itself refuses text whose parentheses are more than 200 deep.
 - **Some true things aren't found.** Each search for a proof gives up after about 200 steps. Then a comparison says `:unknown`, a bound is wider than it could be, or a safe division is refused.
 - **Equal expressions don't always have one form.** `==` compares forms, and `compare(:equal, …)` looks further.
-- **Products of sums are kept multiplied out,** and are factored again for printing. So a product of k different sums takes about 2^k terms.
-- **Printing takes as long as the text is,** which doubles with each transpose in a chain that cuts across the axes of the one before. So does comparing two copies of such a chain that were built separately. Building, bounding and evaluating one stay quick.
+- **Products of sums are kept multiplied out,** and are factored again for printing. So a product of k different sums takes about 2^k terms, and a division that's multiplied by a sum may be printed more than once.
+- **Printing takes as long as the text is,** which doubles with each transpose in a chain that cuts across the axes of the one before. So does comparing two copies of such a chain that were built separately. Evaluating one stays quick.
+- **Long tangles are slow to build.** Forty transposes of a numeric matrix take a millisecond. But six reshapes across four axes of unknown size can take a second or two, and each one after those can take several seconds. A sum of 300 divisions takes a second, and one of 1,000 takes half a minute.
 
 Splitting and joining an index with a symbolic width takes about 7 µs. test/scale.stet times that, and some much larger expressions.
 
@@ -73,7 +74,7 @@ These hold for every allowed assignment, including negative ones.
 - When a comparison says `:always` or `:never`, that's true.
 - An expression stays within its `bounds()`.
 - A declaration allows just the values that it describes, and is only refused if there are none.
-- `evaluate` returns the expression's value, and fails only if an unknown that it depends on has no allowed value.
+- `evaluate` returns the expression's value, and fails only if an unknown that it depends on has no allowed value. Which unknown it names is only tested.
 - A `node()` computes the expression that it came from.
 - An expression's text computes it, with numbers of any size, if the names are single words that don't start with a digit. A word may have letters, digits, `_`, `.` and square brackets, and is taken to stand for one number. The proof reads the text by Python's rules as core/python.stet states them.
 - Every call ends. Nothing is proved about how soon.
@@ -90,9 +91,9 @@ These hold for every allowed assignment, including negative ones.
   | True comparisons that are found | 94% |
   | Safe divisions that are accepted | 93% |
   | Added multiples of a divisor that are known to change just the quotient | all but 14 in 16,000 |
-  | Splits and joins that come back in the same form | all but 8 in 60,000 |
+  | Splits and joins that come back in the same form | all but 6 in 60,000 |
 
-  Seven of those 8 are among the 20,000 sums whose parts all come from one index. The same file holds the length of the text.
+  Five of those 6 are among the 20,000 sums whose parts all come from one index. The same file holds the length of the text, and tests/text.tests checks that a chain of scalings and divisions writes its input once.
 - That a joined index comes back as the index itself, and all that's said above about reordering axes, apart from the values. The tests draw shapes of up to 6 axes, or up to 5 if the sizes are expressions. Where `compare` can't place a step of a tangle below the array's size, they try values.
 - That the text computes the expression if a name is a piece of code, such as `end - start`, and that core/python.stet has Python's rules right. test/read_by_python.py has the real Python read the text of over 3,000 formulas.
 - That a walk down an expression's nodes ends. Each call of `node()` does, but its operands aren't proved to be simpler. Printing doesn't rely on that.
