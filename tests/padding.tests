@@ -1,0 +1,77 @@
+// Puts an array inside a larger one, and takes it out again.
+import symsize { Answer, Expr, constant, index, unknown }
+import ./arrays { join, split, steps_of }
+import ./helpers { bounds_of }
+
+// The offset of `i` when rows of this width are `pitch` apart.
+fn pitched(i: Expr, width: Int, pitch: Int) -> Expr {
+  i.floor_div_int(width).mul_int(pitch).add(i.floor_mod_int(width))
+}
+
+fn value_at(offset: Expr, i: Int) -> Int? { offset.evaluate(Map.of_pairs([("i", i)])).to_int() }
+
+fn expect_steps_within(offset: Expr, most: Int) {
+  for step in steps_of(offset) {
+    bounds = step.bounds()
+    expect bounds.low.to_int() is some(low) and low >= 0
+    expect bounds.high.to_int() is some(high) and high <= most
+  }
+}
+
+test "no step outgrows a matrix whose pitch is one more than its width" {
+  i = index("i", constant(4096 * 4096))
+  j = pitched(i, 4096, 4097)
+  expect value_at(j, 4096) == 4097
+  expect bounds_of(j) == "0 to 16781310"
+  expect_steps_within(j, 16_781_312)
+  expect j.floor_mod_int(4097) == i.floor_mod_int(4096)
+}
+
+test "an image in longer rows is taken out again" {
+  i = index("i", constant(1080 * 1920))
+  j = pitched(i, 1920, 2048)
+  expect value_at(j, 1921) == 2049
+  expect j.floor_div_int(2048) == i.floor_div_int(1920)
+  expect j.floor_mod_int(2048) == i.floor_mod_int(1920)
+  expect j.floor_div_int(2048).mul_int(1920).add(j.floor_mod_int(2048)) == i
+}
+
+test "RGB that's stored as RGBA keeps its pixels and its channels" {
+  i = index("i", constant(1080 * 1920 * 3))
+  parts = split(i, [constant(1080), constant(1920), constant(3)])
+  j = join(parts, [constant(1080), constant(1920), constant(4)])
+  expect value_at(j, 5) == 6
+  expect j.floor_div_int(4) == i.floor_div_int(3) and j.floor_mod_int(4) == i.floor_mod_int(3)
+  expect_steps_within(j, 8_294_400)
+}
+
+test "an image of unknown size is taken out of its border" {
+  (h, w) = (unknown("H", 1, 4096), unknown("W", 1, 4096))
+  (i, pitch) = (index("i", h.mul(w)), w.add_int(2))
+  (row, column) = (i.floor_div(w).add_int(1), i.floor_mod(w).add_int(1))
+  j = row.mul(pitch).add(i.floor_mod(w)).add_int(1)
+  expect j.evaluate(Map.of_pairs([("H", 2), ("W", 3), ("i", 3)])).to_int() == 11
+  expect j.floor_div(pitch) == row and j.floor_mod(pitch) == column
+  expect j.floor_div(pitch).sub_int(1).mul(w).add(j.floor_mod(pitch)).sub_int(1) == i
+}
+
+test "an image that starts part of the way along its rows is known to be inside them" {
+  h = unknown("H", 1, 4096)
+  j = pitched(index("i", h.mul_int(1920)), 1920, 1924).add_int(2)
+  expect j.compare(:at_least, constant(0)) == Answer.always
+  expect j.compare(:less, h.mul_int(1924)) == Answer.always
+}
+
+test "rows that are too short aren't taken to keep their axes" {
+  i = index("i", constant(32 * 32))
+  j = pitched(i, 32, 31)
+  expect value_at(j.floor_div_int(31), 31) == 1 and value_at(j.floor_mod_int(31), 31) == 0
+  expect j.floor_div_int(31).compare(:equal, i.floor_div_int(32)) == Answer.unknown
+}
+
+test "a start that doesn't fit isn't taken to" {
+  j = pitched(index("i", constant(32 * 32)), 32, 33).add_int(2)
+  expect value_at(j.floor_div_int(33), 31) == 1 and value_at(j.floor_mod_int(33), 31) == 0
+  expect value_at(j, 1023) == 1056
+  expect j.compare(:less, constant(1056)) == Answer.unknown
+}
