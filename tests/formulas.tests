@@ -145,7 +145,7 @@ fn parse_product(edit input: scan.Scanner) -> Formula {
   product
 }
 
-const word_bytes = ascii_set_where(c => c is 'a'..='z' | '0'..='9')
+const word_bytes = ascii_set_where(c => c is 'a'..='z' | 'A'..='Z' | '0'..='9')
 
 fn parse_factor(edit input: scan.Scanner) -> Formula {
   if input.eat_token("-") { return :apply(:sub, :number(0), parse_factor(edit input)) }

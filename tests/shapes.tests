@@ -1,6 +1,6 @@
 // What has to hold of any reordering of any shape, however it's split and joined.
 import random
-import symsize { Answer, Expr, constant, index, unknown, unknown_between }
+import symsize { Answer, Expr, Values, constant, index, unknown, unknown_between }
 import ./arrays { Splitting, Way, join, product, reordered, split, steps_of }
 
 // What's wrong with the offset of `i` once the shape's axes are in this order, if anything. It's
@@ -50,7 +50,7 @@ fn fault_of(
   none
 }
 
-fn uses_index(expr: Expr) -> Bool {
+pub fn uses_index(expr: Expr) -> Bool {
   match expr.node() {
     :constant(_) => false
     :unknown(name) => name == "i"
@@ -59,35 +59,44 @@ fn uses_index(expr: Expr) -> Bool {
   }
 }
 
-// Tries indexes from all over the array, with the least sizes and with some larger ones.
-fn is_seen_above(step: Expr, size: Expr) -> Bool {
-  names = ["H", "W", "N", "pair", "C", "D", "K", "B", "L", "T"]
+// Indexes from all over an array of this size, with the least sizes and with some larger ones.
+pub fn some_assignments(size: Expr) -> List<Values> {
+  names = ["H", "W", "N", "pair", "C", "D", "K", "B", "L", "T", "P"]
+  var all = List<Values>()
   for sizes in [
-    [1, 1, 1, 1, 3, 8, 1, 1, 3, 1],
-    [5, 7, 11, 2, 4, 16, 3, 2, 9, 3],
-    [128, 8, 1, 1, 3, 8, 127, 1, 5, 32],
+    [1, 1, 1, 1, 3, 8, 1, 1, 3, 1, 0],
+    [5, 7, 11, 2, 4, 16, 3, 2, 9, 3, 5],
+    [128, 8, 1, 1, 3, 8, 127, 1, 5, 32, 0],
   ] {
     var values = Map<Text, Int>()
     for at, name in names { values[name] = sizes[at] }
     cells = size.evaluate(values).to_int() else never
     for part in 0..=32 {
       values["i"] = (cells - 1) * part / 32
-      value = step.evaluate(values) catch :not_allowed("i") { continue }
-      if (value.to_int() else never) > cells { return true }
+      all.push(values)
     }
+  }
+
+  all
+}
+
+fn is_seen_above(step: Expr, size: Expr) -> Bool {
+  for values in some_assignments(size) {
+    value = step.evaluate(values) catch :not_allowed("i") { continue }
+    if value.compare(size.evaluate(values)) > 0 { return true }
   }
 
   false
 }
 
-fn random_order(edit rng: random.Rng, rank: Int) -> List<Int> {
+pub fn random_order(edit rng: random.Rng, rank: Int) -> List<Int> {
   var order = List.filled_by(rank, axis => axis)
   rng.shuffle(edit order)
   order
 }
 
 // A size may be drawn twice, as a square's is.
-fn random_shape(edit rng: random.Rng, sizes: [Expr], rank: Int) -> List<Expr> {
+pub fn random_shape(edit rng: random.Rng, sizes: [Expr], rank: Int) -> List<Expr> {
   List.filled_by(rank, _ => sizes[rng.below(sizes.size)])
 }
 
@@ -108,11 +117,11 @@ fn check_random_order(
   expect fault.map(what => "{shape} in the order {order}, {splitting}, {joining}: {what}") == none
 }
 
-fn numeric_sizes() -> List<Expr> {
+pub fn numeric_sizes() -> List<Expr> {
   [2, 2, 3, 3, 4, 5, 6, 8, 12, 64, 1080, 4096].map(size => constant(size))
 }
 
-fn unknown_sizes() -> List<Expr> {
+pub fn unknown_sizes() -> List<Expr> {
   h = unknown("H", 1, 128)
   [
     h,

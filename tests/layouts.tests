@@ -1,0 +1,108 @@
+// What has to hold of any array inside a larger one, however it's split and joined.
+import random
+import symsize { Expr, Values, constant, index, unknown }
+import ./arrays { Splitting, Way, join, product, reordered, split, steps_of }
+import ./formulas { Formula, parse, plain_value }
+import ./shapes { numeric_sizes, random_order, random_shape, some_assignments, unknown_sizes }
+
+// Where an array lies in a larger one. Only `order` says how the axes are rearranged.
+data Layout { shape: List<Expr>, padded: List<Expr>, starts: List<Int>, order: List<Int> }
+
+type Padding = unpadded | number | unknown
+
+fn random_layout(edit rng: random.Rng, shape: [Expr], paddings: [Padding]) -> Layout {
+  var padded = List<Expr>(), starts = List<Int>()
+  for size in shape {
+    more = [1, 1, 2, 3, 4, 8, 16, 128][rng.below(8)]
+    (wider, start) = match paddings[rng.below(paddings.size)] {
+      :unpadded => (size, 0)
+      :number => (size.add_int(more), rng.below(more + 1))
+      :unknown => (size.add([unknown("P", 0, 16), unknown("H", 1, 128)][rng.below(2)]), 0)
+    }
+
+    padded.push(wider)
+    starts.push(start)
+  }
+
+  own_order = List.filled_by(shape.size, axis => axis)
+  order = if rng.below(3) == 0 { own_order } else { random_order(edit rng, shape.size) }
+  Layout { shape, padded, starts, order }
+}
+
+// Each part of `i` plus its start, in the new order.
+fn Layout.places(self, i: Expr, splitting: Splitting) -> List<Expr> {
+  parts = split(i, @shape, splitting)
+  @order.map(axis => parts[axis].add_int(@starts[axis]))
+}
+
+fn Layout.new_shape(self) -> List<Expr> { reordered(@padded, @order) }
+
+// What goes wrong when the offset `j` is taken apart, if anything.
+fn Layout.fault_of_undoing(self, j: Expr, i: Expr, places: [Expr]) -> Text? {
+  for at, splitting in Splitting.all {
+    (again, way) = (split(j, @new_shape(), splitting), Way.all[at % 2])
+    if again != places { return "{j} splits into {again}, and not {places}" }
+    if join(again, @new_shape(), way) != j { return "{j} is joined in another form" }
+    parts = List.filled_by(
+      @shape.size,
+      axis => again[@order.find(axis) else never].sub_int(@starts[axis]),
+    )
+
+    back = join(parts, @shape, way)
+    if back != i { return "{i} comes back as {back}" }
+  }
+
+  none
+}
+
+// How the offset `j`, or a step of it, may leave the padded array, if it may.
+fn Layout.fault_of_range(self, j: Expr) -> Text? {
+  size = product(@padded)
+  if j.compare(:at_least, constant(0)) != :always { return "{j} may be negative" }
+  if j.compare(:less, size) != :always { return "{j} isn't known to be inside" }
+  for step in steps_of(j).filter(shapes.uses_index) {
+    if step.compare(:at_least, constant(0)) != :always { return "{step} may be negative" }
+    if step.compare(:at_most, size) != :always { return "{step} may be above the size" }
+  }
+
+  // Text has steps of its own, since a node `a + (b - c)` is written as `a + b - c`.
+  text = parse("{j}")
+  for values in some_assignments(product(@shape)) {
+    most = size.evaluate(values).to_int() else never
+    if not steps_using_index(text, values).all(n => 0 <= n <= most) {
+      return "the text {j} leaves the array for {values}"
+    }
+  }
+
+  none
+}
+
+fn steps_using_index(text: Formula, values: Values) -> List<Int> {
+  match text {
+    :name("i") => [values["i"]]
+    :name(_) | :number(_) => []
+    :apply(_, left, right) => {
+      inner = steps_using_index(left, values) + steps_using_index(right, values)
+      if inner.is_empty() { [] } else { inner + [plain_value(text, values) else never] }
+    }
+  }
+}
+
+fn check_layout(edit rng: random.Rng, layout: Layout) {
+  i = index("i", product(layout.shape))
+  (splitting, joining) = (Splitting.all[rng.below(5)], Way.all[rng.below(2)])
+  places = layout.places(i, splitting)
+  j = join(places, layout.new_shape(), joining)
+  fault = layout.fault_of_undoing(j, i, places) else layout.fault_of_range(j)
+  expect fault.map(what => "{layout}, {splitting}, {joining}: {what}") == none
+}
+
+test "an array keeps its axes inside any larger one, and its offset stays inside that" {
+  set_time_limit(120s)
+  sizes = each(numeric_sizes(), unknown_sizes(), numeric_sizes() + unknown_sizes())
+  var rng = random.new(17)
+  for round in 0..300 {
+    shape = random_shape(edit rng, sizes, 1 + round % 4)
+    check_layout(edit rng, random_layout(edit rng, shape, Padding.all))
+  }
+}
