@@ -8,7 +8,7 @@ import ./axes
 import ./division { divide, parts_of, reduced }
 import ./floors
 import ./poly { Poly, one, zero }
-import ./terms
+import ./terms { Split }
 import ./weight { exact_weight, weight }
 
 // Joining two digits starts by joining what's inside them. Digits this far inside are left apart.
@@ -278,8 +278,12 @@ fn Sum.without_quotient(self, use: Use) -> Poly? {
   }
 
   division = use.division
-  times = terms.long_division(use.times, division.divisor).quotient
+  Split { quotient: times, rest: padding } = terms.long_division(use.times, division.divisor)
   if times == zero { return none }
+
+  // A padded row is traded whole or not at all. `33*(i // 32) + i % 32` is lighter as
+  // `i + i // 32`, but that has lost its axes.
+  if division.is_of_index() and padding != zero { return none }
   from = division.divisor.mul(Poly.of_atom(:quotient(division)))
   remainder = parts_of(division).remainder
   if not @may_trade(use, times, remainder) { return none }
