@@ -7,6 +7,10 @@ pub fn product(sizes: [Expr]) -> Expr {
   total
 }
 
+pub fn rounded_up(size: Expr, step: Int) -> Expr {
+  size.add_int(step - 1).floor_div_int(step).mul_int(step)
+}
+
 pub fn reordered<T: Copy>(axes: [T], order: [Int]) -> List<T> { order.map(axis => axes[axis]) }
 
 // An array is split from its last axis or from its first, and what's left each time is found as a

@@ -1,6 +1,6 @@
 // Puts an array inside a larger one, and takes it out again.
 import symsize { Answer, Expr, constant, index, unknown }
-import ./arrays { join, split, steps_of }
+import ./arrays { join, rounded_up, split, steps_of }
 import ./helpers { bounds_of }
 
 // The offset of `i` when rows of this width are `pitch` apart.
@@ -74,4 +74,11 @@ test "a start that doesn't fit isn't taken to" {
   expect value_at(j.floor_div_int(33), 31) == 1 and value_at(j.floor_mod_int(33), 31) == 0
   expect value_at(j, 1023) == 1056
   expect j.compare(:less, constant(1056)) == Answer.unknown
+}
+
+test "rows that are rounded up keep their axes below a border" {
+  (h, w) = (unknown("H", 1, 4096), unknown("W", 1, 4096))
+  (i, pitch) = (index("i", h.mul(w)), rounded_up(w, 8))
+  j = i.floor_div(w).add_int(2).mul(pitch).add(i.floor_mod(w))
+  expect "{j.floor_div(pitch)}, {j.floor_mod(pitch)}" == "i // W + 2, i % W"
 }
