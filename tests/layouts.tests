@@ -1,23 +1,25 @@
 // What has to hold of any array inside a larger one, however it's split and joined.
 import random
 import symsize { Expr, Values, constant, index, unknown }
-import ./arrays { Splitting, Way, join, product, reordered, split, steps_of }
+import ./arrays { Splitting, Way, join, product, reordered, rounded_up, split, steps_of }
 import ./formulas { Formula, parse, plain_value }
 import ./shapes { numeric_sizes, random_order, random_shape, some_assignments, unknown_sizes }
 
 // Where an array lies in a larger one. Only `order` says how the axes are rearranged.
 data Layout { shape: List<Expr>, padded: List<Expr>, starts: List<Int>, order: List<Int> }
 
-type Padding = unpadded | number | unknown
+type Padding = unpadded | number | unknown | rounded
 
 fn random_layout(edit rng: random.Rng, shape: [Expr], paddings: [Padding]) -> Layout {
   var padded = List<Expr>(), starts = List<Int>()
   for size in shape {
     more = [1, 1, 2, 3, 4, 8, 16, 128][rng.below(8)]
+    step = [2, 3, 4, 8, 32][rng.below(5)]
     (wider, start) = match paddings[rng.below(paddings.size)] {
       :unpadded => (size, 0)
       :number => (size.add_int(more), rng.below(more + 1))
       :unknown => (size.add([unknown("P", 0, 16), unknown("H", 1, 128)][rng.below(2)]), 0)
+      :rounded => (rounded_up(size, step), 0)
     }
 
     padded.push(wider)
