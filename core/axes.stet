@@ -11,7 +11,18 @@ import ./terms { is_multiple }
 pub fn cuts_across(width: Poly, a: Poly) -> Bool {
   if step_of(a, width) is some(step) { return not lines_up(step, width) }
   strides = strides_of(a) else return false
+  is_cut(strides, width) and not has_start(a, width)
+}
+
+fn is_cut(strides: [Poly], width: Poly) -> Bool {
   strides.has(one) and not strides.all(stride => lines_up(stride, width))
+}
+
+// Whether one of the polynomial's divisions is part of the width, and so isn't an axis. An offset
+// has such a term if it starts some rows down, and its rows are rounded up.
+fn has_start(poly: Poly, width: Poly) -> Bool {
+  poly is :nested(nest)
+    and (terms.cofactor(width, nest.atom) != zero or has_start(nest.plus, width))
 }
 
 // The polynomial without whatever has been added to its axes, such as the `2*k + 2` in
