@@ -82,3 +82,10 @@ test "rows that are rounded up keep their axes below a border" {
   j = i.floor_div(w).add_int(2).mul(pitch).add(i.floor_mod(w))
   expect "{j.floor_div(pitch)}, {j.floor_mod(pitch)}" == "i // W + 2, i % W"
 }
+
+test "an array is known to be inside one whose count of tiles is rounded up" {
+  tiles = unknown("H", 1, 4096).add_int(7).floor_div_int(8)
+  width = unknown("W", 1, 4096).add_int(7).floor_div_int(8)
+  i = index("i", tiles.mul(width))
+  expect i.compare(:less, rounded_up(tiles, 4).mul(rounded_up(width, 4))) == Answer.always
+}
