@@ -3,7 +3,9 @@ import random
 import symsize { Expr, Values, constant, index, unknown }
 import ./arrays { Splitting, Way, join, product, reordered, rounded_up, split, steps_of }
 import ./formulas { Formula, parse, plain_value }
-import ./shapes { numeric_sizes, random_order, random_shape, some_assignments, unknown_sizes }
+import ./shapes {
+  numeric_sizes, random_order, random_shape, some_assignments, tiled_sizes, unknown_sizes,
+}
 
 // Where an array lies in a larger one. Only `order` says how the axes are rearranged.
 data Layout { shape: List<Expr>, padded: List<Expr>, starts: List<Int>, order: List<Int> }
@@ -105,6 +107,16 @@ test "an array keeps its axes inside any larger one, and its offset stays inside
   var rng = random.new(17)
   for round in 0..300 {
     shape = random_shape(edit rng, sizes, 1 + round % 4)
+    check_layout(edit rng, random_layout(edit rng, shape, Padding.all))
+  }
+}
+
+test "sizes that are expressions are padded as any others are" {
+  set_time_limit(300s)
+  (sizes, rounds) = (tiled_sizes(), 250)
+  var rng = random.new(18)
+  for round in 0..rounds {
+    shape = random_shape(edit rng, sizes, 2 + round % 3)
     check_layout(edit rng, random_layout(edit rng, shape, Padding.all))
   }
 }

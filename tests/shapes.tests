@@ -135,7 +135,7 @@ pub fn unknown_sizes() -> List<Expr> {
 }
 
 // Counts of tiles, and other sizes that are products or quotients.
-fn tiled_sizes() -> List<Expr> {
+pub fn tiled_sizes() -> List<Expr> {
   (h, w, tile) = (unknown("H", 1, 128), unknown("W", 1, 128), unknown("T", 1, 32))
   [
     h.add_int(7).floor_div_int(8),
