@@ -78,7 +78,6 @@ fn declared_limit(unknown: Frozen<Unknown>, side: Side) -> Limit? {
   Limit { scale: :constant(scale), slack: tight }
 }
 
-// Says that `dividend - divisor * quotient` is from 0 to `divisor - 1`.
 fn quotient_limit(division: Frozen<Division>, side: Side) -> Limit {
   claim every values: Values {
     if division.has_positive_divisor and Atom.quotient(division).allows(values) {
@@ -86,9 +85,37 @@ fn quotient_limit(division: Frozen<Division>, side: Side) -> Limit {
     }
   }
 
-  left = left_over(division)
-  slack = if side is :lower { division.divisor.add_int(-1).sub(left) } else { left }
-  Limit { scale: division.divisor, slack }
+  of_quotient(Poly.of_atom(:quotient(division)), division.dividend, division.divisor, side)
+}
+
+// Says that `a - b * quotient` is from 0 to `b - 1`.
+pub fn of_quotient(quotient: Poly, a: Poly, b: Poly, side: Side) -> Limit {
+  claim every values: Values {
+    if a.allows(values)
+        and b.allows(values)
+        and b.at(values) > 0
+        and quotient.gives(values, a.at(values).floor_div(b.at(values))) {
+      result.holds(values)
+    }
+  }
+
+  left = a.sub(b.mul(quotient))
+  Limit { scale: b, slack: if side is :lower { b.add_int(-1).sub(left) } else { left } }
+}
+
+// How many rows an index has, if it's declared to be below `rows * divisor`.
+pub fn rows_of(division: Frozen<Division>) -> Poly? {
+  claim every values: Values {
+    if Atom.quotient(division).allows(values) and result is some(rows) {
+      rows.allows(values) and Atom.quotient(division).at(values) < rows.at(values)
+    }
+  }
+
+  :nested(nest) = division.dividend else return none
+  :unknown(index) = nest.atom else return none
+  if nest.times != one or nest.plus != poly.zero or index.declared.step != 1 { return none }
+  if index.declared.high is :constant(_) or not division.has_positive_divisor { return none }
+  try terms.exact_quotient(index.declared.high.add(one), division.divisor)
 }
 
 fn below_divisor(division: Frozen<Division>) -> Limit {

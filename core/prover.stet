@@ -3,12 +3,13 @@
 // To show that `atom * times + plus` isn't negative, it puts the atom at whichever of its limits
 // makes the whole least, and goes on with what's left. A limit may be another expression, so
 // `size - index - 1` becomes 0 once the index is at its highest.
-import ./atom { Atom, Values }
+import ./atom { Atom, Division, Values }
 import ./factoring { groupings }
 import ./floors
 import ./interval { interval }
-import ./limits { Limit, Side, limits, tightened }
+import ./limits { Limit, Side, limits, rows_of, tightened }
 import ./poly { Nest, Poly, one, zero }
+import ./rounding { roundings }
 import ./samples { sampled_range }
 import ./terms { Split }
 
@@ -43,6 +44,7 @@ fn search(goal: Poly, edit effort: Int) -> Bool {
   effort -= 1
   tight = tightened(goal)
   :nested(nest) = tight else return false
+  if holds_unrounded(tight, nest.atom, edit effort) { return true }
   if is_curved(nest) and holds_along_curve(tight, nest.atom, edit effort) { return true }
   (rising, falling) = (nest.times, nest.times.neg())
   if search(rising, edit effort) {
@@ -60,13 +62,32 @@ fn search(goal: Poly, edit effort: Int) -> Bool {
     and holds_at_a_limit(tight, nest.atom, :upper, falling, edit effort)
 }
 
+// To show that `4*((h + 31) // 32)` rows hold an array, this puts `(h + 7) // 8` in their place.
+fn holds_unrounded(goal: Poly, atom: Atom, edit effort: Int) -> Bool {
+  decreases (max(effort, 0), 2)
+  claim effort <= old effort
+  claim if result {
+    every values: Values {
+      if goal.allows(values) and atom.allows(values) { goal.at(values) >= 0 }
+    }
+  }
+
+  for rounding in roundings(goal, atom) {
+    for side in Side.all {
+      if holds_from(goal, rounding.atom, rounding.limit(side), edit effort) { return true }
+    }
+  }
+
+  false
+}
+
 // Whether the goal has a higher power of its first atom.
 fn is_curved(goal: Nest) -> Bool { goal.times is :nested(inner) and inner.atom == goal.atom }
 
 // What multiplies a power's atom isn't its slope: `n*(n - 4) + 3` rises from `n = 3` on, though
 // `n - 4` doesn't start out positive. So this measures from a limit, as in `(n - 3)*(n - 1)`.
 fn holds_along_curve(goal: Poly, atom: Atom, edit effort: Int) -> Bool {
-  decreases (max(effort, 0), 1)
+  decreases (max(effort, 0), 2)
   claim effort <= old effort
   claim if result {
     every values: Values {
@@ -76,13 +97,41 @@ fn holds_along_curve(goal: Poly, atom: Atom, edit effort: Int) -> Bool {
 
   for side in Side.all {
     for limit in limits(atom, side) {
-      Split { quotient, rest } = terms.long_division(goal, limit.slack)
-      if quotient == zero or quotient == goal { continue }
-      if search(rest, edit effort) and search(quotient, edit effort) { return true }
+      if holds_from(goal, atom, limit, edit effort) { return true }
     }
   }
 
   false
+}
+
+// Shows that the goal holds with the atom at this limit, and grows as the atom moves away from it.
+fn holds_from(goal: Poly, atom: Atom, limit: Limit, edit effort: Int) -> Bool {
+  decreases (max(effort, 0), 1)
+  claim effort <= old effort
+  claim if result {
+    every values: Values {
+      if goal.allows(values) and limit.holds(values) { goal.at(values) >= 0 }
+    }
+  }
+
+  // Each power of the atom needs the limit's scale, or it wouldn't all divide out.
+  var scaled = goal, lower = goal
+  for _ in 0..terms.size(goal) {
+    invariant every values: Values {
+      if goal.allows(values) and limit.holds(values) {
+        scaled.allows(values) and (scaled.at(values) >= 0) == (goal.at(values) >= 0)
+      }
+    }
+
+    lower = terms.cofactor(lower, atom)
+    if lower == zero or limit.scale is :nested(_) { break }
+    scaled = scaled.mul(limit.scale)
+  }
+
+  leader = terms.cofactor(limit.slack, atom).mul(Poly.of_atom(atom))
+  Split { quotient, rest } = terms.long_division_led_by(leader, scaled, limit.slack)
+  if quotient == zero or quotient == goal { return false }
+  search(rest, edit effort) and search(quotient, edit effort)
 }
 
 // `slope` is how fast the goal grows as the atom moves away from that side.
@@ -100,8 +149,9 @@ fn holds_at_a_limit(goal: Poly, atom: Atom, side: Side, slope: Poly, edit effort
     }
   }
 
-  if atom is :quotient(_) and slope != one and holds_in_strides(goal, slope, edit effort) {
-    return true
+  if atom is :quotient(division) {
+    if side is :upper and holds_in_last_row(goal, division, slope, edit effort) { return true }
+    if slope != one and holds_in_strides(goal, slope, edit effort) { return true }
   }
 
   for limit in limits(atom, side) {
@@ -109,6 +159,36 @@ fn holds_at_a_limit(goal: Poly, atom: Atom, side: Side, slope: Poly, edit effort
   }
 
   false
+}
+
+// An index's row is below the number of rows. The quotient's own limit says so too, but only after
+// the goal has been multiplied by the width, which hides how a padded array's sizes compare.
+fn holds_in_last_row(
+  goal: Poly,
+  division: Frozen<Division>,
+  slope: Poly,
+  edit effort: Int,
+) -> Bool {
+  decreases (max(effort, 0), 1)
+  claim effort <= old effort
+  claim if result {
+    every values: Values {
+      if goal.allows(values)
+          and Atom.quotient(division).allows(values)
+          and slope.allows(values)
+          and slope.at(values) >= 0 {
+        goal.at(values) >= 0
+      }
+    }
+  }
+
+  rows = rows_of(division) else return false
+
+  // Rows that keep their width are left to that limit, unless the goal counts them.
+  is_counted = rows is :nested(nest) and terms.cofactor(goal, nest.atom) != zero
+  if not is_counted and terms.is_multiple(slope, terms.primitive(division.divisor)) { return false }
+  slack = rows.add_int(-1).sub(Poly.of_atom(:quotient(division)))
+  search(at_limit(goal, slope, Limit { scale: one, slack }), edit effort)
 }
 
 // A quotient's limits have a little slack, which a stride would multiply. So to show that

@@ -178,12 +178,19 @@ pub spec fn Split.splits(self, dividend: Poly, divisor: Poly) -> Bool {
 pub fn long_division(dividend: Poly, divisor: Poly) -> Split {
   claim result.splits(dividend, divisor)
 
+  long_division_led_by(divisor, dividend, divisor)
+}
+
+// The same, but each round cancels terms against the leading term of `leader`.
+pub fn long_division_led_by(leader: Poly, dividend: Poly, divisor: Poly) -> Split {
+  claim result.splits(dividend, divisor)
+
   var quotient = zero, rest = dividend
   for _ in 0..max_division_rounds {
     // The split is exact after every round, so it's safe to stop at any of them.
     invariant Split { quotient, rest }.splits(dividend, divisor)
 
-    part = over_leading_term(rest, divisor)
+    part = over_leading_term(rest, leader)
     if part == zero { break }
     quotient = quotient.add(part)
     rest = rest.sub(divisor.mul(part))

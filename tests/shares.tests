@@ -70,7 +70,7 @@ test "most bounds are tight" {
 test "most true comparisons are found" {
   set_time_limit(120s)
   (world, tries, misses) =
-    each((World.signed, 3456, 290), (:indexes, 4330, 244), (:offsets, 4330, 246))
+    each((World.signed, 3456, 290), (:indexes, 4330, 244), (:offsets, 4330, 244))
   (unknowns, assignments) = (world.unknowns(), world.assignments())
   var rng = random.new(11), tally = Tally {}
   for round in 0..2000 {
