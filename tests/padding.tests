@@ -89,3 +89,11 @@ test "an array is known to be inside one whose count of tiles is rounded up" {
   i = index("i", tiles.mul(width))
   expect i.compare(:less, rounded_up(tiles, 4).mul(rounded_up(width, 4))) == Answer.always
 }
+
+test "no step outgrows the array when rows of a cropped width start below a border" {
+  (h, width) = (unknown("H", 1, 4096), unknown("L", 3, 999).sub_int(2))
+  j = index("i", h.mul(width)).add(width)
+  for step in steps_of(j).filter(step => "{step}".contains("i")) {
+    expect ("{step}", step.compare(:at_most, h.add_int(1).mul(width))) == ("{step}", Answer.always)
+  }
+}
