@@ -3,9 +3,7 @@ import random
 import symsize { Expr, Values, constant, index, unknown }
 import ./arrays { Splitting, Way, join, product, reordered, rounded_up, split, steps_of }
 import ./formulas { Formula, parse, plain_value }
-import ./shapes {
-  numeric_sizes, random_order, random_shape, some_assignments, tiled_sizes, unknown_sizes,
-}
+import ./shapes { random_order, random_shape, some_assignments }
 
 // Where an array lies in a larger one. Only `order` says how the axes are rearranged.
 data Layout { shape: List<Expr>, padded: List<Expr>, starts: List<Int>, order: List<Int> }
@@ -103,7 +101,11 @@ fn check_layout(edit rng: random.Rng, layout: Layout) {
 
 test "an array keeps its axes inside any larger one, and its offset stays inside that" {
   set_time_limit(120s)
-  sizes = each(numeric_sizes(), unknown_sizes(), numeric_sizes() + unknown_sizes())
+  sizes = each(
+    shapes.numeric_sizes(),
+    shapes.unknown_sizes(),
+    shapes.numeric_sizes() + shapes.unknown_sizes(),
+  )
   var rng = random.new(17)
   for round in 0..300 {
     shape = random_shape(edit rng, sizes, 1 + round % 4)
@@ -113,10 +115,22 @@ test "an array keeps its axes inside any larger one, and its offset stays inside
 
 test "sizes that are expressions are padded as any others are" {
   set_time_limit(300s)
-  (sizes, rounds) = (tiled_sizes(), 250)
+  (sizes, rounds) =
+    each((shapes.tiled_sizes(), 250), (shapes.padded_sizes(), 200), (shapes.tangled_sizes(), 100))
   var rng = random.new(18)
   for round in 0..rounds {
     shape = random_shape(edit rng, sizes, 2 + round % 3)
     check_layout(edit rng, random_layout(edit rng, shape, Padding.all))
+  }
+}
+
+// Such an array's axes can't be told apart, so only its offset's range is checked.
+test "an array of one cell stays inside any larger one" {
+  set_time_limit(120s)
+  var rng = random.new(19)
+  for round in 0..400 {
+    layout = random_layout(edit rng, List.filled(1 + round % 3, constant(1)), Padding.all)
+    places = layout.places(index("i", constant(1)), Splitting.all[rng.below(5)])
+    expect layout.fault_of_range(join(places, layout.new_shape(), Way.all[rng.below(2)])) == none
   }
 }

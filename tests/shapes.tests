@@ -153,7 +153,7 @@ pub fn tiled_sizes() -> List<Expr> {
 }
 
 // Sizes that have been padded or cropped.
-fn padded_sizes() -> List<Expr> {
+pub fn padded_sizes() -> List<Expr> {
   (h, w) = (unknown("H", 1, 128), unknown("W", 1, 128))
   [
     h.add_int(2),
@@ -167,7 +167,7 @@ fn padded_sizes() -> List<Expr> {
 }
 
 // The sizes of convolutions' outputs, and other sums of unknowns and divisions.
-fn tangled_sizes() -> List<Expr> {
+pub fn tangled_sizes() -> List<Expr> {
   (h, w) = (unknown("H", 1, 128), unknown("W", 1, 128))
   [
     h.sub(unknown_between("K", constant(1), h)).add_int(1),
