@@ -36,11 +36,18 @@ pub fn roundings(poly: Poly, atom: Atom) -> List<Rounding> {
 
   if atom is :unknown(_) { return [] }
   var found = List<Rounding>()
-  for other in terms.atoms(poly) {
+  for other in terms.atoms(poly).flat_map(divisions_behind) {
     if (rounding(other, atom) else rounding(atom, other)) is some(each) { found.push(each) }
   }
 
   found
+}
+
+// An index brings in the divisions in its size, once it's put at its limit.
+fn divisions_behind(atom: Atom) -> List<Atom> {
+  claim every other in result { terms.is_in(other, Poly.of_atom(atom)) }
+
+  if atom is :unknown(unknown) { terms.atoms(unknown.declared.high) } else { [atom] }
 }
 
 fn rounding(fine: Atom, coarse: Atom) -> Rounding? {
