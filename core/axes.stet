@@ -1,5 +1,5 @@
 // Recognizes the indexes and offsets of arrays, which have to keep their forms.
-import ./atom { Declaration, Values }
+import ./atom { Atom, Declaration, Unknown, Values }
 import ./number
 import ./poly { Poly, nested, one, zero }
 import ./range { Range }
@@ -72,6 +72,17 @@ fn strides_of(poly: Poly) -> List<Poly>? {
   }
 
   if rest == zero { strides } else { none }
+}
+
+// The index that the atom is, or is an axis of. An index is an unknown that's declared from 0.
+pub fn index_in(atom: Atom) -> Frozen<Unknown>? {
+  match atom {
+    :unknown(unknown) => if unknown.declared.low == zero { unknown } else { none }
+    :quotient(division) | :remainder(division) => {
+      :nested(nest) = division.dividend else return none
+      if division.is_of_index() { index_in(nest.atom) } else { none }
+    }
+  }
 }
 
 // Whether the term is an index's axis times its stride.

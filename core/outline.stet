@@ -3,6 +3,7 @@ import ./atom { Atom, Unknown, Values, depth_of, explain_division }
 import ./factoring { Grouping, groupings }
 import ./floors
 import ./number { Number }
+import ./offsets { has_plain_start, is_offset, uses_index }
 import ./poly { Poly, one, zero }
 import ./restoring { Operands }
 import ./samples { sampled_range }
@@ -43,6 +44,34 @@ pub spec fn Outline.computes(self, poly: Poly) -> Bool {
 }
 
 pub fn outline(poly: Poly) -> Outline {
+  claim result.computes(poly)
+
+  shortest = shortest_outline(poly)
+  index = offsets.index_of(poly) else return shortest
+  if stays_inside(shortest, index) { return shortest }
+
+  // The start comes first, and then one axis is added at a time, as in `w - 2 + i`.
+  axis = offsets.last_axis(poly, index) else return shortest
+  (part, stride) = (Poly.of_atom(axis), terms.cofactor(poly, axis))
+  last = part.mul(stride)
+  if last == poly { ordered_product(stride, part) } else { :binary(:add, poly.sub(last), last) }
+}
+
+// Whether the operands of an offset's last step are smaller offsets.
+fn stays_inside(step: Outline, index: Frozen<Unknown>) -> Bool {
+  match step {
+    // A sum on the right gets no parentheses, so the text adds its terms to the left one by one.
+    :binary(:add, left, right) =>
+      is_offset(left, index) and is_offset(right, index) and has_plain_start(right, index)
+    :binary(:sub, left, right) =>
+      is_offset(left, index) and is_offset(right.neg(), index) and not uses_index(right, index)
+    :binary(:mul, left, right) => is_offset(left, index) and is_offset(right, index)
+    :neg(_) => false
+    else => true
+  }
+}
+
+fn shortest_outline(poly: Poly) -> Outline {
   claim result.computes(poly)
 
   if poly is :constant(n) { return :constant(n) }
