@@ -1,6 +1,6 @@
 // Puts an array inside a larger one, and takes it out again.
 import symsize { Answer, Expr, constant, index, unknown }
-import ./arrays { join, rounded_up, split, steps_of }
+import ./arrays { join, product, rounded_up, split, steps_of }
 import ./helpers { bounds_of }
 
 // The offset of `i` when rows of this width are `pitch` apart.
@@ -96,4 +96,19 @@ test "no step outgrows the array when rows of a cropped width start below a bord
   for step in steps_of(j).filter(step => "{step}".contains("i")) {
     expect ("{step}", step.compare(:at_most, h.add_int(1).mul(width))) == ("{step}", Answer.always)
   }
+}
+
+test "no step of the text is negative when rows are rounded up by negating twice" {
+  (b, h, w) = (unknown("B", 1, 128), unknown("H", 1, 128), unknown("W", 1, 128))
+  pitch = w.neg().floor_div_int(8).neg().mul_int(8)
+  parts = split(index("i", product([b, h, w])), [b, h, w])
+  j = join([parts[1], parts[0], parts[2]], [h, b, pitch])
+  expect not "{j}".contains("*-8*")
+}
+
+test "a pitch that's rounded up by a remainder is the same in the offset as it is alone" {
+  d = unknown("D", 8, 4096, multiple_of: 8)
+  (shape, pitch) = ([constant(5), constant(2), d], d.add(d.neg().floor_mod_int(3)))
+  (parts, padded) = (split(index("i", product(shape)), shape), [constant(5), constant(3), pitch])
+  expect "{split(join(parts, padded, :strided), padded)}" == "{parts}"
 }
