@@ -8,9 +8,12 @@ import ./shapes { random_order, random_shape, some_assignments }
 // Where an array lies in a larger one. Only `order` says how the axes are rearranged.
 data Layout { shape: List<Expr>, padded: List<Expr>, starts: List<Int>, order: List<Int> }
 
-type Padding = unpadded | number | unknown | rounded
+type Padding = unpadded | number | unknown | rounded | rounded_by_negating | rounded_by_remainder
 
-fn random_layout(edit rng: random.Rng, shape: [Expr], paddings: [Padding]) -> Layout {
+// Only a number gives room for a start, so that's drawn more often.
+const paddings: List<Padding> = Padding.all + [:unpadded, :number, :number]
+
+fn random_layout(edit rng: random.Rng, shape: [Expr]) -> Layout {
   var padded = List<Expr>(), starts = List<Int>()
   for size in shape {
     more = [1, 1, 2, 3, 4, 8, 16, 128][rng.below(8)]
@@ -20,6 +23,8 @@ fn random_layout(edit rng: random.Rng, shape: [Expr], paddings: [Padding]) -> La
       :number => (size.add_int(more), rng.below(more + 1))
       :unknown => (size.add([unknown("P", 0, 16), unknown("H", 1, 128)][rng.below(2)]), 0)
       :rounded => (rounded_up(size, step), 0)
+      :rounded_by_negating => (size.neg().floor_div_int(step).neg().mul_int(step), 0)
+      :rounded_by_remainder => (size.add(size.neg().floor_mod_int(step)), 0)
     }
 
     padded.push(wider)
@@ -109,18 +114,22 @@ test "an array keeps its axes inside any larger one, and its offset stays inside
   var rng = random.new(17)
   for round in 0..300 {
     shape = random_shape(edit rng, sizes, 1 + round % 4)
-    check_layout(edit rng, random_layout(edit rng, shape, Padding.all))
+    check_layout(edit rng, random_layout(edit rng, shape))
   }
 }
 
 test "sizes that are expressions are padded as any others are" {
   set_time_limit(300s)
-  (sizes, rounds) =
-    each((shapes.tiled_sizes(), 250), (shapes.padded_sizes(), 200), (shapes.tangled_sizes(), 100))
+  (sizes, rounds) = each(
+    (shapes.tiled_sizes(), 250),
+    (shapes.padded_sizes(), 200),
+    (shapes.tangled_sizes(), 100),
+    (shapes.negated_sizes(), 150),
+  )
   var rng = random.new(18)
   for round in 0..rounds {
     shape = random_shape(edit rng, sizes, 2 + round % 3)
-    check_layout(edit rng, random_layout(edit rng, shape, Padding.all))
+    check_layout(edit rng, random_layout(edit rng, shape))
   }
 }
 
@@ -129,7 +138,7 @@ test "an array of one cell stays inside any larger one" {
   set_time_limit(120s)
   var rng = random.new(19)
   for round in 0..400 {
-    layout = random_layout(edit rng, List.filled(1 + round % 3, constant(1)), Padding.all)
+    layout = random_layout(edit rng, List.filled(1 + round % 3, constant(1)))
     places = layout.places(index("i", constant(1)), Splitting.all[rng.below(5)])
     expect layout.fault_of_range(join(places, layout.new_shape(), Way.all[rng.below(2)])) == none
   }

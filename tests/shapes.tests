@@ -183,7 +183,7 @@ pub fn tangled_sizes() -> List<Expr> {
 }
 
 // Sizes that are positive, but are worked out from numbers that aren't.
-fn negated_sizes() -> List<Expr> {
+pub fn negated_sizes() -> List<Expr> {
   (h, w, tile) = (unknown("H", 1, 128), unknown("W", 1, 128), unknown("T", 1, 32))
   [
     h.neg().floor_div_int(8).neg(),
