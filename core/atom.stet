@@ -178,6 +178,11 @@ pub fn Division.is_of_index(self) -> Bool {
   @has_positive_divisor and @quotient.range.low.sign() >= 0
 }
 
+// Whether its quotient is always negative, as when a size is rounded up by `-(-h // 8)`.
+pub fn Division.is_of_negated_size(self) -> Bool {
+  @has_positive_divisor and @quotient.range.high.sign() < 0
+}
+
 pub fn Atom.summary(self) -> read Summary {
   match self {
     :unknown(unknown) => unknown.summary

@@ -216,10 +216,11 @@ fn Sum.reducing_offers(self) -> List<Poly> {
 
 // Whether to trade one part of a division for its dividend and its other part. An index's axis is
 // only traded if one of those would cancel. `3*(i % 4) + i // 4` is lighter as `3*i - 11*(i // 4)`,
-// but that can't be split into its axes again, and its terms outgrow the array.
+// but that can't be split into its axes again, and its terms outgrow the array. The same goes
+// for a size that's rounded up, which has to have one form in every stride.
 fn Sum.may_trade(self, use: Use, times: Poly, other_part: Poly) -> Bool {
   dividend = use.division.dividend
-  not use.division.is_of_index()
+  not (use.division.is_of_index() or use.division.is_of_negated_size())
     or @has(times.mul(other_part))
     or @has(times.mul(dividend).neg())
     or @rules_out_axes(use, other_part)

@@ -157,8 +157,14 @@ fn outline_grouping(poly: Poly, grouping: Grouping) -> Outline {
 // rounded up as `-(-h // 8)` has one, and the minus sign has to stay with it. Otherwise an offset
 // would be written `column - row*((-h) // 8)`, with a step below 0.
 fn hides_its_sign(poly: Poly) -> Bool {
-  terms.atoms(poly).any(atom => atom is :quotient(_) and atom.summary().range.high.sign() <= 0)
+  terms.atoms(poly).any(atom => atom is :quotient(_) and is_negated_in(poly, atom))
     and seems_never_negative(poly)
+}
+
+// `(h - 129) // 8` is never positive either, but it's kept as another quotient less a number.
+fn is_negated_in(poly: Poly, quotient: Atom) -> Bool {
+  quotient.summary().range.high.sign() <= 0
+    or (terms.terms(poly).size > 1 and seems_never_negative(terms.cofactor(poly, quotient).neg()))
 }
 
 fn seems_never_negative(poly: Poly) -> Bool {

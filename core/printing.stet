@@ -24,6 +24,23 @@ pub fn binding_of(tree: Syntax) -> Binding {
   }
 }
 
+// Without parentheses, `row*(-8*((-w) // 8))` would have `row*-8` as a step.
+pub fn needed_on_right(operator: Operator, right: Syntax) -> Binding {
+  if operator is :mul and coefficient_sign(right) < 0 { :word } else { notation(operator).3 }
+}
+
+// The sign of the number that a product's text starts with, or 0 if it starts some other way.
+fn coefficient_sign(tree: Syntax) -> Int {
+  claim -1 <= result <= 1
+
+  match tree {
+    :constant(n) => n.sign()
+    :neg(inner) => -coefficient_sign(inner)
+    :binary(:mul, left, _) => coefficient_sign(left)
+    else => 0
+  }
+}
+
 // Writes the tree as an operand that has to hold together at least this tightly.
 pub fn written(tree: Syntax, needed: Binding = :sum) -> Text {
   claim result == spelled(tree, needed)
@@ -33,8 +50,8 @@ pub fn written(tree: Syntax, needed: Binding = :sum) -> Text {
     :unknown(name) => if is_word(name) { name } else { "({name})" }
     :neg(inner) => "-{written(inner, :product)}"
     :binary(operator, left, right) => {
-      (symbol, _, on_left, on_right) = notation(operator)
-      "{written(left, on_left)}{symbol}{written(right, on_right)}"
+      (symbol, _, on_left, _) = notation(operator)
+      "{written(left, on_left)}{symbol}{written(right, needed_on_right(operator, right))}"
     }
   }
 
@@ -52,8 +69,8 @@ pub spec fn bare(tree: Syntax) -> [u8] {
     :unknown(name) => if is_word(name) { name.bytes } else { ['('] + name.bytes + [')'] }
     :neg(inner) => ['-'] + spelled(inner, :product)
     :binary(operator, left, right) => {
-      (symbol, _, on_left, on_right) = notation(operator)
-      spelled(left, on_left) + symbol.bytes + spelled(right, on_right)
+      (symbol, _, on_left, _) = notation(operator)
+      spelled(left, on_left) + symbol.bytes + spelled(right, needed_on_right(operator, right))
     }
   }
 }

@@ -1,7 +1,7 @@
 // Proves that Python reads a tree's text as the tree's value.
 import ./atom { Values }
 import ./outline { Operator }
-import ./printing { Binding, bare, binding_of, notation, spelled }
+import ./printing { Binding, bare, binding_of, needed_on_right, notation, spelled }
 import ./python {
   Outside, Sum, Waiting, is_in_word, is_name, is_word, new_term, read_operand, read_operator,
   scaled, use_operand, value_of, word_size, word_value,
@@ -70,7 +70,8 @@ proof fn reads_bare(tree: Syntax, rest: [u8], waiting: Waiting, outside: Outside
     :unknown(name) => reads_word(name, tree.at(values), rest, waiting, outside, values)
     :neg(inner) => reads_spelled(inner, :product, rest, waiting.negated(), outside, values)
     :binary(operator, left, right) => {
-      (symbol, _, on_left, on_right) = notation(operator)
+      (symbol, _, on_left, _) = notation(operator)
+      on_right = needed_on_right(operator, right)
       (a, b) = (left.at(values), right.at(values))
       after_left = symbol.bytes + spelled(right, on_right) + rest
       next = waiting_after(operator, a, waiting)

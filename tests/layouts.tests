@@ -69,7 +69,10 @@ fn Layout.fault_of_range(self, j: Expr) -> Text? {
   if j.compare(:less, size) != :always { return "{j} isn't known to be inside" }
   for step in steps_of(j).filter(shapes.uses_index) {
     if step.compare(:at_least, constant(0)) != :always { return "{step} may be negative" }
-    if step.compare(:at_most, size) != :always { return "{step} may be above the size" }
+    if step.compare(:at_most, size) == :always { continue }
+    if not shapes.has_tangles(@shape) or shapes.is_seen_above(step, size, product(@shape)) {
+      return "{step} may be above the size"
+    }
   }
 
   // Text has steps of its own, since a node `a + (b - c)` is written as `a + b - c`.

@@ -34,20 +34,25 @@ fn fault_of(
   fills_array = size.node() is :constant(_) and i.bounds() == plain.bounds()
   if fills_array and j.bounds() != i.bounds() { return "{j} has other bounds" }
 
-  // A product of several tangled sizes may be too much for `compare`, so then values are tried.
+  // Where `compare` can't place a step of a tangle, values are tried.
   compound = shape.filter(axis => axis.node() is :binary(..) | :neg(_))
-  has_tangles = compound.count(axis => (tangled_sizes() + negated_sizes()).has(axis)) > 1
   for step in steps_of(j) {
     // A size that's an expression has steps of its own, such as `H + 7`, whatever its array does.
     if not compound.is_empty() and not uses_index(step) { continue }
     if step.compare(:at_least, constant(0)) != :always { return "{step} may be negative" }
     if step.compare(:at_most, size) == :always { continue }
-    if (is_plain and not has_tangles) or is_seen_above(step, size) {
+    if (is_plain and not has_tangles(shape)) or is_seen_above(step, size, size) {
       return "{step} may be above the size"
     }
   }
 
   none
+}
+
+// A product of several tangled sizes may be too much for `compare`.
+pub fn has_tangles(shape: [Expr]) -> Bool {
+  tangled = (tangled_sizes() + negated_sizes()).filter(size => size.node() is :binary(..) | :neg(_))
+  shape.count(size => tangled.has(size)) > 1
 }
 
 pub fn uses_index(expr: Expr) -> Bool {
@@ -80,10 +85,10 @@ pub fn some_assignments(size: Expr) -> List<Values> {
   all
 }
 
-fn is_seen_above(step: Expr, size: Expr) -> Bool {
+pub fn is_seen_above(step: Expr, most: Expr, size: Expr) -> Bool {
   for values in some_assignments(size) {
     value = step.evaluate(values) catch :not_allowed("i") { continue }
-    if value.compare(size.evaluate(values)) > 0 { return true }
+    if value.compare(most.evaluate(values)) > 0 { return true }
   }
 
   false
