@@ -257,3 +257,12 @@ test "six reshapes of an array of unknown size are built in seconds" {
 
   expect at.compare(:at_least, constant(0)) == Answer.always
 }
+
+test "an offset of a square of tiles comes back when it's reordered again" {
+  q = unknown("W", 1, 4096).sub_int(1).floor_div(unknown("T", 1, 64)).add_int(1)
+  (shape, turned) = ([q, q, constant(3)], [q, constant(3), q])
+  j = join(reordered(split(index("i", product(shape)), shape, :strided), [1, 2, 0]), turned)
+  k = join(reordered(split(j, shape, :strided), [1, 2, 0]), turned)
+  back = join(reordered(split(k, turned, :strided), [2, 0, 1]), shape)
+  expect back == j and "{back}".size == 77
+}
