@@ -257,6 +257,28 @@ test "an offset is given back when it's reordered as any other shape of its size
   }
 }
 
+test "an offset is given back in any order of a shape that has one count of tiles twice" {
+  set_time_limit(300s)
+  (w, tile) = (unknown("W", 1, 128), unknown("T", 1, 32))
+  count = each(
+    w.sub_int(1).floor_div(tile).add_int(1),
+    w.neg().floor_div(tile).neg(),
+    w.floor_div_int(2).add_int(1),
+    w.add_int(7).floor_div_int(8),
+  )
+
+  turns: List<List<Int>> = [[1, 2, 0], [2, 0, 1]]
+  for shape in [[count, count, constant(3)], [count, tile, count]] {
+    parts = split(index("i", product(shape)), shape)
+    for first in turns {
+      j = join(reordered(parts, first), reordered(shape, first))
+      for second in turns {
+        expect fault_of(j, shape, second, :strided, :repeated, [:from_first, :strided]) == none
+      }
+    }
+  }
+}
+
 test "an offset is given back when it's split by any width and joined" {
   set_time_limit(120s)
   sizes = each(numeric_sizes(), unknown_sizes(), numeric_sizes() + unknown_sizes())
