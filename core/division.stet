@@ -3,6 +3,7 @@
 import ./atom { Atom, Division, Values, explain_division }
 import ./axes { axes_in, cuts_across, sole_index_size }
 import ./bounds { bounds, quick_bounds }
+import ./factoring { sums_dividing }
 import ./floors
 import ./number { Number }
 import ./poly { Poly, one, zero }
@@ -220,7 +221,7 @@ fn by_common_factor(a: Poly, b: Poly, factor: Poly, depth: RuleDepth) -> Parts? 
   parts
 }
 
-// The strides of a dividend's atoms, and a divisor's own atoms and shared numbers, largest first.
+// The strides of a dividend's atoms, and a divisor's own factors and shared numbers, largest first.
 fn likely_factors(a: Poly, b: Poly) -> List<Poly> {
   claim every factor in result {
     terms.is_made_from(factor, a) or terms.is_made_from(factor, b)
@@ -240,8 +241,11 @@ fn likely_factors(a: Poly, b: Poly) -> List<Poly> {
   }
 
   for atom in terms.atoms(b) {
-    if Poly.of_atom(atom) != b { factors.push_unique(Poly.of_atom(atom)) }
+    factor = terms.primitive(Poly.of_atom(atom))
+    if factor != b { factors.push_unique(factor) }
   }
+
+  for factor in sums_dividing(b) { factors.push_unique(factor) }
 
   factors + shared_numbers(a, b).map(n => Poly.constant(n))
 }

@@ -35,6 +35,16 @@ pub fn groupings(poly: Poly) -> List<Grouping> {
   found
 }
 
+// Some sums that are factors of the polynomial, as `q + 1` is of `3*q + 3` and of `q*q + 2*q + 1`.
+pub fn sums_dividing(poly: Poly) -> List<Poly> {
+  claim every factor in result { is_made_from(factor, poly) }
+
+  if terms.terms(poly).size < 2 { return [] }
+  (likely_factors(poly) + [terms.primitive(poly)]).filter(
+    factor => factor != poly and terms.terms(factor).size > 1 and terms.is_multiple(poly, factor)
+  )
+}
+
 // The coefficients' common divisor, and each atom that's in a product, and what multiplies it. In
 // `h*w + 2*h + 2*w + 4`, `h` is multiplied by `w + 2`.
 fn likely_factors(poly: Poly) -> List<Poly> {
