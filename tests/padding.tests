@@ -112,3 +112,10 @@ test "a pitch that's rounded up by a remainder is the same in the offset as it i
   (parts, padded) = (split(index("i", product(shape)), shape), [constant(5), constant(3), pitch])
   expect "{split(join(parts, padded, :strided), padded)}" == "{parts}"
 }
+
+test "a transposed offset is put in longer rows, and taken out again" {
+  i = index("i", constant(18))
+  at = i.floor_mod_int(6).mul_int(3).add(i.floor_div_int(6))
+  j = pitched(at, 6, 10)
+  expect j.floor_div_int(10).mul_int(6).add(j.floor_mod_int(10)) == at
+}
