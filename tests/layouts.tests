@@ -46,10 +46,12 @@ fn Layout.new_shape(self) -> List<Expr> { reordered(@padded, @order) }
 
 // What goes wrong when the offset `j` is taken apart, if anything.
 fn Layout.fault_of_undoing(self, j: Expr, i: Expr, places: [Expr]) -> Text? {
+  // The parts of an offset may be tangles, which only keep their values.
+  is_plain = i.node() is :unknown(_)
   for at, splitting in Splitting.all {
     (again, way) = (split(j, @new_shape(), splitting), Way.all[at % 2])
-    if again != places { return "{j} splits into {again}, and not {places}" }
-    if join(again, @new_shape(), way) != j { return "{j} is joined in another form" }
+    if is_plain and again != places { return "{j} splits into {again}, and not {places}" }
+    if is_plain and join(again, @new_shape(), way) != j { return "{j} is joined in another form" }
     parts = List.filled_by(
       @shape.size,
       axis => again[@order.find(axis) else never].sub_int(@starts[axis]),
@@ -98,8 +100,8 @@ fn steps_using_index(text: Formula, values: Values) -> List<Int> {
   }
 }
 
-fn check_layout(edit rng: random.Rng, layout: Layout) {
-  i = index("i", product(layout.shape))
+fn check_layout(edit rng: random.Rng, i: Expr, shape: [Expr]) {
+  layout = random_layout(edit rng, shape)
   (splitting, joining) = (Splitting.all[rng.below(5)], Way.all[rng.below(2)])
   places = layout.places(i, splitting)
   j = join(places, layout.new_shape(), joining)
@@ -117,7 +119,7 @@ test "an array keeps its axes inside any larger one, and its offset stays inside
   var rng = random.new(17)
   for round in 0..300 {
     shape = random_shape(edit rng, sizes, 1 + round % 4)
-    check_layout(edit rng, random_layout(edit rng, shape))
+    check_layout(edit rng, index("i", product(shape)), shape)
   }
 }
 
@@ -132,7 +134,18 @@ test "sizes that are expressions are padded as any others are" {
   var rng = random.new(18)
   for round in 0..rounds {
     shape = random_shape(edit rng, sizes, 2 + round % 3)
-    check_layout(edit rng, random_layout(edit rng, shape))
+    check_layout(edit rng, index("i", product(shape)), shape)
+  }
+}
+
+test "an offset is given back from any larger array" {
+  set_time_limit(300s)
+  (sizes, rounds) = each((shapes.numeric_sizes(), 600), (shapes.unknown_sizes(), 100))
+  var rng = random.new(20)
+  for round in 0..rounds {
+    shape = random_shape(edit rng, sizes, 2 + round % 2)
+    at = shapes.random_offset(edit rng, shape)
+    check_layout(edit rng, at, reordered(shape, random_order(edit rng, shape.size)))
   }
 }
 

@@ -105,7 +105,7 @@ pub fn random_shape(edit rng: random.Rng, sizes: [Expr], rank: Int) -> List<Expr
   List.filled_by(rank, _ => sizes[rng.below(sizes.size)])
 }
 
-fn random_offset(edit rng: random.Rng, shape: [Expr]) -> Expr {
+pub fn random_offset(edit rng: random.Rng, shape: [Expr]) -> Expr {
   order = random_order(edit rng, shape.size)
   join(reordered(split(index("i", product(shape)), shape), order), reordered(shape, order))
 }
