@@ -45,6 +45,12 @@ pub fn lines_up(stride: Poly, width: Poly) -> Bool {
   is_multiple(stride, width) or is_multiple(width, stride)
 }
 
+// Whether a numeric pitch has room for every place on this axis, with that stride.
+pub fn clears(pitch: Poly, axis: Atom, stride: Poly) -> Bool {
+  (:constant(room), :constant(step)) = (pitch, stride) else return false
+  step.sign() > 0 and not room.is_below(step.mul(axis.summary().range.high.add(number.one)))
+}
+
 // An index with a known divisor is an offset too, with that as its stride. Returns the stride of
 // such an index, or of an exact quotient of one, if its array can have rows of this width.
 fn step_of(poly: Poly, width: Poly) -> Poly? {

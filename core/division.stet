@@ -74,7 +74,7 @@ fn divide_by_positive(a: Poly, b: Poly, depth: Depth) -> Parts {
 
   offset = axes_in(a, b)
   if cuts_across(b, offset) and terms.exact_quotient(a.sub(offset), b) is some(quotient) {
-    whole = by_range(offset, b) else divide_rest(offset, b, depth)
+    whole = by_range(offset, b) else by_padded_rows(offset, b) else divide_rest(offset, b, depth)
     return put_back(Split { quotient, rest: offset }, whole)
   }
 
@@ -116,6 +116,17 @@ fn by_range(a: Poly, b: Poly) -> Parts? {
   if not prover.is_positive(b.sub(parts.remainder)) { return none }
 
   parts
+}
+
+// A pitch needn't line up with the axes that fit inside it, as 10 doesn't in `10*x + 3*y + z`.
+fn by_padded_rows(a: Poly, b: Poly) -> Parts? {
+  claim if result is some(parts) { parts.divides(a, b) }
+
+  // An index with a known divisor has no axes to take apart.
+  if terms.terms(a).size == 1 { return none }
+  split = take_out_multiples(a, b)
+  if split.quotient == zero { return none }
+  put_back(split, try by_range(split.rest, b))
 }
 
 // `(4*x + y) // 4` is `x + y // 4`.
@@ -199,8 +210,11 @@ fn by_common_factor(a: Poly, b: Poly, factor: Poly, depth: RuleDepth) -> Parts? 
   if not prover.is_positive(factor) { return none }
   first = if cuts_across(b, a) {
     // A factor that lines up with the offset's axes leaves a smaller offset to cut across.
-    if cuts_across(factor, a) { return none }
-    try divide(a, factor, depth + 1)
+    try (if cuts_across(factor, a) {
+      by_padded_rows(a, factor)
+    } else {
+      divide(a, factor, depth + 1)
+    })
   } else {
     split = take_out_multiples(a, factor)
     put_back(split, try by_range(split.rest, factor))

@@ -164,7 +164,9 @@ fn Sum.remainder_offers(self) -> List<Poly> {
 
     seen.push(offer)
     leaders.push(leader)
-    if @may_trade(use, use.times, use.division.divisor.mul(quotient)) { singles.push(offer) }
+    if @may_trade(use, :remainder(use.division), use.times, use.division.divisor.mul(quotient)) {
+      singles.push(offer)
+    }
   }
 
   singles + pairs
@@ -218,22 +220,26 @@ fn Sum.reducing_offers(self) -> List<Poly> {
 // only traded if one of those would cancel. `3*(i % 4) + i // 4` is lighter as `3*i - 11*(i // 4)`,
 // but that can't be split into its axes again, and its terms outgrow the array. The same goes
 // for a size that's rounded up, which has to have one form in every stride.
-fn Sum.may_trade(self, use: Use, times: Poly, other_part: Poly) -> Bool {
+fn Sum.may_trade(self, use: Use, part: Atom, times: Poly, other_part: Poly) -> Bool {
   dividend = use.division.dividend
   not (use.division.is_of_index() or use.division.is_of_negated_size())
     or @has(times.mul(other_part))
     or @has(times.mul(dividend).neg())
-    or @rules_out_axes(use, other_part)
+    or @rules_out_axes(use, part, other_part)
 }
 
-// An offset's strides are multiples of each other, so `4*(i // 2) + 3*(i % 2)` has no axes to keep.
-fn Sum.rules_out_axes(self, use: Use, other_part: Poly) -> Bool {
+// An offset's strides are multiples of each other, or one clears the whole of the other's axis. So
+// `4*(i // 2) + 3*(i % 2)` has no axes to keep.
+fn Sum.rules_out_axes(self, use: Use, part: Atom, other_part: Poly) -> Bool {
   // Two axes of an index with a known divisor can be the same, and then their strides add up.
   if use.division.dividend is :nested(index) and index.atom.step() > 1 { return false }
   if use.times == one or use.times is :nested(_) { return false }
   :nested(nest) = other_part else return false
   stride = terms.cofactor(@poly, nest.atom)
-  stride is :constant(_) and not axes.lines_up(stride, use.times)
+  stride is :constant(_)
+    and not axes.lines_up(stride, use.times)
+    and not axes.clears(stride, part, use.times)
+    and not axes.clears(use.times, nest.atom, stride)
 }
 
 // Whether the piece's highest atom, and each of its axes, is multiplied by just as much in the sum.
@@ -287,7 +293,7 @@ fn Sum.without_quotient(self, use: Use) -> Poly? {
   if division.is_of_index() and padding != zero { return none }
   from = division.divisor.mul(Poly.of_atom(:quotient(division)))
   remainder = parts_of(division).remainder
-  if not @may_trade(use, times, remainder) { return none }
+  if not @may_trade(use, :quotient(division), times, remainder) { return none }
   trade(times, from, division.dividend.sub(remainder))
 }
 
