@@ -266,3 +266,29 @@ test "an offset of a square of tiles comes back when it's reordered again" {
   back = join(reordered(split(k, turned, :strided), [2, 0, 1]), shape)
   expect back == j and "{back}".size == 77
 }
+
+fn expect_steps_inside(j: Expr, size: Expr) {
+  for step in steps_of(j).filter(step => "{step}".contains("i")) {
+    expect ("{step}", step.compare(:at_least, constant(0))) == ("{step}", Answer.always)
+    expect ("{step}", step.compare(:at_most, size)) == ("{step}", Answer.always)
+  }
+}
+
+test "no step leaves the array when loops whose sizes are expressions are transposed" {
+  (w, quarter) = (unknown("W", 1, 128), unknown("D", 8, 4096, multiple_of: 8).floor_div_int(4))
+  loops: List<Expr> = each(
+    [w.add_int(2), w.mul_int(2).add_int(1)],
+    [unknown("H", 1, 128).mul_int(2), unknown("B", 1, 128), quarter],
+  )
+
+  flat = join(List.filled_by(loops.size, axis => index("i{axis}", loops[axis])), loops)
+  (j, _) = swapped(flat, loops.reversed(), 0, loops.size - 1)
+  expect_steps_inside(j, product(loops))
+}
+
+test "no step outgrows the array when an index's known divisor is one of its strides" {
+  shape = numbers([12, 8, 5])
+  parts = split(index("i", product(shape), multiple_of: 8), shape, :from_first)
+  j = join(reordered(parts, [0, 2, 1]), numbers([12, 5, 8]), :strided)
+  expect_steps_inside(j, product(shape))
+}
