@@ -58,7 +58,7 @@ pub fn has_tangles(shape: [Expr]) -> Bool {
 pub fn uses_index(expr: Expr) -> Bool {
   match expr.node() {
     :constant(_) => false
-    :unknown(name) => name == "i"
+    :unknown(name) => name.starts_with("i")
     :neg(operand) => uses_index(operand)
     :binary(_, left, right) => uses_index(left) or uses_index(right)
   }
@@ -347,6 +347,37 @@ test "an index that's joined from loops has the same axes by subtracting, and st
     expect ("{j}", j.compare(:less, product(shape))) == ("{j}", Answer.always)
     for step in steps_of(j) {
       expect ("{step}", step.compare(:at_least, constant(0))) == ("{step}", Answer.always)
+    }
+  }
+}
+
+test "no step leaves the array for an index that's joined from loops of any sizes" {
+  set_time_limit(300s)
+  sizes = each(numeric_sizes() + unknown_sizes(), tiled_sizes(), padded_sizes())
+  var rng = random.new(21)
+  for round in 0..250 {
+    loops = random_shape(edit rng, sizes, 2 + round % 3)
+    i = join(List.filled_by(loops.size, axis => index("i{axis}", loops[axis])), loops)
+    shape = reordered(loops, random_order(edit rng, loops.size))
+    (parts, order) = (split(i, shape, Splitting.all[round % 5]), random_order(edit rng, shape.size))
+    j = join(reordered(parts, order), reordered(shape, order), Way.all[rng.below(2)])
+    expect ("{j}", j.compare(:less, product(shape))) == ("{j}", Answer.always)
+    for step in steps_of(j).filter(uses_index) {
+      expect ("{step}", step.compare(:at_least, constant(0))) == ("{step}", Answer.always)
+      expect ("{step}", step.compare(:at_most, product(shape))) == ("{step}", Answer.always)
+    }
+  }
+}
+
+test "no step outgrows any small array whose index has a known divisor" {
+  set_time_limit(120s)
+  for rows in 2..=8 {
+    for columns in 2..=7 {
+      shape = [constant(12), constant(rows), constant(columns)]
+      for step in [2, 3, 4, 8] {
+        i = index("i", product(shape), multiple_of: step)
+        expect fault_of(i, shape, [0, 2, 1], :from_first, :strided, []) == none
+      }
     }
   }
 }
