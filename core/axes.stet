@@ -10,8 +10,8 @@ import ./terms { is_multiple }
 // it apart would mix up its axes, and bring in numbers larger than the array.
 pub fn cuts_across(width: Poly, a: Poly) -> Bool {
   if step_of(a, width) is some(step) { return not lines_up(step, width) }
-  strides = strides_of(a) else return false
-  is_cut(strides, width) and not has_start(a, width)
+  if strides_of(a) is some(strides) { return is_cut(strides, width) and not has_start(a, width) }
+  compound_loops(a) is some(loops) and is_cut(loops.map(each => each.stride), width)
 }
 
 fn is_cut(strides: [Poly], width: Poly) -> Bool {
@@ -31,8 +31,22 @@ fn has_start(poly: Poly, width: Poly) -> Bool {
 pub fn axes_in(poly: Poly, width: Poly) -> Poly {
   claim terms.is_made_from(result, poly)
 
+  loops = compound_loops(poly) else return divisions_in(poly, width)
+  var kept = zero
+  for each in loops {
+    invariant terms.is_made_from(kept, poly)
+
+    if not is_multiple(each.stride, width) { kept = kept.add(each.term) }
+  }
+
+  kept
+}
+
+fn divisions_in(poly: Poly, width: Poly) -> Poly {
+  claim terms.is_made_from(result, poly)
+
   :nested(nest) = poly else return zero
-  below = axes_in(nest.plus, width)
+  below = divisions_in(nest.plus, width)
   is_kept = match nest.atom {
     :unknown(_) => nest.atom.step() > 1 and not is_multiple(nest.times, width)
     :quotient(division) | :remainder(division) => division.is_of_index()
@@ -79,6 +93,44 @@ fn strides_of(poly: Poly) -> List<Poly>? {
 
   if rest == zero { strides } else { none }
 }
+
+// One loop's part of an index, and what its counter is multiplied by in that.
+data Loop { term: Poly, stride: Poly }
+
+// The loops that an index is joined from, if a stride is a sum or has a division. Taking a width
+// out of part of such a stride can leave a negative one, as `w + 2` does from `2*w + 1`.
+fn compound_loops(poly: Poly) -> List<Loop>? {
+  claim if result is some(loops) {
+    every each in loops { terms.is_made_from(each.term, poly) }
+  }
+
+  atoms = terms.atoms(poly)
+  if not atoms.any(atom => atom is :unknown(_) and has_index(atom)) { return none }
+  if terms.terms(poly).all(term => terms.size(term) < 2) { return none }
+  var loops = List<Loop>(), rest = poly
+  for atom in atoms.filter(has_index) {
+    stride = terms.cofactor(poly, atom)
+    if is_negated(stride) { return none }
+    term = stride.mul(Poly.of_atom(atom))
+    loops.push(Loop { term, stride })
+    rest = rest.sub(term)
+  }
+
+  if rest == zero and loops.any(each => is_compound(each.stride)) { loops } else { none }
+}
+
+fn is_compound(stride: Poly) -> Bool {
+  terms.terms(stride).size > 1 or terms.atoms(stride).any(atom => atom is not :unknown(_))
+}
+
+// Whether the atom is a size in the strides of an offset, whose last axis has a stride of 1.
+pub fn is_in_strides(size: Atom, poly: Poly) -> Bool {
+  not has_index(size)
+    and terms.atoms(terms.cofactor(poly, size)).any(has_index)
+    and terms.atoms(poly).any(atom => has_index(atom) and terms.cofactor(poly, atom) == one)
+}
+
+fn has_index(atom: Atom) -> Bool { index_in(atom) is not none }
 
 // The index that the atom is, or is an axis of. An index is an unknown that's declared from 0.
 pub fn index_in(atom: Atom) -> Frozen<Unknown>? {

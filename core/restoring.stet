@@ -1,7 +1,7 @@
 // Simplifying takes multiples out of a dividend and cancels factors, which lets more cancel later
 // but can read badly. This puts them back for printing, where that's shorter.
 import ./atom { Atom, Division, Values, explain_division }
-import ./axes { cuts_across }
+import ./axes { cuts_across, is_in_strides }
 import ./factoring { Grouping }
 import ./floors
 import ./number { Number }
@@ -80,7 +80,8 @@ fn missing_step(dividend: Poly, atom: Atom) -> Int {
   step / terms.content(terms.cofactor(dividend, atom)).factor_shared_with(step)
 }
 
-// If `n` is a multiple of 8, this turns `(n // 8) // 2` into `n // 16`.
+// If `n` is a multiple of 8, this turns `(n // 8) // 2` into `n // 16`. An offset isn't scaled for
+// the sake of a size in its strides, since it would outgrow its array.
 pub fn shortest_quotient(plain: Operands) -> Operands {
   claim every values: Values {
     if plain.allows(values) {
@@ -90,7 +91,7 @@ pub fn shortest_quotient(plain: Operands) -> Operands {
 
   for atom in terms.atoms(plain.dividend) {
     scale = missing_step(plain.dividend, atom)
-    if scale == 1 { continue }
+    if scale == 1 or is_in_strides(atom, plain.dividend) { continue }
     scaled = plain.scaled(:small(scale))
     if scaled.weight().is_below(plain.weight()) { return scaled }
   }
@@ -112,10 +113,19 @@ pub fn shortest_remainder(plain: Operands, coefficient: Number) -> (Number, Oper
   }
 
   for atom in terms.atoms(plain.dividend) {
-    if atom.step() == 1 { continue }
+    if atom.step() == 1 or is_in_strides(atom, plain.dividend) { continue }
     scale = Number.small(coefficient.factor_shared_with(missing_step(plain.dividend, atom)))
     scaled = plain.scaled(scale)
-    best = with_whole_unknown(scaled, atom) else scaled
+    whole = with_whole_unknown(scaled, atom)
+
+    // `8*(n % 5)` is longer than `(3*n) % 40`, but doesn't multiply `n`.
+    if whole is none
+        and with_whole_unknown(plain, atom) is some(unscaled)
+        and unscaled.weight().is_below(plain.weight()) {
+      return (number.one, unscaled)
+    }
+
+    best = whole else scaled
     is_coefficient_gone = scale == coefficient.abs() and scale != number.one
     if best.weight().is_below(plain.weight())
         or (is_coefficient_gone and best.weight() == plain.weight()) {
