@@ -150,7 +150,12 @@ fn outline_grouping(poly: Poly, grouping: Grouping) -> Outline {
   }
 
   if has_minus and not is_negative(rest) { return :binary(:sub, rest, product.neg()) }
-  if is_negative(rest) { :binary(:sub, product, rest.neg()) } else { :binary(:add, product, rest) }
+  if not is_negative(rest) { return :binary(:add, product, rest) }
+
+  // `a*b - c - 1` is shorter than `a*b - (c + 1)`.
+  constant = Poly.constant(terms.constant_term(rest))
+  if constant != zero and terms.terms(rest).size == 2 { return outline_sum(poly, constant) }
+  :binary(:sub, product, rest.neg())
 }
 
 // Whether it's never negative, though it has a quotient that's never positive. A size that's

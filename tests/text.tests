@@ -133,3 +133,7 @@ test "a power of a sum is printed in its factors" {
   text = each("(w - 2)*(w - 2)", "(h + w - 1)*(h + w - 1)*(h + w - 1)")
   expect simplified(text) == text
 }
+
+test "a term and a number are taken from a product without parentheses" {
+  expect simplified("(w + 1)*(x % 3) - (y + 4)") == "(x % 3)*(w + 1) - y - 4"
+}
