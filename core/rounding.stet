@@ -37,6 +37,13 @@ pub fn roundings(poly: Poly, atom: Atom) -> List<Rounding> {
   if atom is :unknown(_) { return [] }
   var found = List<Rounding>()
   for other in terms.atoms(poly).flat_map(divisions_behind) {
+    invariant every each in found {
+      every values: Values {
+        if poly.allows(values) and atom.allows(values) { each.holds(values) }
+      }
+    }
+
+    prove terms.is_in(other, poly)
     if (rounding(other, atom) else rounding(atom, other)) is some(each) { found.push(each) }
   }
 
@@ -78,7 +85,24 @@ fn of_quotient(fine: Frozen<Division>, coarse: Frozen<Division>) -> Rounding? {
   divisor = try terms.exact_quotient(coarse.divisor, fine.divisor)
   if divisor == one or divisor is :nested(_) { return none }
   added = try terms.exact_quotient(coarse.dividend.sub(fine.dividend), fine.divisor)
-  Rounding { atom: :quotient(coarse), dividend: Poly.of_atom(:quotient(fine)).add(added), divisor }
+  dividend = Poly.of_atom(:quotient(fine)).add(added)
+  found = Rounding { atom: :quotient(coarse), dividend, divisor }
+  prove every values: Values {
+    if Atom.quotient(fine).allows(values) and Atom.quotient(coarse).allows(values) {
+      found.holds(values)
+    }
+  } by {
+    explain_division(fine, values)
+    explain_division(coarse, values)
+    floors.multiple_comes_out(fine.dividend.at(values), fine.divisor.at(values), added.at(values))
+    floors.in_two_stages(
+      coarse.dividend.at(values),
+      fine.divisor.at(values),
+      found.divisor.at(values),
+    )
+  }
+
+  found
 }
 
 // `(x // 4) % 2` is `(x % 8) // 4`.
@@ -98,5 +122,18 @@ fn of_remainder(fine: Frozen<Division>, coarse: Frozen<Division>) -> Rounding? {
   if nest.times != one or divisor is :nested(_) { return none }
   if fine.divisor != divisor.mul(coarse.divisor) { return none }
   if fine.dividend != inner.dividend.add(divisor.mul(nest.plus)) { return none }
-  Rounding { atom: :remainder(coarse), dividend: Poly.of_atom(:remainder(fine)), divisor }
+  found = Rounding { atom: :remainder(coarse), dividend: Poly.of_atom(:remainder(fine)), divisor }
+  prove every values: Values {
+    if Atom.remainder(fine).allows(values) and Atom.remainder(coarse).allows(values) {
+      found.holds(values)
+    }
+  } by {
+    explain_division(fine, values)
+    explain_division(coarse, values)
+    explain_division(inner, values)
+    floors.multiple_comes_out(inner.dividend.at(values), divisor.at(values), nest.plus.at(values))
+    floors.digit_either_way(fine.dividend.at(values), divisor.at(values), coarse.divisor.at(values))
+  }
+
+  found
 }
