@@ -1,6 +1,6 @@
 // Puts an array inside a larger one, and takes it out again.
 import symsize { Answer, Expr, constant, index, unknown }
-import ./arrays { join, product, rounded_up, split, steps_of }
+import ./arrays { Splitting, Way, join, product, rounded_up, split, steps_of }
 import ./helpers { bounds_of }
 
 // The offset of `i` when rows of this width are `pitch` apart.
@@ -118,4 +118,21 @@ test "a transposed offset is put in longer rows, and taken out again" {
   at = i.floor_mod_int(6).mul_int(3).add(i.floor_div_int(6))
   j = pitched(at, 6, 10)
   expect j.floor_div_int(10).mul_int(6).add(j.floor_mod_int(10)) == at
+}
+
+test "rows that are rounded up twice join again, however they were split" {
+  width = rounded_up(unknown("H", 1, 128), 8)
+  (b, pitch) = (unknown("B", 1, 128), width.add(width.neg().floor_mod_int(3)))
+  (shape, padded) = ([b, constant(8), width], [b, constant(8), pitch])
+  j = join(split(index("i", product(shape)), shape), padded)
+  expect "{join(split(j, padded, each(Splitting.all)), padded, each(Way.all))}" == "{j}"
+}
+
+test "an offset is known to be inside an array whose first axis is rounded up" {
+  (h, three) = (unknown("H", 1, 128).mul_int(2), constant(3))
+  [a, b, c] = split(index("i", h.mul_int(24)), [constant(8), three, h]) else never
+  at = join([a, c, b], [constant(8), h, three])
+  padded = [rounded_up(h, 3), constant(131), constant(8)]
+  j = join(split(at, [h, three, constant(8)]), padded)
+  expect j.compare(:less, product(padded)) == Answer.always
 }

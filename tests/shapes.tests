@@ -66,12 +66,12 @@ pub fn uses_index(expr: Expr) -> Bool {
 
 // Indexes from all over an array of this size, with the least sizes and with some larger ones.
 pub fn some_assignments(size: Expr) -> List<Values> {
-  names = ["H", "W", "N", "pair", "C", "D", "K", "B", "L", "T", "P"]
+  names = ["H", "W", "N", "pair", "C", "D", "K", "B", "L", "T", "P", "one"]
   var all = List<Values>()
   for sizes in [
-    [1, 1, 1, 1, 3, 8, 1, 1, 3, 1, 0],
-    [5, 7, 11, 2, 4, 16, 3, 2, 9, 3, 5],
-    [128, 8, 1, 1, 3, 8, 127, 1, 5, 32, 0],
+    [1, 1, 1, 1, 3, 8, 1, 1, 3, 1, 0, 1],
+    [5, 7, 11, 2, 4, 16, 3, 2, 9, 3, 5, 1],
+    [128, 8, 1, 1, 3, 8, 127, 1, 5, 32, 0, 1],
   ] {
     var values = Map<Text, Int>()
     for at, name in names { values[name] = sizes[at] }
@@ -311,6 +311,22 @@ test "axes that have only one place are kept too" {
     // An array of one cell has its own test.
     if i.bounds().high.is_zero() { continue }
     check_random_order(edit rng, i, shape, [Splitting.all[round / 5 % Splitting.all.size]])
+  }
+}
+
+test "an offset stays inside an array that has a size declared from 1 to 1" {
+  set_time_limit(120s)
+  sizes = [unknown("one", 1, 1), constant(3), unknown("H", 1, 128)]
+  orders: List<List<Int>> = [[0, 1, 2], [0, 2, 1], [1, 0, 2], [1, 2, 0], [2, 0, 1], [2, 1, 0]]
+  shapes = orders.map(order => reordered(sizes, order))
+  for first in shapes {
+    parts = split(index("i", product(first)), first)
+    for order in orders {
+      j = join(reordered(parts, order), reordered(first, order))
+      for second in shapes {
+        expect fault_of(j, second, [1, 2, 0], :repeated, :repeated, []) == none
+      }
+    }
   }
 }
 
