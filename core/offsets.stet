@@ -19,9 +19,11 @@ pub fn index_of(poly: Poly) -> Frozen<Unknown>? {
   index = try atoms.filter_map(index_in).max_by(each => (each.summary.depth, is_sole(each)))
   size = index.declared.high.add(one)
   if not has_negative_term(size) and not is_sole(index) {
-    // Such a size gives no start with a minus sign, so `i + w - 1` is an ordinary sum.
-    if size is :constant(_) or not has_plain_start(poly, index) { return none }
+    if size is :constant(_) { return none }
     if axes_of(poly, index).all(axis => axis is :unknown(_)) { return none }
+
+    // Such a size gives no start with a minus sign, so `i // w + h - 1` is an ordinary sum.
+    if not has_plain_start(poly, index) { return none }
   }
 
   if is_offset(poly, index) { index } else { none }
