@@ -185,10 +185,18 @@ fn holds_in_last_row(
   rows = rows_of(division) else return false
 
   // Rows that keep their width are left to that limit, unless the goal counts them.
-  is_counted = rows is :nested(nest) and terms.cofactor(goal, nest.atom) != zero
-  if not is_counted and terms.is_multiple(slope, terms.primitive(division.divisor)) { return false }
+  keeps_width = terms.is_multiple(slope, terms.primitive(division.divisor))
+  if keeps_width and rows is :nested(nest) and not counts(goal, nest.atom) { return false }
   slack = rows.add_int(-1).sub(Poly.of_atom(:quotient(division)))
   search(at_limit(goal, slope, Limit { scale: one, slack }), edit effort)
+}
+
+// Whether the goal has this size, perhaps rounded up.
+fn counts(goal: Poly, size: Atom) -> Bool {
+  terms.atoms(goal).any(
+    atom => atom == size
+      or (atom is :quotient(division) and terms.cofactor(division.dividend, size) != zero)
+  )
 }
 
 // A quotient's limits have a little slack, which a stride would multiply. So to show that
