@@ -1,5 +1,6 @@
 // Recognizes the indexes and offsets of arrays, which have to keep their forms.
 import ./atom { Atom, Declaration, Unknown, Values }
+import ./interval { interval }
 import ./number
 import ./poly { Poly, nested, one, zero }
 import ./range { Range }
@@ -15,8 +16,11 @@ pub fn cuts_across(width: Poly, a: Poly) -> Bool {
 }
 
 fn is_cut(strides: [Poly], width: Poly) -> Bool {
-  strides.has(one) and not strides.all(stride => lines_up(stride, width))
+  strides.any(is_one) and not strides.all(stride => lines_up(stride, width))
 }
+
+// An unknown may be declared from 1 to 1.
+fn is_one(stride: Poly) -> Bool { interval(stride) == Range.only(number.one) }
 
 // Whether one of the polynomial's divisions is part of the width, and so isn't an axis. An offset
 // has such a term if it starts some rows down, and its rows are rounded up.
@@ -130,7 +134,7 @@ pub fn is_in_strides(size: Atom, poly: Poly) -> Bool {
     and terms.atoms(poly).any(atom => has_index(atom) and terms.cofactor(poly, atom) == one)
 }
 
-fn has_index(atom: Atom) -> Bool { index_in(atom) is not none }
+pub fn has_index(atom: Atom) -> Bool { index_in(atom) is not none }
 
 // The index that the atom is, or is an axis of. An index is an unknown that's declared from 0.
 pub fn index_in(atom: Atom) -> Frozen<Unknown>? {

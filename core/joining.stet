@@ -245,6 +245,14 @@ fn Sum.rules_out_axes(self, use: Use, part: Atom, other_part: Poly) -> Bool {
 // Whether the piece's highest atom, and each of its axes, is multiplied by just as much in the sum.
 // So an offset isn't mistaken for one of its axes. A division in a stride isn't an axis.
 fn Sum.has(self, piece: Poly) -> Bool {
+  // A size that's rounded up by a remainder can outrank the axis that it multiplies.
+  if piece is :nested(top) and not axes.has_index(top.atom) {
+    parts = terms.atoms(piece).filter(axes.has_index)
+    if parts.any(part => part is not :unknown(_)) {
+      return parts.all(part => terms.cofactor(@poly, part) == terms.cofactor(piece, part))
+    }
+  }
+
   var rest = piece
   while rest is :nested(nest) {
     is_compared = rest == piece or nest.atom is not :unknown(_)
