@@ -178,9 +178,9 @@ pub fn Division.is_of_index(self) -> Bool {
   @has_positive_divisor and @quotient.range.low.sign() >= 0
 }
 
-// Whether its quotient is always negative, as when a size is rounded up by `-(-h // 8)`.
+// Whether it divides an expression that's always negative, as `-(-h // 8)` does to round up.
 pub fn Division.is_of_negated_size(self) -> Bool {
-  @has_positive_divisor and @quotient.range.high.sign() < 0
+  @has_positive_divisor and @dividend is :nested(_) and @quotient.range.high.sign() < 0
 }
 
 pub fn Atom.summary(self) -> read Summary {

@@ -222,7 +222,9 @@ fn Sum.reducing_offers(self) -> List<Poly> {
 // for a size that's rounded up, which has to have one form in every stride.
 fn Sum.may_trade(self, use: Use, part: Atom, times: Poly, other_part: Poly) -> Bool {
   dividend = use.division.dividend
-  not (use.division.is_of_index() or use.division.is_of_negated_size())
+  is_size = use.division.is_of_negated_size()
+    and terms.atoms(other_part).any(atom => atom is not :unknown(_))
+  not (use.division.is_of_index() or is_size)
     or @has(times.mul(other_part))
     or @has(times.mul(dividend).neg())
     or @rules_out_axes(use, part, other_part)
@@ -246,7 +248,7 @@ fn Sum.rules_out_axes(self, use: Use, part: Atom, other_part: Poly) -> Bool {
 // So an offset isn't mistaken for one of its axes. A division in a stride isn't an axis.
 fn Sum.has(self, piece: Poly) -> Bool {
   // A size that's rounded up by a remainder can outrank the axis that it multiplies.
-  if piece is :nested(top) and not axes.has_index(top.atom) {
+  if piece is :nested(top) and top.times is :nested(_) and not axes.has_index(top.atom) {
     parts = terms.atoms(piece).filter(axes.has_index)
     if parts.any(part => part is not :unknown(_)) {
       return parts.all(part => terms.cofactor(@poly, part) == terms.cofactor(piece, part))
@@ -296,9 +298,10 @@ fn Sum.without_quotient(self, use: Use) -> Poly? {
   Split { quotient: times, rest: padding } = terms.long_division(use.times, division.divisor)
   if times == zero { return none }
 
-  // A padded row is traded whole or not at all. `33*(i // 32) + i % 32` is lighter as
-  // `i + i // 32`, but that has lost its axes.
-  if division.is_of_index() and padding != zero { return none }
+  // Part of a padded row is only traded if the index would cancel. `33*(i // 32) + i % 32` is
+  // lighter as `i + i // 32`, but that has lost its axes.
+  is_padded = division.is_of_index() and padding != zero
+  if is_padded and not @has(times.mul(division.dividend).neg()) { return none }
   from = division.divisor.mul(Poly.of_atom(:quotient(division)))
   remainder = parts_of(division).remainder
   if not @may_trade(use, :quotient(division), times, remainder) { return none }

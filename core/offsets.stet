@@ -20,7 +20,7 @@ pub fn index_of(poly: Poly) -> Frozen<Unknown>? {
   size = index.declared.high.add(one)
   if not has_negative_term(size) and not is_sole(index) {
     if size is :constant(_) { return none }
-    if axes_of(poly, index).all(axis => axis is :unknown(_)) { return none }
+    if not atoms.any(atom => atom is not :unknown(_) and index_in(atom) == index) { return none }
 
     // Such a size gives no start with a minus sign, so `i // w + h - 1` is an ordinary sum.
     if not has_plain_start(poly, index) { return none }

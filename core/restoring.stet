@@ -119,7 +119,9 @@ pub fn shortest_remainder(plain: Operands, coefficient: Number) -> (Number, Oper
     whole = with_whole_unknown(scaled, atom)
 
     // `8*(n % 5)` is longer than `(3*n) % 40`, but doesn't multiply `n`.
+    times = terms.leading_coefficient(terms.cofactor(scaled.dividend, atom))
     if whole is none
+        and Number.small(atom.step()).is_below(times)
         and with_whole_unknown(plain, atom) is some(unscaled)
         and unscaled.weight().is_below(plain.weight()) {
       return (number.one, unscaled)

@@ -79,3 +79,13 @@ test "parts whose strides can't be an array's join as any others do" {
 test "rows that are given a wider pitch keep their axes" {
   expect simplified("i // 8 * 16 + i % 8") == "16*(i // 8) + i % 8"
 }
+
+test "an index still cancels against part of a padded row" {
+  expect simplified("i // w * (w + 1) - i") == "i // w - i % w"
+}
+
+test "a negative number's remainder is given back when it's split and joined" {
+  whole = "(-(-7 % w) - 8)"
+  width = each("2", "3", "w", "(w + 1)", "(2*w)")
+  expect expr("{whole} // {width} * {width} + {whole} % {width}") == expr(whole)
+}
