@@ -136,3 +136,21 @@ test "an offset is known to be inside an array whose first axis is rounded up" {
   j = join(split(at, [h, three, constant(8)]), padded)
   expect j.compare(:less, product(padded)) == Answer.always
 }
+
+test "no step outgrows the array when a count of tiles less one may be 0" {
+  q = unknown("W", 1, 128).sub_int(1).floor_div(unknown("T", 1, 32)).add_int(1)
+  rows = unknown("H", 1, 128).mul_int(2)
+  [a, b, c] = split(index("i", product([q, q, rows])), [q, q, rows], :strided) else never
+  padded = [rows.add(unknown("B", 1, 128)), q.add_int(8), q]
+  j = join([c, a.add_int(3), b], padded)
+  for step in steps_of(j).filter(step => "{step}".contains("i")) {
+    expect ("{step}", step.compare(:at_most, product(padded))) == ("{step}", Answer.always)
+  }
+}
+
+test "rows join again when their padding is an unknown that's below another" {
+  (rows, three) = (constant(64), constant(3))
+  (shape, padded) = ([rows, rows, three], [rows, rows, three.add(index("J", unknown("W", 1, 128)))])
+  j = join(split(index("i", product(shape)), shape), padded)
+  expect "{join(split(j, padded, each(Splitting.all)), padded, each(Way.all))}" == "{j}"
+}
