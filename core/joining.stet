@@ -225,8 +225,8 @@ fn Sum.may_trade(self, use: Use, part: Atom, times: Poly, other_part: Poly) -> B
   is_size = use.division.is_of_negated_size()
     and terms.atoms(other_part).any(atom => atom is not :unknown(_))
   not (use.division.is_of_index() or is_size)
-    or @has(times.mul(other_part))
-    or @has(times.mul(dividend).neg())
+    or @has(times.mul(other_part), use)
+    or @has(times.mul(dividend).neg(), use)
     or @rules_out_axes(use, part, other_part)
 }
 
@@ -246,12 +246,15 @@ fn Sum.rules_out_axes(self, use: Use, part: Atom, other_part: Poly) -> Bool {
 
 // Whether the piece's highest atom, and each of its axes, is multiplied by just as much in the sum.
 // So an offset isn't mistaken for one of its axes. A division in a stride isn't an axis.
-fn Sum.has(self, piece: Poly) -> Bool {
-  // A size that's rounded up by a remainder can outrank the axis that it multiplies.
-  if piece is :nested(top) and top.times is :nested(_) and not axes.has_index(top.atom) {
-    parts = terms.atoms(piece).filter(axes.has_index)
-    if parts.any(part => part is not :unknown(_)) {
-      return parts.all(part => terms.cofactor(@poly, part) == terms.cofactor(piece, part))
+fn Sum.has(self, piece: Poly, use: Use) -> Bool {
+  // An atom in a padded stride can outrank the axis that it multiplies.
+  if piece is :nested(top) and top.times is :nested(_) {
+    index = axes.index_in(:quotient(use.division))
+    if index is not none and axes.index_in(top.atom) != index {
+      parts = terms.atoms(piece).filter(atom => axes.index_in(atom) == index)
+      if not parts.is_empty() {
+        return parts.all(part => terms.cofactor(@poly, part) == terms.cofactor(piece, part))
+      }
     }
   }
 
@@ -301,7 +304,7 @@ fn Sum.without_quotient(self, use: Use) -> Poly? {
   // Part of a padded row is only traded if the index would cancel. `33*(i // 32) + i % 32` is
   // lighter as `i + i // 32`, but that has lost its axes.
   is_padded = division.is_of_index() and padding != zero
-  if is_padded and not @has(times.mul(division.dividend).neg()) { return none }
+  if is_padded and not @has(times.mul(division.dividend).neg(), use) { return none }
   from = division.divisor.mul(Poly.of_atom(:quotient(division)))
   remainder = parts_of(division).remainder
   if not @may_trade(use, :quotient(division), times, remainder) { return none }
@@ -323,7 +326,7 @@ fn Sum.split_again(self, lower: Use, upper: Use) -> Poly? {
   whole = (try divide(upper.division.dividend, lower.division.divisor)).quotient
 
   // The lower quotient may only share its divisor by chance, as a count of tiles does.
-  if upper.division.is_of_index() and not @has(times.mul(whole)) { return none }
+  if upper.division.is_of_index() and not @has(times.mul(whole), upper) { return none }
   parts = try divide(whole, base)
   trade(times, whole.sub(base.mul(parts.quotient)), parts.remainder)
 }

@@ -29,10 +29,14 @@ pub fn index_of(poly: Poly) -> Frozen<Unknown>? {
   if is_offset(poly, index) { index } else { none }
 }
 
+// A stride that may be 0 is only safe if it's one atom. Otherwise a product could overshoot the
+// array before it's multiplied by that 0.
 pub fn is_offset(poly: Poly, index: Frozen<Unknown>) -> Bool {
   prover.is_nonnegative(start_of(poly, index)) and axes_of(poly, index).all(axis => {
     stride = terms.cofactor(poly, axis)
-    not uses_index(stride, index) and prover.is_nonnegative(stride)
+    is_bare = stride is :nested(nest) and stride == Poly.of_atom(nest.atom)
+    not uses_index(stride, index)
+      and prover.is_nonnegative(if is_bare { stride } else { stride.add_int(-1) })
   })
 }
 
