@@ -9,6 +9,7 @@ fn main() {
   timed("a sum of 200 remainders", () => many_remainders(200))
   timed("1,000 nested remainders", () => nested_remainders(1000))
   timed("24 axes, reversed twice", () => reversed_twice(24))
+  timed("12 axes, put inside a border and taken out again", () => bordered(12))
   timed("40 transposes in a row", () => transposes(40))
   timed("40 transposes by subtracting", () => transposes_by_subtracting(40))
   timed("40 transposes, with a multiple added and divided", () => multiple_cancels(40))
@@ -71,6 +72,34 @@ fn with_axes_reversed(at: Expr, shape: [Expr]) -> Expr {
   }
 
   offset
+}
+
+// Every other size is unknown.
+fn bordered(rank: Int) -> Bool {
+  var shape = List<Expr>(), total = constant(1)
+  for axis in 0..rank {
+    shape.push(if axis % 2 == 0 { unknown("n{axis}", 1, 1 << 20) } else { constant(axis + 1) })
+    total = total.mul(shape[axis])
+  }
+
+  i = index("i", total)
+  padded = shape.map(size => size.add_int(2))
+  (offset, room) = moved(i, shape, padded, 1)
+  offset.compare(:less, room) == :always
+    and "{offset}".count("i") == rank
+    and moved(offset, padded, shape, -1).0 == i
+}
+
+// Splits by one shape and joins by the other, with each part shifted. Returns the new size too.
+fn moved(at: Expr, from: [Expr], to: [Expr], shift: Int) -> (Expr, Expr) {
+  var rest = at, offset = constant(0), stride = constant(1)
+  for axis, size in reverse from {
+    offset = offset.add(rest.floor_mod(size).add_int(shift).mul(stride))
+    rest = rest.floor_div(size)
+    stride = stride.mul(to[axis])
+  }
+
+  (offset, stride)
 }
 
 fn long_sum(count: Int) -> Bool {

@@ -21,6 +21,7 @@ fn expect_steps_within(offset: Expr, most: Int) {
 test "no step outgrows a matrix whose pitch is one more than its width" {
   i = index("i", constant(4096 * 4096))
   j = pitched(i, 4096, 4097)
+  expect "{j}" == "4097*(i // 4096) + i % 4096"
   expect value_at(j, 4096) == 4097
   expect bounds_of(j) == "0 to 16781310"
   expect_steps_within(j, 16_781_312)
@@ -93,6 +94,7 @@ test "an array is known to be inside one whose count of tiles is rounded up" {
 test "no step outgrows the array when rows of a cropped width start below a border" {
   (h, width) = (unknown("H", 1, 4096), unknown("L", 3, 999).sub_int(2))
   j = index("i", h.mul(width)).add(width)
+  expect "{j}" == "L - 2 + i"
   for step in steps_of(j).filter(step => "{step}".contains("i")) {
     expect ("{step}", step.compare(:at_most, h.add_int(1).mul(width))) == ("{step}", Answer.always)
   }

@@ -90,3 +90,8 @@ test "a division stays in a dividend unless all of it comes out, but its multipl
   expect simplified("(5*(x // 3) + y) % 4") == "(x // 3 + y) % 4"
   expect simplified("(7*(x // 5) + y) // 4 - (3*(x // 5) + y) // 4") == "x // 5"
 }
+
+test "a loop whose stride is a sum comes out of a dividend whole or not at all" {
+  expect simplified("(row*(w + 2) + col) // 2") == "(row*(w + 2) + col) // 2"
+  expect expr("(row*(2*w + 2) + col) // 2") == expr("row*(w + 1) + col // 2")
+}
