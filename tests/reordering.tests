@@ -292,3 +292,12 @@ test "no step outgrows the array when an index's known divisor is one of its str
   j = join(reordered(parts, [0, 2, 1]), numbers([12, 5, 8]), :strided)
   expect_steps_inside(j, product(shape))
 }
+
+test "no step is negative when loops whose sizes have an unknown from 0 are transposed" {
+  n = unknown("n", 0, 16)
+  loops = [n.add_int(2), n.mul_int(2).add_int(1)]
+  flat = join(List.filled_by(2, axis => index("i{axis}", loops[axis])), loops)
+  for step in steps_of(swapped(flat, loops.reversed(), 0, 1).0) {
+    expect ("{step}", step.compare(:at_least, constant(0))) == ("{step}", Answer.always)
+  }
+}
