@@ -108,11 +108,13 @@ fn compound_loops(poly: Poly) -> List<Loop>? {
     every each in loops { terms.is_made_from(each.term, poly) }
   }
 
-  atoms = terms.atoms(poly)
-  if not atoms.any(atom => atom is :unknown(_) and has_index(atom)) { return none }
-  if terms.terms(poly).all(term => terms.size(term) < 2) { return none }
+  if terms.size(poly) < 3 or terms.terms(poly).all(term => terms.size(term) < 2) { return none }
+  counters = terms.atoms(poly).filter(has_index)
+  if not counters.any(atom => atom is :unknown(_)) { return none }
   var loops = List<Loop>(), rest = poly
-  for atom in atoms.filter(has_index) {
+  for atom in counters {
+    // A size such as `n + 1` has an unknown from 0 too.
+    if counters.any(other => is_in_size(atom, other)) { continue }
     stride = terms.cofactor(poly, atom)
     if is_negated(stride) { return none }
     term = stride.mul(Poly.of_atom(atom))
@@ -121,6 +123,10 @@ fn compound_loops(poly: Poly) -> List<Loop>? {
   }
 
   if rest == zero and loops.any(each => is_compound(each.stride)) { loops } else { none }
+}
+
+fn is_in_size(atom: Atom, counter: Atom) -> Bool {
+  counter is :unknown(unknown) and terms.cofactor(unknown.declared.high, atom) != zero
 }
 
 fn is_compound(stride: Poly) -> Bool {

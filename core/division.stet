@@ -255,7 +255,8 @@ fn likely_factors(a: Poly, b: Poly) -> List<Poly> {
   }
 
   for atom in terms.atoms(b) {
-    factor = terms.primitive(Poly.of_atom(atom))
+    is_negative = atom.summary().range.high.sign() < 0
+    factor = if is_negative { Poly.of_atom(atom).neg() } else { Poly.of_atom(atom) }
     if factor != b { factors.push_unique(factor) }
   }
 
