@@ -1,13 +1,10 @@
 # Notes
 
 ## Open questions about the spec
-- **Do rules 7 and 8 cover an index that isn't declared from 0, or that has a known divisor?** They're taken to be about an index that starts at 0. One from 3 to 5 has `i - 3` as its remainder by 3, so its offset can work out `3*i`. One with a known divisor keeps both rules, except that it rarely comes back in another form, as a multiple of 4 can in the shape W × 2 × 2 × 2 × 3.
-- **Do rules 7 and 8 have to hold for these shapes too?** They're known not to. The value is right in each.
-  - An array of one cell, split as `i - (i // 1)*1`, comes back as `0`. That's `i - i`, so it can't be the index as well.
-  - A shape that has the same unknown twice, declared from 1 to 1, can come back in another form when it's split from its first axis, as H × one × 3 × one does.
-  - A shape that has the same sum of a quotient twice, such as `(W - 1) // T + 1`, can fail to give back an offset that's used as its index, or its own offset once that's split again. In trials of such shapes that was 1 in 1,100 for the first, and 1 in 4,000 for the second.
-- **Does rule 7 cover an index that's joined from loops, such as `256*block + thread`?** It's taken not to. When one is reordered as another shape and put back, about 1 in 2,000 comes back in another form.
-- **Should rows that are given a padded pitch keep their axes?** They don't, unless the pitch is a multiple of the width. `(i // 32)*33 + i % 32` becomes `(33*i) // 32`, whose product is about 32 times the array's size, and its remainder by 33 is only found equal to `i % 32` by `compare`.
+- **Do rules 8 and 10 have to hold for these too?** They're known not to, and the value is right in each.
+  - Loops whose sizes are sums of divisions, such as `(L - 1) // 2` or `W % 8 + 1`, can get a step outside the array when they're reordered as another shape. That was about 1 in 3,000 such draws. If a loop's size has an unknown that's declared from 0, as `2*n + 1` does, about 1 in 25 get a step such as the `2*row` of `2*row*n`, which can be above the array's size when `n` is 0.
+  - With several such sizes that share an unknown, and some of them rounded up, `compare` can fail to find that a padded offset is inside its array. That was about 1 in 10,000 such draws.
+- **Does rule 9 mean the same form for an offset that's used as the index?** It's taken to. With numeric sizes, about 1 in 3,000 still comes back in another form.
 
 ## Rules that must always hold
 1. A simplified expression gives the same integer as the one I wrote, for every allowed assignment, including negative ones, however large the numbers get.
@@ -18,8 +15,12 @@
 6. The code that I generate from an expression computes that expression.
 7. Reordering an array's axes and undoing it gives me back the index that I began with.
 8. The offset of a reordered array is known to be inside it, and computing it needs no number larger than the array's size.
+9. Putting an array inside a larger one and taking it out again gives me back the index that I began with.
+10. The offset into a padded array is known to be inside it, and computing it needs no number larger than the padded array's size.
 
-In rules 5 and 7, "gives back" means the same form for a declared unknown and for the offset of a reordered array. For other tangles of divisions, it means the same value.
+Rules 7 to 10 are about an index that starts at 0.
+
+In rules 5, 7 and 9, "gives back" means the same form for a declared unknown and for the offset of a reordered array. The same value will do for an index with a known divisor, one that's joined from loops, an array of one cell, a shape with an unknown that's declared from 1 to 1, and any other tangle of divisions. Rule 8 still holds for the first four.
 
 ## Other rules
 - A bound may be an expression. A known divisor is a positive number, so for a size that's a multiple of an unknown tile, declare the number of tiles and multiply.
@@ -30,5 +31,7 @@ In rules 5 and 7, "gives back" means the same form for a declared unknown and fo
 - A divisor is judged on its own unknowns. That an index below `n` exists doesn't make `n` nonzero, so declare such a size from 1.
 - A name is printed as it's given. It gets parentheses unless it has only letters, digits, `_`, `.` and square brackets.
 - An offset is divided whole if the divisor doesn't line up with its axes, so multiples don't come out of its axes: `(3*(i % 4) + i // 4) // 2` stays as it is. Multiples that are added beside them do come out. The same goes for an index with a known divisor, when it's divided by a factor of its size.
+- If an index is joined from loops and a stride is a sum or has a division, a loop comes out of a dividend whole or not at all: `(row*(w + 2) + col) // 2` stays as it is.
+- An offset isn't printed in its shortest form if a step of that would leave the array. Its start then comes first, as in `L - 2 + i`.
 - A division inside a dividend only comes out if all of it does, so that it isn't written twice: `(5*(x // 3) + y) // 4` stays as it is.
 - An index that can only be 0 is its own quotient and remainder by any factor of its size, and adding a multiple of it leaves it as it is, unless that cancels it. That's how it's given back.

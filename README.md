@@ -53,7 +53,15 @@ Take a shape of any number of axes, whose sizes are numbers, unknowns or express
 - `compare` says that it's always at least 0 and below the array's size. With numeric sizes, its bounds are the index's.
 - No step of its text or of its nodes that uses the index is below 0 or above the array's size. A size's own steps, such as `H + 7` or `-H`, can be.
 
-You can use such an offset as the index of another shape of the same size, or start from an index that has a known divisor. It's still given back, and no step leaves the array. But where the shape doesn't line up with its axes or its divisor, the parts are tangles of divisions, for which the next section gives the limit. NOTES.md lists the rare shapes that are known to break these promises.
+You can use such an offset as the index of another shape of the same size, or start from an index that has a known divisor. It's still given back, and no step leaves the array. But where the shape doesn't line up with its axes or its divisor, the parts are tangles of divisions, for which "What to expect" gives the limit. NOTES.md lists the rare shapes that are known to break these promises.
+
+## Putting an array inside a larger one
+Take such a shape and index, and split the index. Give each axis a padded size: the size itself, the size plus a number or an unknown that's never negative, or the size rounded up to a multiple of a number. Add a start to each part, which is 0 or is at most the number that was added to its axis. Put the axes in any order, their own included, and join them by the padded sizes. That offset keeps its axes too, as in `4097*(i // 4096) + i % 4096`:
+- Splitting it by the padded shape gives each part plus its start. Joining those gives the offset, and taking off the starts and joining by the first shape gives the index. All of these come back in the same form.
+- `compare` says that it's always at least 0 and below the padded array's size.
+- No step of its text or of its nodes that uses the index is below 0 or above that size.
+
+NOTES.md says which indexes need only come back with the same value, and lists the rare exceptions.
 
 ## What to expect
 - **An index is given back in the same form if it's a declared unknown, or the offset of a reordered array.** Any other tangle of divisions, such as `(2*x + (2*x) // 3) % 8`, comes back with the same value, but perhaps in another form.
@@ -94,6 +102,6 @@ These hold for every allowed assignment, including negative ones.
   | Splits and joins that come back in the same form | all but 6 in 60,000 |
 
   Five of those 6 are among the 20,000 sums whose parts all come from one index. The same file holds the length of the text, and tests/text.tests checks that a chain of scalings and divisions writes its input once.
-- That a joined index comes back as the index itself, and all that's said above about reordering axes, apart from the values. The tests draw shapes of up to 6 axes, or up to 5 if the sizes are expressions. Where `compare` can't place a step of a tangle below the array's size, they try values.
+- That a joined index comes back as the index itself, and all that's said above about reordering axes and padding them, apart from the values. The tests draw shapes of up to 6 axes, or up to 5 if the sizes are expressions, and pad up to 4. Where `compare` can't place a step of a tangle below the array's size, they try values.
 - That the text computes the expression if a name is a piece of code, such as `end - start`, and that core/python.stet has Python's rules right. test/read_by_python.py has the real Python read the text of over 3,000 formulas.
 - That a walk down an expression's nodes ends. Each call of `node()` does, but its operands aren't proved to be simpler. Printing doesn't rely on that.
