@@ -38,8 +38,6 @@ pub fn axes_in(poly: Poly, width: Poly) -> Poly {
   loops = compound_loops(poly) else return divisions_in(poly, width)
   var kept = zero
   for each in loops {
-    invariant terms.is_made_from(kept, poly)
-
     if not is_multiple(each.stride, width) { kept = kept.add(each.term) }
   }
 

@@ -244,8 +244,6 @@ fn likely_factors(a: Poly, b: Poly) -> List<Poly> {
   var factors = List<Poly>()
   if b is :nested(_) {
     for atom in terms.atoms(a) {
-      invariant every factor in factors { terms.is_made_from(factor, a) }
-
       // The axes below a stride such as `4*h` may only fit under the whole of it.
       stride = terms.cofactor(a, atom)
       for factor in [stride, terms.primitive(stride)] {

@@ -37,12 +37,6 @@ pub fn roundings(poly: Poly, atom: Atom) -> List<Rounding> {
   if atom is :unknown(_) { return [] }
   var found = List<Rounding>()
   for other in terms.atoms(poly).flat_map(divisions_behind) {
-    invariant every each in found {
-      every values: Values {
-        if poly.allows(values) and atom.allows(values) { each.holds(values) }
-      }
-    }
-
     prove terms.is_in(other, poly)
     if (rounding(other, atom) else rounding(atom, other)) is some(each) { found.push(each) }
   }
@@ -92,8 +86,6 @@ fn of_quotient(fine: Frozen<Division>, coarse: Frozen<Division>) -> Rounding? {
       found.holds(values)
     }
   } by {
-    explain_division(fine, values)
-    explain_division(coarse, values)
     floors.multiple_comes_out(fine.dividend.at(values), fine.divisor.at(values), added.at(values))
     floors.in_two_stages(
       coarse.dividend.at(values),
