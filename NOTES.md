@@ -1,10 +1,7 @@
 # Notes
 
 ## Open questions about the spec
-- **Do rules 8 and 10 have to hold for these too?** They're known not to, and the value is right in each.
-  - Loops whose sizes are sums of divisions, such as `(L - 1) // 2` or `W % 8 + 1`, can get a step outside the array when they're reordered as another shape. That was about 1 in 3,000 such draws. If a loop's size has an unknown that's declared from 0, as `2*n + 1` does, about 1 in 25 get a step such as the `2*row` of `2*row*n`, which can be above the array's size when `n` is 0.
-  - With several such sizes that share an unknown, and some of them rounded up, `compare` can fail to find that a padded offset is inside its array. That was about 1 in 10,000 such draws.
-- **Does rule 9 mean the same form for an offset that's used as the index?** It's taken to. With numeric sizes, about 1 in 3,000 still comes back in another form.
+- **Should an unknown named `min` or `max` be refused?** It's taken not to be, since it was accepted before. Its nodes are right, but Python can't run text that has both the unknown and the function of that name. README.md says more.
 
 ## Rules that must always hold
 1. A simplified expression gives the same integer as the one I wrote, for every allowed assignment, including negative ones, however large the numbers get.
@@ -17,10 +14,18 @@
 8. The offset of a reordered array is known to be inside it, and computing it needs no number larger than the array's size.
 9. Putting an array inside a larger one and taking it out again gives me back the index that I began with.
 10. The offset into a padded array is known to be inside it, and computing it needs no number larger than the padded array's size.
+11. An offset that I keep inside an array by tiles, clamps or slices is known to be inside it.
 
-Rules 7 to 10 are about an index that starts at 0.
+Rules 1 to 6 cover min, max and clamp. Rules 7 to 10 are about an index that starts at 0, and hold for a size that's a min or max of positive unknowns and numbers, or a tile's length. Rule 11 is about a shape of up to four axes, whose sizes are positive numbers or unknowns.
 
 In rules 5, 7 and 9, "gives back" means the same form for a declared unknown and for the offset of a reordered array. The same value will do for an index with a known divisor, one that's joined from loops, an array of one cell, a shape with an unknown that's declared from 1 to 1, and any other tangle of divisions. Rule 8 still holds for the first four.
+
+These rare tangles are accepted limits. The value is right in each.
+- Rule 8: loops whose sizes are sums of divisions, such as `(L - 1) // 2` or `W % 8 + 1`, can get a step outside the array when they're reordered as another shape. That was about 1 in 3,000 such draws.
+- Rule 9: with numeric sizes, about 1 in 3,000 offsets that are used as the index comes back in another form.
+- Rule 10: with several sums of divisions that share an unknown, and some of them rounded up, `compare` can fail to find that a padded offset is inside its array. That was about 1 in 10,000 such draws.
+
+**A known fault, for later:** rule 8 has to hold for a loop of size `2*n + 1`, and doesn't yet. If `n` is declared from 0, about 1 in 25 such draws get a step such as the `2*row` of `2*row*n`, which can be above the array's size when `n` is 0.
 
 ## Other rules
 - A bound may be an expression. A known divisor is a positive number, so for a size that's a multiple of an unknown tile, declare the number of tiles and multiply.
@@ -35,3 +40,6 @@ In rules 5, 7 and 9, "gives back" means the same form for a declared unknown and
 - An offset isn't printed in its shortest form if a step of that would leave the array. Its start then comes first, as in `L - 2 + i`.
 - A division inside a dividend only comes out if all of it does, so that it isn't written twice: `(5*(x // 3) + y) // 4` stays as it is.
 - An index that can only be 0 is its own quotient and remainder by any factor of its size, and adding a multiple of it leaves it as it is, unless that cancels it. That's how it's given back.
+- If comparing says that one operand of a min or max always wins, the result is just that operand. Among nested mins, or nested maxes, an operand that another makes needless is dropped. Swapping operands doesn't change the form.
+- `clamp(x, low, high)` is `min(max(x, low), high)`, so `high` wins if the ends cross.
+- A number that's known to divide both operands of a min or max is known to divide the result.
