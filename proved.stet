@@ -48,6 +48,8 @@ pub fn simplify(formula: Formula) -> Expr fails EmptyRange | MightBeZero {
     :apply(:mul, left, right) => simplify(left).mul(simplify(right))
     :apply(:floor_div, left, right) => simplify(left).floor_div(simplify(right))
     :apply(:floor_mod, left, right) => simplify(left).floor_mod(simplify(right))
+    :apply(:min, left, right) => simplify(left).min(simplify(right))
+    :apply(:max, left, right) => simplify(left).max(simplify(right))
   }
 }
 
@@ -76,6 +78,8 @@ pub fn make_call(call: Call, a: Expr, b: Expr, known: Declaration, values: Value
     :between => _ = symsize.unknown_between(name, a, b, multiple_of)
     :combine => _ = (a.add(b), a.sub(b), a.mul(b), a.neg(), a == b)
     :combine_int => _ = (a.add_int(low), a.sub_int(low), a.mul_int(low))
+    :pick => _ = (a.min(b), a.max(b), a.clamp(a, b))
+    :pick_int => _ = (a.min_int(low), a.max_int(low), a.clamp_int(low, high))
     :floor_div => _ = a.floor_div(b)
     :floor_mod => _ = a.floor_mod(b)
     :floor_div_int => _ = a.floor_div_int(low)
@@ -93,6 +97,8 @@ pub type Call =
   | between
   | combine
   | combine_int
+  | pick
+  | pick_int
   | floor_div
   | floor_mod
   | floor_div_int
@@ -149,6 +155,8 @@ spec fn plain_value(formula: Formula, values: Values) -> Int {
         :mul => a * b
         :floor_div => if b == 0 { 0 } else { a.floor_div(b) }
         :floor_mod => if b == 0 { 0 } else { a.floor_mod(b) }
+        :min => if a < b { a } else { b }
+        :max => if a < b { b } else { a }
       }
     }
   }

@@ -14,6 +14,7 @@ import ./core/axes
 import ./core/bounds { bounds }
 import ./core/division
 import ./core/evaluation
+import ./core/extremes { extreme }
 import ./core/floors
 import ./core/joining { left_over, rejoin }
 import ./core/outline { outline }
@@ -69,7 +70,7 @@ pub type Relation = less | at_most | equal | not_equal | at_least | greater
 // `:unknown` means that neither of the others was proved.
 pub type Answer = always | never | unknown
 
-// `:add`, `:sub`, `:mul`, `:floor_div` or `:floor_mod`.
+// `:add`, `:sub`, `:mul`, `:floor_div`, `:floor_mod`, `:min` or `:max`.
 pub type Operator = outline.Operator
 
 // An expression's last operation. The operands are expressions, so each has its own bounds.
@@ -242,6 +243,39 @@ pub fn Expr.floor_mod(self, divisor: Expr) -> Expr fails MightBeZero {
   Expr { poly: rejoin(parts.remainder) }
 }
 
+// The smaller of the two.
+pub fn Expr.min(self, other: Expr) -> Expr {
+  claim every values: Values {
+    if @allows(values) and other.allows(values) {
+      result.gives(values, min(@at(values), other.at(values)))
+    }
+  }
+
+  Expr { poly: extreme(:min, @poly, other.poly) }
+}
+
+// The larger of the two.
+pub fn Expr.max(self, other: Expr) -> Expr {
+  claim every values: Values {
+    if @allows(values) and other.allows(values) {
+      result.gives(values, max(@at(values), other.at(values)))
+    }
+  }
+
+  Expr { poly: extreme(:max, @poly, other.poly) }
+}
+
+// Keeps the expression from `low` to `high`, including both. If those cross, `high` wins.
+pub fn Expr.clamp(self, low: Expr, high: Expr) -> Expr {
+  claim every values: Values {
+    if @allows(values) and low.allows(values) and high.allows(values) {
+      result.gives(values, min(max(@at(values), low.at(values)), high.at(values)))
+    }
+  }
+
+  @max(low).min(high)
+}
+
 // These are short for the same calls with `constant(n)`.
 pub fn Expr.add_int(self, n: Int) -> Expr {
   claim every values: Values {
@@ -281,6 +315,30 @@ pub fn Expr.floor_mod_int(self, n: Int) -> Expr fails MightBeZero {
   }
 
   @floor_mod(constant(n))
+}
+
+pub fn Expr.min_int(self, n: Int) -> Expr {
+  claim every values: Values {
+    if @allows(values) { result.gives(values, min(@at(values), n)) }
+  }
+
+  @min(constant(n))
+}
+
+pub fn Expr.max_int(self, n: Int) -> Expr {
+  claim every values: Values {
+    if @allows(values) { result.gives(values, max(@at(values), n)) }
+  }
+
+  @max(constant(n))
+}
+
+pub fn Expr.clamp_int(self, low: Int, high: Int) -> Expr {
+  claim every values: Values {
+    if @allows(values) { result.gives(values, min(max(@at(values), low), high)) }
+  }
+
+  @clamp(constant(low), constant(high))
 }
 
 // Returns bounds that hold for every allowed assignment. They may be wider than the true ones.

@@ -15,7 +15,11 @@ pub type Values = Map<Text, Int>
 
 pub type Step = Int where it >= 1
 
-pub type Atom = unknown(Frozen<Unknown>) | quotient(Frozen<Division>) | remainder(Frozen<Division>)
+pub type Atom =
+  | unknown(Frozen<Unknown>)
+  | quotient(Frozen<Division>)
+  | remainder(Frozen<Division>)
+  | extreme(Frozen<Extreme>)
 
 // What's worked out once about an atom. The fingerprint is a hash, and comes first so that `==`
 // tells different atoms apart at once. An atom is deeper than those that it's defined by.
@@ -50,6 +54,34 @@ pub type Division {
     }
   }
 
+// Which of two numbers to take.
+pub type Pick = min | max
+
+// A min or a max whose operands couldn't be put in order.
+pub type Extreme {
+  pub readonly summary: Summary,
+  pub readonly pick: Pick,
+  pub readonly left: Poly,
+  pub readonly right: Poly,
+  pub readonly weight: Number,
+}
+  claim @weight.exact() >= 0
+  claim every values: Values {
+    if @left.allows(values) and @right.allows(values) {
+      @summary.range.has(@pick.of(@left.at(values), @right.at(values)))
+    }
+  }
+
+pub spec fn Pick.of(self, a: Int, b: Int) -> Int {
+  if self is :min { min(a, b) } else { max(a, b) }
+}
+
+pub fn Pick.number(self, a: Number, b: Number) -> Number {
+  claim result.exact() == @of(a.exact(), b.exact())
+
+  if self is :min { a.min(b) } else { a.max(b) }
+}
+
 pub spec fn Declaration.allows(self, values: Values) -> Bool {
   values.get(@name) is some(n)
     and @low.allows(values)
@@ -68,6 +100,7 @@ pub spec fn Atom.allows(self, values: Values) -> Bool {
     :unknown(unknown) => unknown.declared.allows(values)
     :quotient(division) | :remainder(division) =>
       division.dividend.allows(values) and division.divisor.allows(values)
+    :extreme(extreme) => extreme.left.allows(values) and extreme.right.allows(values)
   }
 }
 
@@ -79,6 +112,7 @@ pub spec fn Atom.at(self, values: Values) -> Int {
       floors.quotient(division.dividend.at(values), division.divisor.at(values))
     :remainder(division) =>
       floors.remainder(division.dividend.at(values), division.divisor.at(values))
+    :extreme(extreme) => extreme.pick.of(extreme.left.at(values), extreme.right.at(values))
   }
 }
 
@@ -173,6 +207,23 @@ pub fn Division.new(dividend: Poly, divisor: Poly, dividends: Range, divisors: R
   }
 }
 
+pub fn Extreme.new(pick: Pick, left: Poly, right: Poly, lefts: Range, rights: Range) -> Extreme {
+  proved require is_within(left, lefts) and is_within(right, rights)
+  claim result.pick == pick and result.left == left and result.right == right
+
+  summary = Summary {
+    fingerprint: mix([u64(Int(pick)), fingerprint_of(left), fingerprint_of(right)]),
+    depth: one_more_than(max(depth_of(left), depth_of(right))),
+    range: Range {
+      low: pick.number(lefts.low, rights.low),
+      high: pick.number(lefts.high, rights.high),
+    },
+    samples: samples.extremes(pick, samples_of(left), samples_of(right)),
+  }
+
+  Extreme { summary, pick, left, right, weight: weight(left).add(weight(right)) }
+}
+
 // Whether nothing in it is ever negative, as when an index is split into its axes.
 pub fn Division.is_of_index(self) -> Bool {
   @has_positive_divisor and @quotient.range.low.sign() >= 0
@@ -188,6 +239,7 @@ pub fn Atom.summary(self) -> read Summary {
     :unknown(unknown) => unknown.summary
     :quotient(division) => division.quotient
     :remainder(division) => division.remainder
+    :extreme(extreme) => extreme.summary
   }
 }
 
@@ -202,6 +254,11 @@ pub fn Atom.outranks(self, other: Atom) -> Bool {
   a = @summary()
   b = other.summary()
   (a.depth, a.fingerprint) > (b.depth, b.fingerprint)
+}
+
+// The order of a min's operands, or a max's.
+pub fn comes_before(a: Poly, b: Poly) -> Bool {
+  (depth_of(a), fingerprint_of(a)) < (depth_of(b), fingerprint_of(b))
 }
 
 pub fn depth_of(poly: Poly) -> Size {

@@ -52,6 +52,7 @@ fn divisions_in(poly: Poly, width: Poly) -> Poly {
   is_kept = match nest.atom {
     :unknown(_) => nest.atom.step() > 1 and not is_multiple(nest.times, width)
     :quotient(division) | :remainder(division) => division.is_of_index()
+    :extreme(_) => false
   }
 
   if is_kept { nested(nest.atom, nest.times, below) } else { below }
@@ -148,6 +149,7 @@ pub fn index_in(atom: Atom) -> Frozen<Unknown>? {
       :nested(nest) = division.dividend else return none
       if division.is_of_index() { index_in(nest.atom) } else { none }
     }
+    :extreme(_) => none
   }
 }
 

@@ -86,5 +86,9 @@ fn evaluate_atom(atom: Atom, values: Values, edit known: Known) -> Number fails 
       b = evaluate_poly(division.divisor, values, edit known)
       if atom is :quotient(_) { a.floor_div(b) } else { a.floor_mod(b) }
     }
+    :extreme(extreme) => {
+      a = evaluate_poly(extreme.left, values, edit known)
+      extreme.pick.number(a, evaluate_poly(extreme.right, values, edit known))
+    }
   }
 }

@@ -37,7 +37,7 @@ pub fn limits(atom: Atom, side: Side) -> List<Limit> {
       quotient_limit(division, side),
       numeric,
     ]
-    :quotient(_) => [numeric]
+    :quotient(_) | :extreme(_) => [numeric]
     :remainder(division) => {
       identity = remainder_identity(division, side)
       if side is :upper and division.has_positive_divisor and division.divisor is :nested(_) {

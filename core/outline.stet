@@ -1,5 +1,5 @@
 // Turns a polynomial back into the operations that a person would write, one at a time.
-import ./atom { Atom, Unknown, Values, depth_of, explain_division }
+import ./atom { Atom, Extreme, Pick, Unknown, Values, depth_of, explain_division }
 import ./factoring { Grouping, groupings }
 import ./floors
 import ./number { Number }
@@ -10,7 +10,12 @@ import ./samples { sampled_range }
 import ./terms
 import ./weight { weight }
 
-pub type Operator = add | sub | mul | floor_div | floor_mod
+pub type Operator = add | sub | mul | floor_div | floor_mod | min | max
+
+pub table operator_for(pick: Pick) -> Operator {
+  :min => :min
+  :max => :max
+}
 
 // Whether `a` and `b` give `n` by this operation, without dividing by 0.
 pub spec fn Operator.gives(self, a: Int, b: Int, n: Int) -> Bool {
@@ -20,6 +25,8 @@ pub spec fn Operator.gives(self, a: Int, b: Int, n: Int) -> Bool {
     :mul => n == a * b
     :floor_div => b != 0 and n == a.floor_div(b)
     :floor_mod => b != 0 and n == a.floor_mod(b)
+    :min => n == min(a, b)
+    :max => n == max(a, b)
   }
 }
 
@@ -251,6 +258,7 @@ fn name_in(atom: Atom) -> Text {
     } else {
       ""
     }
+    :extreme(extreme) => if extreme.right is :nested(nest) { name_in(nest.atom) } else { "" }
   }
 }
 
@@ -292,7 +300,15 @@ fn outline_atom(atom: Atom, coefficient: Number) -> (Number, Outline) {
       (scale, shortest) = restoring.shortest_remainder(plain, coefficient)
       (scale, :binary(:floor_mod, shortest.dividend, shortest.divisor))
     }
+    :extreme(extreme) => (number.one, outline_extreme(extreme))
   }
+}
+
+// The deeper operand goes first, and a number last, as in `min(max(x, 0), w - 1)`.
+fn outline_extreme(extreme: Extreme) -> Outline {
+  (operator, a, b) = (operator_for(extreme.pick), extreme.left, extreme.right)
+  is_swapped = (-depth_of(b), first_name(b)) < (-depth_of(a), first_name(a))
+  if is_swapped { :binary(operator, b, a) } else { :binary(operator, a, b) }
 }
 
 fn outline_quotient(plain: Operands) -> Outline {

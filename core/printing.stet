@@ -8,11 +8,19 @@ pub type Binding = sum | division | product | word
 // Divisions get more parentheses than Python needs, since few readers know how `-a // b*c` groups.
 pub table notation(operator: Operator) -> (Str, Binding, Binding, Binding) {
   // The symbol, the result's binding, and the least that the left and the right operands need.
-  :add       => (" + ", :sum, :sum, :sum)
-  :sub       => (" - ", :sum, :sum, :division)
-  :mul       => ("*", :product, :product, :product)
-  :floor_div => (" // ", :division, :word, :word)
-  :floor_mod => (" % ", :division, :word, :word)
+  :add         => (" + ", :sum, :sum, :sum)
+  :sub         => (" - ", :sum, :sum, :division)
+  :mul         => ("*", :product, :product, :product)
+  :floor_div   => (" // ", :division, :word, :word)
+  :floor_mod   => (" % ", :division, :word, :word)
+  :min or :max => (", ", :word, :sum, :sum)
+}
+
+// What comes before the operands, if the operation is written as a call.
+pub table opening(operator: Operator) -> Str? {
+  :min => "min("
+  :max => "max("
+  else => none
 }
 
 pub fn binding_of(tree: Syntax) -> Binding {
@@ -51,7 +59,8 @@ pub fn written(tree: Syntax, needed: Binding = :sum) -> Text {
     :neg(inner) => "-{written(inner, :product)}"
     :binary(operator, left, right) => {
       (symbol, _, on_left, _) = notation(operator)
-      "{written(left, on_left)}{symbol}{written(right, needed_on_right(operator, right))}"
+      both = "{written(left, on_left)}{symbol}{written(right, needed_on_right(operator, right))}"
+      if opening(operator) is some(call) { "{call}{both})" } else { both }
     }
   }
 
@@ -70,7 +79,9 @@ pub spec fn bare(tree: Syntax) -> [u8] {
     :neg(inner) => ['-'] + spelled(inner, :product)
     :binary(operator, left, right) => {
       (symbol, _, on_left, _) = notation(operator)
-      spelled(left, on_left) + symbol.bytes + spelled(right, needed_on_right(operator, right))
+      both =
+        spelled(left, on_left) + symbol.bytes + spelled(right, needed_on_right(operator, right))
+      if opening(operator) is some(call) { call.bytes + both + [')'] } else { both }
     }
   }
 }

@@ -2,6 +2,8 @@
 // to have, so it shares nothing with the code that prints. None of it is ever run.
 //
 // A sign binds tightest, then `*`, `//` and `%`, and then `+` and `-`. Equals go from the left.
+// `min(` and `max(` call Python's own functions, with two operands. No unknown is taken to hide
+// them.
 import ./atom { Values }
 
 // Returns none if the text isn't such a line, uses a name that has no value, or divides by 0.
@@ -32,8 +34,19 @@ pub type Scaling = times | over | modulo
 // A sum whose last term is waiting for another operand.
 pub spec data Waiting { sum: Sum, scaling: Scaling, is_negated: Bool }
 
-// What's waiting outside each `(` that's still open.
-pub spec type Outside = nothing | inside(Waiting, Outside)
+// What's waiting outside each `(` that's still open. A call's second operand has the first beside
+// it.
+pub spec type Outside =
+  | nothing
+  | inside(Waiting, Outside)
+  | first_operand(Function, Waiting, Outside)
+  | second_operand(Function, Int, Waiting, Outside)
+
+pub type Function = min | max
+
+pub spec fn function_named(word: [u8]) -> Function? {
+  if word == "min".bytes { :min } else if word == "max".bytes { :max } else { none }
+}
 
 pub spec fn new_term(terms: Int, is_subtracted: Bool) -> Waiting {
   scaled(Sum { terms, is_subtracted, last: 1 }, :times)
@@ -57,6 +70,11 @@ pub spec fn read_operand(text: [u8], waiting: Waiting, outside: Outside, values:
     else => {
       end = word_size(text)
       if end == 0 { return none }
+      if end < text.size and text[end] == '(' {
+        call = Outside.first_operand(try function_named(text[..end]), waiting, outside)
+        return read_operand(text[end + 1..], new_term(0, false), call, values)
+      }
+
       use_operand(try word_value(text[..end], values), text[end..], waiting, outside, values)
     }
   }
@@ -101,6 +119,14 @@ pub spec fn read_operator(text: [u8], sum: Sum, outside: Outside, values: Values
       read_operand(text[2..], scaled(sum, :over), outside, values)
     ')' if outside is :inside(waiting, further) =>
       use_operand(sum.total(), text[1..], waiting, further, values)
+    ',' if outside is :first_operand(function, waiting, further) => {
+      call = Outside.second_operand(function, sum.total(), waiting, further)
+      read_operand(text[1..], new_term(0, false), call, values)
+    }
+    ')' if outside is :second_operand(function, first, waiting, further) => {
+      n = if function is :min { min(first, sum.total()) } else { max(first, sum.total()) }
+      use_operand(n, text[1..], waiting, further, values)
+    }
     else => none
   }
 }

@@ -3,8 +3,8 @@ import ./atom { Values }
 import ./outline { Operator }
 import ./printing { Binding, bare, binding_of, needed_on_right, notation, spelled }
 import ./python {
-  Outside, Sum, Waiting, is_in_word, is_name, is_word, new_term, read_operand, read_operator,
-  scaled, use_operand, value_of, word_size, word_value,
+  Function, Outside, Sum, Waiting, is_in_word, is_name, is_word, new_term, read_operand,
+  read_operator, scaled, use_operand, value_of, word_size, word_value,
 }
 import ./syntax { Syntax }
 
@@ -27,7 +27,7 @@ pub proof fn reads_back(tree: Syntax, values: Values) {
 // it and what comes after it.
 spec fn fits(binding: Binding, waiting: Waiting, rest: [u8]) -> Bool {
   starts_term = waiting.scaling is :times and waiting.sum.last == 1 and not waiting.is_negated
-  (rest.size == 0 or not is_in_word(rest[0])) and match binding {
+  (rest.size == 0 or not (is_in_word(rest[0]) or rest[0] == '(')) and match binding {
     :word => true
     :product => waiting.scaling is :times
     :division => starts_term
@@ -36,7 +36,9 @@ spec fn fits(binding: Binding, waiting: Waiting, rest: [u8]) -> Bool {
 }
 
 spec fn ends_term(rest: [u8]) -> Bool {
-  rest.size == 0 or rest[0] == ')' or (rest.size > 1 and rest[0] == ' ' and rest[1] is '+' | '-')
+  rest.size == 0
+    or rest[0] is ')' | ','
+    or (rest.size > 1 and rest[0] == ' ' and rest[1] is '+' | '-')
 }
 
 proof fn reads_spelled(
@@ -69,6 +71,15 @@ proof fn reads_bare(tree: Syntax, rest: [u8], waiting: Waiting, outside: Outside
     :constant(n) => reads_number(n.exact(), rest, waiting, outside, values)
     :unknown(name) => reads_word(name, tree.at(values), rest, waiting, outside, values)
     :neg(inner) => reads_spelled(inner, :product, rest, waiting.negated(), outside, values)
+    :binary(operator, left, right) if operator is :min | :max => {
+      function: Function = if operator is :min { :min } else { :max }
+      (start, a) = (new_term(0, false), left.at(values))
+      second = spelled(right, :sum) + ([')'] + rest)
+      in_first = Outside.first_operand(function, waiting, outside)
+      in_second = Outside.second_operand(function, a, waiting, outside)
+      reads_spelled(left, :sum, ", ".bytes + second, start, in_first, values)
+      reads_spelled(right, :sum, [')'] + rest, start, in_second, values)
+    }
     :binary(operator, left, right) => {
       (symbol, _, on_left, _) = notation(operator)
       on_right = needed_on_right(operator, right)
@@ -96,6 +107,7 @@ spec fn waiting_after(operator: Operator, left: Int, waiting: Waiting) -> Waitin
     :mul => scaled(sum, :times)
     :floor_div => scaled(sum, :over)
     :floor_mod => scaled(sum, :modulo)
+    :min | :max => new_term(0, false)
   }
 }
 
@@ -107,7 +119,7 @@ proof fn reads_symbol(
   outside: Outside,
   values: Values,
 ) {
-  require waiting.scaling is :times
+  require operator is not :min | :max, waiting.scaling is :times
   claim use_operand(left, notation(operator).0.bytes + rest, waiting, outside, values)
     == read_operand(rest, waiting_after(operator, left, waiting), outside, values)
 }
@@ -122,6 +134,7 @@ proof fn operands_combine(
   outside: Outside,
   values: Values,
 ) {
+  require operator is not :min | :max
   require operator.gives(left, right, n), fits(notation(operator).1, waiting, rest)
   claim use_operand(right, rest, waiting_after(operator, left, waiting), outside, values)
     == use_operand(n, rest, waiting, outside, values)

@@ -2,7 +2,7 @@
 // them isn't worth trying to prove, and most false goals are caught that way. Samples only ever
 // save work or suggest a guess, so nothing is claimed of them.
 import splitmix
-import ./atom { Step }
+import ./atom { Pick, Step }
 import ./number { Number, one }
 import ./poly { Poly }
 import ./range { Range }
@@ -27,6 +27,10 @@ pub fn quotients(tops: Samples, bottoms: Samples) -> Samples {
 
 pub fn remainders(tops: Samples, bottoms: Samples) -> Samples {
   combine(tops, bottoms, (a, b) => if b.sign() == 0 { none } else { a.floor_mod(b) })
+}
+
+pub fn extremes(pick: Pick, lefts: Samples, rights: Samples) -> Samples {
+  combine(lefts, rights, (a, b) => pick.number(a, b))
 }
 
 fn combine(left: Samples, right: Samples, join: fn(Number, Number) -> Number?) -> Samples {

@@ -2,7 +2,7 @@
 import ./atom { Atom, Values }
 import ./floors
 import ./number { Number }
-import ./outline { Operator, outline }
+import ./outline { Operator, operator_for, outline }
 import ./poly { Poly }
 import ./weight { weight }
 
@@ -16,7 +16,7 @@ pub spec fn Syntax.allows(self, values: Values) -> Bool {
     :neg(operand) => operand.allows(values)
     :binary(operator, left, right) => left.allows(values)
       and right.allows(values)
-      and (operator is :add | :sub | :mul or right.at(values) != 0)
+      and (operator is not :floor_div | :floor_mod or right.at(values) != 0)
   }
 }
 
@@ -33,6 +33,8 @@ pub spec fn Syntax.at(self, values: Values) -> Int {
         :mul => a * b
         :floor_div => floors.quotient(a, b)
         :floor_mod => floors.remainder(a, b)
+        :min => min(a, b)
+        :max => max(a, b)
       }
     }
   }
@@ -91,5 +93,7 @@ fn plain_atom(atom: Atom) -> Syntax {
       :binary(:floor_div, :unknown(unknown.declared.name), :constant(:small(atom.step())))
     :quotient(division) => :binary(:floor_div, plain(division.dividend), plain(division.divisor))
     :remainder(division) => :binary(:floor_mod, plain(division.dividend), plain(division.divisor))
+    :extreme(extreme) =>
+      :binary(operator_for(extreme.pick), plain(extreme.left), plain(extreme.right))
   }
 }

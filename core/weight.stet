@@ -41,6 +41,7 @@ spec fn exact_weight_after(poly: Poly, atoms: Int, steps: Int) -> Int {
         :unknown(_) => word_weight.exact()
         :quotient(division) => division.weight.exact()
         :remainder(division) => division.weight.exact() + remainder_weight.exact()
+        :extreme(extreme) => extreme.weight.exact()
       }
 
       exact_weight_after(nest.times, atoms + own, steps * nest.atom.step())
@@ -65,6 +66,7 @@ fn weight_after(poly: Poly, atoms: Number, steps: Number) -> Number {
         :unknown(_) => word_weight
         :quotient(division) => division.weight
         :remainder(division) => division.weight.add(remainder_weight)
+        :extreme(extreme) => extreme.weight
       }
 
       times = weight_after(nest.times, atoms.add(own), steps.mul(:small(nest.atom.step())))

@@ -42,19 +42,21 @@ fn to_c(expr: Expr) -> Text {
     :binary(operator, left, right) => {
       // C's / and % round toward 0, so they only do where neither operand is negative.
       is_division = operator is :floor_div | :floor_mod
-      if is_division and not (is_nonnegative(left) and is_nonnegative(right)) {
-        return "{operator.name}({to_c(left)}, {to_c(right)})"
+      needs_call = is_division and not (is_nonnegative(left) and is_nonnegative(right))
+      if not needs_call and symbol(operator) is some(sign) {
+        return "({to_c(left)} {sign} {to_c(right)})"
       }
 
-      "({to_c(left)} {symbol(operator)} {to_c(right)})"
+      "{operator.name}({to_c(left)}, {to_c(right)})"
     }
   }
 }
 
-table symbol(operator: Operator) -> Str {
-  :add       => "+"
-  :sub       => "-"
-  :mul       => "*"
-  :floor_div => "/"
-  :floor_mod => "%"
+table symbol(operator: Operator) -> Str? {
+  :add         => "+"
+  :sub         => "-"
+  :mul         => "*"
+  :floor_div   => "/"
+  :floor_mod   => "%"
+  :min or :max => none
 }

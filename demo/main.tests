@@ -16,3 +16,8 @@ test "only the read that can leave the image gets a bounds check" {
     // refused: the divisor thread // (width // 4) might be zero
     """
 }
+
+test "a min and a max are written as calls" {
+  x = unknown("x", -9, 9)
+  expect to_c(x.add_int(1).clamp_int(0, 5)) == "min(max((x + 1), 0), 5)"
+}

@@ -3,7 +3,7 @@ import random
 import scan
 import symsize { Expr, MightBeZero, Relation, Values, constant, index, unknown }
 
-pub type Operator = add | sub | mul | floor_div | floor_mod
+pub type Operator = add | sub | mul | floor_div | floor_mod | min | max
 pub type Formula = number(Int) | name(Text) | apply(Operator, Formula, Formula)
 
 pub fn declare_unknowns() -> Map<Text, Expr> {
@@ -37,7 +37,15 @@ pub fn assignments_of(xs: [Int], ns: [Int], ms: [Int]) -> List<Values> {
   all
 }
 
-pub fn random_formula(edit rng: random.Rng, depth: Int) -> Formula {
+// The operations that a formula is drawn from, unless it's given others.
+pub const arithmetic: List<Operator> = [:add, :sub, :mul, :floor_div, :floor_mod]
+pub const with_extremes: List<Operator> = arithmetic + [:min, :max]
+
+pub fn random_formula(
+  edit rng: random.Rng,
+  depth: Int,
+  operators: [Operator] = arithmetic,
+) -> Formula {
   if depth == 0 or rng.below(8) == 0 {
     return if rng.below(4) == 0 {
       :number(rng.below(17) - 8)
@@ -46,15 +54,19 @@ pub fn random_formula(edit rng: random.Rng, depth: Int) -> Formula {
     }
   }
 
-  operator = Operator.all[rng.below(5)]
-  left = random_formula(edit rng, depth - 1)
+  operator = operators[rng.below(operators.size)]
+  left = random_formula(edit rng, depth - 1, operators)
 
   // Most formulas might be zero, so most divisors are chosen from those that can't be.
   is_scaling = operator is :mul | :floor_div | :floor_mod and rng.below(4) > 0
   :apply(
     operator,
     left,
-    if is_scaling { random_scale(edit rng) } else { random_formula(edit rng, depth - 1) },
+    if is_scaling {
+      random_scale(edit rng)
+    } else {
+      random_formula(edit rng, depth - 1, operators)
+    },
   )
 }
 
@@ -85,6 +97,8 @@ pub fn plain_value(formula: Formula, values: Values) -> Int? {
         :mul => a * b
         :floor_div => if b == 0 { none } else { a.floor_div(b) }
         :floor_mod => if b == 0 { none } else { a.floor_mod(b) }
+        :min => if a < b { a } else { b }
+        :max => if a < b { b } else { a }
       }
     }
   }
@@ -113,6 +127,8 @@ pub fn build(formula: Formula, unknowns: Map<Text, Expr>) -> Expr fails MightBeZ
         :mul => a.mul(b)
         :floor_div => a.floor_div(b)
         :floor_mod => a.floor_mod(b)
+        :min => a.min(b)
+        :max => a.max(b)
       }
     }
   }
@@ -157,7 +173,20 @@ fn parse_factor(edit input: scan.Scanner) -> Formula {
 
   word = input.eat_word(word_bytes)
   if word.is_empty() { fail input.error("expected a name or a number") }
+  if input.eat_token("(") { return parse_call(word, edit input) }
   if word.to_int() is some(n) { :number(n) } else { :name(word) }
+}
+
+fn parse_call(name: Str, edit input: scan.Scanner) -> Formula {
+  var operands: List<Formula> = [parse_sum(edit input)]
+  while input.eat_token(",") { operands.push(parse_sum(edit input)) }
+  if not input.eat_token(")") { fail input.error("expected )") }
+  match (name, operands[..]) {
+    ("min", [a, b]) => :apply(:min, a, b)
+    ("max", [a, b]) => :apply(:max, a, b)
+    ("clamp", [x, low, high]) => :apply(:min, :apply(:max, x, low), high)
+    else => fail input.error("expected min, max or clamp")
+  }
 }
 
 fn eat_operator(edit input: scan.Scanner, choices: [(Str, Operator)]) -> Operator? {

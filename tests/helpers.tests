@@ -27,6 +27,10 @@ pub fn bounds_of(value: Expr) -> Text {
   "{bounds.low} to {bounds.high}"
 }
 
+pub fn value_of(value: Expr, pairs: [(Text, Int)]) -> Int? {
+  value.evaluate(Map.of_pairs(pairs)).to_int()
+}
+
 // The names that random formulas use, with ranges too wide to settle many divisions.
 pub fn wide_unknowns() -> Map<Text, Expr> {
   w = unknown("w", 1, 300)

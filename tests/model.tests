@@ -3,14 +3,18 @@
 import big
 import random
 import symsize { Expr, Relation, Values, constant, index, unknown, unknown_between }
-import ./formulas { all_assignments, build, declare_unknowns, parse, plain_value, random_formula }
+import ./formulas {
+  all_assignments, arithmetic, build, declare_unknowns, parse, plain_value, random_formula,
+  with_extremes,
+}
 
 test "values, bounds and comparisons agree with plain arithmetic" {
   set_time_limit(120s)
+  operators = each(arithmetic, with_extremes)
   (unknowns, assignments) = (declare_unknowns(), all_assignments())
   var rng = random.new(1), accepted = 0
   for _ in 0..1000 {
-    (left, right) = (random_formula(edit rng, 4), random_formula(edit rng, 2))
+    (left, right) = (random_formula(edit rng, 4, operators), random_formula(edit rng, 2, operators))
     (a, b) = (build(left, unknowns), build(right, unknowns)) catch _ { continue }
     accepted += 1
     bounds = a.bounds()
@@ -32,10 +36,11 @@ test "values, bounds and comparisons agree with plain arithmetic" {
 
 test "an expression's text, read as Python would, computes the expression" {
   set_time_limit(120s)
+  operators = each(arithmetic, with_extremes)
   (unknowns, assignments) = (declare_unknowns(), all_assignments())
   var rng = random.new(2)
   for _ in 0..1000 {
-    formula = random_formula(edit rng, 4)
+    formula = random_formula(edit rng, 4, operators)
     expr = build(formula, unknowns) catch _ { continue }
     printed = parse("{expr}")
     for values in assignments {
@@ -46,6 +51,7 @@ test "an expression's text, read as Python would, computes the expression" {
 
 test "unknowns whose bounds and divisors depend on each other agree with plain arithmetic" {
   set_time_limit(120s)
+  operators = each(arithmetic, with_extremes)
   w = unknown("w", 1, 7, multiple_of: 2)
   n = unknown_between("n", w.neg(), w.mul(w), multiple_of: 3)
   unknowns = Map<Text, Expr>.of_pairs([
@@ -58,7 +64,7 @@ test "unknowns whose bounds and divisors depend on each other agree with plain a
 
   var rng = random.new(4)
   for _ in 0..3000 {
-    formula = random_formula(edit rng, 3)
+    formula = random_formula(edit rng, 3, operators)
     expr = build(formula, unknowns) catch _ { continue }
     (printed, bounds) = (parse("{expr}"), expr.bounds())
     for _ in 0..30 {

@@ -23,7 +23,7 @@ fn main() {
   ]
 
   var rng = random.new(1)
-  for round in 0..4000 {
+  for round in 0..6000 {
     drawn = draw(edit rng, divisors, divisors[..] + others, 1 + round % 4) catch _ { continue }
     Console.print("{drawn.expr}\t{drawn.source}")
   }
@@ -47,10 +47,10 @@ fn draw(edit rng: random.Rng, divisors: [Expr], unknowns: [Expr], depth: Size) -
 
   if depth == 0 { return leaf(edit rng, unknowns) }
   left = draw(edit rng, divisors, unknowns, depth - 1)
-  choice = rng.below(6)
+  choice = rng.below(8)
 
   // Most formulas might be zero, so most divisors are chosen from those that can't be.
-  right = if choice >= 3 and rng.below(4) > 0 {
+  right = if choice is 3..=5 and rng.below(4) > 0 {
     leaf(edit rng, divisors)
   } else {
     draw(edit rng, divisors, unknowns, rng.below(depth))
@@ -62,7 +62,9 @@ fn draw(edit rng: random.Rng, divisors: [Expr], unknowns: [Expr], depth: Size) -
     2 => (left.expr.sub(right.expr), "{left.source} - {right.source}")
     3 => (left.expr.mul(right.expr), "{left.source} * {right.source}")
     4 => (left.expr.floor_div(right.expr), "{left.source} // {right.source}")
-    else => (left.expr.floor_mod(right.expr), "{left.source} % {right.source}")
+    5 => (left.expr.floor_mod(right.expr), "{left.source} % {right.source}")
+    6 => (left.expr.min(right.expr), "min({left.source}, {right.source})")
+    else => (left.expr.max(right.expr), "max({left.source}, {right.source})")
   }
 
   Drawn { expr, source: "({source})" }
