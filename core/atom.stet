@@ -76,6 +76,11 @@ pub spec fn Pick.of(self, a: Int, b: Int) -> Int {
   if self is :min { min(a, b) } else { max(a, b) }
 }
 
+pub table other_pick(pick: Pick) -> Pick {
+  :min => :max
+  :max => :min
+}
+
 pub fn Pick.number(self, a: Number, b: Number) -> Number {
   claim result.exact() == @of(a.exact(), b.exact())
 

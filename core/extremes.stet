@@ -1,9 +1,9 @@
 // The min and the max of two polynomials. Only what no comparison can settle becomes a new atom.
 import ./atom { Extreme, Pick, Values, comes_before }
 import ./bounds { bounds }
-import ./joining { rejoin }
+import ./operands { always_wins }
+import ./ordering { is_below }
 import ./poly { Poly }
-import ./prover
 
 // Whether this is the min or the max of `a` and `b`, for every allowed assignment.
 pub spec fn is_extreme(poly: Poly, pick: Pick, a: Poly, b: Poly) -> Bool {
@@ -25,10 +25,9 @@ pub fn extreme(pick: Pick, a: Poly, b: Poly) -> Poly {
 }
 
 fn wins(pick: Pick, a: Poly, b: Poly) -> Bool {
-  claim if result { is_extreme(a, pick, a, b) }
+  claim if result { always_wins(pick, a, b) }
 
-  gap = rejoin(a.sub(b))
-  prover.is_nonnegative(if pick is :min { gap.neg() } else { gap })
+  if pick is :min { is_below(a, b, 0) } else { is_below(b, a, 0) }
 }
 
 fn atom_of(pick: Pick, a: Poly, b: Poly) -> Poly {

@@ -1,7 +1,9 @@
 // The inequalities that an atom is known to satisfy, which are all that the prover knows of it.
-import ./atom { Atom, Division, Unknown, Values, explain_division }
+import ./atom { Atom, Division, Extreme, Unknown, Values, depth_of, explain_division, other_pick }
 import ./floors
+import ./interval { interval }
 import ./number
+import ./operands { all_operands }
 import ./poly { Poly, one }
 import ./terms
 
@@ -37,7 +39,14 @@ pub fn limits(atom: Atom, side: Side) -> List<Limit> {
       quotient_limit(division, side),
       numeric,
     ]
-    :quotient(_) | :extreme(_) => [numeric]
+    :quotient(_) => [numeric]
+    :extreme(extreme) => if side == side_of_operands(extreme) {
+      operand_limits(extreme, numeric)
+    } else {
+      clamp_limits(extreme, extreme.left, extreme.right)
+        + clamp_limits(extreme, extreme.right, extreme.left)
+        + [numeric]
+    }
     :remainder(division) => {
       identity = remainder_identity(division, side)
       if side is :upper and division.has_positive_divisor and division.divisor is :nested(_) {
@@ -146,6 +155,49 @@ fn left_over(division: Frozen<Division>) -> Poly {
   }
 
   division.dividend.sub(division.divisor.mul(Poly.of_atom(:quotient(division))))
+}
+
+// A min is at most each of its operands, and a max is at least each.
+pub fn side_of_operands(extreme: Extreme) -> Side {
+  if extreme.pick is :min { :upper } else { :lower }
+}
+
+fn operand_limits(extreme: Frozen<Extreme>, numeric: Limit) -> List<Limit> {
+  claim every limit in result {
+    every values: Values {
+      if Atom.extreme(extreme).allows(values) and numeric.holds(values) { limit.holds(values) }
+    }
+  }
+
+  whole = Poly.of_atom(:extreme(extreme))
+  var found = List<Limit>()
+  for operand in all_operands(whole, extreme.pick, depth_of(whole)) {
+    found.push(Limit { scale: one, slack: slack(whole, side_of_operands(extreme), operand) })
+  }
+
+  found.push_unique(numeric)
+  found
+}
+
+// `max(min(x, w - 1), 0)` is at most `w - 1`, since 0 is too. That could be found by trying each
+// operand in turn, but the work would double with each clamp in a sum.
+fn clamp_limits(extreme: Frozen<Extreme>, inner: Poly, other: Poly) -> List<Limit> {
+  proved require (inner, other) == (extreme.left, extreme.right)
+    or (other, inner) == (extreme.left, extreme.right)
+  claim every limit in result {
+    every values: Values {
+      if Atom.extreme(extreme).allows(values) { limit.holds(values) }
+    }
+  }
+
+  side: Side = if extreme.pick is :min { :lower } else { :upper }
+  var found = List<Limit>()
+  for end in all_operands(inner, other_pick(extreme.pick), depth_of(inner)) {
+    if end is :constant(_) or interval(slack(other, side, end)).low.sign() < 0 { continue }
+    found.push(Limit { scale: one, slack: slack(Poly.of_atom(:extreme(extreme)), side, end) })
+  }
+
+  found
 }
 
 fn slack(value: Poly, side: Side, bound: Poly) -> Poly {

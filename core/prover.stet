@@ -3,11 +3,11 @@
 // To show that `atom * times + plus` isn't negative, it puts the atom at whichever of its limits
 // makes the whole least, and goes on with what's left. A limit may be another expression, so
 // `size - index - 1` becomes 0 once the index is at its highest.
-import ./atom { Atom, Division, Values }
+import ./atom { Atom, Division, Extreme, Values }
 import ./factoring { groupings }
 import ./floors
 import ./interval { interval }
-import ./limits { Limit, Side, limits, rows_of, tightened }
+import ./limits { Limit, Side, limits, rows_of, side_of_operands, tightened }
 import ./poly { Nest, Poly, one, zero }
 import ./rounding { roundings }
 import ./samples { sampled_range }
@@ -58,6 +58,10 @@ fn search(goal: Poly, edit effort: Int) -> Bool {
   }
 
   // The slope could have either sign, so the goal has to hold at both ends.
+  if nest.atom is :extreme(extreme) and holds_for_each_operand(tight, extreme, edit effort) {
+    return true
+  }
+
   holds_at_a_limit(tight, nest.atom, :lower, rising, edit effort)
     and holds_at_a_limit(tight, nest.atom, :upper, falling, edit effort)
 }
@@ -154,11 +158,46 @@ fn holds_at_a_limit(goal: Poly, atom: Atom, side: Side, slope: Poly, edit effort
     if slope != one and holds_in_strides(goal, slope, edit effort) { return true }
   }
 
-  for limit in limits(atom, side) {
+  var choices = limits(atom, side)
+
+  // The operand that's wanted is likely to cancel some of the goal, as `n - 32*t` does for a tile.
+  if atom is :extreme(_) {
+    choices.sort_by(limit => -cancelled(goal, slope.mul(limit.slack)))
+  }
+
+  for limit in choices {
     if search(at_limit(goal, slope, limit), edit effort) { return true }
   }
 
-  false
+  if atom is not :extreme(_) { return false }
+  terms.atoms(goal).first_where(each => needs_both_operands(goal, each)) is some(:extreme(extreme))
+    and holds_for_each_operand(goal, extreme, edit effort)
+}
+
+// How many terms go when one polynomial is taken from the other.
+fn cancelled(goal: Poly, taken: Poly) -> Int {
+  terms.terms(goal).size + terms.terms(taken).size - terms.terms(goal.sub(taken)).size
+}
+
+// Whether the goal seems to grow with a min, or to shrink with a max. Neither operand is then a
+// limit. Which one to use for another atom may depend on it, as in `x + y - min(x, y) - max(x, y)`.
+fn needs_both_operands(goal: Poly, atom: Atom) -> Bool {
+  atom is :extreme(extreme)
+    and (terms.likely_sign(terms.cofactor(goal, atom)) > 0) == (side_of_operands(extreme) is :upper)
+}
+
+// A min or a max is one of its operands, so it's enough that the goal holds with each in its place.
+fn holds_for_each_operand(goal: Poly, extreme: Frozen<Extreme>, edit effort: Int) -> Bool {
+  decreases (max(effort, 0), 1)
+  claim effort <= old effort
+  claim if result {
+    every values: Values {
+      if goal.allows(values) and Atom.extreme(extreme).allows(values) { goal.at(values) >= 0 }
+    }
+  }
+
+  search(terms.replaced(goal, :extreme(extreme), extreme.left), edit effort)
+    and search(terms.replaced(goal, :extreme(extreme), extreme.right), edit effort)
 }
 
 // An index's row is below the number of rows. The quotient's own limit says so too, but only after

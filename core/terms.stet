@@ -143,6 +143,21 @@ pub fn cofactor(poly: Poly, atom: Atom) -> Poly {
   nested(nest.atom, cofactor(nest.times, atom), cofactor(nest.plus, atom))
 }
 
+// The polynomial with something else in the atom's place.
+pub fn replaced(poly: Poly, atom: Atom, other: Poly) -> Poly {
+  claim every values: Values {
+    if poly.allows(values) and other.allows(values) {
+      result.allows(values)
+        and if other.at(values) == atom.at(values) { result.at(values) == poly.at(values) }
+    }
+  }
+
+  :nested(nest) = poly else return poly
+  if atom.outranks(nest.atom) { return poly }
+  factor = if nest.atom == atom { other } else { Poly.of_atom(nest.atom) }
+  factor.mul(replaced(nest.times, atom, other)).add(replaced(nest.plus, atom, other))
+}
+
 // Divides a term by a factor of its coefficient, and by one of its atoms if that's given.
 pub fn term_over(term: Poly, scale: Number, atom: Atom?) -> Poly {
   proved require is_term(term) and (atom is not some(wanted) or has_atom(term, wanted))

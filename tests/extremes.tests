@@ -1,7 +1,8 @@
 // Mins, maxes and clamps.
+import random
 import symsize { Answer, Expr, MightBeZero, Node, constant, index, unknown }
-import ./formulas { build, parse }
-import ./helpers { bounds_of, value_of }
+import ./formulas { build, declare_unknowns, parse, random_formula, with_extremes }
+import ./helpers { bounds_of, value_of, wide_unknowns }
 
 fn expr(text: Str) -> Expr {
   unknowns = Map<Text, Expr>.of_pairs([
@@ -67,4 +68,62 @@ test "an unknown may be named min or max" {
   expect "{low.add(high)}" == "max + min" and "{low.min(high)}" == "min(max, min)"
   expect low.min_int(3).node() == Node.binary(:min, low, constant(3))
   expect value_of(low.min(high), [("min", 7), ("max", 2)]) == 2
+}
+
+test "a min is never above an operand, and may or may not be below it" {
+  expect expr("min(x, y)").compare(:greater, expr("x")) == Answer.never
+  expect expr("min(x, y)").compare(:less, expr("x")) == Answer.unknown
+}
+
+test "mins and maxes that are always equal are known to be" {
+  (a, b) = each(
+    ("min(x, y) + max(x, y)", "x + y"),
+    ("-min(x, y)", "max(-x, -y)"),
+    ("min(x + z, y + z)", "min(x, y) + z"),
+  )
+  expect expr(a).compare(:equal, expr(b)) == Answer.always
+}
+
+fn is_at_most(a: Expr, b: Expr) -> Bool { a.compare(:at_most, b) == :always }
+
+fn ends(value: Expr) -> (Int, Int) {
+  bounds = value.bounds()
+  (bounds.low.to_int() else never, bounds.high.to_int() else never)
+}
+
+// What's wrong with the min and the max of `a` and `b`, if anything.
+fn fault_of(a: Expr, b: Expr, others: [Expr]) -> Text? {
+  (least, most) = (a.min(b), a.max(b))
+  if least != b.min(a) or most != b.max(a) { return "swapping changes the form" }
+  if is_at_most(a, b) or is_at_most(b, a) {
+    is_settled = [least, most].all(each => each == a or each == b)
+    return if is_settled { none } else { "the winner isn't the result" }
+  }
+
+  if not [a, b].all(each => is_at_most(least, each) and is_at_most(each, most)) {
+    return "an operand isn't known to be between them"
+  }
+
+  ((a_low, a_high), (b_low, b_high)) = (ends(a), ends(b))
+  if ends(least).0 < min(a_low, b_low) or ends(least).1 > min(a_high, b_high) { return "wide min" }
+  if ends(most).0 < max(a_low, b_low) or ends(most).1 > max(a_high, b_high) { return "wide max" }
+  for c in others {
+    if is_at_most(c, a) and is_at_most(c, b) and not is_at_most(c, least) { return "below {c}" }
+    if is_at_most(a, c) and is_at_most(b, c) and not is_at_most(most, c) { return "above {c}" }
+  }
+
+  none
+}
+
+test "whatever is known of both operands is known of their min and their max" {
+  set_time_limit(120s)
+  unknowns = each(declare_unknowns(), wide_unknowns())
+  var rng = random.new(30)
+  for round in 0..1500 {
+    formulas = List.filled_by(5, _ => random_formula(edit rng, 1 + round % 3, with_extremes))
+    drawn = formulas.filter_map(formula => build(formula, unknowns) catch _ { none })
+    [a, b, ..] = drawn else continue
+    others = drawn + [a.min(b).sub_int(1), a.max(b).add_int(1), a.add(b), a.add(b).floor_div_int(2)]
+    expect fault_of(a, b, others).map(what => "{a} and {b}: {what}") == none
+  }
 }
