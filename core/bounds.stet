@@ -2,6 +2,7 @@
 import ./atom { Values }
 import ./interval { interval, is_within }
 import ./number { Number, one, zero }
+import ./operands { operands }
 import ./poly { Poly }
 import ./prover
 import ./range { Range }
@@ -11,6 +12,9 @@ pub fn bounds(poly: Poly) -> Range {
   claim is_within(poly, result)
 
   outer = interval(poly)
+
+  // A min's range came from its operands' bounds, and a search would only find those again.
+  if operands(poly, :min) is not none or operands(poly, :max) is not none { return outer }
   inner = sampled_range(poly) else Range { low: outer.high, high: outer.low }
   Range {
     low: lowest(poly, outer.low, inner.low),

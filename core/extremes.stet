@@ -1,7 +1,11 @@
 // The min and the max of two polynomials. Only what no comparison can settle becomes a new atom.
-import ./atom { Extreme, Pick, Values, comes_before }
+//
+// Nested mins, or nested maxes, are kept as a chain whose operands are in order, as in
+// `min(min(a, b), c)`. So they have one form however they were grouped.
+import ./atom { Extreme, Pick, Values, comes_before, depth_of }
 import ./bounds { bounds }
-import ./operands { always_wins }
+import ./counts { one_more_than }
+import ./operands { always_wins, operands }
 import ./ordering { is_below }
 import ./poly { Poly }
 
@@ -21,13 +25,60 @@ pub fn extreme(pick: Pick, a: Poly, b: Poly) -> Poly {
   (first, second) = if comes_before(b, a) { (b, a) } else { (a, b) }
   if wins(pick, first, second) { return first }
   if wins(pick, second, first) { return second }
-  atom_of(pick, first, second)
+  if operands(a, pick) is none and operands(b, pick) is none { return atom_of(pick, first, second) }
+
+  levels = one_more_than(depth_of(a) + depth_of(b))
+  rest_of_second = unbeaten(pick, second, first, levels) else return first
+  rest_of_first = unbeaten(pick, first, rest_of_second, levels) else return rest_of_second
+  merged(pick, rest_of_first, rest_of_second, levels)
 }
 
 fn wins(pick: Pick, a: Poly, b: Poly) -> Bool {
   claim if result { always_wins(pick, a, b) }
 
   if pick is :min { is_below(a, b, 0) } else { is_below(b, a, 0) }
+}
+
+// The chain without the operands that `rival` makes needless, or none if that's all of them. An
+// atom is deeper than its operands, so `levels` never cuts a chain short.
+// allow(deep-input): it goes as deep as the atoms nest, like every other walk of an expression.
+fn unbeaten(pick: Pick, chain: Poly, rival: Poly, levels: Size) -> Poly? {
+  decreases levels
+  claim every values: Values {
+    if chain.allows(values) and rival.allows(values) {
+      (all, other) = (chain.at(values), rival.at(values))
+      match result {
+        some(rest) => rest.allows(values) and pick.of(rest.at(values), other) == pick.of(all, other)
+        none => pick.of(all, other) == other
+      }
+    }
+  }
+
+  if levels == 0 { return chain }
+  (left, right) = operands(chain, pick)
+    else return if wins(pick, rival, chain) { none } else { chain }
+  match (unbeaten(pick, left, rival, levels - 1), unbeaten(pick, right, rival, levels - 1)) {
+    (some(a), some(b)) => if a == left and b == right { chain } else { atom_of(pick, a, b) }
+    (a, b) => a else b
+  }
+}
+
+// Puts the operands of two chains in one order.
+// allow(deep-input): it recurses once for each operand.
+fn merged(pick: Pick, a: Poly, b: Poly, levels: Size) -> Poly {
+  decreases levels
+  claim is_extreme(result, pick, a, b)
+
+  (earlier, later) = if comes_before(last_of(pick, b), last_of(pick, a)) { (b, a) } else { (a, b) }
+  if levels > 0 and operands(later, pick) is some((rest, last)) {
+    return atom_of(pick, merged(pick, earlier, rest, levels - 1), last)
+  }
+
+  atom_of(pick, earlier, later)
+}
+
+fn last_of(pick: Pick, chain: Poly) -> Poly {
+  if operands(chain, pick) is some((_, last)) { last } else { chain }
 }
 
 fn atom_of(pick: Pick, a: Poly, b: Poly) -> Poly {

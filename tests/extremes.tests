@@ -127,3 +127,32 @@ test "whatever is known of both operands is known of their min and their max" {
     expect fault_of(a, b, others).map(what => "{a} and {b}: {what}") == none
   }
 }
+
+test "an operand that another makes needless is dropped" {
+  (text, shorter) = each(
+    ("min(min(x, y), x)", "min(x, y)"),
+    ("min(min(x, y), x - 1)", "min(x - 1, y)"),
+    ("max(max(x, 3), max(y, 5))", "max(max(x, y), 5)"),
+    ("min(min(x, y + 1), min(y, z))", "min(min(x, y), z)"),
+    ("clamp(clamp(x, -5, 5), -5, 3)", "clamp(x, -5, 3)"),
+  )
+  expect expr(text) == expr(shorter)
+}
+
+test "nested mins have one form, however they're ordered and grouped" {
+  var parts = ["x", "y", "z", "3", "x + y", "max(z - x, y // 2)", "-z"].map(text => expr(text))
+  var rng = random.new(31), forms = List<Expr>()
+  for _ in 0..50 {
+    rng.shuffle(edit parts)
+    at = 1 + rng.below(parts.size - 1)
+    forms.push_unique(least_of(parts[..at]).min(least_of(parts[at..])))
+  }
+
+  expect forms.size == 1
+}
+
+fn least_of(parts: [Expr]) -> Expr {
+  var least = parts[0]
+  for part in parts[1..] { least = least.min(part) }
+  least
+}
