@@ -57,10 +57,13 @@ pub type Division {
 // Which of two numbers to take.
 pub type Pick = min | max
 
-// A min or a max whose operands couldn't be put in order.
+// A min or a max whose operands couldn't be put in order. Like an unknown, it's counted in steps of
+// a known divisor, and so are its operands. So `min(8*x, 32)` is 8 times the atom `min(x, 4)`,
+// whose step only says how to write it.
 pub type Extreme {
   pub readonly summary: Summary,
   pub readonly pick: Pick,
+  pub readonly step: Step,
   pub readonly left: Poly,
   pub readonly right: Poly,
   pub readonly weight: Number,
@@ -212,12 +215,19 @@ pub fn Division.new(dividend: Poly, divisor: Poly, dividends: Range, divisors: R
   }
 }
 
-pub fn Extreme.new(pick: Pick, left: Poly, right: Poly, lefts: Range, rights: Range) -> Extreme {
+pub fn Extreme.new(
+  pick: Pick,
+  step: Step,
+  left: Poly,
+  right: Poly,
+  lefts: Range,
+  rights: Range,
+) -> Extreme {
   proved require is_within(left, lefts) and is_within(right, rights)
   claim result.pick == pick and result.left == left and result.right == right
 
   summary = Summary {
-    fingerprint: mix([u64(Int(pick)), fingerprint_of(left), fingerprint_of(right)]),
+    fingerprint: mix([u64(Int(pick)), u64(step), fingerprint_of(left), fingerprint_of(right)]),
     depth: one_more_than(max(depth_of(left), depth_of(right))),
     range: Range {
       low: pick.number(lefts.low, rights.low),
@@ -226,7 +236,7 @@ pub fn Extreme.new(pick: Pick, left: Poly, right: Poly, lefts: Range, rights: Ra
     samples: samples.extremes(pick, samples_of(left), samples_of(right)),
   }
 
-  Extreme { summary, pick, left, right, weight: weight(left).add(weight(right)) }
+  Extreme { summary, pick, step, left, right, weight: weight(left).add(weight(right)) }
 }
 
 // Whether nothing in it is ever negative, as when an index is split into its axes.
@@ -248,9 +258,13 @@ pub fn Atom.summary(self) -> read Summary {
   }
 }
 
-// What the atom has to be multiplied by to be a whole unknown. It's 1 for other atoms.
+// What the atom has to be multiplied by to be a whole unknown, min or max. It's 1 for a division.
 pub fn Atom.step(self) -> Step {
-  if self is :unknown(unknown) { unknown.declared.step } else { 1 }
+  match self {
+    :unknown(unknown) => unknown.declared.step
+    :quotient(_) | :remainder(_) => 1
+    :extreme(extreme) => extreme.step
+  }
 }
 
 // The order of the atoms in a polynomial. If two fingerprints collide, less may cancel, but no
@@ -261,8 +275,9 @@ pub fn Atom.outranks(self, other: Atom) -> Bool {
   (a.depth, a.fingerprint) > (b.depth, b.fingerprint)
 }
 
-// The order of a min's operands, or a max's.
+// The order of a min's operands, or a max's. It goes by their highest atoms, which scaling keeps.
 pub fn comes_before(a: Poly, b: Poly) -> Bool {
+  if a is :nested(x) and b is :nested(y) and x.atom != y.atom { return y.atom.outranks(x.atom) }
   (depth_of(a), fingerprint_of(a)) < (depth_of(b), fingerprint_of(b))
 }
 

@@ -6,6 +6,7 @@ import ./bounds { bounds, quick_bounds }
 import ./factoring { sums_dividing }
 import ./floors
 import ./number { Number }
+import ./operands { operands }
 import ./poly { Poly, one, zero }
 import ./prover
 import ./range { Range }
@@ -289,6 +290,7 @@ pub fn parts_of(division: Frozen<Division>, depth: Depth = 0) -> Parts {
   if depth >= max_rule_depth or not division.has_positive_divisor { return atoms }
   (a, b) = (division.dividend, division.divisor)
   if cuts_across(b, a) { return atoms }
+  if divides_operands(a, b, depth) { return Parts { ..atoms, remainder: zero } }
 
   // One part is always left as its atom, or else joining couldn't tell that the two belong
   // together.
@@ -297,6 +299,25 @@ pub fn parts_of(division: Frozen<Division>, depth: Depth = 0) -> Parts {
   }
 
   Parts { ..atoms, quotient: merged_quotient(a, b, depth) else atoms.quotient }
+}
+
+// Whether `a` is a min or a max of two multiples of `b`. Its step only has the divisors that show
+// in their coefficients, which 4 doesn't in `x % 12 - x % 4`.
+fn divides_operands(a: Poly, b: Poly, depth: RuleDepth) -> Bool {
+  decreases (max_rule_depth - depth, 0)
+  claim every values: Values {
+    if result and a.allows(values) and b.allows(values) {
+      floors.remainder(a.at(values), b.at(values)) == 0
+    }
+  }
+
+  (left, right) = (operands(a, :min) else operands(a, :max)) else return false
+  seen = samples.remainders(samples_of(a), samples_of(b))
+  if seen.any(sample => sample is some(n) and n.sign() != 0) { return false }
+  divide(left, b, depth + 1) is some(first)
+    and prover.is_zero(first.remainder)
+    and divide(right, b, depth + 1) is some(second)
+    and prover.is_zero(second.remainder)
 }
 
 spec fn is_quotient(quotient: Poly, a: Poly, b: Poly) -> Bool {

@@ -2,12 +2,14 @@
 //
 // Nested mins, or nested maxes, are kept as a chain whose operands are in order, as in
 // `min(min(a, b), c)`. So they have one form however they were grouped.
-import ./atom { Extreme, Pick, Values, comes_before, depth_of }
+import ./atom { Extreme, Pick, Step, Values, comes_before, depth_of }
 import ./bounds { bounds }
 import ./counts { one_more_than }
+import ./number
 import ./operands { always_wins, operands }
 import ./ordering { is_below }
 import ./poly { Poly }
+import ./terms
 
 // Whether this is the min or the max of `a` and `b`, for every allowed assignment.
 pub spec fn is_extreme(poly: Poly, pick: Pick, a: Poly, b: Poly) -> Bool {
@@ -25,7 +27,7 @@ pub fn extreme(pick: Pick, a: Poly, b: Poly) -> Poly {
   (first, second) = if comes_before(b, a) { (b, a) } else { (a, b) }
   if wins(pick, first, second) { return first }
   if wins(pick, second, first) { return second }
-  if operands(a, pick) is none and operands(b, pick) is none { return atom_of(pick, first, second) }
+  if links(a, pick) is none and links(b, pick) is none { return atom_of(pick, first, second) }
 
   levels = one_more_than(depth_of(a) + depth_of(b))
   rest_of_second = unbeaten(pick, second, first, levels) else return first
@@ -55,8 +57,7 @@ fn unbeaten(pick: Pick, chain: Poly, rival: Poly, levels: Size) -> Poly? {
   }
 
   if levels == 0 { return chain }
-  (left, right) = operands(chain, pick)
-    else return if wins(pick, rival, chain) { none } else { chain }
+  (left, right) = links(chain, pick) else return if wins(pick, rival, chain) { none } else { chain }
   match (unbeaten(pick, left, rival, levels - 1), unbeaten(pick, right, rival, levels - 1)) {
     (some(a), some(b)) => if a == left and b == right { chain } else { atom_of(pick, a, b) }
     (a, b) => a else b
@@ -70,19 +71,50 @@ fn merged(pick: Pick, a: Poly, b: Poly, levels: Size) -> Poly {
   claim is_extreme(result, pick, a, b)
 
   (earlier, later) = if comes_before(last_of(pick, b), last_of(pick, a)) { (b, a) } else { (a, b) }
-  if levels > 0 and operands(later, pick) is some((rest, last)) {
+  if levels > 0 and links(later, pick) is some((rest, last)) {
     return atom_of(pick, merged(pick, earlier, rest, levels - 1), last)
   }
 
   atom_of(pick, earlier, later)
 }
 
+// The operands of what's written as a min or a max. `3*min(x, y)` isn't, and stays in one piece.
+fn links(chain: Poly, pick: Pick) -> (Poly, Poly)? {
+  claim every values: Values {
+    if chain.allows(values) and result is some((a, b)) {
+      a.allows(values)
+        and b.allows(values)
+        and chain.at(values) == pick.of(a.at(values), b.at(values))
+    }
+  }
+
+  :nested(nest) = chain else return none
+  found = try operands(chain, pick)
+  if terms.is_multiple(Poly.of_int(nest.atom.step()), nest.times) { found } else { none }
+}
+
 fn last_of(pick: Pick, chain: Poly) -> Poly {
-  if operands(chain, pick) is some((_, last)) { last } else { chain }
+  if links(chain, pick) is some((_, last)) { last } else { chain }
 }
 
 fn atom_of(pick: Pick, a: Poly, b: Poly) -> Poly {
   claim is_extreme(result, pick, a, b)
 
-  Poly.of_atom(:extreme(Frozen.of(Extreme.new(pick, a, b, bounds(a), bounds(b)))))
+  shared = terms.content(a).gcd(terms.content(b))
+  scale = Poly.constant(shared)
+  if number.one.is_below(shared)
+      and terms.exact_quotient(a, scale) is some(left)
+      and terms.exact_quotient(b, scale) is some(right) {
+    // A divisor that's too large for a step is written in front.
+    step = if shared is :small(n) { n } else { 1 }
+    return in_steps(pick, step, left, right).mul(scale)
+  }
+
+  in_steps(pick, 1, a, b)
+}
+
+fn in_steps(pick: Pick, step: Step, a: Poly, b: Poly) -> Poly {
+  claim is_extreme(result, pick, a, b)
+
+  Poly.of_atom(:extreme(Frozen.of(Extreme.new(pick, step, a, b, bounds(a), bounds(b)))))
 }

@@ -300,13 +300,24 @@ fn outline_atom(atom: Atom, coefficient: Number) -> (Number, Outline) {
       (scale, shortest) = restoring.shortest_remainder(plain, coefficient)
       (scale, :binary(:floor_mod, shortest.dividend, shortest.divisor))
     }
-    :extreme(extreme) => (number.one, outline_extreme(extreme))
+    :extreme(extreme) => {
+      scale = coefficient.factor_shared_with(atom.step())
+      (:small(scale), outline_extreme(extreme, scale))
+    }
   }
 }
 
 // The deeper operand goes first, and a number last, as in `min(max(x, 0), w - 1)`.
-fn outline_extreme(extreme: Extreme) -> Outline {
-  (operator, a, b) = (operator_for(extreme.pick), extreme.left, extreme.right)
+fn outline_extreme(extreme: Frozen<Extreme>, scale: Int) -> Outline {
+  proved require scale > 0
+  claim every values: Values {
+    if Atom.extreme(extreme).allows(values) {
+      result.gives(values, scale * Atom.extreme(extreme).at(values))
+    }
+  }
+
+  (operator, times) = (operator_for(extreme.pick), Poly.of_int(scale))
+  (a, b) = (extreme.left.mul(times), extreme.right.mul(times))
   is_swapped = (-depth_of(b), first_name(b)) < (-depth_of(a), first_name(a))
   if is_swapped { :binary(operator, b, a) } else { :binary(operator, a, b) }
 }

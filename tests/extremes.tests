@@ -156,3 +156,28 @@ fn least_of(parts: [Expr]) -> Expr {
   for part in parts[1..] { least = least.min(part) }
   least
 }
+
+test "a number that divides both operands divides the result" {
+  (a, b) = each(("8*x", "12*y + 4"), ("4*x", "0"), ("x % 12 - x % 4", "4*z"), ("y - y % 4", "8"))
+  for both in [expr(a).min(expr(b)), expr(a).max(expr(b))] {
+    expect both.floor_mod_int(4) == constant(0)
+    expect both.floor_div_int(4).mul_int(4) == both
+    expect both.floor_mod_int(8) != constant(0)
+  }
+}
+
+test "a divisor of any size is kept" {
+  huge = constant(1 << 62).mul_int(12)
+  least = expr("x").mul(huge).min(expr("y").mul(huge))
+  expect least.floor_mod(huge) == constant(0) and least.floor_div(huge) == expr("min(x, y)")
+}
+
+test "a shared divisor is printed where it was written" {
+  text = each("min(2*x, 2*y)", "2*min(x, y)", "3*max(4*x, 8)", "min(3*min(x, y), z)")
+  expect "{expr(text)}" == text
+}
+
+test "a min that's divided exactly is still a min" {
+  expect "{expr("min(8*x, 32) // 4")}" == "min(2*x, 8)"
+  expect expr("min(min(8*x, 32) // 8, 3)") == expr("min(x, 3)")
+}
