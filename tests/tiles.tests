@@ -1,0 +1,123 @@
+// Keeps an offset inside an array, by tiles, clamps and slices.
+import symsize { Answer, BadValue, Expr, MightBeZero, Relation, constant, index, unknown }
+import ./formulas { build, parse }
+import ./helpers { bounds_of, value_of }
+
+// The names that a test has declared so far.
+type Scope { names: Map<Text, Expr> }
+
+fn Scope.new() -> Scope {
+  Scope { names: Map.of(["N", "H", "W"], name => (name, unknown(name, 1, 4096))) }
+}
+
+fn Scope.expr(self, text: Str) -> Expr { build(parse(text), @names) }
+
+fn Scope.unknown(edit self, name: Str, low: Int, high: Int, step: Int = 1) {
+  @names[name] = unknown(name, low, high, step)
+}
+
+fn Scope.index(edit self, name: Str, size: Str) { @names[name] = index(name, @expr(size)) }
+
+fn Scope.define(edit self, name: Str, text: Str) { @names[name] = @expr(text) }
+
+fn Scope.answer(self, a: Str, relation: Relation, b: Str) -> Answer {
+  @expr(a).compare(relation, @expr(b))
+}
+
+fn Scope.is_inside(self, offset: Str, size: Str) -> Bool {
+  @answer(offset, :at_least, "0") == :always and @answer(offset, :less, size) == :always
+}
+
+fn Scope.is_same(self, a: Str, b: Str) -> Bool { @expr(a) == @expr(b) }
+
+fn tiles_of_32(step: Int) -> Scope {
+  var scope = Scope()
+  scope.unknown("N", 1, 4096, step)
+  scope.index("t", "(N + 31) // 32")
+  scope.define("n", "min(32, N - 32*t)")
+  scope.index("l", "n")
+  scope
+}
+
+test "a tile's length is from 1 to the tile's size" {
+  scope = tiles_of_32(1)
+  n = scope.expr("n")
+  expect "{n}" == "min(N - 32*t, 32)" and bounds_of(n) == "1 to 32"
+  expect scope.answer("n", :equal, "min(32*t + 32, N) - 32*t") == Answer.always
+  expect scope.answer("n", :equal, "32") == Answer.unknown
+  expect value_of(n, [("N", 100), ("t", 3)]) == 4
+  expect value_of(scope.expr("l"), [("N", 100), ("t", 3), ("l", 4)]) fails BadValue.not_allowed("l")
+}
+
+test "a place in a tile is inside the array, and splits into the tile and the place" {
+  scope = tiles_of_32(1)
+  expect scope.is_inside("32*t + l", "N")
+  expect scope.is_same("(32*t + l) // 32", "t") and scope.is_same("(32*t + l) % 32", "l")
+}
+
+test "a tile's length keeps the array's known divisor" {
+  expect tiles_of_32(8).is_same("n % 8", "0")
+  expect tiles_of_32(32).is_same("n", "32")
+}
+
+test "one index over a tile of rows and columns stays inside the array" {
+  var scope = Scope()
+  scope.unknown("T", 1, 64)
+  scope.index("s", "-(-H // T)")
+  scope.index("t", "(W + 31) // 32")
+  scope.define("h", each("min(T, H - T*s)", "min(T*s + T, H) - T*s"))
+  scope.define("w", each("min(32, W - 32*t)", "min(32*t + 32, W) - 32*t"))
+  scope.index("i", "h*w")
+  expect scope.is_same("(i // w)*w + i % w", "i")
+
+  scope.define("j", "(T*s + i // w)*W + 32*t + i % w")
+  expect scope.is_inside("j", "H*W")
+  expect value_of(scope.expr("j"), [("H", 6), ("W", 40), ("T", 4), ("s", 1), ("t", 1), ("i", 15)])
+    == 239
+}
+
+test "a neighbor that's clamped to the edges stays inside the image" {
+  var scope = Scope()
+  scope.index("row", "H")
+  scope.index("col", "W")
+  scope.unknown("dy", -1, 1)
+  scope.unknown("dx", -1, 1)
+  scope.define("r", "clamp(row + dy, 0, H - 1)")
+  scope.define("c", "clamp(col + dx, 0, W - 1)")
+  scope.define("j", "r*W + c")
+  expect scope.is_inside("j", "H*W")
+  expect scope.is_same("j // W", "r") and scope.is_same("j % W", "c")
+  expect value_of(scope.expr("j"), [
+    ("H", 3),
+    ("W", 4),
+    ("row", 0),
+    ("dy", -1),
+    ("col", 3),
+    ("dx", 1),
+  ]) == 3
+  expect scope.is_same("clamp(row, 0, H - 1)", "row")
+  expect scope.is_same("clamp(row + 1, 0, H - 1)", "min(row + 1, H - 1)")
+  expect scope.is_same("clamp(r, 0, H - 1)", "r")
+  expect scope.answer("r*W + col + dx", :less, "H*W") == Answer.unknown
+}
+
+test "a long chain of clamps stays inside, and so does a long sum of them" {
+  set_time_limit(10s)
+  clamped = each("clamp(x, 0, W - 1)", "max(min(x, W - 1), 0)")
+  var scope = Scope(), values: List<(Text, Int)> = [("W", 10), ("col", 0)]
+  scope.index("col", "W")
+  scope.define("p", "col")
+  scope.define("sum", "0")
+  for k in 1..=50 {
+    scope.unknown("d{k}", -1, 1)
+    values.push(("d{k}", 1))
+    scope.define("p", clamped.replace("(x", "(p + d{k}"))
+    if k <= 20 {
+      scope.define("sum", "sum + " + clamped.replace("(x", "(col + d{k}"))
+    }
+  }
+
+  expect scope.is_inside("p", "W") and "{scope.expr("p")}".count("col") == 1
+  expect value_of(scope.expr("p"), values) == 9
+  expect scope.answer("sum", :at_most, "20*W - 20") == Answer.always
+}
