@@ -1,5 +1,7 @@
 // The inequalities that an atom is known to satisfy, which are all that the prover knows of it.
-import ./atom { Atom, Division, Extreme, Unknown, Values, depth_of, explain_division, other_pick }
+import ./atom {
+  Atom, Declaration, Division, Extreme, Unknown, Values, depth_of, explain_division, other_pick,
+}
 import ./floors
 import ./interval { interval }
 import ./number
@@ -78,13 +80,42 @@ fn declared_limit(unknown: Frozen<Unknown>, side: Side) -> Limit? {
 
   declared = unknown.declared
   bound = if side is :lower { declared.low } else { declared.high }
-  if bound is :constant(_) { return none }
-  value = Poly.of_atom(:unknown(unknown)).mul(Poly.of_int(declared.step))
+  if bound is :constant(_) { none } else { bound_limit(unknown, side, bound) }
+}
+
+fn bound_limit(unknown: Frozen<Unknown>, side: Side, bound: Poly) -> Limit {
+  claim every values: Values {
+    (n, end) = (unknown.declared.step * Atom.unknown(unknown).at(values), bound.at(values))
+    if Atom.unknown(unknown).allows(values) and bound.allows(values) {
+      if (if side is :lower { end <= n } else { n <= end }) { result.holds(values) }
+    }
+  }
+
+  value = Poly.of_atom(:unknown(unknown)).mul(Poly.of_int(unknown.declared.step))
   loose = slack(value, side, bound)
 
   tight = tightened(loose)
   scale = terms.content(terms.cofactor(tight, :unknown(unknown))).max(number.one)
   Limit { scale: :constant(scale), slack: tight }
+}
+
+// An index below `max(n, 0)` is below `n`, since it has no value when the 0 wins. A goal that has
+// that max is better off with the declared limit, which may cancel it.
+pub fn nonempty_limit(unknown: Frozen<Unknown>, goal: Poly) -> Limit? {
+  claim if result is some(limit) {
+    every values: Values {
+      if Atom.unknown(unknown).allows(values) { limit.holds(values) }
+    }
+  }
+
+  Declaration { low, high, .. } = unknown.declared
+  :nested(nest) = high else return none
+  :extreme(extreme) = nest.atom else return none
+  if terms.cofactor(goal, nest.atom) != poly.zero { return none }
+  a = terms.replaced(high, nest.atom, extreme.left)
+  b = terms.replaced(high, nest.atom, extreme.right)
+  if interval(a.sub(low)).high.sign() < 0 { return bound_limit(unknown, :upper, b) }
+  if interval(b.sub(low)).high.sign() < 0 { bound_limit(unknown, :upper, a) } else { none }
 }
 
 fn quotient_limit(division: Frozen<Division>, side: Side) -> Limit {

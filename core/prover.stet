@@ -7,7 +7,7 @@ import ./atom { Atom, Division, Extreme, Values }
 import ./factoring { groupings }
 import ./floors
 import ./interval { interval }
-import ./limits { Limit, Side, limits, rows_of, side_of_operands, tightened }
+import ./limits { Limit, Side, limits, nonempty_limit, rows_of, side_of_operands, tightened }
 import ./poly { Nest, Poly, one, zero }
 import ./rounding { roundings }
 import ./samples { sampled_range }
@@ -159,6 +159,9 @@ fn holds_at_a_limit(goal: Poly, atom: Atom, side: Side, slope: Poly, edit effort
   }
 
   var choices = limits(atom, side)
+  if side is :upper and atom is :unknown(index) and nonempty_limit(index, goal) is some(limit) {
+    choices.insert(0, limit)
+  }
 
   // The operand that's wanted is likely to cancel some of the goal, as `n - 32*t` does for a tile.
   if atom is :extreme(_) {

@@ -101,6 +101,20 @@ test "a neighbor that's clamped to the edges stays inside the image" {
   expect scope.answer("r*W + col + dx", :less, "H*W") == Answer.unknown
 }
 
+test "a slice that may be empty stays below its stop and inside the array" {
+  var scope = Scope()
+  scope.unknown("a", 0, 5000)
+  scope.unknown("b", 0, 5000)
+  scope.define("n", "max((min(b, N) - a + 1) // 2, 0)")
+  scope.index("k", "n")
+  expect scope.is_inside("a + 2*k", "N") and scope.is_inside("a + 2*k", "b")
+  expect scope.is_inside("k", "n")
+  expect value_of(scope.expr("n"), [("N", 10), ("b", 100), ("a", 3)]) == 4
+  expect value_of(scope.expr("n"), [("N", 10), ("b", 100), ("a", 12)]) == 0
+  expect scope.expr(each("N // n", "k // n")) fails MightBeZero { .. }
+  expect value_of(scope.expr("N // max(n, 1)"), [("N", 10), ("b", 100), ("a", 12)]) == 10
+}
+
 test "a long chain of clamps stays inside, and so does a long sum of them" {
   set_time_limit(10s)
   clamped = each("clamp(x, 0, W - 1)", "max(min(x, W - 1), 0)")
