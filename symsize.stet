@@ -17,7 +17,7 @@ import ./core/evaluation
 import ./core/extremes { extreme }
 import ./core/floors
 import ./core/joining { left_over, rejoin }
-import ./core/ordering { by_operands }
+import ./core/ordering { is_nonnegative, is_nonzero }
 import ./core/outline { outline }
 import ./core/poly { Poly, nested, zero }
 import ./core/printing
@@ -367,9 +367,7 @@ pub fn Expr.compare(self, relation: Relation, other: Expr) -> Answer {
 
   difference = @add(other.neg()).poly
   if is_proved(difference, relation) { return :always }
-  if is_proved(difference, opposite(relation)) { return :never }
-  if follows_from_operands(@poly, relation, other.poly) { return :always }
-  if follows_from_operands(@poly, opposite(relation), other.poly) { :never } else { :unknown }
+  if is_proved(difference, opposite(relation)) { :never } else { :unknown }
 }
 
 fn is_proved(difference: Poly, relation: Relation) -> Bool {
@@ -380,29 +378,12 @@ fn is_proved(difference: Poly, relation: Relation) -> Bool {
   }
 
   match relation {
-    :less => prover.is_positive(difference.neg())
-    :at_most => prover.is_nonnegative(difference.neg())
-    :equal => prover.is_zero(difference)
-    :not_equal => prover.is_nonzero(difference)
-    :at_least => prover.is_nonnegative(difference)
-    :greater => prover.is_positive(difference)
-  }
-}
-
-fn follows_from_operands(a: Poly, relation: Relation, b: Poly) -> Bool {
-  claim if result {
-    every values: Values {
-      if a.allows(values) and b.allows(values) { relation.holds(a.at(values), b.at(values)) }
-    }
-  }
-
-  match relation {
-    :less => by_operands(a, b, 1)
-    :at_most => by_operands(a, b, 0)
-    :equal => by_operands(a, b, 0) and by_operands(b, a, 0)
-    :not_equal => by_operands(a, b, 1) or by_operands(b, a, 1)
-    :at_least => by_operands(b, a, 0)
-    :greater => by_operands(b, a, 1)
+    :less => is_nonnegative(difference.neg().add_int(-1))
+    :at_most => is_nonnegative(difference.neg())
+    :equal => is_nonnegative(difference) and is_nonnegative(difference.neg())
+    :not_equal => is_nonzero(difference)
+    :at_least => is_nonnegative(difference)
+    :greater => is_nonnegative(difference.add_int(-1))
   }
 }
 

@@ -110,7 +110,9 @@ fn by_range(a: Poly, b: Poly) -> Parts? {
 
   seen = samples.quotients(samples_of(a), samples_of(b))
   guesses = seen.filter_map(quotient => quotient)
-  guess = guesses.first() else number.zero
+
+  // A slice may be empty in every sample. What's left of a flipped axis above it is negative.
+  guess = guesses.first() else :small(if prover.is_positive(a.neg()) { -1 } else { 0 })
   if guesses.any(other => other != guess) { return none }
   parts = Parts { quotient: :constant(guess), remainder: a.sub(b.mul(:constant(guess))) }
   if not prover.is_nonnegative(parts.remainder) { return none }

@@ -5,9 +5,10 @@
 import ./atom { Extreme, Pick, Step, Values, comes_before, depth_of }
 import ./bounds { bounds }
 import ./counts { one_more_than }
+import ./joining { rejoin }
 import ./number
 import ./operands { always_wins, operands }
-import ./ordering { is_below }
+import ./ordering
 import ./poly { Poly }
 import ./terms
 
@@ -38,7 +39,8 @@ pub fn extreme(pick: Pick, a: Poly, b: Poly) -> Poly {
 fn wins(pick: Pick, a: Poly, b: Poly) -> Bool {
   claim if result { always_wins(pick, a, b) }
 
-  if pick is :min { is_below(a, b, 0) } else { is_below(b, a, 0) }
+  gap = rejoin(a.sub(b))
+  ordering.is_nonnegative(if pick is :min { gap.neg() } else { gap })
 }
 
 // The chain without the operands that `rival` makes needless, or none if that's all of them. An

@@ -163,9 +163,8 @@ fn holds_at_a_limit(goal: Poly, atom: Atom, side: Side, slope: Poly, edit effort
     choices.insert(0, limit)
   }
 
-  // The operand that's wanted is likely to cancel some of the goal, as `n - 32*t` does for a tile.
   if atom is :extreme(_) {
-    choices.sort_by(limit => -cancelled(goal, slope.mul(limit.slack)))
+    choices.sort_by(limit => unlikeliness(goal, atom, slope, limit))
   }
 
   for limit in choices {
@@ -177,14 +176,19 @@ fn holds_at_a_limit(goal: Poly, atom: Atom, side: Side, slope: Poly, edit effort
     and holds_for_each_operand(goal, extreme, edit effort)
 }
 
-// How many terms go when one polynomial is taken from the other.
-fn cancelled(goal: Poly, taken: Poly) -> Int {
-  terms.terms(goal).size + terms.terms(taken).size - terms.terms(goal.sub(taken)).size
+// A wrong operand can use up the effort. The right one is likely to share an atom with the goal, as
+// a slice's size does, and to cancel some of its terms, as a tile's `n - 32*t` does.
+fn unlikeliness(goal: Poly, atom: Atom, slope: Poly, limit: Limit) -> (Bool, Int) {
+  taken = slope.mul(limit.slack)
+  (
+    terms.atoms(limit.slack).all(each => each == atom or terms.cofactor(goal, each) == zero),
+    terms.terms(goal.sub(taken)).size - terms.terms(taken).size,
+  )
 }
 
 // Whether the goal seems to grow with a min, or to shrink with a max. Neither operand is then a
 // limit. Which one to use for another atom may depend on it, as in `x + y - min(x, y) - max(x, y)`.
-fn needs_both_operands(goal: Poly, atom: Atom) -> Bool {
+pub fn needs_both_operands(goal: Poly, atom: Atom) -> Bool {
   atom is :extreme(extreme)
     and (terms.likely_sign(terms.cofactor(goal, atom)) > 0) == (side_of_operands(extreme) is :upper)
 }
@@ -293,7 +297,7 @@ pub fn is_zero(goal: Poly) -> Bool {
   is_nonnegative(goal) and is_nonnegative(goal.neg())
 }
 
-spec fn is_never_zero(poly: Poly) -> Bool {
+pub spec fn is_never_zero(poly: Poly) -> Bool {
   every values: Values {
     if poly.allows(values) { poly.at(values) != 0 }
   }
