@@ -14,7 +14,7 @@ import ./core/axes
 import ./core/bounds { bounds }
 import ./core/division
 import ./core/evaluation
-import ./core/extremes { extreme }
+import ./core/extremes { extreme, with_start_inside }
 import ./core/floors
 import ./core/joining { left_over, rejoin }
 import ./core/ordering { is_nonnegative, is_nonzero }
@@ -188,7 +188,7 @@ pub fn Expr.add(self, other: Expr) -> Expr {
 
   if axes.absorbs(@poly, other.poly) { return self }
   if axes.absorbs(other.poly, @poly) { return other }
-  Expr { poly: rejoin(@poly.add(other.poly)) }
+  Expr { poly: with_start_inside(rejoin(@poly.add(other.poly))) }
 }
 
 pub fn Expr.sub(self, other: Expr) -> Expr {

@@ -258,6 +258,8 @@ pub fn Atom.summary(self) -> read Summary {
   }
 }
 
+pub fn Atom.is_division(self) -> Bool { self is :quotient(_) | :remainder(_) }
+
 // What the atom has to be multiplied by to be a whole unknown, min or max. It's 1 for a division.
 pub fn Atom.step(self) -> Step {
   match self {

@@ -129,7 +129,7 @@ fn is_in_size(atom: Atom, counter: Atom) -> Bool {
 }
 
 fn is_compound(stride: Poly) -> Bool {
-  terms.terms(stride).size > 1 or terms.atoms(stride).any(atom => atom is not :unknown(_))
+  terms.terms(stride).size > 1 or terms.atoms(stride).any(atom => atom.is_division())
 }
 
 // Whether the atom is a size in the strides of an offset, whose last axis has a stride of 1.
@@ -161,7 +161,7 @@ pub fn least_stride(poly: Poly) -> Poly? {
   claim if result is some(stride) { terms.is_made_from(stride, poly) }
 
   for atom in terms.atoms(poly) {
-    if atom is :unknown(_) { continue }
+    if not atom.is_division() { continue }
     stride = terms.cofactor(poly, atom)
     if is_multiple(poly, stride) { return stride }
   }

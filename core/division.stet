@@ -1,7 +1,7 @@
 // Floor division and remainders. Each rule gives both, so the two always fit together, and only
 // what no rule can simplify becomes a new atom.
 import ./atom { Atom, Division, Values, explain_division }
-import ./axes { axes_in, cuts_across, sole_index_size }
+import ./axes { axes_in, cuts_across, is_in_strides, sole_index_size }
 import ./bounds { bounds, quick_bounds }
 import ./factoring { sums_dividing }
 import ./floors
@@ -152,8 +152,10 @@ fn without_copies(split: Split, a: Poly, b: Poly) -> Split {
   proved require split.splits(a, b)
   claim result.splits(a, b)
 
+  // The same goes for a min or a max, unless it's a size that loops were joined by.
   staying = terms.atoms(split.rest)
-    .filter(atom => atom is not :unknown(_) and terms.cofactor(b, atom) == zero)
+    .filter(atom => atom.is_division() or (atom is :extreme(_) and not is_in_strides(atom, a)))
+    .filter(atom => terms.cofactor(b, atom) == zero)
   var copies = zero
   for term in terms.terms(split.quotient) {
     invariant terms.is_made_from(copies, split.quotient)

@@ -3,13 +3,14 @@
 // Nested mins, or nested maxes, are kept as a chain whose operands are in order, as in
 // `min(min(a, b), c)`. So they have one form however they were grouped.
 import ./atom { Extreme, Pick, Step, Values, comes_before, depth_of }
+import ./axes { index_in }
 import ./bounds { bounds }
 import ./counts { one_more_than }
-import ./joining { rejoin }
+import ./joining { is_same, rejoin }
 import ./number
 import ./operands { always_wins, operands }
 import ./ordering
-import ./poly { Poly }
+import ./poly { Poly, nested, zero }
 import ./terms
 
 // Whether this is the min or the max of `a` and `b`, for every allowed assignment.
@@ -34,6 +35,20 @@ pub fn extreme(pick: Pick, a: Poly, b: Poly) -> Poly {
   rest_of_second = unbeaten(pick, second, first, levels) else return first
   rest_of_first = unbeaten(pick, first, rest_of_second, levels) else return rest_of_second
   merged(pick, rest_of_first, rest_of_second, levels)
+}
+
+// Turns a tile's end less its start, `min(32*t + 32, n) - 32*t`, into `min(32, n - 32*t)`. As a sum
+// it would be multiplied out in every stride, and its index would be taken for an axis.
+pub fn with_start_inside(sum: Poly) -> Poly {
+  claim is_same(result, sum)
+
+  :nested(nest) = sum else return sum
+  if nest.atom is not :extreme(_) or nest.plus is :constant(_) { return sum }
+  (size, end) = links(nested(nest.atom, nest.times, zero), :min) else return sum
+  start = nest.plus.neg()
+  if end == start or not terms.terms(end).has(start) { return sum }
+  if not terms.atoms(start).any(atom => index_in(atom) is not none) { return sum }
+  extreme(:min, size.sub(start), end.sub(start))
 }
 
 fn wins(pick: Pick, a: Poly, b: Poly) -> Bool {

@@ -222,8 +222,8 @@ fn Sum.reducing_offers(self) -> List<Poly> {
 // for a size that's rounded up, which has to have one form in every stride.
 fn Sum.may_trade(self, use: Use, part: Atom, times: Poly, other_part: Poly) -> Bool {
   dividend = use.division.dividend
-  is_size = use.division.is_of_negated_size()
-    and terms.atoms(other_part).any(atom => atom is not :unknown(_))
+  is_size =
+    use.division.is_of_negated_size() and terms.atoms(other_part).any(atom => atom.is_division())
   not (use.division.is_of_index() or is_size)
     or @has(times.mul(other_part), use)
     or @has(times.mul(dividend).neg(), use)
@@ -260,7 +260,7 @@ fn Sum.has(self, piece: Poly, use: Use) -> Bool {
 
   var rest = piece
   while rest is :nested(nest) {
-    is_compared = rest == piece or nest.atom is not :unknown(_)
+    is_compared = rest == piece or nest.atom.is_division()
     if is_compared and terms.cofactor(@poly, nest.atom) != nest.times { return false }
     rest = nest.plus
   }

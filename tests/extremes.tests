@@ -181,3 +181,12 @@ test "a min that's divided exactly is still a min" {
   expect "{expr("min(8*x, 32) // 4")}" == "min(2*x, 8)"
   expect expr("min(min(8*x, 32) // 8, 3)") == expr("min(x, 3)")
 }
+
+test "a chain of scalings, divisions and clamps writes its input once" {
+  var chain = unknown("start", 0, 1000)
+  for step in 0..12 {
+    chain = chain.mul_int(3).add(unknown("a{step}", -9, 9)).floor_div_int(2).clamp_int(0, 1000)
+  }
+
+  expect "{chain}".count("start") == 1
+}

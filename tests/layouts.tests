@@ -130,6 +130,8 @@ test "sizes that are expressions are padded as any others are" {
     (shapes.padded_sizes(), 200),
     (shapes.tangled_sizes(), 100),
     (shapes.negated_sizes(), 150),
+    (shapes.extreme_sizes(), 150),
+    (shapes.tile_lengths(), 100),
   )
   var rng = random.new(18)
   for round in 0..rounds {

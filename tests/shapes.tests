@@ -75,6 +75,10 @@ pub fn some_assignments(size: Expr) -> List<Values> {
   ] {
     var values = Map<Text, Int>()
     for at, name in names { values[name] = sizes[at] }
+
+    // Each tile is the last of its axis.
+    values["t1"] = (values["H"] - 1) / values["T"]
+    (values["t2"], values["t3"], values["t4"]) = ((values["W"] - 1) / 8, (values["D"] - 1) / 32, 12)
     cells = size.evaluate(values).to_int() else never
     for part in 0..=32 {
       values["i"] = (cells - 1) * part / 32
@@ -203,12 +207,56 @@ pub fn negated_sizes() -> List<Expr> {
   ]
 }
 
+// Mins and maxes of positive unknowns and numbers.
+pub fn extreme_sizes() -> List<Expr> {
+  (h, w, d) = (unknown("H", 1, 128), unknown("W", 1, 128), unknown("D", 8, 4096, multiple_of: 8))
+  [
+    h.max(w),
+    h.min(w),
+    w.min_int(8),
+    h.max_int(3),
+    d.min_int(32),
+    h.min(w).min_int(16),
+    unknown("N", 1, 1 << 40).clamp_int(4, 64),
+    h,
+    constant(3),
+    constant(8),
+  ]
+}
+
+// The lengths of tiles, written both ways. Each tile's index has a name that starts with `t`.
+pub fn tile_lengths() -> List<Expr> {
+  (h, w, d) = (unknown("H", 1, 128), unknown("W", 1, 128), unknown("D", 8, 4096, multiple_of: 8))
+  (tile, eight) = (unknown("T", 1, 32), constant(8))
+  tiles = [("t1", h, tile), ("t2", w, eight), ("t3", d, constant(32)), ("t4", constant(100), eight)]
+  var lengths: List<Expr> = [w, tile, constant(3), eight]
+  for (name, size, most) in tiles {
+    start = most.mul(index(name, size.neg().floor_div(most).neg()))
+    lengths.extend([most.min(size.sub(start)), start.add(most).min(size).sub(start)])
+  }
+
+  lengths
+}
+
 test "a size is kept however it's rounded" {
   set_time_limit(120s)
   var rng = random.new(11)
   for round in 0..150 {
     shape = random_shape(edit rng, negated_sizes(), 2 + round % 3)
     check_random_order(edit rng, index("i", product(shape)), shape)
+  }
+}
+
+test "mins, maxes and tiles' lengths are kept as other sizes are" {
+  set_time_limit(300s)
+  sizes = each(extreme_sizes(), tile_lengths())
+  var rng = random.new(22)
+  for round in 0..120 {
+    shape = random_shape(edit rng, sizes, 2 + round % 3)
+    check_random_order(edit rng, index("i", product(shape)), shape)
+    if shape.size < 4 {
+      check_random_order(edit rng, random_offset(edit rng, shape), shape)
+    }
   }
 }
 
@@ -369,7 +417,12 @@ test "an index that's joined from loops has the same axes by subtracting, and st
 
 test "no step leaves the array for an index that's joined from loops of any sizes" {
   set_time_limit(300s)
-  sizes = each(numeric_sizes() + unknown_sizes(), tiled_sizes(), padded_sizes())
+  sizes = each(
+    numeric_sizes() + unknown_sizes(),
+    tiled_sizes(),
+    padded_sizes(),
+    extreme_sizes() + tile_lengths(),
+  )
   var rng = random.new(21)
   for round in 0..250 {
     loops = random_shape(edit rng, sizes, 2 + round % 3)
@@ -383,6 +436,13 @@ test "no step leaves the array for an index that's joined from loops of any size
       expect ("{step}", step.compare(:at_most, product(shape))) == ("{step}", Answer.always)
     }
   }
+}
+
+test "a loop comes out of a dividend when a stride has a min" {
+  n = unknown("W", 1, 128).min_int(8)
+  (outer, middle, inner) = (index("i0", constant(3)), index("i1", constant(8)), index("i2", n))
+  i = join([outer, middle, inner], [constant(3), constant(8), n])
+  expect i.floor_div_int(8).floor_mod(n) == middle.mul(n).add(inner).floor_div_int(8)
 }
 
 test "no step outgrows any small array whose index has a known divisor" {

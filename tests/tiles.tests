@@ -115,6 +115,21 @@ test "a slice that may be empty stays below its stop and inside the array" {
   expect value_of(scope.expr("N // max(n, 1)"), [("N", 10), ("b", 100), ("a", 12)]) == 10
 }
 
+test "a tile's length has one form, however it's written" {
+  expect tiles_of_32(each(1, 8)).is_same("min(32*t + 32, N) - 32*t", "n")
+}
+
+test "an array whose sizes are a max and a min is reordered, and given back" {
+  var scope = Scope()
+  scope.define("m", "max(H, W)")
+  scope.define("n", "min(N, 8)")
+  scope.index("i", "m*n*3")
+  scope.define("j", "((i % 3)*m + i // 3 // n)*n + i // 3 % n")
+  expect value_of(scope.expr("j"), [("H", 2), ("W", 5), ("N", 100), ("i", 100)]) == 73
+  expect scope.is_inside("j", "3*m*n")
+  expect scope.is_same("((j // n % m)*n + j % n)*3 + j // n // m", "i")
+}
+
 test "a long chain of clamps stays inside, and so does a long sum of them" {
   set_time_limit(10s)
   clamped = each("clamp(x, 0, W - 1)", "max(min(x, W - 1), 0)")
