@@ -14,6 +14,9 @@ fn main() {
   timed("40 transposes by subtracting", () => transposes_by_subtracting(40))
   timed("40 transposes, with a multiple added and divided", () => multiple_cancels(40))
   timed("20 transposes, built twice and compared", () => transposed(20) == transposed(20))
+  timed("a chain of 1,000 clamps", () => clamp_chain(1000))
+  timed("a sum of 200 clamps", () => clamp_sum(200))
+  timed("the min of 200 unknowns", () => least_of(200))
 }
 
 fn timed<E>(name: Str, job: fn() -> Bool fails E) fails E {
@@ -166,4 +169,31 @@ fn multiple_cancels(count: Int) -> Bool {
   at = transposed(count)
   at.add_int(2).floor_div_int(2).sub(at.floor_div_int(2)) == constant(1)
     and at.floor_div_int(2).compare(:less, at.floor_div_int(3)) != :always
+}
+
+fn clamp_chain(depth: Int) -> Bool {
+  width = unknown("w", 1, 4096)
+  var at = index("column", width), values = Map<Text, Int>.of_pairs([("w", 10), ("column", 0)])
+  for k in 0..depth {
+    at = at.add(unknown("d{k}", -1, 1)).clamp(constant(0), width.sub_int(1))
+    values["d{k}"] = 1
+  }
+
+  at.compare(:less, width) == :always
+    and "{at}".count("column") == 1
+    and at.evaluate(values).to_int() == 9
+}
+
+fn clamp_sum(count: Int) -> Bool {
+  last = unknown("w", 1, 4096).sub_int(1)
+  var sum = constant(0)
+  for k in 0..count { sum = sum.add(unknown("x{k}", -9, 9999).min(last).max_int(0)) }
+  sum.compare(:at_most, last.mul_int(count)) == :always
+}
+
+fn least_of(count: Int) -> Bool {
+  all = List.filled_by(count, k => unknown("n{k}", 1, 4096))
+  var least = all[0]
+  for each in all { least = least.min(each) }
+  all.all(each => least.compare(:at_most, each) == :always) and "{least}".count("min") == count - 1
 }
