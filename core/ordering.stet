@@ -114,6 +114,9 @@ fn likely_strides(goal: Poly) -> List<Poly> {
     }
   }
 
+  // The last axis's size is in the most terms.
+  strides.sort_by(stride => -terms.terms(goal).count(term => terms.is_multiple(term, stride)))
+
   var sizes = terms.terms(goal).filter(term => term is :nested(_)).map(terms.content)
   sizes.sort_with((x, y) => y.is_below(x))
   var shared = number.zero, numbers = List<Number>()

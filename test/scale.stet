@@ -187,7 +187,10 @@ fn clamp_chain(depth: Int) -> Bool {
 fn clamp_sum(count: Int) -> Bool {
   last = unknown("w", 1, 4096).sub_int(1)
   var sum = constant(0)
-  for k in 0..count { sum = sum.add(unknown("x{k}", -9, 9999).min(last).max_int(0)) }
+  for k in 0..count {
+    sum = sum.add(unknown("x{k}", -9, 9999).min(last).max_int(0))
+  }
+
   sum.compare(:at_most, last.mul_int(count)) == :always
 }
 
