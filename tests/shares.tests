@@ -70,7 +70,7 @@ test "most bounds are tight" {
 test "most true comparisons are found" {
   set_time_limit(120s)
   (world, tries, misses) =
-    each((World.signed, 3456, 290), (:indexes, 4330, 244), (:offsets, 4330, 244))
+    each((World.signed, 3456, 290), (:indexes, 4330, 244), (:offsets, 4330, 238))
   (unknowns, assignments) = (world.unknowns(), world.assignments())
   var rng = random.new(11), tally = Tally {}
   for round in 0..2000 {
@@ -108,7 +108,7 @@ test "most safe divisions are accepted, and no unsafe one is" {
 
 test "adding a multiple of the divisor is nearly always known to change just the quotient" {
   set_time_limit(120s)
-  (world, misses) = each((World.signed, 3), (:indexes, 1), (:offsets, 10))
+  (world, misses) = each((World.signed, 2), (:indexes, 1), (:offsets, 9))
   unknowns = world.unknowns()
   var rng = random.new(13), tally = Tally {}
   for round in 0..3000 {
