@@ -2,6 +2,12 @@
 
 ## Open questions about the spec
 - **Should an unknown named `min` or `max` be refused?** It's taken not to be, since it was accepted before. Its nodes are right, but Python can't run text that has both the unknown and the function of that name. README.md says more.
+- **Does an offset have to split into its positions if one unknown is on two axes, with opposite signs?** With a numeric stride the two terms merge, so the 64 × 64 antidiagonal `(63 - i)*64 + i` is `4032 - 63*i`, and its quotient by 64 has the value of `63 - i` but not its form. A slice's start whose known divisor is a multiple of its axis's numeric size, and so can only be 0, is dropped in the same way. Both are left, since the rule that would mend them would change other expressions' forms.
+- **Are these rare tangles accepted limits too?** The value is right in each.
+  - Rule 11: about 1 in a million drawn offsets isn't known to be inside. The one that was seen had four axes, with a tile of a tile, a slice and a clamp of several divisions.
+  - If a clamp is dropped for a reason that takes a long search, the offset can split into another form. That was about 1 in 100,000 draws of clamped formulas.
+  - Rules 9 and 10: if an offset is used as the index, and a size is a min with a known divisor, about 1 in 3,000 padded ones comes back in another form or isn't known to be inside.
+  - If an operand of a min or max is dropped, and the one that beat it has loose bounds, the result's can be wider than the dropped operand's.
 
 ## Rules that must always hold
 1. A simplified expression gives the same integer as the one I wrote, for every allowed assignment, including negative ones, however large the numbers get.
@@ -18,7 +24,7 @@
 
 Rules 1 to 6 cover min, max and clamp. Rules 7 to 10 are about an index that starts at 0, and hold for a size that's a min or max of positive unknowns and numbers, or a tile's length. Rule 11 is about a shape of up to four axes, whose sizes are positive numbers or unknowns.
 
-In rules 5, 7 and 9, "gives back" means the same form for a declared unknown and for the offset of a reordered array. The same value will do for an index with a known divisor, one that's joined from loops, an array of one cell, a shape with an unknown that's declared from 1 to 1, and any other tangle of divisions. Rule 8 still holds for the first four.
+In rules 5, 7 and 9, "gives back" means the same form for a declared unknown and for the offset of a reordered array. The same value will do for an index with a known divisor, one that's joined from loops, an array of one cell, a shape with an unknown that's declared from 1 to 1 or a tile's length that can only be 1, and any other tangle of divisions. Rule 8 still holds for the first four.
 
 These rare tangles are accepted limits. The value is right in each.
 - Rule 8: loops whose sizes are sums of divisions, such as `(L - 1) // 2` or `W % 8 + 1`, can get a step outside the array when they're reordered as another shape. That was about 1 in 3,000 such draws.
@@ -40,6 +46,5 @@ These rare tangles are accepted limits. The value is right in each.
 - An offset isn't printed in its shortest form if a step of that would leave the array. Its start then comes first, as in `L - 2 + i`.
 - A division inside a dividend only comes out if all of it does, so that it isn't written twice: `(5*(x // 3) + y) // 4` stays as it is.
 - An index that can only be 0 is its own quotient and remainder by any factor of its size, and adding a multiple of it leaves it as it is, unless that cancels it. That's how it's given back.
-- If comparing says that one operand of a min or max always wins, the result is just that operand. Among nested mins, or nested maxes, an operand that another makes needless is dropped. Swapping operands doesn't change the form.
-- `clamp(x, low, high)` is `min(max(x, low), high)`, so `high` wins if the ends cross.
-- A number that's known to divide both operands of a min or max is known to divide the result.
+- A tile's end less its start is turned into the other form of its length, so `min(32*t + 32, N) - 32*t` prints as `min(N - 32*t, 32)`. That's done for any min less a term that has an index and is part of its deeper operand.
+- `min(2*x, 2*y)` and `2*min(x, y)` are each printed as they were written, so they're different forms. A min that's multiplied by a number isn't merged with a min around it, and the same goes for a max.

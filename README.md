@@ -1,6 +1,6 @@
 # symsize
 
-Integer expressions over bounded unknowns, for code generators and array libraries whose sizes aren't known until later. Sums, products, floor divisions and remainders simplify as you build them, using the unknowns' ranges and known divisors.
+Integer expressions over bounded unknowns, for code generators and array libraries whose sizes aren't known until later. Sums, products, floor divisions, remainders, mins and maxes simplify as you build them, using the unknowns' ranges and known divisors.
 
 Add the package with `stet add PATH/TO/symsize local/symsize`, and then:
 
@@ -38,7 +38,9 @@ demo/main.stet is a small code generator that writes C, and leaves out the bound
 | `index(name, size)` | An unknown that's at least 0 and is below an expression. |
 | `add`, `sub`, `mul`, `neg` | Exact arithmetic, which never overflows. |
 | `floor_div`, `floor_mod` | Division that rounds down, as Python's `//` and `%` do. They fail with `MightBeZero` unless the divisor is proved never to be 0. |
-| `add_int`, `sub_int`, `mul_int`, `floor_div_int`, `floor_mod_int` | The same, with an Int on the right. |
+| `min`, `max` | The smaller or the larger of two expressions. |
+| `x.clamp(low, high)` | `min(max(x, low), high)`, so `high` wins if the ends cross. |
+| `add_int`, `sub_int`, `mul_int`, `floor_div_int`, `floor_mod_int`, `min_int`, `max_int`, `clamp_int` | The same, with Ints on the right. |
 | `a.compare(relation, b)` | `:always`, `:never` or `:unknown`, for `:less`, `:at_most`, `:equal`, `:not_equal`, `:at_least` or `:greater`. |
 | `bounds()` | The `low` and the `high` end, as `big.Integer`s. |
 | `evaluate(values)` | The value, given a Map from names to Ints. It fails if a value is missing or doesn't fit its declaration. |
@@ -48,7 +50,7 @@ demo/main.stet is a small code generator that writes C, and leaves out the bound
 Each of the three declarations takes a known divisor as `multiple_of:`, and fails with `EmptyRange` if it finds that no number fits. An assignment gives each unknown an Int, and is *allowed* if every unknown's value fits its declaration.
 
 ## Reordering an array's axes
-Take a shape of any number of axes, whose sizes are numbers, unknowns or expressions such as `(H + 7) // 8` or `-(-H // 8)`, each at least 1, and an `index` below their product. Split it from its first axis or from its last, by remainders or by subtracting `quotient*stride` with `sub`, or as `index // stride % size`. Put the axes in any order and join them, by repeated multiplying and adding or as a sum of each part times its stride. That offset keeps its axes, as in `3*(i % 4) + i // 4`:
+Take a shape of any number of axes, whose sizes are numbers, unknowns or expressions such as `(H + 7) // 8`, `-(-H // 8)`, `max(H, W)` or a tile's length, each at least 1, and an `index` below their product. Split it from its first axis or from its last, by remainders or by subtracting `quotient*stride` with `sub`, or as `index // stride % size`. Put the axes in any order and join them, by repeated multiplying and adding or as a sum of each part times its stride. That offset keeps its axes, as in `3*(i % 4) + i // 4`:
 - Splitting it by the new shape gives the parts that went in. Joining those gives the offset, and joining them in the first order gives the index. All of these come back in the same form.
 - `compare` says that it's always at least 0 and below the array's size. With numeric sizes, its bounds are the index's.
 - No step of its text or of its nodes that uses the index is below 0 or above the array's size. A size's own steps, such as `H + 7` or `-H`, can be.
@@ -63,15 +65,32 @@ Take such a shape and index, and split the index. Give each axis a padded size: 
 
 NOTES.md says which indexes need only come back with the same value, and lists the rare exceptions.
 
+## Min, max and clamp
+They print as `min(a, b)` and `max(a, b)`, with a number last, and their nodes are `:binary(:min, a, b)` and `:binary(:max, a, b)`. The demo writes those as calls, which your C has to define.
+- If `compare` says that one operand always wins, the result is just that operand. Nested mins, or nested maxes, lose any operand that another makes needless. Swapping operands doesn't change the form.
+- A min's bounds are within the smaller of its operands' lows and the smaller of their highs. It's known to be at most each operand, and at least anything that both are known to be at least. A max mirrors that.
+- A number that's known to divide both operands is known to divide the result.
+
+**An unknown may be named `min` or `max`.** It's printed as it's given, as in `min(min, 3)`, and its value and its nodes are right. But in Python a variable of that name hides the function, so text that calls it raises a TypeError there. Choose another name if you'll run such text.
+
+## Staying inside an array
+Take a shape of up to four axes, whose sizes are positive numbers or unknowns. Along each axis, of size `N`, take one of these positions:
+- **Whole:** an index below `N`.
+- **Tile:** `T*t + l`. `T` is a positive number or unknown, and `t` is an index below `(N + T - 1) // T`, `(N - 1) // T + 1` or `-(-N // T)`. `l` is an index below the tile's length, which is `min(T, N - T*t)` or `min(T*t + T, N) - T*t`, and is known to be from 1 to `T`. Splitting the position by `T` gives `t` and `l`. The length may itself be tiled once, to give `l`.
+- **Edge:** any expression, clamped between 0 and `N - 1`, with the min and the max in either order.
+- **Slice:** `a + s*k`, for an index `k` below `max((min(b, N) - a + s - 1) // s, 0)`. `a` and `b` are numbers or unknowns that are never negative, and `s` is a positive number.
+
+Join the positions by the shape. `compare` says that the offset is always at least 0 and below the array's size, and splitting it gives the positions back. They keep their form, unless some index can only be 0. NOTES.md lists the exceptions.
+
 ## What to expect
 - **An index is given back in the same form if it's a declared unknown, or the offset of a reordered array.** Any other tangle of divisions, such as `(2*x + (2*x) // 3) % 8`, comes back with the same value, but perhaps in another form.
 - **C's `/` and `%` round toward 0.** Use them only where `compare` says that neither operand is negative, as the demo does. Simplifying can regroup an expression, so if your target's integers can overflow, check each node's `bounds()` too.
 - **An expression has to fit on the stack.** Calls recurse once for each term of a sum and each level of nesting. The tests go to 1,000 of each. Python itself refuses text whose parentheses are more than 200 deep.
-- **Some true things aren't found.** Each search for a proof gives up after about 200 steps. Then a comparison says `:unknown`, a bound is wider than it could be, or a safe division is refused.
+- **Some true things aren't found.** Each search for a proof gives up after about 200 steps. A comparison then tries up to 64 more, on the axes of an offset and the operands of a min or max. After that it says `:unknown`. A bound can also be wider than it could be, and a safe division can be refused.
 - **Equal expressions don't always have one form.** `==` compares forms, and `compare(:equal, …)` looks further.
 - **Products of sums are kept multiplied out,** and are factored again for printing. So a product of k different sums takes about 2^k terms, and a division that's multiplied by a sum may be printed more than once.
 - **Printing takes as long as the text is,** which doubles with each transpose in a chain that cuts across the axes of the one before. So does comparing two copies of such a chain that were built separately. Evaluating one stays quick.
-- **Long tangles are slow to build.** Forty transposes of a numeric matrix take a millisecond. But six reshapes across four axes of unknown size can take a second or two, and each one after those can take several seconds. A sum of 300 divisions takes a second, and one of 1,000 takes half a minute.
+- **Long tangles are slow to build.** Forty transposes of a numeric matrix take a millisecond. But six reshapes across four axes of unknown size can take a second or two, and each one after those can take several seconds. A sum of 300 divisions takes a second, and one of 1,000 takes half a minute. A chain of 1,000 clamps takes under a tenth of a second, but the min of 200 unknowns takes four seconds.
 
 Splitting and joining an index with a symbolic width takes about 7 µs. test/scale.stet times that, and some much larger expressions.
 
@@ -84,7 +103,7 @@ These hold for every allowed assignment, including negative ones.
 - A declaration allows just the values that it describes, and is only refused if there are none.
 - `evaluate` returns the expression's value, and fails only if an unknown that it depends on has no allowed value. Which unknown it names is only tested.
 - A `node()` computes the expression that it came from.
-- An expression's text computes it, with numbers of any size, if the names are single words that don't start with a digit. A word may have letters, digits, `_`, `.` and square brackets, and is taken to stand for one number. The proof reads the text by Python's rules as core/python.stet states them.
+- An expression's text computes it, with numbers of any size, if the names are single words that don't start with a digit. A word may have letters, digits, `_`, `.` and square brackets, and is taken to stand for one number. The proof reads the text by Python's rules as core/python.stet states them, and takes `min(` and `max(` for Python's own functions, which no unknown hides.
 - Every call ends. Nothing is proved about how soon.
 - No call panics, unless it runs out of stack or memory, or an expression has more than 2^56 parts.
 
@@ -98,10 +117,11 @@ These hold for every allowed assignment, including negative ones.
   | Bounds that are tight | 93% |
   | True comparisons that are found | 94% |
   | Safe divisions that are accepted | 93% |
-  | Added multiples of a divisor that are known to change just the quotient | all but 14 in 16,000 |
+  | Added multiples of a divisor that are known to change just the quotient | all but 12 in 16,000 |
   | Splits and joins that come back in the same form | all but 6 in 60,000 |
 
   Five of those 6 are among the 20,000 sums whose parts all come from one index. The same file holds the length of the text, and tests/text.tests checks that a chain of scalings and divisions writes its input once.
 - That a joined index comes back as the index itself, and all that's said above about reordering axes and padding them, apart from the values. The tests draw shapes of up to 6 axes, or up to 5 if the sizes are expressions, and pad up to 4. Where `compare` can't place a step of a tangle below the array's size, they try values.
+- The forms, bounds and answers that are promised for mins, maxes and clamps, and all that's said about staying inside an array. An `:always` there is proved to be true, but getting one is only tested, on drawn formulas and positions.
 - That the text computes the expression if a name is a piece of code, such as `end - start`, and that core/python.stet has Python's rules right. test/read_by_python.py has the real Python read the text of over 3,000 formulas.
 - That a walk down an expression's nodes ends. Each call of `node()` does, but its operands aren't proved to be simpler. Printing doesn't rely on that.
