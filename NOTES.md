@@ -1,13 +1,8 @@
 # Notes
 
 ## Open questions about the spec
-- **Should an unknown named `min` or `max` be refused?** It's taken not to be, since it was accepted before. Its nodes are right, but Python can't run text that has both the unknown and the function of that name. README.md says more.
-- **Does an offset have to split into its positions if one unknown is on two axes, with opposite signs?** With a numeric stride the two terms merge, so the 64 × 64 antidiagonal `(63 - i)*64 + i` is `4032 - 63*i`, and its quotient by 64 has the value of `63 - i` but not its form. A slice's start whose known divisor is a multiple of its axis's numeric size, and so can only be 0, is dropped in the same way. Both are left, since the rule that would mend them would change other expressions' forms.
-- **Are these rare tangles accepted limits too?** The value is right in each.
-  - Rule 11: about 1 in a million drawn offsets isn't known to be inside. The one that was seen had four axes, with a tile of a tile, a slice and a clamp of several divisions.
-  - If a clamp is dropped for a reason that takes a long search, the offset can split into another form. That was about 1 in 100,000 draws of clamped formulas.
-  - Rules 9 and 10: if an offset is used as the index, and a size is a min with a known divisor, about 1 in 3,000 padded ones comes back in another form or isn't known to be inside.
-  - If an operand of a min or max is dropped, and the one that beat it has loose bounds, the result's can be wider than the dropped operand's.
+- **May an unknown be fixed while its own bounds still use others?** It's taken that it may, if the number fits for some of their values. The others keep their declarations, so fixing `col` to 5 doesn't record that `W` is above 5, and the result is only promised to match the original where it is. Fixing `W` to 3 afterwards isn't caught, though the other order is refused.
+- **Does "in any order" outrank rule 4?** It's taken not to. If `K` is from 1 to `H`, fixing `K` to 3 in `x // (H - K + 1)` is refused, since `H - 2` might be zero. Fixing `H` first works.
 
 ## Rules that must always hold
 1. A simplified expression gives the same integer as the one I wrote, for every allowed assignment, including negative ones, however large the numbers get.
@@ -21,8 +16,10 @@
 9. Putting an array inside a larger one and taking it out again gives me back the index that I began with.
 10. The offset into a padded array is known to be inside it, and computing it needs no number larger than the padded array's size.
 11. An offset that I keep inside an array by tiles, clamps or slices is known to be inside it.
+12. Once I've fixed an unknown, nothing in the result needs its value.
+13. Expressions that I don't fix keep their forms, their answers and their speed.
 
-Rules 1 to 6 cover min, max and clamp. Rules 7 to 10 are about an index that starts at 0, and hold for a size that's a min or max of positive unknowns and numbers, or a tile's length. Rule 11 is about a shape of up to four axes, whose sizes are positive numbers or unknowns.
+Rules 1 to 6 cover min, max, clamp and the results of fixing. Rules 7 to 10 are about an index that starts at 0, and hold for a size that's a min or max of positive unknowns and numbers, or a tile's length. Rule 11 is about a shape of up to four axes, whose sizes are positive numbers or unknowns.
 
 In rules 5, 7 and 9, "gives back" means the same form for a declared unknown and for the offset of a reordered array. The same value will do for an index with a known divisor, one that's joined from loops, an array of one cell, a shape with an unknown that's declared from 1 to 1 or a tile's length that can only be 1, and any other tangle of divisions. Rule 8 still holds for the first four.
 
@@ -30,6 +27,10 @@ These rare tangles are accepted limits. The value is right in each.
 - Rule 8: loops whose sizes are sums of divisions, such as `(L - 1) // 2` or `W % 8 + 1`, can get a step outside the array when they're reordered as another shape. That was about 1 in 3,000 such draws.
 - Rule 9: with numeric sizes, about 1 in 3,000 offsets that are used as the index comes back in another form.
 - Rule 10: with several sums of divisions that share an unknown, and some of them rounded up, `compare` can fail to find that a padded offset is inside its array. That was about 1 in 10,000 such draws.
+- Rules 9 and 10: if an offset is used as the index, and a size is a min with a known divisor, about 1 in 3,000 padded ones comes back in another form or isn't known to be inside.
+- Rule 11: about 1 in a million drawn offsets isn't known to be inside. The one that was seen had four axes, with a tile of a tile, a slice and a clamp of several divisions.
+- If a clamp is dropped for a reason that takes a long search, the offset can split into another form. That was about 1 in 100,000 draws of clamped formulas.
+- If an operand of a min or max is dropped, and the one that beat it has loose bounds, the result's can be wider than the dropped operand's.
 
 **A known fault, for later:** rule 8 has to hold for a loop of size `2*n + 1`, and doesn't yet. If `n` is declared from 0, about 1 in 25 such draws get a step such as the `2*row` of `2*row*n`, which can be above the array's size when `n` is 0.
 
@@ -48,3 +49,6 @@ These rare tangles are accepted limits. The value is right in each.
 - An index that can only be 0 is its own quotient and remainder by any factor of its size, and adding a multiple of it leaves it as it is, unless that cancels it. That's how it's given back.
 - A tile's end less its start is turned into the other form of its length, so `min(32*t + 32, N) - 32*t` prints as `min(N - 32*t, 32)`. That's done for any min less a term that has an index and is part of its deeper operand.
 - `min(2*x, 2*y)` and `2*min(x, y)` are each printed as they were written, so they're different forms. A min that's multiplied by a number isn't merged with a min around it, and the same goes for a max.
+- An offset needn't split into the forms of its positions if one unknown is on two axes, with opposite signs and a numeric stride. The 64 × 64 antidiagonal `(63 - i)*64 + i` is `4032 - 63*i`, and its quotient by 64 only has the value of `63 - i`. The same goes for a slice's start whose known divisor is a multiple of its axis's numeric size, and so can only be 0.
+- Fixing goes by name, as evaluating does. It replaces every declaration of the name, so the unknown that I first declared still works after its size has been fixed.
+- Fixing is refused if the number is found not to fit a declaration of the name, even if the expression doesn't use it. It's also refused if it leaves another unknown in the expression no value, as declaring that one would be.
