@@ -9,23 +9,24 @@ must terminate
 must only panic explicitly
 
 import big
-import ./core/atom { Atom, Declaration }
+import ./core/atom { Declaration }
 import ./core/axes
 import ./core/bounds { bounds }
 import ./core/division
 import ./core/evaluation
 import ./core/extremes { extreme, with_start_inside }
+import ./core/fixing { Fix }
 import ./core/floors
 import ./core/joining { left_over, rejoin }
 import ./core/ordering { is_nonnegative, is_nonzero }
 import ./core/outline { outline }
 import ./core/poly { Poly, nested, zero }
 import ./core/printing
-import ./core/prover
 import ./core/python
 import ./core/range { Range }
 import ./core/reading_back { has_plain_names, reads_back }
 import ./core/syntax { Syntax }
+import ./core/unknowns
 
 // An integer expression, which is already simplified. It never changes, and is cheap to copy.
 // `==` says whether two were simplified to the same form.
@@ -89,6 +90,20 @@ pub data MightBeZero { divisor: Expr }
 
 pub MightBeZero is Shown {
   fn text(self) -> Text { "the divisor {@divisor} might be zero" }
+}
+
+// What was passed to `fix` as the unknown is some other expression.
+pub data NotAnUnknown { given: Expr }
+
+pub NotAnUnknown is Shown {
+  fn text(self) -> Text { "only an unknown can be fixed, and {@given} isn't one" }
+}
+
+// The number that was passed to `fix` is outside the unknown's bounds, or lacks its known divisor.
+pub data DoesNotFit { name: Text, number: Int }
+
+pub DoesNotFit is Shown {
+  fn text(self) -> Text { "{@number} doesn't fit the declaration of {@name}" }
 }
 
 // Whether every unknown that the expression depends on has a value that fits its declaration.
@@ -172,10 +187,8 @@ pub fn unknown_between(name: Str, low: Expr, high: Expr, multiple_of: Positive =
     if succeeds { result.stands_for(name, fits, values) } else { not fits }
   }
 
-  if prover.is_positive(low.poly.sub(high.poly)) { fail EmptyRange { name } }
   declared = Declaration { name, step: multiple_of, low: low.poly, high: high.poly }
-  steps = Atom.declare(declared, bounds(low.poly).low, bounds(high.poly).high)
-    else fail EmptyRange { name }
+  steps = unknowns.declare(declared) else fail EmptyRange { name }
   Expr { poly: nested(steps, Poly.of_int(multiple_of), zero) }
 }
 
@@ -340,6 +353,31 @@ pub fn Expr.clamp_int(self, low: Int, high: Int) -> Expr {
   }
 
   @clamp(constant(low), constant(high))
+}
+
+// Puts a number in an unknown's place, and simplifies again. An unknown whose bounds use that one
+// stays, with the number in its bounds. So `col.fix(width, 64)` is an index below 64.
+pub fn Expr.fix(self, target: Expr, number: Int) -> Expr
+    fails NotAnUnknown | DoesNotFit | EmptyRange | MightBeZero {
+  declared = unknowns.declaration_of(target.poly) else fail NotAnUnknown { given: target }
+  fix = Fix { name: declared.name, number }
+
+  // The number has to fit even if the unknown has cancelled, since simplifying relied on its
+  // bounds.
+  _ = target.with_fix(fix)
+  @with_fix(fix)
+}
+
+fn Expr.with_fix(self, fix: Fix) -> Expr fails DoesNotFit | EmptyRange | MightBeZero {
+  poly = fix.apply(@poly) catch refusal {
+    match refusal {
+      :does_not_fit => fail DoesNotFit { name: fix.name, number: fix.number }
+      :empties(name) => fail EmptyRange { name }
+      :might_be_zero(divisor) => fail MightBeZero { divisor: Expr { poly: divisor } }
+    }
+  }
+
+  Expr { poly }
 }
 
 // Returns bounds that hold for every allowed assignment. They may be wider than the true ones.

@@ -474,7 +474,7 @@ fn unwrap(a: Poly, inner: Frozen<Division>, b: Poly) -> Poly? {
   new
 }
 
-fn atoms_of(division: Frozen<Division>) -> Parts {
+pub fn atoms_of(division: Frozen<Division>) -> Parts {
   claim every values: Values {
     if division.dividend.allows(values) and division.divisor.allows(values) {
       result.gives(values, division.dividend.at(values), division.divisor.at(values))

@@ -1,34 +1,7 @@
 // Keeps an offset inside an array, by tiles, clamps and slices.
-import symsize { Answer, BadValue, Expr, MightBeZero, Relation, constant, index, unknown }
-import ./formulas { build, parse }
+import symsize { Answer, BadValue, MightBeZero }
 import ./helpers { bounds_of, value_of }
-
-// The names that a test has declared so far.
-type Scope { names: Map<Text, Expr> }
-
-fn Scope.new() -> Scope {
-  Scope { names: Map.of(["N", "H", "W"], name => (name, unknown(name, 1, 4096))) }
-}
-
-fn Scope.expr(self, text: Str) -> Expr { build(parse(text), @names) }
-
-fn Scope.unknown(edit self, name: Str, low: Int, high: Int, step: Int = 1) {
-  @names[name] = unknown(name, low, high, step)
-}
-
-fn Scope.index(edit self, name: Str, size: Str) { @names[name] = index(name, @expr(size)) }
-
-fn Scope.define(edit self, name: Str, text: Str) { @names[name] = @expr(text) }
-
-fn Scope.answer(self, a: Str, relation: Relation, b: Str) -> Answer {
-  @expr(a).compare(relation, @expr(b))
-}
-
-fn Scope.is_inside(self, offset: Str, size: Str) -> Bool {
-  @answer(offset, :at_least, "0") == :always and @answer(offset, :less, size) == :always
-}
-
-fn Scope.is_same(self, a: Str, b: Str) -> Bool { @expr(a) == @expr(b) }
+import ./scope { Scope }
 
 fn tiles_of_32(step: Int) -> Scope {
   var scope = Scope()

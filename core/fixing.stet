@@ -1,0 +1,75 @@
+// Puts a number in an unknown's place. Whatever used the unknown is built again, from the inside
+// out, by the rules that built it the first time. Everything else is kept as it is.
+import ./atom { Atom, Declaration, Division, Extreme, Unknown, Values }
+import ./division { Parts, atoms_of, divide }
+import ./extremes { extreme, with_start_inside }
+import ./joining { rejoin }
+import ./ordering
+import ./poly { Poly }
+import ./terms
+import ./unknowns
+
+// Why a number can't go in an unknown's place. `:empties` holds the name of another unknown.
+pub type Refusal = does_not_fit | empties(Text) | might_be_zero(Poly)
+
+// An unknown is given its value by name, so this covers every declaration of the name.
+pub data Fix { name: Text, number: Int }
+
+pub fn Fix.apply(self, poly: Poly) -> Poly fails Refusal {
+  sum = @in_terms(poly)
+  if sum == poly { poly } else { with_start_inside(rejoin(sum)) }
+}
+
+// Nothing is joined until the whole sum is there, since a part of it may not look like an offset.
+fn Fix.in_terms(self, poly: Poly) -> Poly fails Refusal {
+  :nested(nest) = poly else return poly
+  @in_atom(nest.atom).mul(@in_terms(nest.times)).add(@in_terms(nest.plus))
+}
+
+fn Fix.in_atom(self, atom: Atom) -> Poly fails Refusal {
+  match atom {
+    :unknown(unknown) => @in_unknown(unknown)
+    :quotient(division) => @in_division(division).quotient
+    :remainder(division) => @in_division(division).remainder
+    :extreme(chosen) => @in_extreme(chosen)
+  }
+}
+
+fn Fix.in_unknown(self, unknown: Frozen<Unknown>) -> Poly fails Refusal {
+  Declaration { name, step, low, high } = unknown.declared
+  declared = Declaration { name, step, low: @apply(low), high: @apply(high) }
+  if name == @name {
+    if rules_out(declared, @number) { fail :does_not_fit }
+    return Poly.of_int(@number.floor_div(step))
+  }
+
+  if declared == unknown.declared { return Poly.of_atom(:unknown(unknown)) }
+  Poly.of_atom(unknowns.declare(declared) else fail :empties(name))
+}
+
+// Whether the number is found not to fit, whatever the unknowns in the bounds are.
+fn rules_out(declared: Declaration, number: Int) -> Bool {
+  n = Poly.of_int(number)
+  number.floor_mod(declared.step) != 0
+    or ordering.is_nonnegative(declared.low.sub(n).add_int(-1))
+    or ordering.is_nonnegative(n.sub(declared.high).add_int(-1))
+}
+
+fn Fix.in_division(self, division: Frozen<Division>) -> Parts fails Refusal {
+  (a, b) = (@apply(division.dividend), @apply(division.divisor))
+  if a == division.dividend and b == division.divisor { return atoms_of(division) }
+
+  // A divisor may only have been nonzero because of the fixed unknown's bounds, as `w - col` is.
+  parts = divide(a, b) else fail :might_be_zero(b)
+  Parts { quotient: rejoin(parts.quotient), remainder: rejoin(parts.remainder) }
+}
+
+fn Fix.in_extreme(self, chosen: Frozen<Extreme>) -> Poly fails Refusal {
+  (a, b) = (@apply(chosen.left), @apply(chosen.right))
+  if a == chosen.left and b == chosen.right { return Poly.of_atom(:extreme(chosen)) }
+
+  // The operands are counted in steps, and the new atom has to be given that step too.
+  step = Poly.of_int(chosen.step)
+  terms.exact_quotient(extreme(chosen.pick, a.mul(step), b.mul(step)), step)
+    else extreme(chosen.pick, a, b)
+}

@@ -1,0 +1,34 @@
+// Lets a test write its declarations and expressions as text.
+import symsize { Answer, Expr, Relation, index, unknown }
+import ./formulas { build, parse }
+
+// The names that a test has declared so far.
+pub type Scope { names: Map<Text, Expr> }
+
+pub fn Scope.new() -> Scope {
+  Scope { names: Map.of(["N", "H", "W"], name => (name, unknown(name, 1, 4096))) }
+}
+
+pub fn Scope.expr(self, text: Str) -> Expr { build(parse(text), @names) }
+
+pub fn Scope.unknown(edit self, name: Str, low: Int, high: Int, step: Int = 1) {
+  @names[name] = unknown(name, low, high, step)
+}
+
+pub fn Scope.index(edit self, name: Str, size: Str) { @names[name] = index(name, @expr(size)) }
+
+pub fn Scope.define(edit self, name: Str, text: Str) { @names[name] = @expr(text) }
+
+pub fn Scope.answer(self, a: Str, relation: Relation, b: Str) -> Answer {
+  @expr(a).compare(relation, @expr(b))
+}
+
+pub fn Scope.is_inside(self, offset: Str, size: Str) -> Bool {
+  @answer(offset, :at_least, "0") == :always and @answer(offset, :less, size) == :always
+}
+
+pub fn Scope.is_same(self, a: Str, b: Str) -> Bool { @expr(a) == @expr(b) }
+
+pub fn Scope.fix(self, text: Str, name: Str, number: Int) -> Expr {
+  @expr(text).fix(@expr(name), number)
+}
