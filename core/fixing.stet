@@ -15,29 +15,54 @@ pub type Refusal = does_not_fit | empties(Text) | might_be_zero(Poly)
 // An unknown is given its value by name, so this covers every declaration of the name.
 pub data Fix { name: Text, number: Int }
 
+// What each atom has become, by fingerprint. A division's two parts share its dividend, so without
+// this each level of nesting could double the work.
+type Done = Map<u64, (Atom, Poly)>
+
 pub fn Fix.apply(self, poly: Poly) -> Poly fails Refusal {
-  sum = @in_terms(poly)
+  var done: Done = Map()
+  @in_poly(poly, edit done)
+}
+
+fn Fix.in_poly(self, poly: Poly, edit done: Done) -> Poly fails Refusal {
+  sum = @in_terms(poly, edit done)
   if sum == poly { poly } else { with_start_inside(rejoin(sum)) }
 }
 
 // Nothing is joined until the whole sum is there, since a part of it may not look like an offset.
-fn Fix.in_terms(self, poly: Poly) -> Poly fails Refusal {
+fn Fix.in_terms(self, poly: Poly, edit done: Done) -> Poly fails Refusal {
   :nested(nest) = poly else return poly
-  @in_atom(nest.atom).mul(@in_terms(nest.times)).add(@in_terms(nest.plus))
+  @in_atom(nest.atom, edit done)
+    .mul(@in_terms(nest.times, edit done))
+    .add(@in_terms(nest.plus, edit done))
 }
 
-fn Fix.in_atom(self, atom: Atom) -> Poly fails Refusal {
-  match atom {
-    :unknown(unknown) => @in_unknown(unknown)
-    :quotient(division) => @in_division(division).quotient
-    :remainder(division) => @in_division(division).remainder
-    :extreme(chosen) => @in_extreme(chosen)
+fn Fix.in_atom(self, atom: Atom, edit done: Done) -> Poly fails Refusal {
+  if done.get(atom.summary().fingerprint) is some((same, poly)) and same == atom { return poly }
+  poly = match atom {
+    :unknown(unknown) => @in_unknown(unknown, edit done)
+    :quotient(division) => @in_division(division, edit done).quotient
+    :remainder(division) => @in_division(division, edit done).remainder
+    :extreme(chosen) => @in_extreme(chosen, edit done)
   }
+
+  remember(edit done, atom, poly)
+  poly
 }
 
-fn Fix.in_unknown(self, unknown: Frozen<Unknown>) -> Poly fails Refusal {
+fn remember(edit done: Done, atom: Atom, poly: Poly) {
+  done[atom.summary().fingerprint] = (atom, poly)
+}
+
+fn Fix.in_unknown(self, unknown: Frozen<Unknown>, edit done: Done) -> Poly fails Refusal {
   Declaration { name, step, low, high } = unknown.declared
-  declared = Declaration { name, step, low: @apply(low), high: @apply(high) }
+  declared = Declaration {
+    name,
+    step,
+    low: @in_poly(low, edit done),
+    high: @in_poly(high, edit done),
+  }
+
   if name == @name {
     if rules_out(declared, @number) { fail :does_not_fit }
     return Poly.of_int(@number.floor_div(step))
@@ -55,17 +80,23 @@ fn rules_out(declared: Declaration, number: Int) -> Bool {
     or ordering.is_nonnegative(n.sub(declared.high).add_int(-1))
 }
 
-fn Fix.in_division(self, division: Frozen<Division>) -> Parts fails Refusal {
-  (a, b) = (@apply(division.dividend), @apply(division.divisor))
-  if a == division.dividend and b == division.divisor { return atoms_of(division) }
+fn Fix.in_division(self, division: Frozen<Division>, edit done: Done) -> Parts fails Refusal {
+  (a, b) = (@in_poly(division.dividend, edit done), @in_poly(division.divisor, edit done))
+  parts = if a == division.dividend and b == division.divisor {
+    atoms_of(division)
+  } else {
+    // A divisor may only have been nonzero because of the fixed unknown's bounds, as `w - col` is.
+    found = divide(a, b) else fail :might_be_zero(b)
+    Parts { quotient: rejoin(found.quotient), remainder: rejoin(found.remainder) }
+  }
 
-  // A divisor may only have been nonzero because of the fixed unknown's bounds, as `w - col` is.
-  parts = divide(a, b) else fail :might_be_zero(b)
-  Parts { quotient: rejoin(parts.quotient), remainder: rejoin(parts.remainder) }
+  remember(edit done, :quotient(division), parts.quotient)
+  remember(edit done, :remainder(division), parts.remainder)
+  parts
 }
 
-fn Fix.in_extreme(self, chosen: Frozen<Extreme>) -> Poly fails Refusal {
-  (a, b) = (@apply(chosen.left), @apply(chosen.right))
+fn Fix.in_extreme(self, chosen: Frozen<Extreme>, edit done: Done) -> Poly fails Refusal {
+  (a, b) = (@in_poly(chosen.left, edit done), @in_poly(chosen.right, edit done))
   if a == chosen.left and b == chosen.right { return Poly.of_atom(:extreme(chosen)) }
 
   // The operands are counted in steps, and the new atom has to be given that step too.

@@ -17,6 +17,10 @@ fn main() {
   timed("a chain of 1,000 clamps", () => clamp_chain(1000))
   timed("a sum of 200 clamps", () => clamp_sum(200))
   timed("the min of 200 unknowns", () => least_of(200))
+  timed("10,000 offsets, with their width fixed", () => fixed_widths(10_000))
+  timed("42 transposes, with their sizes fixed", () => fixed_transposes(42))
+  timed("a sum of 1,000 indexes, with their size fixed", () => fixed_sum(1000))
+  timed("a chain of 1,000 clamps, with their width fixed", () => fixed_clamps(1000))
 }
 
 fn timed<E>(name: Str, job: fn() -> Bool fails E) fails E {
@@ -199,4 +203,45 @@ fn least_of(count: Int) -> Bool {
   var least = all[0]
   for each in all { least = least.min(each) }
   all.all(each => least.compare(:at_most, each) == :always) and "{least}".count("min") == count - 1
+}
+
+fn fixed_widths(count: Int) -> Bool {
+  (height, width) = (unknown("height", 1, 4096), unknown("width", 1, 4096))
+  row = index("row", height)
+  offset = row.mul(width).add(index("column", width))
+  for k in 0..count {
+    n = 2 + k % 4000
+    if offset.fix(width, n).floor_div_int(n) != row { return false }
+  }
+
+  true
+}
+
+fn fixed_transposes(count: Int) -> Bool {
+  (height, width) = (unknown("height", 1, 4096), unknown("width", 1, 4096))
+  var at = index("i", height.mul(width))
+  for _ in 0..count {
+    at = at.floor_mod(width).mul(height).add(at.floor_div(width))
+  }
+
+  values = Map<Text, Int>.of_pairs([("i", 5)])
+  at.fix(width, row_size).fix(height, cells / row_size).evaluate(values)
+    == transposed(count).evaluate(values)
+}
+
+fn fixed_sum(count: Int) -> Bool {
+  n = unknown("n", 1, 100)
+  var sum = constant(0)
+  for k in 0..count { sum = sum.add(index("i{k}", n)) }
+  sum.fix(n, 8).bounds().high.to_int() == 7 * count
+}
+
+fn fixed_clamps(depth: Int) -> Bool {
+  width = unknown("w", 1, 4096)
+  var at = index("column", width)
+  for k in 0..depth {
+    at = at.add(unknown("d{k}", -1, 1)).clamp(constant(0), width.sub_int(1))
+  }
+
+  at.fix(width, 64).bounds().high.to_int() == 63
 }

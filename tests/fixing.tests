@@ -127,3 +127,17 @@ test "the largest numbers don't overflow" {
   n = each(Int.min_value(), Int.max_value())
   expect x.mul(x).neg().fix(x, n) == constant(n).mul_int(n).neg()
 }
+
+test "a long chain of transposes is fixed in seconds, in either order" {
+  set_time_limit(10s)
+  var scope = image()
+  scope.define("p", "i")
+  for _ in 0..42 { scope.define("p", "(p % W)*H + p // W") }
+  var p = scope.expr("p")
+  for (name, number) in each([("H", 3), ("W", 4)], [("W", 4), ("H", 3)]) {
+    p = p.fix(scope.expr(name), number)
+  }
+
+  expect value_of(p, [("i", 5)]) == 1
+  expect p.fix(index("i", constant(12)), 1) == constant(9)
+}
