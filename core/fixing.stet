@@ -1,6 +1,7 @@
 // Puts a number in an unknown's place. Whatever used the unknown is built again, from the inside
 // out, by the rules that built it the first time. Everything else is kept as it is.
 import ./atom { Atom, Declaration, Division, Extreme, Unknown, Values }
+import ./axes { absorbs }
 import ./division { Parts, atoms_of, divide }
 import ./extremes { extreme, with_start_inside }
 import ./joining { rejoin }
@@ -32,9 +33,13 @@ fn Fix.in_poly(self, poly: Poly, edit done: Done) -> Poly fails Refusal {
 // Nothing is joined until the whole sum is there, since a part of it may not look like an offset.
 fn Fix.in_terms(self, poly: Poly, edit done: Done) -> Poly fails Refusal {
   :nested(nest) = poly else return poly
-  @in_atom(nest.atom, edit done)
-    .mul(@in_terms(nest.times, edit done))
-    .add(@in_terms(nest.plus, edit done))
+  (factor, times) = (@in_atom(nest.atom, edit done), @in_terms(nest.times, edit done))
+  plus = @in_terms(nest.plus, edit done)
+  if factor == Poly.of_atom(nest.atom) and times == nest.times and plus == nest.plus { return poly }
+
+  // Each axis of an array of one cell is the index itself, and so is their sum.
+  term = factor.mul(times)
+  if absorbs(term, plus) { term } else if absorbs(plus, term) { plus } else { term.add(plus) }
 }
 
 fn Fix.in_atom(self, atom: Atom, edit done: Done) -> Poly fails Refusal {

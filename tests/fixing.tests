@@ -141,3 +141,14 @@ test "a long chain of transposes is fixed in seconds, in either order" {
   expect value_of(p, [("i", 5)]) == 1
   expect p.fix(index("i", constant(12)), 1) == constant(9)
 }
+
+test "an array that's fixed to one cell has its index as its offset" {
+  var scope = image()
+  scope.index("i", "W*W")
+  i = scope.fix("i", "W", 1)
+  expect scope.fix("(i % W)*W + i // W", "W", 1) == i
+
+  // A sum that doesn't use the unknown is left as it is, though its terms could be dropped too.
+  product = i.mul(scope.expr("x + 1"))
+  expect product.fix(scope.expr("H"), 2) == product
+}
