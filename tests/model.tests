@@ -4,7 +4,7 @@ import big
 import random
 import symsize { Expr, Relation, Values, constant, index, unknown, unknown_between }
 import ./formulas {
-  all_assignments, arithmetic, build, declare_unknowns, parse, plain_value, random_formula,
+  Formula, all_assignments, arithmetic, build, declare_unknowns, parse, plain_value, random_formula,
   with_extremes,
 }
 
@@ -72,6 +72,9 @@ test "unknowns whose bounds and divisors depend on each other agree with plain a
       value = plain_value(formula, values) else panic("{formula} divides by 0")
       expect expr.evaluate(values).to_int() == value and plain_value(printed, values) == value
       expect (bounds.low.to_int() else never) <= value <= (bounds.high.to_int() else never)
+      fixed = expr.fix(w, values["w"])
+      check_fixed(fixed, formula, [values], ["w"])
+      check_fixed(fixed.fix(n, values["n"]), formula, [values], ["w", "n"])
     }
   }
 }
@@ -88,6 +91,42 @@ fn dependent_assignment(edit rng: random.Rng) -> Values? {
     ("m", -1 - rng.below(w)),
     ("c", 2 * rng.below(w / 2)),
   ])
+}
+
+test "a fixed expression agrees with plain arithmetic, and doesn't need the fixed value" {
+  set_time_limit(120s)
+  operators = each(arithmetic, with_extremes)
+  (unknowns, assignments) = (declare_unknowns(), all_assignments())
+  var rng = random.new(5), names: List<Text> = ["x", "n", "m", "c", "w"], fixes = 0
+  for _ in 0..1000 {
+    formula = random_formula(edit rng, 4, operators)
+    var expr = build(formula, unknowns) catch _ { continue }
+    var matching = copy assignments, gone = List<Text>()
+    chosen = assignments[rng.below(assignments.size)]
+    rng.shuffle(edit names)
+    for name in names {
+      expr = expr.fix(unknowns[name], chosen[name])
+      gone.push(name)
+      matching.retain(values => values[name] == chosen[name])
+      check_fixed(expr, formula, matching, gone)
+      fixes += 1
+    }
+
+    expect expr == constant(plain_value(formula, chosen) else never)
+  }
+
+  expect fixes > 2500
+}
+
+fn check_fixed(expr: Expr, formula: Formula, assignments: [Values], gone: [Text]) {
+  (printed, bounds) = (parse("{expr}"), expr.bounds())
+  for values in assignments {
+    var rest = copy values
+    rest.retain((name, _) => not gone.has(name))
+    value = plain_value(formula, values) else panic("{formula} divides by 0")
+    expect expr.evaluate(rest).to_int() == value and plain_value(printed, rest) == value
+    expect (bounds.low.to_int() else never) <= value <= (bounds.high.to_int() else never)
+  }
 }
 
 test "numbers of any size divide exactly" (value: Int, scale: Int, shift: Int, a: Int, b: Int) {
