@@ -3,7 +3,9 @@
 import ./core/counts
 import ./core/python
 import ./core/reading_back { has_plain_names }
-import ./symsize { EmptyRange, Expr, MightBeZero, Operator, Positive, Relation, Values }
+import ./symsize {
+  DoesNotFit, EmptyRange, Expr, MightBeZero, NotAnUnknown, Operator, Positive, Relation, Values,
+}
 
 // An expression as its author wrote it, before any simplifying.
 pub type Formula =
@@ -84,10 +86,12 @@ pub fn make_call(call: Call, a: Expr, b: Expr, known: Declaration, values: Value
     :floor_mod => _ = a.floor_mod(b)
     :floor_div_int => _ = a.floor_div_int(low)
     :floor_mod_int => _ = a.floor_mod_int(low)
+    :fix => _ = a.fix(b, low)
     :compare(relation) => _ = a.compare(relation, b)
     :inspect => _ = (a.bounds(), a.node())
     :evaluate => _ = a.evaluate(values)
     :print => _ = ("{a}", "{MightBeZero { divisor: a }}", "{EmptyRange { name }}")
+    :print_refusal => _ = ("{NotAnUnknown { given: a }}", "{DoesNotFit { name, number: low }}")
   }
 }
 
@@ -103,10 +107,12 @@ pub type Call =
   | floor_mod
   | floor_div_int
   | floor_mod_int
+  | fix
   | compare(Relation)
   | inspect
   | evaluate
   | print
+  | print_refusal
 
 spec fn is_allowed(formula: Formula, values: Values) -> Bool {
   match formula {

@@ -122,6 +122,14 @@ pub spec fn Expr.stands_for(self, name: Str, fits: Bool, values: Values) -> Bool
   @allows(values) == fits and if fits { values.get(name) == @at(values) }
 }
 
+// The unknown's name, if the expression is just one unknown.
+pub spec fn Expr.name(self) -> Text? { (try unknowns.declaration_of(@poly)).name }
+
+// Whether the two assignments agree on every name but this unknown's.
+pub spec fn Expr.is_all_that_differs(self, a: Values, b: Values) -> Bool {
+  every other: Text { @name() == other or b.get(other) == a.get(other) }
+}
+
 // Whether the operation gives `n`, from operands that allow these values.
 pub spec fn Node.gives(self, values: Values, n: Int) -> Bool {
   match self {
@@ -359,6 +367,26 @@ pub fn Expr.clamp_int(self, low: Int, high: Int) -> Expr {
 // stays, with the number in its bounds. So `col.fix(width, 64)` is an index below 64.
 pub fn Expr.fix(self, target: Expr, number: Int) -> Expr
     fails NotAnUnknown | DoesNotFit | EmptyRange | MightBeZero {
+  // The result has the value that the expression has with that number, whatever `after` says of the
+  // unknown, and even if it says nothing.
+  claim every before: Values {
+    every after: Values {
+      if succeeds
+          and @allows(before)
+          and target.gives(before, number)
+          and target.is_all_that_differs(before, after) {
+        result.gives(after, @at(before))
+      }
+    }
+  }
+
+  // A number is only refused if no allowed assignment has it.
+  claim if fails DoesNotFit { .. } or fails EmptyRange { .. } {
+    every values: Values { not (@allows(values) and target.gives(values, number)) }
+  }
+
+  claim (fails NotAnUnknown { .. }) == (target.name() is none)
+
   declared = unknowns.declaration_of(target.poly) else fail NotAnUnknown { given: target }
   fix = Fix { name: declared.name, number }
 
@@ -369,6 +397,9 @@ pub fn Expr.fix(self, target: Expr, number: Int) -> Expr
 }
 
 fn Expr.with_fix(self, fix: Fix) -> Expr fails DoesNotFit | EmptyRange | MightBeZero {
+  claim if succeeds { fix.turns(@poly, result.poly) }
+  claim if fails DoesNotFit { .. } or fails EmptyRange { .. } { fix.excludes(@poly) }
+
   poly = fix.apply(@poly) catch refusal {
     match refusal {
       :does_not_fit => fail DoesNotFit { name: fix.name, number: fix.number }

@@ -16,22 +16,74 @@ pub type Refusal = does_not_fit | empties(Text) | might_be_zero(Poly)
 // An unknown is given its value by name, so this covers every declaration of the name.
 pub data Fix { name: Text, number: Int }
 
+// Whether `before` gives the name its number, and `after` is the same for every other name. It may
+// give this one any value, or none.
+pub spec fn Fix.relates(self, before: Values, after: Values) -> Bool {
+  before.get(@name) == @number
+    and every other: Text { other == @name or after.get(other) == before.get(other) }
+}
+
+// Whether `new` has the value that `poly` has with the number, and doesn't need the name's value.
+pub spec fn Fix.turns(self, poly: Poly, new: Poly) -> Bool {
+  every before: Values {
+    every after: Values {
+      if @relates(before, after) and poly.allows(before) { new.gives(after, poly.at(before)) }
+    }
+  }
+}
+
+spec fn Fix.turns_atom(self, atom: Atom, new: Poly) -> Bool {
+  every before: Values {
+    every after: Values {
+      if @relates(before, after) and atom.allows(before) { new.gives(after, atom.at(before)) }
+    }
+  }
+}
+
+// Whether no assignment that gives the name its number is an allowed one.
+pub spec fn Fix.excludes(self, poly: Poly) -> Bool {
+  every values: Values {
+    if values.get(@name) == @number { not poly.allows(values) }
+  }
+}
+
+spec fn Fix.excludes_atom(self, atom: Atom) -> Bool {
+  every values: Values {
+    if values.get(@name) == @number { not atom.allows(values) }
+  }
+}
+
 // What each atom has become, by fingerprint. A division's two parts share its dividend, so without
 // this each level of nesting could double the work.
 type Done = Map<u64, (Atom, Poly)>
 
+spec fn Fix.is_right(self, done: Done) -> Bool {
+  every _, entry in done { @turns_atom(entry.0, entry.1) }
+}
+
 pub fn Fix.apply(self, poly: Poly) -> Poly fails Refusal {
+  claim if succeeds { @turns(poly, result) }
+  claim if fails :does_not_fit | :empties(_) { @excludes(poly) }
+
   var done: Done = Map()
   @in_poly(poly, edit done)
 }
 
 fn Fix.in_poly(self, poly: Poly, edit done: Done) -> Poly fails Refusal {
+  proved require @is_right(done)
+  claim if succeeds { @turns(poly, result) and @is_right(done) }
+  claim if fails :does_not_fit | :empties(_) { @excludes(poly) }
+
   sum = @in_terms(poly, edit done)
   if sum == poly { poly } else { with_start_inside(rejoin(sum)) }
 }
 
 // Nothing is joined until the whole sum is there, since a part of it may not look like an offset.
 fn Fix.in_terms(self, poly: Poly, edit done: Done) -> Poly fails Refusal {
+  proved require @is_right(done)
+  claim if succeeds { @turns(poly, result) and @is_right(done) }
+  claim if fails :does_not_fit | :empties(_) { @excludes(poly) }
+
   :nested(nest) = poly else return poly
   (factor, times) = (@in_atom(nest.atom, edit done), @in_terms(nest.times, edit done))
   plus = @in_terms(nest.plus, edit done)
@@ -43,6 +95,10 @@ fn Fix.in_terms(self, poly: Poly, edit done: Done) -> Poly fails Refusal {
 }
 
 fn Fix.in_atom(self, atom: Atom, edit done: Done) -> Poly fails Refusal {
+  proved require @is_right(done)
+  claim if succeeds { @turns_atom(atom, result) and @is_right(done) }
+  claim if fails :does_not_fit | :empties(_) { @excludes_atom(atom) }
+
   if done.get(atom.summary().fingerprint) is some((same, poly)) and same == atom { return poly }
   poly = match atom {
     :unknown(unknown) => @in_unknown(unknown, edit done)
@@ -60,6 +116,10 @@ fn remember(edit done: Done, atom: Atom, poly: Poly) {
 }
 
 fn Fix.in_unknown(self, unknown: Frozen<Unknown>, edit done: Done) -> Poly fails Refusal {
+  proved require @is_right(done)
+  claim if succeeds { @turns_atom(:unknown(unknown), result) and @is_right(done) }
+  claim if fails :does_not_fit | :empties(_) { @excludes_atom(:unknown(unknown)) }
+
   Declaration { name, step, low, high } = unknown.declared
   declared = Declaration {
     name,
@@ -79,6 +139,10 @@ fn Fix.in_unknown(self, unknown: Frozen<Unknown>, edit done: Done) -> Poly fails
 
 // Whether the number is found not to fit, whatever the unknowns in the bounds are.
 fn rules_out(declared: Declaration, number: Int) -> Bool {
+  claim every values: Values {
+    if result and values.get(declared.name) == number { not declared.allows(values) }
+  }
+
   n = Poly.of_int(number)
   number.floor_mod(declared.step) != 0
     or ordering.is_nonnegative(declared.low.sub(n).add_int(-1))
@@ -86,6 +150,15 @@ fn rules_out(declared: Declaration, number: Int) -> Bool {
 }
 
 fn Fix.in_division(self, division: Frozen<Division>, edit done: Done) -> Parts fails Refusal {
+  proved require @is_right(done)
+  claim if succeeds {
+    @turns_atom(:quotient(division), result.quotient)
+      and @turns_atom(:remainder(division), result.remainder)
+      and @is_right(done)
+  }
+
+  claim if fails :does_not_fit | :empties(_) { @excludes_atom(:quotient(division)) }
+
   (a, b) = (@in_poly(division.dividend, edit done), @in_poly(division.divisor, edit done))
   parts = if a == division.dividend and b == division.divisor {
     atoms_of(division)
@@ -101,6 +174,10 @@ fn Fix.in_division(self, division: Frozen<Division>, edit done: Done) -> Parts f
 }
 
 fn Fix.in_extreme(self, chosen: Frozen<Extreme>, edit done: Done) -> Poly fails Refusal {
+  proved require @is_right(done)
+  claim if succeeds { @turns_atom(:extreme(chosen), result) and @is_right(done) }
+  claim if fails :does_not_fit | :empties(_) { @excludes_atom(:extreme(chosen)) }
+
   (a, b) = (@in_poly(chosen.left, edit done), @in_poly(chosen.right, edit done))
   if a == chosen.left and b == chosen.right { return Poly.of_atom(:extreme(chosen)) }
 
