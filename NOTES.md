@@ -3,6 +3,10 @@
 ## Open questions about the spec
 - **May an unknown be fixed while its own bounds still use others?** It's taken that it may, if the number fits for some of their values. The others keep their declarations, so fixing `col` to 5 doesn't record that `W` is above 5, and the result is only promised to match the original where it is. Fixing `W` to 3 afterwards isn't caught, though the other order is refused.
 - **Does "in any order" outrank rule 4?** It's taken not to. If `K` is from 1 to `H`, fixing `K` to 3 in `x // (H - K + 1)` is refused, since `H - 2` might be zero. Fixing `H` first works.
+- **Are these accepted limits of fixing?** The value is right in each.
+  - A result can have another form than if it had been built with the number. That was about 1 in 1,000 drawn formulas, and 1 in 700 padded offsets whose sizes are products or counts of tiles. If an index is left that can only be 0, the form can depend on the order of fixing too. A tile that's just as long as its array can then have the length `8` or `8 - 8*t`, and indexes below those two aren't the same unknown.
+  - Rule 10: fixing `N` but not `T` can leave a size such as `-(-100 // T)`. About 1 in 2,000 padded offsets whose sizes are products or counts of tiles then isn't known to be inside. Nor is the same offset if it's built by hand.
+  - If a matrix's sides share a factor, as in 4 × 6 or 1080 × 1920, each transpose in a chain can double the time to fix them, so 42 don't finish. Building that chain by hand is as slow. Mending either of the last two would change the rules for expressions that aren't fixed.
 
 ## Rules that must always hold
 1. A simplified expression gives the same integer as the one I wrote, for every allowed assignment, including negative ones, however large the numbers get.

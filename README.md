@@ -41,6 +41,7 @@ demo/main.stet is a small code generator that writes C, and leaves out the bound
 | `min`, `max` | The smaller or the larger of two expressions. |
 | `x.clamp(low, high)` | `min(max(x, low), high)`, so `high` wins if the ends cross. |
 | `add_int`, `sub_int`, `mul_int`, `floor_div_int`, `floor_mod_int`, `min_int`, `max_int`, `clamp_int` | The same, with Ints on the right. |
+| `expr.fix(unknown, n)` | The expression with an Int in that unknown's place, simplified again. |
 | `a.compare(relation, b)` | `:always`, `:never` or `:unknown`, for `:less`, `:at_most`, `:equal`, `:not_equal`, `:at_least` or `:greater`. |
 | `bounds()` | The `low` and the `high` end, as `big.Integer`s. |
 | `evaluate(values)` | The value, given a Map from names to Ints. It fails if a value is missing or doesn't fit its declaration. |
@@ -48,6 +49,39 @@ demo/main.stet is a small code generator that writes C, and leaves out the bound
 | `node()` | The last operation and its operands, for writing code in another notation. |
 
 Each of the three declarations takes a known divisor as `multiple_of:`, and fails with `EmptyRange` if it finds that no number fits. An assignment gives each unknown an Int, and is *allowed* if every unknown's value fits its declaration.
+
+## Fixing an unknown to a number
+Build an offset once, and call `fix` when you learn a size or unroll a loop. The expression that you call it on stays as it was.
+
+```stet
+import local/symsize { constant, index, unknown }
+
+fn main() {
+  (height, width) = (unknown("H", 1, 4096), unknown("W", 1, 4096))
+  (row, col) = (index("row", height), index("col", width))
+  offset = row.mul(width).add(col).fix(width, 64)
+
+  Console.print("{offset}")                             // 64*row + col
+  Console.print("{offset.bounds().high}")               // 262143
+  Console.print("{offset.floor_div_int(64)}")           // row
+  Console.print("{offset.fix(col, 5)}")                 // 64*row + 5
+
+  new_col = col.fix(width, 64)
+  Console.print("{new_col == index("col", constant(64))}")  // true
+}
+```
+
+- The fixed unknown is gone from the result's text and nodes, and `evaluate` doesn't ask for it.
+- An unknown whose bounds use it stays, with the number in its bounds. To build on a result, use that new unknown, as `new_col` is above, since the old one doesn't cancel it. `fix` goes by name, so it takes either.
+- Sizes can be fixed in any order. But if an unknown's bounds use another, as `col`'s use `W`, it's best to fix that other first. Fixing `col` to 5 doesn't record that `W` is above 5, so nothing stops you from making it 3 later, and `x // (W - col)` is refused.
+- The result nearly always has the form that it would have if you'd used the number from the start. It can differ in a tangle of divisions, or if an index is left that can only be 0. So can an unknown whose bounds have one of those, and so can the results of fixing in two orders.
+
+| It fails with | If |
+|-|-|
+| `NotAnUnknown` | What you passed as the unknown is some other expression, such as `W + 1`. |
+| `DoesNotFit` | The number is found to be outside the unknown's bounds, or isn't a multiple of its known divisor. |
+| `EmptyRange` | Another unknown in the expression is found to have no value left, as an index into an empty slice has. |
+| `MightBeZero` | A divisor is no longer proved never to be 0. |
 
 ## Reordering an array's axes
 Take a shape of any number of axes, whose sizes are numbers, unknowns or expressions such as `(H + 7) // 8`, `-(-H // 8)`, `max(H, W)` or a tile's length, each at least 1, and an `index` below their product. Split it from its first axis or from its last, by remainders or by subtracting `quotient*stride` with `sub`, or as `index // stride % size`. Put the axes in any order and join them, by repeated multiplying and adding or as a sum of each part times its stride. That offset keeps its axes, as in `3*(i % 4) + i // 4`:
@@ -89,8 +123,8 @@ Join the positions by the shape. `compare` says that the offset is always at lea
 - **Some true things aren't found.** Each search for a proof gives up after about 200 steps. A comparison then tries up to 64 more, on the axes of an offset and the operands of a min or max. After that it says `:unknown`. A bound can also be wider than it could be, and a safe division can be refused.
 - **Equal expressions don't always have one form.** `==` compares forms, and `compare(:equal, …)` looks further.
 - **Products of sums are kept multiplied out,** and are factored again for printing. So a product of k different sums takes about 2^k terms, and a division that's multiplied by a sum may be printed more than once.
-- **Printing takes as long as the text is,** which doubles with each transpose in a chain that cuts across the axes of the one before. So does comparing two copies of such a chain that were built separately. Evaluating one stays quick.
-- **Long tangles are slow to build.** Forty transposes of a numeric matrix take a millisecond. But six reshapes across four axes of unknown size can take a second or two, and each one after those can take several seconds. A sum of 300 divisions takes a second, and one of 1,000 takes half a minute. A chain of 1,000 clamps takes under a tenth of a second, but the min of 200 unknowns takes four seconds.
+- **Printing takes as long as the text is,** which doubles with each transpose in a chain that cuts across the axes of the one before. So does comparing two copies of such a chain that were built or fixed separately. Evaluating one stays quick.
+- **Long tangles are slow to build.** Forty transposes of a 7 × 143 matrix take a millisecond. But if the sides share a factor, as in 4 × 6, each transpose can double the time, and 16 take a second or two. Fixing a chain's sizes to such numbers is as slow. Six reshapes across four axes of unknown size can take a second or two, and each one after those can take several seconds. A sum of 300 divisions takes a second, and one of 1,000 takes half a minute. A chain of 1,000 clamps takes under a tenth of a second, but the min of 200 unknowns takes four seconds.
 
 Splitting and joining an index with a symbolic width takes about 7 µs. test/scale.stet times that, and some much larger expressions.
 
@@ -102,6 +136,7 @@ These hold for every allowed assignment, including negative ones.
 - An expression stays within its `bounds()`.
 - A declaration allows just the values that it describes, and is only refused if there are none.
 - `evaluate` returns the expression's value, and fails only if an unknown that it depends on has no allowed value. Which unknown it names is only tested.
+- A fixed expression has the value that the original has with that number, and doesn't need the fixed unknown's value. `DoesNotFit` and `EmptyRange` only come from `fix` if no allowed assignment has that number.
 - A `node()` computes the expression that it came from.
 - An expression's text computes it, with numbers of any size, if the names are single words that don't start with a digit. A word may have letters, digits, `_`, `.` and square brackets, and is taken to stand for one number. The proof reads the text by Python's rules as core/python.stet states them, and takes `min(` and `max(` for Python's own functions, which no unknown hides.
 - Every call ends. Nothing is proved about how soon.
@@ -123,5 +158,6 @@ These hold for every allowed assignment, including negative ones.
   Five of those 6 are among the 20,000 sums whose parts all come from one index. The same file holds the length of the text, and tests/text.tests checks that a chain of scalings and divisions writes its input once.
 - That a joined index comes back as the index itself, and all that's said above about reordering axes and padding them, apart from the values. The tests draw shapes of up to 6 axes, or up to 5 if the sizes are expressions, and pad up to 4. Where `compare` can't place a step of a tangle below the array's size, they try values.
 - The forms, bounds and answers that are promised for mins, maxes and clamps, and all that's said about staying inside an array. An `:always` there is proved to be true, but getting one is only tested, on drawn formulas and positions.
+- The forms that `fix` gives, that an unknown which stays is the one you'd have declared, and that a number which doesn't fit, or an expression which isn't an unknown, is refused. tests/by_hand.tests compares 6,000 drawn offsets with ones that had their numbers from the start. Apart from those with an index that can only be 0, one has another form.
 - That the text computes the expression if a name is a piece of code, such as `end - start`, and that core/python.stet has Python's rules right. test/read_by_python.py has the real Python read the text of over 3,000 formulas.
 - That a walk down an expression's nodes ends. Each call of `node()` does, but its operands aren't proved to be simpler. Printing doesn't rely on that.
