@@ -135,17 +135,19 @@ These hold for every allowed assignment, including negative ones.
 - When a comparison says `:always` or `:never`, that's true.
 - An expression stays within its `bounds()`.
 - A declaration allows just the values that it describes, and is only refused if there are none.
-- `evaluate` returns the expression's value, and fails only if an unknown that it depends on has no allowed value. Which unknown it names is only tested.
-- A fixed expression has the value that the original has with that number, and doesn't need the fixed unknown's value. `DoesNotFit` and `EmptyRange` only come from `fix` if no allowed assignment has that number.
+- `evaluate` returns the expression's value. It fails just when a value that it needs is missing or doesn't fit its declaration. Which unknown it names is only tested.
+- A fixed expression has the value that the original has with that number, and doesn't need the fixed unknown's value. `fix` only fails with `DoesNotFit` or `EmptyRange` if no allowed assignment has that number.
 - A `node()` computes the expression that it came from.
-- An expression's text computes it, with numbers of any size, if the names are single words that don't start with a digit. A word may have letters, digits, `_`, `.` and square brackets, and is taken to stand for one number. The proof reads the text by Python's rules as core/python.stet states them, and takes `min(` and `max(` for Python's own functions, which no unknown hides.
+- An expression's text computes it in Python, with numbers of any size, if every name is plain. A plain name has only letters, digits, `_`, `.` and square brackets, and doesn't start with a digit. The proof takes each name for a variable, so avoid `min`, `max` and Python's keywords, such as `in` and `lambda`.
 - Every call ends. Nothing is proved about how soon.
 - No call panics, unless it runs out of stack or memory, or an expression has more than 2^56 parts.
 
-`stet add` counts panics, guards and loops without running the prover, so it still lists some. The last two lines above cover them.
+**The values have to fit every unknown that you wrote, even one that has cancelled or been fixed.** Nothing is proved of other values, and neither `evaluate` nor `fix` always catches them. If `col` is an index below `W`, then `min(col, W - 1)` is just `col`. Fixing `col` to 5 gives 5, which is only right if `W` is above 5, and nothing checks that afterwards.
+
+`stet add` counts panics, guards and loops without running the prover, so it still lists some. The last two items in the list cover them.
 
 ## What's only tested
-- That the package is any good at simplifying. A package that refused every division and always said `:unknown` would keep the claims above. tests/shares.tests draws fixed formulas, and fails if the package does worse on them than this:
+- That the package is any good at simplifying. A package that refused every division, failed every `fix` with `MightBeZero` and always said `:unknown` would keep the claims above. tests/shares.tests draws fixed formulas, and fails if the package does worse on them than this:
 
   | Of the drawn formulas | Share |
   |-|-|
@@ -159,5 +161,5 @@ These hold for every allowed assignment, including negative ones.
 - That a joined index comes back as the index itself, and all that's said above about reordering axes and padding them, apart from the values. The tests draw shapes of up to 6 axes, or up to 5 if the sizes are expressions, and pad up to 4. Where `compare` can't place a step of a tangle below the array's size, they try values.
 - The forms, bounds and answers that are promised for mins, maxes and clamps, and all that's said about staying inside an array. An `:always` there is proved to be true, but getting one is only tested, on drawn formulas and positions.
 - The forms that `fix` gives, that an unknown which stays is the one you'd have declared, and that a number which doesn't fit, or an expression which isn't an unknown, is refused. tests/by_hand.tests compares 6,000 drawn offsets with ones that had their numbers from the start. Apart from those with an index that can only be 0, one has another form.
-- That the text computes the expression if a name is a piece of code, such as `end - start`, and that core/python.stet has Python's rules right. test/read_by_python.py has the real Python read the text of over 3,000 formulas.
+- That the text computes the expression if a name is a piece of code, such as `end - start`, and that Python's rules are as the proof states them, in core/python.stet. test/read_by_python.py has the real Python read the text of over 3,000 formulas.
 - That a walk down an expression's nodes ends. Each call of `node()` does, but its operands aren't proved to be simpler. Printing doesn't rely on that.
