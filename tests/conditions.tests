@@ -1,5 +1,7 @@
 // A fixed number has to fit bounds that may not be known until later.
-import symsize { BadValue, DoesNotFit, constant }
+import random
+import symsize { BadValue, DoesNotFit, EmptyRange, Expr, Values, constant, index, unknown_between }
+import ./formulas { build, parse, plain_value, random_formula, with_extremes }
 import ./helpers { value_of }
 import ./scope { Scope }
 
@@ -56,4 +58,123 @@ test "a width has to have room for the column that was fixed, even if it isn't i
 test "a number that always fits leaves no condition" {
   first = tiled().fix("col % W", "col", 0)
   expect first == constant(0) and value_of(first, []) == 0
+}
+
+// An unknown whose bounds are formulas, and the numbers that are tried for it.
+data Declared { name: Text, low: Text, high: Text, step: Int = 1, numbers: List<Int> }
+
+// A tile of a tile, and a column.
+const tiles: List<Declared> = [
+  Declared { name: "w", low: "1", high: "12", numbers: [1, 4, 5, 6, 9, 11, 12] },
+  Declared { name: "n", low: "0", high: "(w + 3) // 4 - 1", numbers: [0, 1, 2] },
+  Declared { name: "m", low: "0", high: "(min(4, w - 4*n) - 1) // 2", numbers: [0, 1] },
+  Declared { name: "x", low: "0", high: "min(2, min(4, w - 4*n) - 2*m) - 1", numbers: [0, 1] },
+  Declared { name: "c", low: "0", high: "w - 1", numbers: [0, 1, 4, 5] },
+]
+
+// Both ends of these depend on other unknowns.
+const windows: List<Declared> = [
+  Declared { name: "w", low: "2", high: "6", step: 2, numbers: [2, 4, 6] },
+  Declared { name: "n", low: "-w", high: "w*w", step: 3, numbers: [-6, -3, 0, 3, 6] },
+  Declared { name: "m", low: "-w", high: "-1", numbers: [-5, -3, -2, -1] },
+  Declared { name: "x", low: "n // w", high: "n + 1", numbers: [-2, 0, 1, 1, 4] },
+  Declared { name: "c", low: "m + 2", high: "max(x, w - 3)", numbers: [-1, 0, 1, 2] },
+]
+
+fn Declared.fits(self, values: Values) -> Bool {
+  low = plain_value(parse(@low), values) else never
+  high = plain_value(parse(@high), values) else never
+  low <= values[@name] <= high
+}
+
+fn declare(all: [Declared]) -> Map<Text, Expr> {
+  var unknowns = Map<Text, Expr>()
+  for Declared { name, low, high, step, .. } in all {
+    unknowns[name] =
+      unknown_between(name, build(parse(low), unknowns), build(parse(high), unknowns), step)
+  }
+
+  unknowns
+}
+
+fn has_value(expr: Expr, values: Values) -> Bool {
+  _ = expr.evaluate(values) catch :not_allowed(_) { return false }
+  true
+}
+
+// Each call that makes an expression, with this one as each operand. `k` can always be 0.
+fn all_built_on(expr: Expr) -> List<Expr> {
+  (zero, positive) = (constant(0), expr.max_int(1))
+  var all: List<Expr> = [
+    expr.neg(),
+    expr.sub(expr),
+    expr.mul(zero),
+    index("k", positive),
+    unknown_between("k", positive.neg(), zero),
+  ]
+
+  operands = Map<Text, Expr>.of_pairs([("e", positive)])
+  for operator in with_extremes {
+    all.push(build(:apply(operator, :name("e"), :number(1)), operands))
+    all.push(build(:apply(operator, :number(0), :name("e")), operands))
+  }
+
+  all
+}
+
+// Fixes the unknowns in this order, and evaluates each result without the numbers that it's had.
+fn check_fixes(start: Expr, order: [Declared], unknowns: Map<Text, Expr>, values: Values) {
+  is_allowed = order.all(declared => declared.fits(values))
+  var expr = start, rest = copy values
+  rest["k"] = 0
+  for at, Declared { name, .. } in order {
+    expr = expr.fix(unknowns[name], values[name]) catch e {
+      expect not is_allowed and e is DoesNotFit(_) | EmptyRange(_)
+      return
+    }
+
+    _ = rest.swap_remove(name)
+    expect has_value(expr, rest) == is_allowed
+
+    // Building on the result may cancel an unknown that's still to be fixed.
+    if order[at + 1..].all(declared => declared.fits(values)) {
+      for built in all_built_on(expr) { expect has_value(built, rest) == is_allowed }
+    }
+  }
+
+  expect is_allowed
+}
+
+test "in any order of fixing, there's a value just if every number fits its declaration" {
+  set_time_limit(120s)
+  var order = copy each(tiles, windows)
+  unknowns = declare(order)
+
+  // This is added to each formula, so that no unknown cancels.
+  everything = build(parse("1009*w + 1013*n + 1019*m + 1021*x + 1031*c"), unknowns)
+  var rng = random.new(51), allowed = 0, ruled_out = 0
+  for round in 0..1500 {
+    formula = build(random_formula(edit rng, round % 3, with_extremes), unknowns) catch _ {
+      continue
+    }
+
+    values = Map.of(order, one => (one.name, one.numbers[rng.below(one.numbers.size)]))
+    rng.shuffle(edit order)
+    check_fixes(formula.add(everything), order, unknowns, values)
+    if order.all(declared => declared.fits(values)) { allowed += 1 } else { ruled_out += 1 }
+  }
+
+  expect allowed > 200 and ruled_out > 200
+}
+
+test "a sum of unrolled steps needs room for each of them" {
+  unknowns = declare(windows)
+  (x, declared) = (unknowns["x"], windows[3])
+  numbers = [each(-1..=3), each(-1..=3), 1]
+  var sum = constant(0)
+  for number in numbers { sum = sum.add(x.fix(x, number)) }
+  for (w, n) in [(4, -3), (4, 0), (4, 3), (2, 3), (4, 9)] {
+    fits = numbers.all(number => declared.fits(Map.of_pairs([("w", w), ("n", n), ("x", number)])))
+    expect has_value(sum, Map.of_pairs([("w", w), ("n", n)])) == fits
+  }
 }
