@@ -1,7 +1,6 @@
 # Notes
 
 ## Open questions about the spec
-- **May an unknown be fixed while its own bounds still use others?** It's taken that it may, if the number fits for some of their values. The others keep their declarations, so fixing `col` to 5 doesn't record that `W` is above 5, and the result is only promised to match the original where it is. Fixing `W` to 3 afterwards isn't caught, though the other order is refused.
 - **Does "in any order" outrank rule 4?** It's taken not to. If `K` is from 1 to `H`, fixing `K` to 3 in `x // (H - K + 1)` is refused, since `H - 2` might be zero. Fixing `H` first works.
 - **Are these accepted limits of fixing?** The value is right in each.
   - A result can have another form than if it had been built with the number. That was about 1 in 1,000 drawn formulas, and 1 in 700 padded offsets whose sizes are products or counts of tiles. If an index is left that can only be 0, the form can depend on the order of fixing too. A tile that's just as long as its array can then have the length `8` or `8 - 8*t`, and indexes below those two aren't the same unknown.
@@ -22,6 +21,7 @@
 11. An offset that I keep inside an array by tiles, clamps or slices is known to be inside it.
 12. Once I've fixed an unknown, nothing in the result needs its value.
 13. Expressions that I don't fix keep their forms, their answers and their speed.
+14. In whatever order I fix the unknowns that are left in an expression, I never get a value for numbers that their declarations rule out.
 
 Rules 1 to 6 cover min, max, clamp and the results of fixing. Rules 7 to 10 are about an index that starts at 0, and hold for a size that's a min or max of positive unknowns and numbers, or a tile's length. Rule 11 is about a shape of up to four axes, whose sizes are positive numbers or unknowns.
 
@@ -42,7 +42,7 @@ These rare tangles are accepted limits. The value is right in each.
 - A bound may be an expression. A known divisor is a positive number, so for a size that's a multiple of an unknown tile, declare the number of tiles and multiply.
 - An index whose range may be empty, such as one below a size that may be 0, is accepted. An assignment that leaves it no value isn't an allowed one.
 - An unknown is given its value by name. Declaring one twice in the same way gives the same unknown. Two different declarations of one name don't cancel each other, and its value has to fit both.
-- `evaluate` needs values for the unknowns that are left in the expression, and for those in their bounds. It ignores other names, so it doesn't check an unknown that has cancelled.
+- `evaluate` needs values for the unknowns that are left in the expression, and for those in their bounds and its conditions. It ignores other names, so it doesn't check an unknown that has cancelled.
 - A division is refused even if it would cancel, as in `0 // n` or `n // n` where `n` may be 0.
 - A divisor is judged on its own unknowns. That an index below `n` exists doesn't make `n` nonzero, so declare such a size from 1.
 - A name is printed as it's given. It gets parentheses unless it has only letters, digits, `_`, `.` and square brackets.
@@ -56,3 +56,5 @@ These rare tangles are accepted limits. The value is right in each.
 - An offset needn't split into the forms of its positions if one unknown is on two axes, with opposite signs and a numeric stride. The 64 × 64 antidiagonal `(63 - i)*64 + i` is `4032 - 63*i`, and its quotient by 64 only has the value of `63 - i`. The same goes for a slice's start whose known divisor is a multiple of its axis's numeric size, and so can only be 0.
 - Fixing goes by name, as evaluating does. It replaces every declaration of the name, so the unknown that I first declared still works after its size has been fixed.
 - Fixing is refused if the number is found not to fit a declaration of the name, even if the expression doesn't use it. It's also refused if it leaves another unknown in the expression no value, as declaring that one would be.
+- A fix is refused for a divisor that might be zero, or an unknown that has no value left, even if that's only in a condition.
+- If two fixed numbers have the same bound, only the stricter condition is kept, so a refusal names that one.

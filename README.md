@@ -73,15 +73,22 @@ fn main() {
 
 - The fixed unknown is gone from the result's text and nodes, and `evaluate` doesn't ask for it.
 - An unknown whose bounds use it stays, with the number in its bounds. To build on a result, use that new unknown, as `new_col` is above, since the old one doesn't cancel it. `fix` goes by name, so it takes either.
-- Sizes can be fixed in any order. But if an unknown's bounds use another, as `col`'s use `W`, it's best to fix that other first. Fixing `col` to 5 doesn't record that `W` is above 5, so nothing stops you from making it 3 later, and `x // (W - col)` is refused.
+- Sizes can be fixed in any order. But if an unknown's bounds use another, as `col`'s use `W`, it's best to fix that other first. Fixing `col` to 5 in `x // (W - col)` is refused, since `W - 5` might be zero.
 - The result nearly always has the form that it would have if you'd used the number from the start. It can differ in a tangle of divisions, or if an index is left that can only be 0. So can an unknown whose bounds have one of those, and so can the results of fixing in two orders.
 
 | It fails with | If |
 |-|-|
 | `NotAnUnknown` | What you passed as the unknown is some other expression, such as `W + 1`. |
-| `DoesNotFit` | The number is found to be outside the unknown's bounds, or isn't a multiple of its known divisor. |
+| `DoesNotFit` | The number is found to be outside the unknown's bounds, or isn't a multiple of its known divisor. Or it's found to break a condition, and then the failure has the earlier unknown and its number. |
 | `EmptyRange` | Another unknown in the expression is found to have no value left, as an index into an empty slice has. |
 | `MightBeZero` | A divisor is no longer proved never to be 0. |
+
+### Conditions
+Fixing `col` to 5 only makes sense if `W` is above 5. The result keeps that condition, and so does whatever you build or declare from it. A number that's known always to fit, as 0 does, leaves none.
+- `evaluate` asks for the unknowns in a condition, even if the text doesn't have them. If `W` is 3, it fails with `:not_allowed("col")`.
+- A later `fix` is refused if it's found to break a condition. That's always found once all of the condition's unknowns are fixed.
+- **Generated code needs its own guard,** such as `if (5 < W)`. Text, nodes, bounds and `compare` take no account of conditions, and a node's operands have none. `==` compares them too.
+- **An unknown that had cancelled before you fixed it leaves no condition,** and is only checked against the declaration that you pass. If `t` is an index below `(N + 31) // 32`, fixing `N` to 128 in `min(32, N - 32*t)` gives 32. Fixing that `t` to 7 is then accepted, though there are only 4 tiles.
 
 ## Reordering an array's axes
 Take a shape of any number of axes, whose sizes are numbers, unknowns or expressions such as `(H + 7) // 8`, `-(-H // 8)`, `max(H, W)` or a tile's length, each at least 1, and an `index` below their product. Split it from its first axis or from its last, by remainders or by subtracting `quotient*stride` with `sub`, or as `index // stride % size`. Put the axes in any order and join them, by repeated multiplying and adding or as a sum of each part times its stride. That offset keeps its axes, as in `3*(i % 4) + i // 4`:
@@ -142,7 +149,7 @@ These hold for every allowed assignment, including negative ones.
 - Every call ends. Nothing is proved about how soon.
 - No call panics, unless it runs out of stack or memory, or an expression has more than 2^56 parts.
 
-**The values have to fit every unknown that you wrote, even one that has cancelled or been fixed.** Nothing is proved of other values, and neither `evaluate` nor `fix` always catches them. If `col` is an index below `W`, then `min(col, W - 1)` is just `col`. Fixing `col` to 5 gives 5, which is only right if `W` is above 5, and nothing checks that afterwards.
+**The values have to fit every unknown that you wrote, even one that has cancelled.** Neither `evaluate` nor `fix` always catches those. If `col` is an index below `W`, then `col // W` is just 0, whatever values you give them.
 
 `stet add` counts panics, guards and loops without running the prover, so it still lists some. The last two items in the list cover them.
 

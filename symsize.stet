@@ -12,6 +12,7 @@ import big
 import ./core/atom { Declaration }
 import ./core/axes
 import ./core/bounds { bounds }
+import ./core/conditions { Condition, all_hold, none_is_broken, strictest }
 import ./core/division
 import ./core/evaluation
 import ./core/extremes { extreme, with_start_inside }
@@ -29,8 +30,8 @@ import ./core/syntax { Syntax }
 import ./core/unknowns
 
 // An integer expression, which is already simplified. It never changes, and is cheap to copy.
-// `==` says whether two were simplified to the same form.
-pub type Expr { poly: Poly }
+// `==` says whether two were simplified to the same form, and have the same conditions from `fix`.
+pub type Expr { poly: Poly, conditions: List<Condition> }
 
 pub Expr is Equal
 
@@ -99,15 +100,19 @@ pub NotAnUnknown is Shown {
   fn text(self) -> Text { "only an unknown can be fixed, and {@given} isn't one" }
 }
 
-// The number that was passed to `fix` is outside the unknown's bounds, or lacks its known divisor.
+// A number is outside its unknown's bounds, or lacks its known divisor. It was passed to this call
+// of `fix`, or to an earlier one whose condition this one breaks.
 pub data DoesNotFit { name: Text, number: Int }
 
 pub DoesNotFit is Shown {
   fn text(self) -> Text { "{@number} doesn't fit the declaration of {@name}" }
 }
 
-// Whether every unknown that the expression depends on has a value that fits its declaration.
-pub spec fn Expr.allows(self, values: Values) -> Bool { @poly.allows(values) }
+// Whether every unknown that the expression depends on has a value that fits its declaration,
+// and every number that an unknown was fixed to does too.
+pub spec fn Expr.allows(self, values: Values) -> Bool {
+  @poly.allows(values) and all_hold(@conditions, values)
+}
 
 // The expression's value.
 pub spec fn Expr.at(self, values: Values) -> Int { @poly.at(values) }
@@ -153,10 +158,17 @@ pub spec fn Relation.holds(self, a: Int, b: Int) -> Bool {
   }
 }
 
+fn unconditional(take poly: Poly) -> Expr { Expr { poly, conditions: [] } }
+
+// What's built from two expressions keeps the conditions of both, even if one of them cancels.
+fn built_from(a: Expr, b: Expr, take poly: Poly) -> Expr {
+  Expr { poly, conditions: strictest(copy a.conditions + b.conditions) }
+}
+
 pub fn constant(n: Int) -> Expr {
   claim every values: Values { result.gives(values, n) }
 
-  Expr { poly: Poly.of_int(n) }
+  unconditional(Poly.of_int(n))
 }
 
 // Declares an unknown from `low` to `high`, including both.
@@ -197,7 +209,7 @@ pub fn unknown_between(name: Str, low: Expr, high: Expr, multiple_of: Positive =
 
   declared = Declaration { name, step: multiple_of, low: low.poly, high: high.poly }
   steps = unknowns.declare(declared) else fail EmptyRange { name }
-  Expr { poly: nested(steps, Poly.of_int(multiple_of), zero) }
+  built_from(low, high, nested(steps, Poly.of_int(multiple_of), zero))
 }
 
 pub fn Expr.add(self, other: Expr) -> Expr {
@@ -207,9 +219,9 @@ pub fn Expr.add(self, other: Expr) -> Expr {
     }
   }
 
-  if axes.absorbs(@poly, other.poly) { return self }
-  if axes.absorbs(other.poly, @poly) { return other }
-  Expr { poly: with_start_inside(rejoin(@poly.add(other.poly))) }
+  if axes.absorbs(@poly, other.poly) { return built_from(self, other, @poly) }
+  if axes.absorbs(other.poly, @poly) { return built_from(self, other, other.poly) }
+  built_from(self, other, with_start_inside(rejoin(@poly.add(other.poly))))
 }
 
 pub fn Expr.sub(self, other: Expr) -> Expr {
@@ -219,7 +231,7 @@ pub fn Expr.sub(self, other: Expr) -> Expr {
     }
   }
 
-  if left_over(@poly, other.poly) is some(poly) { return Expr { poly } }
+  if left_over(@poly, other.poly) is some(poly) { return built_from(self, other, poly) }
   @add(other.neg())
 }
 
@@ -230,7 +242,7 @@ pub fn Expr.mul(self, other: Expr) -> Expr {
     }
   }
 
-  Expr { poly: rejoin(@poly.mul(other.poly)) }
+  built_from(self, other, rejoin(@poly.mul(other.poly)))
 }
 
 pub fn Expr.neg(self) -> Expr {
@@ -238,7 +250,7 @@ pub fn Expr.neg(self) -> Expr {
     if @allows(values) { result.gives(values, -@at(values)) }
   }
 
-  Expr { poly: @poly.neg() }
+  Expr { ..self, poly: @poly.neg() }
 }
 
 // Divides, and rounds toward negative infinity, as Python's `//` does.
@@ -250,7 +262,7 @@ pub fn Expr.floor_div(self, divisor: Expr) -> Expr fails MightBeZero {
   }
 
   parts = division.divide(@poly, divisor.poly) else fail MightBeZero { divisor }
-  Expr { poly: rejoin(parts.quotient) }
+  built_from(self, divisor, rejoin(parts.quotient))
 }
 
 // The remainder of `floor_div`, which is 0 or has the divisor's sign, as with Python's `%`.
@@ -262,7 +274,7 @@ pub fn Expr.floor_mod(self, divisor: Expr) -> Expr fails MightBeZero {
   }
 
   parts = division.divide(@poly, divisor.poly) else fail MightBeZero { divisor }
-  Expr { poly: rejoin(parts.remainder) }
+  built_from(self, divisor, rejoin(parts.remainder))
 }
 
 // The smaller of the two.
@@ -273,7 +285,7 @@ pub fn Expr.min(self, other: Expr) -> Expr {
     }
   }
 
-  Expr { poly: extreme(:min, @poly, other.poly) }
+  built_from(self, other, extreme(:min, @poly, other.poly))
 }
 
 // The larger of the two.
@@ -284,7 +296,7 @@ pub fn Expr.max(self, other: Expr) -> Expr {
     }
   }
 
-  Expr { poly: extreme(:max, @poly, other.poly) }
+  built_from(self, other, extreme(:max, @poly, other.poly))
 }
 
 // Keeps the expression from `low` to `high`, including both. If those cross, `high` wins.
@@ -365,6 +377,9 @@ pub fn Expr.clamp_int(self, low: Int, high: Int) -> Expr {
 
 // Puts a number in an unknown's place, and simplifies again. An unknown whose bounds use that one
 // stays, with the number in its bounds. So `col.fix(width, 64)` is an index below 64.
+//
+// Unless the number is known always to fit the unknown's bounds, the result keeps the condition
+// that it does. Later calls of `fix` and `evaluate` check that, but its text and its nodes don't.
 pub fn Expr.fix(self, target: Expr, number: Int) -> Expr
     fails NotAnUnknown | DoesNotFit | EmptyRange | MightBeZero {
   // The result has the value that the expression has with that number, whatever `after` says of the
@@ -398,17 +413,25 @@ pub fn Expr.fix(self, target: Expr, number: Int) -> Expr
 
 fn Expr.with_fix(self, fix: Fix) -> Expr fails DoesNotFit | EmptyRange | MightBeZero {
   claim if succeeds { fix.turns(@poly, result.poly) }
-  claim if fails DoesNotFit { .. } or fails EmptyRange { .. } { fix.excludes(@poly) }
-
-  poly = fix.apply(@poly) catch refusal {
-    match refusal {
-      :does_not_fit => fail DoesNotFit { name: fix.name, number: fix.number }
-      :empties(name) => fail EmptyRange { name }
-      :might_be_zero(divisor) => fail MightBeZero { divisor: Expr { poly: divisor } }
+  claim every before: Values {
+    every after: Values {
+      if succeeds and fix.relates(before, after) and @allows(before) { result.allows(after) }
     }
   }
 
-  Expr { poly }
+  claim if fails DoesNotFit { .. } or fails EmptyRange { .. } {
+    every values: Values { not (@allows(values) and values.get(fix.name) == fix.number) }
+  }
+
+  (poly, conditions) = fix.apply(@poly, @conditions) catch refusal {
+    match refusal {
+      :does_not_fit(name, number) => fail DoesNotFit { name, number }
+      :empties(name) => fail EmptyRange { name }
+      :might_be_zero(divisor) => fail MightBeZero { divisor: unconditional(divisor) }
+    }
+  }
+
+  Expr { poly, conditions }
 }
 
 // Returns bounds that hold for every allowed assignment. They may be wider than the true ones.
@@ -474,16 +497,17 @@ pub fn Expr.node(self) -> Node {
   match outline(@poly) {
     :constant(n) => :constant(n.to_big())
     :unknown(name) => :unknown(name)
-    :neg(operand) => :neg(Expr { poly: operand })
-    :binary(operator, left, right) => :binary(operator, Expr { poly: left }, Expr { poly: right })
+    :neg(operand) => :neg(unconditional(operand))
+    :binary(operator, left, right) => :binary(operator, unconditional(left), unconditional(right))
   }
 }
 
 // Returns the expression's value. It needs a value for each unknown that's left in the expression,
-// and for those in their bounds, and fails if one doesn't fit its declaration.
+// and for those in their bounds, and fails if one doesn't fit its declaration. If `fix` left a
+// condition, it needs the unknowns in that too, and names the fixed unknown if it's broken.
 pub fn Expr.evaluate(self, values: Values) -> big.Integer fails BadValue {
   claim succeeds == @allows(values)
   claim if succeeds { result.value() == @at(values) }
 
-  evaluation.evaluate(@poly, values).to_big()
+  evaluation.evaluate(@poly, @conditions, values).to_big()
 }

@@ -287,7 +287,7 @@ pub fn depth_of(poly: Poly) -> Size {
   if poly is :nested(nest) { nest.atom.summary().depth } else { 0 }
 }
 
-fn fingerprint_of(poly: Poly) -> u64 {
+pub fn fingerprint_of(poly: Poly) -> u64 {
   match poly {
     :constant(n) => n.fingerprint()
     :nested(nest) =>

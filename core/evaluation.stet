@@ -1,5 +1,6 @@
 // Works out an expression's value, once its unknowns have theirs.
 import ./atom { Atom, Declaration, Values }
+import ./conditions { Condition, all_hold }
 import ./number { Number }
 import ./poly { Poly }
 
@@ -25,12 +26,19 @@ spec fn is_right(known: Known, values: Values) -> Bool {
   }
 }
 
-pub fn evaluate(poly: Poly, values: Values) -> Number fails BadValue {
-  claim succeeds == poly.allows(values)
+pub fn evaluate(poly: Poly, conditions: [Condition], values: Values) -> Number fails BadValue {
+  claim succeeds == (poly.allows(values) and all_hold(conditions, values))
   claim if succeeds { result.exact() == poly.at(values) }
 
   var known: Known = Map()
-  evaluate_poly(poly, values, edit known)
+  value = evaluate_poly(poly, values, edit known)
+  for Condition { name, number, side, bound } in conditions {
+    (fixed, end) = (Number.small(number), evaluate_poly(bound, values, edit known))
+    is_outside = if side is :lower { fixed.is_below(end) } else { end.is_below(fixed) }
+    if is_outside { fail :not_allowed(name) }
+  }
+
+  value
 }
 
 fn evaluate_poly(poly: Poly, values: Values, edit known: Known) -> Number fails BadValue {

@@ -2,16 +2,19 @@
 // out, by the rules that built it the first time. Everything else is kept as it is.
 import ./atom { Atom, Declaration, Division, Extreme, Unknown, Values }
 import ./axes { absorbs }
+import ./conditions { Condition, all_hold, none_is_broken, strictest }
 import ./division { Parts, atoms_of, divide }
 import ./extremes { extreme, with_start_inside }
 import ./joining { rejoin }
+import ./limits { slack }
 import ./ordering
 import ./poly { Poly }
 import ./terms
 import ./unknowns
 
-// Why a number can't go in an unknown's place. `:empties` holds the name of another unknown.
-pub type Refusal = does_not_fit | empties(Text) | might_be_zero(Poly)
+// Why a number can't go in an unknown's place. `:does_not_fit` holds its name and number, or
+// those of an earlier fix. `:empties` holds the name of another unknown.
+pub type Refusal = does_not_fit(Text, Int) | empties(Text) | might_be_zero(Poly)
 
 // An unknown is given its value by name, so this covers every declaration of the name.
 pub data Fix { name: Text, number: Int }
@@ -53,26 +56,81 @@ spec fn Fix.excludes_atom(self, atom: Atom) -> Bool {
   }
 }
 
-// What each atom has become, by fingerprint. A division's two parts share its dividend, so without
-// this each level of nesting could double the work.
-type Done = Map<u64, (Atom, Poly)>
+// What each atom has become, by fingerprint, and the conditions that are left. A division's two
+// parts share its dividend, so without `atoms` each level of nesting could double the work.
+type Done { atoms: Map<u64, (Atom, Poly)>, conditions: List<Condition> }
 
 spec fn Fix.is_right(self, done: Done) -> Bool {
-  every _, entry in done { @turns_atom(entry.0, entry.1) }
+  every _, entry in done.atoms { @turns_atom(entry.0, entry.1) }
 }
 
-pub fn Fix.apply(self, poly: Poly) -> Poly fails Refusal {
-  claim if succeeds { @turns(poly, result) }
-  claim if fails :does_not_fit | :empties(_) { @excludes(poly) }
+// Whether the conditions that were added ask no more than the polynomial's declarations did.
+spec fn Fix.adds(self, poly: Poly, earlier: Done, done: Done) -> Bool {
+  every before: Values {
+    every after: Values {
+      if @relates(before, after) and poly.allows(before) and all_hold(earlier.conditions, after) {
+        all_hold(done.conditions, after)
+      }
+    }
+  }
+}
 
-  var done: Done = Map()
-  @in_poly(poly, edit done)
+spec fn Fix.adds_atom(self, atom: Atom, earlier: Done, done: Done) -> Bool {
+  every before: Values {
+    every after: Values {
+      if @relates(before, after) and atom.allows(before) and all_hold(earlier.conditions, after) {
+        all_hold(done.conditions, after)
+      }
+    }
+  }
+}
+
+// Fixes the unknown in a polynomial and in its conditions. Returns what those become, with any
+// conditions that this number needs.
+pub fn Fix.apply(self, poly: Poly, conditions: [Condition]) -> (Poly, List<Condition>)
+    fails Refusal {
+  claim if succeeds { @turns(poly, result.0) }
+  claim every before: Values {
+    every after: Values {
+      if succeeds
+          and @relates(before, after)
+          and poly.allows(before)
+          and all_hold(conditions, before) {
+        all_hold(result.1, after)
+      }
+    }
+  }
+
+  claim if fails :does_not_fit(..) | :empties(_) {
+    every values: Values {
+      not (values.get(@name) == @number and poly.allows(values) and all_hold(conditions, values))
+    }
+  }
+
+  var done = Done { atoms: Map(), conditions: [] }
+  new = @in_poly(poly, edit done)
+  for condition in conditions {
+    invariant @is_right(done)
+    invariant every before: Values {
+      every after: Values {
+        if @relates(before, after) and poly.allows(before) and all_hold(conditions, before) {
+          all_hold(done.conditions, after)
+        }
+      }
+    }
+
+    bound = @in_poly(condition.bound, edit done)
+    done.keep(Condition { ..condition, bound })
+  }
+
+  (new, strictest(done.conditions))
 }
 
 fn Fix.in_poly(self, poly: Poly, edit done: Done) -> Poly fails Refusal {
   proved require @is_right(done)
   claim if succeeds { @turns(poly, result) and @is_right(done) }
-  claim if fails :does_not_fit | :empties(_) { @excludes(poly) }
+  claim if succeeds { @adds(poly, old done, done) }
+  claim if fails :does_not_fit(..) | :empties(_) { @excludes(poly) }
 
   sum = @in_terms(poly, edit done)
   if sum == poly { poly } else { with_start_inside(rejoin(sum)) }
@@ -82,7 +140,8 @@ fn Fix.in_poly(self, poly: Poly, edit done: Done) -> Poly fails Refusal {
 fn Fix.in_terms(self, poly: Poly, edit done: Done) -> Poly fails Refusal {
   proved require @is_right(done)
   claim if succeeds { @turns(poly, result) and @is_right(done) }
-  claim if fails :does_not_fit | :empties(_) { @excludes(poly) }
+  claim if succeeds { @adds(poly, old done, done) }
+  claim if fails :does_not_fit(..) | :empties(_) { @excludes(poly) }
 
   :nested(nest) = poly else return poly
   (factor, times) = (@in_atom(nest.atom, edit done), @in_terms(nest.times, edit done))
@@ -97,9 +156,13 @@ fn Fix.in_terms(self, poly: Poly, edit done: Done) -> Poly fails Refusal {
 fn Fix.in_atom(self, atom: Atom, edit done: Done) -> Poly fails Refusal {
   proved require @is_right(done)
   claim if succeeds { @turns_atom(atom, result) and @is_right(done) }
-  claim if fails :does_not_fit | :empties(_) { @excludes_atom(atom) }
+  claim if succeeds { @adds_atom(atom, old done, done) }
+  claim if fails :does_not_fit(..) | :empties(_) { @excludes_atom(atom) }
 
-  if done.get(atom.summary().fingerprint) is some((same, poly)) and same == atom { return poly }
+  if done.atoms.get(atom.summary().fingerprint) is some((same, poly)) and same == atom {
+    return poly
+  }
+
   poly = match atom {
     :unknown(unknown) => @in_unknown(unknown, edit done)
     :quotient(division) => @in_division(division, edit done).quotient
@@ -112,13 +175,14 @@ fn Fix.in_atom(self, atom: Atom, edit done: Done) -> Poly fails Refusal {
 }
 
 fn remember(edit done: Done, atom: Atom, poly: Poly) {
-  done[atom.summary().fingerprint] = (atom, poly)
+  done.atoms[atom.summary().fingerprint] = (atom, poly)
 }
 
 fn Fix.in_unknown(self, unknown: Frozen<Unknown>, edit done: Done) -> Poly fails Refusal {
   proved require @is_right(done)
   claim if succeeds { @turns_atom(:unknown(unknown), result) and @is_right(done) }
-  claim if fails :does_not_fit | :empties(_) { @excludes_atom(:unknown(unknown)) }
+  claim if succeeds { @adds_atom(:unknown(unknown), old done, done) }
+  claim if fails :does_not_fit(..) | :empties(_) { @excludes_atom(:unknown(unknown)) }
 
   Declaration { name, step, low, high } = unknown.declared
   declared = Declaration {
@@ -129,7 +193,9 @@ fn Fix.in_unknown(self, unknown: Frozen<Unknown>, edit done: Done) -> Poly fails
   }
 
   if name == @name {
-    if rules_out(declared, @number) { fail :does_not_fit }
+    if @number.floor_mod(step) != 0 { fail :does_not_fit(name, @number) }
+    done.keep(Condition { name, number: @number, side: :lower, bound: declared.low })
+    done.keep(Condition { name, number: @number, side: :upper, bound: declared.high })
     return Poly.of_int(@number.floor_div(step))
   }
 
@@ -137,16 +203,23 @@ fn Fix.in_unknown(self, unknown: Frozen<Unknown>, edit done: Done) -> Poly fails
   Poly.of_atom(unknowns.declare(declared) else fail :empties(name))
 }
 
-// Whether the number is found not to fit, whatever the unknowns in the bounds are.
-fn rules_out(declared: Declaration, number: Int) -> Bool {
+// Fails if the condition is found never to hold, and drops it if it's found always to.
+fn Done.keep(edit self, condition: Condition) fails Refusal {
+  claim identical(@atoms, old @atoms)
   claim every values: Values {
-    if result and values.get(declared.name) == number { not declared.allows(values) }
+    if succeeds {
+      if all_hold(old @conditions, values) and condition.holds(values) {
+        all_hold(@conditions, values)
+      }
+    } else {
+      not condition.holds(values)
+    }
   }
 
-  n = Poly.of_int(number)
-  number.floor_mod(declared.step) != 0
-    or ordering.is_nonnegative(declared.low.sub(n).add_int(-1))
-    or ordering.is_nonnegative(n.sub(declared.high).add_int(-1))
+  Condition { name, number, side, bound } = condition
+  room = slack(Poly.of_int(number), side, bound)
+  if ordering.is_nonnegative(room.neg().add_int(-1)) { fail :does_not_fit(name, number) }
+  if not ordering.is_nonnegative(room) { @conditions.push(condition) }
 }
 
 fn Fix.in_division(self, division: Frozen<Division>, edit done: Done) -> Parts fails Refusal {
@@ -157,7 +230,8 @@ fn Fix.in_division(self, division: Frozen<Division>, edit done: Done) -> Parts f
       and @is_right(done)
   }
 
-  claim if fails :does_not_fit | :empties(_) { @excludes_atom(:quotient(division)) }
+  claim if succeeds { @adds_atom(:quotient(division), old done, done) }
+  claim if fails :does_not_fit(..) | :empties(_) { @excludes_atom(:quotient(division)) }
 
   (a, b) = (@in_poly(division.dividend, edit done), @in_poly(division.divisor, edit done))
   parts = if a == division.dividend and b == division.divisor {
@@ -176,7 +250,8 @@ fn Fix.in_division(self, division: Frozen<Division>, edit done: Done) -> Parts f
 fn Fix.in_extreme(self, chosen: Frozen<Extreme>, edit done: Done) -> Poly fails Refusal {
   proved require @is_right(done)
   claim if succeeds { @turns_atom(:extreme(chosen), result) and @is_right(done) }
-  claim if fails :does_not_fit | :empties(_) { @excludes_atom(:extreme(chosen)) }
+  claim if succeeds { @adds_atom(:extreme(chosen), old done, done) }
+  claim if fails :does_not_fit(..) | :empties(_) { @excludes_atom(:extreme(chosen)) }
 
   (a, b) = (@in_poly(chosen.left, edit done), @in_poly(chosen.right, edit done))
   if a == chosen.left and b == chosen.right { return Poly.of_atom(:extreme(chosen)) }

@@ -231,7 +231,8 @@ fn clamp_limits(extreme: Frozen<Extreme>, inner: Poly, other: Poly) -> List<Limi
   found
 }
 
-fn slack(value: Poly, side: Side, bound: Poly) -> Poly {
+// How far the value is inside a bound on that side.
+pub fn slack(value: Poly, side: Side, bound: Poly) -> Poly {
   match side {
     :lower => value.sub(bound)
     :upper => bound.sub(value)

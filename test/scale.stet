@@ -1,6 +1,6 @@
 // Times the package on everyday work, and on expressions that are far wider or deeper than that.
 // Each job checks its own answer.
-import symsize { Expr, constant, index, unknown }
+import symsize { DoesNotFit, Expr, constant, index, unknown }
 
 fn main() {
   timed("10,000 splits and joins", () => split_and_join(10_000))
@@ -21,6 +21,7 @@ fn main() {
   timed("42 transposes, with their sizes fixed", () => fixed_transposes(42))
   timed("a sum of 1,000 indexes, with their size fixed", () => fixed_sum(1000))
   timed("a chain of 1,000 clamps, with their width fixed", () => fixed_clamps(1000))
+  timed("128 tiles of 32, unrolled before their size is fixed", () => unrolled_tiles(128, 32))
 }
 
 fn timed<E>(name: Str, job: fn() -> Bool fails E) fails E {
@@ -244,4 +245,22 @@ fn fixed_clamps(depth: Int) -> Bool {
   }
 
   at.fix(width, 64).bounds().high.to_int() == 63
+}
+
+fn unrolled_tiles(count: Int, length: Int) -> Bool {
+  most = count * length
+  size = unknown("n", 1, most)
+  tile = index("tile", size.add_int(length - 1).floor_div_int(length))
+  start = tile.mul_int(length)
+  lane = index("lane", size.sub(start).min_int(length))
+  var sum = constant(0)
+  for k in 0..most {
+    sum = sum.add(start.add(lane).fix(lane, k % length).fix(tile, k / length))
+  }
+
+  _ = sum.fix(size, most - 1) catch DoesNotFit { .. } {
+    return sum.fix(size, most) == constant(most * (most - 1) / 2)
+  }
+
+  false
 }

@@ -96,7 +96,7 @@ test "a number has to fit its unknown, even if that has cancelled" {
 test "every declaration of the name is fixed, and the number has to fit them all" {
   scope = image()
   (first, narrow) = (scope.expr("col"), scope.fix("col", "W", 64))
-  expect narrow.fix(first, 5) == constant(5) and first.add(narrow).fix(narrow, 5) == constant(10)
+  expect narrow.fix(first, 5) == constant(5) and "{first.add(narrow).fix(narrow, 5)}" == "10"
   expect narrow.fix(first, 64) fails DoesNotFit { name: "col", number: 64 }
   expect first.fix(narrow, 64) fails DoesNotFit { name: "col", number: 64 }
 
@@ -116,7 +116,7 @@ test "a number that leaves an index no value is refused" {
 
 test "an index can be fixed before its size, unless a divisor might then be zero" {
   scope = image()
-  expect scope.fix("row*W + col", "col", 5) == scope.expr("row*W + 5")
+  expect scope.fix("row*W + col", "col", 5).node() == scope.expr("row*W + 5").node()
   expect scope.fix("x // (W - col)", "col", 0) == scope.expr("x // W")
   expect scope.fix("x // (W - col)", "col", 5) fails MightBeZero { .. }
   expect scope.fix("x // (W - col)", "W", 64).fix(scope.expr("col"), 5) == scope.expr("x // 59")
