@@ -66,6 +66,32 @@ pub fn print(formula: Formula) -> Text fails EmptyRange | MightBeZero {
   "{simplify(formula)}"
 }
 
+// Whatever is built on an expression keeps its conditions, so values that break one get no answer.
+pub fn build_on(a: Expr, b: Expr, call: Building) -> Expr fails EmptyRange | MightBeZero {
+  claim every values: Values {
+    uses_b = call is :apply(_) | :between(..)
+    if succeeds and (a.is_broken_by(values) or (uses_b and b.is_broken_by(values))) {
+      result.is_broken_by(values)
+    }
+  }
+
+  match call {
+    :index(name, step) => symsize.index(name, a, step)
+    :between(name, step) => symsize.unknown_between(name, a, b, step)
+    :neg => a.neg()
+    :apply(:add) => a.add(b)
+    :apply(:sub) => a.sub(b)
+    :apply(:mul) => a.mul(b)
+    :apply(:floor_div) => a.floor_div(b)
+    :apply(:floor_mod) => a.floor_mod(b)
+    :apply(:min) => a.min(b)
+    :apply(:max) => a.max(b)
+  }
+}
+
+// The other calls that return an expression, apart from `fix`, are short for these.
+pub type Building = index(Text, Positive) | between(Text, Positive) | neg | apply(Operator)
+
 // No call panics, whatever it's given, unless it runs out of stack or of room. That covers the
 // libraries that the package calls, which the `must` lines in symsize.stet don't. A call that can
 // fail has its own case, so that it hides no other.

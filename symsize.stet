@@ -114,6 +114,19 @@ pub spec fn Expr.allows(self, values: Values) -> Bool {
   @poly.allows(values) and all_hold(@conditions, values)
 }
 
+// Whether these values put a number that an unknown was fixed to outside that unknown's bounds.
+pub spec fn Expr.is_broken_by(self, values: Values) -> Bool {
+  not none_is_broken(@conditions, values)
+}
+
+// Whether these values put the number outside the bounds of an unknown of that name, which is left
+// in the expression, in another unknown's bounds or in a condition.
+pub spec fn Expr.rules_out(self, name: Text, number: Int, values: Values) -> Bool {
+  fix = Fix { name, number }
+  fix.is_outside(@poly, values)
+    or any condition in @conditions { fix.is_outside(condition.bound, values) }
+}
+
 // The expression's value.
 pub spec fn Expr.at(self, values: Values) -> Int { @poly.at(values) }
 
@@ -395,6 +408,19 @@ pub fn Expr.fix(self, target: Expr, number: Int) -> Expr
     }
   }
 
+  // Values that leave no room for this number, or for an earlier one, break the result.
+  claim every before: Values {
+    every after: Values {
+      if succeeds
+          and target.name() is some(name)
+          and before.get(name) == number
+          and target.is_all_that_differs(before, after)
+          and (@rules_out(name, number, before) or @is_broken_by(before)) {
+        result.is_broken_by(after)
+      }
+    }
+  }
+
   // A number is only refused if no allowed assignment has it.
   claim if fails DoesNotFit { .. } or fails EmptyRange { .. } {
     every values: Values { not (@allows(values) and target.gives(values, number)) }
@@ -415,7 +441,12 @@ fn Expr.with_fix(self, fix: Fix) -> Expr fails DoesNotFit | EmptyRange | MightBe
   claim if succeeds { fix.turns(@poly, result.poly) }
   claim every before: Values {
     every after: Values {
-      if succeeds and fix.relates(before, after) and @allows(before) { result.allows(after) }
+      if succeeds and fix.relates(before, after) {
+        (if @allows(before) { result.allows(after) })
+          and if @rules_out(fix.name, fix.number, before) or @is_broken_by(before) {
+            result.is_broken_by(after)
+          }
+      }
     }
   }
 
@@ -507,6 +538,7 @@ pub fn Expr.node(self) -> Node {
 // condition, it needs the unknowns in that too, and names the fixed unknown if it's broken.
 pub fn Expr.evaluate(self, values: Values) -> big.Integer fails BadValue {
   claim succeeds == @allows(values)
+  claim if @is_broken_by(values) { fails }
   claim if succeeds { result.value() == @at(values) }
 
   evaluation.evaluate(@poly, @conditions, values).to_big()

@@ -56,20 +56,55 @@ spec fn Fix.excludes_atom(self, atom: Atom) -> Bool {
   }
 }
 
+// Whether the number is outside the bounds of a declaration of the name, anywhere in the
+// polynomial.
+pub spec fn Fix.is_outside(self, poly: Poly, values: Values) -> Bool {
+  poly is :nested(nest)
+    and (@is_outside_atom(nest.atom, values)
+      or @is_outside(nest.times, values)
+      or @is_outside(nest.plus, values))
+}
+
+spec fn Fix.is_outside_atom(self, atom: Atom, values: Values) -> Bool {
+  match atom {
+    :unknown(unknown) => {
+      Declaration { name, low, high, .. } = unknown.declared
+      is_below = low.allows(values) and @number < low.at(values)
+      is_above = high.allows(values) and @number > high.at(values)
+      (name == @name and (is_below or is_above))
+        or @is_outside(low, values)
+        or @is_outside(high, values)
+    }
+    :quotient(division) | :remainder(division) =>
+      @is_outside(division.dividend, values) or @is_outside(division.divisor, values)
+    :extreme(chosen) => @is_outside(chosen.left, values) or @is_outside(chosen.right, values)
+  }
+}
+
+// Whether no condition is broken, or uses a declaration of the name that the number is outside.
+pub spec fn Fix.suits(self, conditions: [Condition], values: Values) -> Bool {
+  every condition in conditions {
+    not condition.is_broken(values) and not @is_outside(condition.bound, values)
+  }
+}
+
 // What each atom has become, by fingerprint, and the conditions that are left. A division's two
 // parts share its dividend, so without `atoms` each level of nesting could double the work.
 type Done { atoms: Map<u64, (Atom, Poly)>, conditions: List<Condition> }
 
 spec fn Fix.is_right(self, done: Done) -> Bool {
-  every _, entry in done.atoms { @turns_atom(entry.0, entry.1) }
+  every _, entry in done.atoms {
+    @turns_atom(entry.0, entry.1) and @adds_atom(entry.0, done, done)
+  }
 }
 
-// Whether the conditions that were added ask no more than the polynomial's declarations did.
+// Whether the conditions that were added ask of the number just what its declarations in the
+// polynomial did, and none of the earlier ones was lost.
 spec fn Fix.adds(self, poly: Poly, earlier: Done, done: Done) -> Bool {
   every before: Values {
     every after: Values {
-      if @relates(before, after) and poly.allows(before) and all_hold(earlier.conditions, after) {
-        all_hold(done.conditions, after)
+      if @relates(before, after) {
+        done.extends(earlier, after, poly.allows(before), @is_outside(poly, before))
       }
     }
   }
@@ -78,11 +113,19 @@ spec fn Fix.adds(self, poly: Poly, earlier: Done, done: Done) -> Bool {
 spec fn Fix.adds_atom(self, atom: Atom, earlier: Done, done: Done) -> Bool {
   every before: Values {
     every after: Values {
-      if @relates(before, after) and atom.allows(before) and all_hold(earlier.conditions, after) {
-        all_hold(done.conditions, after)
+      if @relates(before, after) {
+        done.extends(earlier, after, atom.allows(before), @is_outside_atom(atom, before))
       }
     }
   }
+}
+
+// Whether it has the earlier conditions, and new ones that hold or are broken as these say.
+spec fn Done.extends(self, earlier: Done, values: Values, hold: Bool, are_broken: Bool) -> Bool {
+  (if hold and all_hold(earlier.conditions, values) { all_hold(@conditions, values) })
+    and if none_is_broken(@conditions, values) {
+      none_is_broken(earlier.conditions, values) and not are_broken
+    }
 }
 
 // Fixes the unknown in a polynomial and in its conditions. Returns what those become, with any
@@ -101,6 +144,14 @@ pub fn Fix.apply(self, poly: Poly, conditions: [Condition]) -> (Poly, List<Condi
     }
   }
 
+  claim every before: Values {
+    every after: Values {
+      if succeeds and @relates(before, after) and none_is_broken(result.1, after) {
+        not @is_outside(poly, before) and @suits(conditions, before)
+      }
+    }
+  }
+
   claim if fails :does_not_fit(..) | :empties(_) {
     every values: Values {
       not (values.get(@name) == @number and poly.allows(values) and all_hold(conditions, values))
@@ -109,12 +160,20 @@ pub fn Fix.apply(self, poly: Poly, conditions: [Condition]) -> (Poly, List<Condi
 
   var done = Done { atoms: Map(), conditions: [] }
   new = @in_poly(poly, edit done)
-  for condition in conditions {
+  for at, condition in conditions {
     invariant @is_right(done)
     invariant every before: Values {
       every after: Values {
         if @relates(before, after) and poly.allows(before) and all_hold(conditions, before) {
           all_hold(done.conditions, after)
+        }
+      }
+    }
+
+    invariant every before: Values {
+      every after: Values {
+        if @relates(before, after) and none_is_broken(done.conditions, after) {
+          not @is_outside(poly, before) and @suits(conditions[..at], before)
         }
       }
     }
@@ -208,9 +267,7 @@ fn Done.keep(edit self, condition: Condition) fails Refusal {
   claim identical(@atoms, old @atoms)
   claim every values: Values {
     if succeeds {
-      if all_hold(old @conditions, values) and condition.holds(values) {
-        all_hold(@conditions, values)
-      }
+      @extends(old self, values, condition.holds(values), condition.is_broken(values))
     } else {
       not condition.holds(values)
     }
