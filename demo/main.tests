@@ -21,3 +21,13 @@ test "a min and a max are written as calls" {
   x = unknown("x", -9, 9)
   expect to_c(x.add_int(1).clamp_int(0, 5)) == "min(max((x + 1), 0), 5)"
 }
+
+test "a name that's a piece of code gets parentheses, and a plain one doesn't" {
+  (name, code) = each(
+    ("end - start", "((2 * (end - start)) - 1)"),
+    ("wide ? 8 : 4", "((2 * (wide ? 8 : 4)) - 1)"),
+    ("shape[0].x", "((2 * shape[0].x) - 1)"),
+  )
+
+  expect to_c(unknown(name, 1, 100).mul_int(2).sub_int(1)) == code
+}
