@@ -126,6 +126,7 @@ Join the positions by the shape. `compare` says that the offset is always at lea
 ## What to expect
 - **An index is given back in the same form if it's a declared unknown, or the offset of a reordered array.** Any other tangle of divisions, such as `(2*x + (2*x) // 3) % 8`, comes back with the same value, but perhaps in another form.
 - **C's `/` and `%` round toward 0.** Use them only where `compare` says that neither operand is negative, as the demo does. Simplifying can regroup an expression, so if your target's integers can overflow, check each node's `bounds()` too.
+- **A node's name may need parentheses.** `:unknown(name)` holds the name as you gave it, such as `end - start`. That node's own text, `"{expr}"`, has them where they're needed, so the demo writes that.
 - **An expression has to fit on the stack.** Calls recurse once for each term of a sum and each level of nesting. The tests go to 1,000 of each. Python itself refuses text whose parentheses are more than 200 deep.
 - **Some true things aren't found.** Each search for a proof gives up after about 200 steps. A comparison then tries up to 64 more, on the axes of an offset and the operands of a min or max. After that it says `:unknown`. A bound can also be wider than it could be, and a safe division can be refused.
 - **Equal expressions don't always have one form.** `==` compares forms, and `compare(:equal, …)` looks further.

@@ -37,7 +37,9 @@ fn is_nonnegative(expr: Expr) -> Bool { expr.compare(:at_least, constant(0)) == 
 fn to_c(expr: Expr) -> Text {
   match expr.node() {
     :constant(n) => "{n}"
-    :unknown(name) => name
+
+    // A name may be code, such as `end - start`. Its text has the parentheses that it needs.
+    :unknown(_) => "{expr}"
     :neg(operand) => "-({to_c(operand)})"
     :binary(operator, left, right) => {
       // C's / and % round toward 0, so they only do where neither operand is negative.
