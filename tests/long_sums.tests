@@ -37,3 +37,22 @@ test "a dot product of 1,000 terms is built, printed and walked in seconds" {
   expect text.size == 11_777 and plain_value(parse(text), extreme_values(1000)) == -32_640_000
   expect steps_of(sum).size == 3999
 }
+
+test "a long sum of any kind of product is printed in seconds" {
+  set_time_limit(30s)
+  term = each(
+    "4*a*b",
+    "-a*b",
+    "a*a",
+    "s*a*b",
+    "a*max(b, 0)",
+    "a*next",
+    "a*(b + 1)",
+    "(a - 128)*(b - 3)",
+    "(a - s)*b",
+    "(a - b)*(a - b)",
+  )
+
+  one = plain_value(parse(term), Map.of_pairs([("a", 255), ("b", -128), ("next", 255), ("s", 64)]))
+  expect plain_value(parse("{sum_of(term, 400)}"), extreme_values(400)) == one.map(n => 400 * n)
+}
