@@ -131,7 +131,8 @@ Join the positions by the shape. `compare` says that the offset is always at lea
 - **Some true things aren't found.** Each search for a proof gives up after about 200 steps. A comparison then tries up to 64 more, on the axes of an offset and the operands of a min or max. After that it says `:unknown`. A bound can also be wider than it could be, and a safe division can be refused.
 - **Equal expressions don't always have one form.** `==` compares forms, and `compare(:equal, …)` looks further.
 - **Products of sums are kept multiplied out,** and are factored again for printing. So a product of k different sums takes about 2^k terms, and a division that's multiplied by a sum may be printed more than once.
-- **Printing takes as long as the text is,** which doubles with each transpose in a chain that cuts across the axes of the one before. So does comparing two copies of such a chain that were built or fixed separately. Evaluating one stays quick.
+- **Printing a sum, or walking its nodes, takes four times as long for twice the terms.** For 1,000 terms, that's 0.2 s if they're unknowns times numbers, 0.4 s for a dot product, and several seconds for products of sums.
+- **Text can be far longer than the formula.** Its length, and the time to print it, double with each transpose in a chain that cuts across the axes of the one before. So does the time to compare two copies of such a chain that were built or fixed separately. Evaluating one stays quick.
 - **Long tangles are slow to build.** Forty transposes of a 7 × 143 matrix take a millisecond. But if the sides share a factor, as in 4 × 6, each transpose can double the time, and 16 take a second or two. Fixing a chain's sizes to such numbers is as slow. Six reshapes across four axes of unknown size can take a second or two, and each one after those can take several seconds. A sum of 300 divisions takes a second, and one of 1,000 takes half a minute. A chain of 1,000 clamps takes under a tenth of a second, but the min of 200 unknowns takes four seconds.
 
 Splitting and joining an index with a symbolic width takes about 7 µs. test/scale.stet times that, and some much larger expressions.

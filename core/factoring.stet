@@ -1,7 +1,7 @@
 // Finds factors that some of a polynomial's terms share, to undo multiplying out.
-import ./atom { Atom, Values }
+import ./atom { Atom, Values, fingerprint_of }
 import ./number { Number }
-import ./poly { Poly, zero }
+import ./poly { Poly, nested, zero }
 import ./terms { is_made_from }
 import ./weight { weight }
 
@@ -18,17 +18,25 @@ pub spec fn Grouping.is_of(self, poly: Poly) -> Bool {
   }
 }
 
-pub fn Grouping.weight(self) -> Number { weight(@times).add(weight(@factor)).add(weight(@rest)) }
+// Some of a polynomial's terms as `times * factor`, and how much lighter it is if it's written that
+// way. What's left over isn't worked out, since that takes as long as the polynomial is.
+pub data Product { times: Poly, factor: Poly, saving: Number }
+
+pub fn Product.expanded(self) -> Poly { @factor.mul(@times) }
 
 // Some ways to take a factor out of the polynomial, or out of part of it.
-pub fn groupings(poly: Poly) -> List<Grouping> {
-  claim every grouping in result { grouping.is_of(poly) }
+pub fn products(poly: Poly) -> List<Product> {
+  claim every product in result {
+    is_made_from(product.times, poly) and is_made_from(product.factor, poly)
+  }
 
-  var found = List<Grouping>()
-  for factor in likely_factors(poly) {
-    split = terms.long_division(poly, factor)
-    if split.quotient is :nested(_) {
-      found.push(Grouping { times: split.quotient, factor, rest: split.rest })
+  sum = IndexedSum.of(poly)
+  var found = List<Product>()
+  for factor in sum.likely_factors() {
+    dividend = if factor is :nested(nest) { sum.terms_with(nest.atom) } else { poly }
+    times = terms.long_division(dividend, factor).quotient
+    if times is :nested(_) {
+      found.push(Product { times, factor, saving: sum.saving(times, factor) })
     }
   }
 
@@ -40,31 +48,89 @@ pub fn sums_dividing(poly: Poly) -> List<Poly> {
   claim every factor in result { is_made_from(factor, poly) }
 
   if terms.terms(poly).size < 2 { return [] }
-  (likely_factors(poly) + [terms.primitive(poly)]).filter(
+  (IndexedSum.of(poly).likely_factors() + [terms.primitive(poly)]).filter(
     factor => factor != poly and terms.terms(factor).size > 1 and terms.is_multiple(poly, factor)
   )
 }
 
+// A polynomial whose terms can be found by their atoms' fingerprints. A long sum has about as many
+// likely factors as terms, so trying one has to look at just the terms that it touches.
+type IndexedSum {
+  poly: Poly,
+  parts: List<Poly>,
+  // The sum of the terms that have each atom.
+  having: Map<u64, Poly>,
+  // What multiplies each atom, in the terms where it's the highest.
+  led_by: Map<u64, Poly>,
+  constant: Poly,
+}
+  claim every part in @parts { is_made_from(part, @poly) }
+  claim every _, part in @having { is_made_from(part, @poly) }
+
+fn IndexedSum.of(poly: Poly) -> IndexedSum {
+  claim result.poly == poly
+
+  parts = terms.terms(poly)
+  var having = Map<u64, Poly>(), led_by = Map<u64, Poly>(), rest = poly
+  for term in parts {
+    for atom in terms.atoms(term) {
+      key = atom.summary().fingerprint
+      having[key] = term.add(having.get(key) else zero)
+    }
+  }
+
+  while rest is :nested(nest) {
+    led_by[nest.atom.summary().fingerprint] = nest.times
+    rest = nest.plus
+  }
+
+  IndexedSum { poly, parts, having, led_by, constant: rest }
+}
+
+fn IndexedSum.terms_with(self, atom: Atom) -> Poly {
+  @having.get(atom.summary().fingerprint) else zero
+}
+
+// The terms that could change if `other` were subtracted.
+fn IndexedSum.terms_near(self, other: Poly) -> Poly {
+  :nested(nest) = other else return @constant
+  nested(nest.atom, @led_by.get(nest.atom.summary().fingerprint) else zero, @terms_near(nest.plus))
+}
+
+fn IndexedSum.saving(self, times: Poly, factor: Poly) -> Number {
+  product = factor.mul(times)
+  near = @terms_near(product)
+  weight(near).sub(weight(times).add(weight(factor)).add(weight(near.sub(product))))
+}
+
 // The coefficients' common divisor, and each atom that's in a product, and what multiplies it. In
 // `h*w + 2*h + 2*w + 4`, `h` is multiplied by `w + 2`.
-fn likely_factors(poly: Poly) -> List<Poly> {
-  claim every factor in result { is_made_from(factor, poly) }
+fn IndexedSum.likely_factors(self) -> List<Poly> {
+  claim every factor in result { is_made_from(factor, @poly) }
 
-  var factors = List<Poly>()
-  content = terms.content(poly)
+  var factors = List<Poly>(), seen = Set<u64>()
+  content = terms.content(@poly)
 
   // A step is part of a coefficient, and taking it out would turn `n` into `8*(n // 8)`.
-  has_steps = terms.atoms(poly).any(atom => atom.step() > 1)
-  if number.one.is_below(content) and not has_steps { factors.push(:constant(content)) }
-  for term in terms.terms(poly) {
+  if number.one.is_below(content) and terms.atoms(@poly).all(atom => atom.step() == 1) {
+    factors.push(:constant(content))
+  }
+
+  for term in @parts {
     if terms.size(term) < 2 { continue }
     for atom in terms.atoms(term) {
+      sharing = @terms_with(atom)
+
+      // Nothing is gained by taking an atom out of just one term of a sum.
+      if sharing == term and @parts.size > 1 { continue }
       whole = Poly.of_atom(atom).mul(Poly.of_int(atom.step()))
-      if factors.has(whole) { continue }
+      if not seen.add(fingerprint_of(whole)) { continue }
       factors.push(whole)
-      stride = terms.primitive(terms.cofactor(poly, atom))
-      if terms.terms(stride).size > 1 { factors.push_unique(stride) }
-      if base_of_power(poly, atom) is some(base) { factors.push_unique(base) }
+      stride = terms.primitive(terms.cofactor(sharing, atom))
+      if terms.terms(stride).size > 1 and seen.add(fingerprint_of(stride)) { factors.push(stride) }
+      if base_of_power(sharing, atom) is some(base) and seen.add(fingerprint_of(base)) {
+        factors.push(base)
+      }
     }
   }
 
@@ -73,7 +139,9 @@ fn likely_factors(poly: Poly) -> List<Poly> {
 
 // The sum whose power would have the atom's two highest terms, as `x - 2` has in `x*x - 4*x + 4`.
 fn base_of_power(poly: Poly, atom: Atom) -> Poly? {
-  claim if terms.is_in(atom, poly) and result is some(base) { is_made_from(base, poly) }
+  claim every values: Values {
+    if poly.allows(values) and atom.allows(values) and result is some(base) { base.allows(values) }
+  }
 
   // The nth power of `x + c`, divided by `x` all but once, is `x + n*c`.
   var linear = poly, power = 1

@@ -1,6 +1,6 @@
 // Turns a polynomial back into the operations that a person would write, one at a time.
 import ./atom { Atom, Extreme, Pick, Unknown, Values, depth_of, explain_division }
-import ./factoring { Grouping, groupings }
+import ./factoring { Grouping, Product, products }
 import ./floors
 import ./number { Number }
 import ./offsets { has_plain_start, is_offset, uses_index }
@@ -105,22 +105,23 @@ fn best_grouping(poly: Poly) -> Grouping? {
   claim if result is some(grouping) { grouping.is_of(poly) }
 
   whole = weight(poly)
-  shorter = groupings(poly).filter(grouping => grouping.weight().is_below(whole))
-  exact = shorter.filter(grouping => grouping.rest == zero)
-  if not exact.is_empty() { return lightest(exact) }
+  shorter = products(poly).filter(product => product.saving.sign() > 0)
+  exact = shorter.filter(product => product.expanded() == poly)
 
   // Both operands have to be simpler than the whole, or taking them apart might never end.
-  lightest(shorter.filter(grouping => {
-    product = grouping.times.mul(grouping.factor)
-    weight(product).is_below(whole) or (weight(product) == whole and is_product(product))
-  }))
+  best = try (lightest(exact) else lightest(shorter.filter(product => {
+    part = product.expanded()
+    weight(part).is_below(whole) or (weight(part) == whole and is_product(part))
+  })))
+
+  Grouping { times: best.times, factor: best.factor, rest: poly.sub(best.expanded()) }
 }
 
 // Of two that weigh the same, the one that keeps the factors in order is better.
-fn lightest(choices: [Grouping]) -> Grouping? {
-  claim if result is some(grouping) { choices.has(grouping) }
+fn lightest(choices: [Product]) -> Product? {
+  claim if result is some(product) { choices.has(product) }
 
-  try choices.max_by(grouping => (-grouping.weight().sort_key(), last_place(grouping)))
+  try choices.max_by(product => (product.saving.sort_key(), last_place(product)))
 }
 
 // Turns `-w*(x - y)` into `w*(y - x)`.
@@ -134,14 +135,13 @@ fn unsigned(grouping: Grouping) -> Grouping {
   Grouping { times: times.neg(), factor: factor.neg(), rest }
 }
 
-fn last_place(grouping: Grouping) -> (Bool, Int, Text) {
-  (a, b) = (place_in_product(grouping.times), place_in_product(grouping.factor))
+fn last_place(product: Product) -> (Bool, Int, Text) {
+  (a, b) = (place_in_product(product.times), place_in_product(product.factor))
   if a < b { b } else { a }
 }
 
 fn is_product(poly: Poly) -> Bool {
-  groupings(poly)
-    .any(grouping => grouping.rest == zero and grouping.weight().is_below(weight(poly)))
+  products(poly).any(product => product.saving.sign() > 0 and product.expanded() == poly)
 }
 
 fn outline_grouping(poly: Poly, grouping: Grouping) -> Outline {

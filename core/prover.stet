@@ -4,7 +4,7 @@
 // makes the whole least, and goes on with what's left. A limit may be another expression, so
 // `size - index - 1` becomes 0 once the index is at its highest.
 import ./atom { Atom, Division, Extreme, Values }
-import ./factoring { groupings }
+import ./factoring { products }
 import ./floors
 import ./interval { interval }
 import ./limits { Limit, Side, limits, nonempty_limit, rows_of, side_of_operands, tightened }
@@ -322,7 +322,8 @@ fn has_nonzero_factors(goal: Poly, most_factors: Int) -> Bool {
 
   // A product is only 0 if one of its factors is.
   if most_factors < 2 { return false }
-  product = groupings(goal).first_where(each => each.rest == zero and each.factor is :nested(_))
+  product = products(goal)
+      .first_where(each => each.factor is :nested(_) and each.expanded() == goal)
     else return false
   has_nonzero_factors(product.factor, most_factors - 1)
     and has_nonzero_factors(product.times, most_factors - 1)
