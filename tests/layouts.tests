@@ -89,9 +89,9 @@ fn Layout.fault_of_range(self, j: Expr) -> Text? {
   none
 }
 
-fn steps_using_index(text: Formula, values: Values) -> List<Int> {
+pub fn steps_using_index(text: Formula, values: Values) -> List<Int> {
   match text {
-    :name("i") => [values["i"]]
+    :name(name) if name.starts_with("i") => [values[name]]
     :name(_) | :number(_) => []
     :apply(_, left, right) => {
       inner = steps_using_index(left, values) + steps_using_index(right, values)
