@@ -1,11 +1,12 @@
 // Works out each step of a reordered offset, as generated code would, to see that none leaves the
 // array. Each index has a name that starts with `i`.
-import symsize { Expr, Values }
-import ./arrays { steps_of }
+import random
+import symsize { Expr, Values, index }
+import ./arrays { Splitting, Way, join, product, reordered, split, steps_of }
 import ./formulas { parse }
 import ./layouts { steps_using_index }
 import ./scope { Scope }
-import ./shapes { uses_index }
+import ./shapes { random_order, random_shape, uses_index }
 
 // The first of these assignments for which a step of the text or of the nodes leaves the array.
 fn leaving(offset: Expr, size: Expr, assignments: [Values]) -> Text? {
@@ -47,4 +48,76 @@ test "no step leaves the array when a loop of size 2*p + 1 is transposed" {
   values: Values = Map.of_pairs([("H", 100), ("p", 0), ("irow", 99), ("icol", 0)])
   expect value_at(offset, values) == 99
   expect leaving(offset, scope.expr("H*(2*p + 1)"), [values]) == none
+}
+
+fn sizes_of(texts: Str) -> List<Expr> {
+  var scope = Scope()
+  scope.unknown("D", 8, 4096, 8)
+  scope.unknown("p", 0, 10)
+  scope.unknown("q", 0, 300)
+  texts.split_text("; ").list().map(text => scope.expr(text))
+}
+
+const with_zeros = "2*p + 1; 3*q + 1; p + 1; q + 2; H + 2*p; p*q + 1; W*p + 1; H; 3; 8"
+const overlapping = "H; H + 2; W + 2; 2*W + 1; 2*W - 1; H*W; (H + 7) // 8; N; 3"
+const with_divisors = "D; D // 4; 2*H; N; 3"
+
+// A step is likeliest to leave the array if some sizes are at their least, and the loops are at
+// their ends.
+fn random_values(edit rng: random.Rng, loops: [Expr]) -> Values {
+  var values: Values = Map()
+  for name in ["N", "H", "W"] { values[name] = [1, 1, 2, 7, 64][rng.below(5)] }
+  for name in ["p", "q"] { values[name] = [0, 0, 1, 9][rng.below(4)] }
+  values["D"] = 8 * (1 + rng.below(4))
+  for axis, size in loops {
+    count = value_at(size, values)
+    values["i{axis}"] = [count - 1, rng.below(count)][rng.below(2)]
+  }
+
+  values
+}
+
+// Takes `at` as a shape of the same sizes, and reorders its axes.
+fn reshuffled(edit rng: random.Rng, at: Expr, sizes: [Expr]) -> Expr {
+  shape = reordered(sizes, random_order(edit rng, sizes.size))
+  (parts, order) =
+    (split(at, shape, Splitting.all[rng.below(5)]), random_order(edit rng, shape.size))
+  join(reordered(parts, order), reordered(shape, order), Way.all[rng.below(2)])
+}
+
+fn check_steps(edit rng: random.Rng, offset: Expr, loops: [Expr]) {
+  assignments = List.filled_by(12, _ => random_values(edit rng, loops))
+  expect leaving(offset, product(loops), assignments) == none
+}
+
+test "no step leaves the array when loops of any sizes are reordered" {
+  set_time_limit(300s)
+  sizes = sizes_of(each(with_zeros, overlapping, with_divisors))
+  var rng = random.new(61)
+  for round in 0..500 {
+    loops = random_shape(edit rng, sizes, 2 + round % 3)
+    at = join(List.filled_by(loops.size, axis => index("i{axis}", loops[axis])), loops)
+    offset = reshuffled(edit rng, at, loops)
+    check_steps(edit rng, offset, loops)
+  }
+}
+
+test "no step leaves the array when an offset is reordered again, in any way" {
+  set_time_limit(300s)
+  first = sizes_of(
+    each("3; W + 2; H*W", "(H + 7) // 8; H*W; H + 2", "W; q + 2; 2*q + 1", "N; D; 2*W - 1")
+  )
+  orders: List<List<Int>> = [[0, 1, 2], [0, 2, 1], [1, 0, 2], [1, 2, 0], [2, 0, 1], [2, 1, 0]]
+  parts = split(index("i0", product(first)), first)
+  var rng = random.new(62)
+  for turn in orders {
+    at = join(reordered(parts, turn), reordered(first, turn))
+    for shape in orders.map(order => reordered(first, order)) {
+      again = split(at, shape, Splitting.all[rng.below(5)])
+      for order in orders {
+        offset = join(reordered(again, order), reordered(shape, order), Way.all[rng.below(2)])
+        check_steps(edit rng, offset, [product(first)])
+      }
+    }
+  }
 }
