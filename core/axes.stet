@@ -1,5 +1,5 @@
 // Recognizes the indexes and offsets of arrays, which have to keep their forms.
-import ./atom { Atom, Declaration, Unknown, Values }
+import ./atom { Atom, Declaration, Division, Unknown, Values }
 import ./interval { interval }
 import ./number
 import ./poly { Poly, nested, one, zero }
@@ -155,6 +155,31 @@ pub fn index_in(atom: Atom) -> Frozen<Unknown>? {
 
 // Whether the term is an index's axis times its stride.
 pub fn is_axis(term: Poly) -> Bool { term is :nested(_) and strides_of(term) is not none }
+
+// Whether the polynomial has this remainder, or another that covers some of the same places of one
+// index, as `i % 12` does of `(i // 2) % 3`.
+pub fn overlaps(poly: Poly, remainder: Division) -> Bool {
+  digit = Digit.of(remainder)
+  terms.atoms(poly).any(atom => atom is :remainder(other) and Digit.of(other).overlaps(digit))
+}
+
+// Stands for `(whole % end) // place`.
+data Digit { whole: Poly, place: Poly, end: Poly }
+
+fn Digit.of(remainder: Division) -> Digit {
+  (a, b) = (remainder.dividend, remainder.divisor)
+  if a is :nested(nest) and nest.atom is :quotient(inner) and a == Poly.of_atom(nest.atom) {
+    return Digit { whole: inner.dividend, place: inner.divisor, end: inner.divisor.mul(b) }
+  }
+
+  Digit { whole: a, place: one, end: b }
+}
+
+fn Digit.overlaps(self, other: Digit) -> Bool {
+  @whole == other.whole
+    and not is_multiple(@place, other.end)
+    and not is_multiple(other.place, @end)
+}
 
 // The stride of one of the polynomial's divisions, if the whole polynomial is a multiple of it.
 pub fn least_stride(poly: Poly) -> Poly? {

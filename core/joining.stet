@@ -346,7 +346,7 @@ fn join_digits(low: Use, high: Use, levels: Size) -> Poly? {
   if high.division.remainder.range.high.sign() == 0 { return none }
 
   // A digit isn't part of the digits above it. It would only join them by chance, in a tangle.
-  if terms.cofactor(high.division.dividend, :remainder(low.division)) != zero { return none }
+  if axes.overlaps(high.division.dividend, low.division) { return none }
   (place, base) = (low.division.divisor, high.division.divisor)
   low_digit = Poly.of_atom(:remainder(low.division))
   apart = place.mul(high.division.dividend).add(low_digit)
