@@ -36,8 +36,6 @@ These rare tangles are accepted limits. The value is right in each.
 - If a clamp is dropped for a reason that takes a long search, the offset can split into another form. That was about 1 in 100,000 draws of clamped formulas.
 - If an operand of a min or max is dropped, and the one that beat it has loose bounds, the result's can be wider than the dropped operand's.
 
-**A known fault, for later:** rule 8 has to hold for a loop of size `2*n + 1`, and doesn't yet. If `n` is declared from 0, about 1 in 25 such draws get a step such as the `2*row` of `2*row*n`, which can be above the array's size when `n` is 0.
-
 ## Other rules
 - A bound may be an expression. A known divisor is a positive number, so for a size that's a multiple of an unknown tile, declare the number of tiles and multiply.
 - An index whose range may be empty, such as one below a size that may be 0, is accepted. An assignment that leaves it no value isn't an allowed one.
@@ -48,7 +46,7 @@ These rare tangles are accepted limits. The value is right in each.
 - A name is printed as it's given. It gets parentheses unless it has only letters, digits, `_`, `.` and square brackets.
 - An offset is divided whole if the divisor doesn't line up with its axes, so multiples don't come out of its axes: `(3*(i % 4) + i // 4) // 2` stays as it is. Multiples that are added beside them do come out. The same goes for an index with a known divisor, when it's divided by a factor of its size.
 - If an index is joined from loops and a stride is a sum or has a division, a loop comes out of a dividend whole or not at all: `(row*(w + 2) + col) // 2` stays as it is.
-- An offset isn't printed in its shortest form if a step of that would leave the array. Its start then comes first, as in `L - 2 + i`.
+- An offset isn't printed in its shortest form if a step of that would leave the array. Its start then comes first, as in `L - 2 + i`, and a loop's stride is kept whole, as in `row*(2*p + 1) + col`. Any unknown that's declared from 0 may be taken for such a loop.
 - A division inside a dividend only comes out if all of it does, so that it isn't written twice: `(5*(x // 3) + y) // 4` stays as it is.
 - An index that can only be 0 is its own quotient and remainder by any factor of its size, and adding a multiple of it leaves it as it is, unless that cancels it. That's how it's given back.
 - A tile's end less its start is turned into the other form of its length, so `min(32*t + 32, N) - 32*t` prints as `min(N - 32*t, 32)`. That's done for any min less a term that has an index and is part of its deeper operand.

@@ -139,7 +139,7 @@ pub fn is_in_strides(size: Atom, poly: Poly) -> Bool {
     and terms.atoms(poly).any(atom => has_index(atom) and terms.cofactor(poly, atom) == one)
 }
 
-fn has_index(atom: Atom) -> Bool { index_in(atom) is not none }
+pub fn has_index(atom: Atom) -> Bool { index_in(atom) is not none }
 
 // The index that the atom is, or is an axis of. An index is an unknown that's declared from 0.
 pub fn index_in(atom: Atom) -> Frozen<Unknown>? {

@@ -2,7 +2,7 @@
 import ./atom { Atom, Values, fingerprint_of }
 import ./number { Number }
 import ./poly { Poly, nested, zero }
-import ./terms { is_made_from }
+import ./terms { ByAtom, is_made_from }
 import ./weight { weight }
 
 // Stands for `times * factor + rest`.
@@ -33,7 +33,7 @@ pub fn products(poly: Poly) -> List<Product> {
   sum = IndexedSum.of(poly)
   var found = List<Product>()
   for factor in sum.likely_factors() {
-    dividend = if factor is :nested(nest) { sum.terms_with(nest.atom) } else { poly }
+    dividend = if factor is :nested(nest) { sum.by_atom.terms_with(nest.atom) } else { poly }
     times = terms.long_division(dividend, factor).quotient
     if times is :nested(_) {
       found.push(Product { times, factor, saving: sum.saving(times, factor) })
@@ -57,38 +57,23 @@ pub fn sums_dividing(poly: Poly) -> List<Poly> {
 // likely factors as terms, so trying one has to look at just the terms that it touches.
 type IndexedSum {
   poly: Poly,
-  parts: List<Poly>,
-  // The sum of the terms that have each atom.
-  having: Map<u64, Poly>,
+  by_atom: ByAtom,
   // What multiplies each atom, in the terms where it's the highest.
   led_by: Map<u64, Poly>,
   constant: Poly,
 }
-  claim every part in @parts { is_made_from(part, @poly) }
-  claim every _, part in @having { is_made_from(part, @poly) }
+  claim @by_atom.poly == @poly
 
 fn IndexedSum.of(poly: Poly) -> IndexedSum {
   claim result.poly == poly
 
-  parts = terms.terms(poly)
-  var having = Map<u64, Poly>(), led_by = Map<u64, Poly>(), rest = poly
-  for term in parts {
-    for atom in terms.atoms(term) {
-      key = atom.summary().fingerprint
-      having[key] = term.add(having.get(key) else zero)
-    }
-  }
-
+  var led_by = Map<u64, Poly>(), rest = poly
   while rest is :nested(nest) {
     led_by[nest.atom.summary().fingerprint] = nest.times
     rest = nest.plus
   }
 
-  IndexedSum { poly, parts, having, led_by, constant: rest }
-}
-
-fn IndexedSum.terms_with(self, atom: Atom) -> Poly {
-  @having.get(atom.summary().fingerprint) else zero
+  IndexedSum { poly, by_atom: ByAtom.of(poly), led_by, constant: rest }
 }
 
 // The terms that could change if `other` were subtracted.
@@ -116,13 +101,13 @@ fn IndexedSum.likely_factors(self) -> List<Poly> {
     factors.push(:constant(content))
   }
 
-  for term in @parts {
+  for term in terms.terms(@poly) {
     if terms.size(term) < 2 { continue }
     for atom in terms.atoms(term) {
-      sharing = @terms_with(atom)
+      sharing = @by_atom.terms_with(atom)
 
       // Nothing is gained by taking an atom out of just one term of a sum.
-      if sharing == term and @parts.size > 1 { continue }
+      if sharing == term and term != @poly { continue }
       whole = Poly.of_atom(atom).mul(Poly.of_int(atom.step()))
       if not seen.add(fingerprint_of(whole)) { continue }
       factors.push(whole)

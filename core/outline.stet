@@ -3,7 +3,7 @@ import ./atom { Atom, Extreme, Pick, Unknown, Values, depth_of, explain_division
 import ./factoring { Grouping, Product, products }
 import ./floors
 import ./number { Number }
-import ./offsets { has_plain_start, is_offset, uses_index }
+import ./offsets { Axes, has_axis, has_plain_start, is_offset }
 import ./poly { Poly, one, zero }
 import ./restoring { Operands }
 import ./samples { sampled_range }
@@ -54,25 +54,30 @@ pub fn outline(poly: Poly) -> Outline {
   claim result.computes(poly)
 
   shortest = shortest_outline(poly)
-  index = offsets.index_of(poly) else return shortest
-  if stays_inside(shortest, index) { return shortest }
+  axes = offsets.axes_of(poly) else return shortest
+  if stays_inside(shortest, axes) { return shortest }
 
   // The start comes first, and then one axis is added at a time, as in `w - 2 + i`.
-  axis = offsets.last_axis(poly, index) else return shortest
+  axis = offsets.last_axis(poly, axes) else return shortest
   (part, stride) = (Poly.of_atom(axis), terms.cofactor(poly, axis))
   last = part.mul(stride)
-  if last == poly { ordered_product(stride, part) } else { :binary(:add, poly.sub(last), last) }
+  if last != poly { return :binary(:add, poly.sub(last), last) }
+
+  // An axis with a known divisor takes that out of its stride, so that it's a whole unknown.
+  step = Poly.of_int(axis.step())
+  shorter = terms.exact_quotient(stride, step) else return ordered_product(stride, part)
+  if shorter == one { shortest } else { ordered_product(shorter, part.mul(step)) }
 }
 
 // Whether the operands of an offset's last step are smaller offsets.
-fn stays_inside(step: Outline, index: Frozen<Unknown>) -> Bool {
+fn stays_inside(step: Outline, axes: Axes) -> Bool {
   match step {
     // A sum on the right gets no parentheses, so the text adds its terms to the left one by one.
     :binary(:add, left, right) =>
-      is_offset(left, index) and is_offset(right, index) and has_plain_start(right, index)
+      is_offset(left, axes) and is_offset(right, axes) and has_plain_start(right, axes)
     :binary(:sub, left, right) =>
-      is_offset(left, index) and is_offset(right.neg(), index) and not uses_index(right, index)
-    :binary(:mul, left, right) => is_offset(left, index) and is_offset(right, index)
+      is_offset(left, axes) and is_offset(right.neg(), axes) and not has_axis(right, axes)
+    :binary(:mul, left, right) => is_offset(left, axes) and is_offset(right, axes)
     :neg(_) => false
     else => true
   }

@@ -117,6 +117,42 @@ fn all_atoms(poly: Poly) -> List<Atom> {
   all_atoms(nest.plus) + all_atoms(nest.times) + [nest.atom]
 }
 
+// Whether any atom would be written twice if the polynomial were multiplied out.
+pub fn repeats_an_atom(poly: Poly) -> Bool {
+  var seen = Set<u64>()
+  has_repeat(poly, edit seen)
+}
+
+fn has_repeat(poly: Poly, edit seen: Set<u64>) -> Bool {
+  :nested(nest) = poly else return false
+  if nest.times is :nested(inner) and inner.plus != zero { return true }
+  if not seen.add(nest.atom.summary().fingerprint) { return true }
+  has_repeat(nest.times, edit seen) or has_repeat(nest.plus, edit seen)
+}
+
+// A polynomial's terms, filed under the fingerprint of each of their atoms. It saves walking a long
+// sum once for every atom.
+pub type ByAtom { pub readonly poly: Poly, sums: Map<u64, Poly> }
+  claim every _, sum in @sums { is_made_from(sum, @poly) }
+
+pub fn ByAtom.of(poly: Poly) -> ByAtom {
+  claim result.poly == poly
+
+  var sums = Map<u64, Poly>()
+  for term in terms(poly) {
+    for atom in atoms(term) {
+      key = atom.summary().fingerprint
+      sums[key] = term.add(sums.get(key) else zero)
+    }
+  }
+
+  ByAtom { poly, sums }
+}
+
+pub fn ByAtom.terms_with(self, atom: Atom) -> Poly {
+  @sums.get(atom.summary().fingerprint) else zero
+}
+
 // The greatest common divisor of the coefficients.
 pub fn content(poly: Poly) -> Number {
   match poly {

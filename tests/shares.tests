@@ -166,7 +166,7 @@ test "nearly every join comes back in the same form" {
 
 test "text stays as short as it is" {
   set_time_limit(120s)
-  (world, length) = each((World.signed, 16_911), (:indexes, 16_013), (:offsets, 28_999))
+  (world, length) = each((World.signed, 16_913), (:indexes, 16_015), (:offsets, 29_001))
   unknowns = world.unknowns()
   var rng = random.new(15), total = 0
   for round in 0..2000 {
