@@ -45,7 +45,7 @@ These rare tangles are accepted limits. The value is right in each.
 - A divisor is judged on its own unknowns. That an index below `n` exists doesn't make `n` nonzero, so declare such a size from 1.
 - A name is printed as it's given. It gets parentheses unless it has only letters, digits, `_`, `.` and square brackets.
 - An offset is divided whole if the divisor doesn't line up with its axes, so multiples don't come out of its axes: `(3*(i % 4) + i // 4) // 2` stays as it is. Multiples that are added beside them do come out. The same goes for an index with a known divisor, when it's divided by a factor of its size.
-- If an index is joined from loops and a stride is a sum or has a division, a loop comes out of a dividend whole or not at all: `(row*(w + 2) + col) // 2` stays as it is.
+- If an index is joined from loops and a stride is a sum or has a division, a loop comes out of a dividend whole or not at all: `(row*(w + 2) + col) // 2` stays as it is. So does `(row*w + col) % (w + 2)`, which would otherwise subtract `2*row`.
 - An offset isn't printed in its shortest form if a step of that would leave the array. Its start then comes first, as in `L - 2 + i`, and a loop's stride is kept whole, as in `row*(2*p + 1) + col`. Any unknown that's declared from 0 may be taken for such a loop.
 - A division inside a dividend only comes out if all of it does, so that it isn't written twice: `(5*(x // 3) + y) // 4` stays as it is.
 - An index that can only be 0 is its own quotient and remainder by any factor of its size, and adding a multiple of it leaves it as it is, unless that cancels it. That's how it's given back.

@@ -12,7 +12,7 @@ import ./terms { is_multiple }
 pub fn cuts_across(width: Poly, a: Poly) -> Bool {
   if step_of(a, width) is some(step) { return not lines_up(step, width) }
   if strides_of(a) is some(strides) { return is_cut(strides, width) and not has_start(a, width) }
-  compound_loops(a) is some(loops) and is_cut(loops.map(each => each.stride), width)
+  compound_loops(a, width) is some(loops) and is_cut(loops.map(each => each.stride), width)
 }
 
 fn is_cut(strides: [Poly], width: Poly) -> Bool {
@@ -35,7 +35,7 @@ fn has_start(poly: Poly, width: Poly) -> Bool {
 pub fn axes_in(poly: Poly, width: Poly) -> Poly {
   claim terms.is_made_from(result, poly)
 
-  loops = compound_loops(poly) else return divisions_in(poly, width)
+  loops = compound_loops(poly, width) else return divisions_in(poly, width)
   var kept = zero
   for each in loops {
     if not is_multiple(each.stride, width) { kept = kept.add(each.term) }
@@ -101,19 +101,22 @@ fn strides_of(poly: Poly) -> List<Poly>? {
 data Loop { term: Poly, stride: Poly }
 
 // The loops that an index is joined from, if a stride is a sum or has a division. Taking a width
-// out of part of such a stride can leave a negative one, as `w + 2` does from `2*w + 1`.
-fn compound_loops(poly: Poly) -> List<Loop>? {
+// out of part of such a stride can leave a negative one, as `w + 2` does from `2*w + 1`. The loops
+// are returned too if this width would do that to a plain stride, such as `w`.
+fn compound_loops(poly: Poly, width: Poly) -> List<Loop>? {
   claim if result is some(loops) {
     every each in loops { terms.is_made_from(each.term, poly) }
   }
 
   if terms.size(poly) < 3 or terms.terms(poly).all(term => terms.size(term) < 2) { return none }
-  counters = terms.atoms(poly).filter(has_index)
-  if not counters.any(atom => atom is :unknown(_)) { return none }
+  indexes = terms.atoms(poly).filter(has_index)
+  if indexes.all(atom => atom.is_division()) { return none }
+
+  // A size such as `n + 1` has an unknown from 0 too.
+  counters = indexes.filter(atom => not indexes.any(other => is_in_size(atom, other)))
+  if counters.all(atom => atom.is_division()) { return none }
   var loops = List<Loop>(), rest = poly
   for atom in counters {
-    // A size such as `n + 1` has an unknown from 0 too.
-    if counters.any(other => is_in_size(atom, other)) { continue }
     stride = terms.cofactor(poly, atom)
     if is_negated(stride) { return none }
     term = stride.mul(Poly.of_atom(atom))
@@ -121,11 +124,28 @@ fn compound_loops(poly: Poly) -> List<Loop>? {
     rest = rest.sub(term)
   }
 
-  if rest == zero and loops.any(each => is_compound(each.stride)) { loops } else { none }
+  if rest != zero { return none }
+  if loops.any(each => is_compound(each.stride) or overdraws(width, each.stride)) {
+    loops
+  } else {
+    none
+  }
 }
 
+// Whether the atom is in the size of this counter, or of the loops that it's split from.
 fn is_in_size(atom: Atom, counter: Atom) -> Bool {
-  counter is :unknown(unknown) and terms.cofactor(unknown.declared.high, atom) != zero
+  loops: List<Atom> = match counter {
+    :quotient(division) | :remainder(division) => terms.atoms(division.dividend)
+    else => [counter]
+  }
+
+  loops.any(
+    each => each is :unknown(unknown) and terms.cofactor(unknown.declared.high, atom) != zero
+  )
+}
+
+fn overdraws(width: Poly, stride: Poly) -> Bool {
+  width is :nested(_) and terms.terms(terms.long_division(stride, width).rest).any(is_negated)
 }
 
 fn is_compound(stride: Poly) -> Bool {
@@ -155,6 +175,14 @@ pub fn index_in(atom: Atom) -> Frozen<Unknown>? {
 
 // Whether the term is an index's axis times its stride.
 pub fn is_axis(term: Poly) -> Bool { term is :nested(_) and strides_of(term) is not none }
+
+// The strides of the polynomial's remainders by this width, apart from those that are numbers.
+pub fn column_strides(poly: Poly, width: Poly) -> List<Poly> {
+  terms.atoms(poly)
+    .filter(atom => atom is :remainder(column) and column.is_of_index() and column.divisor == width)
+    .map(atom => terms.cofactor(poly, atom))
+    .filter(stride => stride is :nested(_))
+}
 
 // Whether the polynomial has this remainder, or another that covers some of the same places of one
 // index, as `i % 12` does of `(i // 2) % 3`.

@@ -41,12 +41,16 @@ pub fn absorb(poly: Poly, division: Frozen<Division>) -> (Grouping, Operands)? {
 
   // In a power such as `(q - 1)*(q - 1)`, the terms beside the quotient don't belong to one factor.
   if terms.cofactor(times, :quotient(division)) != zero { return none }
+  column_strides = axes.column_strides(poly, b)
   var absorbed = zero
   for term in terms.terms(terms.long_division(poly, times).quotient) {
     invariant terms.is_made_from(absorbed, poly)
 
     // Another axis would be multiplied by the divisor in there, and could outgrow its array.
     if division.is_of_index() and axes.is_axis(term) { continue }
+
+    // So would a loop that's been put above the remainder's axis.
+    if column_strides.any(stride => terms.is_multiple(times.mul(term), stride)) { continue }
     is_shorter = weight(a.add(b.mul(term))).is_below(weight(a).add(weight(term)))
     if is_shorter and weight(poly.sub(times.mul(term))).is_below(weight(poly)) {
       absorbed = absorbed.add(term)
