@@ -1,9 +1,10 @@
 // Recognizes the indexes and offsets of arrays, which have to keep their forms.
-import ./atom { Atom, Declaration, Division, Unknown, Values }
+import ./atom { Atom, Declaration, Unknown, Values }
 import ./interval { interval }
 import ./number
 import ./poly { Poly, nested, one, zero }
 import ./range { Range }
+import ./samples { sampled_range }
 import ./terms { is_multiple }
 
 // Whether `a` is an offset, and its rows of this width would cut across its axes, as rows of 2 do
@@ -184,29 +185,15 @@ pub fn column_strides(poly: Poly, width: Poly) -> List<Poly> {
     .filter(stride => stride is :nested(_))
 }
 
-// Whether the polynomial has this remainder, or another that covers some of the same places of one
-// index, as `i % 12` does of `(i // 2) % 3`.
-pub fn overlaps(poly: Poly, remainder: Division) -> Bool {
-  digit = Digit.of(remainder)
-  terms.atoms(poly).any(atom => atom is :remainder(other) and Digit.of(other).overlaps(digit))
+// Whether the polynomial is past the end of the index's array in any sample.
+pub fn is_seen_past(poly: Poly, index: Frozen<Unknown>) -> Bool {
+  sampled_range(index.declared.high.sub(poly)) is some(room) and room.low.sign() < 0
 }
 
-// Stands for `(whole % end) // place`.
-data Digit { whole: Poly, place: Poly, end: Poly }
-
-fn Digit.of(remainder: Division) -> Digit {
-  (a, b) = (remainder.dividend, remainder.divisor)
-  if a is :nested(nest) and nest.atom is :quotient(inner) and a == Poly.of_atom(nest.atom) {
-    return Digit { whole: inner.dividend, place: inner.divisor, end: inner.divisor.mul(b) }
-  }
-
-  Digit { whole: a, place: one, end: b }
-}
-
-fn Digit.overlaps(self, other: Digit) -> Bool {
-  @whole == other.whole
-    and not is_multiple(@place, other.end)
-    and not is_multiple(other.place, @end)
+// The index that the polynomial is an offset of, if it has several axes.
+pub fn index_of_offset(poly: Poly) -> Frozen<Unknown>? {
+  :nested(nest) = poly else return none
+  if (try strides_of(poly)).size > 1 { index_in(nest.atom) } else { none }
 }
 
 // The stride of one of the polynomial's divisions, if the whole polynomial is a multiple of it.

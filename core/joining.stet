@@ -346,10 +346,11 @@ fn join_digits(low: Use, high: Use, levels: Size) -> Poly? {
   if high.division.remainder.range.high.sign() == 0 { return none }
 
   // A digit isn't part of the digits above it. It would only join them by chance, in a tangle.
-  if axes.overlaps(high.division.dividend, low.division) { return none }
+  if terms.cofactor(high.division.dividend, :remainder(low.division)) != zero { return none }
   (place, base) = (low.division.divisor, high.division.divisor)
   low_digit = Poly.of_atom(:remainder(low.division))
   apart = place.mul(high.division.dividend).add(low_digit)
+  if leaves_array(apart, low.division.dividend, high.division.dividend) { return none }
   whole = rejoin(apart, levels)
   if whole == apart { return none }
   from = place.mul(Poly.of_atom(:remainder(high.division))).add(low_digit)
@@ -368,4 +369,12 @@ fn join_digits(low: Use, high: Use, levels: Size) -> Poly? {
   }
 
   trade(low.times, from, to)
+}
+
+// Whether `upper` is an offset, and `joined` would be the first of the three to leave its array.
+// The digits weren't split from that, so they're axes that have only come together by chance.
+fn leaves_array(joined: Poly, lower: Poly, upper: Poly) -> Bool {
+  index = axes.index_of_offset(upper) else return false
+  axes.is_seen_past(joined, index)
+    and not [lower, upper].any(each => axes.is_seen_past(each, index))
 }

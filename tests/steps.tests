@@ -102,12 +102,13 @@ test "no step leaves the array when loops of any sizes are reordered" {
   }
 }
 
+const orders: List<List<Int>> = [[0, 1, 2], [0, 2, 1], [1, 0, 2], [1, 2, 0], [2, 0, 1], [2, 1, 0]]
+
 test "no step leaves the array when an offset is reordered again, in any way" {
   set_time_limit(300s)
   first = sizes_of(
     each("3; W + 2; H*W", "(H + 7) // 8; H*W; H + 2", "W; q + 2; 2*q + 1", "N; D; 2*W - 1")
   )
-  orders: List<List<Int>> = [[0, 1, 2], [0, 2, 1], [1, 0, 2], [1, 2, 0], [2, 0, 1], [2, 1, 0]]
   parts = split(index("i0", product(first)), first)
   var rng = random.new(62)
   for turn in orders {
@@ -120,4 +121,19 @@ test "no step leaves the array when an offset is reordered again, in any way" {
       }
     }
   }
+}
+
+fn turned(at: Expr, shape: [Expr], order: [Int]) -> Expr {
+  join(
+    reordered(split(at, shape, each(Splitting.from_first, :strided)), order),
+    reordered(shape, order),
+  )
+}
+
+test "no step leaves an array that's reordered three times" {
+  first = sizes_of("4; 6; 3")
+  once = turned(index("i0", product(first)), first, [2, 1, 0])
+  twice = turned(once, reordered(first, orders[each(0..6)]), orders[each(0..6)])
+  assignments = List.filled_by(72, i => Map<Text, Int>.of_pairs([("i0", i)]))
+  expect leaving(turned(twice, sizes_of("3; 4; 6"), [2, 0, 1]), product(first), assignments) == none
 }
