@@ -12,7 +12,7 @@ import ./terms { is_multiple }
 // it apart would mix up its axes, and bring in numbers larger than the array.
 pub fn cuts_across(width: Poly, a: Poly) -> Bool {
   if step_of(a, width) is some(step) { return not lines_up(step, width) }
-  if strides_of(a) is some(strides) { return is_cut(strides, width) and not has_start(a, width) }
+  if strides_of(a) is some(strides) and not has_start(a, width) { return is_cut(strides, width) }
   compound_loops(a, width) is some(loops) and is_cut(loops.map(each => each.stride), width)
 }
 
@@ -145,8 +145,11 @@ fn is_in_size(atom: Atom, counter: Atom) -> Bool {
   )
 }
 
+// Whether taking the width's multiples out of the stride would bring in a negative term.
 fn overdraws(width: Poly, stride: Poly) -> Bool {
-  width is :nested(_) and terms.terms(terms.long_division(stride, width).rest).any(is_negated)
+  if terms.terms(width).size < 2 { return false }
+  split = terms.long_division(stride, width)
+  (terms.terms(split.quotient) + terms.terms(split.rest)).any(is_negated)
 }
 
 fn is_compound(stride: Poly) -> Bool {

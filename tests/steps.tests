@@ -77,6 +77,10 @@ fn random_values(edit rng: random.Rng, loops: [Expr]) -> Values {
   values
 }
 
+fn joined_loops(sizes: [Expr]) -> Expr {
+  join(List.filled_by(sizes.size, axis => index("i{axis}", sizes[axis])), sizes)
+}
+
 // Takes `at` as a shape of the same sizes, and reorders its axes.
 fn reshuffled(edit rng: random.Rng, at: Expr, sizes: [Expr]) -> Expr {
   shape = reordered(sizes, random_order(edit rng, sizes.size))
@@ -96,8 +100,7 @@ test "no step leaves the array when loops of any sizes are reordered" {
   var rng = random.new(61)
   for round in 0..500 {
     loops = random_shape(edit rng, sizes, 2 + round % 3)
-    at = join(List.filled_by(loops.size, axis => index("i{axis}", loops[axis])), loops)
-    offset = reshuffled(edit rng, at, loops)
+    offset = reshuffled(edit rng, joined_loops(loops), loops)
     check_steps(edit rng, offset, loops)
   }
 }
@@ -136,4 +139,17 @@ test "no step leaves an array that's reordered three times" {
   twice = turned(once, reordered(first, orders[each(0..6)]), orders[each(0..6)])
   assignments = List.filled_by(72, i => Map<Text, Int>.of_pairs([("i0", i)]))
   expect leaving(turned(twice, sizes_of("3; 4; 6"), [2, 0, 1]), product(first), assignments) == none
+}
+
+test "no step is negative when a width that's a sum shares an unknown with a loop's stride" {
+  (sizes, shape, order): (Str, Str, List<Int>) = each(
+    ("W + 2; 3; H*W; W", "H*W; W; 3; W + 2", [3, 2, 0, 1]),
+    ("W + 2; H*W; H; (H + 7) // 8", "H*W; (H + 7) // 8; W + 2; H", [3, 1, 0, 2]),
+  )
+
+  loops = sizes_of(sizes)
+  parts = split(joined_loops(loops), sizes_of(shape))
+  offset = join(reordered(parts, order), reordered(sizes_of(shape), order), :strided)
+  var rng = random.new(63)
+  check_steps(edit rng, offset, loops)
 }
