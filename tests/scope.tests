@@ -1,5 +1,5 @@
 // Lets a test write its declarations and expressions as text.
-import symsize { Answer, Expr, Relation, index, unknown }
+import symsize { Answer, Expr, Relation, index, unknown, unknown_between }
 import ./formulas { build, parse }
 
 // The names that a test has declared so far.
@@ -13,6 +13,10 @@ pub fn Scope.expr(self, text: Str) -> Expr { build(parse(text), @names) }
 
 pub fn Scope.unknown(edit self, name: Str, low: Int, high: Int, step: Int = 1) {
   @names[name] = unknown(name, low, high, step)
+}
+
+pub fn Scope.between(edit self, name: Str, low: Str, high: Str, step: Int = 1) {
+  @names[name] = unknown_between(name, @expr(low), @expr(high), step)
 }
 
 pub fn Scope.index(edit self, name: Str, size: Str) { @names[name] = index(name, @expr(size)) }
