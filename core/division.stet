@@ -17,6 +17,9 @@ import ./weight { weight }
 // Some rules hand on a smaller division. One that's this many rules deep is left as it is.
 const max_rule_depth = 32
 
+// A product of k factors has 2^k divisors, so only this many are searched for smaller ones.
+const max_factorings = 64
+
 type Depth = Int where 0 <= it <= max_rule_depth
 
 // A depth at which rules are still tried.
@@ -184,6 +187,43 @@ pub fn reduced(division: Division) -> (Poly, Parts)? {
   split = take_out_multiples(a, b)
   if split.quotient == zero { return none }
   (split.quotient, try divide(split.rest, b))
+}
+
+// Whether `a // b` is found to be 0 by counting rows, for some width that's a factor of `b`. The
+// prover can show that `i // w` is below `h`, and still miss that `i` is below `h*w`.
+pub fn fits_in_rows(a: Poly, b: Poly) -> Bool {
+  claim every values: Values {
+    if result and a.allows(values) and b.allows(values) and b.at(values) > 0 {
+      a.at(values).floor_div(b.at(values)) == 0
+    }
+  }
+
+  for width in factors_of(b) {
+    if not prover.is_positive(width) { continue }
+    most = terms.exact_quotient(b, width) else continue
+    row = divide_by_positive(a, width, 0).quotient
+    for height in factors_of(most) {
+      if terms.is_multiple(most, height) and by_range(row, height)?.quotient == zero { return true }
+    }
+  }
+
+  false
+}
+
+// The polynomial, and what's left of it once some of its factors are taken out.
+fn factors_of(product: Poly) -> List<Poly> {
+  claim every factor in result { terms.is_made_from(factor, product) }
+
+  var found: List<Poly> = [product]
+  for at in 0..max_factorings {
+    whole = found.get(at) else break
+    steps = terms.atoms(whole).map(atom => Poly.of_int(atom.step()))
+    for factor in likely_factors(zero, whole) + steps {
+      if terms.exact_quotient(whole, factor) is some(rest) { found.push_unique(rest) }
+    }
+  }
+
+  found
 }
 
 // Turns the parts of what was left over into those of the whole dividend.

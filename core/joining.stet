@@ -5,7 +5,7 @@
 // changes. But an index's axes have to stay apart in any order but their own: see `may_trade`.
 import ./atom { Atom, Division, Values, explain_division }
 import ./axes
-import ./division { divide, parts_of, reduced }
+import ./division { divide, fits_in_rows, parts_of, reduced }
 import ./floors
 import ./poly { Poly, one, zero }
 import ./terms { Split }
@@ -108,6 +108,7 @@ fn Sum.lightened(self, levels: Size) -> Poly? {
 
   @with_best_of(@quotient_offers() + @remainder_offers() + @digit_offers(levels))
     else @with_best_of(@reducing_offers())
+    else @with_best_of(@quotients.filter_map(use => @without_empty_quotient(use)))
 }
 
 fn Sum.with_best_of(self, offers: [Poly]) -> Poly? {
@@ -309,6 +310,22 @@ fn Sum.without_quotient(self, use: Use) -> Poly? {
   remainder = parts_of(division).remainder
   if not @may_trade(use, :quotient(division), times, remainder) { return none }
   trade(times, from, division.dividend.sub(remainder))
+}
+
+// `b*(a // b) + a` is what's left of a join if the rows were found to hold all of `a`, though
+// `a // b` wasn't found to be 0. That's slow to look for, so it's only done here.
+fn Sum.without_empty_quotient(self, use: Use) -> Poly? {
+  claim every values: Values {
+    if use.allows(values) and result is some(offer) { offer.gives(values, 0) }
+  }
+
+  division = use.division
+  if not division.is_of_index() { return none }
+  if division.quotient.samples.any(sample => sample is some(n) and n.sign() != 0) { return none }
+  times = try terms.exact_quotient(use.times, division.divisor)
+  if not @has(times.mul(division.dividend), use) { return none }
+  if not fits_in_rows(division.dividend, division.divisor) { return none }
+  trade(use.times, Poly.of_atom(:quotient(division)), zero)
 }
 
 // `a // b - c*(a // (b*c))` is `(a // b) % c`.
