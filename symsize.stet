@@ -175,6 +175,7 @@ fn unconditional(take poly: Poly) -> Expr { Expr { poly, conditions: [] } }
 
 // What's built from two expressions keeps the conditions of both, even if one of them cancels.
 fn built_from(a: Expr, b: Expr, take poly: Poly) -> Expr {
+  if a.conditions.is_empty() and b.conditions.is_empty() { return unconditional(poly) }
   Expr { poly, conditions: strictest(copy a.conditions + b.conditions) }
 }
 

@@ -109,7 +109,7 @@ fn compound_loops(poly: Poly, width: Poly) -> List<Loop>? {
     every each in loops { terms.is_made_from(each.term, poly) }
   }
 
-  if terms.size(poly) < 3 or terms.terms(poly).all(term => terms.size(term) < 2) { return none }
+  if terms.size(poly) < 3 or not terms.has_product(poly) { return none }
   indexes = terms.atoms(poly).filter(has_index)
   if indexes.all(atom => atom.is_division()) { return none }
 

@@ -30,6 +30,7 @@ pub fn products(poly: Poly) -> List<Product> {
     is_made_from(product.times, poly) and is_made_from(product.factor, poly)
   }
 
+  if has_nothing_shared(poly) { return [] }
   sum = IndexedSum.of(poly)
   var found = List<Product>()
   for factor in sum.likely_factors() {
@@ -41,6 +42,14 @@ pub fn products(poly: Poly) -> List<Product> {
   }
 
   found
+}
+
+// Whether it's a sum whose terms have no atom or number in common, as a dot product is.
+fn has_nothing_shared(poly: Poly) -> Bool {
+  poly is :nested(nest)
+    and nest.plus != zero
+    and terms.content(poly) == number.one
+    and not terms.repeats_an_atom(poly)
 }
 
 // Some sums that are factors of the polynomial, as `q + 1` is of `3*q + 3` and of `q*q + 2*q + 1`.

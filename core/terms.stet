@@ -120,7 +120,12 @@ fn all_atoms(poly: Poly) -> List<Atom> {
 // Whether any atom would be written twice if the polynomial were multiplied out.
 pub fn repeats_an_atom(poly: Poly) -> Bool {
   var seen = Set<u64>()
-  has_repeat(poly, edit seen)
+  has_product(poly) and has_repeat(poly, edit seen)
+}
+
+// Whether any term has more than one atom.
+pub fn has_product(poly: Poly) -> Bool {
+  poly is :nested(nest) and (nest.times is :nested(_) or has_product(nest.plus))
 }
 
 fn has_repeat(poly: Poly, edit seen: Set<u64>) -> Bool {
