@@ -36,7 +36,7 @@ demo/main.stet is a small code generator that writes C, and leaves out the bound
 | `unknown(name, low, high)` | An unknown between two numbers, including both. |
 | `unknown_between(name, low, high)` | The same, between two expressions. |
 | `index(name, size)` | An unknown that's at least 0 and is below an expression. |
-| `add`, `sub`, `mul`, `neg` | Exact arithmetic, which never overflows. |
+| `add`, `sub`, `mul`, `neg` | Exact arithmetic. It never overflows here, though generated code can. |
 | `floor_div`, `floor_mod` | Division that rounds down, as Python's `//` and `%` do. They fail with `MightBeZero` unless the divisor is proved never to be 0. |
 | `min`, `max` | The smaller or the larger of two expressions. |
 | `x.clamp(low, high)` | `min(max(x, low), high)`, so `high` wins if the ends cross. |
@@ -44,7 +44,7 @@ demo/main.stet is a small code generator that writes C, and leaves out the bound
 | `expr.fix(unknown, n)` | The expression with an Int in that unknown's place, simplified again. |
 | `a.compare(relation, b)` | `:always`, `:never` or `:unknown`, for `:less`, `:at_most`, `:equal`, `:not_equal`, `:at_least` or `:greater`. |
 | `bounds()` | The `low` and the `high` end, as `big.Integer`s. |
-| `evaluate(values)` | The value, given a Map from names to Ints. It fails if a value is missing or doesn't fit its declaration. |
+| `evaluate(values)` | The value, given a Map from names to Ints. It fails if a value is missing, doesn't fit its declaration or breaks a condition that `fix` left. |
 | `"{expr}"` | Compact text, in Python's notation. |
 | `node()` | The last operation and its operands, for writing code in another notation. |
 
@@ -73,7 +73,7 @@ fn main() {
 
 - The fixed unknown is gone from the result's text and nodes, and `evaluate` doesn't ask for it.
 - An unknown whose bounds use it stays, with the number in its bounds. To build on a result, use that new unknown, as `new_col` is above, since the old one doesn't cancel it. `fix` goes by name, so it takes either.
-- Sizes can be fixed in any order. But if an unknown's bounds use another, as `col`'s use `W`, it's best to fix that other first. Fixing `col` to 5 in `x // (W - col)` is refused, since `W - 5` might be zero.
+- Sizes can be fixed in any order. But if an unknown's bounds use another, as `col`'s use `W`, it's best to fix that other first. Fixing `col` to 5 in `x // (W - col)` is refused, since `W - 5` might be zero. So is fixing a tile's index before the array's size, if you divide by the tile's length.
 - The result nearly always has the form that it would have if you'd used the number from the start. It can differ in a tangle of divisions, or if an index is left that can only be 0. So can an unknown whose bounds have one of those, and so can the results of fixing in two orders.
 
 | It fails with | If |
@@ -96,7 +96,7 @@ Take a shape of any number of axes, whose sizes are numbers, unknowns or express
 - `compare` says that it's always at least 0 and below the array's size. With numeric sizes, its bounds are the index's.
 - No step of its text or of its nodes that uses the index is below 0 or above the array's size. A size's own steps, such as `H + 7` or `-H`, can be.
 
-You can use such an offset as the index of another shape of the same size, or start from an index that has a known divisor. It's still given back, and no step leaves the array. But where the shape doesn't line up with its axes or its divisor, the parts are tangles of divisions, for which "What to expect" gives the limit. NOTES.md lists the rare shapes that are known to break these promises.
+You can use such an offset as the index of another shape of the same size, or start from an index that has a known divisor. No step leaves the array then either, and it's nearly always given back in the same form. But where the shape doesn't line up with its axes or its divisor, the parts are tangles of divisions, for which "What to expect" gives the limit. NOTES.md lists the rare shapes that are known to break these promises.
 
 ## Putting an array inside a larger one
 Take such a shape and index, and split the index. Give each axis a padded size: the size itself, the size plus a number or an unknown that's never negative, or the size rounded up to a multiple of a number. Add a start to each part, which is 0 or is at most the number that was added to its axis. Put the axes in any order, their own included, and join them by the padded sizes. That offset keeps its axes too, as in `4097*(i // 4096) + i % 4096`:
@@ -124,28 +124,31 @@ Take a shape of up to four axes, whose sizes are positive numbers or unknowns. A
 Join the positions by the shape. `compare` says that the offset is always at least 0 and below the array's size, and splitting it gives the positions back. They keep their form, unless some index can only be 0. NOTES.md lists the exceptions.
 
 ## What to expect
-- **An index is given back in the same form if it's a declared unknown, or the offset of a reordered array.** Any other tangle of divisions, such as `(2*x + (2*x) // 3) % 8`, comes back with the same value, but perhaps in another form.
-- **C's `/` and `%` round toward 0.** Use them only where `compare` says that neither operand is negative, as the demo does. Simplifying can regroup an expression, so if your target's integers can overflow, check each node's `bounds()` too.
+- **An index is given back in the same form if it's a declared unknown,** and nearly always if it's the offset of a reordered array. Any other tangle of divisions, such as `(2*x + (2*x) // 3) % 8`, comes back with the same value, but perhaps in another form.
+- **C's `/` and `%` round toward 0.** Use them only where `compare` says that neither operand is negative, as the demo does.
+- **Simplifying can undo your care about overflow.** `lo + (hi - lo) // 2` becomes `(hi + lo) // 2`, which can overflow where the first doesn't. So can `(n + 31) // 32`, from `(n - 1) // 32 + 1`, and `(a*b) % m`, from `((a % m)*(b % m)) % m`. You can't get back the form that you wrote. If your target's integers can overflow, check each node's `bounds()`, which the demo doesn't do.
 - **A node's name may need parentheses.** `:unknown(name)` holds the name as you gave it, such as `end - start`. That node's own text, `"{expr}"`, has them where they're needed, so the demo writes that.
 - **An expression has to fit on the stack.** Calls recurse once for each term of a sum and each level of nesting. The tests go to 1,000 of each. Python itself refuses text whose parentheses are more than 200 deep.
 - **Some true things aren't found.** Each search for a proof gives up after about 200 steps. A comparison then tries up to 64 more, on the axes of an offset and the operands of a min or max. After that it says `:unknown`. A bound can also be wider than it could be, and a safe division can be refused.
 - **Equal expressions don't always have one form.** `==` compares forms, and `compare(:equal, …)` looks further.
 - **Products of sums are kept multiplied out,** and are factored again for printing. So a product of k different sums takes about 2^k terms, and a division that's multiplied by a sum may be printed more than once.
-- **Printing a sum, or walking its nodes, takes four times as long for twice the terms.** For 1,000 terms, that's 0.2 s if they're unknowns times numbers, 0.4 s for a dot product, and several seconds for products of sums.
-- **Text can be far longer than the formula.** Its length, and the time to print it, double with each transpose in a chain that cuts across the axes of the one before. So does the time to compare two copies of such a chain that were built or fixed separately. Evaluating one stays quick.
-- **Long tangles are slow to build.** Forty transposes of a 7 × 143 matrix take a millisecond. But if the sides share a factor, as in 4 × 6, each transpose can double the time, and 16 take a second or two. Fixing a chain's sizes to such numbers is as slow. Six reshapes across four axes of unknown size can take a second or two, and each one after those can take several seconds. A sum of 300 divisions takes a second, and one of 1,000 takes half a minute. A chain of 1,000 clamps takes under a tenth of a second, but the min of 200 unknowns takes four seconds.
+- **Printing a sum, or walking its nodes, takes four times as long for twice the terms.** For 1,000 terms, that's 0.2 s if they're unknowns times numbers, 0.4 s for a dot product, and up to 10 s for products of sums. A sum of quotients takes eight times as long, as building it does, and 250 take a second or two.
+- **Text can be far longer than the formula.** Its length, and the time to print it, double with each transpose in a chain that cuts across the axes of the one before. So does the time to compare two copies of such a chain that were built or fixed separately, which is 2 s for 24 transposes. Evaluating one stays quick.
+- **Long tangles are slow to build.** Forty transposes of a 7 × 143 matrix take a millisecond. But if the sides share a factor, as 4 × 6, 1080 × 1920 and unknown multiples of 8 do, each transpose can double the time, and 16 take a second or two. Fixing a chain's sizes to such numbers is as slow. Six reshapes across four axes of unknown size can take a second or two, and each one after those can take several seconds. A sum of 300 divisions takes a second, and one of 1,000 takes half a minute. A chain of 1,000 clamps takes under a tenth of a second, but the min of 200 unknowns takes four seconds. A chain of blends, each `(x*(255 - a) + c*a) // 255`, takes 11 s for 18 layers and over a minute for 28.
+- **Bounds can be slow too.** For a chain of tilings with borders, each `((x + T - 1) // T)*(T + 2*h)`, `bounds()` takes 0.4 s at 8 stages and over a minute at 14.
 
 Splitting and joining an index with a symbolic width takes about 7 µs. test/scale.stet times that, and some much larger expressions.
 
 ## What's proved
-These hold for every allowed assignment, including negative ones.
+What's said of values holds for every allowed assignment, including negative ones.
 - Each operation's result has the value that plain arithmetic gives. So a whole formula keeps its value, however it's simplified and however its unknowns are declared (proved.stet).
 - A division that's accepted never has a divisor of 0.
 - When a comparison says `:always` or `:never`, that's true.
 - An expression stays within its `bounds()`.
 - A declaration allows just the values that it describes, and is only refused if there are none.
-- `evaluate` returns the expression's value. It fails just when a value that it needs is missing or doesn't fit its declaration. Which unknown it names is only tested.
+- `evaluate` returns the expression's value. It fails just when a value that it needs is missing, doesn't fit its declaration or breaks a condition. Which unknown it names is only tested.
 - A fixed expression has the value that the original has with that number, and doesn't need the fixed unknown's value. `fix` only fails with `DoesNotFit` or `EmptyRange` if no allowed assignment has that number.
+- If values put a fixed number outside the bounds of an unknown that was still in the expression, `evaluate` refuses them. It does so after any later fixes too, and for whatever is built on the result. That's proved where the unknowns in those bounds fit their own declarations.
 - A `node()` computes the expression that it came from.
 - An expression's text computes it in Python, with numbers of any size, if every name is plain. A plain name has only letters, digits, `_`, `.` and square brackets, and doesn't start with a digit. The proof takes each name for a variable, so avoid `min`, `max` and Python's keywords, such as `in` and `lambda`.
 - Every call ends. Nothing is proved about how soon.
@@ -167,8 +170,9 @@ These hold for every allowed assignment, including negative ones.
   | Splits and joins that come back in the same form | all but 6 in 60,000 |
 
   Five of those 6 are among the 20,000 sums whose parts all come from one index. The same file holds the length of the text, and tests/text.tests checks that a chain of scalings and divisions writes its input once.
-- That a joined index comes back as the index itself, and all that's said above about reordering axes and padding them, apart from the values. The tests draw shapes of up to 6 axes, or up to 5 if the sizes are expressions, and pad up to 4. Where `compare` can't place a step of a tangle below the array's size, they try values.
+- That a joined index comes back as the index itself, and all that's said above about reordering axes and padding them, apart from the values. The tests draw shapes of up to 6 axes, or up to 5 if the sizes are expressions, and pad up to 4. Where `compare` can't place a step of a tangle below the array's size, they try values. tests/steps.tests works out the steps of reordered loops, and of offsets that are reordered again.
 - The forms, bounds and answers that are promised for mins, maxes and clamps, and all that's said about staying inside an array. An `:always` there is proved to be true, but getting one is only tested, on drawn formulas and positions.
 - The forms that `fix` gives, that an unknown which stays is the one you'd have declared, and that a number which doesn't fit, or an expression which isn't an unknown, is refused. tests/by_hand.tests compares 6,000 drawn offsets with ones that had their numbers from the start. Apart from those with an index that can only be 0, one has another form.
+- That `fix` itself refuses a broken condition, that a number which always fits leaves none, and that an unknown which stays is still checked. tests/conditions.tests fixes drawn numbers in drawn orders, whether or not they fit.
 - That the text computes the expression if a name is a piece of code, such as `end - start`, and that Python's rules are as the proof states them, in core/python.stet. test/read_by_python.py has the real Python read the text of over 3,000 formulas.
 - That a walk down an expression's nodes ends. Each call of `node()` does, but its operands aren't proved to be simpler. Printing doesn't rely on that.
