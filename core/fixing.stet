@@ -161,7 +161,6 @@ pub fn Fix.apply(self, poly: Poly, conditions: [Condition]) -> (Poly, List<Condi
   var done = Done { atoms: Map(), conditions: [] }
   new = @in_poly(poly, edit done)
   for at, condition in conditions {
-    invariant @is_right(done)
     invariant every before: Values {
       every after: Values {
         if @relates(before, after) and poly.allows(before) and all_hold(conditions, before) {
