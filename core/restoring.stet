@@ -50,7 +50,8 @@ pub fn absorb(poly: Poly, division: Frozen<Division>) -> (Grouping, Operands)? {
     if division.is_of_index() and axes.is_axis(term) { continue }
 
     // So would a loop that's been put above the remainder's axis.
-    if column_strides.any(stride => terms.is_multiple(times.mul(term), stride)) { continue }
+    is_above = column_strides.any(stride => terms.is_multiple(times.mul(term), stride))
+    if is_above and terms.atoms(term).any(axes.has_index) { continue }
     is_shorter = weight(a.add(b.mul(term))).is_below(weight(a).add(weight(term)))
     if is_shorter and weight(poly.sub(times.mul(term))).is_below(weight(poly)) {
       absorbed = absorbed.add(term)

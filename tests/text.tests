@@ -61,6 +61,7 @@ test "a division that was already short is printed as it was written" {
     "lane - (x + 5) // 2",
     "x // 4 + 1",
     "-((x - 1) // 4)",
+    "((x - 1) // 4)*w + (i % 4)*w",
   )
   expect simplified(text) == text
 }
