@@ -1,6 +1,8 @@
 // A fixed number has to fit bounds that may not be known until later.
 import random
-import symsize { BadValue, DoesNotFit, EmptyRange, Expr, Values, constant, index, unknown_between }
+import symsize {
+  BadValue, DoesNotFit, EmptyRange, Expr, MightBeZero, Values, constant, index, unknown_between,
+}
 import ./formulas { build, parse, plain_value, random_formula, with_extremes }
 import ./helpers { value_of }
 import ./scope { Scope }
@@ -58,6 +60,48 @@ test "a width has to have room for the column that was fixed, even if it isn't i
 test "a number that always fits leaves no condition" {
   first = tiled().fix("col % W", "col", 0)
   expect first == constant(0) and value_of(first, []) == 0
+}
+
+test "a sum keeps the stricter of two conditions on one bound, and a refusal names that" {
+  var scope = tiled()
+  scope.index("k", "W")
+  (a, b, width) = (scope.fix("col", "col", 5), scope.fix("k", "k", 9), scope.expr("W"))
+  sum = a.add(b)
+  expect "{sum}" == "14" and sum == b.add(a)
+  expect sum != constant(14) and sum.compare(:equal, constant(14)) == :always
+  expect sum.fix(width, each(3, 9)) fails DoesNotFit { name: "k", number: 9 }
+  expect sum.fix(width, 10) == constant(14)
+}
+
+test "a node's operands have no conditions" {
+  scope = tiled()
+  offset = scope.fix("row*W + col", "col", 5)
+  values: List<(Text, Int)> = [("H", 4), ("W", 3), ("row", 2)]
+  expect value_of(offset, values) fails BadValue.not_allowed("col")
+
+  :binary(:add, left, right) = offset.node() else panic("{offset} isn't a sum")
+  expect left == scope.expr("row*W") and right == constant(5)
+  expect value_of(left, values) == 6
+}
+
+test "a divisor that's only in a condition can't be left to be zero" {
+  var scope = Scope()
+  scope.between("K", "1", "H")
+  scope.index("j", "N // (H - K + 1) + 1")
+  (two, k, n) = (scope.fix("j", "j", 2), scope.expr("K"), scope.expr("N"))
+  expect (two.fix(k, 3) catch MightBeZero(e) { e.divisor }) == scope.expr("H - 2")
+
+  sized = two.fix(scope.expr("H"), 10).fix(k, 3)
+  expect sized.fix(n, 15) fails DoesNotFit { name: "j", number: 2 }
+  expect sized.fix(n, 16) == constant(2)
+}
+
+test "a tile that had cancelled is only checked against the declaration that's passed" {
+  scope = tiled()
+  (t, length) = (scope.expr("t"), scope.fix("n", "N", 128))
+  expect length == constant(32) and length.fix(t, 7) == constant(32)
+  expect length.fix(t, 128) fails DoesNotFit { name: "t", number: 128 }
+  expect scope.fix("n", "t", 7).fix(scope.expr("N"), 128) fails DoesNotFit { name: "t", number: 7 }
 }
 
 // An unknown whose bounds are formulas, and the numbers that are tried for it.

@@ -1,4 +1,5 @@
-import ./helpers { expr, simplified }
+import ./helpers { bounds_of, expr, simplified, value_of }
+import ./scope { Scope }
 
 test "numbers are divided as Python divides them" {
   expect simplified("-7 // 2") == "-4"
@@ -94,4 +95,21 @@ test "a division stays in a dividend unless all of it comes out, but its multipl
 test "a loop whose stride is a sum comes out of a dividend whole or not at all" {
   expect simplified("(row*(w + 2) + col) // 2") == "(row*(w + 2) + col) // 2"
   expect expr("(row*(2*w + 2) + col) // 2") == expr("row*(w + 1) + col // 2")
+}
+
+test "a width that's a sum isn't taken out of a loop whose stride is only part of it" {
+  var scope = Scope()
+  scope.index("row", "H")
+  scope.index("col", "W")
+  column = scope.expr("(row*W + col) % (W + 2)")
+  expect "{column}" == "(row*W + col) % (W + 2)"
+  expect value_of(column, [("H", 4), ("W", 3), ("row", 3), ("col", 1)]) == 0
+}
+
+test "an antidiagonal's two axes are merged, and its row keeps its value" {
+  var scope = Scope()
+  scope.index("i", "64")
+  offset = scope.expr("(63 - i)*64 + i")
+  expect "{offset}" == "4032 - 63*i" and bounds_of(offset) == "63 to 4032"
+  expect value_of(offset.floor_div_int(64), [("i", 10)]) == 53
 }

@@ -1,6 +1,6 @@
 import random
 import symsize { MightBeZero, Node, constant, index, unknown, unknown_between }
-import ./helpers { expr, simplified }
+import ./helpers { bounds_of, expr, simplified }
 
 test "terms go from the largest stride to the smallest" {
   expect simplified("-1 + lane + x*4") == "4*x + lane - 1"
@@ -137,4 +137,19 @@ test "a power of a sum is printed in its factors" {
 
 test "a term and a number are taken from a product without parentheses" {
   expect simplified("(w + 1)*(x % 3) - (y + 4)") == "(x % 3)*(w + 1) - y - 4"
+}
+
+test "a formula that looks like loops is printed as loops are" {
+  (low, text) = each((0, "x*(2*y + 1)"), (-9, "2*x*y + x"))
+  (x, y) = (unknown("x", low, 9), unknown("y", low, 9))
+  expect "{x.mul_int(2).mul(y).add(x)}" == text
+}
+
+test "a node's bounds show an overflow that simplifying brought in" {
+  (lo, hi) = (unknown("lo", 0, 2_147_483_647), unknown("hi", 0, 2_147_483_647))
+  middle = lo.add(hi.sub(lo).floor_div_int(2))
+  expect "{middle}" == "(hi + lo) // 2" and bounds_of(middle) == "0 to 2147483647"
+
+  :binary(_, left, _) = middle.node() else panic("{middle} has no operands")
+  expect bounds_of(left) == "0 to 4294967294"
 }
