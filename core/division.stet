@@ -1,8 +1,9 @@
 // Floor division and remainders. Each rule gives both, so the two always fit together, and only
 // what no rule can simplify becomes a new atom.
 import ./atom { Atom, Division, Values, explain_division }
-import ./axes { axes_in, cuts_across, is_in_strides, sole_index_size }
+import ./axes { is_in_strides, sole_index_size }
 import ./bounds { bounds, quick_bounds }
+import ./cutting { cuts_across, offset_within }
 import ./factoring { sums_dividing }
 import ./floors
 import ./number { Number }
@@ -76,7 +77,7 @@ fn divide_by_positive(a: Poly, b: Poly, depth: Depth) -> Parts {
     return Parts { quotient: a, remainder: a }
   }
 
-  offset = axes_in(a, b)
+  offset = offset_within(a, b)
   if cuts_across(b, offset) and terms.exact_quotient(a.sub(offset), b) is some(quotient) {
     whole = by_range(offset, b) else by_padded_rows(offset, b) else divide_rest(offset, b, depth)
     return put_back(Split { quotient, rest: offset }, whole)

@@ -3,11 +3,13 @@
 // Each rule offers something that's always 0, such as `i - w*(i // w) - i % w`, and the offer that
 // makes the sum lightest is added to it. So a rule may guess freely where it applies, and no value
 // changes. But an index's axes have to stay apart in any order but their own: see `may_trade`.
-import ./atom { Atom, Division, Values, explain_division }
+import ./atom { Atom, Division, Unknown, Values, explain_division }
 import ./axes
 import ./division { divide, fits_in_rows, parts_of, reduced }
 import ./floors
+import ./number
 import ./poly { Poly, one, zero }
+import ./samples { sampled_range }
 import ./terms { Split }
 import ./weight { exact_weight, weight }
 
@@ -48,9 +50,22 @@ pub fn left_over(a: Poly, taken: Poly) -> Poly? {
     }
   }
 
-  width = try axes.least_stride(taken)
+  width = try least_stride(taken)
   parts = try divide(a, width)
   if rejoin(parts.quotient).mul(width) == taken { rejoin(parts.remainder) } else { none }
+}
+
+// The stride of one of the polynomial's divisions, if the whole polynomial is a multiple of it.
+fn least_stride(poly: Poly) -> Poly? {
+  claim if result is some(stride) { terms.is_made_from(stride, poly) }
+
+  for atom in terms.atoms(poly) {
+    if not atom.is_division() { continue }
+    stride = terms.cofactor(poly, atom)
+    if terms.is_multiple(poly, stride) { return stride }
+  }
+
+  none
 }
 
 // A division whose quotient or remainder is in a sum, with what multiplies it there.
@@ -241,8 +256,14 @@ fn Sum.rules_out_axes(self, use: Use, part: Atom, other_part: Poly) -> Bool {
   stride = terms.cofactor(@poly, nest.atom)
   stride is :constant(_)
     and not axes.lines_up(stride, use.times)
-    and not axes.clears(stride, part, use.times)
-    and not axes.clears(use.times, nest.atom, stride)
+    and not clears(stride, part, use.times)
+    and not clears(use.times, nest.atom, stride)
+}
+
+// Whether a numeric pitch has room for every place on this axis, with that stride.
+fn clears(pitch: Poly, axis: Atom, stride: Poly) -> Bool {
+  (:constant(room), :constant(step)) = (pitch, stride) else return false
+  step.sign() > 0 and not room.is_below(step.mul(axis.summary().range.high.add(number.one)))
 }
 
 // Whether the piece's highest atom, and each of its axes, is multiplied by just as much in the sum.
@@ -391,7 +412,17 @@ fn join_digits(low: Use, high: Use, levels: Size) -> Poly? {
 // Whether `upper` is an offset, and `joined` would be the first of the three to leave its array.
 // The digits weren't split from that, so they're axes that have only come together by chance.
 fn leaves_array(joined: Poly, lower: Poly, upper: Poly) -> Bool {
-  index = axes.index_of_offset(upper) else return false
-  axes.is_seen_past(joined, index)
-    and not [lower, upper].any(each => axes.is_seen_past(each, index))
+  index = index_of_offset(upper) else return false
+  is_seen_past(joined, index) and not [lower, upper].any(each => is_seen_past(each, index))
+}
+
+// The index that the polynomial is an offset of, if it has several axes.
+fn index_of_offset(poly: Poly) -> Frozen<Unknown>? {
+  :nested(nest) = poly else return none
+  if (try axes.strides_of(poly)).size > 1 { axes.index_in(nest.atom) } else { none }
+}
+
+// Whether the polynomial is past the end of the index's array in any sample.
+fn is_seen_past(poly: Poly, index: Frozen<Unknown>) -> Bool {
+  sampled_range(index.declared.high.sub(poly)) is some(room) and room.low.sign() < 0
 }

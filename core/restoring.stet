@@ -1,7 +1,8 @@
 // Simplifying takes multiples out of a dividend and cancels factors, which lets more cancel later
 // but can read badly. This puts them back for printing, where that's shorter.
 import ./atom { Atom, Division, Values, explain_division }
-import ./axes { cuts_across, is_in_strides }
+import ./axes { is_in_strides }
+import ./cutting { cuts_across }
 import ./factoring { Grouping }
 import ./floors
 import ./number { Number }
@@ -41,16 +42,16 @@ pub fn absorb(poly: Poly, division: Frozen<Division>) -> (Grouping, Operands)? {
 
   // In a power such as `(q - 1)*(q - 1)`, the terms beside the quotient don't belong to one factor.
   if terms.cofactor(times, :quotient(division)) != zero { return none }
-  column_strides = axes.column_strides(poly, b)
+  strides = column_strides(poly, b)
   var absorbed = zero
   for term in terms.terms(terms.long_division(poly, times).quotient) {
     invariant terms.is_made_from(absorbed, poly)
 
     // Another axis would be multiplied by the divisor in there, and could outgrow its array.
-    if division.is_of_index() and axes.is_axis(term) { continue }
+    if division.is_of_index() and is_axis(term) { continue }
 
     // So would a loop that's been put above the remainder's axis.
-    is_above = column_strides.any(stride => terms.is_multiple(times.mul(term), stride))
+    is_above = strides.any(stride => terms.is_multiple(times.mul(term), stride))
     if is_above and terms.atoms(term).any(axes.has_index) { continue }
     is_shorter = weight(a.add(b.mul(term))).is_below(weight(a).add(weight(term)))
     if is_shorter and weight(poly.sub(times.mul(term))).is_below(weight(poly)) {
@@ -75,6 +76,17 @@ pub fn absorb(poly: Poly, division: Frozen<Division>) -> (Grouping, Operands)? {
   }
 
   (Grouping { times, factor, rest }, operands)
+}
+
+// Whether the term is an index's axis times its stride.
+fn is_axis(term: Poly) -> Bool { term is :nested(_) and axes.strides_of(term) is not none }
+
+// The strides of the polynomial's remainders by this width, apart from those that are numbers.
+fn column_strides(poly: Poly, width: Poly) -> List<Poly> {
+  terms.atoms(poly)
+    .filter(atom => atom is :remainder(column) and column.is_of_index() and column.divisor == width)
+    .map(atom => terms.cofactor(poly, atom))
+    .filter(stride => stride is :nested(_))
 }
 
 // The least number that the dividend has to be multiplied by for the atom to be a whole unknown.
