@@ -10,7 +10,6 @@ must only panic explicitly
 
 import big
 import ./core/atom { Declaration }
-import ./core/axes
 import ./core/bounds { bounds }
 import ./core/conditions { Condition, all_hold, none_is_broken, strictest }
 import ./core/division
@@ -19,6 +18,7 @@ import ./core/extremes { extreme, with_start_inside }
 import ./core/fixing { Fix }
 import ./core/floors
 import ./core/joining { left_over, rejoin }
+import ./core/offsets
 import ./core/ordering { is_nonnegative, is_nonzero }
 import ./core/outline { outline }
 import ./core/poly { Poly, nested, zero }
@@ -233,8 +233,8 @@ pub fn Expr.add(self, other: Expr) -> Expr {
     }
   }
 
-  if axes.absorbs(@poly, other.poly) { return built_from(self, other, @poly) }
-  if axes.absorbs(other.poly, @poly) { return built_from(self, other, other.poly) }
+  if offsets.absorbs(@poly, other.poly) { return built_from(self, other, @poly) }
+  if offsets.absorbs(other.poly, @poly) { return built_from(self, other, other.poly) }
   built_from(self, other, with_start_inside(rejoin(@poly.add(other.poly))))
 }
 

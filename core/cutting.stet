@@ -1,9 +1,9 @@
 // Tells when a division would cut across an offset's axes, so that it has to leave the offset
 // whole.
 import ./atom { Declaration }
-import ./axes { Loop, is_negated, likely_loops, lines_up, strides_of }
 import ./interval { interval }
 import ./number
+import ./offsets { Loop, is_negated, likely_loops, lines_up, strides_if_split }
 import ./poly { Poly, nested, one, zero }
 import ./range { Range }
 import ./terms { is_multiple }
@@ -13,7 +13,10 @@ import ./terms { is_multiple }
 // it apart would mix up its axes, and bring in numbers larger than the array.
 pub fn cuts_across(width: Poly, a: Poly) -> Bool {
   if step_of(a, width) is some(step) { return not lines_up(step, width) }
-  if strides_of(a) is some(strides) and not has_start(a, width) { return is_cut(strides, width) }
+  if strides_if_split(a) is some(strides) and not has_start(a, width) {
+    return is_cut(strides, width)
+  }
+
   loops_to_keep_whole(a, width) is some(loops) and is_cut(loops.map(each => each.stride), width)
 }
 

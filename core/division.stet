@@ -1,12 +1,12 @@
 // Floor division and remainders. Each rule gives both, so the two always fit together, and only
 // what no rule can simplify becomes a new atom.
 import ./atom { Atom, Division, Values, explain_division }
-import ./axes { is_in_strides, sole_index_size }
 import ./bounds { bounds, quick_bounds }
 import ./cutting { cuts_across, offset_within }
 import ./factoring { sums_dividing }
 import ./floors
 import ./number { Number }
+import ./offsets { is_in_strides, always_zero_size }
 import ./operands { operands }
 import ./poly { Poly, one, zero }
 import ./prover
@@ -73,7 +73,7 @@ fn divide_by_positive(a: Poly, b: Poly, depth: Depth) -> Parts {
   proved require b.is_always_positive()
   claim result.divides(a, b)
 
-  if sole_index_size(a) is some(size) and terms.is_multiple(size, b) {
+  if always_zero_size(a) is some(size) and terms.is_multiple(size, b) {
     return Parts { quotient: a, remainder: a }
   }
 

@@ -3,11 +3,11 @@
 // Nested mins, or nested maxes, are kept as a chain whose operands are in order, as in
 // `min(min(a, b), c)`. So they have one form however they were grouped.
 import ./atom { Extreme, Pick, Step, Values, comes_before, depth_of }
-import ./axes { index_in }
 import ./bounds { bounds }
 import ./counts { one_more_than }
 import ./joining { is_same, rejoin }
 import ./number
+import ./offsets { index_in }
 import ./operands { always_wins, operands }
 import ./ordering
 import ./poly { Poly, nested, zero }

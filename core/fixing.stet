@@ -1,12 +1,12 @@
 // Puts a number in an unknown's place. Whatever used the unknown is built again, from the inside
 // out, by the rules that built it the first time. Everything else is kept as it is.
 import ./atom { Atom, Declaration, Division, Extreme, Unknown, Values }
-import ./axes { absorbs }
 import ./conditions { Condition, all_hold, none_is_broken, strictest }
 import ./division { Parts, atoms_of, divide }
 import ./extremes { extreme, with_start_inside }
 import ./joining { rejoin }
 import ./limits { slack }
+import ./offsets { absorbs }
 import ./ordering
 import ./poly { Poly }
 import ./terms

@@ -4,10 +4,10 @@
 // makes the sum lightest is added to it. So a rule may guess freely where it applies, and no value
 // changes. But an index's axes have to stay apart in any order but their own: see `may_trade`.
 import ./atom { Atom, Division, Unknown, Values, explain_division }
-import ./axes
 import ./division { divide, fits_in_rows, parts_of, reduced }
 import ./floors
 import ./number
+import ./offsets
 import ./poly { Poly, one, zero }
 import ./samples { sampled_range }
 import ./terms { Split }
@@ -255,7 +255,7 @@ fn Sum.rules_out_axes(self, use: Use, part: Atom, other_part: Poly) -> Bool {
   :nested(nest) = other_part else return false
   stride = terms.cofactor(@poly, nest.atom)
   stride is :constant(_)
-    and not axes.lines_up(stride, use.times)
+    and not offsets.lines_up(stride, use.times)
     and not clears(stride, part, use.times)
     and not clears(use.times, nest.atom, stride)
 }
@@ -271,9 +271,9 @@ fn clears(pitch: Poly, axis: Atom, stride: Poly) -> Bool {
 fn Sum.has(self, piece: Poly, use: Use) -> Bool {
   // An atom in a padded stride can outrank the axis that it multiplies.
   if piece is :nested(top) and top.times is :nested(_) {
-    index = axes.index_in(:quotient(use.division))
-    if index is not none and axes.index_in(top.atom) != index {
-      parts = terms.atoms(piece).filter(atom => axes.index_in(atom) == index)
+    index = offsets.index_in(:quotient(use.division))
+    if index is not none and offsets.index_in(top.atom) != index {
+      parts = terms.atoms(piece).filter(atom => offsets.index_in(atom) == index)
       if not parts.is_empty() {
         return parts.all(part => terms.cofactor(@poly, part) == terms.cofactor(piece, part))
       }
@@ -419,7 +419,7 @@ fn leaves_array(joined: Poly, lower: Poly, upper: Poly) -> Bool {
 // The index that the polynomial is an offset of, if it has several axes.
 fn index_of_offset(poly: Poly) -> Frozen<Unknown>? {
   :nested(nest) = poly else return none
-  if (try axes.strides_of(poly)).size > 1 { axes.index_in(nest.atom) } else { none }
+  if (try offsets.strides_if_split(poly)).size > 1 { offsets.index_in(nest.atom) } else { none }
 }
 
 // Whether the polynomial is past the end of the index's array in any sample.

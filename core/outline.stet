@@ -3,9 +3,10 @@ import ./atom { Atom, Extreme, Pick, Unknown, Values, depth_of, explain_division
 import ./factoring { Grouping, Product, products }
 import ./floors
 import ./number { Number }
-import ./offsets { Axes, has_axis, has_plain_start, is_offset }
+import ./offsets { Axes }
 import ./poly { Poly, one, zero }
 import ./restoring { Operands }
+import ./safe_steps { has_plain_start, is_safe_offset }
 import ./samples { sampled_range }
 import ./terms
 import ./weight { weight }
@@ -54,11 +55,11 @@ pub fn outline(poly: Poly) -> Outline {
   claim result.computes(poly)
 
   shortest = shortest_outline(poly)
-  axes = offsets.axes_of(poly) else return shortest
+  axes = safe_steps.axes_needing_care(poly) else return shortest
   if stays_inside(shortest, axes) { return shortest }
 
   // The start comes first, and then one axis is added at a time, as in `w - 2 + i`.
-  axis = offsets.last_axis(poly, axes) else return shortest
+  axis = safe_steps.last_axis(poly, axes) else return shortest
   (part, stride) = (Poly.of_atom(axis), terms.cofactor(poly, axis))
   last = part.mul(stride)
   if last != poly { return :binary(:add, poly.sub(last), last) }
@@ -74,10 +75,11 @@ fn stays_inside(step: Outline, axes: Axes) -> Bool {
   match step {
     // A sum on the right gets no parentheses, so the text adds its terms to the left one by one.
     :binary(:add, left, right) =>
-      is_offset(left, axes) and is_offset(right, axes) and has_plain_start(right, axes)
-    :binary(:sub, left, right) =>
-      is_offset(left, axes) and is_offset(right.neg(), axes) and not has_axis(right, axes)
-    :binary(:mul, left, right) => is_offset(left, axes) and is_offset(right, axes)
+      is_safe_offset(left, axes) and is_safe_offset(right, axes) and has_plain_start(right, axes)
+    :binary(:sub, left, right) => is_safe_offset(left, axes)
+      and is_safe_offset(right.neg(), axes)
+      and not axes.are_used_in(right)
+    :binary(:mul, left, right) => is_safe_offset(left, axes) and is_safe_offset(right, axes)
     :neg(_) => false
     else => true
   }

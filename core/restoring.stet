@@ -1,11 +1,11 @@
 // Simplifying takes multiples out of a dividend and cancels factors, which lets more cancel later
 // but can read badly. This puts them back for printing, where that's shorter.
 import ./atom { Atom, Division, Values, explain_division }
-import ./axes { is_in_strides }
 import ./cutting { cuts_across }
 import ./factoring { Grouping }
 import ./floors
 import ./number { Number }
+import ./offsets { is_in_strides }
 import ./poly { Poly, zero }
 import ./terms
 import ./weight { weight }
@@ -52,7 +52,7 @@ pub fn absorb(poly: Poly, division: Frozen<Division>) -> (Grouping, Operands)? {
 
     // So would a loop that's been put above the remainder's axis.
     is_above = strides.any(stride => terms.is_multiple(times.mul(term), stride))
-    if is_above and terms.atoms(term).any(axes.has_index) { continue }
+    if is_above and terms.atoms(term).any(offsets.has_index) { continue }
     is_shorter = weight(a.add(b.mul(term))).is_below(weight(a).add(weight(term)))
     if is_shorter and weight(poly.sub(times.mul(term))).is_below(weight(poly)) {
       absorbed = absorbed.add(term)
@@ -79,7 +79,9 @@ pub fn absorb(poly: Poly, division: Frozen<Division>) -> (Grouping, Operands)? {
 }
 
 // Whether the term is an index's axis times its stride.
-fn is_axis(term: Poly) -> Bool { term is :nested(_) and axes.strides_of(term) is not none }
+fn is_axis(term: Poly) -> Bool {
+  term is :nested(_) and offsets.strides_if_split(term) is not none
+}
 
 // The strides of the polynomial's remainders by this width, apart from those that are numbers.
 fn column_strides(poly: Poly, width: Poly) -> List<Poly> {
