@@ -3,6 +3,7 @@ import random
 import symsize { Answer, Expr, MightBeZero, Node, constant, index, unknown }
 import ./formulas { build, declare_unknowns, parse, random_formula, with_extremes }
 import ./helpers { bounds_of, value_of, wide_unknowns }
+import ./inside { is_at_most }
 
 fn expr(text: Str) -> Expr {
   unknowns = Map<Text, Expr>.of_pairs([
@@ -83,8 +84,6 @@ test "mins and maxes that are always equal are known to be" {
   )
   expect expr(a).compare(:equal, expr(b)) == Answer.always
 }
-
-fn is_at_most(a: Expr, b: Expr) -> Bool { a.compare(:at_most, b) == :always }
 
 fn ends(value: Expr) -> (Int, Int) {
   bounds = value.bounds()

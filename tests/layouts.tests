@@ -1,8 +1,8 @@
 // What has to hold of any array inside a larger one, however it's split and joined.
 import random
-import symsize { Expr, Values, constant, index, unknown }
-import ./arrays { Splitting, Way, join, product, reordered, rounded_up, split, steps_of }
-import ./formulas { Formula, parse, plain_value }
+import symsize { Expr, constant, index, unknown }
+import ./arrays { Splitting, Way, join, product, reordered, rounded_up, split }
+import ./inside { Evidence, index_steps_of, step_outside, text_step_outside }
 import ./shapes { random_order, random_shape, some_assignments }
 
 // Where an array lies in a larger one. Only `order` says how the axes are rearranged.
@@ -69,35 +69,14 @@ fn Layout.fault_of_range(self, j: Expr) -> Text? {
   size = product(@padded)
   if j.compare(:at_least, constant(0)) != :always { return "{j} may be negative" }
   if j.compare(:less, size) != :always { return "{j} isn't known to be inside" }
-  for step in steps_of(j).filter(shapes.uses_index) {
-    if step.compare(:at_least, constant(0)) != :always { return "{step} may be negative" }
-    if step.compare(:at_most, size) == :always { continue }
-    if not shapes.has_tangles(@shape) or shapes.is_seen_above(step, size, product(@shape)) {
-      return "{step} may be above the size"
-    }
+  assignments = some_assignments(product(@shape))
+  evidence: Evidence = if shapes.has_tangles(@shape) {
+    :compare_or_values(assignments)
+  } else {
+    :compare
   }
 
-  // Text has steps of its own, since a node `a + (b - c)` is written as `a + b - c`.
-  text = parse("{j}")
-  for values in some_assignments(product(@shape)) {
-    most = size.evaluate(values).to_int() else never
-    if not steps_using_index(text, values).all(n => 0 <= n <= most) {
-      return "the text {j} leaves the array for {values}"
-    }
-  }
-
-  none
-}
-
-pub fn steps_using_index(text: Formula, values: Values) -> List<Int> {
-  match text {
-    :name(name) if name.starts_with("i") => [values[name]]
-    :name(_) | :number(_) => []
-    :apply(_, left, right) => {
-      inner = steps_using_index(left, values) + steps_using_index(right, values)
-      if inner.is_empty() { [] } else { inner + [plain_value(text, values) else never] }
-    }
-  }
+  step_outside(index_steps_of(j), size, evidence) else text_step_outside(j, size, assignments)
 }
 
 fn check_layout(edit rng: random.Rng, i: Expr, shape: [Expr]) {

@@ -2,6 +2,7 @@
 import symsize { Answer, Expr, constant, index, unknown }
 import ./arrays { Splitting, Way, join, product, rounded_up, split, steps_of }
 import ./helpers { bounds_of }
+import ./inside { index_steps_of, step_outside }
 
 // The offset of `i` when rows of this width are `pitch` apart.
 fn pitched(i: Expr, width: Int, pitch: Int) -> Expr {
@@ -10,21 +11,13 @@ fn pitched(i: Expr, width: Int, pitch: Int) -> Expr {
 
 fn value_at(offset: Expr, i: Int) -> Int? { offset.evaluate(Map.of_pairs([("i", i)])).to_int() }
 
-fn expect_steps_within(offset: Expr, most: Int) {
-  for step in steps_of(offset) {
-    bounds = step.bounds()
-    expect bounds.low.to_int() is some(low) and low >= 0
-    expect bounds.high.to_int() is some(high) and high <= most
-  }
-}
-
 test "no step outgrows a matrix whose pitch is one more than its width" {
   i = index("i", constant(4096 * 4096))
   j = pitched(i, 4096, 4097)
   expect "{j}" == "4097*(i // 4096) + i % 4096"
   expect value_at(j, 4096) == 4097
   expect bounds_of(j) == "0 to 16781310"
-  expect_steps_within(j, 16_781_312)
+  expect step_outside(steps_of(j), constant(16_781_312), :bounds) == none
   expect j.floor_mod_int(4097) == i.floor_mod_int(4096)
 }
 
@@ -43,7 +36,7 @@ test "RGB that's stored as RGBA keeps its pixels and its channels" {
   j = join(parts, [constant(1080), constant(1920), constant(4)])
   expect value_at(j, 5) == 6
   expect j.floor_div_int(4) == i.floor_div_int(3) and j.floor_mod_int(4) == i.floor_mod_int(3)
-  expect_steps_within(j, 8_294_400)
+  expect step_outside(steps_of(j), constant(8_294_400), :bounds) == none
 }
 
 test "an image of unknown size is taken out of its border" {
@@ -95,9 +88,7 @@ test "no step outgrows the array when rows of a cropped width start below a bord
   (h, width) = (unknown("H", 1, 4096), unknown("L", 3, 999).sub_int(2))
   j = index("i", h.mul(width)).add(width)
   expect "{j}" == "L - 2 + i"
-  for step in steps_of(j).filter(step => "{step}".contains("i")) {
-    expect ("{step}", step.compare(:at_most, h.add_int(1).mul(width))) == ("{step}", Answer.always)
-  }
+  expect step_outside(index_steps_of(j), h.add_int(1).mul(width)) == none
 }
 
 test "no step of the text is negative when rows are rounded up by negating twice" {
@@ -145,9 +136,7 @@ test "no step outgrows the array when a count of tiles less one may be 0" {
   [a, b, c] = split(index("i", product([q, q, rows])), [q, q, rows], :strided) else never
   padded = [rows.add(unknown("B", 1, 128)), q.add_int(8), q]
   j = join([c, a.add_int(3), b], padded)
-  for step in steps_of(j).filter(step => "{step}".contains("i")) {
-    expect ("{step}", step.compare(:at_most, product(padded))) == ("{step}", Answer.always)
-  }
+  expect step_outside(index_steps_of(j), product(padded)) == none
 }
 
 test "rows join again when their padding is an unknown that's below another" {

@@ -2,6 +2,7 @@
 import symsize { Answer, Expr, constant, index, unknown }
 import ./arrays { Splitting, Way, join, product, reordered, split, steps_of }
 import ./helpers { bounds_of }
+import ./inside { index_steps_of, step_outside }
 
 fn numbers(sizes: [Int]) -> List<Expr> { sizes.map(size => constant(size)) }
 
@@ -63,11 +64,7 @@ test "numeric axes are swapped behind unknown ones, and swapped back" {
 test "no step of a large transpose outgrows the matrix" {
   shape = numbers([4096, 4096])
   (j, _) = swapped(index("i", product(shape)), shape, 0, 1)
-  for step in steps_of(j) {
-    bounds = step.bounds()
-    expect bounds.low.to_int() is some(low) and low >= 0
-    expect bounds.high.to_int() is some(high) and high <= 16_777_216
-  }
+  expect step_outside(steps_of(j), product(shape), :bounds) == none
 }
 
 test "an index that doesn't fit the shape isn't taken to" {
@@ -87,9 +84,7 @@ test "no step outgrows a matrix that's transposed, reshaped and transposed again
   shape = numbers([4096, 4095])
   (j, _) = swapped(index("i", product(shape)), shape, 0, 1)
   (k, _) = swapped(j, shape, 0, 1)
-  for step in steps_of(k) {
-    expect step.bounds().high.to_int() is some(high) and high <= 4096 * 4095
-  }
+  expect step_outside(steps_of(k), product(shape), :bounds) == none
 }
 
 test "an offset that's cut across is printed whole, even if a size has a known divisor" {
@@ -124,9 +119,7 @@ test "an index with a known divisor comes back" {
 test "no step outgrows the array when an index with a known divisor is transposed" {
   shape = numbers([2, 6])
   (j, _) = swapped(index("i", product(shape), multiple_of: 4), shape, 0, 1)
-  for step in steps_of(j) {
-    expect step.bounds().high.to_int() is some(high) and high <= 12
-  }
+  expect step_outside(steps_of(j), product(shape), :bounds) == none
 }
 
 test "multiples of a width come out from beside an offset that it cuts across" {
@@ -208,17 +201,13 @@ test "an axis isn't written inside another's division, where it would outgrow th
     reordered(split(index("i", product(shape)), shape), [3, 0, 1, 2]),
     reordered(shape, [3, 0, 1, 2]),
   )
-  for step in steps_of(j) {
-    expect (step, step.compare(:at_most, product(shape))) == (step, Answer.always)
-  }
+  expect step_outside(steps_of(j), product(shape)) == none
 }
 
 test "no step of the index is negative when a count of tiles is rounded up by negating twice" {
   shape = [unknown("H", 1, 128).neg().floor_div_int(8).neg(), constant(3)]
   (j, _) = swapped(index("i", product(shape)), shape, 0, 1)
-  for step in steps_of(j).filter(step => "{step}".contains("i")) {
-    expect (step, step.compare(:at_least, constant(0))) == (step, Answer.always)
-  }
+  expect step_outside(index_steps_of(j), product(shape)) == none
 }
 
 test "an index that's joined from loops is split by subtracting as it is by remainders" {
@@ -232,9 +221,7 @@ test "no step of the index is negative in a batch of cubes whose side is a convo
   side = unknown("L", 3, 999).sub_int(3).floor_div_int(2).add_int(1)
   shape = [unknown("B", 1, 128), side, side, side]
   (j, _) = swapped(index("i", product(shape)), shape, 1, 3)
-  for step in steps_of(j).filter(step => "{step}".contains("i")) {
-    expect ("{step}", step.compare(:at_least, constant(0))) == ("{step}", Answer.always)
-  }
+  expect step_outside(index_steps_of(j), product(shape)) == none
 }
 
 test "six reshapes of an array of unknown size are built in seconds" {
@@ -267,13 +254,6 @@ test "an offset of a square of tiles comes back when it's reordered again" {
   expect back == j and "{back}".size == 77
 }
 
-fn expect_steps_inside(j: Expr, size: Expr) {
-  for step in steps_of(j).filter(step => "{step}".contains("i")) {
-    expect ("{step}", step.compare(:at_least, constant(0))) == ("{step}", Answer.always)
-    expect ("{step}", step.compare(:at_most, size)) == ("{step}", Answer.always)
-  }
-}
-
 test "no step leaves the array when loops whose sizes are expressions are transposed" {
   (w, quarter) = (unknown("W", 1, 128), unknown("D", 8, 4096, multiple_of: 8).floor_div_int(4))
   loops: List<Expr> = each(
@@ -283,21 +263,20 @@ test "no step leaves the array when loops whose sizes are expressions are transp
 
   flat = join(List.filled_by(loops.size, axis => index("i{axis}", loops[axis])), loops)
   (j, _) = swapped(flat, loops.reversed(), 0, loops.size - 1)
-  expect_steps_inside(j, product(loops))
+  expect step_outside(index_steps_of(j), product(loops)) == none
 }
 
 test "no step outgrows the array when an index's known divisor is one of its strides" {
   shape = numbers([12, 8, 5])
   parts = split(index("i", product(shape), multiple_of: 8), shape, :from_first)
   j = join(reordered(parts, [0, 2, 1]), numbers([12, 5, 8]), :strided)
-  expect_steps_inside(j, product(shape))
+  expect step_outside(index_steps_of(j), product(shape)) == none
 }
 
 test "no step is negative when loops whose sizes have an unknown from 0 are transposed" {
   n = unknown("n", 0, 16)
   loops = [n.add_int(2), n.mul_int(2).add_int(1)]
   flat = join(List.filled_by(2, axis => index("i{axis}", loops[axis])), loops)
-  for step in steps_of(swapped(flat, loops.reversed(), 0, 1).0) {
-    expect ("{step}", step.compare(:at_least, constant(0))) == ("{step}", Answer.always)
-  }
+  (j, _) = swapped(flat, loops.reversed(), 0, 1)
+  expect step_outside(steps_of(j), product(loops)) == none
 }

@@ -2,6 +2,7 @@
 import random
 import symsize { Answer, Expr, Values, constant, index, unknown, unknown_between }
 import ./arrays { Splitting, Way, join, product, reordered, split, steps_of }
+import ./inside { index_steps_of, step_outside }
 
 // What's wrong with the offset of `i` once the shape's axes are in this order, if anything. It's
 // split again in each of the `ways`.
@@ -34,34 +35,16 @@ fn fault_of(
   fills_array = size.node() is :constant(_) and i.bounds() == plain.bounds()
   if fills_array and j.bounds() != i.bounds() { return "{j} has other bounds" }
 
-  // Where `compare` can't place a step of a tangle, values are tried.
-  compound = shape.filter(axis => axis.node() is :binary(..) | :neg(_))
-  for step in steps_of(j) {
-    // A size that's an expression has steps of its own, such as `H + 7`, whatever its array does.
-    if not compound.is_empty() and not uses_index(step) { continue }
-    if step.compare(:at_least, constant(0)) != :always { return "{step} may be negative" }
-    if step.compare(:at_most, size) == :always { continue }
-    if (is_plain and not has_tangles(shape)) or is_seen_above(step, size, size) {
-      return "{step} may be above the size"
-    }
-  }
-
-  none
+  has_compound_size = shape.any(axis => axis.node() is :binary(..) | :neg(_))
+  steps = if has_compound_size { index_steps_of(j) } else { steps_of(j) }
+  if is_plain and not has_tangles(shape) { return step_outside(steps, size) }
+  step_outside(steps, size, :compare_or_values(some_assignments(size)))
 }
 
 // A product of several tangled sizes may be too much for `compare`.
 pub fn has_tangles(shape: [Expr]) -> Bool {
   tangled = (tangled_sizes() + negated_sizes()).filter(size => size.node() is :binary(..) | :neg(_))
   shape.count(size => tangled.has(size)) > 1
-}
-
-pub fn uses_index(expr: Expr) -> Bool {
-  match expr.node() {
-    :constant(_) => false
-    :unknown(name) => name.starts_with("i")
-    :neg(operand) => uses_index(operand)
-    :binary(_, left, right) => uses_index(left) or uses_index(right)
-  }
 }
 
 // Indexes from all over an array of this size, with the least sizes and with some larger ones.
@@ -87,15 +70,6 @@ pub fn some_assignments(size: Expr) -> List<Values> {
   }
 
   all
-}
-
-pub fn is_seen_above(step: Expr, most: Expr, size: Expr) -> Bool {
-  for values in some_assignments(size) {
-    value = step.evaluate(values) catch :not_allowed("i") { continue }
-    if value.compare(most.evaluate(values)) > 0 { return true }
-  }
-
-  false
 }
 
 pub fn random_order(edit rng: random.Rng, rank: Int) -> List<Int> {
@@ -409,9 +383,7 @@ test "an index that's joined from loops has the same axes by subtracting, and st
     order = random_order(edit rng, shape.size)
     j = join(reordered(parts, order), reordered(shape, order))
     expect ("{j}", j.compare(:less, product(shape))) == ("{j}", Answer.always)
-    for step in steps_of(j) {
-      expect ("{step}", step.compare(:at_least, constant(0))) == ("{step}", Answer.always)
-    }
+    expect step_outside(steps_of(j), product(shape)) == none
   }
 }
 
@@ -431,10 +403,7 @@ test "no step leaves the array for an index that's joined from loops of any size
     (parts, order) = (split(i, shape, Splitting.all[round % 5]), random_order(edit rng, shape.size))
     j = join(reordered(parts, order), reordered(shape, order), Way.all[rng.below(2)])
     expect ("{j}", j.compare(:less, product(shape))) == ("{j}", Answer.always)
-    for step in steps_of(j).filter(uses_index) {
-      expect ("{step}", step.compare(:at_least, constant(0))) == ("{step}", Answer.always)
-      expect ("{step}", step.compare(:at_most, product(shape))) == ("{step}", Answer.always)
-    }
+    expect step_outside(index_steps_of(j), product(shape)) == none
   }
 }
 

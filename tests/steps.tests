@@ -1,25 +1,15 @@
 // Works out each step of a reordered offset, as generated code would, to see that none leaves the
-// array. Each index has a name that starts with `i`.
+// array.
 import random
 import symsize { Expr, Values, index }
-import ./arrays { Splitting, Way, join, product, reordered, split, steps_of }
-import ./formulas { parse }
-import ./layouts { steps_using_index }
+import ./arrays { Splitting, Way, join, product, reordered, split }
+import ./inside { index_steps_of, step_outside, text_step_outside }
 import ./scope { Scope }
-import ./shapes { random_order, random_shape, uses_index }
+import ./shapes { random_order, random_shape }
 
-// The first of these assignments for which a step of the text or of the nodes leaves the array.
-fn leaving(offset: Expr, size: Expr, assignments: [Values]) -> Text? {
-  (text, nodes) = (parse("{offset}"), steps_of(offset).filter(uses_index))
-  for values in assignments {
-    steps = steps_using_index(text, values) + nodes.map(node => value_at(node, values))
-    cells = value_at(size, values)
-    if steps.first_where(n => n < 0 or n > cells) is some(step) {
-      return "{offset} has the step {step} in an array of {cells}, for {values}"
-    }
-  }
-
-  none
+fn expect_text_and_nodes_inside(offset: Expr, size: Expr, assignments: List<Values>) {
+  expect text_step_outside(offset, size, assignments) == none
+  expect step_outside(index_steps_of(offset), size, :values(assignments)) == none
 }
 
 fn value_at(expr: Expr, values: Values) -> Int { expr.evaluate(values).to_int() else never }
@@ -35,7 +25,7 @@ test "no step leaves a matrix that's transposed, taken as three axes and reorder
   (n, side, i, answer) = each((2, 2, 15, 23), (3, 512, 100_000_000, 165_402_232))
   values: Values = Map.of_pairs([("N", n), ("H", side), ("W", side), ("i", i)])
   expect value_at(scope.expr("k"), values) == answer
-  expect leaving(scope.expr("k"), scope.expr("N*m"), [values]) == none
+  expect_text_and_nodes_inside(scope.expr("k"), scope.expr("N*m"), [values])
 }
 
 test "no step leaves the array when a loop of size 2*p + 1 is transposed" {
@@ -47,7 +37,7 @@ test "no step leaves the array when a loop of size 2*p + 1 is transposed" {
   offset = scope.expr("(i % H)*(2*p + 1) + i // H")
   values: Values = Map.of_pairs([("H", 100), ("p", 0), ("irow", 99), ("icol", 0)])
   expect value_at(offset, values) == 99
-  expect leaving(offset, scope.expr("H*(2*p + 1)"), [values]) == none
+  expect_text_and_nodes_inside(offset, scope.expr("H*(2*p + 1)"), [values])
 }
 
 fn sizes_of(texts: Str) -> List<Expr> {
@@ -91,7 +81,7 @@ fn reshuffled(edit rng: random.Rng, at: Expr, sizes: [Expr]) -> Expr {
 
 fn check_steps(edit rng: random.Rng, offset: Expr, loops: [Expr]) {
   assignments = List.filled_by(12, _ => random_values(edit rng, loops))
-  expect leaving(offset, product(loops), assignments) == none
+  expect_text_and_nodes_inside(offset, product(loops), assignments)
 }
 
 test "no step leaves the array when loops of any sizes are reordered" {
@@ -138,7 +128,11 @@ test "no step leaves an array that's reordered three times" {
   once = turned(index("i0", product(first)), first, [2, 1, 0])
   twice = turned(once, reordered(first, orders[each(0..6)]), orders[each(0..6)])
   assignments = List.filled_by(72, i => Map<Text, Int>.of_pairs([("i0", i)]))
-  expect leaving(turned(twice, sizes_of("3; 4; 6"), [2, 0, 1]), product(first), assignments) == none
+  expect_text_and_nodes_inside(
+    turned(twice, sizes_of("3; 4; 6"), [2, 0, 1]),
+    product(first),
+    assignments,
+  )
 }
 
 test "no step is negative when a width that's a sum shares an unknown with a loop's stride" {
