@@ -1,6 +1,8 @@
 // Splits and joins an array's flat index, as a user of the package would.
 import symsize { Expr, constant }
 
+pub fn numbers(sizes: [Int]) -> List<Expr> { sizes.map(size => constant(size)) }
+
 pub fn product(sizes: [Expr]) -> Expr {
   var total = constant(1)
   for size in sizes { total = total.mul(size) }

@@ -3,8 +3,8 @@
 import random
 import symsize { EmptyRange, Expr, constant, index }
 import ./arrays { Splitting, Way, join, product, reordered, split, steps_of }
+import ./draws { random_order }
 import ./scope { Scope }
-import ./shapes { random_order }
 
 // An unknown, and the numbers that it may be fixed to.
 data Choice { name: Text, low: Int, high: Int, step: Int = 1, numbers: List<Int> }

@@ -2,8 +2,12 @@
 import random
 import symsize { Expr, constant, index, unknown }
 import ./arrays { Splitting, Way, join, product, reordered, rounded_up, split }
+import ./draws { random_offset, random_order, random_shape }
 import ./inside { Evidence, index_steps_of, step_outside, text_step_outside }
-import ./shapes { random_order, random_shape, some_assignments }
+import ./sizes {
+  extreme_sizes, has_tangles, negated_sizes, numeric_sizes, padded_sizes, some_assignments,
+  tangled_sizes, tile_lengths, tiled_sizes, unknown_sizes,
+}
 
 // Where an array lies in a larger one. Only `order` says how the axes are rearranged.
 data Layout { shape: List<Expr>, padded: List<Expr>, starts: List<Int>, order: List<Int> }
@@ -70,12 +74,7 @@ fn Layout.fault_of_range(self, j: Expr) -> Text? {
   if j.compare(:at_least, constant(0)) != :always { return "{j} may be negative" }
   if j.compare(:less, size) != :always { return "{j} isn't known to be inside" }
   assignments = some_assignments(product(@shape))
-  evidence: Evidence = if shapes.has_tangles(@shape) {
-    :compare_or_values(assignments)
-  } else {
-    :compare
-  }
-
+  evidence: Evidence = if has_tangles(@shape) { :compare_or_values(assignments) } else { :compare }
   step_outside(index_steps_of(j), size, evidence) else text_step_outside(j, size, assignments)
 }
 
@@ -90,11 +89,7 @@ fn check_layout(edit rng: random.Rng, i: Expr, shape: [Expr]) {
 
 test "an array keeps its axes inside any larger one, and its offset stays inside that" {
   set_time_limit(120s)
-  sizes = each(
-    shapes.numeric_sizes(),
-    shapes.unknown_sizes(),
-    shapes.numeric_sizes() + shapes.unknown_sizes(),
-  )
+  sizes = each(numeric_sizes(), unknown_sizes(), numeric_sizes() + unknown_sizes())
   var rng = random.new(17)
   for round in 0..300 {
     shape = random_shape(edit rng, sizes, 1 + round % 4)
@@ -105,12 +100,12 @@ test "an array keeps its axes inside any larger one, and its offset stays inside
 test "sizes that are expressions are padded as any others are" {
   set_time_limit(300s)
   (sizes, rounds) = each(
-    (shapes.tiled_sizes(), 250),
-    (shapes.padded_sizes(), 200),
-    (shapes.tangled_sizes(), 100),
-    (shapes.negated_sizes(), 150),
-    (shapes.extreme_sizes(), 150),
-    (shapes.tile_lengths(), 100),
+    (tiled_sizes(), 250),
+    (padded_sizes(), 200),
+    (tangled_sizes(), 100),
+    (negated_sizes(), 150),
+    (extreme_sizes(), 150),
+    (tile_lengths(), 100),
   )
   var rng = random.new(18)
   for round in 0..rounds {
@@ -121,11 +116,11 @@ test "sizes that are expressions are padded as any others are" {
 
 test "an offset is given back from any larger array" {
   set_time_limit(300s)
-  (sizes, rounds) = each((shapes.numeric_sizes(), 600), (shapes.unknown_sizes(), 100))
+  (sizes, rounds) = each((numeric_sizes(), 600), (unknown_sizes(), 100))
   var rng = random.new(20)
   for round in 0..rounds {
     shape = random_shape(edit rng, sizes, 2 + round % 2)
-    at = shapes.random_offset(edit rng, shape)
+    at = random_offset(edit rng, shape)
     check_layout(edit rng, at, reordered(shape, random_order(edit rng, shape.size)))
   }
 }

@@ -2,8 +2,8 @@
 import random
 import symsize { EmptyRange, Expr, constant, index }
 import ./arrays { Splitting, Way, join, product, split }
+import ./draws { random_shape }
 import ./scope { Scope }
-import ./shapes { random_shape }
 
 test "an index is given back from planes that are each a triangle" {
   var scope = Scope()

@@ -1,16 +1,13 @@
 // What has to hold of any offset that's kept inside its array by tiles, clamps and slices.
 import random
 import symsize { Expr, constant, index, unknown }
-import ./arrays { Splitting, Way, join, product, split }
+import ./arrays { Splitting, Way, join, numbers, product, split }
+import ./draws { one_of }
 import ./formulas { build, declare_unknowns, random_formula, with_extremes }
 import ./helpers { wide_unknowns }
 
 // A place along an axis, and the indexes that were declared for it.
 data Position { at: Expr, indexes: List<Expr>, fault: Text? = none }
-
-fn one_of(edit rng: random.Rng, choices: [Expr]) -> Expr { choices[rng.below(choices.size)] }
-
-fn numbers(all: [Int]) -> List<Expr> { all.map(n => constant(n)) }
 
 // Sizes, tiles and ends are few, so that axes often share them.
 fn sizes() -> List<Expr> {
@@ -74,7 +71,7 @@ fn clamped(edit rng: random.Rng, name: Str, size: Expr) -> Position {
   if rng.below(2) == 0 { (unknowns["c"], unknowns["w"]) = (i, size) }
   tangle = build(formula, unknowns) catch _ { d }
   near = [i.add(d), i.add_int(1), i.sub_int(1), i.mul_int(2).add(d), last.sub(i), i.mul_int(2), d]
-  wanted = one_of(edit rng, near + [tangle, tangle, tangle, tangle.add(i), size.sub(i), size])
+  wanted = one_of(edit rng, near[..] + [tangle, tangle, tangle, tangle.add(i), size.sub(i), size])
   at = one_of(edit rng, [wanted.clamp(constant(0), last), wanted.min(last).max_int(0)])
   Position { at, indexes: [] }
 }

@@ -1,10 +1,8 @@
 // Splits a flat index into its axes, puts them in another order, and joins them.
 import symsize { Answer, Expr, constant, index, unknown }
-import ./arrays { Splitting, Way, join, product, reordered, split, steps_of }
+import ./arrays { Splitting, Way, join, numbers, product, reordered, split, steps_of }
 import ./helpers { bounds_of }
 import ./inside { index_steps_of, step_outside }
-
-fn numbers(sizes: [Int]) -> List<Expr> { sizes.map(size => constant(size)) }
 
 // The offset of `at` once two of the shape's axes have changed places, and the new shape.
 fn swapped(at: Expr, shape: [Expr], a: Int, b: Int) -> (Expr, List<Expr>) {

@@ -3,9 +3,9 @@
 import random
 import symsize { Expr, Values, index }
 import ./arrays { Splitting, Way, join, product, reordered, split }
+import ./draws { random_order, random_shape }
 import ./inside { index_steps_of, step_outside, text_step_outside }
 import ./scope { Scope }
-import ./shapes { random_order, random_shape }
 
 fn expect_text_and_nodes_inside(offset: Expr, size: Expr, assignments: List<Values>) {
   expect text_step_outside(offset, size, assignments) == none
