@@ -1,5 +1,5 @@
 // Splits and joins an array's flat index, as a user of the package would.
-import symsize { Expr, constant }
+import symsize { Expr, constant, index }
 
 pub fn numbers(sizes: [Int]) -> List<Expr> { sizes.map(size => constant(size)) }
 
@@ -14,6 +14,15 @@ pub fn rounded_up(size: Expr, step: Int) -> Expr {
 }
 
 pub fn reordered<T: Copy>(axes: [T], order: [Int]) -> List<T> { order.map(axis => axes[axis]) }
+
+pub const orders_of_three: List<List<Int>> = [
+  [0, 1, 2],
+  [0, 2, 1],
+  [1, 0, 2],
+  [1, 2, 0],
+  [2, 0, 1],
+  [2, 1, 0],
+]
 
 // An array is split from its last axis or from its first, and what's left each time is found as a
 // remainder or by subtracting. Or each axis is worked out alone, by its stride.
@@ -66,6 +75,11 @@ pub fn join(parts: [Expr], shape: [Expr], way: Way = :repeated) -> Expr {
   }
 
   offset
+}
+
+// The offset of nested loops of these sizes, whose counters are `i0`, `i1` and so on.
+pub fn joined_loops(sizes: [Expr]) -> Expr {
+  join(List.filled_by(sizes.size, axis => index("i{axis}", sizes[axis])), sizes)
 }
 
 // Everything that code generated from the expression works out, including the whole.

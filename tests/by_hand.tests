@@ -3,8 +3,8 @@
 import random
 import symsize { EmptyRange, Expr, constant, index }
 import ./arrays { Splitting, Way, join, product, reordered, split, steps_of }
-import ./draws { random_order }
-import ./scope { Scope }
+import ./draws { one_of, random_order }
+import ./scope { Scope, listed }
 
 // An unknown, and the numbers that it may be fixed to.
 data Choice { name: Text, low: Int, high: Int, step: Int = 1, numbers: List<Int> }
@@ -30,16 +30,11 @@ const extremes = "max(H, W); min(H, W); min(W, 8); min(D, 32); min(min(H, W), 16
 // `S` is the axis's own size.
 const paddings = "S; S + 2; S + 8; S + P; (S + 7) // 8*8; -(-S // 4)*4; S + -S % 32"
 
-fn one_of(edit rng: random.Rng, texts: Str) -> Text {
-  all = texts.split_text("; ").list()
-  all[rng.below(all.size)]
-}
-
 // About two thirds of the unknowns, in any order.
 fn random_fixes(edit rng: random.Rng) -> List<(Text, Int)> {
   var fixes = List<(Text, Int)>()
   for Choice { name, numbers, .. } in choices {
-    if rng.below(3) > 0 { fixes.push((name, numbers[rng.below(numbers.size)])) }
+    if rng.below(3) > 0 { fixes.push((name, one_of(edit rng, numbers))) }
   }
 
   rng.shuffle(edit fixes)
@@ -71,7 +66,7 @@ data Array { offset: Expr, parts: List<Expr>, shape: List<Expr> }
 // One seed makes the same choices in any scope.
 fn random_array(seed: u64, kind: Kind, sizes: Str, fixes: [(Text, Int)]) -> Array {
   var rng = random.new(seed), scope = scope_with(fixes)
-  texts = List.filled_by(1 + rng.below(4), _ => one_of(edit rng, sizes))
+  texts = List.filled_by(1 + rng.below(4), _ => one_of(edit rng, listed(sizes)))
   var shape = texts.map(text => scope.expr(text))
   var parts = split(index("i", product(shape)), shape, Splitting.all[rng.below(5)])
   for axis, size in texts {
@@ -79,7 +74,7 @@ fn random_array(seed: u64, kind: Kind, sizes: Str, fixes: [(Text, Int)]) -> Arra
     match kind {
       :reordered => {}
       :padded => {
-        padding = one_of(edit rng, paddings)
+        padding = one_of(edit rng, listed(paddings))
         shape[axis] = scope.expr(padding)
         if padding == "S + 2" or padding == "S + 8" { parts[axis] = parts[axis].add_int(1) }
       }
@@ -98,18 +93,18 @@ fn random_position(edit rng: random.Rng, edit scope: Scope, axis: Int) -> Expr {
   (t, l) = ("t{axis}", "l{axis}")
   match rng.below(3) {
     0 => {
-      scope.define("U", one_of(edit rng, "T; T; 4; 32"))
-      scope.index(t, one_of(edit rng, "(S + U - 1) // U; (S - 1) // U + 1; -(-S // U)"))
-      scope.index(l, one_of(edit rng, "min(U, S - U*{t}); min(U*{t} + U, S) - U*{t}"))
+      scope.define("U", one_of(edit rng, listed("T; T; 4; 32")))
+      scope.index(t, one_of(edit rng, listed("(S + U - 1) // U; (S - 1) // U + 1; -(-S // U)")))
+      scope.index(l, one_of(edit rng, listed("min(U, S - U*{t}); min(U*{t} + U, S) - U*{t}")))
       scope.expr("U*{t} + {l}")
     }
     1 => {
       scope.index(l, "S")
-      scope.define("x", one_of(edit rng, "{l} + d; 2*{l} + d; {l} - 1"))
-      scope.expr(one_of(edit rng, "clamp(x, 0, S - 1); max(min(x, S - 1), 0)"))
+      scope.define("x", one_of(edit rng, listed("{l} + d; 2*{l} + d; {l} - 1")))
+      scope.expr(one_of(edit rng, listed("clamp(x, 0, S - 1); max(min(x, S - 1), 0)")))
     }
     else => {
-      scope.define("s", one_of(edit rng, "1; 2; 3"))
+      scope.define("s", one_of(edit rng, listed("1; 2; 3")))
       scope.index(l, "max((min(b, S) - a + s - 1) // s, 0)")
       scope.expr("a + s*{l}")
     }

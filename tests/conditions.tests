@@ -5,15 +5,12 @@ import symsize {
 }
 import ./formulas { build, parse, plain_value, random_formula, with_extremes }
 import ./helpers { value_of }
-import ./scope { Scope }
+import ./scope { Scope, tiles_of_32 }
 
 fn tiled() -> Scope {
-  var scope = Scope()
+  var scope = tiles_of_32()
   scope.index("row", "H")
   scope.index("col", "W")
-  scope.index("t", "(N + 31) // 32")
-  scope.define("n", "min(32, N - 32*t)")
-  scope.index("l", "n")
   scope
 }
 

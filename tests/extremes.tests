@@ -1,6 +1,6 @@
 // Mins, maxes and clamps.
 import random
-import symsize { Answer, Expr, MightBeZero, Node, constant, index, unknown }
+import symsize { Answer, Expr, MightBeZero, Node, constant, unknown }
 import ./formulas { build, declare_unknowns, parse, random_formula, with_extremes }
 import ./helpers { bounds_of, value_of, wide_unknowns }
 import ./inside { is_at_most }

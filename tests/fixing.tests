@@ -4,7 +4,7 @@ import symsize {
   unknown_between,
 }
 import ./helpers { bounds_of, value_of }
-import ./scope { Scope }
+import ./scope { Scope, tiles_of_32 }
 
 fn image() -> Scope {
   var scope = Scope()
@@ -45,9 +45,7 @@ test "a transpose keeps its axes when its sizes are fixed, in either order" {
 }
 
 test "a tile's length is decided when the array's size or the tile is fixed" {
-  var scope = Scope()
-  scope.index("t", "(N + 31) // 32")
-  scope.define("n", "min(32, N - 32*t)")
+  scope = tiles_of_32()
   expect scope.fix("n", "N", 128) == constant(32)
 
   (n, t) = (scope.fix("n", "N", 100), index("t", constant(4)))

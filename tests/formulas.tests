@@ -2,6 +2,7 @@
 import random
 import scan
 import symsize { Expr, MightBeZero, Relation, Values, constant, index, unknown }
+import ./draws { one_of }
 
 pub type Operator = add | sub | mul | floor_div | floor_mod | min | max
 pub type Formula = number(Int) | name(Text) | apply(Operator, Formula, Formula)
@@ -50,7 +51,7 @@ pub fn random_formula(
     return if rng.below(4) == 0 {
       :number(rng.below(17) - 8)
     } else {
-      :name(pick(edit rng, "x x n m c w"))
+      :name(one_of(edit rng, ["x", "x", "n", "m", "c", "w"]))
     }
   }
 
@@ -74,14 +75,9 @@ pub fn random_scale(edit rng: random.Rng) -> Formula {
   match rng.below(8) {
     0 => :apply(:mul, :name("w"), :number(2 + rng.below(3)))
     1 => :apply(:add, :name("w"), :number(1))
-    2 | 3 => :name(pick(edit rng, "w w w m"))
+    2 | 3 => :name(one_of(edit rng, ["w", "w", "w", "m"]))
     else => :number([2, 2, 3, 4, 4, 6, 8, 12, -2, -4][rng.below(10)])
   }
-}
-
-fn pick(edit rng: random.Rng, names: Str) -> Text {
-  words = names.words().list()
-  words[rng.below(words.size)]
 }
 
 // Returns none if the formula divides by 0.

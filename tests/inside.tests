@@ -1,8 +1,13 @@
-// Checks that no step of an offset leaves its array, which means that each is from 0 to the array's
-// size. A test chooses which steps to look at, and what evidence it accepts.
+// Checks that an offset is inside its array, and that no step of it leaves the array. A step may be
+// from 0 to the array's size. A test chooses which steps to look at, and what evidence it accepts.
 import symsize { Expr, Values, constant }
 import ./arrays { steps_of }
 import ./formulas { Formula, parse, plain_value }
+
+// Whether the offset itself is known to be from 0 to the last place in the array.
+pub fn is_inside(at: Expr, size: Expr) -> Bool {
+  at.compare(:at_least, constant(0)) == :always and at.compare(:less, size) == :always
+}
 
 // The indexes that these tests' offsets are made from have names that start with `i`. Nothing in
 // their sizes does.

@@ -1,7 +1,7 @@
 // Puts an array inside a larger one, and takes it out again.
 import symsize { Answer, Expr, constant, index, unknown }
 import ./arrays { Splitting, Way, join, product, rounded_up, split, steps_of }
-import ./helpers { bounds_of }
+import ./helpers { bounds_of, value_of }
 import ./inside { index_steps_of, step_outside }
 
 // The offset of `i` when rows of this width are `pitch` apart.
@@ -9,13 +9,11 @@ fn pitched(i: Expr, width: Int, pitch: Int) -> Expr {
   i.floor_div_int(width).mul_int(pitch).add(i.floor_mod_int(width))
 }
 
-fn value_at(offset: Expr, i: Int) -> Int? { offset.evaluate(Map.of_pairs([("i", i)])).to_int() }
-
 test "no step outgrows a matrix whose pitch is one more than its width" {
   i = index("i", constant(4096 * 4096))
   j = pitched(i, 4096, 4097)
   expect "{j}" == "4097*(i // 4096) + i % 4096"
-  expect value_at(j, 4096) == 4097
+  expect value_of(j, [("i", 4096)]) == 4097
   expect bounds_of(j) == "0 to 16781310"
   expect step_outside(steps_of(j), constant(16_781_312), :bounds) == none
   expect j.floor_mod_int(4097) == i.floor_mod_int(4096)
@@ -24,7 +22,7 @@ test "no step outgrows a matrix whose pitch is one more than its width" {
 test "an image in longer rows is taken out again" {
   i = index("i", constant(1080 * 1920))
   j = pitched(i, 1920, 2048)
-  expect value_at(j, 1921) == 2049
+  expect value_of(j, [("i", 1921)]) == 2049
   expect j.floor_div_int(2048) == i.floor_div_int(1920)
   expect j.floor_mod_int(2048) == i.floor_mod_int(1920)
   expect j.floor_div_int(2048).mul_int(1920).add(j.floor_mod_int(2048)) == i
@@ -34,7 +32,7 @@ test "RGB that's stored as RGBA keeps its pixels and its channels" {
   i = index("i", constant(1080 * 1920 * 3))
   parts = split(i, [constant(1080), constant(1920), constant(3)])
   j = join(parts, [constant(1080), constant(1920), constant(4)])
-  expect value_at(j, 5) == 6
+  expect value_of(j, [("i", 5)]) == 6
   expect j.floor_div_int(4) == i.floor_div_int(3) and j.floor_mod_int(4) == i.floor_mod_int(3)
   expect step_outside(steps_of(j), constant(8_294_400), :bounds) == none
 }
@@ -44,7 +42,7 @@ test "an image of unknown size is taken out of its border" {
   (i, pitch) = (index("i", h.mul(w)), w.add_int(2))
   (row, column) = (i.floor_div(w).add_int(1), i.floor_mod(w).add_int(1))
   j = row.mul(pitch).add(i.floor_mod(w)).add_int(1)
-  expect j.evaluate(Map.of_pairs([("H", 2), ("W", 3), ("i", 3)])).to_int() == 11
+  expect value_of(j, [("H", 2), ("W", 3), ("i", 3)]) == 11
   expect j.floor_div(pitch) == row and j.floor_mod(pitch) == column
   expect j.floor_div(pitch).sub_int(1).mul(w).add(j.floor_mod(pitch)).sub_int(1) == i
 }
@@ -59,14 +57,16 @@ test "an image that starts part of the way along its rows is known to be inside 
 test "rows that are too short aren't taken to keep their axes" {
   i = index("i", constant(32 * 32))
   j = pitched(i, 32, 31)
-  expect value_at(j.floor_div_int(31), 31) == 1 and value_at(j.floor_mod_int(31), 31) == 0
+  expect value_of(j.floor_div_int(31), [("i", 31)]) == 1
+    and value_of(j.floor_mod_int(31), [("i", 31)]) == 0
   expect j.floor_div_int(31).compare(:equal, i.floor_div_int(32)) == Answer.unknown
 }
 
 test "a start that doesn't fit isn't taken to" {
   j = pitched(index("i", constant(32 * 32)), 32, 33).add_int(2)
-  expect value_at(j.floor_div_int(33), 31) == 1 and value_at(j.floor_mod_int(33), 31) == 0
-  expect value_at(j, 1023) == 1056
+  expect value_of(j.floor_div_int(33), [("i", 31)]) == 1
+    and value_of(j.floor_mod_int(33), [("i", 31)]) == 0
+  expect value_of(j, [("i", 1023)]) == 1056
   expect j.compare(:less, constant(1056)) == Answer.unknown
 }
 

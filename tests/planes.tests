@@ -53,7 +53,7 @@ test "any declared index is given back from planes of any shape" {
   var rng = random.new(71)
   for _ in 0..400 {
     scope = random_scope(edit rng) catch EmptyRange { .. } { continue }
-    choices = sizes.split_text("; ").list().map(text => scope.expr(text))
+    choices = scope.exprs(sizes)
     for round in 0..30 {
       size = product(random_shape(edit rng, choices, 1 + round % 3))
       (i, plane) = (index("i", size), random_shape(edit rng, choices, 2 + round / 24))

@@ -5,6 +5,7 @@ import ./arrays { Splitting, Way, join, numbers, product, split }
 import ./draws { one_of }
 import ./formulas { build, declare_unknowns, random_formula, with_extremes }
 import ./helpers { wide_unknowns }
+import ./inside { is_inside }
 
 // A place along an axis, and the indexes that were declared for it.
 data Position { at: Expr, indexes: List<Expr>, fault: Text? = none }
@@ -99,10 +100,6 @@ fn random_position(edit rng: random.Rng, kind: Kind, name: Str, size: Expr) -> P
     :edge => clamped(edit rng, name, size)
     :slice => sliced(edit rng, name, size)
   }
-}
-
-fn is_inside(at: Expr, size: Expr) -> Bool {
-  at.compare(:at_least, constant(0)) == :always and at.compare(:less, size) == :always
 }
 
 fn keeps_form(indexes: [Expr]) -> Bool { not indexes.any(at => at.bounds().high.is_zero()) }

@@ -1,7 +1,7 @@
 // Splits a flat index into its axes, puts them in another order, and joins them.
 import symsize { Answer, Expr, constant, index, unknown }
-import ./arrays { Splitting, Way, join, numbers, product, reordered, split, steps_of }
-import ./helpers { bounds_of }
+import ./arrays { Splitting, Way, join, joined_loops, numbers, product, reordered, split, steps_of }
+import ./helpers { bounds_of, value_of }
 import ./inside { index_steps_of, step_outside }
 
 // The offset of `at` once two of the shape's axes have changed places, and the new shape.
@@ -11,8 +11,6 @@ fn swapped(at: Expr, shape: [Expr], a: Int, b: Int) -> (Expr, List<Expr>) {
   new_shape = reordered(shape, order)
   (join(reordered(split(at, shape), order), new_shape), new_shape)
 }
-
-fn value_at(offset: Expr, i: Int) -> Int? { offset.evaluate(Map.of_pairs([("i", i)])).to_int() }
 
 test "a transposed index splits into the row and the column that went in" {
   i = index("i", constant(12))
@@ -26,7 +24,7 @@ test "an image's first two axes are swapped, and swapped back" {
   shape = numbers([1080, 1920, 3])
   i = index("i", product(shape))
   (j, new_shape) = swapped(i, shape, 0, 1)
-  expect value_at(j, 5765) == 3245
+  expect value_of(j, [("i", 5765)]) == 3245
   expect bounds_of(j) == "0 to 6220799"
   expect join(split(j, new_shape), new_shape) == j
   expect swapped(j, new_shape, 0, 1).0 == i
@@ -36,7 +34,7 @@ test "the middle two of four axes are swapped, and swapped back" {
   shape = numbers([8, 2048, 32, 128])
   i = index("i", product(shape))
   (j, new_shape) = swapped(i, shape, 1, 2)
-  expect value_at(j, 128) == 262_144 and value_at(j, 4096) == 128
+  expect value_of(j, [("i", 128)]) == 262_144 and value_of(j, [("i", 4096)]) == 128
   expect bounds_of(j) == "0 to 67108863"
   expect swapped(j, new_shape, 1, 2).0 == i
 }
@@ -68,7 +66,8 @@ test "no step of a large transpose outgrows the matrix" {
 test "an index that doesn't fit the shape isn't taken to" {
   i = index("i", constant(13))
   j = i.floor_mod_int(4).mul_int(3).add(i.floor_div_int(4))
-  expect value_at(j.floor_div_int(3), 12) == 1 and value_at(j.floor_mod_int(3), 12) == 0
+  expect value_of(j.floor_div_int(3), [("i", 12)]) == 1
+    and value_of(j.floor_mod_int(3), [("i", 12)]) == 0
   expect j.floor_div_int(3).compare(:equal, i.floor_mod_int(4)) == Answer.unknown
 }
 
@@ -210,7 +209,7 @@ test "no step of the index is negative when a count of tiles is rounded up by ne
 
 test "an index that's joined from loops is split by subtracting as it is by remainders" {
   loops = numbers([6, 32, 16])
-  flat = join(List.filled_by(3, axis => index("i{axis}", loops[axis])), loops)
+  flat = joined_loops(loops)
   shape = numbers([32, 16, 6])
   expect "{split(flat, shape, :repeated_subtracting)}" == "{split(flat, shape)}"
 }
@@ -259,7 +258,7 @@ test "no step leaves the array when loops whose sizes are expressions are transp
     [unknown("H", 1, 128).mul_int(2), unknown("B", 1, 128), quarter],
   )
 
-  flat = join(List.filled_by(loops.size, axis => index("i{axis}", loops[axis])), loops)
+  flat = joined_loops(loops)
   (j, _) = swapped(flat, loops.reversed(), 0, loops.size - 1)
   expect step_outside(index_steps_of(j), product(loops)) == none
 }
@@ -274,7 +273,7 @@ test "no step outgrows the array when an index's known divisor is one of its str
 test "no step is negative when loops whose sizes have an unknown from 0 are transposed" {
   n = unknown("n", 0, 16)
   loops = [n.add_int(2), n.mul_int(2).add_int(1)]
-  flat = join(List.filled_by(2, axis => index("i{axis}", loops[axis])), loops)
+  flat = joined_loops(loops)
   (j, _) = swapped(flat, loops.reversed(), 0, 1)
   expect step_outside(steps_of(j), product(loops)) == none
 }

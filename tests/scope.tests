@@ -1,6 +1,7 @@
 // Lets a test write its declarations and expressions as text.
 import symsize { Answer, Expr, Relation, index, unknown, unknown_between }
 import ./formulas { build, parse }
+import ./inside { is_inside }
 
 // The names that a test has declared so far.
 pub type Scope { names: Map<Text, Expr> }
@@ -9,7 +10,22 @@ pub fn Scope.new() -> Scope {
   Scope { names: Map.of(["N", "H", "W"], name => (name, unknown(name, 1, 4096))) }
 }
 
+// `t` is a tile of an array of `N`, `n` is its length, and `l` is a place in it.
+pub fn tiles_of_32(multiple_of: Int = 1) -> Scope {
+  var scope = Scope()
+  scope.unknown("N", 1, 4096, multiple_of)
+  scope.index("t", "(N + 31) // 32")
+  scope.define("n", "min(32, N - 32*t)")
+  scope.index("l", "n")
+  scope
+}
+
 pub fn Scope.expr(self, text: Str) -> Expr { build(parse(text), @names) }
+
+// Splits a list of formulas that's written as `"H; W + 2; 3"`.
+pub fn listed(texts: Str) -> List<Text> { texts.split_text("; ").list().map(text => "{text}") }
+
+pub fn Scope.exprs(self, texts: Str) -> List<Expr> { listed(texts).map(text => @expr(text)) }
 
 pub fn Scope.unknown(edit self, name: Str, low: Int, high: Int, step: Int = 1) {
   @names[name] = unknown(name, low, high, step)
@@ -28,7 +44,7 @@ pub fn Scope.answer(self, a: Str, relation: Relation, b: Str) -> Answer {
 }
 
 pub fn Scope.is_inside(self, offset: Str, size: Str) -> Bool {
-  @answer(offset, :at_least, "0") == :always and @answer(offset, :less, size) == :always
+  is_inside(@expr(offset), @expr(size))
 }
 
 pub fn Scope.is_same(self, a: Str, b: Str) -> Bool { @expr(a) == @expr(b) }

@@ -1,7 +1,9 @@
 // What has to hold of any reordering of any shape, however it's split and joined.
 import random
 import symsize { Answer, Expr, constant, index, unknown }
-import ./arrays { Splitting, Way, join, product, reordered, split, steps_of }
+import ./arrays {
+  Splitting, Way, join, joined_loops, orders_of_three, product, reordered, split, steps_of,
+}
 import ./draws { random_offset, random_order, random_shape }
 import ./inside { index_steps_of, step_outside }
 import ./sizes {
@@ -185,11 +187,10 @@ test "axes that have only one place are kept too" {
 test "an offset stays inside an array that has a size declared from 1 to 1" {
   set_time_limit(120s)
   sizes = [unknown("one", 1, 1), constant(3), unknown("H", 1, 128)]
-  orders: List<List<Int>> = [[0, 1, 2], [0, 2, 1], [1, 0, 2], [1, 2, 0], [2, 0, 1], [2, 1, 0]]
-  shapes = orders.map(order => reordered(sizes, order))
+  shapes = orders_of_three.map(order => reordered(sizes, order))
   for first in shapes {
     parts = split(index("i", product(first)), first)
-    for order in orders {
+    for order in orders_of_three {
       j = join(reordered(parts, order), reordered(first, order))
       for second in shapes {
         expect fault_of(j, second, [1, 2, 0], :repeated, :repeated, []) == none
@@ -215,7 +216,7 @@ test "an index that's joined from loops has the same axes by subtracting, and st
   var rng = random.new(12)
   for round in 0..400 {
     loops = random_shape(edit rng, sizes, 2 + round % 3)
-    i = join(List.filled_by(loops.size, axis => index("i{axis}", loops[axis])), loops)
+    i = joined_loops(loops)
     shape = reordered(loops, random_order(edit rng, loops.size))
     (subtracting, plain): (Splitting, Splitting) = if round % 2 == 0 {
       (:repeated_subtracting, :repeated)
@@ -244,7 +245,7 @@ test "no step leaves the array for an index that's joined from loops of any size
   var rng = random.new(21)
   for round in 0..250 {
     loops = random_shape(edit rng, sizes, 2 + round % 3)
-    i = join(List.filled_by(loops.size, axis => index("i{axis}", loops[axis])), loops)
+    i = joined_loops(loops)
     shape = reordered(loops, random_order(edit rng, loops.size))
     (parts, order) = (split(i, shape, Splitting.all[round % 5]), random_order(edit rng, shape.size))
     j = join(reordered(parts, order), reordered(shape, order), Way.all[rng.below(2)])

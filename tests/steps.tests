@@ -2,8 +2,9 @@
 // array.
 import random
 import symsize { Expr, Values, index }
-import ./arrays { Splitting, Way, join, product, reordered, split }
+import ./arrays { Splitting, Way, join, joined_loops, orders_of_three, product, reordered, split }
 import ./draws { random_order, random_shape }
+import ./helpers { value_of }
 import ./inside { index_steps_of, step_outside, text_step_outside }
 import ./scope { Scope }
 
@@ -11,8 +12,6 @@ fn expect_text_and_nodes_inside(offset: Expr, size: Expr, assignments: List<Valu
   expect text_step_outside(offset, size, assignments) == none
   expect step_outside(index_steps_of(offset), size, :values(assignments)) == none
 }
-
-fn value_at(expr: Expr, values: Values) -> Int { expr.evaluate(values).to_int() else never }
 
 test "no step leaves a matrix that's transposed, taken as three axes and reordered" {
   var scope = Scope()
@@ -23,9 +22,9 @@ test "no step leaves a matrix that's transposed, taken as three axes and reorder
   expect scope.is_inside("k", "N*m")
 
   (n, side, i, answer) = each((2, 2, 15, 23), (3, 512, 100_000_000, 165_402_232))
-  values: Values = Map.of_pairs([("N", n), ("H", side), ("W", side), ("i", i)])
-  expect value_at(scope.expr("k"), values) == answer
-  expect_text_and_nodes_inside(scope.expr("k"), scope.expr("N*m"), [values])
+  values: List<(Text, Int)> = [("N", n), ("H", side), ("W", side), ("i", i)]
+  expect value_of(scope.expr("k"), values) == answer
+  expect_text_and_nodes_inside(scope.expr("k"), scope.expr("N*m"), [Map.of_pairs(values)])
 }
 
 test "no step leaves the array when a loop of size 2*p + 1 is transposed" {
@@ -35,9 +34,9 @@ test "no step leaves the array when a loop of size 2*p + 1 is transposed" {
   scope.index("icol", "2*p + 1")
   scope.define("i", "irow*(2*p + 1) + icol")
   offset = scope.expr("(i % H)*(2*p + 1) + i // H")
-  values: Values = Map.of_pairs([("H", 100), ("p", 0), ("irow", 99), ("icol", 0)])
-  expect value_at(offset, values) == 99
-  expect_text_and_nodes_inside(offset, scope.expr("H*(2*p + 1)"), [values])
+  values: List<(Text, Int)> = [("H", 100), ("p", 0), ("irow", 99), ("icol", 0)]
+  expect value_of(offset, values) == 99
+  expect_text_and_nodes_inside(offset, scope.expr("H*(2*p + 1)"), [Map.of_pairs(values)])
 }
 
 fn sizes_of(texts: Str) -> List<Expr> {
@@ -45,7 +44,7 @@ fn sizes_of(texts: Str) -> List<Expr> {
   scope.unknown("D", 8, 4096, 8)
   scope.unknown("p", 0, 10)
   scope.unknown("q", 0, 300)
-  texts.split_text("; ").list().map(text => scope.expr(text))
+  scope.exprs(texts)
 }
 
 const with_zeros = "2*p + 1; 3*q + 1; p + 1; q + 2; H + 2*p; p*q + 1; W*p + 1; H; 3; 8"
@@ -60,15 +59,11 @@ fn random_values(edit rng: random.Rng, loops: [Expr]) -> Values {
   for name in ["p", "q"] { values[name] = [0, 0, 1, 9][rng.below(4)] }
   values["D"] = 8 * (1 + rng.below(4))
   for axis, size in loops {
-    count = value_at(size, values)
+    count = size.evaluate(values).to_int() else never
     values["i{axis}"] = [count - 1, rng.below(count)][rng.below(2)]
   }
 
   values
-}
-
-fn joined_loops(sizes: [Expr]) -> Expr {
-  join(List.filled_by(sizes.size, axis => index("i{axis}", sizes[axis])), sizes)
 }
 
 // Takes `at` as a shape of the same sizes, and reorders its axes.
@@ -95,8 +90,6 @@ test "no step leaves the array when loops of any sizes are reordered" {
   }
 }
 
-const orders: List<List<Int>> = [[0, 1, 2], [0, 2, 1], [1, 0, 2], [1, 2, 0], [2, 0, 1], [2, 1, 0]]
-
 test "no step leaves the array when an offset is reordered again, in any way" {
   set_time_limit(300s)
   first = sizes_of(
@@ -104,11 +97,11 @@ test "no step leaves the array when an offset is reordered again, in any way" {
   )
   parts = split(index("i0", product(first)), first)
   var rng = random.new(62)
-  for turn in orders {
+  for turn in orders_of_three {
     at = join(reordered(parts, turn), reordered(first, turn))
-    for shape in orders.map(order => reordered(first, order)) {
+    for shape in orders_of_three.map(order => reordered(first, order)) {
       again = split(at, shape, Splitting.all[rng.below(5)])
-      for order in orders {
+      for order in orders_of_three {
         offset = join(reordered(again, order), reordered(shape, order), Way.all[rng.below(2)])
         check_steps(edit rng, offset, [product(first)])
       }
@@ -126,7 +119,7 @@ fn turned(at: Expr, shape: [Expr], order: [Int]) -> Expr {
 test "no step leaves an array that's reordered three times" {
   first = sizes_of("4; 6; 3")
   once = turned(index("i0", product(first)), first, [2, 1, 0])
-  twice = turned(once, reordered(first, orders[each(0..6)]), orders[each(0..6)])
+  twice = turned(once, reordered(first, orders_of_three[each(0..6)]), orders_of_three[each(0..6)])
   assignments = List.filled_by(72, i => Map<Text, Int>.of_pairs([("i0", i)]))
   expect_text_and_nodes_inside(
     turned(twice, sizes_of("3; 4; 6"), [2, 0, 1]),

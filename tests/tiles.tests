@@ -1,19 +1,10 @@
 // Keeps an offset inside an array, by tiles, clamps and slices.
 import symsize { Answer, BadValue, MightBeZero }
 import ./helpers { bounds_of, value_of }
-import ./scope { Scope }
-
-fn tiles_of_32(step: Int) -> Scope {
-  var scope = Scope()
-  scope.unknown("N", 1, 4096, step)
-  scope.index("t", "(N + 31) // 32")
-  scope.define("n", "min(32, N - 32*t)")
-  scope.index("l", "n")
-  scope
-}
+import ./scope { Scope, tiles_of_32 }
 
 test "a tile's length is from 1 to the tile's size" {
-  scope = tiles_of_32(1)
+  scope = tiles_of_32()
   n = scope.expr("n")
   expect "{n}" == "min(N - 32*t, 32)" and bounds_of(n) == "1 to 32"
   expect scope.answer("n", :equal, "min(32*t + 32, N) - 32*t") == Answer.always
@@ -23,14 +14,14 @@ test "a tile's length is from 1 to the tile's size" {
 }
 
 test "a place in a tile is inside the array, and splits into the tile and the place" {
-  scope = tiles_of_32(1)
+  scope = tiles_of_32()
   expect scope.is_inside("32*t + l", "N")
   expect scope.is_same("(32*t + l) // 32", "t") and scope.is_same("(32*t + l) % 32", "l")
 }
 
 test "a tile's length keeps the array's known divisor" {
-  expect tiles_of_32(8).is_same("n % 8", "0")
-  expect tiles_of_32(32).is_same("n", "32")
+  expect tiles_of_32(multiple_of: 8).is_same("n % 8", "0")
+  expect tiles_of_32(multiple_of: 32).is_same("n", "32")
 }
 
 test "one index over a tile of rows and columns stays inside the array" {
@@ -89,7 +80,7 @@ test "a slice that may be empty stays below its stop and inside the array" {
 }
 
 test "a tile's length has one form, however it's written" {
-  expect tiles_of_32(each(1, 8)).is_same("min(32*t + 32, N) - 32*t", "n")
+  expect tiles_of_32(multiple_of: each(1, 8)).is_same("min(32*t + 32, N) - 32*t", "n")
 }
 
 test "an array whose sizes are a max and a min is reordered, and given back" {
