@@ -2,9 +2,9 @@
 // hand.
 import random
 import symsize { EmptyRange, Expr, constant, index }
-import ./arrays { Splitting, Way, join, product, reordered, split, steps_of }
-import ./draws { one_of, random_order }
-import ./scope { Scope, listed }
+import ./support/arrays { Splitting, Way, join, product, reordered, split, steps_of }
+import ./support/draws { one_of, random_order }
+import ./support/scope { Scope, listed }
 
 // An unknown, and the numbers that it may be fixed to.
 data Choice { name: Text, low: Int, high: Int, step: Int = 1, numbers: List<Int> }

@@ -1,5 +1,5 @@
 import symsize { Answer, Relation, constant, index, unknown, unknown_between }
-import ./helpers { bounds_of }
+import ./support/expressions { bounds_of }
 
 test "bounds follow signs, and a known divisor narrows them" {
   (a, b) = (unknown("a", -3, 5), unknown("b", -7, 2))

@@ -3,9 +3,9 @@ import random
 import symsize {
   BadValue, DoesNotFit, EmptyRange, Expr, MightBeZero, Values, constant, index, unknown_between,
 }
-import ./formulas { build, parse, plain_value, random_formula, with_extremes }
-import ./helpers { value_of }
-import ./scope { Scope, tiles_of_32 }
+import ./support/expressions { value_of }
+import ./support/formulas { build, parse, plain_value, random_formula, with_extremes }
+import ./support/scope { Scope, tiles_of_32 }
 
 fn tiled() -> Scope {
   var scope = tiles_of_32()

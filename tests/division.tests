@@ -1,5 +1,5 @@
 import symsize { Answer, Expr, MightBeZero, constant, index, unknown, unknown_between }
-import ./helpers { bounds_of, expr }
+import ./support/expressions { bounds_of, expr }
 
 test "a divisor that might be zero is refused" {
   (x, n) = (unknown("x", 1, 99), unknown("n", 0, 9))

@@ -1,9 +1,9 @@
 // Mins, maxes and clamps.
 import random
 import symsize { Answer, Expr, MightBeZero, Node, constant, unknown }
-import ./formulas { build, declare_unknowns, parse, random_formula, with_extremes }
-import ./helpers { bounds_of, value_of, wide_unknowns }
-import ./inside { is_at_most }
+import ./support/expressions { bounds_of, value_of, wide_unknowns }
+import ./support/formulas { build, declare_unknowns, parse, random_formula, with_extremes }
+import ./support/inside { is_at_most }
 
 fn expr(text: Str) -> Expr {
   unknowns = Map<Text, Expr>.of_pairs([

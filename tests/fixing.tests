@@ -3,8 +3,8 @@ import symsize {
   BadValue, DoesNotFit, EmptyRange, MightBeZero, NotAnUnknown, constant, index, unknown,
   unknown_between,
 }
-import ./helpers { bounds_of, value_of }
-import ./scope { Scope, tiles_of_32 }
+import ./support/expressions { bounds_of, value_of }
+import ./support/scope { Scope, tiles_of_32 }
 
 fn image() -> Scope {
   var scope = Scope()

@@ -1,6 +1,6 @@
 import random
-import ./formulas { build, declare_unknowns, random_formula, random_scale }
-import ./helpers { expr, simplified, wide_unknowns }
+import ./support/expressions { expr, simplified, wide_unknowns }
+import ./support/formulas { build, declare_unknowns, random_formula, random_scale }
 
 test "a row and a column join to give back the index" {
   expect simplified("i // w * w + i % w") == "i"

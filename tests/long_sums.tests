@@ -1,7 +1,7 @@
 // A long sum has to be quick to write out.
 import symsize { Expr, Values, constant, unknown }
-import ./arrays { steps_of }
-import ./formulas { build, parse, plain_value }
+import ./support/arrays { steps_of }
+import ./support/formulas { build, parse, plain_value }
 
 // Each term has its own `a` and `b`. `next` is the next term's `a`, and they all share `s`.
 fn sum_of(term: Str, count: Int) -> Expr {

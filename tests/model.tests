@@ -3,7 +3,7 @@
 import big
 import random
 import symsize { Expr, Relation, Values, constant, index, unknown, unknown_between }
-import ./formulas {
+import ./support/formulas {
   Formula, all_assignments, arithmetic, build, declare_unknowns, parse, plain_value, random_formula,
   with_extremes,
 }

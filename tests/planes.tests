@@ -1,9 +1,9 @@
 // Splits a declared index by widths that needn't fit its size, and joins it again.
 import random
 import symsize { EmptyRange, Expr, constant, index }
-import ./arrays { Splitting, Way, join, product, split }
-import ./draws { random_shape }
-import ./scope { Scope }
+import ./support/arrays { Splitting, Way, join, product, split }
+import ./support/draws { random_shape }
+import ./support/scope { Scope }
 
 test "an index is given back from planes that are each a triangle" {
   var scope = Scope()

@@ -5,8 +5,10 @@
 // is just what the package misses today, so lower it when a change does better.
 import random
 import symsize { Answer, Expr, Relation, Values, constant, index, unknown }
-import ./formulas { Formula, build, declare_unknowns, plain_value, random_formula, random_scale }
-import ./helpers { wide_unknowns }
+import ./support/expressions { wide_unknowns }
+import ./support/formulas {
+  Formula, build, declare_unknowns, plain_value, random_formula, random_scale,
+}
 
 // What the formulas' names stand for. The package has its own rules for indexes, which are never
 // negative, and for offsets. So `x` is one of those in two of the worlds.

@@ -1,5 +1,5 @@
-import ./helpers { bounds_of, expr, simplified, value_of }
-import ./scope { Scope }
+import ./support/expressions { bounds_of, expr, simplified, value_of }
+import ./support/scope { Scope }
 
 test "numbers are divided as Python divides them" {
   expect simplified("-7 // 2") == "-4"

@@ -2,11 +2,13 @@
 // array.
 import random
 import symsize { Expr, Values, index }
-import ./arrays { Splitting, Way, join, joined_loops, orders_of_three, product, reordered, split }
-import ./draws { random_order, random_shape }
-import ./helpers { value_of }
-import ./inside { index_steps_of, step_outside, text_step_outside }
-import ./scope { Scope }
+import ./support/arrays {
+  Splitting, Way, join, joined_loops, orders_of_three, product, reordered, split,
+}
+import ./support/draws { random_order, random_shape }
+import ./support/expressions { value_of }
+import ./support/inside { index_steps_of, step_outside, text_step_outside }
+import ./support/scope { Scope }
 
 fn expect_text_and_nodes_inside(offset: Expr, size: Expr, assignments: List<Values>) {
   expect text_step_outside(offset, size, assignments) == none

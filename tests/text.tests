@@ -1,6 +1,6 @@
 import random
 import symsize { MightBeZero, Node, constant, index, unknown, unknown_between }
-import ./helpers { bounds_of, expr, simplified }
+import ./support/expressions { bounds_of, expr, simplified }
 
 test "terms go from the largest stride to the smallest" {
   expect simplified("-1 + lane + x*4") == "4*x + lane - 1"

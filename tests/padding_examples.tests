@@ -1,8 +1,8 @@
-// Puts an array inside a larger one, and takes it out again.
+// Examples that put an array inside a larger one, and take it out again.
 import symsize { Answer, Expr, constant, index, unknown }
-import ./arrays { Splitting, Way, join, product, rounded_up, split, steps_of }
-import ./helpers { bounds_of, value_of }
-import ./inside { index_steps_of, step_outside }
+import ./support/arrays { Splitting, Way, join, product, rounded_up, split, steps_of }
+import ./support/expressions { bounds_of, value_of }
+import ./support/inside { index_steps_of, step_outside }
 
 // The offset of `i` when rows of this width are `pitch` apart.
 fn pitched(i: Expr, width: Int, pitch: Int) -> Expr {

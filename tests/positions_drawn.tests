@@ -1,11 +1,11 @@
 // What has to hold of any offset that's kept inside its array by tiles, clamps and slices.
 import random
 import symsize { Expr, constant, index, unknown }
-import ./arrays { Splitting, Way, join, numbers, product, split }
-import ./draws { one_of }
-import ./formulas { build, declare_unknowns, random_formula, with_extremes }
-import ./helpers { wide_unknowns }
-import ./inside { is_inside }
+import ./support/arrays { Splitting, Way, join, numbers, product, split }
+import ./support/draws { one_of }
+import ./support/expressions { wide_unknowns }
+import ./support/formulas { build, declare_unknowns, random_formula, with_extremes }
+import ./support/inside { is_inside }
 
 // A place along an axis, and the indexes that were declared for it.
 data Position { at: Expr, indexes: List<Expr>, fault: Text? = none }

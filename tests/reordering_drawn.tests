@@ -1,12 +1,12 @@
 // What has to hold of any reordering of any shape, however it's split and joined.
 import random
 import symsize { Answer, Expr, constant, index, unknown }
-import ./arrays {
+import ./support/arrays {
   Splitting, Way, join, joined_loops, orders_of_three, product, reordered, split, steps_of,
 }
-import ./draws { random_offset, random_order, random_shape }
-import ./inside { index_steps_of, step_outside }
-import ./sizes {
+import ./support/draws { random_offset, random_order, random_shape }
+import ./support/inside { index_steps_of, step_outside }
+import ./support/sizes {
   extreme_sizes, has_tangles, negated_sizes, numeric_sizes, padded_sizes, some_assignments,
   tangled_sizes, tile_lengths, tiled_sizes, unknown_sizes,
 }
@@ -252,13 +252,6 @@ test "no step leaves the array for an index that's joined from loops of any size
     expect ("{j}", j.compare(:less, product(shape))) == ("{j}", Answer.always)
     expect step_outside(index_steps_of(j), product(shape)) == none
   }
-}
-
-test "a loop comes out of a dividend when a stride has a min" {
-  n = unknown("W", 1, 128).min_int(8)
-  (outer, middle, inner) = (index("i0", constant(3)), index("i1", constant(8)), index("i2", n))
-  i = join([outer, middle, inner], [constant(3), constant(8), n])
-  expect i.floor_div_int(8).floor_mod(n) == middle.mul(n).add(inner).floor_div_int(8)
 }
 
 test "no step outgrows any small array whose index has a known divisor" {

@@ -1,10 +1,10 @@
 // What has to hold of any array inside a larger one, however it's split and joined.
 import random
 import symsize { Expr, constant, index, unknown }
-import ./arrays { Splitting, Way, join, product, reordered, rounded_up, split }
-import ./draws { random_offset, random_order, random_shape }
-import ./inside { Evidence, index_steps_of, step_outside, text_step_outside }
-import ./sizes {
+import ./support/arrays { Splitting, Way, join, product, reordered, rounded_up, split }
+import ./support/draws { random_offset, random_order, random_shape }
+import ./support/inside { Evidence, index_steps_of, step_outside, text_step_outside }
+import ./support/sizes {
   extreme_sizes, has_tangles, negated_sizes, numeric_sizes, padded_sizes, some_assignments,
   tangled_sizes, tile_lengths, tiled_sizes, unknown_sizes,
 }

@@ -1,8 +1,10 @@
-// Splits a flat index into its axes, puts them in another order, and joins them.
+// Examples that split a flat index into its axes, put them in another order, and join them.
 import symsize { Answer, Expr, constant, index, unknown }
-import ./arrays { Splitting, Way, join, joined_loops, numbers, product, reordered, split, steps_of }
-import ./helpers { bounds_of, value_of }
-import ./inside { index_steps_of, step_outside }
+import ./support/arrays {
+  Splitting, Way, join, joined_loops, numbers, product, reordered, split, steps_of,
+}
+import ./support/expressions { bounds_of, value_of }
+import ./support/inside { index_steps_of, step_outside }
 
 // The offset of `at` once two of the shape's axes have changed places, and the new shape.
 fn swapped(at: Expr, shape: [Expr], a: Int, b: Int) -> (Expr, List<Expr>) {
@@ -212,6 +214,13 @@ test "an index that's joined from loops is split by subtracting as it is by rema
   flat = joined_loops(loops)
   shape = numbers([32, 16, 6])
   expect "{split(flat, shape, :repeated_subtracting)}" == "{split(flat, shape)}"
+}
+
+test "a loop comes out of a dividend when a stride has a min" {
+  n = unknown("W", 1, 128).min_int(8)
+  (outer, middle, inner) = (index("i0", constant(3)), index("i1", constant(8)), index("i2", n))
+  i = join([outer, middle, inner], [constant(3), constant(8), n])
+  expect i.floor_div_int(8).floor_mod(n) == middle.mul(n).add(inner).floor_div_int(8)
 }
 
 test "no step of the index is negative in a batch of cubes whose side is a convolution's output" {

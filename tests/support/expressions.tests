@@ -1,3 +1,4 @@
+// Builds expressions from text, and reads their bounds and values.
 import symsize { Expr, index, unknown }
 import ./formulas { build, parse }
 

@@ -1,7 +1,7 @@
-// Keeps an offset inside an array, by tiles, clamps and slices.
+// Examples that keep an offset inside an array, by tiles, clamps and slices.
 import symsize { Answer, BadValue, MightBeZero }
-import ./helpers { bounds_of, value_of }
-import ./scope { Scope, tiles_of_32 }
+import ./support/expressions { bounds_of, value_of }
+import ./support/scope { Scope, tiles_of_32 }
 
 test "a tile's length is from 1 to the tile's size" {
   scope = tiles_of_32()
