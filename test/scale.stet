@@ -59,14 +59,19 @@ fn padded_array(rank: Int) -> Bool {
   offset == constant(0)
 }
 
-// Every other size is unknown.
-fn reversed_twice(rank: Int) -> Bool {
+// Returns a shape in which every other size is unknown, and its number of cells.
+fn mixed_shape(rank: Int) -> (List<Expr>, Expr) {
   var shape = List<Expr>(), total = constant(1)
   for axis in 0..rank {
     shape.push(if axis % 2 == 0 { unknown("n{axis}", 1, 1 << 20) } else { constant(axis + 1) })
     total = total.mul(shape[axis])
   }
 
+  (shape, total)
+}
+
+fn reversed_twice(rank: Int) -> Bool {
+  (shape, total) = mixed_shape(rank)
   i = index("i", total)
   offset = with_axes_reversed(i, shape)
   offset.compare(:less, total) == :always and with_axes_reversed(offset, shape.reversed()) == i
@@ -82,14 +87,8 @@ fn with_axes_reversed(at: Expr, shape: [Expr]) -> Expr {
   offset
 }
 
-// Every other size is unknown.
 fn bordered(rank: Int) -> Bool {
-  var shape = List<Expr>(), total = constant(1)
-  for axis in 0..rank {
-    shape.push(if axis % 2 == 0 { unknown("n{axis}", 1, 1 << 20) } else { constant(axis + 1) })
-    total = total.mul(shape[axis])
-  }
-
+  (shape, total) = mixed_shape(rank)
   i = index("i", total)
   padded = shape.map(size => size.add_int(2))
   (offset, room) = moved(i, shape, padded, 1)
@@ -110,10 +109,15 @@ fn moved(at: Expr, from: [Expr], to: [Expr], shift: Int) -> (Expr, Expr) {
   (offset, stride)
 }
 
+fn sum_of_indexes(size: Expr, count: Int) -> Expr {
+  var sum = constant(0)
+  for k in 0..count { sum = sum.add(index("i{k}", size)) }
+  sum
+}
+
 fn long_sum(count: Int) -> Bool {
   n = unknown("n", 1, 100)
-  var sum = constant(0)
-  for k in 0..count { sum = sum.add(index("i{k}", n)) }
+  sum = sum_of_indexes(n, count)
   sum.floor_div(n.mul_int(count)) == constant(0) and "{sum}".count("+") == count - 1
 }
 
@@ -176,14 +180,21 @@ fn multiple_cancels(count: Int) -> Bool {
     and at.floor_div_int(2).compare(:less, at.floor_div_int(3)) != :always
 }
 
-fn clamp_chain(depth: Int) -> Bool {
-  width = unknown("w", 1, 4096)
-  var at = index("column", width), values = Map<Text, Int>.of_pairs([("w", 10), ("column", 0)])
+// A column that's moved by an unknown and clamped to the width, this many times.
+fn clamped_column(width: Expr, depth: Int) -> Expr {
+  var at = index("column", width)
   for k in 0..depth {
     at = at.add(unknown("d{k}", -1, 1)).clamp(constant(0), width.sub_int(1))
-    values["d{k}"] = 1
   }
 
+  at
+}
+
+fn clamp_chain(depth: Int) -> Bool {
+  width = unknown("w", 1, 4096)
+  at = clamped_column(width, depth)
+  var values = Map<Text, Int>.of_pairs([("w", 10), ("column", 0)])
+  for k in 0..depth { values["d{k}"] = 1 }
   at.compare(:less, width) == :always
     and "{at}".count("column") == 1
     and at.evaluate(values).to_int() == 9
@@ -232,19 +243,12 @@ fn fixed_transposes(count: Int) -> Bool {
 
 fn fixed_sum(count: Int) -> Bool {
   n = unknown("n", 1, 100)
-  var sum = constant(0)
-  for k in 0..count { sum = sum.add(index("i{k}", n)) }
-  sum.fix(n, 8).bounds().high.to_int() == 7 * count
+  sum_of_indexes(n, count).fix(n, 8).bounds().high.to_int() == 7 * count
 }
 
 fn fixed_clamps(depth: Int) -> Bool {
   width = unknown("w", 1, 4096)
-  var at = index("column", width)
-  for k in 0..depth {
-    at = at.add(unknown("d{k}", -1, 1)).clamp(constant(0), width.sub_int(1))
-  }
-
-  at.fix(width, 64).bounds().high.to_int() == 63
+  clamped_column(width, depth).fix(width, 64).bounds().high.to_int() == 63
 }
 
 fn unrolled_tiles(count: Int, length: Int) -> Bool {
