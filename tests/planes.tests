@@ -59,8 +59,9 @@ test "any declared index is given back from planes of any shape" {
       (i, plane) = (index("i", size), random_shape(edit rng, choices, 2 + round / 24))
       within = split(i.floor_mod(product(plane)), plane, Splitting.all[rng.below(5)])
       (parts, shape) = ([i.floor_div(product(plane))] + within, [constant(1)] + plane)
+      drawn = "{size} by {plane}"
       for back in Way.all.map(way => join(parts, shape, way)) + [join_from_last(parts, shape)] {
-        expect ("{size} by {plane}", back) == ("{size} by {plane}", i)
+        expect (drawn, back) == (drawn, i)
       }
     }
   }
