@@ -12,19 +12,17 @@ import big
 import ./core/atom { Declaration }
 import ./core/bounds { bounds }
 import ./core/conditions { Condition, all_hold, none_is_broken, strictest }
-import ./core/division
 import ./core/evaluation
-import ./core/extremes { extreme, with_start_inside }
+import ./core/extremes { extreme }
+import ./core/finishing { Divided, finish_sum, unfinished_sum }
 import ./core/fixing { Fix }
 import ./core/floors
 import ./core/joining { left_over, rejoin }
-import ./core/offsets
 import ./core/ordering { is_nonnegative, is_nonzero }
 import ./core/outline { outline }
 import ./core/poly { Poly, nested, zero }
 import ./core/printing
 import ./core/python
-import ./core/range { Range }
 import ./core/reading_back { has_plain_names, reads_back }
 import ./core/syntax { Syntax }
 import ./core/unknowns
@@ -233,9 +231,7 @@ pub fn Expr.add(self, other: Expr) -> Expr {
     }
   }
 
-  if offsets.absorbs(@poly, other.poly) { return built_from(self, other, @poly) }
-  if offsets.absorbs(other.poly, @poly) { return built_from(self, other, other.poly) }
-  built_from(self, other, with_start_inside(rejoin(@poly.add(other.poly))))
+  built_from(self, other, finish_sum(unfinished_sum(@poly, other.poly)))
 }
 
 pub fn Expr.sub(self, other: Expr) -> Expr {
@@ -275,8 +271,8 @@ pub fn Expr.floor_div(self, divisor: Expr) -> Expr fails MightBeZero {
     }
   }
 
-  parts = division.divide(@poly, divisor.poly) else fail MightBeZero { divisor }
-  built_from(self, divisor, rejoin(parts.quotient))
+  divided = Divided.of(@poly, divisor.poly) else fail MightBeZero { divisor }
+  built_from(self, divisor, divided.quotient())
 }
 
 // The remainder of `floor_div`, which is 0 or has the divisor's sign, as with Python's `%`.
@@ -287,8 +283,8 @@ pub fn Expr.floor_mod(self, divisor: Expr) -> Expr fails MightBeZero {
     }
   }
 
-  parts = division.divide(@poly, divisor.poly) else fail MightBeZero { divisor }
-  built_from(self, divisor, rejoin(parts.remainder))
+  divided = Divided.of(@poly, divisor.poly) else fail MightBeZero { divisor }
+  built_from(self, divisor, divided.remainder())
 }
 
 // The smaller of the two.

@@ -2,11 +2,10 @@
 // out, by the rules that built it the first time. Everything else is kept as it is.
 import ./atom { Atom, Declaration, Division, Extreme, Unknown, Values }
 import ./conditions { Condition, all_hold, none_is_broken, strictest }
-import ./division { Parts, atoms_of, divide }
-import ./extremes { extreme, with_start_inside }
-import ./joining { rejoin }
+import ./division { Parts, atoms_of }
+import ./extremes { extreme }
+import ./finishing { Divided, finish_sum, unfinished_sum }
 import ./limits { slack }
-import ./offsets { absorbs }
 import ./ordering
 import ./poly { Poly }
 import ./terms
@@ -191,10 +190,10 @@ fn Fix.in_poly(self, poly: Poly, edit done: Done) -> Poly fails Refusal {
   claim if fails :does_not_fit(..) | :empties(_) { @excludes(poly) }
 
   sum = @in_terms(poly, edit done)
-  if sum == poly { poly } else { with_start_inside(rejoin(sum)) }
+  if sum == poly { poly } else { finish_sum(sum) }
 }
 
-// Nothing is joined until the whole sum is there, since a part of it may not look like an offset.
+// Nothing is finished until the whole sum is there, since a part of it may not look like an offset.
 fn Fix.in_terms(self, poly: Poly, edit done: Done) -> Poly fails Refusal {
   proved require @is_right(done)
   claim if succeeds { @turns(poly, result) and @is_right(done) }
@@ -205,10 +204,7 @@ fn Fix.in_terms(self, poly: Poly, edit done: Done) -> Poly fails Refusal {
   (factor, times) = (@in_atom(nest.atom, edit done), @in_terms(nest.times, edit done))
   plus = @in_terms(nest.plus, edit done)
   if factor == Poly.of_atom(nest.atom) and times == nest.times and plus == nest.plus { return poly }
-
-  // Each axis of an array of one cell is the index itself, and so is their sum.
-  term = factor.mul(times)
-  if absorbs(term, plus) { term } else if absorbs(plus, term) { plus } else { term.add(plus) }
+  unfinished_sum(factor.mul(times), plus)
 }
 
 fn Fix.in_atom(self, atom: Atom, edit done: Done) -> Poly fails Refusal {
@@ -294,8 +290,8 @@ fn Fix.in_division(self, division: Frozen<Division>, edit done: Done) -> Parts f
     atoms_of(division)
   } else {
     // A divisor may only have been nonzero because of the fixed unknown's bounds, as `w - col` is.
-    found = divide(a, b) else fail :might_be_zero(b)
-    Parts { quotient: rejoin(found.quotient), remainder: rejoin(found.remainder) }
+    divided = Divided.of(a, b) else fail :might_be_zero(b)
+    Parts { quotient: divided.quotient(), remainder: divided.remainder() }
   }
 
   remember(edit done, :quotient(division), parts.quotient)
