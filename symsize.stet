@@ -17,8 +17,8 @@ import ./core/extremes { extreme }
 import ./core/finishing { Divided, finish_sum, unfinished_sum }
 import ./core/fixing { Fix }
 import ./core/floors
-import ./core/joining { left_over, rejoin }
-import ./core/ordering { is_nonnegative, is_nonzero }
+import ./core/joining { difference_as_remainder, rejoin }
+import ./core/ordering { is_nonnegative_by_long_search, is_nonzero_by_long_search }
 import ./core/outline { outline }
 import ./core/poly { Poly, nested, zero }
 import ./core/printing
@@ -241,7 +241,10 @@ pub fn Expr.sub(self, other: Expr) -> Expr {
     }
   }
 
-  if left_over(@poly, other.poly) is some(poly) { return built_from(self, other, poly) }
+  if difference_as_remainder(@poly, other.poly) is some(poly) {
+    return built_from(self, other, poly)
+  }
+
   @add(other.neg())
 }
 
@@ -498,12 +501,13 @@ fn is_proved(difference: Poly, relation: Relation) -> Bool {
   }
 
   match relation {
-    :less => is_nonnegative(difference.neg().add_int(-1))
-    :at_most => is_nonnegative(difference.neg())
-    :equal => is_nonnegative(difference) and is_nonnegative(difference.neg())
-    :not_equal => is_nonzero(difference)
-    :at_least => is_nonnegative(difference)
-    :greater => is_nonnegative(difference.add_int(-1))
+    :less => is_nonnegative_by_long_search(difference.neg().add_int(-1))
+    :at_most => is_nonnegative_by_long_search(difference.neg())
+    :equal =>
+      is_nonnegative_by_long_search(difference) and is_nonnegative_by_long_search(difference.neg())
+    :not_equal => is_nonzero_by_long_search(difference)
+    :at_least => is_nonnegative_by_long_search(difference)
+    :greater => is_nonnegative_by_long_search(difference.add_int(-1))
   }
 }
 

@@ -98,7 +98,7 @@ fn divide_rest(a: Poly, b: Poly, depth: Depth) -> Parts {
   claim result.divides(a, b)
 
   if depth < max_rule_depth {
-    for factor in likely_factors(a, b) {
+    for factor in factors_to_cancel(a, b) {
       if by_common_factor(a, b, factor, depth) is some(parts) { return parts }
     }
   }
@@ -219,7 +219,7 @@ fn factors_of(product: Poly) -> List<Poly> {
   for at in 0..max_factorings {
     whole = found.get(at) else break
     steps = terms.atoms(whole).map(atom => Poly.of_int(atom.step()))
-    for factor in likely_factors(zero, whole) + steps {
+    for factor in factors_to_cancel(zero, whole) + steps {
       if terms.exact_quotient(whole, factor) is some(rest) { found.push_unique(rest) }
     }
   }
@@ -282,7 +282,7 @@ fn by_common_factor(a: Poly, b: Poly, factor: Poly, depth: RuleDepth) -> Parts? 
 }
 
 // The strides of a dividend's atoms, and a divisor's own factors and shared numbers, largest first.
-fn likely_factors(a: Poly, b: Poly) -> List<Poly> {
+fn factors_to_cancel(a: Poly, b: Poly) -> List<Poly> {
   claim every factor in result {
     terms.is_made_from(factor, a) or terms.is_made_from(factor, b)
   }

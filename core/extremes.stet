@@ -9,7 +9,7 @@ import ./joining { is_same, rejoin }
 import ./number
 import ./offsets { index_in }
 import ./operands { always_wins, operands }
-import ./ordering
+import ./ordering { is_nonnegative_by_long_search }
 import ./poly { Poly, nested, zero }
 import ./terms
 
@@ -55,7 +55,7 @@ fn wins(pick: Pick, a: Poly, b: Poly) -> Bool {
   claim if result { always_wins(pick, a, b) }
 
   gap = rejoin(a.sub(b))
-  ordering.is_nonnegative(if pick is :min { gap.neg() } else { gap })
+  is_nonnegative_by_long_search(if pick is :min { gap.neg() } else { gap })
 }
 
 // The chain without the operands that `rival` makes needless, or none if that's all of them. An

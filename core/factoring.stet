@@ -33,7 +33,7 @@ pub fn products(poly: Poly) -> List<Product> {
   if has_nothing_shared(poly) { return [] }
   sum = IndexedSum.of(poly)
   var found = List<Product>()
-  for factor in sum.likely_factors() {
+  for factor in sum.factors_to_take_out() {
     dividend = if factor is :nested(nest) { sum.by_atom.terms_with(nest.atom) } else { poly }
     times = terms.long_division(dividend, factor).quotient
     if times is :nested(_) {
@@ -57,7 +57,7 @@ pub fn sums_dividing(poly: Poly) -> List<Poly> {
   claim every factor in result { is_made_from(factor, poly) }
 
   if terms.terms(poly).size < 2 { return [] }
-  (IndexedSum.of(poly).likely_factors() + [terms.primitive(poly)]).filter(
+  (IndexedSum.of(poly).factors_to_take_out() + [terms.primitive(poly)]).filter(
     factor => factor != poly and terms.terms(factor).size > 1 and terms.is_multiple(poly, factor)
   )
 }
@@ -99,7 +99,7 @@ fn IndexedSum.saving(self, times: Poly, factor: Poly) -> Number {
 
 // The coefficients' common divisor, and each atom that's in a product, and what multiplies it. In
 // `h*w + 2*h + 2*w + 4`, `h` is multiplied by `w + 2`.
-fn IndexedSum.likely_factors(self) -> List<Poly> {
+fn IndexedSum.factors_to_take_out(self) -> List<Poly> {
   claim every factor in result { is_made_from(factor, @poly) }
 
   var factors = List<Poly>(), seen = Set<u64>()

@@ -8,7 +8,7 @@ import ./division { Parts, atoms_of }
 import ./extremes { extreme }
 import ./finishing { Divided, finish_sum, unfinished_sum }
 import ./limits { slack }
-import ./ordering
+import ./ordering { is_nonnegative_by_long_search }
 import ./poly { Poly }
 import ./terms
 import ./unknowns
@@ -181,8 +181,8 @@ fn keep(edit kept: List<Condition>, condition: Condition) fails Refusal {
 
   Condition { name, number, side, bound } = condition
   room = slack(Poly.of_int(number), side, bound)
-  if ordering.is_nonnegative(room.neg().add_int(-1)) { fail :does_not_fit(name, number) }
-  if not ordering.is_nonnegative(room) { kept.push(condition) }
+  if is_nonnegative_by_long_search(room.neg().add_int(-1)) { fail :does_not_fit(name, number) }
+  if not is_nonnegative_by_long_search(room) { kept.push(condition) }
 }
 
 fn Fix.in_division(

@@ -41,7 +41,7 @@ pub fn rejoin(poly: Poly, levels: Size = max_digit_depth) -> Poly {
 // `a - b*(a // b)` is `a % b`. An offer only sees that if the quotient is still an atom of `a`,
 // which it isn't once `a` is an offset or a quotient. So this divides `a` again, by the least
 // stride of what's taken.
-pub fn left_over(a: Poly, taken: Poly) -> Poly? {
+pub fn difference_as_remainder(a: Poly, taken: Poly) -> Poly? {
   claim if result is some(rest) {
     every values: Values {
       if a.allows(values) and taken.allows(values) {

@@ -175,10 +175,13 @@ fn remainder_identity(division: Frozen<Division>, side: Side) -> Limit {
     if Atom.remainder(division).allows(values) { result.holds(values) }
   }
 
-  Limit { scale: one, slack: slack(Poly.of_atom(:remainder(division)), side, left_over(division)) }
+  Limit {
+    scale: one,
+    slack: slack(Poly.of_atom(:remainder(division)), side, dividend_less_multiple(division)),
+  }
 }
 
-fn left_over(division: Frozen<Division>) -> Poly {
+fn dividend_less_multiple(division: Frozen<Division>) -> Poly {
   claim every values: Values {
     if Atom.quotient(division).allows(values) {
       result.gives(values, Atom.remainder(division).at(values))

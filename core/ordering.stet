@@ -12,14 +12,15 @@ import ./terms { Split }
 // The pieces are guesses, and this many are searched in all.
 const max_pieces = 64
 
-pub fn is_nonnegative(goal: Poly) -> Bool {
+// Tries the prover's one search, and then the pieces.
+pub fn is_nonnegative_by_long_search(goal: Poly) -> Bool {
   claim if result { is_never_negative(goal) }
 
   var pieces = max_pieces
   not seems_negative(goal) and (prover.is_nonnegative(goal) or by_pieces(goal, edit pieces))
 }
 
-pub fn is_nonzero(goal: Poly) -> Bool {
+pub fn is_nonzero_by_long_search(goal: Poly) -> Bool {
   claim if result { prover.is_never_zero(goal) }
 
   if prover.is_nonzero(goal) { return true }

@@ -5,7 +5,7 @@ import ./floors
 import ./number { Number }
 import ./offsets { Axes }
 import ./poly { Poly, one, zero }
-import ./restoring { Operands }
+import ./restoring { Fraction }
 import ./safe_steps { has_plain_start, is_safe_offset }
 import ./samples { sampled_range }
 import ./terms
@@ -93,9 +93,9 @@ fn shortest_outline(poly: Poly) -> Outline {
   if parts.size == 1 { return outline_product(poly) }
   for atom in terms.atoms(poly) {
     if atom is :quotient(division)
-        and restoring.absorb(poly, division) is some((grouping, operands)) {
+        and restoring.absorb(poly, division) is some((grouping, fraction)) {
       return if grouping.factor == poly {
-        outline_quotient(operands)
+        outline_quotient(fraction)
       } else {
         outline_grouping(poly, grouping)
       }
@@ -300,10 +300,10 @@ fn outline_atom(atom: Atom, coefficient: Number) -> (Number, Outline) {
     }
     :quotient(division) => (
       number.one,
-      outline_quotient(Operands { dividend: division.dividend, divisor: division.divisor }),
+      outline_quotient(Fraction { dividend: division.dividend, divisor: division.divisor }),
     )
     :remainder(division) => {
-      plain = Operands { dividend: division.dividend, divisor: division.divisor }
+      plain = Fraction { dividend: division.dividend, divisor: division.divisor }
       (scale, shortest) = restoring.shortest_remainder(plain, coefficient)
       (scale, :binary(:floor_mod, shortest.dividend, shortest.divisor))
     }
@@ -329,7 +329,7 @@ fn outline_extreme(extreme: Frozen<Extreme>, scale: Int) -> Outline {
   if is_swapped { :binary(operator, b, a) } else { :binary(operator, a, b) }
 }
 
-fn outline_quotient(plain: Operands) -> Outline {
+fn outline_quotient(plain: Fraction) -> Outline {
   shortest = restoring.shortest_quotient(plain)
   :binary(:floor_div, shortest.dividend, shortest.divisor)
 }

@@ -24,6 +24,8 @@ pub spec fn is_never_negative(poly: Poly) -> Bool {
   }
 }
 
+// Makes one search, which is quick enough to use while an expression is built. ordering.stet has a
+// longer one.
 pub fn is_nonnegative(goal: Poly) -> Bool {
   claim if result { is_never_negative(goal) }
 

@@ -10,28 +10,29 @@ import ./poly { Poly, zero }
 import ./terms
 import ./weight { weight }
 
-pub data Operands { dividend: Poly, divisor: Poly }
+// A division as it will be written, which needn't be how its atom holds it.
+pub data Fraction { dividend: Poly, divisor: Poly }
 
-fn Operands.weight(self) -> Number { weight(@dividend).add(weight(@divisor)) }
+fn Fraction.weight(self) -> Number { weight(@dividend).add(weight(@divisor)) }
 
-pub spec fn Operands.allows(self, values: Values) -> Bool {
+pub spec fn Fraction.allows(self, values: Values) -> Bool {
   @dividend.allows(values) and @divisor.allows(values) and @divisor.at(values) != 0
 }
 
-pub spec fn Operands.has_quotient(self, values: Values, n: Int) -> Bool {
+pub spec fn Fraction.has_quotient(self, values: Values, n: Int) -> Bool {
   @allows(values) and @dividend.at(values).floor_div(@divisor.at(values)) == n
 }
 
-pub spec fn Operands.has_remainder(self, values: Values, n: Int) -> Bool {
+pub spec fn Fraction.has_remainder(self, values: Values, n: Int) -> Bool {
   @allows(values) and @dividend.at(values).floor_mod(@divisor.at(values)) == n
 }
 
 // Groups a quotient with the terms that are shorter inside its dividend, as the 1 is in
 // `(x + 3) // 4 - 1`. Returns that grouping, and the one division that its factor equals.
-pub fn absorb(poly: Poly, division: Frozen<Division>) -> (Grouping, Operands)? {
-  claim if terms.is_in(:quotient(division), poly) and result is some((grouping, operands)) {
+pub fn absorb(poly: Poly, division: Frozen<Division>) -> (Grouping, Fraction)? {
+  claim if terms.is_in(:quotient(division), poly) and result is some((grouping, fraction)) {
     grouping.is_of(poly) and every values: Values {
-      if poly.allows(values) { operands.has_quotient(values, grouping.factor.at(values)) }
+      if poly.allows(values) { fraction.has_quotient(values, grouping.factor.at(values)) }
     }
   }
 
@@ -62,20 +63,20 @@ pub fn absorb(poly: Poly, division: Frozen<Division>) -> (Grouping, Operands)? {
   if absorbed == zero { return none }
   factor = quotient.add(absorbed)
   rest = poly.sub(times.mul(factor))
-  operands = Operands { dividend: a.add(b.mul(absorbed)), divisor: b }
+  fraction = Fraction { dividend: a.add(b.mul(absorbed)), divisor: b }
 
   // Each piece has to be simpler than what it's part of, or taking them apart might never end.
-  if not operands.weight().is_below(weight(factor)) { return none }
+  if not fraction.weight().is_below(weight(factor)) { return none }
   if rest != zero and not weight(times.mul(factor)).is_below(weight(poly)) { return none }
   prove every values: Values {
     if poly.allows(values) and Atom.quotient(division).allows(values) {
-      operands.has_quotient(values, factor.at(values))
+      fraction.has_quotient(values, factor.at(values))
     }
   } by {
     floors.multiple_comes_out(a.at(values), b.at(values), absorbed.at(values))
   }
 
-  (Grouping { times, factor, rest }, operands)
+  (Grouping { times, factor, rest }, fraction)
 }
 
 // Whether the term is an index's axis times its stride.
@@ -101,7 +102,7 @@ fn missing_step(dividend: Poly, atom: Atom) -> Int {
 
 // If `n` is a multiple of 8, this turns `(n // 8) // 2` into `n // 16`. An offset isn't scaled for
 // the sake of a size in its strides, since it would outgrow its array.
-pub fn shortest_quotient(plain: Operands) -> Operands {
+pub fn shortest_quotient(plain: Fraction) -> Fraction {
   claim every values: Values {
     if plain.allows(values) {
       result.has_quotient(values, plain.dividend.at(values).floor_div(plain.divisor.at(values)))
@@ -119,8 +120,8 @@ pub fn shortest_quotient(plain: Operands) -> Operands {
 }
 
 // If `n` is a multiple of 8, this turns `2*((n // 8) % 3)` into `n % 6`. Returns how much of the
-// coefficient it took, and the operands whose remainder is that many times the plain one.
-pub fn shortest_remainder(plain: Operands, coefficient: Number) -> (Number, Operands) {
+// coefficient it took, and the fraction whose remainder is that many times the plain one.
+pub fn shortest_remainder(plain: Fraction, coefficient: Number) -> (Number, Fraction) {
   claim result.0.exact() > 0 and coefficient.exact().floor_mod(result.0.exact()) == 0
   claim every values: Values {
     if plain.allows(values) {
@@ -158,23 +159,23 @@ pub fn shortest_remainder(plain: Operands, coefficient: Number) -> (Number, Oper
 }
 
 // Adds the multiple of the divisor that makes the atom's term a whole unknown, if there is one.
-fn with_whole_unknown(plain: Operands, atom: Atom) -> Operands? {
+fn with_whole_unknown(plain: Fraction, atom: Atom) -> Fraction? {
   claim every values: Values {
     if plain.allows(values) and atom.allows(values) and result is some(whole) {
       whole.has_remainder(values, plain.dividend.at(values).floor_mod(plain.divisor.at(values)))
     }
   }
 
-  Operands { dividend, divisor } = plain
+  Fraction { dividend, divisor } = plain
   if cuts_across(divisor, dividend) { return none }
   missing = Poly.of_int(atom.step()).sub(terms.cofactor(dividend, atom))
   times = (try terms.exact_quotient(missing, divisor)).mul(Poly.of_atom(atom))
-  whole = Operands { dividend: dividend.add(divisor.mul(times)), divisor }
+  whole = Fraction { dividend: dividend.add(divisor.mul(times)), divisor }
 
   whole
 }
 
-fn Operands.scaled(self, scale: Number) -> Operands {
+fn Fraction.scaled(self, scale: Number) -> Fraction {
   claim every values: Values {
     if @allows(values) and scale.exact() > 0 {
       (a, b) = (@dividend.at(values), @divisor.at(values))
@@ -185,5 +186,5 @@ fn Operands.scaled(self, scale: Number) -> Operands {
     floors.both_scaled(@dividend.at(values), @divisor.at(values), scale.exact())
   }
 
-  Operands { dividend: @dividend.mul(:constant(scale)), divisor: @divisor.mul(:constant(scale)) }
+  Fraction { dividend: @dividend.mul(:constant(scale)), divisor: @divisor.mul(:constant(scale)) }
 }
