@@ -3,10 +3,10 @@
 import ./atom { Declaration }
 import ./interval { interval }
 import ./number
-import ./offsets { Loop, is_negated, likely_loops, lines_up, strides_if_split }
+import ./offsets { Loop, likely_loops, lines_up, strides_if_split }
 import ./poly { Poly, nested, one, zero }
 import ./range { Range }
-import ./terms { is_multiple }
+import ./terms { is_likely_negative, is_multiple }
 
 // Whether `a` is an offset, and its rows of this width would cut across its axes, as rows of 2 do
 // in `3*(i % 4) + i // 4`. Such an offset is divided whole, like a plain index. Any rule that took
@@ -42,7 +42,7 @@ fn step_of(poly: Poly, width: Poly) -> Poly? {
   Declaration { step, low, high, .. } = unknown.declared
   if step == 1 or low != zero or nest.plus != zero { return none }
   scale = try terms.exact_quotient(Poly.of_int(step), nest.times)
-  if is_negated(scale) { return none }
+  if is_likely_negative(scale) { return none }
   if is_multiple(high.add(one), width.mul(scale)) { nest.times } else { none }
 }
 
@@ -99,5 +99,5 @@ fn is_compound(stride: Poly) -> Bool {
 fn overdraws(width: Poly, stride: Poly) -> Bool {
   if terms.terms(width).size < 2 { return false }
   split = terms.long_division(stride, width)
-  (terms.terms(split.quotient) + terms.terms(split.rest)).any(is_negated)
+  (terms.terms(split.quotient) + terms.terms(split.rest)).any(is_likely_negative)
 }

@@ -299,8 +299,8 @@ fn factors_to_cancel(a: Poly, b: Poly) -> List<Poly> {
   }
 
   for atom in terms.atoms(b) {
-    is_negative = atom.summary().range.high.sign() < 0
-    factor = if is_negative { Poly.of_atom(atom).neg() } else { Poly.of_atom(atom) }
+    is_always_negative = atom.summary().range.high.sign() < 0
+    factor = if is_always_negative { Poly.of_atom(atom).neg() } else { Poly.of_atom(atom) }
     if factor != b { factors.push_unique(factor) }
   }
 

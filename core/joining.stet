@@ -9,7 +9,7 @@ import ./floors
 import ./number
 import ./offsets
 import ./poly { Poly, one, zero }
-import ./samples { sampled_range }
+import ./samples { has_negative_sample }
 import ./terms { Split }
 import ./weight { exact_weight, weight }
 
@@ -424,5 +424,5 @@ fn index_of_offset(poly: Poly) -> Frozen<Unknown>? {
 
 // Whether the polynomial is past the end of the index's array in any sample.
 fn is_seen_past(poly: Poly, index: Frozen<Unknown>) -> Bool {
-  sampled_range(index.declared.high.sub(poly)) is some(room) and room.low.sign() < 0
+  has_negative_sample(index.declared.high.sub(poly))
 }

@@ -16,7 +16,7 @@ import ./number
 import ./poly { Poly, one, zero }
 import ./prover
 import ./range { Range }
-import ./terms { ByAtom, is_multiple }
+import ./terms { ByAtom, is_likely_negative, is_multiple }
 
 // The index that the atom is, or is an axis of. An index is an unknown that's declared from 0.
 pub fn index_in(atom: Atom) -> Frozen<Unknown>? {
@@ -66,7 +66,7 @@ pub fn strides_if_split(poly: Poly) -> List<Poly>? {
   var strides = List<Poly>(), rest = poly
   while rest is :nested(nest) {
     :quotient(division) | :remainder(division) = nest.atom else return none
-    if not division.is_of_index() or is_negated(nest.times) { return none }
+    if not division.is_of_index() or is_likely_negative(nest.times) { return none }
     strides.push(nest.times)
     rest = nest.plus
   }
@@ -150,7 +150,7 @@ pub fn likely_loops(poly: Poly) -> List<Loop>? {
   var loops = List<Loop>(), rest = poly
   for counter in counters {
     found = Loop { counter, stride: terms.cofactor(poly, counter) }
-    if is_negated(found.stride) { return none }
+    if is_likely_negative(found.stride) { return none }
     rest = rest.sub(found.term())
     loops.push(found)
   }
@@ -184,5 +184,3 @@ pub fn proved_loops(poly: Poly) -> List<Loop> {
 
   loops
 }
-
-pub fn is_negated(poly: Poly) -> Bool { terms.likely_sign(poly) < 0 }

@@ -6,7 +6,7 @@ import ./joining { rejoin }
 import ./number { Number }
 import ./poly { Poly }
 import ./prover { is_never_negative, needs_both_operands }
-import ./samples { sampled_range }
+import ./samples { has_negative_sample, sampled_range }
 import ./terms { Split }
 
 // The pieces are guesses, and this many are searched in all.
@@ -17,7 +17,7 @@ pub fn is_nonnegative_by_long_search(goal: Poly) -> Bool {
   claim if result { is_never_negative(goal) }
 
   var pieces = max_pieces
-  not seems_negative(goal) and (prover.is_nonnegative(goal) or by_pieces(goal, edit pieces))
+  not has_negative_sample(goal) and (prover.is_nonnegative(goal) or by_pieces(goal, edit pieces))
 }
 
 pub fn is_nonzero_by_long_search(goal: Poly) -> Bool {
@@ -35,7 +35,7 @@ fn piece_holds(goal: Poly, edit pieces: Int) -> Bool {
   claim pieces <= old pieces
   claim if result { is_never_negative(goal) }
 
-  if pieces <= 0 or seems_negative(goal) { return false }
+  if pieces <= 0 or has_negative_sample(goal) { return false }
   pieces -= 1
   joined = rejoin(goal)
   prover.is_nonnegative(joined) or by_pieces(joined, edit pieces)
@@ -68,7 +68,7 @@ fn by_last_axis(goal: Poly, stride: Poly, edit pieces: Int) -> Bool {
 
   // The column may have to borrow a row, as `-1 - col` does.
   for (rows, column) in [(quotient, rest), (quotient.add_int(-1), rest.add(stride))] {
-    if not seems_negative(rows) and piece_holds(column, edit pieces) {
+    if not has_negative_sample(rows) and piece_holds(column, edit pieces) {
       return piece_holds(rows, edit pieces)
     }
   }
@@ -128,5 +128,3 @@ fn likely_strides(goal: Poly) -> List<Poly> {
 
   strides + numbers.reversed().map(n => Poly.constant(n))
 }
-
-fn seems_negative(poly: Poly) -> Bool { sampled_range(poly) is some(seen) and seen.low.sign() < 0 }

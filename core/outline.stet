@@ -7,7 +7,7 @@ import ./offsets { Axes }
 import ./poly { Poly, one, zero }
 import ./restoring { Fraction }
 import ./safe_steps { has_plain_start, is_safe_offset }
-import ./samples { sampled_range }
+import ./samples { is_likely_nonnegative }
 import ./terms
 import ./weight { weight }
 
@@ -138,7 +138,10 @@ fn unsigned(grouping: Grouping) -> Grouping {
   }
 
   Grouping { times, factor, rest } = grouping
-  if not is_negative(times) or not terms.terms(factor).any(is_negative) { return grouping }
+  if not is_written_with_minus(times) or not terms.terms(factor).any(is_written_with_minus) {
+    return grouping
+  }
+
   Grouping { times: times.neg(), factor: factor.neg(), rest }
 }
 
@@ -156,15 +159,15 @@ fn outline_grouping(poly: Poly, grouping: Grouping) -> Outline {
 
   Grouping { times, factor, rest } = grouping
   product = poly.sub(rest)
-  has_minus = is_negative(times) and not (times is :nested(_) and hides_its_sign(product))
+  has_minus = is_written_with_minus(times) and not (times is :nested(_) and hides_its_sign(product))
   if rest == zero {
     if has_minus { return :neg(poly.neg()) }
     (a, b) = positive_factors(times, factor)
     return ordered_product(a, b)
   }
 
-  if has_minus and not is_negative(rest) { return :binary(:sub, rest, product.neg()) }
-  if not is_negative(rest) { return :binary(:add, product, rest) }
+  if has_minus and not is_written_with_minus(rest) { return :binary(:sub, rest, product.neg()) }
+  if not is_written_with_minus(rest) { return :binary(:add, product, rest) }
 
   // `a*b - c - 1` is shorter than `a*b - (c + 1)`.
   constant = Poly.constant(terms.constant_term(rest))
@@ -172,22 +175,19 @@ fn outline_grouping(poly: Poly, grouping: Grouping) -> Outline {
   :binary(:sub, product, rest.neg())
 }
 
-// Whether it's never negative, though it has a quotient that's never positive. A size that's
-// rounded up as `-(-h // 8)` has one, and the minus sign has to stay with it. Otherwise an offset
-// would be written `column - row*((-h) // 8)`, with a step below 0.
+// Guesses whether it's never negative, though it has a quotient that's never positive. A size
+// that's rounded up as `-(-h // 8)` has one, and the minus sign has to stay with it. Otherwise an
+// offset would be written `column - row*((-h) // 8)`, with a step below 0.
 fn hides_its_sign(poly: Poly) -> Bool {
-  terms.atoms(poly).any(atom => atom is :quotient(_) and is_negated_in(poly, atom))
-    and seems_never_negative(poly)
+  terms.atoms(poly).any(atom => atom is :quotient(_) and is_likely_negated_in(poly, atom))
+    and is_likely_nonnegative(poly)
 }
 
-// `(h - 129) // 8` is never positive either, but it's kept as another quotient less a number.
-fn is_negated_in(poly: Poly, quotient: Atom) -> Bool {
+// Guesses whether the quotient is never positive, as `(-h) // 8` isn't. Nor is `(h - 129) // 8`,
+// but that's kept as another quotient less a number, and only shows in what multiplies it.
+fn is_likely_negated_in(poly: Poly, quotient: Atom) -> Bool {
   quotient.summary().range.high.sign() <= 0
-    or (terms.terms(poly).size > 1 and seems_never_negative(terms.cofactor(poly, quotient).neg()))
-}
-
-fn seems_never_negative(poly: Poly) -> Bool {
-  sampled_range(poly) is some(seen) and seen.low.sign() >= 0
+    or (terms.terms(poly).size > 1 and is_likely_nonnegative(terms.cofactor(poly, quotient).neg()))
 }
 
 // Negates both factors of such a product, if they're the negative ones.
@@ -200,7 +200,7 @@ fn positive_factors(a: Poly, b: Poly) -> (Poly, Poly) {
     }
   }
 
-  are_negative = [a, b].all(factor => factor is :nested(_) and seems_never_negative(factor.neg()))
+  are_negative = [a, b].all(factor => factor is :nested(_) and is_likely_nonnegative(factor.neg()))
   if are_negative and hides_its_sign(a.mul(b)) { (a.neg(), b.neg()) } else { (a, b) }
 }
 
@@ -217,7 +217,11 @@ fn outline_sum(poly: Poly, last: Poly) -> Outline {
   claim if terms.is_made_from(last, poly) { result.computes(poly) }
 
   rest = poly.sub(last)
-  if is_negative(last) { :binary(:sub, rest, last.neg()) } else { :binary(:add, rest, last) }
+  if is_written_with_minus(last) {
+    :binary(:sub, rest, last.neg())
+  } else {
+    :binary(:add, rest, last)
+  }
 }
 
 // Terms go from the largest stride to the smallest, as in `4*row + column - 1`. A sum doesn't start
@@ -226,11 +230,11 @@ fn last_term(parts: [Poly]) -> Poly {
   proved require not parts.is_empty()
   claim parts.has(result)
 
-  has_positive_start = parts.any(part => part is :nested(_) and not is_negative(part))
+  has_positive_start = parts.any(part => part is :nested(_) and not is_written_with_minus(part))
   last = parts.max_by(
     part => (
       has_positive_start and part is :constant(_),
-      is_negative(part),
+      is_written_with_minus(part),
       part is :constant(_),
       -terms.size(part),
       -terms.leading_coefficient(part).abs().sort_key(),
@@ -243,7 +247,7 @@ fn last_term(parts: [Poly]) -> Poly {
 }
 
 // Whether every term has a minus sign, which doesn't belong to one of its factors.
-fn is_negative(poly: Poly) -> Bool {
+fn is_written_with_minus(poly: Poly) -> Bool {
   terms.terms(poly).all(term => {
     has_factors = terms.size(term) > 1
     terms.leading_coefficient(term).sign() < 0 and not (has_factors and hides_its_sign(term))

@@ -10,7 +10,7 @@ import ./interval { interval }
 import ./limits { Limit, Side, limits, nonempty_limit, rows_of, side_of_operands, tightened }
 import ./poly { Nest, Poly, one, zero }
 import ./rounding { roundings }
-import ./samples { sampled_range }
+import ./samples { has_negative_sample }
 import ./terms { Split }
 
 // The search may branch at every atom, so it gives up after this many steps, plus a few for each
@@ -42,7 +42,7 @@ fn search(goal: Poly, edit effort: Int) -> Bool {
   range = interval(goal)
   if range.low.sign() >= 0 { return true }
   if range.high.sign() < 0 or effort <= 0 { return false }
-  if sampled_range(goal) is some(seen) and seen.low.sign() < 0 { return false }
+  if has_negative_sample(goal) { return false }
   effort -= 1
   tight = tightened(goal)
   :nested(nest) = tight else return false

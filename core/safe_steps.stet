@@ -30,7 +30,7 @@ fn can_be_multiplied_out(each: Loop) -> Bool {
   written = terms.exact_quotient(each.stride, Poly.of_int(each.counter.step())) else each.stride
   parts = terms.terms(written)
   parts.size == 1
-    or (not has_negative_term(written)
+    or (not may_have_negative_term(written)
       and parts.all(part => is_safe_stride(part) or declaration_of(part) is not none))
 }
 
@@ -44,7 +44,7 @@ fn index_axes_needing_care(poly: Poly) -> Axes? {
   parts = atoms.filter(atom => index_in(atom) == index)
   axes = Axes.of(parts)
   size = index.declared.high.add(one)
-  if not has_negative_term(size) and not is_always_zero(index) {
+  if not may_have_negative_term(size) and not is_always_zero(index) {
     if size is :constant(_) or parts.all(atom => atom is :unknown(_)) { return none }
 
     // Such a size gives no start with a minus sign, so `i // w + h - 1` is an ordinary sum.
@@ -72,7 +72,7 @@ fn is_safe_stride(stride: Poly) -> Bool {
 
 // Whether no term of the start is ever negative, as the `-2` of `w - 2` is.
 pub fn has_plain_start(poly: Poly, axes: Axes) -> Bool {
-  not has_negative_term(axes.start_of(poly))
+  not may_have_negative_term(axes.start_of(poly))
 }
 
 // The axis whose stride is shortest to write.
@@ -83,6 +83,7 @@ pub fn last_axis(poly: Poly, axes: Axes) -> Atom? {
   try axes.used_in(poly).min_by(axis => weight(stride_of(axis, by_atom)).sort_key())
 }
 
-fn has_negative_term(poly: Poly) -> Bool {
+// Whether any term's range goes below 0, whatever sign it's written with.
+fn may_have_negative_term(poly: Poly) -> Bool {
   terms.terms(poly).any(term => interval(term).low.sign() < 0)
 }

@@ -54,6 +54,15 @@ pub fn sampled_range(poly: Poly) -> Range? {
   seen
 }
 
+pub fn has_negative_sample(poly: Poly) -> Bool {
+  sampled_range(poly) is some(seen) and seen.low.sign() < 0
+}
+
+// Whether it has some samples, and none of them is negative.
+pub fn is_likely_nonnegative(poly: Poly) -> Bool {
+  sampled_range(poly) is some(seen) and seen.low.sign() >= 0
+}
+
 // Chooses an unknown's samples, counted in steps. The first has every unknown at its lowest, and
 // the second at its highest. The next two mix the ends, and the rest are in between.
 pub fn choose(low: Poly, high: Poly, step: Step, seed: u64) -> Samples {

@@ -73,6 +73,8 @@ pub fn likely_sign(poly: Poly) -> Int {
   leading_coefficient(poly).sign()
 }
 
+pub fn is_likely_negative(poly: Poly) -> Bool { likely_sign(poly) < 0 }
+
 // The coefficient of the term that has the same atoms as the leading term of `pattern`.
 pub fn coefficient_like(poly: Poly, pattern: Poly) -> Number {
   match pattern {
