@@ -37,13 +37,13 @@ fn has_start(poly: Poly, width: Poly) -> Bool {
 // An index with a known divisor is an offset too, with that as its stride. Returns the stride of
 // such an index, or of an exact quotient of one, if its array can have rows of this width.
 fn step_of(poly: Poly, width: Poly) -> Poly? {
-  :nested(nest) = poly else return none
-  :unknown(unknown) = nest.atom else return none
+  some((:unknown(unknown), times)) = terms.lone_atom(poly) else return none
   Declaration { step, low, high, .. } = unknown.declared
-  if step == 1 or low != zero or nest.plus != zero { return none }
-  scale = try terms.exact_quotient(Poly.of_int(step), nest.times)
+  if step == 1 or low != zero { return none }
+  stride = Poly.constant(times)
+  scale = try terms.exact_quotient(Poly.of_int(step), stride)
   if is_likely_negative(scale) { return none }
-  if is_multiple(high.add(one), width.mul(scale)) { nest.times } else { none }
+  if is_multiple(high.add(one), width.mul(scale)) { stride } else { none }
 }
 
 // The polynomial without whatever has been added to its axes, such as the `2*k + 2` in

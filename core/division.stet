@@ -409,9 +409,8 @@ fn digit(a: Poly, b: Poly, depth: RuleDepth) -> Poly? {
   decreases (max_rule_depth - depth, 0)
   claim if result is some(quotient) { is_quotient(quotient, a, b) }
 
-  :nested(nest) = a else return none
-  :remainder(inner) = nest.atom else return none
-  if nest.times != one or nest.plus != zero or not inner.has_positive_divisor { return none }
+  some((:remainder(inner), times)) = terms.lone_atom(a) else return none
+  if times != number.one or not inner.has_positive_divisor { return none }
   base = try terms.exact_quotient(inner.divisor, b)
   upper = try divide(inner.dividend, b, depth + 1)
   parts = try divide(upper.quotient, base, depth + 1)

@@ -151,9 +151,8 @@ pub fn rows_of(division: Frozen<Division>) -> Poly? {
     }
   }
 
-  :nested(nest) = division.dividend else return none
-  :unknown(index) = nest.atom else return none
-  if nest.times != one or nest.plus != poly.zero or index.declared.step != 1 { return none }
+  index = try terms.lone_unknown(division.dividend)
+  if index.declared.step != 1 { return none }
   if index.declared.high is :constant(_) or not division.has_positive_divisor { return none }
   try terms.exact_quotient(index.declared.high.add(one), division.divisor)
 }

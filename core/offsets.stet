@@ -41,11 +41,8 @@ pub fn always_zero_size(poly: Poly) -> Poly? {
     if result is not none and poly.allows(values) { poly.at(values) == 0 }
   }
 
-  :nested(nest) = poly else return none
-  :unknown(unknown) = nest.atom else return none
-  if not is_always_zero(unknown) { return none }
-  if nest.plus != zero or nest.times != Poly.of_int(unknown.declared.step) { return none }
-  unknown.declared.high.add(one)
+  unknown = try terms.lone_unknown(poly)
+  if is_always_zero(unknown) { unknown.declared.high.add(one) } else { none }
 }
 
 // Whether `index` can only be 0, and `other` is a multiple of it that wouldn't cancel it.

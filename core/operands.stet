@@ -1,6 +1,6 @@
 // Takes apart a polynomial that's just one min or max.
 import ./atom { Pick, Values }
-import ./poly { Poly, zero }
+import ./poly { Poly }
 import ./terms
 
 // The two operands, if the polynomial is that kind of atom times a positive number.
@@ -13,10 +13,9 @@ pub fn operands(poly: Poly, pick: Pick) -> (Poly, Poly)? {
     }
   }
 
-  :nested(nest) = poly else return none
-  (:extreme(extreme), :constant(times)) = (nest.atom, nest.times) else return none
-  if extreme.pick != pick or times.sign() <= 0 or nest.plus != zero { return none }
-  (extreme.left.mul(nest.times), extreme.right.mul(nest.times))
+  some((:extreme(extreme), times)) = terms.lone_atom(poly) else return none
+  if extreme.pick != pick or times.sign() <= 0 { return none }
+  (extreme.left.mul(:constant(times)), extreme.right.mul(:constant(times)))
 }
 
 // Whether `a` is never above `b`, for a min, or never below it, for a max.

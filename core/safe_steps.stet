@@ -66,7 +66,7 @@ pub fn is_safe_offset(poly: Poly, axes: Axes) -> Bool {
 // A stride that may be 0 is only safe if it's one atom. Otherwise a product could overshoot the
 // array before it's multiplied by that 0.
 fn is_safe_stride(stride: Poly) -> Bool {
-  is_bare = stride is :nested(nest) and stride == Poly.of_atom(nest.atom)
+  is_bare = terms.lone_atom(stride) is some((_, :small(1)))
   prover.is_nonnegative(if is_bare { stride } else { stride.add_int(-1) })
 }
 

@@ -1,6 +1,6 @@
 // Ways to pick a polynomial apart. Callers treat the answers as guesses, and work out by exact
 // arithmetic what's left over. So all that's claimed of most is that they bring in no new unknown.
-import ./atom { Atom, Values }
+import ./atom { Atom, Unknown, Values }
 import ./counts { one_more_than }
 import ./number { Number }
 import ./poly { Poly, nested, zero }
@@ -50,6 +50,19 @@ pub fn constant_term(poly: Poly) -> Number {
     :constant(n) => n
     :nested(nest) => constant_term(nest.plus)
   }
+}
+
+// The atom and its coefficient, if the polynomial is just one atom times a number.
+pub fn lone_atom(poly: Poly) -> (Atom, Number)? {
+  :nested(nest) = poly else return none
+  :constant(times) = nest.times else return none
+  if nest.plus == zero { (nest.atom, times) } else { none }
+}
+
+// The unknown, if the polynomial is just that as it was declared, which is its atom times its step.
+pub fn lone_unknown(poly: Poly) -> Frozen<Unknown>? {
+  some((:unknown(unknown), times)) = lone_atom(poly) else return none
+  if times == :small(unknown.declared.step) { unknown } else { none }
 }
 
 // The coefficient of the term that has the highest atoms.

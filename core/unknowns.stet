@@ -1,8 +1,9 @@
 // Turns a declaration into the polynomial that stands for its unknown, and back.
 import ./atom { Atom, Declaration, Values }
 import ./bounds { bounds }
-import ./poly { Poly, nested, zero }
+import ./poly { Poly }
 import ./prover
+import ./terms
 
 // The unknown, counted in its steps. Returns none if it finds that no number fits.
 pub fn declare(declared: Declaration) -> Atom? {
@@ -29,8 +30,5 @@ pub fn declaration_of(poly: Poly) -> Declaration? {
     }
   }
 
-  :nested(nest) = poly else return none
-  :unknown(unknown) = nest.atom else return none
-  if nest.times != Poly.of_int(unknown.declared.step) or nest.plus != zero { return none }
-  unknown.declared
+  (try terms.lone_unknown(poly)).declared
 }
