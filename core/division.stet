@@ -18,10 +18,7 @@ import ./weight { weight }
 // Some rules hand on a smaller division. One that's this many rules deep is left as it is.
 const max_rule_depth = 32
 
-// A product of k factors has 2^k divisors, so only this many are searched for smaller ones.
-const max_factorings = 64
-
-type Depth = Int where 0 <= it <= max_rule_depth
+pub type Depth = Int where 0 <= it <= max_rule_depth
 
 // A depth at which rules are still tried.
 type RuleDepth = Int where 0 <= it < max_rule_depth
@@ -68,7 +65,7 @@ pub fn divide(a: Poly, b: Poly, depth: Depth = 0) -> Parts? {
   )
 }
 
-fn divide_by_positive(a: Poly, b: Poly, depth: Depth) -> Parts {
+pub fn divide_by_positive(a: Poly, b: Poly, depth: Depth) -> Parts {
   decreases (max_rule_depth - depth, 3)
   proved require b.is_always_positive()
   claim result.divides(a, b)
@@ -109,7 +106,7 @@ fn divide_rest(a: Poly, b: Poly, depth: Depth) -> Parts {
 }
 
 // If a dividend stays between two neighboring multiples of the divisor, the quotient is a number.
-fn by_range(a: Poly, b: Poly) -> Parts? {
+pub fn by_range(a: Poly, b: Poly) -> Parts? {
   claim if result is some(parts) { parts.divides(a, b) }
 
   seen = samples.quotients(samples_of(a), samples_of(b))
@@ -137,7 +134,7 @@ fn by_padded_rows(a: Poly, b: Poly) -> Parts? {
 }
 
 // `(4*x + y) // 4` is `x + y // 4`.
-fn take_out_multiples(a: Poly, b: Poly) -> Split {
+pub fn take_out_multiples(a: Poly, b: Poly) -> Split {
   claim result.splits(a, b)
 
   split = terms.long_division(a, b)
@@ -168,63 +165,6 @@ fn without_copies(split: Split, a: Poly, b: Poly) -> Split {
   }
 
   Split { quotient: split.quotient.sub(copies), rest: split.rest.add(b.mul(copies)) }
-}
-
-// Takes out the multiples that were left in a dividend, because it's an offset or they'd be copies.
-// Returns those multiples, and the parts of what's left.
-pub fn reduced(division: Division) -> (Poly, Parts)? {
-  claim if result is some((multiples, of_rest)) {
-    every values: Values {
-      if division.dividend.allows(values) and division.divisor.allows(values) {
-        (a, b) = (division.dividend.at(values), division.divisor.at(values))
-        multiples.allows(values)
-          and of_rest.quotient.gives(values, a.floor_div(b) - multiples.at(values))
-          and of_rest.remainder.gives(values, a.floor_mod(b))
-      }
-    }
-  }
-
-  (a, b) = (division.dividend, division.divisor)
-  split = take_out_multiples(a, b)
-  if split.quotient == zero { return none }
-  (split.quotient, try divide(split.rest, b))
-}
-
-// Whether `a // b` is found to be 0 by counting rows, for some width that's a factor of `b`. The
-// prover can show that `i // w` is below `h`, and still miss that `i` is below `h*w`.
-pub fn fits_in_rows(a: Poly, b: Poly) -> Bool {
-  claim every values: Values {
-    if result and a.allows(values) and b.allows(values) and b.at(values) > 0 {
-      a.at(values).floor_div(b.at(values)) == 0
-    }
-  }
-
-  for width in factors_of(b) {
-    if not prover.is_positive(width) { continue }
-    most = terms.exact_quotient(b, width) else continue
-    row = divide_by_positive(a, width, 0).quotient
-    for height in factors_of(most) {
-      if terms.is_multiple(most, height) and by_range(row, height)?.quotient == zero { return true }
-    }
-  }
-
-  false
-}
-
-// The polynomial, and what's left of it once some of its factors are taken out.
-fn factors_of(product: Poly) -> List<Poly> {
-  claim every factor in result { terms.is_made_from(factor, product) }
-
-  var found: List<Poly> = [product]
-  for at in 0..max_factorings {
-    whole = found.get(at) else break
-    steps = terms.atoms(whole).map(atom => Poly.of_int(atom.step()))
-    for factor in factors_to_cancel(zero, whole) + steps {
-      if terms.exact_quotient(whole, factor) is some(rest) { found.push_unique(rest) }
-    }
-  }
-
-  found
 }
 
 // Turns the parts of what was left over into those of the whole dividend.
@@ -282,7 +222,7 @@ fn by_common_factor(a: Poly, b: Poly, factor: Poly, depth: RuleDepth) -> Parts? 
 }
 
 // The strides of a dividend's atoms, and a divisor's own factors and shared numbers, largest first.
-fn factors_to_cancel(a: Poly, b: Poly) -> List<Poly> {
+pub fn factors_to_cancel(a: Poly, b: Poly) -> List<Poly> {
   claim every factor in result {
     terms.is_made_from(factor, a) or terms.is_made_from(factor, b)
   }

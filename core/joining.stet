@@ -4,11 +4,12 @@
 // makes the sum lightest is added to it. So a rule may guess freely where it applies, and no value
 // changes. But an index's axes have to stay apart in any order but their own: see `may_trade`.
 import ./atom { Atom, Division, Unknown, Values, explain_division }
-import ./division { divide, fits_in_rows, parts_of, reduced }
+import ./division { divide, parts_of }
 import ./floors
 import ./number
 import ./offsets
 import ./poly { Poly, one, zero }
+import ./redividing { fits_in_rows, reduced }
 import ./samples { has_negative_sample }
 import ./terms { Split }
 import ./weight { exact_weight, weight }
