@@ -4,8 +4,9 @@
 // makes the sum lightest is added to it. So a rule may guess freely where it applies, and no value
 // changes. But an index's axes have to stay apart in any order but their own: see `may_trade`.
 import ./atom { Atom, Division, Unknown, Values, explain_division }
-import ./division { divide, parts_of }
+import ./division { divide }
 import ./floors
+import ./merging { parts_of }
 import ./number
 import ./offsets
 import ./poly { Poly, one, zero }
