@@ -112,6 +112,13 @@ fn digit(a: Poly, b: Poly, depth: RuleDepth) -> Poly? {
   parts.remainder
 }
 
+// Whether `new` allows these values, and leaves the same remainder by `b` as `a` does.
+spec fn is_congruent(new: Poly, a: Poly, b: Poly, values: Values) -> Bool {
+  new.allows(values)
+    and floors.remainder(new.at(values), b.at(values))
+      == floors.remainder(a.at(values), b.at(values))
+}
+
 // `(x % 8 + y) % 4` is `(x + y) % 4`, and `(5*(x // 3)) % 4` is `(x // 3) % 4`.
 fn merged_remainder(a: Poly, b: Poly, depth: RuleDepth) -> Poly? {
   decreases (max_rule_depth - depth, 0)
@@ -125,17 +132,16 @@ fn merged_remainder(a: Poly, b: Poly, depth: RuleDepth) -> Poly? {
 
   split = take_out_multiples(a, b)
   prove every values: Values {
-    if a.allows(values) and b.allows(values) {
-      floors.remainder(split.rest.at(values), b.at(values))
-        == floors.remainder(a.at(values), b.at(values))
-    }
+    if a.allows(values) and b.allows(values) { is_congruent(split.rest, a, b, values) }
   } by {
     floors.multiple_comes_out(split.rest.at(values), b.at(values), split.quotient.at(values))
   }
 
   var unwrapped = split.rest
   for atom in terms.atoms(a) {
-    invariant is_congruent(unwrapped, a, b)
+    invariant every values: Values {
+      if a.allows(values) and b.allows(values) { is_congruent(unwrapped, a, b, values) }
+    }
 
     if atom is :remainder(inner) and unwrap(unwrapped, inner, b) is some(next) { unwrapped = next }
   }
@@ -144,24 +150,12 @@ fn merged_remainder(a: Poly, b: Poly, depth: RuleDepth) -> Poly? {
   (try divide(unwrapped, b, depth + 1)).remainder
 }
 
-spec fn is_congruent(new: Poly, a: Poly, b: Poly) -> Bool {
-  every values: Values {
-    if a.allows(values) and b.allows(values) {
-      new.allows(values)
-        and floors.remainder(new.at(values), b.at(values))
-          == floors.remainder(a.at(values), b.at(values))
-    }
-  }
-}
-
 // Puts a remainder's dividend in its place, as many times as only changes `a` by a multiple of `b`.
 fn unwrap(a: Poly, inner: Frozen<Division>, b: Poly) -> Poly? {
   claim if result is some(new) {
     every values: Values {
       if a.allows(values) and b.allows(values) and Atom.remainder(inner).allows(values) {
-        new.allows(values)
-          and floors.remainder(new.at(values), b.at(values))
-            == floors.remainder(a.at(values), b.at(values))
+        is_congruent(new, a, b, values)
       }
     }
   }
@@ -187,7 +181,7 @@ fn unwrap(a: Poly, inner: Frozen<Division>, b: Poly) -> Poly? {
 
   prove every values: Values {
     if a.allows(values) and b.allows(values) and Atom.remainder(inner).allows(values) {
-      floors.remainder(new.at(values), b.at(values)) == floors.remainder(a.at(values), b.at(values))
+      is_congruent(new, a, b, values)
     }
   } by {
     floors.multiple_comes_out(
