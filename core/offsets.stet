@@ -137,7 +137,7 @@ pub fn likely_loops(poly: Poly) -> List<Loop>? {
     every each in loops { each.is_in(poly) }
   }
 
-  if terms.size(poly) < 3 or not terms.has_product(poly) { return none }
+  if not terms.has_product(poly) or terms.size(poly) < 3 { return none }
   indexes = terms.atoms(poly).filter(has_index)
   if indexes.all(atom => atom.is_division()) { return none }
 
