@@ -7,7 +7,7 @@ import ./factoring { sums_dividing }
 import ./floors
 import ./merging { parts_of }
 import ./number { Number }
-import ./offsets { is_in_strides, always_zero_size }
+import ./offsets { always_zero_size, is_in_strides }
 import ./poly { Poly, zero }
 import ./prover
 import ./range { Range }

@@ -18,7 +18,7 @@ import ./prover
 import ./range { Range }
 import ./terms { ByAtom, is_likely_negative, is_multiple }
 
-// The index that the atom is, or is an axis of. An index is an unknown that's declared from 0.
+// The index that the atom is, or is an axis of.
 pub fn index_in(atom: Atom) -> Frozen<Unknown>? {
   match atom {
     :unknown(unknown) => if unknown.declared.low == zero { unknown } else { none }
@@ -130,8 +130,8 @@ pub spec fn Loop.is_in(self, poly: Poly) -> Bool {
 //   So `proved_loops` goes by the strides: what multiplies `row` is proved to be positive, and what
 //   multiplies `p` can be 0.
 
-// The loops that seem to make up the whole polynomial. Returns none if every stride is a number, or
-// if every axis is split from an index.
+// The loops that seem to make up the whole polynomial. Returns none if it has fewer than three
+// atoms, if every stride is a number, or if every axis is split from an index.
 pub fn likely_loops(poly: Poly) -> List<Loop>? {
   claim if result is some(loops) {
     every each in loops { each.is_in(poly) }

@@ -112,7 +112,7 @@ fn random_position(edit rng: random.Rng, edit scope: Scope, axis: Int) -> Expr {
 }
 
 // An index that can only be 0 needn't keep its form.
-fn has_sole_index(expr: Expr) -> Bool {
+fn has_always_zero_index(expr: Expr) -> Bool {
   steps_of(expr).any(step => step.node() is :unknown(_) and step.bounds().high.is_zero())
 }
 
@@ -121,7 +121,7 @@ fn fault_of(open: Array, fixes: [(Text, Int)], by_hand: Expr) -> Text? {
   (j, shape) = (fixed(open.offset, fixes), open.shape.map(size => fixed(size, fixes)))
   if j.compare(:at_least, constant(0)) != :always { return "{j} may be negative" }
   if j.compare(:less, product(shape)) != :always { return "{j} isn't known to be inside" }
-  if has_sole_index(j) or has_sole_index(by_hand) { return none }
+  if has_always_zero_index(j) or has_always_zero_index(by_hand) { return none }
   if j != fixed(open.offset, fixes.reversed()) { return "{j} depends on the order of fixing" }
   if split(j, shape) != open.parts.map(part => fixed(part, fixes)) {
     "{j} has lost its axes"
@@ -159,7 +159,7 @@ test "a fixed offset nearly always has the form that it would have by hand" {
     j = fixed(open.offset, fixes)
     if j == by_hand { continue }
     expect fault_of(open, fixes, by_hand).map(what => "{open}, {fixes}: {what}") == none
-    if not has_sole_index(j) and not has_sole_index(by_hand) { misses += 1 }
+    if not has_always_zero_index(j) and not has_always_zero_index(by_hand) { misses += 1 }
   }
 
   expect misses <= most_misses
